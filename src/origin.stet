@@ -1,0 +1,49 @@
+// Where a value came from. A value with no marks is fixed by the code alone.
+
+// One place in the code, as reached by one chain of calls.
+pub type Site = Size
+
+// Each Text names the source for the report.
+pub type Mark =
+  | option(Text)   // the command line, the environment, a prompt or a switch
+  | file(Text)     // the contents of a file
+  | machine(Text)  // a question about the machine, such as whether a file exists
+  | unknown(Text)  // something that the tracer can't follow
+  | entropy(Text)  // something that's new in each run, such as the clock
+  | draw(Site)     // a random draw
+  | turn(Site)     // the value may change from one turn of this loop to the next
+
+pub data Origin { marks: List<Mark> = [] }
+
+pub fn Origin.of(take mark: Mark) -> Origin { Origin { marks: [mark] } }
+
+// One unknown source says all that the report needs, and real code has thousands of them.
+pub fn Origin.accounts_for(self, mark: Mark) -> Bool {
+  if mark is :unknown(_) { @marks.any(own => own is :unknown(_)) } else { @marks.has(mark) }
+}
+
+pub fn Origin.covers(self, other: Origin) -> Bool { other.marks.all(mark => @accounts_for(mark)) }
+
+pub fn Origin.add(edit self, other: Origin) {
+  // A value that's made from two others loses no source of either, and gains none.
+  claim every mark in (old @marks) { @marks.has(mark) }
+  claim every mark in other.marks { @accounts_for(mark) }
+  claim every mark in @marks { (old @marks).has(mark) or other.marks.has(mark) }
+
+  for mark in other.marks {
+    if not @accounts_for(mark) { @marks.push(mark) }
+  }
+}
+
+pub fn Origin.plus(take self, other: Origin) -> Origin {
+  var sum = self
+  sum.add(other)
+  sum
+}
+
+pub fn Origin.changes_with(self, loop_site: Site) -> Bool { @marks.has(:turn(loop_site)) }
+
+// The part of a condition's origin that can make two runs with the same inputs go different ways.
+pub fn Origin.chance(self) -> Origin {
+  Origin { marks: @marks.filter(mark => mark is :entropy(_) | :draw(_)) }
+}
