@@ -1,5 +1,7 @@
 // The order in which a script may seed its generators and draw from them, as a graph, and the rule
 // that says which draws can be repeated. Nothing here knows about Python's syntax.
+part proofs/flow
+
 import ./origin { Mark, Origin, Site }
 
 pub table Library | title: Str {
@@ -30,6 +32,46 @@ pub data Step {
 // The strict standard decides what's repeatable. The lenient one gives unknown sources the benefit
 // of the doubt, which tells a draw that's unknown from one that's known to be unrepeatable.
 pub type Standard = strict | lenient
+
+// A path is the steps that one run takes, in order.
+pub spec fn is_path(steps: [Step], path: [Size]) -> Bool {
+  (every at in path { at < steps.size })
+    and every i in 1..path.size { steps[path[i - 1]].next.has(path[i]) }
+}
+
+// Whether the latest seeding of this stream on the path is made only of fixed values, what the user
+// supplied, and repeatable draws. It looks at no other stream's seedings.
+pub spec fn ends_well_seeded(
+  steps: [Step],
+  path: [Size],
+  stream: Stream,
+  doubted: Set<Site>,
+) -> Bool {
+  last = path.last() else return true
+  step = steps.get(last) else return true
+  if step.event is :start and stream is not :own(_) { return false }
+  if step.event is :seed(seeded, source) and seeded == stream {
+    return every mark in source.marks {
+      mark is :option(_) | :file(_) | :turn(_) or (mark is :draw(site) and not doubted.has(site))
+    }
+  }
+
+  ends_well_seeded(steps, path[..path.size - 1], stream, doubted)
+}
+
+// Whether the path ends in a draw from the stream that isn't one of these.
+pub spec fn ends_in_other_draw(
+  steps: [Step],
+  path: [Size],
+  stream: Stream,
+  sites: Set<Site>,
+) -> Bool {
+  is_path(steps, path)
+    and path.last() is some(last)
+    and steps[last].event is :draw(drawn, site)
+    and drawn == stream
+    and not sites.has(site)
+}
 
 pub fn is_reliable(mark: Mark, doubted: Set<Site>, standard: Standard) -> Bool {
   match mark {
@@ -70,8 +112,25 @@ pub fn downstream(steps: [Step], stream: Stream, sources: [Size]) -> List<Bool> 
   }
 
   var is_reached = List.filled(steps.size, false), pending = copy sources
-  while pending.pop() is some(at) {
-    for next in steps[at].next {
+  while not pending.is_empty() {
+    invariant is_reached.size == steps.size and every waiting in pending { waiting < steps.size }
+    invariant every other in 0..steps.size {
+      if sources.has(other) or (is_reached[other] and not steps[other].seeds(stream)) {
+        pending.has(other) or every next in steps[other].next { is_reached[next] }
+      }
+    }
+
+    at = pending.pop() else break
+    for done, next in steps[at].next {
+      invariant is_reached.size == steps.size and every waiting in pending { waiting < steps.size }
+      invariant every earlier in steps[at].next[..done] { is_reached[earlier] }
+      invariant every other in 0..steps.size {
+        if other != at
+            and (sources.has(other) or (is_reached[other] and not steps[other].seeds(stream))) {
+          pending.has(other) or every after in steps[other].next { is_reached[after] }
+        }
+      }
+
       if is_reached[next] { continue }
       is_reached[next] = true
       if not steps[next].seeds(stream) { pending.push(next) }
@@ -92,17 +151,44 @@ fn spoiled_draws(
   doubted: Set<Site>,
   standard: Standard,
 ) -> Set<Site> {
+  require is_linked(steps)
+  claim every path: [Size] {
+    if standard is :strict and ends_in_other_draw(steps, path, stream, result) {
+      ends_well_seeded(steps, path, stream, doubted)
+    }
+  }
+
   var sources = List<Size>()
   for at, step in steps {
+    invariant every source in sources { source < steps.size }
+    invariant every done in 0..at {
+      if spoils(steps[done], stream, doubted, standard) { sources.has(done) }
+    }
+
     if spoils(step, stream, doubted, standard) { sources.push(at) }
   }
 
   is_spoiled = downstream(steps, stream, sources)
+  prove if standard is :strict { is_closed(steps, stream, doubted, is_spoiled) }
   var found = Set<Site>()
   for at, step in steps {
+    invariant every done in 0..at {
+      if steps[done].event is :draw(drawn, site) and drawn == stream and not found.has(site) {
+        not is_spoiled[done] and not spoils(steps[done], stream, doubted, standard)
+      }
+    }
+
     if step.event is :draw(drawn, site) and drawn == stream {
       if is_spoiled[at] or spoils(step, stream, doubted, standard) { found.add(site) }
     }
+  }
+
+  prove every path: [Size] {
+    if standard is :strict and ends_in_other_draw(steps, path, stream, found) {
+      ends_well_seeded(steps, path, stream, doubted)
+    }
+  } by {
+    spoiling_follows_paths(steps, path, stream, doubted, is_spoiled)
   }
 
   found
@@ -111,8 +197,21 @@ fn spoiled_draws(
 // Returns the draws that can't be called repeatable. A draw may seed another generator, so doubt
 // spreads until a round adds nothing.
 pub fn doubted_draws(steps: [Step], standard: Standard) -> Set<Site> {
+  require is_linked(steps)
+
+  // A draw is repeatable only if its own generator is well seeded on every path that leads to it.
+  claim every path: [Size], stream: Stream {
+    if standard is :strict and ends_in_other_draw(steps, path, stream, result) {
+      ends_well_seeded(steps, path, stream, result)
+    }
+  }
+
   var streams = Set<Stream>()
-  for step in steps {
+  for at, step in steps {
+    invariant every done in 0..at {
+      if steps[done].event is :draw(stream, _) { streams.has(stream) }
+    }
+
     if step.event is :draw(stream, _) { streams.add(stream) }
   }
 
@@ -120,10 +219,38 @@ pub fn doubted_draws(steps: [Step], standard: Standard) -> Set<Site> {
   loop {
     var found = Set<Site>()
     for stream in streams {
+      invariant every path: [Size], done: Stream {
+        if standard is :strict
+            and not _rest.has(done)
+            and ends_in_other_draw(steps, path, done, found) {
+          ends_well_seeded(steps, path, done, doubted)
+        }
+      }
+
       found.add_all(spoiled_draws(steps, stream, doubted, standard))
     }
 
-    if doubted.has_all(found) { return doubted }
+    if doubted.has_all(found) {
+      prove every path: [Size], stream: Stream {
+        if ends_in_other_draw(steps, path, stream, doubted) {
+          ends_in_other_draw(steps, path, stream, found)
+        }
+      }
+
+      return doubted
+    }
+
     doubted.add_all(found)
   }
+}
+
+// A shared generator that's never seeded has no repeatable draw, however many others are seeded.
+pub proof fn no_generator_vouches_for_another(steps: [Step], path: [Size], library: Library) {
+  require is_linked(steps), is_path(steps, path), path.size > 0, steps[path[0]].event is :start
+  require every step in steps { not step.seeds(:shared(library)) }
+  claim if steps[path[path.size - 1]].event is :draw(:shared(drawn), site) and drawn == library {
+    doubted_draws(steps, :strict).has(site)
+  }
+
+  never_seeded(steps, path, :shared(library), doubted_draws(steps, :strict))
 }
