@@ -1,0 +1,456 @@
+"""Reads Python source with ast and symtable, and reduces it to the types of syntax.stet.
+
+The source is only parsed. Nothing in it is run or imported.
+"""
+import ast
+import hashlib
+import symtable
+import warnings
+from dataclasses import dataclass, field
+
+from stet import (
+    Argument, Code, CodeKind, Constant, Expression, Handler, Import, Invalid, Module, Operator,
+    Parameter, ParameterKind, Scope, Shape, Spot, Statement, Takes, Target, Test, Variable,
+)
+
+NONE = Expression.constant(Constant.nothing)
+
+# A script's doubtful escapes and comparisons are no business of this tool's.
+warnings.simplefilter("ignore")
+
+
+def parse(source):
+    try:
+        tree = ast.parse(source)
+        return Reducer(symtable.symtable(source, "script", "exec")).module(tree)
+    except SyntaxError as error:
+        raise Invalid(max(error.lineno or 1, 1), valid_text(error.msg)) from None
+    except ValueError as error:
+        raise Invalid(1, valid_text(str(error))) from None
+    except (RecursionError, MemoryError):
+        raise Invalid(1, "the code is nested too deeply") from None
+
+
+def valid_text(text):
+    """A Python string may hold half of a surrogate pair, and a Text may not."""
+    return text.encode("utf-8", "backslashreplace").decode()
+
+
+def constant(value):
+    if value is None:
+        return Constant.nothing
+    if isinstance(value, bool):
+        return Constant.truth(value)
+    if isinstance(value, int):
+        return Constant.integer(value) if abs(value) < 2**63 else Constant.other(hex(value))
+    if isinstance(value, str) and len(value) <= 200:
+        return Constant.text(valid_text(value))
+    text = ascii(value)
+    return Constant.other(text if len(text) <= 200 else hashlib.sha256(text.encode()).hexdigest())
+
+
+def text_constant(text):
+    return Expression.constant(Constant.text(text))
+
+
+@dataclass
+class Block:
+    """A scope that's being reduced. A comprehension that runs at once has no frame of its own."""
+
+    kind: CodeKind | None
+    table: symtable.SymbolTable | None = None
+    names: dict = field(default_factory=dict)  # the names that it binds, if it has no table
+    first_parameter: str | None = None
+    class_name: str = ""
+
+
+def tables_below(table):
+    """Finds each def's and class's table by name and line, since two can't start on one line."""
+    for child in table.get_children():
+        yield (child.get_name(), child.get_lineno()), child
+        yield from tables_below(child)
+
+
+class Reducer:
+    def __init__(self, table):
+        self.tables = dict(tables_below(table))
+        self.blocks = [Block(CodeKind.module)]
+        self.codes = []
+        self.imports = []
+        self.nodes = 0
+
+    def module(self, tree):
+        self.add_code("<module>", 1, [], self.block(tree.body), CodeKind.module)
+        return Module(self.codes, self.imports)
+
+    def add_code(self, *fields):
+        self.codes.append(Code(*fields))
+        return len(self.codes) - 1
+
+    def spot(self, node, text=""):
+        self.nodes += 1
+        return Spot(self.nodes, node.lineno, valid_text(text))
+
+    def quoted(self, node):
+        return self.spot(node, ast.unparse(node))
+
+    def temporary(self):
+        self.nodes += 1
+        return Variable(f"<{self.nodes}>", Scope.enclosing(0))
+
+    def variable(self, name):
+        owner = next((block.class_name for block in reversed(self.blocks) if block.class_name), "")
+        is_private = owner and name.startswith("__") and not name.endswith("__")
+        listed = f"_{owner.lstrip('_')}{name}" if is_private else name
+        depth = 0
+        for block in reversed(self.blocks[1:]):
+            if name in block.names:
+                return Variable(block.names[name], Scope.enclosing(depth))
+            is_visible = block.table and (depth == 0 or block.kind != CodeKind.class_)
+            if is_visible and listed in block.table.get_identifiers():
+                symbol = block.table.lookup(listed)
+                if symbol.is_declared_global():
+                    break
+                is_bound = symbol.is_assigned() or symbol.is_parameter() or symbol.is_imported()
+                if is_bound and not symbol.is_nonlocal():
+                    return Variable(name, Scope.enclosing(depth))
+            depth += block.kind is not None
+        return Variable(name, Scope.global_)
+
+    # Statements
+
+    def block(self, nodes):
+        return [statement for node in nodes for statement in self.statement(node)]
+
+    def statement(self, node):
+        match node:
+            case ast.Expr(ast.Constant()):
+                return []
+            case ast.Expr(value):
+                return [Statement.evaluate(self.expression(value))]
+            case ast.Assign([target], value) | ast.AnnAssign(target, _, value) if self.is_switch(target, value):
+                return [Statement.switch(self.variable(target.id))]
+            case ast.Assign(targets, value):
+                return [Statement.assign([self.target(each) for each in targets], self.expression(value))]
+            case ast.AnnAssign(target, _, value) if value:
+                return [Statement.assign([self.target(target)], self.expression(value))]
+            case ast.AugAssign(target, _, value):
+                result = self.operation(node, Operator.in_place, [target, value])
+                return [Statement.assign([self.target(target)], result)]
+            case ast.Delete(targets):
+                return [self.removal(each) for each in targets if isinstance(each, ast.Subscript)]
+            case ast.Import() | ast.ImportFrom():
+                return [self.load(node, alias) for alias in node.names]
+            case ast.If(test, body, otherwise):
+                return [Statement.branch(self.test(test), self.block(body), self.block(otherwise))]
+            case ast.Assert(test):
+                return [Statement.branch(self.test(test), [], [Statement.throw])]
+            case ast.Match(subject, cases):
+                held = self.temporary()
+                return [self.assign(held, self.expression(subject)), *self.cases(subject, held, cases)]
+            case ast.For() | ast.AsyncFor():
+                items = self.expression(node.iter)
+                return [self.for_each(node, items, self.block(node.body), self.block(node.orelse))]
+            case ast.While(test, body, otherwise):
+                spot = self.spot(node, f"while {ast.unparse(test)}")
+                return [Statement.repeat_while(spot, self.test(test), self.block(body), self.block(otherwise))]
+            case ast.Try() | ast.TryStar():
+                handlers = [self.handler(each) for each in node.handlers]
+                body, otherwise, last = map(self.block, (node.body, node.orelse, node.finalbody))
+                return [Statement.attempt(self.spot(node, "try"), body, handlers, otherwise, last)]
+            case ast.With(items, body) | ast.AsyncWith(items, body):
+                inner = self.block(body)
+                for item in reversed(items):
+                    target = item.optional_vars and self.target(item.optional_vars)
+                    manager = item.context_expr
+                    inner = [Statement.manage(self.quoted(manager), self.expression(manager), target, inner)]
+                return inner
+            case ast.FunctionDef() | ast.AsyncFunctionDef():
+                block = Block(CodeKind.function, self.tables[node.name, node.lineno])
+                return [self.define(node, self.function(node, node.name, block, lambda: self.block(node.body)))]
+            case ast.ClassDef():
+                return [self.define(node, self.class_(node))]
+            case ast.Return(value):
+                return [Statement.give_back(self.expression(value) if value else NONE)]
+            case ast.Raise(error):
+                return [Statement.evaluate(self.expression(error) if error else NONE), Statement.throw]
+            case ast.Break():
+                return [Statement.leave_loop]
+            case ast.Continue():
+                return [Statement.next_turn]
+            case ast.Pass() | ast.Global() | ast.Nonlocal() | ast.AnnAssign():
+                return []
+        raise Invalid(node.lineno, f"a {type(node).__name__} statement isn't supported")
+
+    def assign(self, variable, value):
+        return Statement.assign([Target.variable(variable)], value)
+
+    def is_switch(self, target, value):
+        is_truth = isinstance(value, ast.Constant) and isinstance(value.value, bool)
+        is_setting = isinstance(target, ast.Name) and target.id.isupper() and target.id[0] != "_"
+        return len(self.blocks) == 1 and is_truth and is_setting
+
+    def removal(self, node):
+        pop = Expression.attribute(self.spot(node), self.expression(node.value), "pop")
+        key = Argument.plain(self.expression(node.slice))
+        return Statement.evaluate(Expression.call(self.quoted(node), pop, [key]))
+
+    def load(self, node, alias):
+        if isinstance(node, ast.Import):
+            wanted = Import(alias.name, 0, Takes.whole if alias.asname else Takes.top)
+        else:
+            takes = Takes.everything if alias.name == "*" else Takes.member(alias.name)
+            wanted = Import(node.module or "", node.level, takes)
+        self.imports.append(wanted)
+        name = alias.asname or alias.name.partition(".")[0]
+        return Statement.load(self.spot(node), wanted, None if name == "*" else self.variable(name))
+
+    def for_each(self, node, items, body, otherwise):
+        spot = self.spot(node.target, f"for {ast.unparse(node.target)} in {ast.unparse(node.iter)}")
+        return Statement.for_each(spot, self.target(node.target), items, body, otherwise)
+
+    def handler(self, node):
+        kinds = node.type.elts if isinstance(node.type, ast.Tuple) else [node.type] if node.type else []
+        error = Expression.call(self.spot(node, "an exception"), self.builtin("Exception"), [])
+        naming = [self.assign(self.variable(node.name), error)] if node.name else []
+        return Handler([valid_text(ast.unparse(kind)) for kind in kinds], naming + self.block(node.body))
+
+    def builtin(self, name):
+        return Expression.variable(Variable(name, Scope.global_))
+
+    def cases(self, subject, held, cases):
+        """Turns a match into a chain of ifs. A name in a pattern may be any part of the subject."""
+        if not cases:
+            return []
+        pattern, value = cases[0].pattern, Expression.variable(held)
+        spot = self.spot(pattern, f"{ast.unparse(subject)} matches {ast.unparse(pattern)}")
+        unsure = Expression.operation(self.spot(pattern), Operator.scalar, [value])
+        match pattern:
+            case ast.MatchAs(None):
+                test = Test.holds(spot, Expression.constant(Constant.truth(True)))
+            case ast.MatchSingleton(wanted) | ast.MatchValue(ast.Constant(wanted)):
+                test = Test.equals(spot, value, constant(wanted))
+            case _:
+                test = Test.holds(spot, unsure)
+        captures = []
+        for part in ast.walk(pattern):
+            if name := getattr(part, "name", None) or getattr(part, "rest", None):
+                inner = Expression.call(self.spot(part, spot.text), self.builtin("<pattern>"), [Argument.plain(value)])
+                is_whole = part is pattern and isinstance(part, ast.MatchAs)
+                captures.append(self.assign(self.variable(name), value if is_whole else inner))
+        if cases[0].guard:
+            test = Test.both(test, self.test(cases[0].guard))
+        return [*captures, Statement.branch(test, self.block(cases[0].body), self.cases(subject, held, cases[1:]))]
+
+    # Functions and classes
+
+    def define(self, node, value):
+        for decorator in reversed(node.decorator_list):
+            value = Expression.decorate(self.quoted(decorator), self.expression(decorator), value)
+        return self.assign(self.variable(node.name), value)
+
+    def function(self, node, name, block, reduce_body):
+        given = node.args
+        positional = [each.arg for each in given.posonlyargs + given.args]
+        keywords = [each.arg for each in given.kwonlyargs]
+        parameters = [Parameter(each, ParameterKind.positional) for each in positional]
+        parameters += [Parameter(given.vararg.arg, ParameterKind.rest)] if given.vararg else []
+        parameters += [Parameter(each, ParameterKind.keyword) for each in keywords]
+        parameters += [Parameter(given.kwarg.arg, ParameterKind.rest_keyed)] if given.kwarg else []
+        with_defaults = positional[len(positional) - len(given.defaults):] + keywords
+        defaults = zip(with_defaults, given.defaults + given.kw_defaults)
+        defaults = [(each, self.expression(value)) for each, value in defaults if value]
+
+        block.names = {each.name: each.name for each in parameters} | block.names
+        block.first_parameter = positional[0] if positional else None
+        self.blocks.append(block)
+        body = reduce_body()
+        self.blocks.pop()
+        code = self.add_code(name, node.lineno, parameters, body, block.kind)
+        return Expression.function(self.spot(node), code, defaults)
+
+    def class_(self, node):
+        bases = [self.expression(each) for each in node.bases]
+        fields = [
+            Parameter(each.target.id, ParameterKind.positional)
+            for each in node.body
+            if isinstance(each, ast.AnnAssign) and isinstance(each.target, ast.Name)
+            and "ClassVar" not in ast.unparse(each.annotation)
+        ]
+        table = self.tables[node.name, node.lineno]
+        self.blocks.append(Block(CodeKind.class_, table, {"__class__": "__class__"}, class_name=node.name))
+        body = self.block(node.body)
+        self.blocks.pop()
+        code = self.add_code(node.name, node.lineno, fields, body, CodeKind.class_)
+        return Expression.class_(self.spot(node), code, bases)
+
+    # Expressions
+
+    def target(self, node):
+        match node:
+            case ast.Name(name):
+                return Target.variable(self.variable(name))
+            case ast.Attribute(owner, name):
+                return Target.attribute(self.quoted(node), self.expression(owner), name)
+            case ast.Subscript(owner, key):
+                return Target.index(self.spot(node), self.expression(owner), self.expression(key))
+            case ast.Starred(inner):
+                return self.target(inner)
+        starred = next((at for at, each in enumerate(node.elts) if isinstance(each, ast.Starred)), None)
+        return Target.unpack(self.spot(node), [self.target(each) for each in node.elts], starred)
+
+    def test(self, node):
+        match node:
+            case ast.UnaryOp(ast.Not(), inner):
+                return Test.negated(self.test(inner))
+            case ast.BoolOp(operator, values):
+                flip = Test.negated if isinstance(operator, ast.Or) else lambda test: test
+                whole, *others = [flip(self.test(each)) for each in values]
+                for other in others:
+                    whole = Test.both(whole, other)
+                return flip(whole)
+            case ast.Compare(subject, [ast.Is() | ast.Eq()], [ast.Constant(value)]):
+                return Test.equals(self.quoted(node), self.expression(subject), constant(value))
+            case ast.Compare(subject, [ast.IsNot() | ast.NotEq()], [ast.Constant(value)]):
+                return Test.negated(Test.equals(self.quoted(node), self.expression(subject), constant(value)))
+            case ast.Call(ast.Name("isinstance"), [subject, classes], []):
+                return Test.is_instance(self.quoted(node), self.expression(subject), self.expression(classes))
+        return Test.holds(self.quoted(node), self.expression(node))
+
+    def operation(self, node, operator, operands):
+        return Expression.operation(self.spot(node), operator, [self.expression(each) for each in operands if each])
+
+    def expression(self, node):
+        match node:
+            case ast.Constant(value):
+                return Expression.constant(constant(value))
+            case ast.UnaryOp(ast.USub(), ast.Constant(int(value))):
+                return Expression.constant(constant(-value))
+            case ast.Name(name):
+                return Expression.variable(self.variable(name))
+            case ast.Attribute(owner, name):
+                return Expression.attribute(self.spot(node, f".{name}"), self.expression(owner), name)
+            case ast.Subscript(owner, ast.Slice(lower, upper, step)):
+                bounds = [self.expression(each) for each in (lower, upper, step) if each]
+                return Expression.slice(self.spot(node), self.expression(owner), bounds)
+            case ast.Subscript(owner, key):
+                return Expression.index(self.spot(node), self.expression(owner), self.expression(key))
+            case ast.Call():
+                return Expression.call(self.quoted(node), self.expression(node.func), self.arguments(node))
+            case ast.BinOp():
+                operands, left = [], node
+                while isinstance(left, ast.BinOp):
+                    operands.append(left.right)
+                    left = left.left
+                return self.operation(node, Operator.arithmetic, [left, *reversed(operands)])
+            case ast.Compare(_, [ast.Is() | ast.IsNot()], [ast.Constant()]) | ast.UnaryOp(ast.Not()):
+                yes, no = (Expression.constant(Constant.truth(each)) for each in (True, False))
+                return Expression.choice(self.test(node), yes, no)
+            case ast.UnaryOp(_, operand):
+                return self.operation(node, Operator.arithmetic, [operand])
+            case ast.Compare(left, _, others):
+                return self.operation(node, Operator.scalar, [left, *others])
+            case ast.JoinedStr(parts):
+                return self.operation(node, Operator.scalar, parts)
+            case ast.FormattedValue(value, _, layout):
+                return self.operation(node, Operator.scalar, [value, layout])
+            case ast.Slice(lower, upper, step):
+                return self.operation(node, Operator.scalar, [lower, upper, step])
+            case ast.BoolOp(operator, values):
+                return self.first_that_decides(operator, values)
+            case ast.IfExp(test, yes, no):
+                return Expression.choice(self.test(test), self.expression(yes), self.expression(no))
+            case ast.List(items) | ast.Tuple(items) | ast.Set(items):
+                shape = Shape.set if isinstance(node, ast.Set) else Shape.sequence
+                return Expression.collection(self.spot(node), shape, [self.item(each) for each in items])
+            case ast.Dict(keys, values):
+                entries = [self.entry(key and self.expression(key), value) for key, value in zip(keys, values)]
+                return Expression.collection(self.spot(node), Shape.mapping, entries)
+            case ast.ListComp() | ast.SetComp() | ast.DictComp():
+                return self.comprehension(node)
+            case ast.GeneratorExp():
+                return self.lazy_comprehension(node)
+            case ast.Lambda(_, body):
+                walrus = [each.target.id for each in ast.walk(body) if isinstance(each, ast.NamedExpr)]
+                block = Block(CodeKind.function, names={name: name for name in walrus})
+                return self.function(node, "<lambda>", block, lambda: [Statement.give_back(self.expression(body))])
+            case ast.NamedExpr(target, value):
+                return Expression.bind(self.variable(target.id), self.expression(value))
+            case ast.Yield(value):
+                self.blocks[-1].kind = CodeKind.generator
+                return Expression.yield_(self.expression(value) if value else NONE)
+            case ast.YieldFrom(items):
+                self.blocks[-1].kind = CodeKind.generator
+                item = self.temporary()
+                body = [Statement.evaluate(Expression.yield_(Expression.variable(item)))]
+                loop = Statement.for_each(self.quoted(node), Target.variable(item), self.expression(items), body, [])
+                return Expression.comprehension(self.spot(node), Shape.sequence, [loop])
+            case ast.Await(value) | ast.Starred(value):
+                return self.expression(value)
+        raise Invalid(node.lineno, f"a {type(node).__name__} expression isn't supported")
+
+    def first_that_decides(self, operator, values):
+        """Turns `a or b` into `held if (held := a) else b`, and `a and b` likewise."""
+        if len(values) == 1:
+            return self.expression(values[0])
+        held = self.temporary()
+        test = Test.holds(self.quoted(values[0]), Expression.bind(held, self.expression(values[0])))
+        if isinstance(operator, ast.And):
+            test = Test.negated(test)
+        return Expression.choice(test, Expression.variable(held), self.first_that_decides(operator, values[1:]))
+
+    def item(self, node):
+        return (Argument.spread if isinstance(node, ast.Starred) else Argument.plain)(self.expression(node))
+
+    def entry(self, key, value):
+        return Argument.keyed(key, self.expression(value)) if key else Argument.spread_keyed(self.expression(value))
+
+    def arguments(self, call):
+        first = self.blocks[-1].first_parameter
+        if isinstance(call.func, ast.Name) and call.func.id == "super" and not call.args and first:
+            return [Argument.plain(Expression.variable(self.variable(name))) for name in ("__class__", first)]
+
+        # A generator expression that's passed straight to a call is taken to be used up by it.
+        plain = [
+            Argument.plain(self.comprehension(each)) if isinstance(each, ast.GeneratorExp) else self.item(each)
+            for each in call.args
+        ]
+        return plain + [self.entry(each.arg and text_constant(each.arg), each.value) for each in call.keywords]
+
+    def loops(self, node, kind, first_items, innermost):
+        """Nests a comprehension's clauses. Its variables get names that nothing else has."""
+        targets = [part for clause in node.generators for part in ast.walk(clause.target)]
+        names = {
+            part.id: f"{part.id}@{self.nodes}"
+            for part in targets if isinstance(part, ast.Name) and isinstance(part.ctx, ast.Store)
+        }
+        self.blocks.append(Block(kind, names=names, first_parameter=self.blocks[-1].first_parameter))
+        body = [innermost()]
+        for clause in reversed(node.generators):
+            for condition in reversed(clause.ifs):
+                body = [Statement.branch(self.test(condition), body, [])]
+            items = first_items if clause is node.generators[0] else self.expression(clause.iter)
+            body = [self.for_each(clause, items, body, [])]
+        self.blocks.pop()
+        return body
+
+    def comprehension(self, node):
+        def collect():
+            is_dict = isinstance(node, ast.DictComp)
+            return Statement.collect(self.entry(self.expression(node.key), node.value) if is_dict else self.item(node.elt))
+
+        shape = {ast.DictComp: Shape.mapping, ast.SetComp: Shape.set}.get(type(node), Shape.sequence)
+        spot = self.spot(node)
+        return Expression.comprehension(spot, shape, self.loops(node, None, self.expression(node.generators[0].iter), collect))
+
+    def lazy_comprehension(self, node):
+        """Turns a generator expression into a call of a generator function, as Python does."""
+        source = self.temporary()
+        body = self.loops(
+            node, CodeKind.generator, Expression.variable(source),
+            lambda: Statement.evaluate(Expression.yield_(self.expression(node.elt))),
+        )
+        parameters = [Parameter(source.name, ParameterKind.positional)]
+        code = self.add_code("<generator>", node.lineno, parameters, body, CodeKind.generator)
+        items = Argument.plain(self.expression(node.generators[0].iter))
+        return Expression.call(self.quoted(node), Expression.function(self.spot(node), code, []), [items])
