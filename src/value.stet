@@ -1,0 +1,123 @@
+// What an expression may be when the script runs.
+import ./flow { Id }
+import ./origin { Mark, Origin }
+import ./syntax { Constant }
+
+pub type Thing =
+  | constant(Constant)
+  | plain          // data that isn't None, such as a number or a string
+  | unknown        // anything at all
+  | absent         // a variable or a field that may not have been set
+  | library(Text)  // a name from outside, such as "numpy.random.seed"
+  | object(Id)
+  | part(Id)                            // something inside an object whose shape isn't known
+  | method(receiver: Id, function: Id)  // one of the script's functions, bound to an object
+  | member(Id, Text)                    // a built-in method, such as a generator's `shuffle`
+
+// A value with no things belongs to code that can't be reached.
+pub data Value { things: List<Thing> = [], origin: Origin = Origin {} }
+
+// Past this many, constants are kept as plain data, so that a long table stays cheap.
+const max_constants = 8
+
+pub fn Value.of(take thing: Thing, take origin: Origin = Origin {}) -> Value {
+  Value { things: [thing], origin }
+}
+
+pub fn Value.object(id: Id) -> Value { Value.of(:object(id)) }
+pub fn Value.nothing() -> Value { Value.of(:constant(:nothing)) }
+pub fn Value.marked(take mark: Mark) -> Value { Value.of(:plain, Origin.of(mark)) }
+
+fn Thing.is_data(self) -> Bool { self is :constant(constant) and constant is not :nothing }
+
+fn Value.allows(self, thing: Thing) -> Bool {
+  @things.has(thing) or (thing.is_data() and @things.has(:plain))
+}
+
+pub fn Value.covers(self, other: Value) -> Bool {
+  other.things.all(thing => @allows(thing)) and @origin.covers(other.origin)
+}
+
+// Makes this a value that may be either of the two.
+pub fn Value.add(edit self, other: Value) {
+  @origin.add(other.origin)
+  for thing in other.things {
+    if not @allows(thing) { @things.push(thing) }
+  }
+
+  if @things.count(thing => thing.is_data()) > max_constants { @things.push_unique(:plain) }
+  if @things.has(:plain) { @things.retain(thing => not thing.is_data()) }
+}
+
+pub fn Value.plus(take self, other: Value) -> Value {
+  var sum = self
+  sum.add(other)
+  sum
+}
+
+pub fn Value.influenced_by(take self, origin: Origin) -> Value {
+  Value { things: take @things, origin: (take @origin).plus(origin) }
+}
+
+pub fn Value.constant(self) -> Constant? {
+  [:constant(constant)] = @things else return none
+  constant
+}
+
+pub fn Value.text(self) -> Text? {
+  :text(text) = try @constant() else return none
+  text
+}
+
+pub fn Value.may_be_none(self) -> Bool { @things.has(:constant(:nothing)) }
+pub fn Value.may_be_absent(self) -> Bool { @things.has(:absent) }
+
+pub fn Value.without(take self, unwanted: Thing) -> Value {
+  var rest = self
+  rest.things.retain(thing => thing != unwanted)
+  rest
+}
+
+// The value, given that it's set. One that can be only a single constant depends on nothing.
+pub fn Value.present(take self) -> Value {
+  rest = @without(:absent)
+  if rest.things is [] | [:constant(_)] { Value { things: take rest.things } } else { rest }
+}
+
+pub fn Value.objects(self) -> List<Id> {
+  @things.filter_map(thing => if thing is :object(id) { id } else { none })
+}
+
+// Every object that this value keeps alive.
+pub fn Value.references(self) -> List<Id> {
+  var ids = List<Id>()
+  for thing in @things {
+    match thing {
+      :object(id) | :part(id) | :member(id, _) => ids.push(id)
+      :method(receiver, function) => ids.extend([receiver, function])
+      :constant(_) | :plain | :unknown | :absent | :library(_) => {}
+    }
+  }
+
+  ids
+}
+
+// The same value, once these objects have joined the older ones from their sites.
+pub fn Value.aged(self, ids: Set<Id>) -> Value {
+  var things = List<Thing>()
+  for thing in @things {
+    things.push_unique(match thing {
+      :object(id) => :object(age(id, ids))
+      :part(id) => :part(age(id, ids))
+      :member(id, name) => :member(age(id, ids), name)
+      :method(receiver, function) => :method(age(receiver, ids), age(function, ids))
+      :constant(_) | :plain | :unknown | :absent | :library(_) => thing
+    })
+  }
+
+  Value { things, origin: @origin }
+}
+
+fn age(id: Id, ids: Set<Id>) -> Id {
+  if ids.has(id) { Id { ..id, is_older: true } } else { id }
+}
