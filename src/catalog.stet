@@ -1,0 +1,127 @@
+// What the tracer knows about Python's libraries, by their dotted names.
+import ./flow { Library }
+import ./origin { Mark }
+
+pub type Role =
+  | seeds(List<Library>)
+  | draws(Library)
+  | makes_generator(Library)
+  | reads(Mark)  // its result comes from outside the code
+  | computes     // its result depends only on its arguments
+  | unknown
+
+fn words(text: Str) -> Set<Text> { Set.of(text.words().map(word => Text(word))) }
+
+// The methods of Python's and NumPy's generators that draw.
+const draw_methods = words(`
+  random randint randrange randbytes getrandbits choice choices sample shuffle uniform triangular
+  gauss normalvariate lognormvariate expovariate betavariate gammavariate paretovariate
+  vonmisesvariate weibullvariate binomialvariate rand randn random_sample random_integers ranf
+  integers permutation permuted normal standard_normal multivariate_normal lognormal binomial
+  negative_binomial multinomial poisson exponential standard_exponential gamma standard_gamma beta
+  dirichlet geometric hypergeometric laplace logistic gumbel chisquare standard_t standard_cauchy
+  pareto rayleigh vonmises wald weibull zipf
+  `)
+
+const numpy_generators =
+  words("default_rng RandomState Generator MT19937 PCG64 PCG64DXSM Philox SFC64")
+
+const torch_draws = words(
+  "rand rand_like randn randn_like randint randint_like randperm normal bernoulli multinomial poisson"
+)
+
+// Layers that draw their first weights, or draw as they run.
+const torch_layers = words(`
+  Linear Bilinear Conv1d Conv2d Conv3d ConvTranspose1d ConvTranspose2d ConvTranspose3d Embedding RNN
+  LSTM GRU LSTMCell GRUCell MultiheadAttention Transformer TransformerEncoderLayer
+  TransformerDecoderLayer functional.dropout functional.gumbel_softmax
+  `)
+
+// These seed several libraries with one call.
+const seed_everything = words(`
+  pytorch_lightning.seed_everything lightning.seed_everything lightning.pytorch.seed_everything
+  transformers.set_seed accelerate.utils.set_seed
+  `)
+
+const clocks = words(`
+  time.time time.time_ns time.perf_counter time.perf_counter_ns time.monotonic time.monotonic_ns
+  time.process_time time.clock time.localtime time.gmtime time.ctime time.strftime
+  datetime.datetime.now datetime.datetime.utcnow datetime.datetime.today datetime.date.today
+  timeit.default_timer
+  `)
+
+const other_entropy = words(`
+  os.urandom os.getrandom os.getpid os.getppid uuid.uuid1 uuid.uuid4 builtins.id threading.get_ident
+  multiprocessing.current_process
+  `)
+
+const machine_questions = words(`
+  os.path.exists os.path.isfile os.path.isdir os.path.getsize os.path.getmtime os.listdir os.scandir
+  os.walk os.getcwd os.cpu_count glob.glob glob.iglob socket.gethostname platform.node
+  multiprocessing.cpu_count torch.cuda.is_available torch.cuda.device_count
+  `)
+
+const pure_builtins = words(
+  "int float complex bool str bytes repr ascii format abs round pow divmod sum ord chr bin hex oct any all"
+)
+
+// Everything in these is taken to be a function of its arguments, unless it's listed above.
+const pure_modules = words(
+  "math cmath statistics operator hashlib zlib binascii base64 struct string fractions decimal numpy"
+)
+
+pub fn is_draw_method(name: Str) -> Bool { draw_methods.has(name) }
+
+fn is_lower_case(name: Str) -> Bool { not name.has('.') and name == name.lower_ascii() }
+
+// What a name in a library's random module does.
+fn random_role(library: Library, name: Str) -> Role {
+  match name {
+    "seed" | "manual_seed" | "set_seed" => :seeds([library])
+    "Random" => :makes_generator(:python)
+    _ if numpy_generators.has(name) => :makes_generator(library)
+    _ if is_lower_case(name) => :draws(library)
+    else => :unknown
+  }
+}
+
+fn torch_role(name: Str) -> Role {
+  match name {
+    "seed" | "manual_seed" | "random.seed" | "random.manual_seed" => :seeds([:torch])
+    "Generator" => :makes_generator(:torch)
+    "nn.init.zeros_" | "nn.init.ones_" | "nn.init.constant_" | "nn.init.calculate_gain" => :computes
+    "utils.data.random_split" => :draws(:torch)
+    _ if torch_draws.has(name) or name.starts_with("nn.init.") => :draws(:torch)
+    _ if name.strip_prefix("nn.") is some(layer) and torch_layers.has(layer) => :draws(:torch)
+    else => :unknown
+  }
+}
+
+pub fn role(name: Str) -> Role {
+  if clocks.has(name) { return :reads(:entropy("the clock")) }
+  if other_entropy.has(name) { return :reads(:entropy(shown(name))) }
+  if machine_questions.has(name) { return :reads(:machine(shown(name))) }
+  if seed_everything.has(name) { return :seeds([:python, :numpy, :torch]) }
+  if name.ends_with("keras.utils.set_random_seed") { return :seeds([:python, :numpy, :tensorflow]) }
+  if name.strip_prefix("random.") is some(rest) { return random_role(:python, rest) }
+  if name.strip_prefix("numpy.random.") is some(rest) { return random_role(:numpy, rest) }
+  if name.strip_prefix("tensorflow.random.") is some(rest) { return random_role(:tensorflow, rest) }
+  if name.strip_prefix("torch.") is some(rest) { return torch_role(rest) }
+  if name.strip_prefix("builtins.") is some(rest) and pure_builtins.has(rest) { return :computes }
+  if pure_modules.has(name.cut('.').0) { :computes } else { :unknown }
+}
+
+// A name as the report gives it.
+pub fn shown(name: Str) -> Text { "{name.trim_prefix("builtins.")}()" }
+
+test role {
+  "random.seed"              => :seeds([:python])
+  "numpy.random.seed"        => :seeds([:numpy])
+  "numpy.random.default_rng" => :makes_generator(:numpy)
+  "numpy.random.rand"        => :draws(:numpy)
+  "numpy.mean"               => :computes
+  "torch.nn.Linear"          => :draws(:torch)
+  "torch.cuda.manual_seed"   => :unknown
+  "time.time"                => :reads(:entropy("the clock"))
+  "randomness.seed"          => :unknown
+}

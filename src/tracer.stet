@@ -1,0 +1,129 @@
+// Walks through a script as Python would, but with every value standing for all that it may be, and
+// records each seeding and draw. A function is followed afresh for each chain of calls.
+part tracer/statements, tracer/expressions, tracer/calls, tracer/library, tracer/streams
+
+import ./catalog
+import ./flow { Event, Id, Library, Step, Stream }
+import ./heap { CodeId, Heap, Key, Kind, Time }
+import ./origin { Origin, Site }
+import ./syntax { Argument, Code, Expression, Import, Spot, Statement, Target, Variable }
+import ./trace { Action, Deed, Place, Trace }
+import ./value { Thing, Value }
+
+// One of the user's files. The script is the first.
+pub data Source { file: Text, codes: List<Frozen<Code>> }
+
+// What sets a site apart from the others below the same one.
+type Detail = node(Size) | body(CodeId) | made(Kind)
+
+// All the runs that have got to one point.
+data State { heap: Heap, tip: Size }
+
+// The code that's running.
+data Activation { module: Size, frame: Id, context: Site }
+
+type Tracer {
+  sources: List<Source>,
+  trace: Trace,
+  state: State,
+  running: Activation,
+  sites: Map<(Site, Detail), Site> = Map(),
+  modules: List<Id> = [],
+  time: Time = 0,
+}
+
+pub fn follow(take sources: List<Source>) -> Trace {
+  var tracer = Tracer.new(sources)
+  tracer.run_script()
+  take tracer.trace
+}
+
+// The site that all the others are below.
+const root: Site = 0
+
+fn Tracer.new(take sources: List<Source>) -> Tracer {
+  trace = Trace {
+    files: sources.map(source => source.file),
+    places: [Place { file: 0, line: 1, text: "", caller: none }],
+    steps: [Step { event: :start }],
+    actions: [],
+    libraries: Map(),
+  }
+
+  var tracer = Tracer {
+    sources,
+    trace,
+    state: State { heap: Heap.new(), tip: 0 },
+    running: Activation { module: 0, frame: Id { site: root }, context: root },
+  }
+
+  for module in 0..tracer.sources.size {
+    id = tracer.create(root, :module(module))
+    tracer.modules.push(id)
+  }
+
+  tracer
+}
+
+fn Tracer.run_script(edit self) {
+  @running = Activation { module: 0, frame: @modules[0], context: root }
+  code = @code(CodeId { module: 0, code: @sources[0].codes.size - 1 })
+  @run(code.body)
+}
+
+fn Tracer.code(self, id: CodeId) -> Frozen<Code> { @sources[id.module].codes[id.code] }
+
+fn Tracer.tick(edit self) -> Time {
+  @time += 1
+  @time
+}
+
+// The site of a node in the code that's running.
+fn Tracer.site(edit self, spot: Spot) -> Site {
+  context = @running.context
+  if @sites.get((context, :node(spot.node))) is some(site) { return site }
+  caller = if context == root { none } else { some(context) }
+  place = Place { file: @running.module, line: spot.line, text: spot.text, caller }
+  @add_site(context, :node(spot.node), place)
+}
+
+// A site for one of several things that happen at the same place.
+fn Tracer.below(edit self, parent: Site, detail: Detail) -> Site {
+  if @sites.get((parent, detail)) is some(site) { return site }
+  @add_site(parent, detail, @trace.places[parent])
+}
+
+fn Tracer.add_site(edit self, parent: Site, detail: Detail, take place: Place) -> Site {
+  site = @trace.places.size
+  @trace.places.push(place)
+  @sites[(parent, detail)] = site
+  site
+}
+
+fn Tracer.create(edit self, at: Site, kind: Kind, is_many: Bool = false) -> Id {
+  site = @below(at, :made(kind))
+  @state.heap.create(site, kind, @tick(), is_many)
+}
+
+fn Tracer.kind(self, id: Id) -> Kind { @state.heap.kind(id) }
+fn Tracer.read(self, id: Id, key: Key) -> Value { @state.heap.read(id, key) }
+
+fn Tracer.write(edit self, id: Id, key: Key, take value: Value, is_certain: Bool = true) {
+  @state.heap.write(id, key, value, is_certain, @tick())
+}
+
+fn Tracer.link(edit self, from: Size, to: Size) { @trace.steps[from].next.push_unique(to) }
+
+fn Tracer.new_step(edit self, take step: Step) -> Size {
+  @trace.steps.push(step)
+  @trace.steps.size - 1
+}
+
+// Adds a step after the current one, and moves to it.
+fn Tracer.advance(edit self, take step: Step) {
+  next = @new_step(step)
+  @link(@state.tip, next)
+  @state.tip = next
+}
+
+fn Tracer.unknown(self, why: Str) -> Value { Value.of(:unknown, Origin.of(:unknown(why))) }

@@ -1,0 +1,34 @@
+// Calls of code that isn't the user's.
+part of tracer
+
+// A loop such as `node = node.parent` would lengthen a name forever.
+const max_dots = 8
+
+fn Tracer.library_member(self, path: Str, name: Str) -> Value {
+  if path.count(".") >= max_dots { return @unknown(path) }
+  Value.of(:library("{path}.{name}"))
+}
+
+fn Tracer.origin_of_all(self, arguments: Arguments) -> Origin {
+  var origin = Origin {}
+  for value in arguments.all() { origin.add(@origin_of(value)) }
+  origin
+}
+
+fn Tracer.call_library(edit self, at: Site, name: Str, arguments: Arguments) -> Value {
+  match catalog.role(name) {
+    :seeds(libraries) => {
+      for library in libraries { @seed(at, [:shared(library)], arguments.seed()) }
+      Value.nothing()
+    }
+    :draws(library) => @draw(at, [:shared(library)], arguments)
+    :makes_generator(library) => @make_generator(at, library, arguments.seed())
+    :reads(mark) => Value.marked(mark).influenced_by(@origin_of_all(arguments))
+    :computes => Value.of(:plain, @origin_of_all(arguments))
+    :unknown => @call_unknown(at, arguments)
+  }
+}
+
+fn Tracer.call_unknown(edit self, at: Site, _arguments: Arguments) -> Value {
+  @unknown(@trace.places[at].text)
+}

@@ -1,0 +1,34 @@
+part of tracer
+
+fn Tracer.run(edit self, statements: [Statement]) {
+  for statement in statements { @run_one(statement) }
+}
+
+fn Tracer.run_one(edit self, statement: Statement) {
+  match statement {
+    :evaluate(expression) => _ = @evaluate(expression)
+    :assign(targets, expression) => {
+      value = @evaluate(expression)
+      for target in targets { @assign(target, value) }
+    }
+    :load(spot, wanted, variable) => @load(@site(spot), wanted, variable)
+    else => panic("this statement isn't followed yet")
+  }
+}
+
+fn Tracer.assign(edit self, target: Target, value: Value) {
+  match target {
+    :variable(variable) => @set_variable(variable, value)
+    else => panic("this target isn't followed yet")
+  }
+}
+
+fn Tracer.load(edit self, _at: Site, wanted: Import, variable: Variable?) {
+  name = match wanted.takes {
+    :top => Text(wanted.module.cut('.').0)
+    :whole | :everything => wanted.module
+    :member(member) => "{wanted.module}.{member}"
+  }
+
+  if variable is some(named) { @set_variable(named, Value.of(:library(name))) }
+}
