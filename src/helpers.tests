@@ -1,10 +1,10 @@
 // A test's script says in a comment on each line what should be found there.
+import ./report { Report }
 import ./syntax { Parser }
 import ./trace { Trace }
 import ./tracer
-import ./verdicts { Verdicts }
 
-// These imports take the place of the script's first line, so its lines keep their numbers.
+// Every script starts with this line.
 const imports = "import os, sys, time, random, torch, numpy as np; from random import Random"
 
 pub fn traced(script: Str) -> Trace {
@@ -15,19 +15,16 @@ pub fn traced(script: Str) -> Trace {
 // The script, with its comments replaced by what the tracer found.
 pub fn annotated(script: Str) -> Text {
   trace = traced(script)
-  verdicts = Verdicts.of(trace)
+  found = Report.of(trace)
   var tags = Map<Size, List<Text>>()
-  for action in trace.actions {
-    if action.deed is :draw {
-      line = trace.places[action.site].line
-      tags.get_or_insert(line, []).push_unique(Text(verdicts.on(action.site).name))
-    }
+  for draw in found.draws {
+    tags.get_or_insert(trace.places[draw.site].line, []).push_unique(Text(draw.verdict.name))
   }
 
   var lines = List<Text>()
   for at, line in script.lines() {
     code = line.cut_text("  # ").0
-    lines.push(if tags.get(at + 2) is some(found) { "{code}  # {found.join(", ")}" } else { code })
+    lines.push(if tags.get(at + 2) is some(words) { "{code}  # {words.join(", ")}" } else { code })
   }
 
   lines.join("\n")
@@ -36,4 +33,10 @@ pub fn annotated(script: Str) -> Text {
 pub fn check(script: Str) {
   found = annotated(script).lines().map(line => Text(line))
   for at, line in script.lines() { expect found[at] == line }
+}
+
+// Each finding's kind and line, as in "never_seeded 3". The script's own first line is line 2.
+pub fn findings_in(script: Str) -> List<Text> {
+  trace = traced(script)
+  Report.of(trace).findings.map(finding => "{finding.kind.name} {trace.places[finding.site].line}")
 }

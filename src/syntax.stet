@@ -51,6 +51,7 @@ pub type Target =
   | index(Spot, Expression, Expression)
   | unpack(Spot, List<Target>, starred: Size?)
 
+// allow(deep-input): Python's recursion limit keeps the tree to a few hundred levels.
 pub type Statement =
   | evaluate(Expression)
   | assign(List<Target>, Expression)

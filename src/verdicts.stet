@@ -1,12 +1,26 @@
-// Judges each draw of a trace.
-import ./flow
-import ./origin { Site }
-import ./trace { Trace }
+// Judges each draw of a trace, and looks back from it for its seedings and for what's wrong.
+import ./flow { Standard, Stream }
+import ./origin { Mark, Site }
+import ./trace { Action, Trace }
 
 pub table Verdict | word: Str {
   repeatable      | "repeatable"
   unknown         | "unknown"
   unrepeatable    | "NOT REPEATABLE"
+}
+
+// Why a draw isn't repeatable. Each Site is a seeding's.
+pub type Cause =
+  | never_seeded(Stream)
+  | before_seeding(Site)
+  | sometimes_unseeded(Site)
+  | bad_seed(Site, Mark)
+
+pub data Draw {
+  site: Site,
+  verdict: Verdict,
+  seedings: List<Site>,  // those that may be the latest when it runs
+  cause: Cause?,
 }
 
 pub type Verdicts { doubted: Set<Site>, refuted: Set<Site> }
@@ -19,11 +33,103 @@ pub fn Verdicts.of(trace: Trace) -> Verdicts {
 }
 
 pub fn Verdicts.on(self, draw: Site) -> Verdict {
-  if not @doubted.has(draw) {
-    :repeatable
-  } else if @refuted.has(draw) {
-    :unrepeatable
+  // Only the proved rule can make a draw repeatable.
+  claim (result is :repeatable) == not @doubted.has(draw)
+
+  if not @doubted.has(draw) { return :repeatable }
+  if @refuted.has(draw) { :unrepeatable } else { :unknown }
+}
+
+// The first of these marks that's bad enough to explain the verdict.
+fn Verdicts.blame(self, marks: [Mark], verdict: Verdict) -> Mark? {
+  if verdict is :unrepeatable {
+    marks.first_where(mark => not flow.is_reliable(mark, @refuted, :lenient))
   } else {
-    :unknown
+    marks.first_where(mark => not flow.is_reliable(mark, @doubted, :strict))
   }
+}
+
+// The trace's graph, read backwards.
+type Past { earlier: List<List<Size>>, action_at: Map<Size, Size> }
+
+fn Past.of(trace: Trace) -> Past {
+  var past = Past { earlier: List.filled(trace.steps.size, List<Size>()), action_at: Map() }
+  for at, step in trace.steps {
+    for next in step.next { past.earlier[next].push(at) }
+  }
+
+  for index, action in trace.actions { past.action_at[action.step] = index }
+  past
+}
+
+// The actions on a stream that may lead up to a draw, back to the latest seeding on each path.
+data History { actions: List<Size> = [], unseeded: Stream? = none }
+
+fn Past.search(self, trace: Trace, stream: Stream, from: [Size], edit history: History) {
+  var is_seen = List.filled(trace.steps.size, false), pending = copy from
+  while pending.pop() is some(later) {
+    for at in @earlier[later] {
+      if replace(edit is_seen[at], true) { continue }
+      if at == 0 and stream is not :own(_) { history.unseeded = stream }
+      if @action_at.get(at) is some(index) and trace.actions[index].stream == stream {
+        history.actions.push(index)
+        if trace.actions[index].deed is :left_unseeded { history.unseeded = stream }
+      }
+
+      if not trace.steps[at].seeds(stream) { pending.push(at) }
+    }
+  }
+}
+
+fn unseeded_cause(trace: Trace, stream: Stream, first_step: Size) -> Cause {
+  seeding = trace.actions.first_where(
+    action => action.deed is :seeding(_) and action.stream == stream
+  ) else return :never_seeded(stream)
+  if seeding.step > first_step {
+    :before_seeding(seeding.site)
+  } else {
+    :sometimes_unseeded(seeding.site)
+  }
+}
+
+fn Verdicts.cause(self, trace: Trace, first: Action, history: History) -> Cause? {
+  verdict = @on(first.site)
+  if verdict is :repeatable { return none }
+  if history.unseeded is some(stream) { return unseeded_cause(trace, stream, first.step) }
+  for index in history.actions {
+    action = trace.actions[index]
+    if trace.steps[action.step].event is :seed(_, origin)
+        and @blame(origin.marks, verdict) is some(mark) {
+      return :bad_seed(action.site, mark)
+    }
+  }
+
+  panic("a draw is only doubted for something in its history")
+}
+
+// Every draw, in the order in which they're first reached.
+pub fn Verdicts.draws(self, trace: Trace) -> List<Draw> {
+  past = Past.of(trace)
+  var visits = Map<Site, List<Action>>()
+  for action in trace.actions {
+    if action.deed is :draw { visits.get_or_insert(action.site, []).push(action) }
+  }
+
+  visits.map((site, actions) => {
+    var history = History {}
+    for stream in Set.of(actions.map(action => action.stream)) {
+      steps = actions.filter(action => action.stream == stream).map(action => action.step)
+      past.search(trace, stream, steps, edit history)
+    }
+
+    history.actions.sort()
+    var seedings = List<Site>()
+    for index in history.actions {
+      if trace.actions[index].deed is :seeding(_) {
+        seedings.push_unique(trace.actions[index].site)
+      }
+    }
+
+    Draw { site, verdict: @on(site), seedings, cause: @cause(trace, actions[0], history) }
+  })
 }

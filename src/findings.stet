@@ -1,0 +1,93 @@
+// Puts what's wrong with a script into words.
+import ./flow { Stream }
+import ./origin { Mark, Site }
+import ./trace { Trace }
+import ./verdicts { Cause, Draw }
+
+pub table Kind       | label: Str {
+  never_seeded       | "never seeded"
+  before_seeding     | "draw before seeding"
+  sometimes_unseeded | "not always seeded"
+  unrepeatable_seed  | "unrepeatable seed"
+  unknown_seed       | "can't tell"
+}
+
+pub data Finding { site: Site, kind: Kind, message: Text }
+
+// Names the source of a value, to follow the word "from".
+pub fn source(trace: Trace, mark: Mark) -> Text? {
+  match mark {
+    :option(name) | :file(name) | :machine(name) | :entropy(name) => name
+    :unknown(code) => "{shortened(code)}, which can't be followed"
+    :draw(site) => "the generator used at {trace.location(site)}"
+    :turn(_) => none
+  }
+}
+
+const max_code_chars = 48
+
+pub fn shortened(code: Str) -> Text {
+  if code.char_count() <= max_code_chars {
+    code
+  } else {
+    "{code.first_bytes(max_code_chars - 3)}..."
+  }
+}
+
+fn quoted(trace: Trace, site: Site) -> Text { "`{shortened(trace.places[site].text)}`" }
+
+pub fn stream_name(trace: Trace, stream: Stream) -> Text {
+  match stream {
+    :shared(library) => library.title
+    :own(id) => "the generator made at {trace.location(id.site)}"
+    :system => "the operating system's generator"
+    :untraced => "a generator that can't be traced"
+  }
+}
+
+fn never_seeded(trace: Trace, stream: Stream) -> Text {
+  problem = "draws from {stream_name(trace, stream)}, which is never seeded"
+  other = trace.actions.first_where(action => action.deed is :seeding(_)) else return problem
+  "{problem}. The seed at {trace.location(other.site)} is for another generator"
+}
+
+fn explain(trace: Trace, draw: Draw, cause: Cause) -> (Kind, Text) {
+  match cause {
+    :never_seeded(stream) => (:never_seeded, never_seeded(trace, stream))
+    :before_seeding(seeding) =>
+      (:before_seeding, "can run before its generator is seeded at {trace.location(seeding)}")
+    :sometimes_unseeded(seeding) => (
+      :sometimes_unseeded,
+      "can be reached by a path that misses the seeding at {trace.location(seeding)}",
+    )
+    :bad_seed(seeding, mark) => (
+      if draw.verdict is :unknown { :unknown_seed } else { :unrepeatable_seed },
+      "is seeded at {trace.location(seeding)} from {source(trace, mark) else panic("a turn isn't blamed")}",
+    )
+  }
+}
+
+// One finding for each cause, at the first draw that it spoils.
+pub fn of_draws(trace: Trace, draws: [Draw]) -> List<Finding> {
+  var spoiled = Map<(Kind, Text), List<Site>>()
+  for draw in draws {
+    if draw.cause is some(cause) {
+      spoiled.get_or_insert(explain(trace, draw, cause), []).push(draw.site)
+    }
+  }
+
+  spoiled.map((problem, sites) => {
+    others = Set.of(sites.map(site => trace.location(site))).size - 1
+    more = if others > 0 {
+      " This affects draws on {others.with_noun("more line", "more lines")}."
+    } else {
+      ""
+    }
+
+    Finding {
+      site: sites[0],
+      kind: problem.0,
+      message: "{quoted(trace, sites[0])} {problem.1}.{more}",
+    }
+  })
+}

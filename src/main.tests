@@ -1,0 +1,57 @@
+import server/scenarios { CommandResult, run_command }
+
+const late_seed = `
+  import random
+  import numpy as np
+  order = random.sample(data, 5)
+  random.seed(42)
+  print(random.random())
+  print(np.random.rand())
+  print(np.random.randn())
+  `
+
+const late_seed_report = """
+  Python's shared generator (random)
+    a.py:3  draw  random.sample(data, 5)  NOT REPEATABLE
+    a.py:4  seed  random.seed(42)         fixed at 42
+    a.py:5  draw  random.random()         repeatable, seeded at a.py:4
+
+  NumPy's shared generator (numpy.random)
+    a.py:6  draw  np.random.rand()   NOT REPEATABLE
+    a.py:7  draw  np.random.randn()  NOT REPEATABLE
+
+  a.py:3: draw before seeding
+    `random.sample(data, 5)` can run before its generator is seeded at a.py:4.
+
+  a.py:6: never seeded
+    `np.random.rand()` draws from NumPy's shared generator (numpy.random), which is never seeded. The seed at a.py:4 is for another generator. This affects draws on 1 more line.
+
+  4 draws: 1 repeatable, 0 unknown, 3 not repeatable. 2 findings.
+
+  """
+
+fn with_files(files: [(Str, [u8])], scene: fn()) {
+  scenarios.run(main, autostart: false, files: files, scene)
+}
+
+test "the map comes first, then the findings and a count" with scenarios {
+  with_files([("a.py", late_seed)], () => {
+    expect run_command("a.py") == CommandResult { exit_code: 1, stdout: late_seed_report }
+  })
+}
+
+test "a script with no findings exits with 0" with scenarios {
+  with_files([("a.py", ""), ("b.py", "import random\nrandom.Random(1).random()")], () => {
+    expect run_command("a.py") == CommandResult { stdout: "No random draws were found.\n" }
+    expect run_command("b.py").exit_code == 0
+  })
+}
+
+test "a script that can't be read exits with 2" with scenarios {
+  with_files([("a.py", "x = 1\ny = (")], () => {
+    expect run_command("a.py")
+      == CommandResult { exit_code: 2, stderr: "seedtrace: a.py:2: '(' was never closed\n" }
+    expect run_command("b.py")
+      == CommandResult { exit_code: 2, stderr: "seedtrace: \"b.py\": no such file or folder\n" }
+  })
+}

@@ -1,0 +1,125 @@
+// The map of the streams, then the findings, then a count of the draws.
+import unicode
+import ./findings { Finding }
+import ./flow { Stream }
+import ./origin { Origin, Site }
+import ./syntax { Constant }
+import ./trace { Action, Trace }
+import ./verdicts { Draw, Verdict, Verdicts }
+
+pub data Report { draws: List<Draw>, findings: List<Finding> }
+
+pub fn Report.of(trace: Trace) -> Report {
+  draws = Verdicts.of(trace).draws(trace)
+  var found = findings.of_draws(trace, draws)
+  found.sort_by(finding => (trace.places[finding.site].file, trace.places[finding.site].line))
+  Report { draws, findings: found }
+}
+
+fn literal(constant: Constant) -> Text {
+  match constant {
+    :nothing => "None"
+    :truth(is_true) => if is_true { "True" } else { "False" }
+    :integer(number) => "{number}"
+    :text(text) => "'{text}'"
+    :other(text) => text
+  }
+}
+
+// Where a seed comes from, over all the visits to its site.
+fn seed_note(trace: Trace, visits: [Action]) -> Text {
+  var origin = Origin {}
+  for action in visits {
+    if trace.steps[action.step].event is :seed(_, source) { origin.add(source) }
+  }
+
+  sources = Set.of(origin.marks.filter_map(mark => findings.source(trace, mark))).keys()
+  if not sources.is_empty() { return "from {sources.join(" and ")}" }
+  if visits[0].deed is :seeding(some(constant))
+      and visits.all(action => action.deed == visits[0].deed) {
+    return "fixed at {findings.shortened(literal(constant))}"
+  }
+
+  "from fixed values"
+}
+
+fn draw_note(trace: Trace, draw: Draw) -> Text {
+  if draw.verdict is not :repeatable { return draw.verdict.word }
+  seedings = Set.of(draw.seedings.map(site => trace.location(site))).keys()
+  "repeatable, seeded at {seedings.join(" or ")}"
+}
+
+// The calls that led to a site, the nearest first.
+fn callers(trace: Trace, site: Site) -> Text {
+  var locations = List<Text>(), at = site
+  while trace.places[at].caller is some(caller) {
+    locations.push(trace.location(caller))
+    at = caller
+  }
+
+  locations.dedup()
+  if locations.is_empty() { "" } else { " (by way of {locations.join(", ")})" }
+}
+
+fn heading(trace: Trace, stream: Stream) -> Text {
+  name = findings.stream_name(trace, stream)
+  "{name[..1].upper_ascii()}{name[1..]}{if stream is :own(id) { callers(trace, id.site) } else { "" }}"
+}
+
+fn indented(rows: [List<Text>]) -> Text {
+  unicode.format_table(rows, []).lines().map(line => "  {line}\n").join("")
+}
+
+fn Report.stream_map(self, trace: Trace) -> Text {
+  draw_at = Map.of(@draws, draw => (draw.site, draw))
+  var streams = Map<Stream, Map<Site, List<Action>>>()
+  for action in trace.actions {
+    streams.get_or_insert(action.stream, Map()).get_or_insert(action.site, []).push(action)
+  }
+
+  var text = ""
+  for stream, sites in streams {
+    var rows = Set<List<Text>>()
+    for site, visits in sites {
+      (verb, note) = match visits[0].deed {
+        :seeding(_) => ("seed", seed_note(trace, visits))
+        :left_unseeded => ("make", Text("with no seed"))
+        :draw => ("draw", draw_note(trace, draw_at[site]))
+      }
+
+      rows.put([trace.location(site), verb, findings.shortened(trace.places[site].text), note])
+    }
+
+    text.add("{heading(trace, stream)}\n{indented(rows.keys())}\n")
+  }
+
+  text
+}
+
+// A draw that's reached by several chains of calls counts once, under its worst verdict.
+fn Report.summary(self, trace: Trace) -> Text {
+  var worst = Map<(Text, Text), Verdict>()
+  for draw in @draws {
+    key = (trace.location(draw.site), trace.places[draw.site].text)
+    edit verdict = worst.get_or_insert(key, draw.verdict)
+    if Int(draw.verdict) > Int(verdict) { verdict = draw.verdict }
+  }
+
+  if worst.is_empty() { return "No random draws were found.\n" }
+  counts = Verdict.all.map(wanted => {
+    "{worst.count((_, verdict) => verdict == wanted)} {wanted.word.lower_ascii()}"
+  })
+
+  "{worst.size.with_noun("draw", "draws")}: {counts.join(", ")}. "
+    + "{@findings.size.with_noun("finding", "findings")}.\n"
+}
+
+pub fn Report.text(self, trace: Trace) -> Text {
+  var text = @stream_map(trace)
+  for finding in @findings {
+    text.add("{trace.location(finding.site)}: {finding.kind.label}{callers(trace, finding.site)}\n")
+    text.add("  {finding.message}\n\n")
+  }
+
+  text + @summary(trace)
+}
