@@ -8,6 +8,7 @@ pub type Role =
   | makes_generator(Library)
   | reads(Mark)  // its result comes from outside the code
   | computes     // its result depends only on its arguments
+  | exits
   | unknown
 
 fn words(text: Str) -> Set<Text> { Set.of(text.words().map(word => Text(word))) }
@@ -98,6 +99,7 @@ fn torch_role(name: Str) -> Role {
 }
 
 pub fn role(name: Str) -> Role {
+  if name is "sys.exit" | "os._exit" | "builtins.exit" | "builtins.quit" { return :exits }
   if clocks.has(name) { return :reads(:entropy("the clock")) }
   if other_entropy.has(name) { return :reads(:entropy(shown(name))) }
   if machine_questions.has(name) { return :reads(:machine(shown(name))) }
@@ -109,6 +111,11 @@ pub fn role(name: Str) -> Role {
   if name.strip_prefix("torch.") is some(rest) { return torch_role(rest) }
   if name.strip_prefix("builtins.") is some(rest) and pure_builtins.has(rest) { return :computes }
   if pure_modules.has(name.cut('.').0) { :computes } else { :unknown }
+}
+
+// Whether a name is surely a module or a function, and not a setting of some library.
+pub fn is_known(name: Str) -> Bool {
+  name is "random" | "numpy.random" or role(name) is not :unknown
 }
 
 // A name as the report gives it.

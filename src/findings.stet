@@ -1,6 +1,7 @@
 // Puts what's wrong with a script into words.
 import ./flow { Stream }
 import ./origin { Mark, Site }
+import ./shifts { Shift }
 import ./trace { Trace }
 import ./verdicts { Cause, Draw }
 
@@ -9,6 +10,8 @@ pub table Kind       | label: Str {
   before_seeding     | "draw before seeding"
   sometimes_unseeded | "not always seeded"
   unrepeatable_seed  | "unrepeatable seed"
+  left_to_chance     | "left to chance"
+  shift              | "optional step shifts later draws"
   unknown_seed       | "can't tell"
 }
 
@@ -22,6 +25,10 @@ pub fn source(trace: Trace, mark: Mark) -> Text? {
     :draw(site) => "the generator used at {trace.location(site)}"
     :turn(_) => none
   }
+}
+
+fn blamed(trace: Trace, mark: Mark) -> Text {
+  source(trace, mark) else panic("a loop's turn is never what's wrong with a seed")
 }
 
 const max_code_chars = 48
@@ -60,9 +67,13 @@ fn explain(trace: Trace, draw: Draw, cause: Cause) -> (Kind, Text) {
       :sometimes_unseeded,
       "can be reached by a path that misses the seeding at {trace.location(seeding)}",
     )
+    :chance(test, mark) => (
+      if draw.verdict is :unknown { :unknown_seed } else { :left_to_chance },
+      "depends on {quoted(trace, test)} at {trace.location(test)}, which takes a value from {blamed(trace, mark)}",
+    )
     :bad_seed(seeding, mark) => (
       if draw.verdict is :unknown { :unknown_seed } else { :unrepeatable_seed },
-      "is seeded at {trace.location(seeding)} from {source(trace, mark) else panic("a turn isn't blamed")}",
+      "is seeded at {trace.location(seeding)} from {blamed(trace, mark)}",
     )
   }
 }
@@ -90,4 +101,12 @@ pub fn of_draws(trace: Trace, draws: [Draw]) -> List<Finding> {
       message: "{quoted(trace, sites[0])} {problem.1}.{more}",
     }
   })
+}
+
+pub fn of_shift(trace: Trace, shift: Shift) -> Finding {
+  message =
+    "Whether {quoted(trace, shift.optional)} runs depends on {quoted(trace, shift.test)} at "
+      + "{trace.location(shift.test)}, and it changes what {quoted(trace, shift.later)} draws at "
+      + "{trace.location(shift.later)}. Give the step a generator of its own."
+  Finding { site: shift.optional, kind: :shift, message }
 }

@@ -3,6 +3,7 @@ import unicode
 import ./findings { Finding }
 import ./flow { Stream }
 import ./origin { Origin, Site }
+import ./shifts
 import ./syntax { Constant }
 import ./trace { Action, Trace }
 import ./verdicts { Draw, Verdict, Verdicts }
@@ -10,8 +11,23 @@ import ./verdicts { Draw, Verdict, Verdicts }
 pub data Report { draws: List<Draw>, findings: List<Finding> }
 
 pub fn Report.of(trace: Trace) -> Report {
-  draws = Verdicts.of(trace).draws(trace)
+  verdicts = Verdicts.of(trace)
+  draws = verdicts.draws(trace)
   var found = findings.of_draws(trace, draws)
+  for shift in shifts.find(trace, verdicts) { found.push(findings.of_shift(trace, shift)) }
+
+  // Several chains of calls may lead to the same finding, and several tests may guard one step.
+  var seen = Set<(Text, findings.Kind, Text)>()
+  found.retain(finding => {
+    seen.put(
+      (
+        trace.location(finding.site),
+        finding.kind,
+        if finding.kind is :shift { "" } else { finding.message },
+      )
+    )
+  })
+
   found.sort_by(finding => (trace.places[finding.site].file, trace.places[finding.site].line))
   Report { draws, findings: found }
 }

@@ -239,7 +239,7 @@ class Reducer:
                 is_whole = part is pattern and isinstance(part, ast.MatchAs)
                 captures.append(self.assign(self.variable(name), value if is_whole else inner))
         if cases[0].guard:
-            test = Test.both(test, self.test(cases[0].guard))
+            test = Test.both(self.quoted(cases[0].guard), test, self.test(cases[0].guard))
         return [*captures, Statement.branch(test, self.block(cases[0].body), self.cases(subject, held, cases[1:]))]
 
     # Functions and classes
@@ -307,7 +307,7 @@ class Reducer:
                 flip = Test.negated if isinstance(operator, ast.Or) else lambda test: test
                 whole, *others = [flip(self.test(each)) for each in values]
                 for other in others:
-                    whole = Test.both(whole, other)
+                    whole = Test.both(self.quoted(node), whole, other)
                 return flip(whole)
             case ast.Compare(subject, [ast.Is() | ast.Eq()], [ast.Constant(value)]):
                 return Test.equals(self.quoted(node), self.expression(subject), constant(value))

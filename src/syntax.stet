@@ -43,7 +43,7 @@ pub type Test =
   | equals(Spot, Expression, Constant)
   | is_instance(Spot, Expression, classes: Expression)
   | negated(Test)
-  | both(Test, Test)
+  | both(Spot, Test, Test)
 
 pub type Target =
   | variable(Variable)

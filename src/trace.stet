@@ -1,6 +1,6 @@
 // What the tracer found: the graph of seedings and draws, and the code that each step stands for.
-import ./flow { Library, Step, Stream }
-import ./origin { Site }
+import ./flow { Step, Stream }
+import ./origin { Origin, Site }
 import ./syntax { Constant }
 
 pub data Place {
@@ -10,20 +10,28 @@ pub data Place {
   caller: Site?,  // the call that led to this code
 }
 
+pub type GuardKind =
+  | branch    // a test in the code
+  | dispatch  // which of several things a value is
+
+// One outcome of a choice.
+pub data Guard { site: Site, arm: Size, kind: GuardKind, origin: Origin }
+
+pub fn Guard.is_same_arm(self, other: Guard) -> Bool { @site == other.site and @arm == other.arm }
+
 pub type Deed =
   | seeding(Constant?)  // with its seed, if that can be just one constant
   | left_unseeded       // a generator is made with no seed
   | draw
 
 // One visit to a seeding or a draw. A site in a loop is visited several times.
-pub data Action { deed: Deed, stream: Stream, site: Site, step: Size }
+pub data Action { deed: Deed, stream: Stream, site: Site, step: Size, guards: List<Frozen<Guard>> }
 
 pub data Trace {
   files: List<Text>,
   places: List<Place>,  // one for each site
   steps: List<Step>,
   actions: List<Action>,
-  libraries: Map<Site, Library>,  // which kind of generator each site makes
 }
 
 pub fn Trace.location(self, site: Site) -> Text {

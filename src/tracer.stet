@@ -1,13 +1,20 @@
 // Walks through a script as Python would, but with every value standing for all that it may be, and
 // records each seeding and draw. A function is followed afresh for each chain of calls.
-part tracer/statements, tracer/expressions, tracer/calls, tracer/library, tracer/streams
+part tracer/statements
+part tracer/branches
+part tracer/expressions
+part tracer/calls
+part tracer/library
+part tracer/streams
 
 import ./catalog
 import ./flow { Event, Id, Library, Step, Stream }
 import ./heap { CodeId, Heap, Key, Kind, Time }
 import ./origin { Origin, Site }
-import ./syntax { Argument, Code, Expression, Import, Spot, Statement, Target, Variable }
-import ./trace { Action, Deed, Place, Trace }
+import ./syntax {
+  Argument, Code, Constant, Expression, Import, Spot, Statement, Target, Test, Variable,
+}
+import ./trace { Action, Deed, Guard, Place, Trace }
 import ./value { Thing, Value }
 
 // One of the user's files. The script is the first.
@@ -17,7 +24,11 @@ pub data Source { file: Text, codes: List<Frozen<Code>> }
 type Detail = node(Size) | body(CodeId) | made(Kind)
 
 // All the runs that have got to one point.
-data State { heap: Heap, tip: Size }
+data State {
+  heap: Heap,
+  tip: Size,                         // their latest step
+  guards: List<Frozen<Guard>> = [],  // the tests that they all passed on the way
+}
 
 // The code that's running.
 data Activation { module: Size, frame: Id, context: Site }
@@ -47,7 +58,6 @@ fn Tracer.new(take sources: List<Source>) -> Tracer {
     places: [Place { file: 0, line: 1, text: "", caller: none }],
     steps: [Step { event: :start }],
     actions: [],
-    libraries: Map(),
   }
 
   var tracer = Tracer {
@@ -68,7 +78,8 @@ fn Tracer.new(take sources: List<Source>) -> Tracer {
 fn Tracer.run_script(edit self) {
   @running = Activation { module: 0, frame: @modules[0], context: root }
   code = @code(CodeId { module: 0, code: @sources[0].codes.size - 1 })
-  @run(code.body)
+  @write(@modules[0], :name("__name__"), Value.of(:constant(:text("__main__"))))
+  _ = @follow(@state, tracer => tracer.run(code.body))
 }
 
 fn Tracer.code(self, id: CodeId) -> Frozen<Code> { @sources[id.module].codes[id.code] }

@@ -51,3 +51,70 @@ test "a seed is as good as what it's made from" {
     Random(seed).random()  # unrepeatable
     `)
 }
+
+test "a generator has to be seeded on every path" {
+  check(`
+    if mystery():
+        random.seed(1)
+        np.random.seed(1)
+    else:
+        np.random.seed(2)
+    random.random()  # unrepeatable
+    np.random.rand()  # repeatable
+    mystery() and torch.manual_seed(1)
+    torch.rand(1)  # unrepeatable
+    `)
+}
+
+test "a path that the code rules out, or that ends the script, doesn't count" {
+  check(`
+    seed = 3
+    if __name__ == "__main__" and seed is not None:
+        random.seed(seed)
+    random.random()  # repeatable
+    if mystery():
+        np.random.seed(1)
+    elif mystery():
+        sys.exit(1)
+    else:
+        raise ValueError()
+    np.random.rand()  # repeatable
+    `)
+}
+
+test "a test for None is remembered" {
+  check(`
+    FIXED = True
+    seed = 1 if FIXED else None
+    Random(seed).random()  # unrepeatable
+    Random(seed or 5).random()  # repeatable
+    if seed is None:
+        seed = 2
+    Random(seed).random()  # repeatable
+    `)
+}
+
+test "seeding one of two generators vouches for neither" {
+  check(`
+    a = Random()
+    b = Random()
+    (a if mystery() else b).seed(1)
+    a.random()  # unrepeatable
+    b.random()  # unrepeatable
+    (Random(1) if mystery() else Random(2)).random()  # repeatable
+    `)
+}
+
+test "the clock spoils what it chooses" {
+  check(`
+    Random(1 if time.time() > 5 else 2).random()  # unrepeatable
+    random.seed(1)
+    if time.time() > 5:
+        random.seed(2)
+    random.random()  # unrepeatable
+    np.random.seed(1)
+    if time.time() > 5 or mystery():
+        np.random.rand()  # unrepeatable
+    np.random.rand()  # unrepeatable
+    `)
+}

@@ -9,12 +9,13 @@ pub table Verdict | word: Str {
   unrepeatable    | "NOT REPEATABLE"
 }
 
-// Why a draw isn't repeatable. Each Site is a seeding's.
+// Why a draw isn't repeatable. Each Site is a seeding's, unless it says otherwise.
 pub type Cause =
   | never_seeded(Stream)
   | before_seeding(Site)
   | sometimes_unseeded(Site)
   | bad_seed(Site, Mark)
+  | chance(test: Site, Mark)  // chance decides which seedings or draws happen
 
 pub data Draw {
   site: Site,
@@ -92,7 +93,8 @@ fn unseeded_cause(trace: Trace, stream: Stream, first_step: Size) -> Cause {
   }
 }
 
-fn Verdicts.cause(self, trace: Trace, first: Action, history: History) -> Cause? {
+fn Verdicts.cause(self, trace: Trace, visits: [Action], history: History) -> Cause? {
+  first = visits[0]
   verdict = @on(first.site)
   if verdict is :repeatable { return none }
   if history.unseeded is some(stream) { return unseeded_cause(trace, stream, first.step) }
@@ -101,6 +103,14 @@ fn Verdicts.cause(self, trace: Trace, first: Action, history: History) -> Cause?
     if trace.steps[action.step].event is :seed(_, origin)
         and @blame(origin.marks, verdict) is some(mark) {
       return :bad_seed(action.site, mark)
+    }
+  }
+
+  for action in history.actions.map(index => trace.actions[index]) + visits {
+    for guard in action.guards {
+      if @blame(guard.origin.chance().marks, verdict) is some(mark) {
+        return :chance(guard.site, mark)
+      }
     }
   }
 
@@ -130,6 +140,6 @@ pub fn Verdicts.draws(self, trace: Trace) -> List<Draw> {
       }
     }
 
-    Draw { site, verdict: @on(site), seedings, cause: @cause(trace, actions[0], history) }
+    Draw { site, verdict: @on(site), seedings, cause: @cause(trace, actions, history) }
   })
 }

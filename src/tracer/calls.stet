@@ -30,9 +30,13 @@ fn Tracer.arguments(edit self, given: [Argument]) -> Arguments {
 fn Tracer.evaluate_call(edit self, at: Site, callee: Expression, given: [Argument]) -> Value {
   function = @evaluate(callee)
   arguments = @arguments(given)
-  match function.things {
-    [:library(name)] => @call_library(at, name, arguments)
-    [:member(id, name)] => @call_generator(at, Value.object(id), name, arguments)
-    else => @call_unknown(at, arguments)
-  }
+  @call(at, function, arguments)
+}
+
+fn Tracer.call(edit self, at: Site, function: Value, arguments: Arguments) -> Value {
+  @either(at, function.origin, function.things, (tracer, thing) => match thing {
+    :library(name) => tracer.call_library(at, name, arguments)
+    :member(id, name) => tracer.call_generator(at, id, name, arguments)
+    else => tracer.call_unknown(at, arguments)
+  })
 }

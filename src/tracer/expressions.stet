@@ -18,6 +18,12 @@ fn Tracer.evaluate(edit self, expression: Expression) -> Value {
 
       Value.of(:plain, origin)
     }
+    :choice(test, if_yes, if_no) => @choose(test, if_yes, if_no)
+    :bind(variable, inner) => {
+      value = @evaluate(inner)
+      @set_variable(variable, value)
+      value
+    }
     else => panic("this expression isn't followed yet")
   }
 }

@@ -18,13 +18,14 @@ fn Tracer.origin_of_all(self, arguments: Arguments) -> Origin {
 fn Tracer.call_library(edit self, at: Site, name: Str, arguments: Arguments) -> Value {
   match catalog.role(name) {
     :seeds(libraries) => {
-      for library in libraries { @seed(at, [:shared(library)], arguments.seed()) }
+      for library in libraries { @seed(at, :shared(library), arguments.seed()) }
       Value.nothing()
     }
-    :draws(library) => @draw(at, [:shared(library)], arguments)
+    :draws(library) => @draw(at, :shared(library), arguments)
     :makes_generator(library) => @make_generator(at, library, arguments.seed())
     :reads(mark) => Value.marked(mark).influenced_by(@origin_of_all(arguments))
     :computes => Value.of(:plain, @origin_of_all(arguments))
+    :exits => fail Ended {}
     :unknown => @call_unknown(at, arguments)
   }
 }

@@ -12,6 +12,12 @@ fn Tracer.run_one(edit self, statement: Statement) {
       for target in targets { @assign(target, value) }
     }
     :load(spot, wanted, variable) => @load(@site(spot), wanted, variable)
+    :switch(variable) => {
+      things: List<Thing> = [:constant(:truth(true)), :constant(:truth(false))]
+      @set_variable(variable, Value { things, origin: Origin.of(:option(variable.name)) })
+    }
+    :branch(test, body, otherwise) => @branch(test, body, otherwise)
+    :throw => fail Ended {}
     else => panic("this statement isn't followed yet")
   }
 }

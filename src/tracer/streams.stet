@@ -6,12 +6,12 @@ fn Arguments.seed(self) -> Value {
 }
 
 fn Tracer.record(edit self, at: Site, deed: Deed, stream: Stream, take event: Event) {
-  @advance(Step { event })
-  @trace.actions.push(Action { deed, stream, site: at, step: @state.tip })
+  @advance(Step { event, control: @state.deciders(0).chance() })
+  @trace.actions.push(Action { deed, stream, site: at, step: @state.tip, guards: @state.guards })
 }
 
-fn Tracer.streams_of(self, value: Value) -> List<Stream> {
-  value.objects().filter(id => @kind(id) is :generator(_)).map(id => Stream.own(id))
+fn Tracer.generators_in(self, value: Value) -> List<Id> {
+  value.objects().filter(id => @kind(id) is :generator(_))
 }
 
 // Every library takes None to mean a seed from the operating system.
@@ -26,46 +26,43 @@ fn Tracer.seed_origin(self, seed: Value) -> Origin {
   origin.plus(Origin.of(:entropy("the operating system when the seed is None")))
 }
 
-fn Tracer.seed(edit self, at: Site, streams: [Stream], seed: Value) {
-  origin = @seed_origin(seed)
-  for stream in streams {
-    @record(at, :seeding(seed.constant()), stream, :seed(stream, origin))
-  }
+fn Tracer.seed(edit self, at: Site, stream: Stream, seed: Value) {
+  @record(at, :seeding(seed.constant()), stream, :seed(stream, @seed_origin(seed)))
 }
 
-fn Tracer.draw(edit self, at: Site, streams: [Stream], arguments: Arguments) -> Value {
-  for stream in streams { @record(at, :draw, stream, :draw(stream, at)) }
+fn Tracer.draw(edit self, at: Site, stream: Stream, arguments: Arguments) -> Value {
+  @record(at, :draw, stream, :draw(stream, at))
   Value.marked(:draw(at)).influenced_by(@origin_of_all(arguments))
 }
 
+// NumPy wraps a generator that it's given in place of a seed, so that both share one stream.
 fn Tracer.make_generator(edit self, at: Site, library: Library, seed: Value) -> Value {
-  // NumPy wraps a generator that it's given in place of a seed, so both share one stream.
-  if not @streams_of(seed).is_empty() { return seed }
+  wrapped = Value { things: @generators_in(seed).map(id => Thing.object(id)), origin: seed.origin }
+  number = Value { ..seed, things: seed.things.filter(thing => not wrapped.things.has(thing)) }
+  options = [wrapped, number].filter(option => not option.things.is_empty())
+  chooser = if options.size > 1 { seed.origin } else { Origin {} }
+  @either(at, chooser, options, (tracer, option) => {
+    if option == wrapped { wrapped } else { tracer.new_generator(at, library, number) }
+  })
+}
 
+fn Tracer.new_generator(edit self, at: Site, library: Library, seed: Value) -> Value {
   id = @create(at, :generator(library))
-  @trace.libraries[id.site] = library
   if seed.things.all(thing => thing is :absent | :constant(:nothing)) {
     @record(at, :left_unseeded, :own(id), :seed(:own(id), @seed_origin(seed)))
   } else {
-    @seed(at, [:own(id)], seed)
+    @seed(at, :own(id), seed)
   }
 
   Value.object(id)
 }
 
-fn Tracer.call_generator(
-  edit self,
-  at: Site,
-  generators: Value,
-  name: Str,
-  arguments: Arguments,
-) -> Value {
-  streams = @streams_of(generators)
+fn Tracer.call_generator(edit self, at: Site, id: Id, name: Str, arguments: Arguments) -> Value {
   match name {
     "seed" | "manual_seed" => {
-      @seed(at, streams, arguments.seed())
-      generators
+      @seed(at, :own(id), arguments.seed())
+      Value.object(id)
     }
-    else => @draw(at, streams, arguments)
+    else => @draw(at, :own(id), arguments)
   }
 }

@@ -1,0 +1,62 @@
+// Finds optional steps that draw from a stream, and so change what the later draws get.
+import arrays
+import ./flow { Stream }
+import ./origin { Origin, Site }
+import ./trace { Action, Trace }
+import ./verdicts { Verdicts }
+
+pub data Shift { test: Site, optional: Site, later: Site }
+
+// A test that depends on a draw, or on each turn's data, is part of the algorithm and not a choice.
+fn is_optional(test: Origin) -> Bool {
+  if not test.chance().marks.is_empty() { return false }
+  is_data = test.marks.any(mark => mark is :turn(_))
+  test.marks.any(
+    mark => mark is :option(_) | :machine(_) or (not is_data and mark is :file(_) | :unknown(_))
+  )
+}
+
+// The draws from one stream that one test decides on.
+data Guarded {
+  origin: Origin = Origin {},
+  steps: List<Size> = [],
+  arms: [Set<Site>; 2] = [Set(), Set()],
+}
+
+fn Guarded.is_balanced(self, trace: Trace) -> Bool {
+  [yes, no] = arrays.map(@arms, sites => sites.map(site => trace.places[site].text))
+  yes == no
+}
+
+pub fn find(trace: Trace, verdicts: Verdicts) -> List<Shift> {
+  draws =
+    trace.actions.filter(action => action.deed is :draw and action.stream is :shared(_) | :own(_))
+  var tests = Map<(Site, Stream), Guarded>()
+  for draw in draws {
+    for guard in draw.guards {
+      if guard.kind is not :branch { continue }
+      edit guarded = tests.get_or_insert((guard.site, draw.stream), Guarded {})
+      guarded.origin.add(guard.origin)
+      guarded.steps.push(draw.step)
+      guarded.arms[guard.arm].add(draw.site)
+    }
+  }
+
+  var shifts = List<Shift>()
+  for (test, stream), guarded in tests {
+    if not is_optional(guarded.origin) or guarded.is_balanced(trace) { continue }
+    is_after = flow.downstream(trace.steps, stream, guarded.steps)
+    later = draws.first_where(draw => {
+      is_after[draw.step]
+        and draw.stream == stream
+        and not draw.guards.any(guard => guard.site == test)
+        and verdicts.on(draw.site) is not :unrepeatable
+    }) else continue
+
+    optional =
+      draws.first_where(draw => draw.step == guarded.steps[0]) else panic("it's a draw's step")
+    shifts.push(Shift { test, optional: optional.site, later: later.site })
+  }
+
+  shifts
+}

@@ -1,0 +1,26 @@
+import ./helpers { findings_in }
+
+fn after_seeding(script: Str) -> List<Text> {
+  findings_in("AUGMENT = True; random.seed(1); np.random.seed(1)\n{script}")
+}
+
+test "an optional draw shifts the later draws of its stream" {
+  expect after_seeding("if AUGMENT: random.random()\nrandom.gauss(0, 1)") == ["shift 3"]
+  expect after_seeding("if not os.path.exists('a'): random.random()\nrandom.random()")
+    == ["shift 3"]
+  expect after_seeding("x = AUGMENT and random.random()\nrandom.random()") == ["shift 3"]
+  expect after_seeding("if AUGMENT or f(): random.random()\nrandom.random()") == ["shift 3"]
+}
+
+test "nothing shifts in another stream, after a new seeding, or with no later draw" {
+  expect after_seeding("if AUGMENT: np.random.rand()\nrandom.random()").is_empty()
+  expect after_seeding("if AUGMENT: random.random()\nrandom.seed(2)\nrandom.random()").is_empty()
+  expect after_seeding("random.random()\nif AUGMENT: random.random(); random.random()").is_empty()
+}
+
+test "a step isn't optional if a draw decides it, both arms draw alike, or the script ends" {
+  expect after_seeding("if random.random() < 0.5: random.random()\nrandom.random()").is_empty()
+  expect after_seeding("x = random.random() if AUGMENT else -random.random()\nrandom.random()")
+    .is_empty()
+  expect after_seeding("if AUGMENT: random.random(); sys.exit()\nrandom.random()").is_empty()
+}

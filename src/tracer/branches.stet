@@ -1,0 +1,228 @@
+// Splits the runs at a test, and merges them again.
+part of tracer
+
+// No run gets past this point. Those that jumped elsewhere have been recorded there.
+type Ended {}
+
+// Follows some code from a state, and returns the state after it, if any run gets there.
+fn Tracer.follow(edit self, take start: State?, code: fn(edit Tracer) fails Ended) -> State? {
+  @state = try start
+  code(edit self) catch Ended(_) { return none }
+  @state
+}
+
+fn Tracer.resume(edit self, take state: State?) { @state = state else fail Ended {} }
+
+// What the guards past the first few depend on.
+fn State.deciders(self, skipped: Size) -> Origin {
+  var origin = Origin {}
+  for guard in @guards[skipped..] { origin.add(guard.origin) }
+  origin
+}
+
+fn State.is_under(self, site: Site) -> Bool { @guards.any(guard => guard.site == site) }
+
+fn State.guarded(take self, take guard: Guard) -> State {
+  var state = self
+  state.guards.push(Frozen.of(guard))
+  state
+}
+
+fn Tracer.join_tips(edit self, first: Size, second: Size) -> Size {
+  if first == second { return first }
+  joined = @new_step(Step { event: :pass })
+  @link(first, joined)
+  @link(second, joined)
+  joined
+}
+
+// The guards that two paths don't share are what chose between them.
+fn Tracer.merge(edit self, take first: State?, take second: State?) -> State? {
+  var merged = take first else return second
+  other = second else return merged
+  var shared = 0
+  while shared < min(merged.guards.size, other.guards.size) {
+    theirs = other.guards[shared]
+    if not merged.guards[shared].is_same_arm(theirs) { break }
+    if not merged.guards[shared].origin.covers(theirs.origin) {
+      merged.guards[shared].edit_value(guard => guard.origin.add(theirs.origin))
+    }
+
+    shared += 1
+  }
+
+  merged.heap.join(other.heap, merged.deciders(shared).plus(other.deciders(shared)), @tick())
+  merged.guards.truncate(shared)
+  merged.tip = @join_tips(merged.tip, other.tip)
+  merged
+}
+
+// Follows each of several possibilities from the current state. The result depends on the chooser.
+fn Tracer.either<T>(
+  edit self,
+  at: Site,
+  chooser: Origin,
+  options: [T],
+  follow: fn(edit Tracer, T) -> Value fails Ended,
+) -> Value {
+  if options is [only] { return follow(edit self, only).influenced_by(chooser) }
+  start = copy @state
+  var result = Value { origin: chooser }, merged: State? = none
+  for arm, option in options {
+    guard = Guard { site: at, arm, kind: :dispatch, origin: chooser }
+    end = @follow(start.guarded(guard), tracer => result.add(follow(edit tracer, option)))
+    merged = @merge(merged, end)
+  }
+
+  @resume(merged)
+  result
+}
+
+data Outcomes { yes: State?, no: State? }
+
+fn Tracer.split(edit self, test: Test) -> Outcomes {
+  match test {
+    :negated(inner) => {
+      Outcomes { yes, no } = @split(inner)
+      Outcomes { yes: no, no: yes }
+    }
+    :both(spot, first, second) => {
+      depth = @state.guards.size
+      Outcomes { yes, no } = @split(first)
+      var then = Outcomes { yes: none, no: none }
+      _ = @follow(yes, tracer => then = tracer.split(second))
+      var failed = @merge(no, then.no)
+      if no is some(early) and then.no is some(late) {
+        origin = early.deciders(depth).plus(late.deciders(depth))
+        guard = Guard { site: @site(spot), arm: 1, kind: :branch, origin }
+        failed = failed.map(state => state.guarded(guard))
+      }
+
+      Outcomes { yes: take then.yes, no: failed }
+    }
+    :holds(spot, subject) => @split_on(spot, subject, :is_true)
+    :equals(spot, subject, constant) => @split_on(spot, subject, :equals(constant))
+    :is_instance(spot, subject, classes) => {
+      wanted = @evaluate(classes)
+      @split_on(spot, subject, :is_instance(wanted))
+    }
+  }
+}
+
+// A field or a variable, which a test can tell more about.
+data Cell { owner: Id, key: Key }
+
+fn Tracer.split_on(edit self, spot: Spot, subject: Expression, question: Question) -> Outcomes {
+  value = @evaluate(subject)
+  answers = value.things.map(thing => @answer(question, thing))
+  if answers.all(answer => answer == true) { return Outcomes { yes: @state, no: none } }
+  if answers.all(answer => answer == false) { return Outcomes { yes: none, no: @state } }
+
+  site = @site(spot)
+  origin = @decider(value)
+  cell = @cell(subject)
+  var arms = List<State>()
+  for arm, excluded in [false, true] {
+    var state = @state.guarded(Guard { site, arm, kind: :branch, origin })
+    if cell is some(place) and answers.has(some(excluded)) {
+      kept =
+        @read(place.owner, place.key).things.filter(thing => @answer(question, thing) != excluded)
+      state.heap.narrow(place.owner, place.key, kept, @tick())
+    }
+
+    arms.push(state)
+  }
+
+  no = arms.pop()
+  Outcomes { yes: arms.pop(), no }
+}
+
+// What a test of this value depends on.
+fn Tracer.decider(self, value: Value) -> Origin { value.origin }
+
+fn Tracer.cell(self, subject: Expression) -> Cell? {
+  match subject {
+    :variable(variable) | :bind(variable, _) => {
+      Cell { owner: @modules[@running.module], key: :name(variable.name) }
+    }
+    else => none
+  }
+}
+
+type Question = is_true | equals(Constant) | is_instance(Value)
+
+// None means that it may go either way.
+fn Tracer.answer(self, question: Question, thing: Thing) -> Bool? {
+  match (question, thing) {
+    (_, :unknown | :absent | :part(_)) => none
+    (:is_true, :constant(constant)) => is_true(constant)
+    (:is_true, :object(id)) => if @kind(id) is :generator(_) | :function(_) { true } else { none }
+    (:equals(wanted), :constant(constant)) => is_equal(wanted, constant)
+    (:equals(:nothing), :library(name)) => if catalog.is_known(name) { false } else { none }
+    (:equals(:nothing), _) => false
+    else => none
+  }
+}
+
+table is_true(constant: Constant) -> Bool? {
+  :nothing       => false
+  :truth(is_set) => is_set
+  :integer(n)    => n != 0
+  :text(text)    => not text.is_empty()
+  :other(_)      => none
+}
+
+// Numbers of different types may be equal, as 1, 1.0 and True are.
+fn is_equal(first: Constant, second: Constant) -> Bool? {
+  match (first, second) {
+    (:nothing, _) | (_, :nothing) | (:truth(_), :truth(_)) | (:integer(_), :integer(_)) =>
+      first == second
+    (:text(_), _) | (_, :text(_)) => first == second
+    else => none
+  }
+}
+
+fn Tracer.branch(edit self, test: Test, body: [Statement], otherwise: [Statement]) {
+  depth = @state.guards.size
+  Outcomes { yes, no } = @split(test)
+  tests = guard_count(yes) + guard_count(no)
+  var after_yes = @follow(yes, tracer => tracer.run(body))
+  var after_no = @follow(no, tracer => tracer.run(otherwise))
+  if after_yes is none { @pass_over(body, depth, edit after_no) }
+  if after_no is none { @pass_over(otherwise, depth, edit after_yes) }
+  @rejoin(after_yes, after_no, depth, guard_count(after_yes) + guard_count(after_no) > tests)
+}
+
+fn guard_count(state: State?) -> Size { state?.guards.size else 0 }
+
+// Carries on after two arms. If some runs left from inside one, as by a nested `return`, what
+// follows still depends on the arms' guards.
+fn Tracer.rejoin(edit self, take first: State?, take second: State?, depth: Size, some_left: Bool) {
+  var kept = List<Frozen<Guard>>()
+  if some_left and first is some(one) and second is some(other) {
+    kept = one.guards + other.guards[depth..].filter(guard => not one.is_under(guard.site))
+  }
+
+  @resume(@merge(first, second))
+  if not kept.is_empty() { @state.guards = kept }
+}
+
+// The code after `if bad: raise` or `if bad: sys.exit()` isn't an optional step.
+fn Tracer.pass_over(self, ended: [Statement], depth: Size, edit survivor: State?) {
+  edit state = survivor else return
+  if ended.last() is some(:throw | :evaluate(_)) { state.guards.truncate(depth) }
+}
+
+fn Tracer.choose(edit self, test: Test, if_yes: Expression, if_no: Expression) -> Value {
+  depth = @state.guards.size
+  Outcomes { yes, no } = @split(test)
+  var result = Value {}
+  after_yes = @follow(yes, tracer => result.add(tracer.evaluate(if_yes)))
+  after_no = @follow(no, tracer => result.add(tracer.evaluate(if_no)))
+  if after_yes is some(first) and after_no is some(second) {
+    result.origin.add(first.deciders(depth).plus(second.deciders(depth)))
+  }
+
+  @resume(@merge(after_yes, after_no))
+  result.present()
+}
