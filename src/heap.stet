@@ -16,6 +16,8 @@ pub type Kind = module(Size) | frame | function(CodeId) | collection(Shape) | ge
 pub type Key =
   | name(Text)  // a variable, an attribute, or a dict's entry
   | position(Int)
+  | size      // how many entries a collection has
+  | any_key   // a dict's keys that aren't known
   | any_item  // the entries whose keys aren't known
 
 data Slot { value: Frozen<Value>, written: Time }

@@ -6,13 +6,15 @@ part tracer/expressions
 part tracer/calls
 part tracer/library
 part tracer/streams
+part tracer/collections
 
 import ./catalog
 import ./flow { Event, Id, Library, Step, Stream }
 import ./heap { CodeId, Heap, Key, Kind, Time }
 import ./origin { Origin, Site }
 import ./syntax {
-  Argument, Code, Constant, Expression, Import, Spot, Statement, Target, Test, Variable,
+  Argument, Code, Constant, Expression, Import, Operator, Shape, Spot, Statement, Target, Test,
+  Variable,
 }
 import ./trace { Action, Deed, Guard, Place, Trace }
 import ./value { Thing, Value }
@@ -138,3 +140,10 @@ fn Tracer.advance(edit self, take step: Step) {
 }
 
 fn Tracer.unknown(self, why: Str) -> Value { Value.of(:unknown, Origin.of(:unknown(why))) }
+
+// Python would fail where nothing is set. It's likelier that code which the tracer can't see set
+// it.
+fn Tracer.or_unknown(self, take value: Value, why: Str) -> Value {
+  found = value.present()
+  if found.things.is_empty() { @unknown(why) } else { found }
+}

@@ -118,3 +118,32 @@ test "the clock spoils what it chooses" {
     np.random.rand()  # unrepeatable
     `)
 }
+
+test "generators and seeds are told apart in tuples and dicts" {
+  check(`
+    good, bad = Random(1), Random()
+    good.random()  # repeatable
+    bad.random()  # unrepeatable
+    config = {"seed": 1, "stamp": time.time()}
+    Random(config["seed"]).random()  # repeatable
+    Random(config["stamp"]).random()  # unrepeatable
+    Random({**config, "stamp": 2}["stamp"]).random()  # repeatable
+    Random(config[mystery()]).random()  # unrepeatable
+    np.random.default_rng([1, config["stamp"]]).random()  # unrepeatable
+    first, *rest = [good] + [bad]
+    rest[-1].random()  # unrepeatable
+    `)
+}
+
+test "a change to a collection is seen through its other names" {
+  check(`
+    seeds = [1, 2]
+    alias = seeds
+    alias[-1] = time.time()
+    Random(seeds[1]).random()  # unrepeatable
+    more = []
+    alias = more
+    alias += [time.time()]
+    Random(more[0]).random()  # unrepeatable
+    `)
+}

@@ -119,7 +119,7 @@ fn Tracer.split_on(edit self, spot: Spot, subject: Expression, question: Questio
   if answers.all(answer => answer == false) { return Outcomes { yes: none, no: @state } }
 
   site = @site(spot)
-  origin = @decider(value)
+  origin = @decider(value, question)
   cell = @cell(subject)
   var arms = List<State>()
   for arm, excluded in [false, true] {
@@ -138,7 +138,13 @@ fn Tracer.split_on(edit self, spot: Spot, subject: Expression, question: Questio
 }
 
 // What a test of this value depends on.
-fn Tracer.decider(self, value: Value) -> Origin { value.origin }
+fn Tracer.decider(self, value: Value, question: Question) -> Origin {
+  match question {
+    :is_true => @size_of(value).origin.plus(value.origin)
+    :equals(:nothing) | :is_instance(_) => value.origin
+    :equals(_) => @origin_of(value)
+  }
+}
 
 fn Tracer.cell(self, subject: Expression) -> Cell? {
   match subject {

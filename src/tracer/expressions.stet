@@ -9,14 +9,19 @@ fn Tracer.evaluate(edit self, expression: Expression) -> Value {
       @attribute(@site(spot), value, name)
     }
     :call(spot, callee, arguments) => @evaluate_call(@site(spot), callee, arguments)
-    :operation(_, _, operands) => {
-      var origin = Origin {}
-      for operand in operands {
-        value = @evaluate(operand)
-        origin.add(@origin_of(value))
-      }
-
-      Value.of(:plain, origin)
+    :index(spot, owner, key) => @index(@site(spot), @evaluate(owner), @evaluate(key))
+    :slice(spot, owner, bounds) => {
+      whole = @evaluate(owner)
+      @operate(@site(spot), :arithmetic, [whole] + bounds.map(bound => @evaluate(bound)))
+    }
+    :operation(spot, operator, operands) => {
+      @operate(@site(spot), operator, operands.map(operand => @evaluate(operand)))
+    }
+    :collection(spot, shape, entries) => {
+      at = @site(spot)
+      id = @new_collection(at, shape)
+      for entry in entries { @collect(at, id, entry) }
+      Value.object(id)
     }
     :choice(test, if_yes, if_no) => @choose(test, if_yes, if_no)
     :bind(variable, inner) => {
@@ -57,13 +62,19 @@ fn Tracer.attribute(edit self, _at: Site, owner: Value, name: Str) -> Value {
 
 // Where a value comes from, when it's used as data.
 fn Tracer.origin_of(self, value: Value) -> Origin {
-  var origin = value.origin
-  for thing in value.things {
+  var origin = value.origin, pending = copy value.things, seen = Set<Id>()
+  while pending.pop() is some(thing) {
     match thing {
-      :library(name) => if catalog.role(name) is not :computes {
-        origin.add(Origin.of(:unknown(name)))
+      :library(name) => if not catalog.is_known(name) { origin.add(Origin.of(:unknown(name))) }
+      :object(id) if @kind(id) is :collection(_) => if seen.add(id) {
+        for key in @state.heap.keys(id) {
+          inner = @read(id, key).present()
+          origin.add(inner.origin)
+          pending.extend(inner.things)
+        }
       }
-      :object(_) => origin.add(Origin.of(:unknown("an object")))
+      :object(id) if @kind(id) is :function(_) => {}
+      :object(_) | :member(_, _) | :method(_, _) => origin.add(Origin.of(:unknown("an object")))
       else => {}
     }
   }

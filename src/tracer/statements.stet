@@ -25,6 +25,8 @@ fn Tracer.run_one(edit self, statement: Statement) {
 fn Tracer.assign(edit self, target: Target, value: Value) {
   match target {
     :variable(variable) => @set_variable(variable, value)
+    :index(spot, owner, key) => @set_index(@site(spot), @evaluate(owner), @evaluate(key), value)
+    :unpack(spot, targets, starred) => @unpack(@site(spot), targets, starred, value)
     else => panic("this target isn't followed yet")
   }
 }

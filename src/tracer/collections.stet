@@ -1,0 +1,283 @@
+// Lists, tuples, dicts and sets. An entry has a slot of its own while its key or position is known.
+part of tracer
+
+// A longer literal is a table of data, whose entries needn't be told apart.
+const max_positions = 32
+
+fn key_of(value: Value) -> Key? {
+  match try value.constant() {
+    :text(text) => :name(text)
+    :integer(position) => :position(position)
+    :nothing | :truth(_) | :other(_) => none
+  }
+}
+
+fn text_value(text: Str) -> Value { Value.of(:constant(:text(text))) }
+fn integer_value(number: Int) -> Value { Value.of(:constant(:integer(number))) }
+
+fn Tracer.new_collection(edit self, at: Site, shape: Shape) -> Id {
+  id = @create(at, :collection(shape))
+  @write(id, :size, integer_value(0))
+  id
+}
+
+fn Tracer.tuple(edit self, at: Site, items: [Value]) -> Value {
+  id = @new_collection(at, :sequence)
+  for item in items { @push(id, item) }
+  Value.object(id)
+}
+
+// A collection of any number of these items.
+fn Tracer.collection_of(edit self, at: Site, kind: Kind, items: Value, size: Value) -> Value {
+  id = @create(at, kind)
+  @write(id, :any_item, items)
+  @write(id, :size, size)
+  Value.object(id)
+}
+
+fn Tracer.exact_size(self, id: Id) -> Int? {
+  if id.is_older { return none }
+  :integer(size) = try @read(id, :size).constant() else return none
+  size
+}
+
+fn Tracer.resize(edit self, id: Id, cause: Origin = Origin {}) {
+  @write(id, :size, Value.of(:plain, @read(id, :size).origin.plus(cause)))
+}
+
+// Adds an item of a literal.
+fn Tracer.push(edit self, id: Id, item: Value) {
+  size = @exact_size(id) else return @add_items(id, item)
+  if @kind(id) != :collection(:sequence) or size >= max_positions { return @add_items(id, item) }
+  @write(id, :position(size), item)
+  @write(id, :size, integer_value(size + 1))
+}
+
+fn Tracer.add_items(edit self, id: Id, items: Value, count: Origin = Origin {}) {
+  @write(id, :any_item, items, is_certain: false)
+  @resize(id, count)
+}
+
+fn Tracer.entry_keys(self, id: Id) -> List<Key> {
+  @state.heap.keys(id).filter(key => key is :name(_) | :position(_) | :any_item)
+}
+
+fn Tracer.entries(self, id: Id) -> Value {
+  var all = Value {}
+  for key in @entry_keys(id) { all.add(@read(id, key)) }
+  all.without(:absent)
+}
+
+fn Tracer.keys_of(self, id: Id) -> Value {
+  var all = @read(id, :any_key)
+  for key in @entry_keys(id) {
+    origin = if @read(id, key).may_be_absent() { @read(id, :size).origin } else { Origin {} }
+    if key is :name(name) { all.add(text_value(name).influenced_by(origin)) }
+    if key is :position(number) { all.add(integer_value(number).influenced_by(origin)) }
+  }
+
+  all.without(:absent)
+}
+
+// A position from the end of a list says nothing about which slot it is.
+fn Tracer.slot_for(self, id: Id, key: Value) -> Key? {
+  slot = try key_of(key)
+  if slot is :position(at) and at < 0 and @kind(id) is not :collection(:mapping) {
+    none
+  } else {
+    slot
+  }
+}
+
+// The entry for a key. It's absent too if there may be none.
+fn Tracer.entry(self, id: Id, key: Value) -> Value {
+  slot = @slot_for(id, key) else return @entries(id)
+    .plus(Value.of(:absent))
+    .influenced_by(@origin_of(key).plus(@read(id, :size).origin))
+
+  @read(id, slot).plus(@read(id, :any_item).without(:absent))
+}
+
+fn Tracer.set_entry(edit self, id: Id, key: Value, value: Value, is_certain: Bool = true) {
+  if @slot_for(id, key) is some(slot) {
+    @write(id, slot, value, is_certain)
+    if @kind(id) is :collection(:mapping) { @resize(id) }
+  } else {
+    @add_items(id, value.influenced_by(@origin_of(key)))
+    if @kind(id) is :collection(:mapping) { @write(id, :any_key, key, is_certain: false) }
+  }
+}
+
+// After a sort, a shuffle or a removal, any item may be in any position.
+fn Tracer.loosen(edit self, id: Id, cause: Origin) {
+  items = @entries(id).influenced_by(cause)
+  for key in @entry_keys(id) {
+    @write(id, key, Value.of(:absent), is_certain: @kind(id) is :collection(:sequence))
+  }
+
+  @add_items(id, items)
+}
+
+fn Tracer.update(edit self, at: Site, id: Id, source: Value) {
+  for thing in source.things {
+    if thing is :object(from) and @kind(from) is :collection(:mapping) {
+      for key in @entry_keys(from) + [:any_key] {
+        value = @read(from, key).influenced_by(source.origin)
+        is_certain =
+          source.things.size == 1 and not value.may_be_absent() and key is :name(_) | :position(_)
+        if value.things != [:absent] { @write(id, key, value.without(:absent), is_certain) }
+      }
+    } else if thing is not :absent {
+      // A list of pairs, or data whose shape isn't known.
+      parts = @items(at, @items(at, Value.of(thing, source.origin)))
+      @write(id, :any_key, parts, is_certain: false)
+      @add_items(id, parts)
+    }
+  }
+
+  @resize(id, @size_of(source).origin)
+}
+
+fn Tracer.collect(edit self, at: Site, id: Id, entry: Argument) {
+  match entry {
+    :plain(expression) => @push(id, @evaluate(expression))
+    :keyed(key, expression) => @set_entry(id, @evaluate(key), @evaluate(expression))
+    :spread(expression) => {
+      value = @evaluate(expression)
+      @add_items(id, @items(at, value), @size_of(value).origin)
+    }
+    :spread_keyed(expression) => @update(at, id, @evaluate(expression))
+  }
+}
+
+// What a loop over this value may get.
+fn Tracer.items(edit self, _at: Site, value: Value) -> Value {
+  var items = Value { origin: value.origin }
+  for thing in value.things {
+    items.add(match thing {
+      :object(id) => match @kind(id) {
+        :collection(:mapping) => @keys_of(id)
+        :collection(:set) => @entries(id).influenced_by(Origin.of(:unknown(set_order)))
+        :collection(:sequence) => @entries(id)
+        else => @unknown("an object's items")
+      }
+      :constant(:nothing) | :absent => Value {}
+      :constant(_) | :plain => Value.of(:plain)
+      :library(name) => @unknown(name)
+      else => @unknown("an object's items")
+    })
+  }
+
+  items.present()
+}
+
+// It changes from run to run if the set holds strings.
+const set_order = "the order of a set"
+
+fn Tracer.size_of(self, value: Value) -> Value {
+  var size = Value { origin: value.origin }
+  for thing in value.things {
+    size.add(
+      if thing is :object(id) and @kind(id) is :collection(_) {
+        @read(id, :size).without(:absent)
+      } else {
+        Value.of(:plain, @origin_of(Value.of(thing)))
+      }
+    )
+  }
+
+  size.present()
+}
+
+fn Tracer.index(edit self, _at: Site, owner: Value, key: Value) -> Value {
+  var found = Value { origin: owner.origin }
+  for thing in owner.things {
+    found.add(match thing {
+      :object(id) if @kind(id) is :collection(_) => @entry(id, key)
+      :constant(:nothing) => Value {}
+      :constant(_) | :plain => Value.of(:plain, @origin_of(key))
+      else => @unknown("an object's entry")
+    })
+  }
+
+  @or_unknown(found, "an entry that isn't set")
+}
+
+fn Tracer.set_index(edit self, _at: Site, owner: Value, key: Value, value: Value) {
+  for id in owner.objects() {
+    is_certain = owner.things.size == 1 and not id.is_older
+    @set_entry(
+      id,
+      key,
+      if is_certain { value } else { value.influenced_by(owner.origin) },
+      is_certain,
+    )
+  }
+}
+
+fn Tracer.unpack(edit self, at: Site, targets: [Target], starred: Size?, value: Value) {
+  is_ordered =
+    value.things.all(thing => thing is :object(id) and @kind(id) is :collection(:sequence))
+  any_item = @or_unknown(@items(at, value), "an item that isn't there")
+  parts = List.filled_by(targets.size, position => {
+    if starred == position {
+      @collection_of(at, :collection(:sequence), any_item, Value.of(:plain, @size_of(value).origin))
+    } else if is_ordered and position < (starred else targets.size) {
+      @index(at, value, integer_value(position))
+    } else {
+      any_item
+    }
+  })
+
+  for position, target in targets { @assign(target, parts[position]) }
+}
+
+// A slice, a sum or a product of collections, which has some of their items.
+fn Tracer.combine(edit self, at: Site, operands: [Value]) -> Value {
+  var items = Value {}, size = Origin {}
+  for operand in operands {
+    for id in @collections_in(operand) { items.add(@entries(id).influenced_by(operand.origin)) }
+    size.add(@size_of(operand).origin)
+  }
+
+  first = operands.flat_map(operand => @collections_in(operand))[0]
+  if @kind(first) is :collection(:mapping) {
+    merged = @new_collection(at, :mapping)
+    for operand in operands { @update(at, merged, operand) }
+    return Value.object(merged)
+  }
+
+  // With an array or a number, the operator may work on each item.
+  for operand in operands {
+    if not operand.things.all(thing => thing is :object(id) and @kind(id) is :collection(_)) {
+      items.origin.add(@origin_of(operand))
+    }
+  }
+
+  @collection_of(at, @kind(first), items, Value.of(:plain, size))
+}
+
+fn Tracer.collections_in(self, value: Value) -> List<Id> {
+  value.objects().filter(id => @kind(id) is :collection(_))
+}
+
+fn Tracer.operate(edit self, at: Site, operator: Operator, operands: [Value]) -> Value {
+  var result = Value {}
+  has_collection =
+    operator is not :scalar and operands.any(operand => not @collections_in(operand).is_empty())
+  if has_collection { result.add(@combine(at, operands)) }
+  if not has_collection
+      or not operands.any(operand => @collections_in(operand).size == operand.things.size) {
+    for operand in operands { result.add(Value.of(:plain, @origin_of(operand))) }
+  }
+
+  if operator is :in_place {
+    for id in @collections_in(operands[0]) {
+      @add_items(id, @items(at, operands[1]), @size_of(operands[1]).origin)
+    }
+
+    if @collections_in(operands[0]).size == operands[0].things.size { return operands[0] }
+  }
+
+  if operands.is_empty() { Value.of(:plain) } else { result }
+}
