@@ -11,7 +11,13 @@ pub type Time = Size
 
 pub data CodeId { module: Size, code: Size }
 
-pub type Kind = module(Size) | frame | function(CodeId) | collection(Shape) | generator(Library)
+pub type Kind =
+  | module(Size)
+  | frame
+  | function(CodeId)
+  | collection(Shape)
+  | iterator  // a collection that's used up as it's read
+  | generator(Library)
 
 pub type Key =
   | name(Text)  // a variable, an attribute, or a dict's entry

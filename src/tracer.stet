@@ -7,11 +7,12 @@ part tracer/calls
 part tracer/library
 part tracer/streams
 part tracer/collections
+part tracer/builtins
 
 import ./catalog
 import ./flow { Event, Id, Library, Step, Stream }
 import ./heap { CodeId, Heap, Key, Kind, Time }
-import ./origin { Origin, Site }
+import ./origin { Mark, Origin, Site }
 import ./syntax {
   Argument, Code, Constant, Expression, Import, Operator, Shape, Spot, Statement, Target, Test,
   Variable,
@@ -35,6 +36,8 @@ data State {
 // The code that's running.
 data Activation { module: Size, frame: Id, context: Site }
 
+data OpenLoop { site: Site, began: Time }
+
 type Tracer {
   sources: List<Source>,
   trace: Trace,
@@ -42,6 +45,7 @@ type Tracer {
   running: Activation,
   sites: Map<(Site, Detail), Site> = Map(),
   modules: List<Id> = [],
+  loops: List<OpenLoop> = [],
   time: Time = 0,
 }
 
@@ -139,7 +143,16 @@ fn Tracer.advance(edit self, take step: Step) {
   @state.tip = next
 }
 
-fn Tracer.unknown(self, why: Str) -> Value { Value.of(:unknown, Origin.of(:unknown(why))) }
+// The origin of something that may be different each time that it's read.
+fn Tracer.turns(self) -> Origin { @turns_since(0) }
+
+fn Tracer.turns_since(self, time: Time) -> Origin {
+  Origin { marks: @loops.filter(open => open.began > time).map(open => Mark.turn(open.site)) }
+}
+
+fn Tracer.unknown(self, why: Str) -> Value {
+  Value.of(:unknown, Origin.of(:unknown(why)).plus(@turns()))
+}
 
 // Python would fail where nothing is set. It's likelier that code which the tracer can't see set
 // it.

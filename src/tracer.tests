@@ -147,3 +147,32 @@ test "a change to a collection is seen through its other names" {
     Random(more[0]).random()  # unrepeatable
     `)
 }
+
+test "generators are followed through the built-in functions and methods" {
+  check(`
+    rngs = []
+    rngs.append(Random(1))
+    list(reversed(rngs))[0].random()  # repeatable
+    next(zip(rngs, range(3)))[0].random()  # repeatable
+    rngs.insert(0, Random())
+    rngs.pop().random()  # unrepeatable
+    named = dict(a=Random(1))
+    named.setdefault("b", Random()).random()  # unrepeatable
+    named.get("a").random()  # repeatable
+    Random(dict(size=3).get("seed")).random()  # unrepeatable
+    Random(dict(size=3).get("seed", 0)).random()  # repeatable
+    np.random.default_rng(**{"seed": 1}).random()  # repeatable
+    Random(*[]).random()  # unrepeatable
+    `)
+}
+
+test "a seed that's hashed from text, or picked by an unseeded generator, isn't repeatable" {
+  check(`
+    Random(hash("trial")).random()  # unrepeatable
+    Random(list({"a", "b"})[0]).random()  # unknown
+    Random(sorted({"a", "b"})[0]).random()  # repeatable
+    seeds = [1, 2]
+    random.shuffle(seeds)  # unrepeatable
+    Random(seeds[0]).random()  # unrepeatable
+    `)
+}

@@ -13,6 +13,8 @@ pub type Thing =
   | part(Id)                            // something inside an object whose shape isn't known
   | method(receiver: Id, function: Id)  // one of the script's functions, bound to an object
   | member(Id, Text)                    // a built-in method, such as a generator's `shuffle`
+  | member_of_data(Text)                // a method of plain data, about to be called
+  | member_of_unknown(Text)
 
 // A value with no things belongs to code that can't be reached.
 pub data Value { things: List<Thing> = [], origin: Origin = Origin {} }
@@ -78,6 +80,11 @@ pub fn Value.without(take self, unwanted: Thing) -> Value {
   rest
 }
 
+// The value of a parameter whose default is None.
+pub fn Value.or_none(take self) -> Value {
+  if @may_be_absent() { @without(:absent).plus(Value.nothing()) } else { self }
+}
+
 // The value, given that it's set. One that can be only a single constant depends on nothing.
 pub fn Value.present(take self) -> Value {
   rest = @without(:absent)
@@ -95,7 +102,13 @@ pub fn Value.references(self) -> List<Id> {
     match thing {
       :object(id) | :part(id) | :member(id, _) => ids.push(id)
       :method(receiver, function) => ids.extend([receiver, function])
-      :constant(_) | :plain | :unknown | :absent | :library(_) => {}
+      :constant(_)
+        | :plain
+        | :unknown
+        | :absent
+        | :library(_)
+        | :member_of_data(_)
+        | :member_of_unknown(_) => {}
     }
   }
 
@@ -111,7 +124,13 @@ pub fn Value.aged(self, ids: Set<Id>) -> Value {
       :part(id) => :part(age(id, ids))
       :member(id, name) => :member(age(id, ids), name)
       :method(receiver, function) => :method(age(receiver, ids), age(function, ids))
-      :constant(_) | :plain | :unknown | :absent | :library(_) => thing
+      :constant(_)
+        | :plain
+        | :unknown
+        | :absent
+        | :library(_)
+        | :member_of_data(_)
+        | :member_of_unknown(_) => thing
     })
   }
 

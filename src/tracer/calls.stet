@@ -1,6 +1,11 @@
 part of tracer
 
-data Arguments { positional: List<Value> = [], named: Map<Text, Value> = Map() }
+data Arguments {
+  positional: List<Value> = [],
+  named: Map<Text, Value> = Map(),
+  more: Value = Value {},        // any number of further positional ones
+  more_named: Value = Value {},  // any number under names that aren't known
+}
 
 // The argument at this position or with one of these names. It's absent if it may be left out.
 fn Arguments.get(self, position: Size?, names: [Str] = []) -> Value {
@@ -9,34 +14,74 @@ fn Arguments.get(self, position: Size?, names: [Str] = []) -> Value {
     if @named.get(name) is some(value) { return value }
   }
 
-  Value.of(:absent)
+  var found = Value.of(:absent)
+  if position is not none { found.add(@more) }
+  if not names.is_empty() { found.add(@more_named) }
+  found
 }
 
-fn Arguments.all(self) -> List<Value> { @positional + @named.values() }
+fn Arguments.all(self) -> List<Value> { @positional + @named.values() + [@more, @more_named] }
 
-fn Tracer.arguments(edit self, given: [Argument]) -> Arguments {
+fn Arguments.push(edit self, take value: Value) {
+  if @more.things.is_empty() { @positional.push(value) } else { @more.add(value) }
+}
+
+fn Tracer.arguments(edit self, at: Site, given: [Argument]) -> Arguments {
   var arguments = Arguments {}
   for argument in given {
     match argument {
-      :plain(expression) => arguments.positional.push(@evaluate(expression))
+      :plain(expression) => arguments.push(@evaluate(expression))
       :keyed(:constant(:text(name)), expression) => arguments.named[name] = @evaluate(expression)
-      else => panic("this argument isn't followed yet")
+      :keyed(_, _) => panic("a keyword is always a name")
+      :spread(expression) => @spread(at, @evaluate(expression), edit arguments)
+      :spread_keyed(expression) => @spread_keyed(at, @evaluate(expression), edit arguments)
     }
   }
 
   arguments
 }
 
+fn Tracer.spread(edit self, at: Site, value: Value, edit arguments: Arguments) {
+  if value.things is [:object(id)]
+      and @kind(id) is :collection(:sequence)
+      and @read(id, :any_item).things == [:absent]
+      and @exact_size(id) is some(size) {
+    for position in 0..size { arguments.push(@index(at, value, integer_value(position))) }
+  } else {
+    arguments.more.add(@items(at, value))
+  }
+}
+
+fn Tracer.spread_keyed(edit self, at: Site, value: Value, edit arguments: Arguments) {
+  merged = @new_collection(at, :mapping)
+  @update(at, merged, value)
+  arguments.more_named.add(@read(merged, :any_item).without(:absent))
+  for key in @entry_keys(merged) {
+    if key is :name(name) { arguments.named[name] = @entry(merged, text_value(name)) }
+  }
+}
+
 fn Tracer.evaluate_call(edit self, at: Site, callee: Expression, given: [Argument]) -> Value {
-  function = @evaluate(callee)
-  arguments = @arguments(given)
-  @call(at, function, arguments)
+  function = if callee is :attribute(spot, owner, name) {
+    @attribute(@site(spot), @evaluate(owner), name, is_called: true)
+  } else {
+    @evaluate(callee)
+  }
+
+  @call(at, function, @arguments(at, given))
+}
+
+fn Tracer.call_method(edit self, at: Site, owner: Value, name: Str, arguments: Arguments) -> Value {
+  @call(at, @attribute(at, owner, name, is_called: true), arguments)
 }
 
 fn Tracer.call(edit self, at: Site, function: Value, arguments: Arguments) -> Value {
   @either(at, function.origin, function.things, (tracer, thing) => match thing {
     :library(name) => tracer.call_library(at, name, arguments)
-    :member(id, name) => tracer.call_generator(at, id, name, arguments)
+    :member(id, name) if tracer.kind(id) is :generator(_) =>
+      tracer.call_generator(at, id, name, arguments)
+    :member(id, name) => tracer.call_collection(at, id, name, arguments)
+    :member_of_data(_) => Value.of(:plain, tracer.origin_of_all(arguments))
     else => tracer.call_unknown(at, arguments)
   })
 }

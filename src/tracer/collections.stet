@@ -129,7 +129,7 @@ fn Tracer.update(edit self, at: Site, id: Id, source: Value) {
       }
     } else if thing is not :absent {
       // A list of pairs, or data whose shape isn't known.
-      parts = @items(at, @items(at, Value.of(thing, source.origin)))
+      parts = @items(at, @items(at, Value.of(thing, copy source.origin)))
       @write(id, :any_key, parts, is_certain: false)
       @add_items(id, parts)
     }
@@ -159,6 +159,7 @@ fn Tracer.items(edit self, _at: Site, value: Value) -> Value {
         :collection(:mapping) => @keys_of(id)
         :collection(:set) => @entries(id).influenced_by(Origin.of(:unknown(set_order)))
         :collection(:sequence) => @entries(id)
+        :iterator => @entries(id).influenced_by(@turns_since(@state.heap.born(id)))
         else => @unknown("an object's items")
       }
       :constant(:nothing) | :absent => Value {}
@@ -178,7 +179,7 @@ fn Tracer.size_of(self, value: Value) -> Value {
   var size = Value { origin: value.origin }
   for thing in value.things {
     size.add(
-      if thing is :object(id) and @kind(id) is :collection(_) {
+      if thing is :object(id) and @kind(id) is :collection(_) | :iterator {
         @read(id, :size).without(:absent)
       } else {
         Value.of(:plain, @origin_of(Value.of(thing)))
@@ -209,7 +210,7 @@ fn Tracer.set_index(edit self, _at: Site, owner: Value, key: Value, value: Value
     @set_entry(
       id,
       key,
-      if is_certain { value } else { value.influenced_by(owner.origin) },
+      if is_certain { value } else { (copy value).influenced_by(owner.origin) },
       is_certain,
     )
   }

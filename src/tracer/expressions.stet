@@ -6,7 +6,7 @@ fn Tracer.evaluate(edit self, expression: Expression) -> Value {
     :variable(variable) => @variable(variable)
     :attribute(spot, owner, name) => {
       value = @evaluate(owner)
-      @attribute(@site(spot), value, name)
+      @attribute(@site(spot), value, name, is_called: false)
     }
     :call(spot, callee, arguments) => @evaluate_call(@site(spot), callee, arguments)
     :index(spot, owner, key) => @index(@site(spot), @evaluate(owner), @evaluate(key))
@@ -46,18 +46,20 @@ fn Tracer.set_variable(edit self, variable: Variable, value: Value) {
   @write(@modules[@running.module], :name(variable.name), value)
 }
 
-fn Tracer.attribute(edit self, _at: Site, owner: Value, name: Str) -> Value {
+fn Tracer.attribute(edit self, _at: Site, owner: Value, name: Str, is_called: Bool) -> Value {
   var found = Value { origin: owner.origin }
   for thing in owner.things {
     found.add(match thing {
       :library(path) => @library_member(path, name)
       :object(id) => Value.of(:member(id, name))
-      :constant(_) | :plain => Value.of(:plain)
+      :constant(:nothing) => Value {}
+      :constant(_) | :plain => Value.of(if is_called { :member_of_data(name) } else { :plain })
+      _ if is_called => Value.of(:member_of_unknown(name))
       else => @unknown(".{name}")
     })
   }
 
-  found.present()
+  @or_unknown(found, ".{name}")
 }
 
 // Where a value comes from, when it's used as data.
@@ -66,7 +68,8 @@ fn Tracer.origin_of(self, value: Value) -> Origin {
   while pending.pop() is some(thing) {
     match thing {
       :library(name) => if not catalog.is_known(name) { origin.add(Origin.of(:unknown(name))) }
-      :object(id) if @kind(id) is :collection(_) => if seen.add(id) {
+      :object(id) if @kind(id) is :collection(_) | :iterator => if seen.add(id) {
+        if @kind(id) is :iterator { origin.add(@turns_since(@state.heap.born(id))) }
         for key in @state.heap.keys(id) {
           inner = @read(id, key).present()
           origin.add(inner.origin)

@@ -30,9 +30,26 @@ fn Tracer.seed(edit self, at: Site, stream: Stream, seed: Value) {
   @record(at, :seeding(seed.constant()), stream, :seed(stream, @seed_origin(seed)))
 }
 
-fn Tracer.draw(edit self, at: Site, stream: Stream, arguments: Arguments) -> Value {
+fn Tracer.draw(edit self, at: Site, stream: Stream, method: Str, arguments: Arguments) -> Value {
   @record(at, :draw, stream, :draw(stream, at))
-  Value.marked(:draw(at)).influenced_by(@origin_of_all(arguments))
+  chance = Origin.of(:draw(at)).plus(@turns())
+  population = arguments.get(0, ["seq", "population", "a", "x"]).without(:absent)
+  lists = @collections_in(population)
+  if method == "shuffle" {
+    for id in lists { @loosen(id, chance) }
+    return Value.nothing()
+  }
+
+  // What's picked from a list is one of its items, which may be a function or a generator.
+  numbers = Value.of(:plain, chance.plus(@origin_of_all(arguments)))
+  if lists.is_empty() or method is not "choice" | "choices" | "sample" | "permutation" {
+    return numbers
+  }
+
+  picked =
+    @or_unknown(@items(at, population), "an item that isn't there").influenced_by(numbers.origin)
+  if method == "choice" and arguments.positional.size + arguments.named.size == 1 { return picked }
+  @collection_of(at, :collection(:sequence), picked, Value.of(:plain, @size_of(population).origin))
 }
 
 // NumPy wraps a generator that it's given in place of a seed, so that both share one stream.
@@ -63,6 +80,6 @@ fn Tracer.call_generator(edit self, at: Site, id: Id, name: Str, arguments: Argu
       @seed(at, :own(id), arguments.seed())
       Value.object(id)
     }
-    else => @draw(at, :own(id), arguments)
+    else => @draw(at, :own(id), name, arguments)
   }
 }

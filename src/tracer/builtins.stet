@@ -1,0 +1,182 @@
+// The functions and methods that make collections and move their items about.
+part of tracer
+
+// Returns none if the name isn't one of them.
+fn Tracer.call_builtin(edit self, at: Site, name: Str, arguments: Arguments) -> Value? {
+  first = arguments.get(0, ["iterable"]).without(:absent)
+  match name.trim_prefix("builtins.") {
+    "range" | "tqdm.trange" => @range(at, arguments.positional)
+    "len" => @size_of(first)
+    "list" | "tuple" | "reversed" | "collections.deque" =>
+      @copy_items(at, :collection(:sequence), first)
+    "set" | "frozenset" => @copy_items(at, :collection(:set), first)
+    "iter" | "itertools.cycle" => @copy_items(at, :iterator, first)
+    "sorted" => @collection_of(at, :collection(:sequence), @unordered(at, first), @size_of(first))
+    "min" | "max" => {
+      candidates = if arguments.positional.size == 1 {
+        @unordered(at, first)
+      } else {
+        either_of(arguments.positional)
+      }
+
+      candidates.plus(arguments.get(none, ["default"])).present()
+    }
+    "next" =>
+      @or_unknown(@items(at, first).plus(arguments.get(1)), "next()").influenced_by(@turns())
+    "dict" | "collections.OrderedDict" => {
+      id = @new_collection(at, :mapping)
+      @update_from(at, id, arguments)
+      Value.object(id)
+    }
+    "enumerate" => {
+      count = Value.of(:plain, @origin_of(arguments.get(1, ["start"])))
+      @rows(at, [count, @items(at, first)], @size_of(first))
+    }
+    "zip" | "itertools.product" => {
+      var size = Value.of(:plain)
+      for each_one in arguments.positional { size.add(@size_of(each_one)) }
+      @rows(at, arguments.positional.map(column => @items(at, column)), size)
+    }
+    "itertools.chain" | "itertools.islice" => {
+      sources = if name.ends_with("chain") { arguments.positional } else { [first] }
+      items = either_of(sources.map(source => @items(at, source)))
+      @collection_of(at, :iterator, items, Value.of(:plain, @origin_of_all(arguments)))
+    }
+    "itertools.repeat" => @collection_of(at, :iterator, first, Value.of(:plain))
+    "itertools.count" => {
+      @collection_of(at, :iterator, Value.of(:plain, @origin_of_all(arguments)), Value.of(:plain))
+    }
+    "heapq.heappush" | "bisect.insort" =>
+      @call_method(at, first, "append", Arguments { positional: [arguments.get(1)] })
+    "heapq.heappop" => @call_method(at, first, "pop", Arguments {})
+    "tqdm.tqdm" | "tqdm.auto.tqdm" if not @collections_in(first).is_empty() => first
+    "hash" => {
+      if first.constant() is some(:integer(_)) { return Value.of(:plain) }
+      Value.marked(:entropy("hash(), which is salted in each run")).influenced_by(@origin_of(first))
+    }
+    "print" => Value.nothing()
+    else => none
+  }
+}
+
+fn either_of(values: [Value]) -> Value {
+  var any_one = Value {}
+  for value in values { any_one.add(value) }
+  any_one
+}
+
+// Where a range stops decides how many items it has, but not what they are.
+fn Tracer.range(edit self, at: Site, bounds: [Value]) -> Value {
+  var item = Value.of(:plain), size = Value.of(:plain)
+  for position, bound in bounds {
+    size.origin.add(@origin_of(bound))
+    if bounds.size > 1 and position != 1 { item.origin.add(@origin_of(bound)) }
+  }
+
+  match bounds.map(bound => bound.constant()) {
+    [some(:integer(stop))] => size = integer_value(max(stop, 0))
+    [some(:integer(start)), some(:integer(stop))] => if stop.checked_sub(start) is some(count) {
+      size = integer_value(max(count, 0))
+    }
+    else => {}
+  }
+
+  @collection_of(at, :collection(:sequence), item, size)
+}
+
+fn Tracer.copy_items(edit self, at: Site, kind: Kind, source: Value) -> Value {
+  size = if kind is :collection(:sequence) {
+    @size_of(source)
+  } else {
+    @size_of(source).plus(Value.of(:plain))
+  }
+
+  @collection_of(
+    at,
+    kind,
+    @items(at, source),
+    if source.things.is_empty() { integer_value(0) } else { size },
+  )
+}
+
+// The items, for a function that doesn't go by their order.
+fn Tracer.unordered(edit self, at: Site, source: Value) -> Value {
+  var items = Value { origin: source.origin }
+  for thing in source.things {
+    is_set = thing is :object(id) and @kind(id) is :collection(:set)
+    items.add(
+      if is_set and thing is :object(id) { @entries(id) } else { @items(at, Value.of(thing)) }
+    )
+  }
+
+  items.influenced_by(@size_of(source).origin)
+}
+
+// An iterator of tuples, as zip makes.
+fn Tracer.rows(edit self, at: Site, columns: [Value], size: Value) -> Value {
+  row = if columns.any(column => column.things.is_empty()) { Value {} } else { @tuple(at, columns) }
+  @collection_of(at, :iterator, row, size)
+}
+
+fn Tracer.update_from(edit self, at: Site, id: Id, arguments: Arguments) {
+  @update(at, id, arguments.get(0))
+  for name, value in arguments.named {
+    @set_entry(id, text_value(name), value.without(:absent), not value.may_be_absent())
+  }
+
+  if not arguments.more_named.things.is_empty() { @add_items(id, arguments.more_named) }
+}
+
+fn Tracer.call_collection(edit self, at: Site, id: Id, name: Str, arguments: Arguments) -> Value {
+  whole = Value.object(id)
+  is_mapping = @kind(id) is not :collection(:sequence | :set)
+  first = arguments.get(0).without(:absent)
+  fallback = arguments.get(1, ["default"])
+  match name {
+    "append" | "add" => @add_items(id, first)
+    "insert" | "appendleft" => {
+      @add_items(id, arguments.positional.last() else first)
+      @loosen(id, if name == "insert" { @origin_of(first) } else { Origin {} })
+    }
+    "update" if is_mapping => @update_from(at, id, arguments)
+    "extend" | "update" => @add_items(id, @items(at, first), @size_of(first).origin)
+    "get" => return @entry_or(id, first, fallback.or_none())
+    "setdefault" => {
+      found = @entry_or(id, first, fallback.or_none())
+      @set_entry(id, first, found)
+      return found
+    }
+    "pop" if is_mapping => {
+      found = @entry_or(id, first, fallback)
+      if key_of(first) is some(key) {
+        @write(id, key, Value.of(:absent))
+      } else {
+        @loosen(id, @origin_of(first))
+      }
+
+      @resize(id)
+      return @or_unknown(found, "an entry that isn't set")
+    }
+    "pop" | "popleft" => {
+      found = @or_unknown(@items(at, whole), "an item that isn't there")
+      @loosen(id, @origin_of(first))
+      return found.influenced_by(@origin_of(first).plus(@turns()))
+    }
+    "sort" | "reverse" | "rotate" | "remove" | "discard" | "clear" =>
+      @loosen(id, @origin_of_all(arguments))
+    "keys" => return @collection_of(at, :collection(:sequence), @keys_of(id), @size_of(whole))
+    "values" => return @collection_of(at, :collection(:sequence), @entries(id), @size_of(whole))
+    "items" => return @rows(at, [@keys_of(id), @entries(id)], @size_of(whole))
+    "copy" | "union" | "difference" | "intersection" =>
+      return @combine(at, [whole] + arguments.positional)
+    "index" | "count" => return Value.of(:plain, @origin_of(whole).plus(@origin_of_all(arguments)))
+    else => return @call_unknown(at, Arguments { positional: [whole] + arguments.all() })
+  }
+
+  Value.nothing()
+}
+
+fn Tracer.entry_or(self, id: Id, key: Value, fallback: Value) -> Value {
+  found = @entry(id, key)
+  if found.may_be_absent() { found.plus(fallback).present() } else { found.present() }
+}
