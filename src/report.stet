@@ -5,7 +5,7 @@ import ./flow { Stream }
 import ./origin { Origin, Site }
 import ./shifts
 import ./syntax { Constant }
-import ./trace { Action, Trace }
+import ./trace { Action, Trace, family }
 import ./verdicts { Draw, Verdict, Verdicts }
 
 pub data Report { draws: List<Draw>, findings: List<Finding> }
@@ -90,7 +90,7 @@ fn Report.stream_map(self, trace: Trace) -> Text {
   draw_at = Map.of(@draws, draw => (draw.site, draw))
   var streams = Map<Stream, Map<Site, List<Action>>>()
   for action in trace.actions {
-    streams.get_or_insert(action.stream, Map()).get_or_insert(action.site, []).push(action)
+    streams.get_or_insert(family(action.stream), Map()).get_or_insert(action.site, []).push(action)
   }
 
   var text = ""
@@ -101,6 +101,7 @@ fn Report.stream_map(self, trace: Trace) -> Text {
         :seeding(_) => ("seed", seed_note(trace, visits))
         :left_unseeded => ("make", Text("with no seed"))
         :draw => ("draw", draw_note(trace, draw_at[site]))
+        :peek | :handover => continue
       }
 
       rows.put([trace.location(site), verb, findings.shortened(trace.places[site].text), note])

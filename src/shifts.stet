@@ -34,7 +34,7 @@ pub fn find(trace: Trace, verdicts: Verdicts) -> List<Shift> {
   var tests = Map<(Site, Stream), Guarded>()
   for draw in draws {
     for guard in draw.guards {
-      if guard.kind is not :branch { continue }
+      if guard.kind is not :branch | :skip { continue }
       edit guarded = tests.get_or_insert((guard.site, draw.stream), Guarded {})
       guarded.origin.add(guard.origin)
       guarded.steps.push(draw.step)

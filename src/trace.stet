@@ -1,5 +1,5 @@
 // What the tracer found: the graph of seedings and draws, and the code that each step stands for.
-import ./flow { Step, Stream }
+import ./flow { Id, Step, Stream }
 import ./origin { Origin, Site }
 import ./syntax { Constant }
 
@@ -12,6 +12,9 @@ pub data Place {
 
 pub type GuardKind =
   | branch    // a test in the code
+  | skip      // a test whose other arm only skips the rest of a turn
+  | check     // a test that only decides how long the code goes on
+  | turns     // a loop
   | dispatch  // which of several things a value is
 
 // One outcome of a choice.
@@ -23,6 +26,8 @@ pub type Deed =
   | seeding(Constant?)  // with its seed, if that can be just one constant
   | left_unseeded       // a generator is made with no seed
   | draw
+  | peek      // its state is read, and left as it is
+  | handover  // the latest generator from a site becomes one of the older ones
 
 // One visit to a seeding or a draw. A site in a loop is visited several times.
 pub data Action { deed: Deed, stream: Stream, site: Site, step: Size, guards: List<Frozen<Guard>> }
@@ -32,9 +37,15 @@ pub data Trace {
   places: List<Place>,  // one for each site
   steps: List<Step>,
   actions: List<Action>,
+  repeating: Set<Site>,  // the loops that may take more than one turn
 }
 
 pub fn Trace.location(self, site: Site) -> Text {
   place = @places[site]
   "{@files[place.file]}:{place.line}"
+}
+
+// The report shows a site's latest generator and its older ones as one stream.
+pub fn family(stream: Stream) -> Stream {
+  if stream is :own(id) { :own(Id { site: id.site }) } else { stream }
 }

@@ -8,6 +8,7 @@ part tracer/library
 part tracer/streams
 part tracer/collections
 part tracer/builtins
+part tracer/loops
 
 import ./catalog
 import ./flow { Event, Id, Library, Step, Stream }
@@ -17,14 +18,14 @@ import ./syntax {
   Argument, Code, Constant, Expression, Import, Operator, Shape, Spot, Statement, Target, Test,
   Variable,
 }
-import ./trace { Action, Deed, Guard, Place, Trace }
+import ./trace { Action, Deed, Guard, GuardKind, Place, Trace }
 import ./value { Thing, Value }
 
 // One of the user's files. The script is the first.
 pub data Source { file: Text, codes: List<Frozen<Code>> }
 
 // What sets a site apart from the others below the same one.
-type Detail = node(Size) | body(CodeId) | made(Kind)
+type Detail = node(Size) | body(CodeId) | made(Kind) | copy_of(Site)
 
 // All the runs that have got to one point.
 data State {
@@ -46,6 +47,8 @@ type Tracer {
   sites: Map<(Site, Detail), Site> = Map(),
   modules: List<Id> = [],
   loops: List<OpenLoop> = [],
+  exits: Exits = Exits {},
+  collecting: Id? = none,  // what the innermost comprehension is making
   time: Time = 0,
 }
 
@@ -64,6 +67,7 @@ fn Tracer.new(take sources: List<Source>) -> Tracer {
     places: [Place { file: 0, line: 1, text: "", caller: none }],
     steps: [Step { event: :start }],
     actions: [],
+    repeating: Set(),
   }
 
   var tracer = Tracer {

@@ -176,3 +176,83 @@ test "a seed that's hashed from text, or picked by an unseeded generator, isn't 
     Random(seeds[0]).random()  # unrepeatable
     `)
 }
+
+test "a loop may not run, and a later turn follows an earlier one" {
+  check(`
+    for name in mystery():
+        random.seed(1)
+    random.random()  # unrepeatable
+    for turn in range(3):
+        random.seed(turn)
+    while mystery():
+        random.random()  # unrepeatable
+        random.seed()
+    `)
+  check(`
+    for turn in range(3):
+        random.seed(turn)
+    random.random()  # repeatable
+    a = b = c = 0
+    for turn in range(5):
+        Random(a).random()  # unrepeatable
+        a, b, c = b, c, time.time()
+    `)
+}
+
+test "break and continue are paths too" {
+  check(`
+    for turn in range(3):
+        if mystery():
+            continue
+        random.seed(1)
+    random.random()  # unrepeatable
+    while True:
+        np.random.seed(1)
+        if mystery():
+            break
+        np.random.seed()
+    np.random.rand()  # repeatable
+    for turn in range(3):
+        if mystery():
+            break
+    else:
+        torch.manual_seed(1)
+    torch.rand(1)  # unrepeatable
+    `)
+}
+
+test "generators that one line makes don't vouch for each other" {
+  check(`
+    rngs = [Random() for _ in range(3)]
+    rngs[0].seed(1)
+    rngs[1].random()  # unrepeatable
+    previous = Random(0)
+    for turn in range(3):
+        rng = Random()
+        rng.seed(turn)
+        rng.random()  # repeatable
+        previous.random()  # repeatable
+        previous = rng
+    previous = Random(0)
+    for turn in range(3):
+        rng = Random()
+        previous.seed(1)
+        rng.random()  # unrepeatable
+        previous = rng
+    for rng in {n: Random(n) for n in range(3)}.values():
+        rng.random()  # repeatable
+    `)
+}
+
+test "a loop that the clock ends spoils its draws and its count" {
+  check(`
+    random.seed(1)
+    count = 0
+    while True:
+        random.random()  # unrepeatable
+        count += 1
+        if time.time() > 5:
+            break
+    Random(count).random()  # unrepeatable
+    `)
+}

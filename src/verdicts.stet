@@ -1,7 +1,7 @@
 // Judges each draw of a trace, and looks back from it for its seedings and for what's wrong.
 import ./flow { Standard, Stream }
 import ./origin { Mark, Site }
-import ./trace { Action, Trace }
+import ./trace { Action, Trace, family }
 
 pub table Verdict | word: Str {
   repeatable      | "repeatable"
@@ -67,25 +67,32 @@ fn Past.of(trace: Trace) -> Past {
 data History { actions: List<Size> = [], unseeded: Stream? = none }
 
 fn Past.search(self, trace: Trace, stream: Stream, from: [Size], edit history: History) {
-  var is_seen = List.filled(trace.steps.size, false), pending = copy from
+  var is_seen = List.filled(trace.steps.size, false), pending = copy from, handovers = List<Size>()
   while pending.pop() is some(later) {
     for at in @earlier[later] {
       if replace(edit is_seen[at], true) { continue }
       if at == 0 and stream is not :own(_) { history.unseeded = stream }
       if @action_at.get(at) is some(index) and trace.actions[index].stream == stream {
-        history.actions.push(index)
+        if trace.actions[index].deed is :handover {
+          handovers.push(at)
+        } else {
+          history.actions.push(index)
+        }
+
         if trace.actions[index].deed is :left_unseeded { history.unseeded = stream }
       }
 
       if not trace.steps[at].seeds(stream) { pending.push(at) }
     }
   }
+
+  if not handovers.is_empty() { @search(trace, family(stream), handovers, edit history) }
 }
 
 fn unseeded_cause(trace: Trace, stream: Stream, first_step: Size) -> Cause {
   seeding = trace.actions.first_where(
-    action => action.deed is :seeding(_) and action.stream == stream
-  ) else return :never_seeded(stream)
+    action => action.deed is :seeding(_) and family(action.stream) == family(stream)
+  ) else return :never_seeded(family(stream))
   if seeding.step > first_step {
     :before_seeding(seeding.site)
   } else {

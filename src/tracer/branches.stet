@@ -22,6 +22,10 @@ fn State.deciders(self, skipped: Size) -> Origin {
 
 fn State.is_under(self, site: Site) -> Bool { @guards.any(guard => guard.site == site) }
 
+fn State.relabel(edit self, skipped: Size, kind: GuardKind) {
+  for edit guard in @guards[skipped..] { guard.edit_value(own => own.kind = kind) }
+}
+
 fn State.guarded(take self, take guard: Guard) -> State {
   var state = self
   state.guards.push(Frozen.of(guard))
@@ -216,7 +220,12 @@ fn Tracer.rejoin(edit self, take first: State?, take second: State?, depth: Size
 // The code after `if bad: raise` or `if bad: sys.exit()` isn't an optional step.
 fn Tracer.pass_over(self, ended: [Statement], depth: Size, edit survivor: State?) {
   edit state = survivor else return
-  if ended.last() is some(:throw | :evaluate(_)) { state.guards.truncate(depth) }
+  match ended.last() {
+    some(:throw | :evaluate(_)) => state.guards.truncate(depth)
+    some(:next_turn) => state.relabel(depth, :skip)
+    some(:leave_loop) => state.relabel(depth, :check)
+    else => {}
+  }
 }
 
 fn Tracer.choose(edit self, test: Test, if_yes: Expression, if_no: Expression) -> Value {

@@ -23,6 +23,14 @@ fn Tracer.evaluate(edit self, expression: Expression) -> Value {
       for entry in entries { @collect(at, id, entry) }
       Value.object(id)
     }
+    :comprehension(spot, shape, body) => {
+      id = @new_collection(@site(spot), shape)
+      outer = replace(edit @collecting, id)
+      end = @follow(@state, tracer => tracer.run(body))
+      @collecting = outer
+      @resume(end)
+      Value.object(id)
+    }
     :choice(test, if_yes, if_no) => @choose(test, if_yes, if_no)
     :bind(variable, inner) => {
       value = @evaluate(inner)

@@ -17,6 +17,21 @@ fn Tracer.run_one(edit self, statement: Statement) {
       @set_variable(variable, Value { things, origin: Origin.of(:option(variable.name)) })
     }
     :branch(test, body, otherwise) => @branch(test, body, otherwise)
+    :for_each(spot, target, source, body, otherwise) =>
+      @for_each(@site(spot), target, @evaluate(source), body, otherwise)
+    :repeat_while(spot, test, body, otherwise) => @repeat_while(@site(spot), test, body, otherwise)
+    :leave_loop => {
+      @exits.broke = @merge(@exits.broke.take(), @state)
+      fail Ended {}
+    }
+    :next_turn => {
+      @exits.continued = @merge(@exits.continued.take(), @state)
+      fail Ended {}
+    }
+    :collect(entry) => {
+      id = @collecting else panic("only a comprehension collects")
+      @collect(id.site, id, entry)
+    }
     :throw => fail Ended {}
     else => panic("this statement isn't followed yet")
   }

@@ -6,8 +6,15 @@ fn Arguments.seed(self) -> Value {
 }
 
 fn Tracer.record(edit self, at: Site, deed: Deed, stream: Stream, take event: Event) {
-  @advance(Step { event, control: @state.deciders(0).chance() })
+  before = @state.tip
+  control = if deed is :peek | :handover { Origin {} } else { @state.deciders(0).chance() }
+  @advance(Step { event, control })
   @trace.actions.push(Action { deed, stream, site: at, step: @state.tip, guards: @state.guards })
+
+  // To seed one of many generators leaves the others as they were.
+  if stream is :own(id) and id.is_older and deed is not :draw | :peek {
+    @state.tip = @join_tips(before, @state.tip)
+  }
 }
 
 fn Tracer.generators_in(self, value: Value) -> List<Id> {

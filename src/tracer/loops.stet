@@ -1,0 +1,147 @@
+// A loop's body is followed again and again, until one more turn would allow nothing new.
+part of tracer
+
+// The runs that have jumped, and wait for the code that they jumped to.
+data Exits {
+  returned: State? = none,
+  broke: State? = none,
+  continued: State? = none,
+  finished: State? = none,  // the loop ran out, so its `else` is next
+}
+
+// Follows the turns of a loop, and returns the ways out of it. `length` is what their number
+// depends on. Whatever a turn changes is marked as changing with this loop in the turns after it.
+fn Tracer.repeat(
+  edit self,
+  at: Site,
+  take length: Origin,
+  turn: fn(edit Tracer) fails Ended,
+) -> Exits {
+  outer = replace(edit @exits, Exits {})
+  guards = copy @state.guards
+  began = @tick()
+  @loops.push(OpenLoop { site: at, began })
+  var count = length
+  loop {
+    @state.guards = guards + [Frozen.of(Guard { site: at, arm: 0, kind: :turns, origin: count })]
+    @advance(Step { event: :pass })
+    head = copy @state
+    since = @tick()
+    @state = @follow(head, turn) else break
+    @trace.repeating.add(at)
+    @age(at, since)
+
+    // The tests that this turn passed on its way round decide whether there's another.
+    new_count = count.plus(@state.deciders(guards.size))
+    var grown = copy head.heap
+    now = @tick()
+    grown.join(@state.heap, Origin.of(:turn(at)), now)
+    is_settled = count.covers(new_count) and head.heap.covers(grown)
+    count = new_count
+    if is_settled {
+      @link(@state.tip, head.tip)
+      break
+    }
+
+    @state.heap = grown
+  }
+
+  _ = @loops.pop()
+  inner = replace(edit @exits, outer)
+  if @after_loop(inner.returned, began, count) is some(returned) {
+    @exits.returned = @merge(@exits.returned.take(), returned)
+  }
+
+  // If some runs returned from inside the loop, the code after it depends on why these didn't.
+  var after = guards
+  if inner.returned is not none {
+    after.push(Frozen.of(Guard { site: at, arm: 1, kind: :check, origin: count }))
+  }
+
+  var exits = Exits {
+    broke: @after_loop(inner.broke, began, count),
+    finished: @after_loop(inner.finished, began, count),
+  }
+
+  // If there are two ways out, the count also decides which is taken.
+  is_either = exits.broke is not none and exits.finished is not none
+  way = Guard { site: at, arm: 2, kind: :check, origin: count }
+  if edit exits.broke is some(state) { state.guards = after }
+  if edit exits.finished is some(state) {
+    state.guards = if is_either { after + [Frozen.of(way)] } else { after }
+  }
+
+  exits
+}
+
+// What a loop leaves behind depends on how many turns it took.
+fn Tracer.after_loop(edit self, take exit: State?, began: Time, count: Origin) -> State? {
+  var state = try exit
+  state.heap.influence(began, count, @tick())
+  state
+}
+
+// Each generator that the turn made hands its state over to the older ones from its site.
+fn Tracer.age(edit self, at: Site, since: Time) {
+  for id in @state.heap.age(since, @tick()) {
+    older = Id { ..id, is_older: true }
+    if @kind(older) is not :generator(_) { continue }
+    handover = @below(at, :copy_of(id.site))
+    @record(handover, :peek, :own(id), :draw(:own(id), handover))
+    @record(handover, :handover, :own(older), :seed(:own(older), Origin.of(:draw(handover))))
+  }
+}
+
+// Runs a loop's body, and carries on with the runs that get to its end or `continue`.
+fn Tracer.run_turn(edit self, body: [Statement]) {
+  end = @follow(@state, tracer => tracer.run(body))
+  @resume(@merge(end, @exits.continued.take()))
+}
+
+fn Tracer.finish(edit self, take state: State?) {
+  @exits.finished = @merge(@exits.finished.take(), state)
+}
+
+fn Tracer.leave_loop(edit self, take exits: Exits, otherwise: [Statement]) {
+  Exits { broke, finished, .. } = exits
+  after_else = @follow(finished, tracer => tracer.run(otherwise))
+  @resume(@merge(broke, after_else))
+}
+
+fn Tracer.for_each(
+  edit self,
+  at: Site,
+  target: Target,
+  source: Value,
+  body: [Statement],
+  otherwise: [Statement],
+) {
+  size = @size_of(source)
+  known_size = if size.constant() is some(:integer(number)) { some(number) } else { none }
+  may_be_empty = (known_size else 0) == 0
+  exits = @repeat(at, size.origin, tracer => {
+    item = if known_size == 0 { Value {} } else { tracer.items(at, source) }
+    if may_be_empty { tracer.finish(tracer.state) }
+    if item.things.is_empty() { fail Ended {} }
+
+    tracer.assign(target, item.influenced_by(Origin.of(:turn(at))).present())
+    tracer.run_turn(body)
+    if not may_be_empty { tracer.finish(tracer.state) }
+    if known_size == 1 and tracer.size_of(source) == size { fail Ended {} }
+  })
+
+  @leave_loop(exits, otherwise)
+}
+
+fn Tracer.repeat_while(edit self, at: Site, test: Test, body: [Statement], otherwise: [Statement]) {
+  exits = @repeat(at, Origin {}, tracer => {
+    depth = tracer.state.guards.size
+    Outcomes { yes, no } = tracer.split(test)
+    tracer.finish(no)
+    tracer.resume(yes)
+    tracer.state.relabel(depth, :check)
+    tracer.run_turn(body)
+  })
+
+  @leave_loop(exits, otherwise)
+}
