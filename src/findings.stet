@@ -1,6 +1,7 @@
 // Puts what's wrong with a script into words.
 import ./flow { Stream }
 import ./origin { Mark, Site }
+import ./repeats { Repeat }
 import ./shifts { Shift }
 import ./trace { Trace }
 import ./verdicts { Cause, Draw }
@@ -12,6 +13,7 @@ pub table Kind       | label: Str {
   unrepeatable_seed  | "unrepeatable seed"
   left_to_chance     | "left to chance"
   shift              | "optional step shifts later draws"
+  repeated_seed      | "same seed in a loop"
   unknown_seed       | "can't tell"
 }
 
@@ -109,4 +111,11 @@ pub fn of_shift(trace: Trace, shift: Shift) -> Finding {
       + "{trace.location(shift.test)}, and it changes what {quoted(trace, shift.later)} draws at "
       + "{trace.location(shift.later)}. Give the step a generator of its own."
   Finding { site: shift.optional, kind: :shift, message }
+}
+
+pub fn of_repeat(trace: Trace, repeat: Repeat) -> Finding {
+  message = "{quoted(trace, repeat.seeding)} uses the same seed on every turn of "
+    + "{quoted(trace, repeat.loop_site)} at {trace.location(repeat.loop_site)}, so the turns draw the "
+    + "same numbers. Seed once before the loop, or put the trial number in the seed."
+  Finding { site: repeat.seeding, kind: :repeated_seed, message }
 }

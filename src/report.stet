@@ -3,6 +3,7 @@ import unicode
 import ./findings { Finding }
 import ./flow { Stream }
 import ./origin { Origin, Site }
+import ./repeats
 import ./shifts
 import ./syntax { Constant }
 import ./trace { Action, Trace, family }
@@ -14,6 +15,7 @@ pub fn Report.of(trace: Trace) -> Report {
   verdicts = Verdicts.of(trace)
   draws = verdicts.draws(trace)
   var found = findings.of_draws(trace, draws)
+  for repeat in repeats.find(trace, draws) { found.push(findings.of_repeat(trace, repeat)) }
   for shift in shifts.find(trace, verdicts) { found.push(findings.of_shift(trace, shift)) }
 
   // Several chains of calls may lead to the same finding, and several tests may guard one step.
@@ -42,17 +44,29 @@ fn literal(constant: Constant) -> Text {
   }
 }
 
-// Where a seed comes from, over all the visits to its site.
+// Where a seed comes from, and whether it changes between turns.
 fn seed_note(trace: Trace, visits: [Action]) -> Text {
-  var origin = Origin {}
-  for action in visits {
-    if trace.steps[action.step].event is :seed(_, source) { origin.add(source) }
+  origin = trace.seed_origin(visits)
+  loops = repeats.loops_around(trace, visits).filter(around => around.goes_round)
+  changing = loops
+    .filter(around => origin.changes_with(around.site))
+    .map(around => trace.location(around.site))
+  trend = if not changing.is_empty() {
+    "; changes with the loop at {Set.of(changing).keys().join(" and ")}"
+  } else if loops.is_empty() {
+    ""
+  } else {
+    "; the same whenever it's reached"
   }
 
+  "{source_note(trace, visits, origin)}{trend}"
+}
+
+fn source_note(trace: Trace, visits: [Action], origin: Origin) -> Text {
   sources = Set.of(origin.marks.filter_map(mark => findings.source(trace, mark))).keys()
   if not sources.is_empty() { return "from {sources.join(" and ")}" }
-  if visits[0].deed is :seeding(some(constant))
-      and visits.all(action => action.deed == visits[0].deed) {
+  first = visits[0].deed
+  if first is :seeding(some(constant)) and visits.all(action => action.deed == first) {
     return "fixed at {findings.shortened(literal(constant))}"
   }
 

@@ -49,3 +49,13 @@ pub fn Trace.location(self, site: Site) -> Text {
 pub fn family(stream: Stream) -> Stream {
   if stream is :own(id) { :own(Id { site: id.site }) } else { stream }
 }
+
+// Where a seed comes from, over all the visits to its seeding.
+pub fn Trace.seed_origin(self, visits: [Action]) -> Origin {
+  var origin = Origin {}
+  for action in visits {
+    if @steps[action.step].event is :seed(_, source) { origin.add(source) }
+  }
+
+  origin
+}

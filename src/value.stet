@@ -32,6 +32,15 @@ pub fn Value.marked(take mark: Mark) -> Value { Value.of(:plain, Origin.of(mark)
 
 fn Thing.is_data(self) -> Bool { self is :constant(constant) and constant is not :nothing }
 
+// What a call of this thing runs, whichever of a site's objects it belongs to.
+pub fn Thing.target(self) -> Thing {
+  match self {
+    :object(id) | :method(_, id) => :object(Id { site: id.site })
+    :member(id, name) => :member(Id { site: id.site }, name)
+    else => self
+  }
+}
+
 fn Value.allows(self, thing: Thing) -> Bool {
   @things.has(thing) or (thing.is_data() and @things.has(:plain))
 }

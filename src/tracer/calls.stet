@@ -76,7 +76,10 @@ fn Tracer.call_method(edit self, at: Site, owner: Value, name: Str, arguments: A
 }
 
 fn Tracer.call(edit self, at: Site, function: Value, arguments: Arguments) -> Value {
-  @either(at, function.origin, function.things, (tracer, thing) => match thing {
+  // To choose among the objects from one site doesn't choose what code runs.
+  is_one_target = function.things.all(thing => thing.target() == function.things[0].target())
+  chooser = if is_one_target { function.origin.chance() } else { function.origin }
+  result = @either(at, chooser, function.things, (tracer, thing) => match thing {
     :library(name) => tracer.call_library(at, name, arguments)
     :member(id, name) if tracer.kind(id) is :generator(_) =>
       tracer.call_generator(at, id, name, arguments)
@@ -84,4 +87,6 @@ fn Tracer.call(edit self, at: Site, function: Value, arguments: Arguments) -> Va
     :member_of_data(_) => Value.of(:plain, tracer.origin_of_all(arguments))
     else => tracer.call_unknown(at, arguments)
   })
+
+  result.influenced_by(function.origin)
 }

@@ -24,7 +24,7 @@ fn Tracer.call_library(edit self, at: Site, name: Str, arguments: Arguments) -> 
     }
     :draws(library) => @draw(at, :shared(library), name.cut_last('.').1 else name, arguments)
     :makes_generator(library) => @make_generator(at, library, arguments.seed())
-    :reads(mark) => Value.marked(mark).influenced_by(@origin_of_all(arguments))
+    :reads(mark) => Value.marked(mark).influenced_by(@origin_of_all(arguments).plus(@turns()))
     :computes => Value.of(:plain, @origin_of_all(arguments))
     :exits => fail Ended {}
     :unknown => @call_unknown(at, arguments)

@@ -25,7 +25,7 @@ fn Tracer.generators_in(self, value: Value) -> List<Id> {
 fn Tracer.seed_origin(self, seed: Value) -> Origin {
   given = seed.without(:absent).without(:constant(:nothing))
   if given.things.is_empty() {
-    return Origin.of(:entropy("the operating system, as there's no seed"))
+    return Origin.of(:entropy("the operating system, as there's no seed")).plus(@turns())
   }
 
   origin = @origin_of(given)

@@ -1,0 +1,112 @@
+// Finds seedings that give every turn of a loop the same numbers.
+import ./origin { Origin, Site }
+import ./trace { Action, Trace }
+import ./verdicts { Draw }
+
+pub data Loop {
+  site: Site,
+  mentions_trial: Bool,  // as `for trial in …` and `for i in range(n_trials)` do
+  goes_round: Bool,      // it may take more than one turn
+}
+
+// If no loop says that it counts the trials, any of them may.
+pub fn may_count_trials(candidate: Loop, loops: [Loop]) -> Bool {
+  claim result == (candidate.mentions_trial or every other in loops { not other.mentions_trial })
+
+  candidate.mentions_trial or not loops.any(other => other.mentions_trial)
+}
+
+// The loop whose turns all get the same seed, out of those around a seeding, the outermost first.
+pub fn repeating_loop(seed: Origin, loops: [Loop]) -> Site? {
+  // A seed that varies with the trial number is never reported as repeating.
+  claim every around in loops {
+    if may_count_trials(around, loops) and seed.marks.has(:turn(around.site)) { result is none }
+  }
+
+  // A seed that varies with no loop is always reported, if its trial loop goes round.
+  claim if (every around in loops { not seed.marks.has(:turn(around.site)) })
+      and any around in loops { around.goes_round and may_count_trials(around, loops) } {
+    result is not none
+  }
+
+  trial_loops = loops.filter(around => may_count_trials(around, loops))
+  if trial_loops.any(around => seed.changes_with(around.site)) { return none }
+  trial_loops.last_where(around => around.goes_round)?.site
+}
+
+// Whether "trial" or "trials" is a word of the code, or of a name in it such as nTrials or
+// N_TRIALS.
+fn mentions_trial(code: Str) -> Bool {
+  var words = "", previous = u8(' ')
+  for byte in code.bytes {
+    if previous is 'a'..='z' and byte is 'A'..='Z' { words.push(' ') }
+    words.push(if byte.is_letter() { byte.lower_ascii() } else { ' ' })
+    previous = byte
+  }
+
+  words.words().any(word => word is "trial" | "trials" | "ntrials")
+}
+
+test mentions_trial {
+  "for trial in range(3)"        => true
+  "for i in range(args.nTrials)" => true
+  "for i in range(N_TRIALS)"     => true
+  "for site in industrial"       => false
+}
+
+pub fn loops_around(trace: Trace, visits: [Action]) -> List<Loop> {
+  var sites = Set<Site>()
+  for action in visits {
+    for guard in action.guards {
+      if guard.kind is :turns { sites.add(guard.site) }
+    }
+  }
+
+  sites.map(site => Loop {
+    site,
+    mentions_trial: mentions_trial(trace.places[site].text),
+    goes_round: trace.repeating.has(site),
+  })
+}
+
+pub data Repeat { seeding: Site, loop_site: Site }
+
+// A seeding that only some turns get to, as under `if trial == 0`, changes with the loop too.
+fn seed_and_tests(trace: Trace, visits: [Action]) -> Origin {
+  var origin = trace.seed_origin(visits)
+  for action in visits {
+    for guard in action.guards {
+      if guard.kind is :branch | :dispatch { origin.add(guard.origin) }
+    }
+  }
+
+  origin
+}
+
+pub fn find(trace: Trace, draws: [Draw]) -> List<Repeat> {
+  var seedings = Map<Site, List<Action>>()
+  for action in trace.actions {
+    if action.deed is :seeding(_) { seedings.get_or_insert(action.site, []).push(action) }
+  }
+
+  used = Set.of(draws.flat_map(draw => draw.seedings))
+  var repeats = List<Repeat>()
+  for site, visits in seedings {
+    loop_site =
+      repeating_loop(seed_and_tests(trace, visits), loops_around(trace, visits)) else continue
+
+    // A library may draw from a shared generator unseen, unless the turn seeds it again first.
+    is_last_word = visits.any(
+      visit => visit.stream is :shared(_) and not trace.actions.any(other => {
+        other.deed is :seeding(_)
+          and other.stream == visit.stream
+          and other.site != site
+          and other.guards.any(guard => guard.site == loop_site)
+      })
+    )
+
+    if used.has(site) or is_last_word { repeats.push(Repeat { seeding: site, loop_site }) }
+  }
+
+  repeats
+}

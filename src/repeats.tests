@@ -1,0 +1,56 @@
+import ./helpers { findings_in }
+
+// Whether the last line, which is in `for t in range(9)`, is reported as repeating.
+fn repeats(before: Str, body: Str) -> Bool {
+  indented = body.lines().map(line => "    {line}").join("\n")
+  findings_in("{before}\nfor t in range(9):\n{indented}")
+    .any(found => found.starts_with("repeated_seed"))
+}
+
+test repeats {
+  "", "random.seed(42); random.random()"                     => true
+  "", "random.seed(42); simulate()"                          => true
+  "", "np.random.default_rng(6 * 7).normal()"                => true
+  "s = time.time()", "Random(s).random()"                    => true
+  "s = mystery()", "if s is not None: random.seed(s)"        => true
+  "", "if done(t): continue\nrandom.seed(1)"                 => true
+  "seeds = [7] * 9", "Random(seeds[t]).random()"             => true
+  "rngs = [Random() for _ in range(9)]", "rngs[t].seed(1); rngs[t].random()" => true
+
+  "", "random.seed(42 + t)"                                  => false
+  "", "random.seed(f'run \{t}')"                             => false
+  "", "np.random.default_rng([42, t]).normal()"              => false
+  "s = 0", "random.seed(s); s += 1"                          => false
+  "s = int('1')", "random.seed(s); s = s + 1"                => false
+  "seeds = [1, 2]", "random.seed(seeds[t])"                  => false
+  "seeds = [1, 2]", "random.seed(seeds[0]); seeds.reverse()" => false
+  "seeds = [1, 2]", "random.seed(seeds.pop())"               => false
+  "seeds = iter(range(9))", "random.seed(next(seeds))"       => false
+  "done = []", "random.seed(len(done)); done.append(1)"      => false
+  "", "random.seed(1 if t < 3 else 2)"                       => false
+  "", "if t < 3: random.seed(1)\nelse: random.seed(2)"       => false
+  "", "n = 0\nfor _ in range(t): n += 1\nrandom.seed(n)"     => false
+  "r = Random(1)", "random.seed(r.random())"                 => false
+  "", "random.seed(mystery())"                               => false
+  "", "random.seed(time.time())"                             => false
+  "", "random.seed()"                                        => false
+
+  "", "if t == 0: random.seed(1)"                            => false
+  "", "random.seed(1); break"                                => false
+  "", "random.seed(1); random.seed(t); random.random()"      => false
+  "r = None", "if r is None: r = Random(1)\nr.random()"      => false
+}
+
+test "in nested loops, only one that's named for trials is taken to count them" {
+  expect not repeats("", "for step in range(9): random.seed(t)")
+  expect not repeats("", "for step in range(9): random.seed(step)")
+  expect not repeats("", "for trial in range(9): random.seed(trial)")
+  expect repeats("", "for trial in range(9): random.seed(t)")
+  expect findings_in("for trial in range(9):\n for step in range(9): random.seed(step)")
+    == ["repeated_seed 3"]
+  expect findings_in("for trial in range(9):\n for step in range(9): random.seed(trial)").is_empty()
+}
+
+test "a loop with one turn repeats nothing" {
+  expect findings_in("for t in range(1): random.seed(1)\nfor s in [5]: random.seed(s)").is_empty()
+}
