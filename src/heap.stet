@@ -20,6 +20,9 @@ pub type Kind =
   | generator(Library)
 
 pub type Key =
+  | parent  // the frame that a function was defined in
+  | default(Text)
+  | result
   | name(Text)  // a variable, an attribute, or a dict's entry
   | position(Int)
   | size      // how many entries a collection has

@@ -54,3 +54,13 @@ test "in nested loops, only one that's named for trials is taken to count them" 
 test "a loop with one turn repeats nothing" {
   expect findings_in("for t in range(1): random.seed(1)\nfor s in [5]: random.seed(s)").is_empty()
 }
+
+test "a trial is followed into the functions that it calls" {
+  run = "def run(seed=0):\n    return Random(seed).random()"
+  expect repeats(run, "run()") and repeats(run, "run(1)") and not repeats(run, "run(t)")
+  expect not repeats("def run():\n    random.seed(t)", "run()")
+  expect not repeats("def pick(n):\n    if n: return 1\n    return 2", "random.seed(pick(t))")
+  expect not repeats("n = 0\ndef run():\n    global n\n    n += 1\n    random.seed(n)", "run()")
+  expect not repeats("runs = [lambda s=s: random.seed(s) for s in range(9)]", "runs[t]()")
+  expect not repeats("runs = [lambda: random.seed(1), lambda: random.seed(2)]", "runs[t]()")
+}

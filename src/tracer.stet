@@ -9,6 +9,7 @@ part tracer/streams
 part tracer/collections
 part tracer/builtins
 part tracer/loops
+part tracer/functions
 
 import ./catalog
 import ./flow { Event, Id, Library, Step, Stream }
@@ -25,7 +26,7 @@ import ./value { Thing, Value }
 pub data Source { file: Text, codes: List<Frozen<Code>> }
 
 // What sets a site apart from the others below the same one.
-type Detail = node(Size) | body(CodeId) | made(Kind) | copy_of(Site)
+type Detail = node(Size) | body(CodeId) | made(Kind) | copy_of(Site) | role(Text)
 
 // All the runs that have got to one point.
 data State {
@@ -48,6 +49,8 @@ type Tracer {
   modules: List<Id> = [],
   loops: List<OpenLoop> = [],
   exits: Exits = Exits {},
+  callees: List<Callee> = [],
+  recursions: List<Recursion> = [],
   collecting: Id? = none,  // what the innermost comprehension is making
   time: Time = 0,
 }

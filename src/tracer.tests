@@ -256,3 +256,76 @@ test "a loop that the clock ends spoils its draws and its count" {
     Random(count).random()  # unrepeatable
     `)
 }
+
+test "a generator and its seed are followed through arguments and results" {
+  check(`
+    def make(seed=None):
+        return Random(seed)
+    def noise(*args, rng=random, **options):
+        return rng.random()  # repeatable, unrepeatable
+    make(1).random()  # repeatable
+    make().random()  # unrepeatable
+    noise(rng=make(seed=2))
+    noise()
+    def forward(*args, **options):
+        return make(*args, **options)
+    forward(seed=3).random()  # repeatable
+    forward().random()  # unrepeatable
+    `)
+}
+
+test "a function's seeding counts if every way out of it has seeded" {
+  check(`
+    def set_seed(seed):
+        if seed is None:
+            return
+        random.seed(seed)
+    set_seed(None)
+    random.random()  # unrepeatable
+    set_seed(1 if mystery() else None)
+    random.random()  # unrepeatable
+    set_seed(1)
+    random.random()  # repeatable
+    `)
+}
+
+test "names are looked up in their own scopes" {
+  check(`
+    rng = Random()
+    def shadow():
+        rng = Random(1)
+    def rebind():
+        global rng
+        rng = Random(1)
+    shadow()
+    rng.random()  # unrepeatable
+    rebind()
+    rng.random()  # repeatable
+    def sampler(seed):
+        rng = Random(seed)
+        return lambda: rng.random()  # repeatable, unrepeatable
+    sampler(1)()
+    sampler(None)()
+    def early(rng=Random()):
+        rng.random()  # unrepeatable
+    early()
+    `)
+}
+
+test "a recursion is followed to any depth" {
+  check(`
+    def walk(rng, depth):
+        if depth == 0:
+            return rng
+        rng.random()  # repeatable
+        return walk(walk(rng, depth - 1), depth - 1)
+    walk(Random(1), 9).random()  # repeatable
+    def rotate(a, b, c, d, e):
+        return a if mystery() else rotate(b, c, d, e, a)
+    Random(rotate(1, 2, 3, 4, time.time())).random()  # unrepeatable
+    def fresh():
+        return lambda: mystery() and fresh()()
+    fresh()()
+    random.random()  # unrepeatable
+    `)
+}

@@ -35,7 +35,8 @@ fn Thing.is_data(self) -> Bool { self is :constant(constant) and constant is not
 // What a call of this thing runs, whichever of a site's objects it belongs to.
 pub fn Thing.target(self) -> Thing {
   match self {
-    :object(id) | :method(_, id) => :object(Id { site: id.site })
+    :object(id) => :object(Id { site: id.site })
+    :method(_, function) => :method(Id { site: function.site }, Id { site: function.site })
     :member(id, name) => :member(Id { site: id.site }, name)
     else => self
   }

@@ -153,7 +153,8 @@ fn Tracer.decider(self, value: Value, question: Question) -> Origin {
 fn Tracer.cell(self, subject: Expression) -> Cell? {
   match subject {
     :variable(variable) | :bind(variable, _) => {
-      Cell { owner: @modules[@running.module], key: :name(variable.name) }
+      [:object(owner)] = @owners(variable).things else return none
+      Cell { owner, key: :name(variable.name) }
     }
     else => none
   }

@@ -76,17 +76,31 @@ fn Tracer.call_method(edit self, at: Site, owner: Value, name: Str, arguments: A
 }
 
 fn Tracer.call(edit self, at: Site, function: Value, arguments: Arguments) -> Value {
-  // To choose among the objects from one site doesn't choose what code runs.
-  is_one_target = function.things.all(thing => thing.target() == function.things[0].target())
-  chooser = if is_one_target { function.origin.chance() } else { function.origin }
-  result = @either(at, chooser, function.things, (tracer, thing) => match thing {
-    :library(name) => tracer.call_library(at, name, arguments)
-    :member(id, name) if tracer.kind(id) is :generator(_) =>
-      tracer.call_generator(at, id, name, arguments)
-    :member(id, name) => tracer.call_collection(at, id, name, arguments)
-    :member_of_data(_) => Value.of(:plain, tracer.origin_of_all(arguments))
-    else => tracer.call_unknown(at, arguments)
+  targets = function.things.group_by(thing => thing.target()).values()
+  @either(at, function.origin, targets, (tracer, things) => {
+    tracer.call_target(at, Value { things, origin: function.origin }, arguments)
   })
+}
 
-  result.influenced_by(function.origin)
+// The callee's things differ only in which objects they belong to.
+fn Tracer.call_target(edit self, at: Site, callee: Value, arguments: Arguments) -> Value {
+  match callee.things[0] {
+    :library(name) => @call_library(at, name, arguments)
+    :object(id) if @kind(id) is :function(_) => @invoke(at, callee, arguments)
+    :member(_, name) => {
+      owners = callee.references()
+      @either(@below(at, :role("owner")), callee.origin.chance(), owners, (tracer, id) => {
+        tracer.call_member(at, id, name, arguments)
+      })
+    }
+    :member_of_data(_) => Value.of(:plain, @origin_of_all(arguments))
+    else => @call_unknown(at, arguments)
+  }
+}
+
+fn Tracer.call_member(edit self, at: Site, id: Id, name: Str, arguments: Arguments) -> Value {
+  match @kind(id) {
+    :generator(_) => @call_generator(at, id, name, arguments)
+    else => @call_collection(at, id, name, arguments)
+  }
 }

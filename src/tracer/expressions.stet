@@ -31,6 +31,7 @@ fn Tracer.evaluate(edit self, expression: Expression) -> Value {
       @resume(end)
       Value.object(id)
     }
+    :function(spot, code, defaults) => @define(@site(spot), code, defaults)
     :choice(test, if_yes, if_no) => @choose(test, if_yes, if_no)
     :bind(variable, inner) => {
       value = @evaluate(inner)
@@ -39,19 +40,6 @@ fn Tracer.evaluate(edit self, expression: Expression) -> Value {
     }
     else => panic("this expression isn't followed yet")
   }
-}
-
-fn Tracer.variable(edit self, variable: Variable) -> Value {
-  found = @read(@modules[@running.module], :name(variable.name))
-  if found.things == [:absent] {
-    Value.of(:library("builtins.{variable.name}"))
-  } else {
-    found.present()
-  }
-}
-
-fn Tracer.set_variable(edit self, variable: Variable, value: Value) {
-  @write(@modules[@running.module], :name(variable.name), value)
 }
 
 fn Tracer.attribute(edit self, _at: Site, owner: Value, name: Str, is_called: Bool) -> Value {

@@ -32,6 +32,7 @@ fn Tracer.run_one(edit self, statement: Statement) {
       id = @collecting else panic("only a comprehension collects")
       @collect(id.site, id, entry)
     }
+    :give_back(expression) => @give_back(@evaluate(expression))
     :throw => fail Ended {}
     else => panic("this statement isn't followed yet")
   }
