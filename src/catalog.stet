@@ -5,7 +5,7 @@ import ./origin { Mark }
 pub type Role =
   | seeds(List<Library>)
   | draws(Library)
-  | makes_generator(Library)
+  | makes_generator
   | reads(Mark)  // its result comes from outside the code
   | computes     // its result depends only on its arguments
   | exits
@@ -79,8 +79,8 @@ fn is_lower_case(name: Str) -> Bool { not name.has('.') and name == name.lower_a
 fn random_role(library: Library, name: Str) -> Role {
   match name {
     "seed" | "manual_seed" | "set_seed" => :seeds([library])
-    "Random" => :makes_generator(:python)
-    _ if numpy_generators.has(name) => :makes_generator(library)
+    "Random" => :makes_generator
+    _ if numpy_generators.has(name) => :makes_generator
     _ if is_lower_case(name) => :draws(library)
     else => :unknown
   }
@@ -89,7 +89,7 @@ fn random_role(library: Library, name: Str) -> Role {
 fn torch_role(name: Str) -> Role {
   match name {
     "seed" | "manual_seed" | "random.seed" | "random.manual_seed" => :seeds([:torch])
-    "Generator" => :makes_generator(:torch)
+    "Generator" => :makes_generator
     "nn.init.zeros_" | "nn.init.ones_" | "nn.init.constant_" | "nn.init.calculate_gain" => :computes
     "utils.data.random_split" => :draws(:torch)
     _ if torch_draws.has(name) or name.starts_with("nn.init.") => :draws(:torch)
@@ -118,13 +118,22 @@ pub fn is_known(name: Str) -> Bool {
   name is "random" | "numpy.random" or role(name) is not :unknown
 }
 
+// Whether what a maker of generators returns is of this class, or none if it may be either.
+pub fn is_made_by(class: Str, maker: Str) -> Bool? {
+  match maker {
+    "numpy.random.default_rng" => class == "numpy.random.Generator"
+    "random.Random" | "numpy.random.RandomState" | "torch.Generator" => class == maker
+    else => none
+  }
+}
+
 // A name as the report gives it.
 pub fn shown(name: Str) -> Text { "{name.trim_prefix("builtins.")}()" }
 
 test role {
   "random.seed"              => :seeds([:python])
   "numpy.random.seed"        => :seeds([:numpy])
-  "numpy.random.default_rng" => :makes_generator(:numpy)
+  "numpy.random.default_rng" => :makes_generator
   "numpy.random.rand"        => :draws(:numpy)
   "numpy.mean"               => :computes
   "torch.nn.Linear"          => :draws(:torch)

@@ -1,7 +1,7 @@
 // The script's objects at one point of a run. Modules and calls' frames are objects too, whose
 // fields are their variables. A branch copies the heap, so the parts that it leaves alone are
 // shared.
-import ./flow { Id, Library }
+import ./flow { Id }
 import ./origin { Origin, Site }
 import ./syntax { Shape }
 import ./value { Thing, Value }
@@ -16,13 +16,23 @@ pub type Kind =
   | frame
   | function(CodeId)
   | collection(Shape)
-  | iterator  // a collection that's used up as it's read
-  | generator(Library)
+  | iterator         // a collection that's used up as it's read
+  | generator(Text)  // with the name of what made it
+  | class(CodeId)
+  | instance
+  | wrapper(Wrapper)
+
+pub type Wrapper = property | static_method | class_method | factory | super
 
 pub type Key =
   | parent  // the frame that a function was defined in
   | default(Text)
   | result
+  | cached  // what a memoized function has returned
+  | class
+  | base(Size)
+  | wrapped
+  | setter
   | name(Text)  // a variable, an attribute, or a dict's entry
   | position(Int)
   | size      // how many entries a collection has

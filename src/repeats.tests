@@ -64,3 +64,22 @@ test "a trial is followed into the functions that it calls" {
   expect not repeats("runs = [lambda s=s: random.seed(s) for s in range(9)]", "runs[t]()")
   expect not repeats("runs = [lambda: random.seed(1), lambda: random.seed(2)]", "runs[t]()")
 }
+
+test "a trial is followed through objects" {
+  trial = """
+    class Trial:
+        def __init__(self, seed): self.seed = seed
+        def run(self): Random(self.seed).random()
+        def advance(self): self.seed += 1
+    one = Trial(1)
+    trials = [Trial(n) for n in range(9)]
+    """
+  expect repeats(trial, "one.run()") and repeats(trial, "Trial(1).run()")
+  expect not repeats(trial, "Trial(t).run()") and not repeats(trial, "trials[t].run()")
+  expect not repeats(trial, "one.run(); one.advance()")
+}
+
+test "a memoized generator is only made once" {
+  make = "import functools\n@functools.lru_cache(maxsize=1)\ndef rng(): return Random(1)"
+  expect not repeats(make, "rng().random()")
+}

@@ -10,10 +10,11 @@ part tracer/collections
 part tracer/builtins
 part tracer/loops
 part tracer/functions
+part tracer/classes
 
 import ./catalog
 import ./flow { Event, Id, Library, Step, Stream }
-import ./heap { CodeId, Heap, Key, Kind, Time }
+import ./heap { CodeId, Heap, Key, Kind, Time, Wrapper }
 import ./origin { Mark, Origin, Site }
 import ./syntax {
   Argument, Code, Constant, Expression, Import, Operator, Shape, Spot, Statement, Target, Test,

@@ -329,3 +329,101 @@ test "a recursion is followed to any depth" {
     random.random()  # unrepeatable
     `)
 }
+
+test "a generator is followed through attributes" {
+  check(`
+    class Model:
+        def __init__(self, seed=None):
+            self.rng = Random()
+            if seed is not None:
+                self.rng.seed(seed)
+        def step(self):
+            return self.rng.random()  # repeatable, unrepeatable
+    good, bad = Model(1), Model()
+    good.step()
+    bad.step()
+    good.rng.random()  # repeatable
+    good.rng = bad.rng
+    getattr(good, "rng").random()  # unrepeatable
+    `)
+}
+
+test "methods are found as Python finds them" {
+  check(`
+    class Base:
+        seed = None
+        def __init__(self):
+            self.rng = Random(self.seed)
+        @classmethod
+        def make(cls):
+            return cls()
+        @staticmethod
+        def fixed():
+            return Random(1)
+        @property
+        def source(self):
+            return self.rng
+        @source.setter
+        def source(self, rng):
+            self.rng = rng
+    class Left(Base):
+        def __init__(self):
+            super().__init__()
+    class Right(Base):
+        seed = 1
+    class Both(Left, Right):
+        def __call__(self):
+            return self.source.random()  # repeatable
+    Both.make()()
+    left = Left.make()
+    left.source.random()  # unrepeatable
+    left.source = left.fixed()
+    left.rng.random()  # repeatable
+    `)
+}
+
+test "a dataclass's fields are filled from its arguments and defaults" {
+  check(`
+    from dataclasses import dataclass, field
+    @dataclass
+    class Config:
+        size: int
+        seed: int = 7
+        spare: Random = field(default_factory=Random)
+        def __post_init__(self):
+            self.rng = Random(self.seed)
+    Config(3).rng.random()  # repeatable
+    Config(3, None).rng.random()  # unrepeatable
+    Config(3).spare.random()  # unrepeatable
+    `)
+}
+
+test "a helper that takes a seed or a generator is followed each way" {
+  check(`
+    def check_random_state(seed):
+        if isinstance(seed, (int, np.integer)):
+            return np.random.RandomState(seed)
+        if isinstance(seed, np.random.RandomState):
+            return seed
+        return np.random
+    check_random_state(check_random_state(1)).rand()  # repeatable
+    check_random_state(None).rand()  # unrepeatable
+    `)
+}
+
+test "the user's decorators are followed, and a library's leave the function as it is" {
+  check(`
+    import functools
+    def seeded(function):
+        @functools.wraps(function)
+        def wrapper(*args):
+            random.seed(1)
+            return function(*args)
+        return wrapper
+    @torch.no_grad()
+    @seeded
+    def run():
+        random.random()  # repeatable
+    run()
+    `)
+}

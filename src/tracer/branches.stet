@@ -156,6 +156,11 @@ fn Tracer.cell(self, subject: Expression) -> Cell? {
       [:object(owner)] = @owners(variable).things else return none
       Cell { owner, key: :name(variable.name) }
     }
+    :attribute(_, holder, name) | :index(_, holder, :constant(:text(name))) => {
+      outer = try @cell(holder)
+      [:object(owner)] = @read(outer.owner, outer.key).things else return none
+      Cell { owner, key: :name(name) }
+    }
     else => none
   }
 }
@@ -171,6 +176,7 @@ fn Tracer.answer(self, question: Question, thing: Thing) -> Bool? {
     (:equals(wanted), :constant(constant)) => is_equal(wanted, constant)
     (:equals(:nothing), :library(name)) => if catalog.is_known(name) { false } else { none }
     (:equals(:nothing), _) => false
+    (:is_instance(classes), _) => @is_instance_of_any(thing, classes)
     else => none
   }
 }

@@ -86,7 +86,24 @@ fn Tracer.call(edit self, at: Site, function: Value, arguments: Arguments) -> Va
 fn Tracer.call_target(edit self, at: Site, callee: Value, arguments: Arguments) -> Value {
   match callee.things[0] {
     :library(name) => @call_library(at, name, arguments)
-    :object(id) if @kind(id) is :function(_) => @invoke(at, callee, arguments)
+    :object(id) => match @kind(id) {
+      :function(_) => @invoke(at, callee, arguments)
+      :class(_) => @instantiate(at, callee, arguments)
+      :instance => @call_instance(at, callee, arguments)
+      else => @call_unknown(at, arguments)
+    }
+    :method(_, _) => {
+      var receivers = Value { origin: callee.origin }, functions = Value { origin: callee.origin }
+      for thing in callee.things {
+        :method(receiver, function) = thing else panic("a target is all methods or none")
+        receivers.add(Value.object(receiver))
+        functions.add(Value.object(function))
+      }
+
+      var with_receiver = copy arguments
+      with_receiver.positional.insert(0, receivers)
+      @call_target(at, functions, with_receiver)
+    }
     :member(_, name) => {
       owners = callee.references()
       @either(@below(at, :role("owner")), callee.origin.chance(), owners, (tracer, id) => {
@@ -101,6 +118,11 @@ fn Tracer.call_target(edit self, at: Site, callee: Value, arguments: Arguments) 
 fn Tracer.call_member(edit self, at: Site, id: Id, name: Str, arguments: Arguments) -> Value {
   match @kind(id) {
     :generator(_) => @call_generator(at, id, name, arguments)
-    else => @call_collection(at, id, name, arguments)
+    :wrapper(:property) if name == "setter" => {
+      @write(id, :setter, arguments.get(0))
+      Value.object(id)
+    }
+    :collection(_) | :iterator | :instance => @call_collection(at, id, name, arguments)
+    else => @call_unknown(at, arguments)
   }
 }

@@ -120,7 +120,7 @@ fn Tracer.loosen(edit self, id: Id, cause: Origin) {
 
 fn Tracer.update(edit self, at: Site, id: Id, source: Value) {
   for thing in source.things {
-    if thing is :object(from) and @kind(from) is :collection(:mapping) {
+    if thing is :object(from) and @kind(from) is :collection(:mapping) | :instance {
       for key in @entry_keys(from) + [:any_key] {
         value = @read(from, key).influenced_by(source.origin)
         is_certain =
@@ -190,21 +190,31 @@ fn Tracer.size_of(self, value: Value) -> Value {
   size.present()
 }
 
-fn Tracer.index(edit self, _at: Site, owner: Value, key: Value) -> Value {
-  var found = Value { origin: owner.origin }
+fn Tracer.index(edit self, at: Site, owner: Value, key: Value) -> Value {
+  var lookup = Lookup { found: Value { origin: owner.origin } }
   for thing in owner.things {
-    found.add(match thing {
-      :object(id) if @kind(id) is :collection(_) => @entry(id, key)
-      :constant(:nothing) => Value {}
-      :constant(_) | :plain => Value.of(:plain, @origin_of(key))
-      else => @unknown("an object's entry")
-    })
+    match thing {
+      :object(id) if @special(id, "__getitem__").things != [:absent] =>
+        lookup.calls.add(@special(id, "__getitem__"))
+      :object(id) if @has_entries(id) => lookup.found.add(@entry(id, key))
+      :constant(:nothing) => {}
+      :constant(_) | :plain => lookup.found.add(Value.of(:plain, @origin_of(key)))
+      else => lookup.found.add(@unknown("an object's entry"))
+    }
   }
 
-  @or_unknown(found, "an entry that isn't set")
+  @or_unknown(@settle(at, lookup, Arguments { positional: [key] }), "an entry that isn't set")
 }
 
-fn Tracer.set_index(edit self, _at: Site, owner: Value, key: Value, value: Value) {
+// An instance's attributes are its entries, as they are in its __dict__.
+fn Tracer.has_entries(self, id: Id) -> Bool {
+  @kind(id) is :collection(_) or (@kind(id) is :instance and not @has_foreign_base(id))
+}
+
+fn Tracer.set_index(edit self, at: Site, owner: Value, key: Value, value: Value) {
+  setters = either_of(owner.objects().map(id => @special(id, "__setitem__")))
+  others = if setters.may_be_absent() { Value.of(:plain, owner.origin) } else { Value {} }
+  _ = @settle(at, Lookup { found: others, calls: setters }, Arguments { positional: [key, value] })
   for id in owner.objects() {
     is_certain = owner.things.size == 1 and not id.is_older
     @set_entry(

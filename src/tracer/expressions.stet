@@ -38,24 +38,11 @@ fn Tracer.evaluate(edit self, expression: Expression) -> Value {
       @set_variable(variable, value)
       value
     }
+    :class(spot, code, bases) => @define_class(@site(spot), code, bases)
+    :decorate(spot, decorator, inner) =>
+      @decorate(@site(spot), @evaluate(decorator), @evaluate(inner))
     else => panic("this expression isn't followed yet")
   }
-}
-
-fn Tracer.attribute(edit self, _at: Site, owner: Value, name: Str, is_called: Bool) -> Value {
-  var found = Value { origin: owner.origin }
-  for thing in owner.things {
-    found.add(match thing {
-      :library(path) => @library_member(path, name)
-      :object(id) => Value.of(:member(id, name))
-      :constant(:nothing) => Value {}
-      :constant(_) | :plain => Value.of(if is_called { :member_of_data(name) } else { :plain })
-      _ if is_called => Value.of(:member_of_unknown(name))
-      else => @unknown(".{name}")
-    })
-  }
-
-  @or_unknown(found, ".{name}")
 }
 
 // Where a value comes from, when it's used as data.
@@ -72,7 +59,7 @@ fn Tracer.origin_of(self, value: Value) -> Origin {
           pending.extend(inner.things)
         }
       }
-      :object(id) if @kind(id) is :function(_) => {}
+      :object(id) if @kind(id) is :function(_) | :class(_) => {}
       :object(_) | :member(_, _) | :method(_, _) => origin.add(Origin.of(:unknown("an object")))
       else => {}
     }

@@ -30,6 +30,12 @@ fn Tracer.set_field(edit self, owner: Value, key: Key, value: Value) {
 
 fn Tracer.variable(self, variable: Variable) -> Value {
   found = @field(@owners(variable), :name(variable.name))
+  if variable.scope is :enclosing(0)
+      and found.things == [:absent]
+      and @kind(@running.frame) is :class(_) {
+    return @variable(Variable { ..variable, scope: :global })
+  }
+
   if variable.scope is :global and found.things == [:absent] {
     return Value.of(:library("builtins.{variable.name}"))
   }
@@ -96,7 +102,20 @@ fn Tracer.invoke(edit self, at: Site, function: Value, arguments: Arguments) -> 
   context = @below(at, :body(code))
   since = @tick()
   bindings = @bind(context, @code(code), function, arguments)
-  result = @start(context, callee, bindings)
+  cached = @field(function, :cached)
+  result = if cached.things.is_empty() or cached.may_be_absent() {
+    @start(context, callee, bindings)
+  } else {
+    @either(context, @turns(), [true, false], (tracer, is_new) => {
+      if is_new {
+        tracer.start(context, callee, bindings)
+      } else {
+        cached.influenced_by(tracer.turns())
+      }
+    })
+  }
+
+  if not cached.may_be_absent() { @set_field(function, :cached, cached.plus(result)) }
   _ = @state.heap.sweep(since, result, @tick())
   result
 }

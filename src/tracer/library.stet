@@ -17,13 +17,14 @@ fn Tracer.origin_of_all(self, arguments: Arguments) -> Origin {
 
 fn Tracer.call_library(edit self, at: Site, name: Str, arguments: Arguments) -> Value {
   if @call_builtin(at, name, arguments) is some(result) { return result }
+  if @call_reflection(at, name, arguments) is some(result) { return result }
   match catalog.role(name) {
     :seeds(libraries) => {
       for library in libraries { @seed(at, :shared(library), arguments.seed()) }
       Value.nothing()
     }
     :draws(library) => @draw(at, :shared(library), name.cut_last('.').1 else name, arguments)
-    :makes_generator(library) => @make_generator(at, library, arguments.seed())
+    :makes_generator => @make_generator(at, name, arguments.seed())
     :reads(mark) => Value.marked(mark).influenced_by(@origin_of_all(arguments).plus(@turns()))
     :computes => Value.of(:plain, @origin_of_all(arguments))
     :exits => fail Ended {}

@@ -43,7 +43,7 @@ fn Tracer.assign(edit self, target: Target, value: Value) {
     :variable(variable) => @set_variable(variable, value)
     :index(spot, owner, key) => @set_index(@site(spot), @evaluate(owner), @evaluate(key), value)
     :unpack(spot, targets, starred) => @unpack(@site(spot), targets, starred, value)
-    else => panic("this target isn't followed yet")
+    :attribute(spot, owner, name) => @set_attribute(@site(spot), @evaluate(owner), name, value)
   }
 }
 

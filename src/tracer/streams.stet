@@ -60,18 +60,18 @@ fn Tracer.draw(edit self, at: Site, stream: Stream, method: Str, arguments: Argu
 }
 
 // NumPy wraps a generator that it's given in place of a seed, so that both share one stream.
-fn Tracer.make_generator(edit self, at: Site, library: Library, seed: Value) -> Value {
+fn Tracer.make_generator(edit self, at: Site, maker: Str, seed: Value) -> Value {
   wrapped = Value { things: @generators_in(seed).map(id => Thing.object(id)), origin: seed.origin }
   number = Value { ..seed, things: seed.things.filter(thing => not wrapped.things.has(thing)) }
   options = [wrapped, number].filter(option => not option.things.is_empty())
   chooser = if options.size > 1 { seed.origin } else { Origin {} }
   @either(at, chooser, options, (tracer, option) => {
-    if option == wrapped { wrapped } else { tracer.new_generator(at, library, number) }
+    if option == wrapped { wrapped } else { tracer.new_generator(at, maker, number) }
   })
 }
 
-fn Tracer.new_generator(edit self, at: Site, library: Library, seed: Value) -> Value {
-  id = @create(at, :generator(library))
+fn Tracer.new_generator(edit self, at: Site, maker: Str, seed: Value) -> Value {
+  id = @create(at, :generator(maker))
   if seed.things.all(thing => thing is :absent | :constant(:nothing)) {
     @record(at, :left_unseeded, :own(id), :seed(:own(id), @seed_origin(seed)))
   } else {
