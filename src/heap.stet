@@ -135,9 +135,15 @@ fn Object.join(edit self, other: Object, decider: Origin, now: Time) {
 
 // Merges two paths. What they wrote differently depends on whatever chose between them.
 pub fn Heap.join(edit self, other: Heap, decider: Origin, now: Time) {
+  @join_changes(other, copy self, decider, now)
+}
+
+// The same, for a heap that differs little from one that has been merged into this already.
+pub fn Heap.join_changes(edit self, other: Heap, merged: Heap, decider: Origin, now: Time) {
   for at, bucket in other.buckets {
-    if bucket.changed == @buckets[at].changed { continue }
+    if bucket.changed == merged.buckets[at].changed { continue }
     for id, theirs in bucket.objects {
+      if merged.find(id)?.changed == theirs.changed { continue }
       match @find(id)?.changed {
         none => @put(id, theirs.value, now)
         some(changed) => if changed != theirs.changed {

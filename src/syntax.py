@@ -163,7 +163,10 @@ class Reducer:
                 for item in reversed(items):
                     target = item.optional_vars and self.target(item.optional_vars)
                     manager = item.context_expr
-                    inner = [Statement.manage(self.quoted(manager), self.expression(manager), target, inner)]
+                    if ast.unparse(manager).startswith(("suppress(", "contextlib.suppress(")):
+                        inner = [Statement.attempt(self.quoted(manager), inner, [Handler([], [])], [], [])]
+                    else:
+                        inner = [Statement.manage(self.quoted(manager), self.expression(manager), target, inner)]
                 return inner
             case ast.FunctionDef() | ast.AsyncFunctionDef():
                 block = Block(CodeKind.function, self.tables[node.name, node.lineno])

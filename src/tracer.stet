@@ -11,14 +11,15 @@ part tracer/builtins
 part tracer/loops
 part tracer/functions
 part tracer/classes
+part tracer/exceptions
 
 import ./catalog
 import ./flow { Event, Id, Library, Step, Stream }
 import ./heap { CodeId, Heap, Key, Kind, Time, Wrapper }
 import ./origin { Mark, Origin, Site }
 import ./syntax {
-  Argument, Code, Constant, Expression, Import, Operator, Shape, Spot, Statement, Target, Test,
-  Variable,
+  Argument, Code, Constant, Expression, Handler, Import, Operator, Shape, Spot, Statement, Target,
+  Test, Variable,
 }
 import ./trace { Action, Deed, Guard, GuardKind, Place, Trace }
 import ./value { Thing, Value }
@@ -50,6 +51,7 @@ type Tracer {
   modules: List<Id> = [],
   loops: List<OpenLoop> = [],
   exits: Exits = Exits {},
+  catcher: Catch? = none,  // the innermost `try`
   callees: List<Callee> = [],
   recursions: List<Recursion> = [],
   collecting: Id? = none,  // what the innermost comprehension is making

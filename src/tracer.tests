@@ -427,3 +427,50 @@ test "the user's decorators are followed, and a library's leave the function as 
     run()
     `)
 }
+
+test "an exception is a path around the rest of a try" {
+  check(`
+    try:
+        mystery()
+        random.seed(1)
+    except ValueError:
+        pass
+    random.random()  # unrepeatable
+    try:
+        seed = time.time()
+        mystery()
+        seed = 1
+    except ValueError:
+        Random(seed).random()  # unrepeatable
+        seed = 2
+    Random(seed).random()  # repeatable
+    with contextlib.suppress(OSError):
+        np.random.seed(1)
+    np.random.rand()  # unrepeatable
+    try:
+        import torch
+        torch.manual_seed(1)
+    except ImportError:
+        pass
+    torch.rand(1)  # repeatable
+    `)
+}
+
+test "a finally runs on every way out" {
+  check(`
+    def run():
+        try:
+            random.seed(1)
+            return 1
+        finally:
+            random.seed()
+    run()
+    random.random()  # unrepeatable
+    for turn in range(3):
+        try:
+            break
+        finally:
+            random.seed(1)
+    random.random()  # repeatable
+    `)
+}

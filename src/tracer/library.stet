@@ -27,7 +27,10 @@ fn Tracer.call_library(edit self, at: Site, name: Str, arguments: Arguments) -> 
     :makes_generator => @make_generator(at, name, arguments.seed())
     :reads(mark) => Value.marked(mark).influenced_by(@origin_of_all(arguments).plus(@turns()))
     :computes => Value.of(:plain, @origin_of_all(arguments))
-    :exits => fail Ended {}
+    :exits => {
+      @throw()
+      Value {}
+    }
     :unknown => @call_unknown(at, arguments)
   }
 }

@@ -1,7 +1,10 @@
 part of tracer
 
 fn Tracer.run(edit self, statements: [Statement]) {
-  for statement in statements { @run_one(statement) }
+  for statement in statements {
+    @run_one(statement)
+    @may_throw()
+  }
 }
 
 fn Tracer.run_one(edit self, statement: Statement) {
@@ -33,7 +36,16 @@ fn Tracer.run_one(edit self, statement: Statement) {
       @collect(id.site, id, entry)
     }
     :give_back(expression) => @give_back(@evaluate(expression))
-    :throw => fail Ended {}
+    :attempt(spot, body, handlers, otherwise, last) => {
+      at = @site(spot)
+      if last.is_empty() { return @handle(at, body, handlers, otherwise) }
+      @with_cleanup(
+        at,
+        tracer => tracer.handle(at, body, handlers, otherwise),
+        tracer => tracer.run(last),
+      )
+    }
+    :throw => @throw()
     else => panic("this statement isn't followed yet")
   }
 }

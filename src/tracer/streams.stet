@@ -11,6 +11,8 @@ fn Tracer.record(edit self, at: Site, deed: Deed, stream: Stream, take event: Ev
   @advance(Step { event, control })
   @trace.actions.push(Action { deed, stream, site: at, step: @state.tip, guards: @state.guards })
 
+  @may_throw()
+
   // To seed one of many generators leaves the others as they were.
   if stream is :own(id) and id.is_older and deed is not :draw | :peek {
     @state.tip = @join_tips(before, @state.tip)

@@ -1,0 +1,107 @@
+// Inside a `try`, any statement may raise, so a handler starts from all that the body goes through.
+part of tracer
+
+data Catch {
+  thrown: State,
+  seen: Heap,                 // the heap that was last merged into `thrown`
+  cause: Origin = Origin {},  // what the `raise` statements depend on
+}
+
+fn Tracer.may_throw(edit self) {
+  if @catcher is none { return }
+  now = @tick()
+  edit catcher = @catcher else return
+  catcher.thrown.heap.join_changes(@state.heap, catcher.seen, Origin {}, now)
+  catcher.seen = @state.heap
+  @link(@state.tip, catcher.thrown.tip)
+}
+
+fn Tracer.throw(edit self) {
+  @may_throw()
+  if edit @catcher is some(catcher) {
+    catcher.cause.add(@state.deciders(min(catcher.thrown.guards.size, @state.guards.size)))
+  }
+
+  fail Ended {}
+}
+
+// Follows some code, and returns the states in which it ends and in which it raises.
+fn Tracer.catching(edit self, at: Site, code: fn(edit Tracer) fails Ended) -> (State?, State) {
+  tip = @new_step(Step { event: :pass })
+  thrown = State { ..@state, tip }
+  began = @tick()
+  outer = replace(edit @catcher, Catch { thrown, seen: @state.heap })
+  @may_throw()
+  end = @follow(@state, code)
+  var inner = replace(edit @catcher, outer) else panic("each `try` puts back the one around it")
+  if edit @catcher is some(catcher) { catcher.cause.add(inner.cause) }
+
+  // How far the code got may differ from turn to turn.
+  origin = inner.cause.plus(@turns())
+  inner.thrown.heap.influence(began, origin, @tick())
+  (end, (take inner.thrown).guarded(Guard { site: at, arm: 0, kind: :dispatch, origin }))
+}
+
+// Runs `cleanup` on each way out of `body`.
+fn Tracer.with_cleanup(
+  edit self,
+  at: Site,
+  body: fn(edit Tracer) fails Ended,
+  cleanup: fn(edit Tracer) fails Ended,
+) {
+  outer = replace(edit @exits, Exits {})
+  (end, thrown) = @catching(at, body)
+  Exits { returned, broke, continued, .. } = replace(edit @exits, outer)
+  _ = @follow(State { ..thrown, guards: thrown.guards[..thrown.guards.size - 1] }, tracer => {
+    cleanup(edit tracer)
+    tracer.may_throw()
+  })
+
+  after_return = @follow(returned, cleanup)
+  @exits.returned = @merge(@exits.returned.take(), after_return)
+  after_break = @follow(broke, cleanup)
+  @exits.broke = @merge(@exits.broke.take(), after_break)
+  after_continue = @follow(continued, cleanup)
+  @exits.continued = @merge(@exits.continued.take(), after_continue)
+  @resume(@follow(end, cleanup))
+}
+
+// Without a library there are no draws from it, so `try: import torch` is taken to succeed.
+fn only_catches_missing_library(body: [Statement], handler: Handler) -> Bool {
+  modules = body.filter_map(statement => if statement is :load(_, wanted, _) {
+    some(wanted.module)
+  } else {
+    none
+  })
+
+  not handler.catches.is_empty()
+    and handler.catches.all(name => name is "ImportError" | "ModuleNotFoundError")
+    and not modules.is_empty()
+    and modules.all(module => module.cut('.').0 is "numpy" | "torch" | "tensorflow")
+}
+
+fn Tracer.handle(
+  edit self,
+  at: Site,
+  body: [Statement],
+  handlers: [Handler],
+  otherwise: [Statement],
+) {
+  if handlers.all(handler => only_catches_missing_library(body, handler)) {
+    @run(body)
+    return @run(otherwise)
+  }
+
+  depth = @state.guards.size
+  (end, thrown) = @catching(at, tracer => tracer.run(body))
+  _ = @follow(thrown, tracer => tracer.may_throw())
+  var merged = @follow(end, tracer => tracer.run(otherwise))
+  for arm, handler in handlers {
+    var start = copy thrown
+    start.guards[depth].edit_value(guard => guard.arm = arm)
+    after = @follow(start, tracer => tracer.run(handler.body))
+    merged = @merge(merged, after)
+  }
+
+  @resume(merged)
+}
