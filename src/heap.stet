@@ -19,6 +19,7 @@ pub type Kind =
   | iterator         // a collection that's used up as it's read
   | generator(Text)  // with the name of what made it
   | class(CodeId)
+  | paused(CodeId)  // a call of a function that yields
   | instance
   | wrapper(Wrapper)
 

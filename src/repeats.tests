@@ -83,3 +83,12 @@ test "a memoized generator is only made once" {
   make = "import functools\n@functools.lru_cache(maxsize=1)\ndef rng(): return Random(1)"
   expect not repeats(make, "rng().random()")
 }
+
+test "a function that yields doesn't start again for each item" {
+  numbers =
+    "def numbers():\n    random.seed(1)\n    while True: yield random.random()\nit = numbers()"
+  expect not repeats(numbers, "next(it)")
+  seeded = "def seeded(seed):\n    random.seed(seed)\n    yield"
+  expect repeats(seeded, "with seeded(1): random.random()")
+  expect not repeats(seeded, "with seeded(t): random.random()")
+}

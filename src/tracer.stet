@@ -12,6 +12,7 @@ part tracer/loops
 part tracer/functions
 part tracer/classes
 part tracer/exceptions
+part tracer/pausing
 
 import ./catalog
 import ./flow { Event, Id, Library, Step, Stream }
@@ -51,6 +52,7 @@ type Tracer {
   modules: List<Id> = [],
   loops: List<OpenLoop> = [],
   exits: Exits = Exits {},
+  resumptions: List<Resumption> = [],
   catcher: Catch? = none,  // the innermost `try`
   callees: List<Callee> = [],
   recursions: List<Recursion> = [],

@@ -474,3 +474,54 @@ test "a finally runs on every way out" {
     random.random()  # repeatable
     `)
 }
+
+test "a function that yields draws when it's read, and not when it's called" {
+  check(`
+    def early():
+        yield random.random()  # repeatable
+    def late():
+        while True:
+            yield random.random()  # unrepeatable
+    numbers = early()
+    lazy = (random.random() for _ in range(3))  # unrepeatable
+    random.seed(1)
+    sum(numbers)
+    for count, number in enumerate(late()):
+        random.seed()
+    list(lazy)
+    def streams():
+        yield Random(1)
+        yield from [Random(2)]
+    for rng in streams():
+        rng.random()  # repeatable
+    def tree(depth):
+        yield time.time()
+        if depth:
+            yield from tree(depth - 1)
+    Random(next(tree(3))).random()  # unrepeatable
+    `)
+}
+
+test "a with runs its manager's code around the block" {
+  check(`
+    @contextlib.contextmanager
+    def seeded(seed):
+        random.seed(seed)
+        try:
+            yield
+        finally:
+            random.seed()
+    with seeded(1):
+        random.random()  # repeatable
+    random.random()  # unrepeatable
+    class Seeded:
+        def __enter__(self):
+            np.random.seed(1)
+            return np.random
+        def __exit__(self, *error):
+            np.random.seed()
+    with Seeded() as rng, mystery():
+        rng.rand()  # repeatable
+    np.random.rand()  # unrepeatable
+    `)
+}

@@ -71,9 +71,9 @@ fn Tracer.either<T>(
 ) -> Value {
   if options is [only] { return follow(edit self, only).influenced_by(chooser) }
   start = copy @state
-  var result = Value { origin: chooser }, merged: State? = none
+  var result = Value { origin: copy chooser }, merged: State? = none
   for arm, option in options {
-    guard = Guard { site: at, arm, kind: :dispatch, origin: chooser }
+    guard = Guard { site: at, arm, kind: :dispatch, origin: copy chooser }
     end = @follow(start.guarded(guard), tracer => result.add(follow(edit tracer, option)))
     merged = @merge(merged, end)
   }

@@ -10,6 +10,7 @@ fn Tracer.call_builtin(edit self, at: Site, name: Str, arguments: Arguments) -> 
     "list" | "tuple" | "reversed" | "collections.deque" =>
       @copy_items(at, :collection(:sequence), first)
     "set" | "frozenset" => @copy_items(at, :collection(:set), first)
+    "iter" if first.objects().any(id => @kind(id) is :paused(_)) => first
     "iter" | "itertools.cycle" => @copy_items(at, :iterator, first)
     "sorted" => @collection_of(at, :collection(:sequence), @unordered(at, first), @size_of(first))
     "min" | "max" => {
@@ -30,12 +31,15 @@ fn Tracer.call_builtin(edit self, at: Site, name: Str, arguments: Arguments) -> 
     }
     "enumerate" => {
       count = Value.of(:plain, @origin_of(arguments.get(1, ["start"])))
-      @rows(at, [count, @items(at, first)], @size_of(first))
+      @reading([first], @rows(at, [count, @items(at, first)], @size_of(first)))
     }
     "zip" | "itertools.product" => {
       var size = Value.of(:plain)
       for each_one in arguments.positional { size.add(@size_of(each_one)) }
-      @rows(at, arguments.positional.map(column => @items(at, column)), size)
+      @reading(
+        arguments.positional,
+        @rows(at, arguments.positional.map(column => @items(at, column)), size),
+      )
     }
     "itertools.chain" | "itertools.islice" => {
       sources = if name.ends_with("chain") { arguments.positional } else { [first] }
@@ -116,6 +120,13 @@ fn Tracer.unordered(edit self, at: Site, source: Value) -> Value {
 fn Tracer.rows(edit self, at: Site, columns: [Value], size: Value) -> Value {
   row = if columns.any(column => column.things.is_empty()) { Value {} } else { @tuple(at, columns) }
   @collection_of(at, :iterator, row, size)
+}
+
+// Notes which paused functions an iterator reads from.
+fn Tracer.reading(edit self, sources: [Value], take iterator: Value) -> Value {
+  paused = either_of(sources).objects().filter(id => @kind(id) is :paused(_))
+  @set_field(iterator, :wrapped, Value { things: paused.map(id => Thing.object(id)) })
+  iterator
 }
 
 fn Tracer.update_from(edit self, at: Site, id: Id, arguments: Arguments) {

@@ -110,7 +110,10 @@ fn Tracer.call_target(edit self, at: Site, callee: Value, arguments: Arguments) 
         tracer.call_member(at, id, name, arguments)
       })
     }
-    :member_of_data(_) => Value.of(:plain, @origin_of_all(arguments))
+    :member_of_data(_) => {
+      drained = @drain(at, arguments)
+      Value.of(:plain, @origin_of_all(drained))
+    }
     else => @call_unknown(at, arguments)
   }
 }

@@ -151,25 +151,37 @@ fn Tracer.collect(edit self, at: Site, id: Id, entry: Argument) {
 }
 
 // What a loop over this value may get.
-fn Tracer.items(edit self, _at: Site, value: Value) -> Value {
-  var items = Value { origin: value.origin }
-  for thing in value.things {
-    items.add(match thing {
-      :object(id) => match @kind(id) {
-        :collection(:mapping) => @keys_of(id)
-        :collection(:set) => @entries(id).influenced_by(Origin.of(:unknown(set_order)))
-        :collection(:sequence) => @entries(id)
-        :iterator => @entries(id).influenced_by(@turns_since(@state.heap.born(id)))
-        else => @unknown("an object's items")
-      }
-      :constant(:nothing) | :absent => Value {}
-      :constant(_) | :plain => Value.of(:plain)
-      :library(name) => @unknown(name)
-      else => @unknown("an object's items")
-    })
+fn Tracer.items(edit self, at: Site, value: Value) -> Value {
+  // enumerate and zip read their sources a piece at a time too.
+  for id in value.objects() {
+    if @kind(id) is :iterator { _ = @items(at, @read(id, :wrapped)) }
   }
 
+  runs_code = value.objects().any(id => @kind(id) is :paused(_) | :instance)
+  if runs_code {
+    return @either(at, value.origin, value.things, (tracer, thing) => tracer.items_of(at, thing))
+      .present()
+  }
+
+  var items = Value { origin: copy value.origin }
+  for thing in value.things { items.add(@items_of(at, thing)) }
   items.present()
+}
+
+fn Tracer.items_of(edit self, at: Site, thing: Thing) -> Value {
+  match thing {
+    :object(id) => match @kind(id) {
+      :collection(:mapping) => @keys_of(id)
+      :collection(:set) => @entries(id).influenced_by(Origin.of(:unknown(set_order)))
+      :collection(:sequence) => @entries(id)
+      :iterator => @entries(id).influenced_by(@turns_since(@state.heap.born(id)))
+      else => @produce(at, id)
+    }
+    :constant(:nothing) | :absent => Value {}
+    :constant(_) | :plain => Value.of(:plain)
+    :library(name) => @unknown(name)
+    else => @unknown("an object's items")
+  }
 }
 
 // It changes from run to run if the set holds strings.

@@ -41,7 +41,7 @@ fn Tracer.evaluate(edit self, expression: Expression) -> Value {
     :class(spot, code, bases) => @define_class(@site(spot), code, bases)
     :decorate(spot, decorator, inner) =>
       @decorate(@site(spot), @evaluate(decorator), @evaluate(inner))
-    else => panic("this expression isn't followed yet")
+    :yield(item) => @yield(@evaluate(item))
   }
 }
 

@@ -102,6 +102,12 @@ fn Tracer.invoke(edit self, at: Site, function: Value, arguments: Arguments) -> 
   context = @below(at, :body(code))
   since = @tick()
   bindings = @bind(context, @code(code), function, arguments)
+  if @code(code).kind is :generator {
+    paused = @create(context, :paused(code))
+    for (key, value) in bindings { @write(paused, key, copy value) }
+    return Value.object(paused)
+  }
+
   cached = @field(function, :cached)
   result = if cached.things.is_empty() or cached.may_be_absent() {
     @start(context, callee, bindings)
@@ -142,13 +148,15 @@ fn Tracer.run_body(edit self, context: Site, code: CodeId, frame: Id) -> State? 
   })
 
   @running = caller
-  var end = try replace(edit @exits, outer).returned
+  returned = replace(edit @exits, outer).returned
+  var end = try (if body.kind is :generator { @stopped(returned) } else { returned })
   end.guards = guards
   end
 }
 
 fn Tracer.give_back(edit self, take value: Value) {
-  @write(@running.frame, :result, value)
+  is_paused = @callees.last() is some(callee) and @code(callee.code).kind is :generator
+  @write(@running.frame, :result, if is_paused { Value {} } else { value })
   @exits.returned = @merge(@exits.returned.take(), @state)
   fail Ended {}
 }
@@ -210,7 +218,7 @@ fn Tracer.defer(edit self, index: Size, bindings: Bindings) -> Value {
 
   head = copy @recursions[index].head else panic("a turn records its head first")
   result = head.heap.read(pending, :result).present()
-  if result.things.is_empty() { fail Ended {} }
+  if not head.heap.keys(pending).has(:result) { fail Ended {} }
   @state.heap.join(head.heap, Origin {}, @tick())
   @state.tip = @join_tips(@state.tip, head.tip)
   result

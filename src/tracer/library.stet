@@ -26,7 +26,10 @@ fn Tracer.call_library(edit self, at: Site, name: Str, arguments: Arguments) -> 
     :draws(library) => @draw(at, :shared(library), name.cut_last('.').1 else name, arguments)
     :makes_generator => @make_generator(at, name, arguments.seed())
     :reads(mark) => Value.marked(mark).influenced_by(@origin_of_all(arguments).plus(@turns()))
-    :computes => Value.of(:plain, @origin_of_all(arguments))
+    :computes => {
+      drained = @drain(at, arguments)
+      Value.of(:plain, @origin_of_all(drained))
+    }
     :exits => {
       @throw()
       Value {}
@@ -35,6 +38,7 @@ fn Tracer.call_library(edit self, at: Site, name: Str, arguments: Arguments) -> 
   }
 }
 
-fn Tracer.call_unknown(edit self, at: Site, _arguments: Arguments) -> Value {
+fn Tracer.call_unknown(edit self, at: Site, arguments: Arguments) -> Value {
+  _ = @drain(at, arguments)
   @unknown(@trace.places[at].text)
 }

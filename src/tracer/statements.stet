@@ -46,7 +46,7 @@ fn Tracer.run_one(edit self, statement: Statement) {
       )
     }
     :throw => @throw()
-    else => panic("this statement isn't followed yet")
+    :manage(spot, manager, target, body) => @manage(@site(spot), @evaluate(manager), target, body)
   }
 }
 

@@ -1,0 +1,131 @@
+// Python's generator functions, which run a piece at a time, and `with`. (They aren't called
+// generators here, since that means a source of random numbers.)
+part of tracer
+
+// Where a paused function is left when it has been run.
+type Stop = at_yield | at_end | anywhere
+
+data Resumption {
+  stop: Stop,
+  from: Size?,  // if it has started already, the step from which it may go on after any `yield`
+  yielded: State? = none,
+}
+
+// Runs a paused function, and returns what it may yield. The whole body is followed each time.
+fn Tracer.unpause(edit self, id: Id, stop: Stop) -> Value {
+  :paused(code) = @kind(id) else panic("only a paused function is run")
+  has_started = @read(id, :result).things != [:absent]
+  @write(id, :result, Value.nothing())
+  bindings =
+    @state.heap.keys(id).filter(key => key is not :result).map(key => (key, @read(id, key)))
+  turns = @turns_since(@state.heap.born(id))
+  guards = copy @state.guards
+
+  // What it has run already doesn't run again, so that isn't a repeated seeding.
+  if has_started and stop is not :at_end {
+    @state.guards.push(Frozen.of(Guard { site: id.site, arm: 0, kind: :dispatch, origin: turns }))
+  }
+
+  @resumptions.push(Resumption { stop, from: if has_started { @state.tip } else { none } })
+  since = @tick()
+  context = @below(id.site, :body(code))
+  var items = Value {}
+  end = @follow(
+    @state,
+    tracer => items = tracer.start(context, Callee { site: root, code }, bindings),
+  )
+  _ = @resumptions.pop()
+  @resume(end)
+  @state.guards = guards
+  _ = @state.heap.sweep(since, items, @tick())
+  items.influenced_by(turns)
+}
+
+fn Tracer.yield(edit self, take item: Value) -> Value {
+  index = @resumptions.size - 1
+  @write(@running.frame, :result, item.influenced_by(@state.deciders(0).chance()))
+  @resumptions[index].yielded = @merge(@resumptions[index].yielded.take(), @state)
+  if @resumptions[index].from is some(from) { @state.tip = @join_tips(@state.tip, from) }
+  @unknown("what's sent to a generator function")
+}
+
+// The state in which a paused function is left, given the one in which it ends.
+fn Tracer.stopped(edit self, take end: State?) -> State? {
+  index = @resumptions.size - 1
+  yielded = @resumptions[index].yielded.take()
+  match @resumptions[index].stop {
+    :at_yield => yielded
+    :at_end => end
+    :anywhere => @merge(yielded, end)
+  }
+}
+
+// What a loop gets from an object whose items come from the user's code.
+fn Tracer.produce(edit self, at: Site, id: Id) -> Value {
+  if @kind(id) is :paused(_) { return @unpause(id, :anywhere) }
+  whole = Value.object(id)
+  if @special(id, "__next__").things != [:absent] {
+    return @call_method(at, whole, "__next__", Arguments {}).influenced_by(@turns())
+  }
+
+  if @special(id, "__iter__").things != [:absent] {
+    var iterator = @call_method(at, whole, "__iter__", Arguments {})
+    iterator.things.retain(thing => {
+      not (thing is :object(inner)
+        and @kind(inner) is :instance
+        and @special(inner, "__next__").may_be_absent())
+    })
+
+    return @items(@below(at, :role("iterator")), iterator)
+  }
+
+  if @special(id, "__getitem__").things != [:absent] {
+    return @index(at, whole, Value.of(:plain, @turns()))
+  }
+
+  @unknown("an object's items")
+}
+
+// Runs the paused functions among some arguments, as a library that's given them would.
+fn Tracer.drain(edit self, at: Site, arguments: Arguments) -> Arguments {
+  var drained = copy arguments
+  for edit value in drained.positional {
+    if value.objects().any(id => @kind(id) is :paused(_)) {
+      value = @copy_items(at, :iterator, value)
+    }
+  }
+
+  drained
+}
+
+fn Tracer.manage(edit self, at: Site, manager: Value, target: Target?, body: [Statement]) {
+  own = manager.objects()
+    .filter(id => @kind(id) is :paused(_) or @special(id, "__enter__").things != [:absent])
+  if own.is_empty() {
+    if target is some(named) { @assign(named, manager) }
+    return @run(body)
+  }
+
+  entered = @either(at, manager.origin, manager.things, (tracer, thing) => match thing {
+    :object(id) if tracer.kind(id) is :paused(_) => tracer.unpause(id, :at_yield)
+    :object(id) if own.has(id) => tracer.call_method(at, Value.of(thing), "__enter__", Arguments {})
+    else => Value.of(thing)
+  })
+
+  if target is some(named) { @assign(named, entered) }
+  @with_cleanup(
+    at,
+    tracer => tracer.run(body),
+    tracer => {
+      _ = tracer.either(at, manager.origin, manager.things, (inner, thing) => match thing {
+        :object(id) if inner.kind(id) is :paused(_) => inner.unpause(id, :at_end)
+        :object(id) if own.has(id) => {
+          inner.call_method(at, Value.of(thing), "__exit__", Arguments {
+            more: Value.of(:plain).plus(Value.nothing()),
+          })
+        }
+        else => Value {}
+      })
+    },
+  )
+}
