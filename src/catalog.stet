@@ -66,9 +66,22 @@ const pure_builtins = words(
   "int float complex bool str bytes repr ascii format abs round pow divmod sum ord chr bin hex oct any all"
 )
 
+const file_readers = words(
+  "builtins.open io.open gzip.open numpy.load numpy.loadtxt numpy.genfromtxt numpy.fromfile omegaconf.OmegaConf.load"
+)
+
+// Methods of data that leave it as it is, and give the same result each time.
+const reading_methods = words(`
+  keys values items copy strip lstrip rstrip split rsplit splitlines join format replace lower upper
+  encode decode startswith endswith zfill digest hexdigest to_bytes getint getfloat sum mean min max
+  std astype tolist item reshape flatten generate_state
+  `)
+
+pub fn is_reading_method(name: Str) -> Bool { reading_methods.has(name) }
+
 // Everything in these is taken to be a function of its arguments, unless it's listed above.
 const pure_modules = words(
-  "math cmath statistics operator hashlib zlib binascii base64 struct string fractions decimal numpy"
+  "math cmath statistics operator hashlib zlib binascii base64 struct string fractions decimal numpy json yaml toml tomllib csv pathlib configparser re"
 )
 
 pub fn is_draw_method(name: Str) -> Bool { draw_methods.has(name) }
@@ -103,6 +116,9 @@ pub fn role(name: Str) -> Role {
   if clocks.has(name) { return :reads(:entropy("the clock")) }
   if other_entropy.has(name) { return :reads(:entropy(shown(name))) }
   if machine_questions.has(name) { return :reads(:machine(shown(name))) }
+  if file_readers.has(name) or name.starts_with("pandas.read_") { return :reads(:file("a file")) }
+  if name == "builtins.input" { return :reads(:option("input()")) }
+  if name.starts_with("os.path.") or name.starts_with("builtins.int.") { return :computes }
   if seed_everything.has(name) { return :seeds([:python, :numpy, :torch]) }
   if name.ends_with("keras.utils.set_random_seed") { return :seeds([:python, :numpy, :tensorflow]) }
   if name.strip_prefix("random.") is some(rest) { return random_role(:python, rest) }
@@ -126,6 +142,9 @@ pub fn is_made_by(class: Str, maker: Str) -> Bool? {
     else => none
   }
 }
+
+// Whether a function that computes gives something that can't be changed, such as a number.
+pub fn gives_scalar(name: Str) -> Bool { name.cut('.').0 is "builtins" | "math" | "zlib" | "os" }
 
 // A name as the report gives it.
 pub fn shown(name: Str) -> Text { "{name.trim_prefix("builtins.")}()" }

@@ -92,3 +92,21 @@ test "a function that yields doesn't start again for each item" {
   expect repeats(seeded, "with seeded(1): random.random()")
   expect not repeats(seeded, "with seeded(t): random.random()")
 }
+
+test "a trial is followed through files, arrays and hashes" {
+  config = "import json, hashlib\nc = json.load(open('c'))\nf = open('f')\na = np.arange(9) + 1"
+  expect repeats(config, "random.seed(c['seed'])")
+  expect repeats(config, "c['trial'] = t; random.seed(c['seed'])")
+  for body in [
+    "c['run']['seed'] = t; random.seed(c['run']['seed'])",
+    "c['run']['n'] = t; random.seed(str(c['run']))",
+    "os.environ['S'] = str(t); random.seed(os.getenv('S', 0))",
+    "random.seed(f.readline())",
+    "random.seed(a[t])",
+    "b = a; b += 1; random.seed(a[0])",
+    "np.random.shuffle(a); random.seed(a[0])",
+    "h = hashlib.md5(); h.update(bytes(t)); random.seed(h.digest())",
+  ] {
+    expect not repeats(config, body)
+  }
+}

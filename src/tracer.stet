@@ -13,6 +13,7 @@ part tracer/functions
 part tracer/classes
 part tracer/exceptions
 part tracer/pausing
+part tracer/inputs
 
 import ./catalog
 import ./flow { Event, Id, Library, Step, Stream }
@@ -51,6 +52,8 @@ type Tracer {
   sites: Map<(Site, Detail), Site> = Map(),
   modules: List<Id> = [],
   loops: List<OpenLoop> = [],
+  environment: Id = Id { site: root },   // os.environ
+  command_line: Id = Id { site: root },  // sys.argv
   exits: Exits = Exits {},
   resumptions: List<Resumption> = [],
   catcher: Catch? = none,  // the innermost `try`
@@ -90,7 +93,13 @@ fn Tracer.new(take sources: List<Source>) -> Tracer {
     tracer.modules.push(id)
   }
 
+  tracer.environment = tracer.outside("the environment")
+  tracer.command_line = tracer.outside("the command line")
   tracer
+}
+
+fn Tracer.outside(edit self, name: Str) -> Id {
+  @blob(@below(root, :role(name)), Origin.of(:option(name))).objects()[0]
 }
 
 fn Tracer.run_script(edit self) {

@@ -525,3 +525,68 @@ test "a with runs its manager's code around the block" {
     np.random.rand()  # unrepeatable
     `)
 }
+
+test "an option is a user-supplied seed, unless it may be left as None" {
+  check(`
+    import argparse
+    parser = argparse.ArgumentParser()
+    parser.add_argument("first", type=int)
+    parser.add_argument("-s", "--seed", type=int)
+    parser.add_argument("--data-seed", type=int, default=0)
+    parser.add_argument("--clock", default=int(time.time()))
+    parser.add_argument_group().add_argument("--needed", required=True)
+    parser.add_argument("--later", dest="other")
+    parser.set_defaults(other=3)
+    args = parser.parse_args()
+    Random(args.first + args.data_seed + args.needed).random()  # repeatable
+    Random(args.other).random()  # repeatable
+    Random(args.seed).random()  # unrepeatable
+    Random(args.clock).random()  # unrepeatable
+    if args.seed is not None:
+        random.seed(args.seed)
+    random.random()  # unrepeatable
+    def run(seed, **others):
+        Random(seed).random()  # repeatable
+    if args.seed is None:
+        parser.error("give a seed")
+    run(**vars(args))
+    `)
+}
+
+test "subcommands and click's options are followed" {
+  check(`
+    import argparse, click
+    def train(args):
+        Random(args.seed).random()  # repeatable
+    def test(args):
+        random.random()  # unrepeatable
+    commands = (parser := argparse.ArgumentParser()).add_subparsers()
+    commands.add_parser("train").set_defaults(run=train, seed=1)
+    commands.add_parser("test").set_defaults(run=test)
+    args = parser.parse_args()
+    args.run(args)
+    @click.command()
+    @click.option("--seed", default=1)
+    @click.option("--other", type=int)
+    def main(seed, other):
+        Random(seed).random()  # repeatable
+        Random(other).random()  # unrepeatable
+    main()
+    `)
+}
+
+test "the environment and files supply seeds too" {
+  check(`
+    import json
+    Random(int(sys.argv[1]) + int(os.environ["SEED"]) + int(input())).random()  # repeatable
+    Random(os.getenv("SEED")).random()  # unrepeatable
+    Random(int(os.environ.get("SEED", 0))).random()  # repeatable
+    with open("config.json") as file:
+        config = json.load(file)
+    config["log"]["stamp"] = time.time()
+    Random(config["run"]["seed"]).random()  # repeatable
+    Random(config["log"]["stamp"]).random()  # unrepeatable
+    Random(config.get("seed")).random()  # unrepeatable
+    Random(open("/dev/urandom", "rb").read(4)).random()  # unrepeatable
+    `)
+}

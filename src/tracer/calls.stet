@@ -110,10 +110,7 @@ fn Tracer.call_target(edit self, at: Site, callee: Value, arguments: Arguments) 
         tracer.call_member(at, id, name, arguments)
       })
     }
-    :member_of_data(_) => {
-      drained = @drain(at, arguments)
-      Value.of(:plain, @origin_of_all(drained))
-    }
+    :member_of_data(name) => @call_data(at, callee.origin, name, arguments)
     else => @call_unknown(at, arguments)
   }
 }
@@ -125,6 +122,8 @@ fn Tracer.call_member(edit self, at: Site, id: Id, name: Str, arguments: Argumen
       @write(id, :setter, arguments.get(0))
       Value.object(id)
     }
+    :blob => @call_blob(at, id, name, arguments)
+    :parser => @call_parser(at, id, name, arguments)
     :collection(_) | :iterator | :instance => @call_collection(at, id, name, arguments)
     else => @call_unknown(at, arguments)
   }

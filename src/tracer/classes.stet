@@ -112,7 +112,7 @@ fn Tracer.attribute(edit self, at: Site, owner: Value, name: Str, is_called: Boo
   for thing in owner.things {
     match thing {
       :library(path) => lookup.found.add(@library_member(path, name))
-      :object(id) => @look_up(id, name, is_called, edit lookup)
+      :object(id) | :part(id) => @look_up(id, name, is_called, edit lookup)
       :constant(:nothing) | :absent => {}
       :constant(_) | :plain =>
         lookup.found.add(Value.of(if is_called { :member_of_data(name) } else { :plain }))
@@ -142,6 +142,7 @@ fn Tracer.look_up(self, id: Id, name: Str, is_called: Bool, edit lookup: Lookup)
         if is_of_fields { Value.of(:member(id, name)) } else { @unknown_member(name, is_called) }
       )
     }
+    :blob if not is_called => lookup.found.add(@blob_entry(id, text_value(name)))
     :wrapper(:super) => for receiver in @read(id, :wrapped).objects() {
       member = @inherited(receiver, name, after: @read(id, :class).things)
       @bind_member(receiver, member.influenced_by(@read(id, :wrapped).origin), edit lookup)
@@ -152,6 +153,7 @@ fn Tracer.look_up(self, id: Id, name: Str, is_called: Bool, edit lookup: Lookup)
 }
 
 fn Tracer.set_attribute(edit self, at: Site, owner: Value, name: Str, value: Value) {
+  if not @blobs_in(owner).is_empty() { @set_in_blobs(owner, text_value(name), value) }
   var setters = Value { origin: owner.origin }
   for id in owner.objects() {
     if @kind(id) is :instance {
@@ -218,6 +220,12 @@ fn Tracer.wrap(edit self, at: Site, wrapper: Wrapper, inner: Value) -> Value {
 
 // A library's decorator is taken to leave the function as it is, unless it's one of Python's own.
 fn Tracer.decorate(edit self, at: Site, decorator: Value, inner: Value) -> Value {
+  // click passes each option to the parameter of the same name.
+  if decorator.things is [:object(id)] and @kind(id) is :parser {
+    for name, value in @options(id) { @set_field(inner, :default(name), value) }
+    return inner
+  }
+
   is_followed = decorator.things.all(thing => match thing {
     :library(name) => name is "builtins.property" | "builtins.staticmethod" | "builtins.classmethod"
       | "functools.cache" | "functools.lru_cache" | "functools.cached_property"

@@ -170,7 +170,8 @@ fn Tracer.items(edit self, at: Site, value: Value) -> Value {
 
 fn Tracer.items_of(edit self, at: Site, thing: Thing) -> Value {
   match thing {
-    :object(id) => match @kind(id) {
+    :object(id) | :part(id) => match @kind(id) {
+      :blob => @blob_entry(id, Value.of(:plain)).influenced_by(@turns_since(@state.heap.born(id)))
       :collection(:mapping) => @keys_of(id)
       :collection(:set) => @entries(id).influenced_by(Origin.of(:unknown(set_order)))
       :collection(:sequence) => @entries(id)
@@ -188,7 +189,7 @@ fn Tracer.items_of(edit self, at: Site, thing: Thing) -> Value {
 const set_order = "the order of a set"
 
 fn Tracer.size_of(self, value: Value) -> Value {
-  var size = Value { origin: value.origin }
+  var size = Value { origin: copy value.origin }
   for thing in value.things {
     size.add(
       if thing is :object(id) and @kind(id) is :collection(_) | :iterator {
@@ -208,6 +209,7 @@ fn Tracer.index(edit self, at: Site, owner: Value, key: Value) -> Value {
     match thing {
       :object(id) if @special(id, "__getitem__").things != [:absent] =>
         lookup.calls.add(@special(id, "__getitem__"))
+      :object(id) | :part(id) if @kind(id) is :blob => lookup.found.add(@blob_entry(id, key))
       :object(id) if @has_entries(id) => lookup.found.add(@entry(id, key))
       :constant(:nothing) => {}
       :constant(_) | :plain => lookup.found.add(Value.of(:plain, @origin_of(key)))
@@ -227,7 +229,9 @@ fn Tracer.set_index(edit self, at: Site, owner: Value, key: Value, value: Value)
   setters = either_of(owner.objects().map(id => @special(id, "__setitem__")))
   others = if setters.may_be_absent() { Value.of(:plain, owner.origin) } else { Value {} }
   _ = @settle(at, Lookup { found: others, calls: setters }, Arguments { positional: [key, value] })
+  @set_in_blobs(owner, key, value)
   for id in owner.objects() {
+    if @kind(id) is :blob { continue }
     is_certain = owner.things.size == 1 and not id.is_older
     @set_entry(
       id,
@@ -291,10 +295,16 @@ fn Tracer.operate(edit self, at: Site, operator: Operator, operands: [Value]) ->
   if has_collection { result.add(@combine(at, operands)) }
   if not has_collection
       or not operands.any(operand => @collections_in(operand).size == operand.things.size) {
-    for operand in operands { result.add(Value.of(:plain, @origin_of(operand))) }
+    origin = @origin_of(either_of(operands))
+    has_blob = operator is not :scalar and not @blobs_in(either_of(operands)).is_empty()
+    result.add(if has_blob { @blob(at, origin) } else { Value.of(:plain, origin) })
   }
 
   if operator is :in_place {
+    for id in operands[0].objects() {
+      if @kind(id) is :blob { @add_items(id, Value.of(:plain, @origin_of(operands[1]))) }
+    }
+
     for id in @collections_in(operands[0]) {
       @add_items(id, @items(at, operands[1]), @size_of(operands[1]).origin)
     }
@@ -302,5 +312,5 @@ fn Tracer.operate(edit self, at: Site, operator: Operator, operands: [Value]) ->
     if @collections_in(operands[0]).size == operands[0].things.size { return operands[0] }
   }
 
-  if operands.is_empty() { Value.of(:plain) } else { result }
+  result
 }

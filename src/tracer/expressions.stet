@@ -51,7 +51,7 @@ fn Tracer.origin_of(self, value: Value) -> Origin {
   while pending.pop() is some(thing) {
     match thing {
       :library(name) => if not catalog.is_known(name) { origin.add(Origin.of(:unknown(name))) }
-      :object(id) if @kind(id) is :collection(_) | :iterator => if seen.add(id) {
+      :object(id) if @kind(id) is :collection(_) | :iterator | :blob => if seen.add(id) {
         if @kind(id) is :iterator { origin.add(@turns_since(@state.heap.born(id))) }
         for key in @state.heap.keys(id) {
           inner = @read(id, key).present()
@@ -59,6 +59,7 @@ fn Tracer.origin_of(self, value: Value) -> Origin {
           pending.extend(inner.things)
         }
       }
+      :part(id) => origin.add(@read(id, :any_item).origin.plus(@read(id, :any_key).origin))
       :object(id) if @kind(id) is :function(_) | :class(_) => {}
       :object(_) | :member(_, _) | :method(_, _) => origin.add(Origin.of(:unknown("an object")))
       else => {}

@@ -18,7 +18,7 @@ fn Tracer.field(self, owner: Value, key: Key) -> Value {
 
 fn Tracer.set_field(edit self, owner: Value, key: Key, value: Value) {
   for id in owner.objects() {
-    is_certain = owner.things.size == 1 and not id.is_older
+    is_certain = owner.things.size == 1 and not id.is_older and @kind(id) is not :blob
     @write(
       id,
       key,

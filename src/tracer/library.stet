@@ -6,7 +6,11 @@ const max_dots = 8
 
 fn Tracer.library_member(self, path: Str, name: Str) -> Value {
   if path.count(".") >= max_dots { return @unknown(path) }
-  Value.of(:library("{path}.{name}"))
+  match "{path}.{name}"[..] {
+    "os.environ" => Value.object(@environment)
+    "sys.argv" => Value.object(@command_line)
+    else => Value.of(:library("{path}.{name}"))
+  }
 }
 
 fn Tracer.origin_of_all(self, arguments: Arguments) -> Origin {
@@ -18,6 +22,7 @@ fn Tracer.origin_of_all(self, arguments: Arguments) -> Origin {
 fn Tracer.call_library(edit self, at: Site, name: Str, arguments: Arguments) -> Value {
   if @call_builtin(at, name, arguments) is some(result) { return result }
   if @call_reflection(at, name, arguments) is some(result) { return result }
+  if @call_input(at, name, arguments) is some(result) { return result }
   match catalog.role(name) {
     :seeds(libraries) => {
       for library in libraries { @seed(at, :shared(library), arguments.seed()) }
@@ -25,10 +30,11 @@ fn Tracer.call_library(edit self, at: Site, name: Str, arguments: Arguments) -> 
     }
     :draws(library) => @draw(at, :shared(library), name.cut_last('.').1 else name, arguments)
     :makes_generator => @make_generator(at, name, arguments.seed())
-    :reads(mark) => Value.marked(mark).influenced_by(@origin_of_all(arguments).plus(@turns()))
+    :reads(mark) => @read_outside(at, mark, arguments)
     :computes => {
       drained = @drain(at, arguments)
-      Value.of(:plain, @origin_of_all(drained))
+      origin = @origin_of_all(drained)
+      if catalog.gives_scalar(name) { Value.of(:plain, origin) } else { @blob(at, origin) }
     }
     :exits => {
       @throw()

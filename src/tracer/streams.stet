@@ -46,13 +46,18 @@ fn Tracer.draw(edit self, at: Site, stream: Stream, method: Str, arguments: Argu
   lists = @collections_in(population)
   if method == "shuffle" {
     for id in lists { @loosen(id, chance) }
+    for id in @blobs_in(population) { @add_items(id, Value.of(:plain, copy chance)) }
     return Value.nothing()
   }
 
   // What's picked from a list is one of its items, which may be a function or a generator.
   numbers = Value.of(:plain, chance.plus(@origin_of_all(arguments)))
   if lists.is_empty() or method is not "choice" | "choices" | "sample" | "permutation" {
-    return numbers
+    return if arguments.positional.is_empty() and arguments.named.is_empty() {
+      numbers
+    } else {
+      @blob(at, numbers.origin)
+    }
   }
 
   picked =

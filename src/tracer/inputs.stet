@@ -1,0 +1,164 @@
+// What comes from outside the code: options, the environment, files and arrays.
+part of tracer
+
+// A blob is data whose shape isn't known, such as a parsed file or an array. It's an object so that
+// a change to it is seen through all of its names. Whatever is read from it is one of its parts.
+fn Tracer.blob(edit self, at: Site, origin: Origin) -> Value {
+  id = @create(at, :blob)
+  @write(id, :wrapped, Value.of(:plain, origin))
+  Value.object(id)
+}
+
+fn Tracer.blobs_in(self, value: Value) -> List<Id> {
+  value.things.filter_map(thing => match thing {
+    :part(id) => id
+    :object(id) if @kind(id) is :blob => id
+    else => none
+  })
+}
+
+fn Tracer.blob_entry(self, id: Id, key: Value) -> Value {
+  @entry(id, key).without(:absent).plus(Value.of(:part(id), @read(id, :wrapped).origin))
+}
+
+// All the levels of a blob share their keys, so a write never replaces what was there.
+fn Tracer.set_in_blobs(edit self, owner: Value, key: Value, value: Value) {
+  for id in @blobs_in(owner) {
+    @set_entry(id, key, (copy value).influenced_by(owner.origin), is_certain: false)
+    if owner.things.has(:part(id)) {
+      @write(id, :any_key, Value.of(:plain, @turns()), is_certain: false)
+    }
+  }
+}
+
+fn Tracer.call_blob(edit self, at: Site, id: Id, name: Str, arguments: Arguments) -> Value {
+  if name == "get" {
+    fallback = arguments.get(1, ["default", "fallback"]).or_none()
+    return @blob_entry(id, arguments.get(0)).plus(fallback)
+  }
+
+  result = @call_data(at, @origin_of(Value.object(id)), name, arguments)
+  if not catalog.is_reading_method(name) {
+    @add_items(id, Value.of(:plain, @origin_of_all(arguments)))
+  }
+
+  result
+}
+
+// A method of some data with this origin.
+fn Tracer.call_data(edit self, at: Site, origin: Origin, name: Str, arguments: Arguments) -> Value {
+  drained = @drain(at, arguments)
+  var result = origin.plus(@origin_of_all(drained))
+  if not catalog.is_reading_method(name) { result.add(@turns()) }
+  match name {
+    "exists" | "is_file" | "is_dir" | "glob" | "rglob" | "iterdir" | "stat" => {
+      result.add(Origin.of(:machine(".{name}()")))
+    }
+    "open" | "read_text" | "read_bytes" => result.add(Origin.of(:file("a file")))
+    else => {}
+  }
+
+  @blob(at, result)
+}
+
+fn Tracer.read_outside(edit self, at: Site, mark: Mark, arguments: Arguments) -> Value {
+  is_device = arguments.get(0).text() is some("/dev/urandom" | "/dev/random")
+  source = if is_device { Mark.entropy("the operating system") } else { mark }
+  origin = Origin.of(source).plus(@origin_of_all(arguments)).plus(@turns())
+  if mark is :entropy(_) { Value.of(:plain, origin) } else { @blob(at, origin) }
+}
+
+// Notes an option of argparse's or click's. Its name holds what may be given, and it may have a
+// default.
+fn Tracer.add_option(edit self, parser: Id, arguments: Arguments, at: Site) {
+  flags = arguments.positional.filter_map(flag => flag.text())
+  long = flags.first_where(flag => flag.starts_with("--")) else flags.first() else return
+  bare = flags.first_where(flag => not flag.starts_with("-"))
+  name =
+    arguments.get(none, ["dest"]).text() else (bare else long).trim_chars("-").replace("-", "_")
+  origin = Origin.of(:option(long))
+  action = arguments.get(none, ["action"]).text() else ""
+  count = arguments.get(none, ["nargs"])
+  is_flag = action is "store_true" | "store_false"
+  var given = if is_flag {
+    Value { things: [:constant(:truth(true)), :constant(:truth(false))], origin }
+  } else if count.things == [:absent] and action is "" | "store" {
+    Value.of(:plain, origin)
+  } else {
+    @blob(at, origin)
+  }
+
+  if action == "store_const" or (count.text() == "?" and bare is none) {
+    given.add(arguments.get(none, ["const"]).or_none())
+  }
+
+  @write(parser, :name(name), given, is_certain: false)
+  is_required = arguments.get(none, ["required"]).constant() is some(:truth(true))
+    or (not long.starts_with("-") and count.text() != "?")
+  default = arguments.get(none, ["default"])
+  if is_required
+      or (default.things == [:absent]
+        and (is_flag or not @read(parser, :default(name)).may_be_absent())) {
+    return
+  }
+
+  @write(parser, :default(name), default.or_none())
+}
+
+// Each option's value, whether it's given or not.
+fn Tracer.options(self, parser: Id) -> Map<Text, Value> {
+  var options = Map<Text, Value>(), parsers: List<Id> = [parser], done = 0
+  while parsers.get(done) is some(id) {
+    for key in @state.heap.keys(id) {
+      if key is :name(name) | :default(name) {
+        options.get_or_insert(name, Value {}).add(@read(id, key).without(:absent))
+      }
+    }
+
+    for subcommand in @read(id, :any_item).objects() { parsers.push_unique(subcommand) }
+    done += 1
+  }
+
+  options
+}
+
+fn Tracer.call_parser(edit self, at: Site, parser: Id, name: Str, arguments: Arguments) -> Value {
+  match name {
+    "add_argument" => @add_option(parser, arguments, at)
+    "set_defaults" => for option, value in arguments.named {
+      @write(parser, :default(option), copy value)
+    }
+    "add_subparsers" =>
+      @add_option(parser, Arguments { ..arguments, positional: [text_value("the subcommand")] }, at)
+    "add_parser" => {
+      subcommand = Value.object(@create(at, :parser))
+      @write(parser, :any_item, subcommand, is_certain: false)
+      return subcommand
+    }
+    "parse_args" | "parse_known_args" => {
+      id = @create(at, :instance)
+      for option, value in @options(parser) { @write(id, :name(option), copy value) }
+      if name == "parse_args" { return Value.object(id) }
+      return @tuple(at, [Value.object(id), @blob(at, Origin.of(:option("the command line")))])
+    }
+    "error" | "exit" => @throw()
+    else => {}
+  }
+
+  // A group of options is part of the same parser.
+  Value.object(parser)
+}
+
+// Returns none if the name isn't one of the ways to get options.
+fn Tracer.call_input(edit self, at: Site, name: Str, arguments: Arguments) -> Value? {
+  match name {
+    "argparse.ArgumentParser" => Value.object(@create(at, :parser))
+    "click.option" | "click.argument" => {
+      id = @create(at, :parser)
+      @add_option(id, arguments, at)
+      Value.object(id)
+    }
+    "os.getenv" => @call_blob(at, @environment, "get", arguments)
+    else => none
+  }
+}
