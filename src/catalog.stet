@@ -5,7 +5,10 @@ import ./origin { Mark }
 pub type Role =
   | seeds(List<Library>)
   | draws(Library)
+  | saves_state(Library)
   | makes_generator
+  | makes_seed  // NumPy's SeedSequence
+  | draws_from_system
   | reads(Mark)  // its result comes from outside the code
   | computes     // its result depends only on its arguments
   | exits
@@ -91,8 +94,10 @@ fn is_lower_case(name: Str) -> Bool { not name.has('.') and name == name.lower_a
 // What a name in a library's random module does.
 fn random_role(library: Library, name: Str) -> Role {
   match name {
-    "seed" | "manual_seed" | "set_seed" => :seeds([library])
-    "Random" => :makes_generator
+    "seed" | "manual_seed" | "set_seed" | "setstate" | "set_state" => :seeds([library])
+    "getstate" | "get_state" => :saves_state(library)
+    "SeedSequence" => :makes_seed
+    "Random" | "SystemRandom" => :makes_generator
     _ if numpy_generators.has(name) => :makes_generator
     _ if is_lower_case(name) => :draws(library)
     else => :unknown
@@ -101,7 +106,8 @@ fn random_role(library: Library, name: Str) -> Role {
 
 fn torch_role(name: Str) -> Role {
   match name {
-    "seed" | "manual_seed" | "random.seed" | "random.manual_seed" => :seeds([:torch])
+    "seed" | "manual_seed" | "set_rng_state" => :seeds([:torch])
+    "get_rng_state" | "initial_seed" => :saves_state(:torch)
     "Generator" => :makes_generator
     "nn.init.zeros_" | "nn.init.ones_" | "nn.init.constant_" | "nn.init.calculate_gain" => :computes
     "utils.data.random_split" => :draws(:torch)
@@ -119,12 +125,16 @@ pub fn role(name: Str) -> Role {
   if file_readers.has(name) or name.starts_with("pandas.read_") { return :reads(:file("a file")) }
   if name == "builtins.input" { return :reads(:option("input()")) }
   if name.starts_with("os.path.") or name.starts_with("builtins.int.") { return :computes }
+  if name.starts_with("secrets.") {
+    return if name.ends_with("SystemRandom") { :makes_generator } else { :draws_from_system }
+  }
+
   if seed_everything.has(name) { return :seeds([:python, :numpy, :torch]) }
   if name.ends_with("keras.utils.set_random_seed") { return :seeds([:python, :numpy, :tensorflow]) }
   if name.strip_prefix("random.") is some(rest) { return random_role(:python, rest) }
   if name.strip_prefix("numpy.random.") is some(rest) { return random_role(:numpy, rest) }
   if name.strip_prefix("tensorflow.random.") is some(rest) { return random_role(:tensorflow, rest) }
-  if name.strip_prefix("torch.") is some(rest) { return torch_role(rest) }
+  if name.strip_prefix("torch.") is some(rest) { return torch_role(rest.trim_prefix("random.")) }
   if name.strip_prefix("builtins.") is some(rest) and pure_builtins.has(rest) { return :computes }
   if pure_modules.has(name.cut('.').0) { :computes } else { :unknown }
 }

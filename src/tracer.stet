@@ -14,6 +14,7 @@ part tracer/classes
 part tracer/exceptions
 part tracer/pausing
 part tracer/inputs
+part tracer/copies
 
 import ./catalog
 import ./flow { Event, Id, Library, Step, Stream }
@@ -54,6 +55,7 @@ type Tracer {
   loops: List<OpenLoop> = [],
   environment: Id = Id { site: root },   // os.environ
   command_line: Id = Id { site: root },  // sys.argv
+  originals: Map<Site, Site> = Map(),    // what each copy was made from
   exits: Exits = Exits {},
   resumptions: List<Resumption> = [],
   catcher: Catch? = none,  // the innermost `try`

@@ -168,7 +168,9 @@ test "generators are followed through the built-in functions and methods" {
 
 test "a seed that's hashed from text, or picked by an unseeded generator, isn't repeatable" {
   check(`
-    Random(hash("trial")).random()  # unrepeatable
+    Random(hash(("trial", 1))).random()  # unrepeatable
+    Random(hash((1, 2))).random()  # repeatable
+    Random(hash(sys.argv[1])).random()  # unknown
     Random(list({"a", "b"})[0]).random()  # unknown
     Random(sorted({"a", "b"})[0]).random()  # repeatable
     seeds = [1, 2]
@@ -588,5 +590,52 @@ test "the environment and files supply seeds too" {
     Random(config["log"]["stamp"]).random()  # unrepeatable
     Random(config.get("seed")).random()  # unrepeatable
     Random(open("/dev/urandom", "rb").read(4)).random()  # unrepeatable
+    `)
+}
+
+test "a saved state is as good as the generator that it came from" {
+  check(`
+    before = random.getstate()
+    random.seed(1)
+    after = random.getstate()
+    random.setstate(before)
+    random.random()  # unrepeatable
+    random.setstate(after)
+    random.random()  # repeatable
+    rng = np.random.default_rng(1)
+    other = np.random.default_rng()
+    rng.bit_generator.state = other.bit_generator.state
+    rng.random()  # unrepeatable
+    `)
+}
+
+test "a spawned or copied generator is a stream of its own" {
+  check(`
+    import copy
+    for child in np.random.SeedSequence(1).spawn(3):
+        np.random.default_rng(child).random()  # repeatable
+    np.random.default_rng(np.random.SeedSequence().spawn(3)[0]).random()  # unrepeatable
+    np.random.default_rng(1).spawn(2)[0].random()  # repeatable
+    np.random.default_rng().spawn(2)[0].random()  # unrepeatable
+    first = {"rng": Random()}
+    second = copy.deepcopy(first)
+    second["rng"].random()  # unrepeatable
+    second["rng"].seed(1)
+    second["rng"].random()  # repeatable
+    first["rng"].random()  # unrepeatable
+    copy.copy(first)["rng"].seed(1)
+    first["rng"].random()  # repeatable
+    for turn in range(3):
+        first = [copy.deepcopy(first), first]
+    `)
+}
+
+test "the operating system's generator can't be seeded" {
+  check(`
+    import secrets
+    rng = random.SystemRandom(1)
+    rng.seed(1)
+    rng.random()  # unrepeatable
+    secrets.randbelow(9)  # unrepeatable
     `)
 }

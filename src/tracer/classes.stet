@@ -143,6 +143,9 @@ fn Tracer.look_up(self, id: Id, name: Str, is_called: Bool, edit lookup: Lookup)
       )
     }
     :blob if not is_called => lookup.found.add(@blob_entry(id, text_value(name)))
+    :generator(_) if name == "bit_generator" => lookup.found.add(Value.object(id))
+    :generator(_) if name is "state" | "seed_seq" =>
+      lookup.calls.add(Value.of(:member(id, "getstate")))
     :wrapper(:super) => for receiver in @read(id, :wrapped).objects() {
       member = @inherited(receiver, name, after: @read(id, :class).things)
       @bind_member(receiver, member.influenced_by(@read(id, :wrapped).origin), edit lookup)
@@ -156,6 +159,10 @@ fn Tracer.set_attribute(edit self, at: Site, owner: Value, name: Str, value: Val
   if not @blobs_in(owner).is_empty() { @set_in_blobs(owner, text_value(name), value) }
   var setters = Value { origin: owner.origin }
   for id in owner.objects() {
+    if @kind(id) is :generator(_) and name == "state" {
+      setters.add(Value.of(:member(id, "setstate")))
+    }
+
     if @kind(id) is :instance {
       setters.add(methods_of(id, @field(@inherited(id, name), :setter).without(:absent)))
     }

@@ -7,6 +7,7 @@ const max_dots = 8
 fn Tracer.library_member(self, path: Str, name: Str) -> Value {
   if path.count(".") >= max_dots { return @unknown(path) }
   match "{path}.{name}"[..] {
+    "numpy.random.mtrand" | "numpy.random._rand" | "random._inst" => Value.of(:library(path))
     "os.environ" => Value.object(@environment)
     "sys.argv" => Value.object(@command_line)
     else => Value.of(:library("{path}.{name}"))
@@ -23,12 +24,16 @@ fn Tracer.call_library(edit self, at: Site, name: Str, arguments: Arguments) -> 
   if @call_builtin(at, name, arguments) is some(result) { return result }
   if @call_reflection(at, name, arguments) is some(result) { return result }
   if @call_input(at, name, arguments) is some(result) { return result }
+  if @call_copier(at, name, arguments) is some(result) { return result }
   match catalog.role(name) {
     :seeds(libraries) => {
       for library in libraries { @seed(at, :shared(library), arguments.seed()) }
       Value.nothing()
     }
     :draws(library) => @draw(at, :shared(library), name.cut_last('.').1 else name, arguments)
+    :draws_from_system => @draw(at, :system, "", arguments)
+    :saves_state(library) => @peek(at, :shared(library))
+    :makes_seed => @blob(at, @seed_origin(arguments.seed()).plus(@origin_of_all(arguments)))
     :makes_generator => @make_generator(at, name, arguments.seed())
     :reads(mark) => @read_outside(at, mark, arguments)
     :computes => {

@@ -2,7 +2,7 @@
 part of tracer
 
 fn Arguments.seed(self) -> Value {
-  @get(0, ["seed", "a", "x", "entropy", "key", "bit_generator"])
+  @get(0, ["seed", "a", "x", "entropy", "key", "bit_generator", "state"])
 }
 
 fn Tracer.record(edit self, at: Site, deed: Deed, stream: Stream, take event: Event) {
@@ -16,6 +16,14 @@ fn Tracer.record(edit self, at: Site, deed: Deed, stream: Stream, take event: Ev
   // To seed one of many generators leaves the others as they were.
   if stream is :own(id) and id.is_older and deed is not :draw | :peek {
     @state.tip = @join_tips(before, @state.tip)
+  }
+}
+
+fn Tracer.stream_of(self, id: Id) -> Stream {
+  if @kind(id) is :generator(maker) and maker.ends_with("SystemRandom") {
+    :system
+  } else {
+    :own(id)
   }
 }
 
@@ -36,7 +44,15 @@ fn Tracer.seed_origin(self, seed: Value) -> Origin {
 }
 
 fn Tracer.seed(edit self, at: Site, stream: Stream, seed: Value) {
+  if stream is :system { return }
   @record(at, :seeding(seed.constant()), stream, :seed(stream, @seed_origin(seed)))
+}
+
+// Reads a stream's state. It's as repeatable as a draw would be.
+fn Tracer.peek(edit self, at: Site, stream: Stream) -> Value {
+  site = @below(at, :role("state"))
+  @record(site, :peek, stream, :draw(stream, site))
+  Value.marked(:draw(site)).influenced_by(@turns())
 }
 
 fn Tracer.draw(edit self, at: Site, stream: Stream, method: Str, arguments: Arguments) -> Value {
@@ -79,6 +95,7 @@ fn Tracer.make_generator(edit self, at: Site, maker: Str, seed: Value) -> Value 
 
 fn Tracer.new_generator(edit self, at: Site, maker: Str, seed: Value) -> Value {
   id = @create(at, :generator(maker))
+  if @stream_of(id) is :system { return Value.object(id) }
   if seed.things.all(thing => thing is :absent | :constant(:nothing)) {
     @record(at, :left_unseeded, :own(id), :seed(:own(id), @seed_origin(seed)))
   } else {
@@ -89,11 +106,19 @@ fn Tracer.new_generator(edit self, at: Site, maker: Str, seed: Value) -> Value {
 }
 
 fn Tracer.call_generator(edit self, at: Site, id: Id, name: Str, arguments: Arguments) -> Value {
+  stream = @stream_of(id)
   match name {
-    "seed" | "manual_seed" => {
-      @seed(at, :own(id), arguments.seed())
+    "seed" | "manual_seed" | "setstate" | "set_state" => {
+      @seed(at, stream, arguments.seed())
       Value.object(id)
     }
-    else => @draw(at, :own(id), name, arguments)
+    "getstate" | "get_state" | "initial_seed" => @peek(at, stream)
+    "spawn" | "jumped" => {
+      child = @create(at, @kind(id), is_many: name == "spawn")
+      @seed(at, @stream_of(child), @peek(at, stream).influenced_by(@origin_of_all(arguments)))
+      if name == "jumped" { return Value.object(child) }
+      @collection_of(at, :collection(:sequence), Value.object(child), Value.of(:plain))
+    }
+    else => @draw(at, stream, name, arguments)
   }
 }
