@@ -1,5 +1,5 @@
 // What the tracer knows about Python's libraries, by their dotted names.
-import ./flow { Library }
+import ./flow { Library, Stream }
 import ./origin { Mark }
 
 pub type Role =
@@ -9,8 +9,10 @@ pub type Role =
   | makes_generator
   | makes_seed  // NumPy's SeedSequence
   | draws_from_system
-  | reads(Mark)  // its result comes from outside the code
-  | computes     // its result depends only on its arguments
+  | reads(Mark)               // its result comes from outside the code
+  | computes                  // its result depends only on its arguments
+  | draws_by_default(Stream)  // unless it's given a generator or a seed
+  | may_seed                  // in a way that can't be read
   | exits
   | unknown
 
@@ -38,7 +40,7 @@ const torch_draws = words(
 const torch_layers = words(`
   Linear Bilinear Conv1d Conv2d Conv3d ConvTranspose1d ConvTranspose2d ConvTranspose3d Embedding RNN
   LSTM GRU LSTMCell GRUCell MultiheadAttention Transformer TransformerEncoderLayer
-  TransformerDecoderLayer functional.dropout functional.gumbel_softmax
+  TransformerDecoderLayer Dropout Dropout2d functional.dropout functional.gumbel_softmax
   `)
 
 // These seed several libraries with one call.
@@ -87,7 +89,43 @@ const pure_modules = words(
   "math cmath statistics operator hashlib zlib binascii base64 struct string fractions decimal numpy json yaml toml tomllib csv pathlib configparser re"
 )
 
-pub fn is_draw_method(name: Str) -> Bool { draw_methods.has(name) }
+// Those of scikit-learn's that draw whatever their other arguments are.
+const sklearn_draws = words(`
+  train_test_split ShuffleSplit StratifiedShuffleSplit GroupShuffleSplit RepeatedKFold
+  RepeatedStratifiedKFold RandomizedSearchCV shuffle resample KMeans MiniBatchKMeans GaussianMixture
+  TSNE RandomForestClassifier RandomForestRegressor ExtraTreesClassifier ExtraTreesRegressor
+  IsolationForest MLPClassifier MLPRegressor SGDClassifier SGDRegressor make_classification
+  make_regression make_blobs make_moons make_circles
+  `)
+
+// What a method of this name draws from, if its object isn't known.
+pub fn stream_of_method(name: Str) -> Stream? {
+  match name {
+    "rvs" => :shared(:numpy)
+    "normal_" | "uniform_" | "bernoulli_" | "random_" | "exponential_" => :shared(:torch)
+    _ if draw_methods.has(name) => :untraced
+    else => none
+  }
+}
+
+// A guess from the name alone, for a library that isn't listed.
+fn unlisted_role(name: Str) -> Role {
+  (path, last) = name.cut_last('.')
+  function = last else name
+  if function == "rvs" or (path.starts_with("sklearn.") and sklearn_draws.has(function)) {
+    return :draws_by_default(:shared(:numpy))
+  }
+
+  if name == "builtins.exec" or (is_lower_case(function) and function.contains("seed")) {
+    return :may_seed
+  }
+
+  if path.ends_with(".random") and draw_methods.has(function) {
+    :draws_by_default(:untraced)
+  } else {
+    :unknown
+  }
+}
 
 fn is_lower_case(name: Str) -> Bool { not name.has('.') and name == name.lower_ascii() }
 
@@ -110,7 +148,7 @@ fn torch_role(name: Str) -> Role {
     "get_rng_state" | "initial_seed" => :saves_state(:torch)
     "Generator" => :makes_generator
     "nn.init.zeros_" | "nn.init.ones_" | "nn.init.constant_" | "nn.init.calculate_gain" => :computes
-    "utils.data.random_split" => :draws(:torch)
+    "utils.data.random_split" | "utils.data.RandomSampler" => :draws(:torch)
     _ if torch_draws.has(name) or name.starts_with("nn.init.") => :draws(:torch)
     _ if name.strip_prefix("nn.") is some(layer) and torch_layers.has(layer) => :draws(:torch)
     else => :unknown
@@ -136,7 +174,7 @@ pub fn role(name: Str) -> Role {
   if name.strip_prefix("tensorflow.random.") is some(rest) { return random_role(:tensorflow, rest) }
   if name.strip_prefix("torch.") is some(rest) { return torch_role(rest.trim_prefix("random.")) }
   if name.strip_prefix("builtins.") is some(rest) and pure_builtins.has(rest) { return :computes }
-  if pure_modules.has(name.cut('.').0) { :computes } else { :unknown }
+  if pure_modules.has(name.cut('.').0) { :computes } else { unlisted_role(name) }
 }
 
 // Whether a name is surely a module or a function, and not a setting of some library.
@@ -168,5 +206,6 @@ test role {
   "torch.nn.Linear"          => :draws(:torch)
   "torch.cuda.manual_seed"   => :unknown
   "time.time"                => :reads(:entropy("the clock"))
-  "randomness.seed"          => :unknown
+  "randomness.seed"          => :may_seed
+  "randomness.mix"           => :unknown
 }

@@ -84,12 +84,10 @@ pub fn is_reliable(mark: Mark, doubted: Set<Site>, standard: Standard) -> Bool {
 
 // Whether two runs may disagree on the state of the stream after this step, whatever came before.
 fn spoils(step: Step, stream: Stream, doubted: Set<Site>, standard: Standard) -> Bool {
+  // Whatever is done to one untraced generator may have been done to another.
+  if stream is :untraced and standard is :lenient { return false }
   match step.event {
-    :start => match stream {
-      :shared(_) | :system => true
-      :untraced => standard is :strict
-      :own(_) => false
-    }
+    :start => stream is not :own(_)
     :pass => false
     :seed(seeded, source) => seeded == stream
       and not (source.marks.all(mark => is_reliable(mark, doubted, standard))

@@ -97,7 +97,7 @@ pub fn find(trace: Trace, draws: [Draw]) -> List<Repeat> {
 
     // A library may draw from a shared generator unseen, unless the turn seeds it again first.
     is_last_word = visits.any(
-      visit => visit.stream is :shared(_) and not trace.actions.any(other => {
+      visit => visit.stream is :shared(_) | :untraced and not trace.actions.any(other => {
         other.deed is :seeding(_)
           and other.stream == visit.stream
           and other.site != site

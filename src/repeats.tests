@@ -110,3 +110,8 @@ test "a trial is followed through files, arrays and hashes" {
     expect not repeats(config, body)
   }
 }
+
+test "a seed that's passed to a library repeats too" {
+  expect repeats("", "split(data, random_state=42)") and repeats("", "make_env().seed(1)")
+  expect not repeats("", "split(data, random_state=t)")
+}

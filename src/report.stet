@@ -115,12 +115,13 @@ fn Report.stream_map(self, trace: Trace) -> Text {
         :seeding(_) => ("seed", seed_note(trace, visits))
         :left_unseeded => ("make", Text("with no seed"))
         :draw => ("draw", draw_note(trace, draw_at[site]))
-        :peek | :handover => continue
+        :peek | :handover | :interference => continue
       }
 
       rows.put([trace.location(site), verb, findings.shortened(trace.places[site].text), note])
     }
 
+    if rows.is_empty() { continue }
     text.add("{heading(trace, stream)}\n{indented(rows.keys())}\n")
   }
 

@@ -25,6 +25,7 @@ pub fn Guard.is_same_arm(self, other: Guard) -> Bool { @site == other.site and @
 pub type Deed =
   | seeding(Constant?)  // with its seed, if that can be just one constant
   | left_unseeded       // a generator is made with no seed
+  | interference        // a seeding by code that can't be read
   | draw
   | peek      // its state is read, and left as it is
   | handover  // the latest generator from a site becomes one of the older ones

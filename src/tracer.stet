@@ -15,6 +15,7 @@ part tracer/exceptions
 part tracer/pausing
 part tracer/inputs
 part tracer/copies
+part tracer/unknown
 
 import ./catalog
 import ./flow { Event, Id, Library, Step, Stream }
@@ -56,6 +57,7 @@ type Tracer {
   environment: Id = Id { site: root },   // os.environ
   command_line: Id = Id { site: root },  // sys.argv
   originals: Map<Site, Site> = Map(),    // what each copy was made from
+  given_away: Set<Site> = Set(),         // the generators that a library has had
   exits: Exits = Exits {},
   resumptions: List<Resumption> = [],
   catcher: Catch? = none,  // the innermost `try`

@@ -639,3 +639,45 @@ test "the operating system's generator can't be seeded" {
     secrets.randbelow(9)  # unrepeatable
     `)
 }
+
+test "a library draws from the generator or the seed that it's given" {
+  check(`
+    import pandas, scipy.stats
+    from sklearn.model_selection import train_test_split
+    train_test_split(data)  # unrepeatable
+    train_test_split(data, random_state=0)  # repeatable
+    train_test_split(data, random_state=np.random.RandomState())  # unrepeatable
+    mystery(Random(1))  # repeatable
+    mystery(random_state=None)  # unrepeatable
+    mystery().reset(seed=int(time.time()))  # unrepeatable
+    mystery().reset(seed=None)
+    scipy.stats.norm(0, 1).rvs()  # unrepeatable
+    pandas.read_csv("a").sample(5)  # unrepeatable
+    torch.randn(3, generator=torch.Generator().manual_seed(1))  # repeatable
+    torch.utils.data.DataLoader(data, shuffle=True)  # unrepeatable
+    torch.utils.data.DataLoader(data, shuffle=False)
+    `)
+}
+
+test "what can't be followed is unknown, and never repeatable" {
+  check(`
+    import jax, helpers
+    mystery().seed(1)
+    mystery().normal()  # unknown
+    jax.random.normal(key)  # unknown
+    rng = Random(1)
+    box = mystery([rng])
+    box.inner.seed()
+    rng.random()  # unknown
+    np.array([rng])[0].random()  # unknown
+    helpers.set_seed(1)
+    random.random()  # unknown
+    random.seed(1)
+    exec(code)
+    random.random()  # unknown
+    found = []
+    mystery(found)
+    for item in found:
+        Random(item).random()  # unknown
+    `)
+}

@@ -15,6 +15,7 @@ pub type Cause =
   | before_seeding(Site)
   | sometimes_unseeded(Site)
   | bad_seed(Site, Mark)
+  | untraced
   | chance(test: Site, Mark)  // chance decides which seedings or draws happen
 
 pub data Draw {
@@ -71,7 +72,7 @@ fn Past.search(self, trace: Trace, stream: Stream, from: [Size], edit history: H
   while pending.pop() is some(later) {
     for at in @earlier[later] {
       if replace(edit is_seen[at], true) { continue }
-      if at == 0 and stream is not :own(_) { history.unseeded = stream }
+      if at == 0 and stream is :shared(_) | :system { history.unseeded = stream }
       if @action_at.get(at) is some(index) and trace.actions[index].stream == stream {
         if trace.actions[index].deed is :handover {
           handovers.push(at)
@@ -105,6 +106,7 @@ fn Verdicts.cause(self, trace: Trace, visits: [Action], history: History) -> Cau
   verdict = @on(first.site)
   if verdict is :repeatable { return none }
   if history.unseeded is some(stream) { return unseeded_cause(trace, stream, first.step) }
+  if verdict is :unknown and visits.any(visit => visit.stream is :untraced) { return :untraced }
   for index in history.actions {
     action = trace.actions[index]
     if trace.steps[action.step].event is :seed(_, origin)

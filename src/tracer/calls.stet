@@ -110,6 +110,7 @@ fn Tracer.call_target(edit self, at: Site, callee: Value, arguments: Arguments) 
         tracer.call_member(at, id, name, arguments)
       })
     }
+    :member_of_unknown(name) => @call_unknown_member(at, name, arguments)
     :member_of_data(name) => @call_data(at, callee.origin, name, arguments)
     else => @call_unknown(at, arguments)
   }

@@ -157,6 +157,7 @@ fn Tracer.look_up(self, id: Id, name: Str, is_called: Bool, edit lookup: Lookup)
 
 fn Tracer.set_attribute(edit self, at: Site, owner: Value, name: Str, value: Value) {
   if not @blobs_in(owner).is_empty() { @set_in_blobs(owner, text_value(name), value) }
+  if owner.things.has(:unknown) { @give_away(at, value) }
   var setters = Value { origin: owner.origin }
   for id in owner.objects() {
     if @kind(id) is :generator(_) and name == "state" {

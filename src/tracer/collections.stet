@@ -229,6 +229,7 @@ fn Tracer.set_index(edit self, at: Site, owner: Value, key: Value, value: Value)
   setters = either_of(owner.objects().map(id => @special(id, "__setitem__")))
   others = if setters.may_be_absent() { Value.of(:plain, owner.origin) } else { Value {} }
   _ = @settle(at, Lookup { found: others, calls: setters }, Arguments { positional: [key, value] })
+  if owner.things.has(:unknown) { @give_away(at, value) }
   @set_in_blobs(owner, key, value)
   for id in owner.objects() {
     if @kind(id) is :blob { continue }

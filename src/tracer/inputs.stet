@@ -47,6 +47,17 @@ fn Tracer.call_blob(edit self, at: Site, id: Id, name: Str, arguments: Arguments
 
 // A method of some data with this origin.
 fn Tracer.call_data(edit self, at: Site, origin: Origin, name: Str, arguments: Arguments) -> Value {
+  // A table's `sample` uses NumPy's generator. Data that came from who knows where may hold one.
+  is_unknown = origin.marks.any(mark => mark is :unknown(_))
+  if catalog.stream_of_method(name) is some(stream)
+      and (is_unknown or name == "sample" or stream is not :untraced) {
+    return @call_unknown(
+      at,
+      arguments,
+      if is_unknown or name != "sample" { stream } else { :shared(:numpy) },
+    )
+  }
+
   drained = @drain(at, arguments)
   var result = origin.plus(@origin_of_all(drained))
   if not catalog.is_reading_method(name) { result.add(@turns()) }

@@ -30,6 +30,19 @@ fn Tracer.call_library(edit self, at: Site, name: Str, arguments: Arguments) -> 
       for library in libraries { @seed(at, :shared(library), arguments.seed()) }
       Value.nothing()
     }
+    :draws(:torch) => {
+      drawn = @draw_for_library(at, arguments, :shared(:torch))
+      if name.starts_with("torch.nn.") or name.starts_with("torch.utils.") {
+        return @unknown(@trace.places[at].text)
+      }
+
+      @blob(at, drawn.plus(@origin_of_all(arguments)).plus(@turns()))
+    }
+    :draws_by_default(stream) => @call_unknown(at, arguments, stream)
+    :may_seed => {
+      @interfere_with_shared(at)
+      @unknown(@trace.places[at].text)
+    }
     :draws(library) => @draw(at, :shared(library), name.cut_last('.').1 else name, arguments)
     :draws_from_system => @draw(at, :system, "", arguments)
     :saves_state(library) => @peek(at, :shared(library))
@@ -45,11 +58,11 @@ fn Tracer.call_library(edit self, at: Site, name: Str, arguments: Arguments) -> 
       @throw()
       Value {}
     }
-    :unknown => @call_unknown(at, arguments)
+    :unknown => {
+      is_shuffled = name.ends_with(".DataLoader")
+        and arguments.get(none, ["shuffle"]).things
+          .any(thing => thing is not :absent | :constant(:truth(false)))
+      @call_unknown(at, arguments, if is_shuffled { :shared(:torch) } else { none })
+    }
   }
-}
-
-fn Tracer.call_unknown(edit self, at: Site, arguments: Arguments) -> Value {
-  _ = @drain(at, arguments)
-  @unknown(@trace.places[at].text)
 }

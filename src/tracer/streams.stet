@@ -14,9 +14,8 @@ fn Tracer.record(edit self, at: Site, deed: Deed, stream: Stream, take event: Ev
   @may_throw()
 
   // To seed one of many generators leaves the others as they were.
-  if stream is :own(id) and id.is_older and deed is not :draw | :peek {
-    @state.tip = @join_tips(before, @state.tip)
-  }
+  is_many = stream is :untraced or (stream is :own(id) and id.is_older)
+  if is_many and deed is not :draw | :peek { @state.tip = @join_tips(before, @state.tip) }
 }
 
 fn Tracer.stream_of(self, id: Id) -> Stream {

@@ -1,0 +1,105 @@
+// Calls whose code can't be read. They're taken to draw from a generator that they're given, and to
+// leave all else as it is.
+part of tracer
+
+const seed_keywords: [Str] = ["random_state", "seed", "random_seed", "rng", "generator"]
+
+// A library that's called with no generator or seed draws from `default`, if it draws at all.
+fn Tracer.draw_for_library(edit self, at: Site, arguments: Arguments, default: Stream?) -> Origin {
+  var sources = Value {}
+  for value in arguments.all() {
+    sources.add(Value { things: value.things.filter(thing => @as_stream(thing) is not none) })
+  }
+
+  keyword = seed_keywords.first_where(name => arguments.named.has(name))
+  if keyword is some(name) { sources.add(arguments.named[name]) }
+  if sources.things.is_empty() { sources = Value.nothing() }
+
+  // By scikit-learn's convention, random_state=None means NumPy's shared generator.
+  fallback = if keyword == "random_state" { default else Stream.shared(:numpy) } else { default }
+  number = Value {
+    ..sources,
+    things: sources.things.filter(
+      thing => @as_stream(thing) is none and thing is not :absent | :constant(:nothing)
+    ),
+  }
+
+  var streams = sources.things.filter_map(thing => @as_stream(thing))
+  if (sources.may_be_none() or sources.may_be_absent()) and fallback is some(stream) {
+    streams.push_unique(stream)
+  }
+
+  if not number.things.is_empty() {
+    made = @create(at, :generator("a library"))
+    @seed(at, :own(made), number)
+    streams.push(:own(made))
+  }
+
+  for stream in streams { @record(at, :draw, stream, :draw(stream, at)) }
+  if streams.is_empty() { Origin {} } else { Origin.of(:draw(at)) }
+}
+
+// A library's random module can be passed in place of a generator.
+fn Tracer.as_stream(self, thing: Thing) -> Stream? {
+  match thing {
+    :object(id) if @kind(id) is :generator(_) => @stream_of(id)
+    :library("random") => :shared(:python)
+    :library("numpy.random") => :shared(:numpy)
+    else => none
+  }
+}
+
+fn Tracer.call_unknown(edit self, at: Site, given: Arguments, default: Stream? = none) -> Value {
+  arguments = @drain(at, given)
+  drawn = @draw_for_library(at, arguments, default)
+  for value in arguments.all() { @give_away(at, value) }
+  @unknown(@trace.places[at].text).influenced_by(drawn)
+}
+
+// Notes what a library now has hold of, and so may hand back as an unknown value.
+fn Tracer.give_away(edit self, at: Site, value: Value) {
+  // It may fill a collection, so a loop over that mustn't be skipped.
+  for id in @collections_in(value) {
+    if @entries(id).things.is_empty() { @add_items(id, @unknown(@trace.places[at].text)) }
+  }
+
+  var pending = value.objects(), seen = Set<Id>()
+  while pending.pop() is some(id) {
+    if not seen.add(id) { continue }
+    match @kind(id) {
+      :generator(_) => @given_away.add(id.site)
+      :collection(_) | :iterator | :instance => pending.append(@entries(id).objects())
+      else => {}
+    }
+  }
+}
+
+fn Tracer.call_unknown_member(edit self, at: Site, name: Str, arguments: Arguments) -> Value {
+  if name is "seed" | "manual_seed" | "setstate" | "set_state" {
+    @seed_untraced(at, arguments.seed())
+    return @unknown(@trace.places[at].text)
+  }
+
+  @call_unknown(at, arguments, catalog.stream_of_method(name))
+}
+
+// An unknown value may be any generator that was given away, so seeding it may spoil each of them.
+fn Tracer.seed_untraced(edit self, at: Site, seed: Value) {
+  @seed(at, :untraced, seed)
+  for site in copy @given_away {
+    for id in [Id { site }, Id { site, is_older: true }] {
+      if @state.heap.has(id) { @interfere(at, :own(id), is_certain: false) }
+    }
+  }
+}
+
+// Code that can't be read seeds a stream, with who knows what.
+fn Tracer.interfere(edit self, at: Site, stream: Stream, is_certain: Bool = true) {
+  before = @state.tip
+  @record(at, :interference, stream, :seed(stream, Origin.of(:unknown(@trace.places[at].text))))
+  if not is_certain { @state.tip = @join_tips(before, @state.tip) }
+}
+
+fn Tracer.interfere_with_shared(edit self, at: Site) {
+  for library in Library.all { @interfere(at, :shared(library)) }
+}
