@@ -25,7 +25,7 @@ pub type Kind =
   | instance
   | wrapper(Wrapper)
 
-pub type Wrapper = property | static_method | class_method | factory | super
+pub type Wrapper = property | static_method | class_method | factory | super | partial | delayed
 
 pub type Key =
   | parent  // the frame that a function was defined in

@@ -115,3 +115,10 @@ test "a seed that's passed to a library repeats too" {
   expect repeats("", "split(data, random_state=42)") and repeats("", "make_env().seed(1)")
   expect not repeats("", "split(data, random_state=t)")
 }
+
+test "a pool's tasks are trials, but a library that calls main isn't a loop" {
+  run = "def run(n, fixed=True):\n    Random(1 if fixed else n).random()\n"
+  expect findings_in("{run}Pool().map(run, range(9))") == ["repeated_seed 3"]
+  expect findings_in("{run}Pool().starmap(run, [(n, False) for n in range(9)])").is_empty()
+  expect findings_in("{run}app.run(run)").is_empty()
+}

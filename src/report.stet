@@ -115,7 +115,7 @@ fn Report.stream_map(self, trace: Trace) -> Text {
         :seeding(_) => ("seed", seed_note(trace, visits))
         :left_unseeded => ("make", Text("with no seed"))
         :draw => ("draw", draw_note(trace, draw_at[site]))
-        :peek | :handover | :interference => continue
+        :peek | :handover | :interference | :restore(_) => continue
       }
 
       rows.put([trace.location(site), verb, findings.shortened(trace.places[site].text), note])

@@ -23,9 +23,10 @@ pub data Guard { site: Site, arm: Size, kind: GuardKind, origin: Origin }
 pub fn Guard.is_same_arm(self, other: Guard) -> Bool { @site == other.site and @arm == other.arm }
 
 pub type Deed =
-  | seeding(Constant?)  // with its seed, if that can be just one constant
-  | left_unseeded       // a generator is made with no seed
-  | interference        // a seeding by code that can't be read
+  | seeding(Constant?)   // with its seed, if that can be just one constant
+  | left_unseeded        // a generator is made with no seed
+  | interference         // a seeding by code that can't be read
+  | restore(step: Size)  // a stream goes back to its state at an earlier step
   | draw
   | peek      // its state is read, and left as it is
   | handover  // the latest generator from a site becomes one of the older ones

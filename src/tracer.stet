@@ -16,6 +16,7 @@ part tracer/pausing
 part tracer/inputs
 part tracer/copies
 part tracer/unknown
+part tracer/callbacks
 
 import ./catalog
 import ./flow { Event, Id, Library, Step, Stream }
@@ -32,7 +33,7 @@ import ./value { Thing, Value }
 pub data Source { file: Text, codes: List<Frozen<Code>> }
 
 // What sets a site apart from the others below the same one.
-type Detail = node(Size) | body(CodeId) | made(Kind) | copy_of(Site) | role(Text)
+type Detail = node(Size) | body(CodeId) | made(Kind) | copy_of(Site) | state_of(Stream) | role(Text)
 
 // All the runs that have got to one point.
 data State {
@@ -58,6 +59,7 @@ type Tracer {
   command_line: Id = Id { site: root },  // sys.argv
   originals: Map<Site, Site> = Map(),    // what each copy was made from
   given_away: Set<Site> = Set(),         // the generators that a library has had
+  is_in_thread: Bool = false,
   exits: Exits = Exits {},
   resumptions: List<Resumption> = [],
   catcher: Catch? = none,  // the innermost `try`

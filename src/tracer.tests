@@ -681,3 +681,50 @@ test "what can't be followed is unknown, and never repeatable" {
         Random(item).random()  # unknown
     `)
 }
+
+test "a function that's passed to a library is followed, but its seeding isn't counted on" {
+  check(`
+    import functools, collections
+    def run(seed, scale=1):
+        Random(seed).random()  # repeatable
+    list(map(run, [1, 2]))
+    functools.partial(run, 1)(scale=2)
+    sorted(data, key=lambda item: random.random())  # unrepeatable
+    def start(worker):
+        random.seed(1)
+        Random(worker).random()  # unknown
+    mystery(on_start=start)
+    random.random()  # unrepeatable
+    collections.defaultdict(Random)["a"].random()  # unrepeatable
+    for rng in map(Random, range(3)):
+        rng.random()  # repeatable
+    `)
+}
+
+test "a worker's shared generators aren't the script's" {
+  check(`
+    import multiprocessing, joblib, concurrent.futures
+    def inherits(n):
+        np.random.rand()  # unknown
+    def seeds(n):
+        random.seed(n)
+        random.random()  # repeatable
+    def races(n):
+        random.seed(n)
+        random.random()  # unknown
+    np.random.seed(1)
+    with multiprocessing.Pool() as pool:
+        pool.map(inherits, range(3))
+        pool.starmap(seeds, [(1,), (2,)])
+    joblib.Parallel()(joblib.delayed(seeds)(n) for n in range(3))
+    multiprocessing.Process(target=seeds, args=(1,)).start()
+    np.random.rand()  # repeatable
+    random.random()  # unrepeatable
+    concurrent.futures.ThreadPoolExecutor().submit(races, 1)
+    np.random.rand()  # repeatable
+    with torch.random.fork_rng():
+        torch.manual_seed(1)
+        torch.rand(1)  # repeatable
+    torch.rand(1)  # unrepeatable
+    `)
+}

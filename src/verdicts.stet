@@ -74,12 +74,10 @@ fn Past.search(self, trace: Trace, stream: Stream, from: [Size], edit history: H
       if replace(edit is_seen[at], true) { continue }
       if at == 0 and stream is :shared(_) | :system { history.unseeded = stream }
       if @action_at.get(at) is some(index) and trace.actions[index].stream == stream {
-        if trace.actions[index].deed is :handover {
-          handovers.push(at)
-        } else {
-          history.actions.push(index)
-        }
+        history.actions.push(index)
+        if trace.actions[index].deed is :handover { handovers.push(at) }
 
+        if trace.actions[index].deed is :restore(saved) { pending.push(saved) }
         if trace.actions[index].deed is :left_unseeded { history.unseeded = stream }
       }
 
@@ -101,21 +99,25 @@ fn unseeded_cause(trace: Trace, stream: Stream, first_step: Size) -> Cause {
   }
 }
 
-fn Verdicts.cause(self, trace: Trace, visits: [Action], history: History) -> Cause? {
-  first = visits[0]
-  verdict = @on(first.site)
-  if verdict is :repeatable { return none }
-  if history.unseeded is some(stream) { return unseeded_cause(trace, stream, first.step) }
-  if verdict is :unknown and visits.any(visit => visit.stream is :untraced) { return :untraced }
-  for index in history.actions {
-    action = trace.actions[index]
-    if trace.steps[action.step].event is :seed(_, origin)
-        and @blame(origin.marks, verdict) is some(mark) {
-      return :bad_seed(action.site, mark)
-    }
+fn Verdicts.bad_seed(self, trace: Trace, actions: [Action], verdict: Verdict) -> Cause? {
+  for action in actions {
+    :seed(_, origin) = trace.steps[action.step].event else continue
+    if @blame(origin.marks, verdict) is some(mark) { return :bad_seed(action.site, mark) }
   }
 
-  for action in history.actions.map(index => trace.actions[index]) + visits {
+  none
+}
+
+fn Verdicts.cause(self, trace: Trace, visits: [Action], history: History) -> Cause? {
+  verdict = @on(visits[0].site)
+  if verdict is :repeatable { return none }
+  if history.unseeded is some(stream) { return unseeded_cause(trace, stream, visits[0].step) }
+  if verdict is :unknown and visits.any(visit => visit.stream is :untraced) { return :untraced }
+
+  earlier = history.actions.map(index => trace.actions[index])
+  seedings = earlier.filter(action => action.deed is :seeding(_) | :interference)
+  if @bad_seed(trace, seedings, verdict) is some(cause) { return cause }
+  for action in earlier + visits {
     for guard in action.guards {
       if @blame(guard.origin.chance().marks, verdict) is some(mark) {
         return :chance(guard.site, mark)
@@ -123,7 +125,9 @@ fn Verdicts.cause(self, trace: Trace, visits: [Action], history: History) -> Cau
     }
   }
 
-  panic("a draw is only doubted for something in its history")
+  // All that's left is a state that was carried over, and was spoiled on some other visit.
+  @bad_seed(trace, earlier, verdict)
+    else panic("a draw is only doubted for something in its history")
 }
 
 // Every draw, in the order in which they're first reached.

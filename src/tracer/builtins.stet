@@ -184,8 +184,12 @@ fn Tracer.call_collection(edit self, at: Site, id: Id, name: Str, arguments: Arg
       @loosen(id, @origin_of(first))
       return found.influenced_by(@origin_of(first).plus(@turns()))
     }
-    "sort" | "reverse" | "rotate" | "remove" | "discard" | "clear" =>
-      @loosen(id, @origin_of_all(arguments))
+    "sort" => {
+      key = @callables_in(arguments.get(none, ["key"]))
+      order = if key.things.is_empty() { Value {} } else { @map_items(at, :builtin, key, [whole]) }
+      @loosen(id, @origin_of(order).plus(@origin_of_all(arguments)))
+    }
+    "reverse" | "rotate" | "remove" | "discard" | "clear" => @loosen(id, @origin_of_all(arguments))
     "keys" => return @collection_of(at, :collection(:sequence), @keys_of(id), @size_of(whole))
     "values" => return @collection_of(at, :collection(:sequence), @entries(id), @size_of(whole))
     "items" => return @rows(at, [@keys_of(id), @entries(id)], @size_of(whole))

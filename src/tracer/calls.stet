@@ -89,6 +89,7 @@ fn Tracer.call_target(edit self, at: Site, callee: Value, arguments: Arguments) 
     :object(id) => match @kind(id) {
       :function(_) => @invoke(at, callee, arguments)
       :class(_) => @instantiate(at, callee, arguments)
+      :wrapper(:partial | :delayed) => @call_partial(at, callee, arguments)
       :instance => @call_instance(at, callee, arguments)
       else => @call_unknown(at, arguments)
     }
@@ -110,7 +111,7 @@ fn Tracer.call_target(edit self, at: Site, callee: Value, arguments: Arguments) 
         tracer.call_member(at, id, name, arguments)
       })
     }
-    :member_of_unknown(name) => @call_unknown_member(at, name, arguments)
+    :member_of_unknown(name) => @call_unknown_member(at, callee.origin, name, arguments)
     :member_of_data(name) => @call_data(at, callee.origin, name, arguments)
     else => @call_unknown(at, arguments)
   }

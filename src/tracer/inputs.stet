@@ -59,7 +59,8 @@ fn Tracer.call_data(edit self, at: Site, origin: Origin, name: Str, arguments: A
   }
 
   drained = @drain(at, arguments)
-  var result = origin.plus(@origin_of_all(drained))
+  called = @call_back_all(at, arguments)
+  var result = origin.plus(@origin_of_all(drained)).plus(@origin_of(called))
   if not catalog.is_reading_method(name) { result.add(@turns()) }
   match name {
     "exists" | "is_file" | "is_dir" | "glob" | "rglob" | "iterdir" | "stat" => {

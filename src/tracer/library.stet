@@ -21,10 +21,12 @@ fn Tracer.origin_of_all(self, arguments: Arguments) -> Origin {
 }
 
 fn Tracer.call_library(edit self, at: Site, name: Str, arguments: Arguments) -> Value {
+  if @call_higher_order(at, name, arguments) is some(result) { return result }
   if @call_builtin(at, name, arguments) is some(result) { return result }
   if @call_reflection(at, name, arguments) is some(result) { return result }
   if @call_input(at, name, arguments) is some(result) { return result }
   if @call_copier(at, name, arguments) is some(result) { return result }
+  if name == "torch.random.fork_rng" { return Value.of(:library(name)) }
   match catalog.role(name) {
     :seeds(libraries) => {
       for library in libraries { @seed(at, :shared(library), arguments.seed()) }
@@ -51,7 +53,8 @@ fn Tracer.call_library(edit self, at: Site, name: Str, arguments: Arguments) -> 
     :reads(mark) => @read_outside(at, mark, arguments)
     :computes => {
       drained = @drain(at, arguments)
-      origin = @origin_of_all(drained)
+      called = @call_back_all(at, arguments)
+      origin = @origin_of_all(drained).plus(@origin_of(called))
       if catalog.gives_scalar(name) { Value.of(:plain, origin) } else { @blob(at, origin) }
     }
     :exits => {

@@ -101,6 +101,11 @@ fn Tracer.drain(edit self, at: Site, arguments: Arguments) -> Arguments {
 fn Tracer.manage(edit self, at: Site, manager: Value, target: Target?, body: [Statement]) {
   own = manager.objects()
     .filter(id => @kind(id) is :paused(_) or @special(id, "__enter__").things != [:absent])
+  if manager.things == [:library("torch.random.fork_rng")] {
+    saved = @save(at, :shared(:torch))
+    return @with_cleanup(at, tracer => tracer.run(body), tracer => tracer.restore(at, saved))
+  }
+
   if own.is_empty() {
     if target is some(named) { @assign(named, manager) }
     return @run(body)

@@ -44,7 +44,12 @@ fn Tracer.seed_origin(self, seed: Value) -> Origin {
 
 fn Tracer.seed(edit self, at: Site, stream: Stream, seed: Value) {
   if stream is :system { return }
-  @record(at, :seeding(seed.constant()), stream, :seed(stream, @seed_origin(seed)))
+  var origin = @seed_origin(seed)
+  if @is_in_thread and stream is :shared(_) {
+    origin.add(Origin.of(:unknown("the order in which threads run")))
+  }
+
+  @record(at, :seeding(seed.constant()), stream, :seed(stream, origin))
 }
 
 // Reads a stream's state. It's as repeatable as a draw would be.

@@ -53,6 +53,7 @@ fn Tracer.call_unknown(edit self, at: Site, given: Arguments, default: Stream? =
   arguments = @drain(at, given)
   drawn = @draw_for_library(at, arguments, default)
   for value in arguments.all() { @give_away(at, value) }
+  @give_away(at, @call_back_all(at, arguments))
   @unknown(@trace.places[at].text).influenced_by(drawn)
 }
 
@@ -74,7 +75,14 @@ fn Tracer.give_away(edit self, at: Site, value: Value) {
   }
 }
 
-fn Tracer.call_unknown_member(edit self, at: Site, name: Str, arguments: Arguments) -> Value {
+fn Tracer.call_unknown_member(
+  edit self,
+  at: Site,
+  owner: Origin,
+  name: Str,
+  arguments: Arguments,
+) -> Value {
+  if @call_pool(at, owner, name, arguments) is some(result) { return result }
   if name is "seed" | "manual_seed" | "setstate" | "set_state" {
     @seed_untraced(at, arguments.seed())
     return @unknown(@trace.places[at].text)
