@@ -194,6 +194,19 @@ pub fn is_made_by(class: Str, maker: Str) -> Bool? {
 // Whether a function that computes gives something that can't be changed, such as a number.
 pub fn gives_scalar(name: Str) -> Bool { name.cut('.').0 is "builtins" | "math" | "zlib" | "os" }
 
+const builtins = words(`
+  range len list tuple set frozenset dict sorted reversed enumerate zip iter next map filter min max
+  hash id print input open exec exit quit super property staticmethod classmethod vars getattr setattr
+  hasattr isinstance object
+  `)
+
+// Whether `from module import *` brings in a name that the tracer knows.
+pub fn exports(module: Str, name: Str) -> Bool {
+  if builtins.has(name) or pure_builtins.has(name) { return false }
+  found = role("{module}.{name}")
+  if found is :draws(_) { draw_methods.has(name) } else { found is not :unknown }
+}
+
 // A name as the report gives it.
 pub fn shown(name: Str) -> Text { "{name.trim_prefix("builtins.")}()" }
 

@@ -35,6 +35,7 @@ pub type Key =
   | class
   | base(Size)
   | wrapped
+  | starred  // the libraries that a module has imported everything from
   | setter
   | name(Text)  // a variable, an attribute, or a dict's entry
   | position(Int)

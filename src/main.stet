@@ -1,26 +1,44 @@
 import cli
 import io
 import printf
+import ./loader { Folder, NotPython }
 import ./report { Report }
-import ./syntax { Parser }
 import ./tracer
 
 // Traces each random draw in a Python script back to its generator and seed, without running it.
 // Exits with 0 if there are no findings, 1 if there are, and 2 if the script can't be traced.
-data Options { script: cli.File }
+data Options {
+  script: cli.File,
+  paths: List<cli.File>,  // look for imported modules here too
+}
 
-Options is cli.Cli { script as "SCRIPT" }
+Options is cli.Cli { script as "SCRIPT", paths as "--path DIR" }
+
+// Python looks beside the script, and `python -m` in the working folder.
+fn folders(options: Options) -> List<Folder> {
+  file = options.script.text()
+  prefix = file[..(file.find_last('/') else -1) + 1]
+  beside = Folder { path: "{options.script.setting().parent_folder()}", prefix }
+  given = options.paths.map(folder => Folder {
+    path: folder.path(),
+    prefix: "{folder.text().trim_suffix("/")}/",
+  })
+
+  [beside] + given + [Folder { path: ".", prefix: "" }]
+}
 
 fn main() -> u8 {
   options = cli.read<Options>("seedtrace") catch e { return cli.report(e) }
-  file = options.script.text()
-  contents = io.read(options.script.path()) catch e { return io.report(2, "seedtrace: {e}") }
-  module = Parser.parse(contents) catch e {
-    io.print_error("seedtrace: {file}:{e.line}: {e.message}")
+  sources = loader.load(options.script.path(), options.script.text(), folders(options)) catch e {
+    match e {
+      io.Error(error) => io.print_error("seedtrace: {error}")
+      NotPython(error) => io.print_error("seedtrace: {error.file}:{error.line}: {error.message}")
+    }
+
     return 2
   }
 
-  trace = tracer.follow([tracer.Source { file, codes: module.codes.map(code => Frozen.of(code)) }])
+  trace = tracer.follow(sources)
   found = Report.of(trace)
   for line in found.text(trace).lines() { Console.print(printf.replace_control_chars(line)) }
   if found.findings.is_empty() { 0 } else { 1 }

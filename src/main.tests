@@ -55,3 +55,39 @@ test "a script that can't be read exits with 2" with scenarios {
       == CommandResult { exit_code: 2, stderr: "seedtrace: \"b.py\": no such file or folder\n" }
   })
 }
+
+const project: [(Str, [u8])] = [
+  (
+    "study/train.py",
+    "import util, lab.noise as n\nfrom .models import *\nutil.seed(1)\nn.add()\nbuild()",
+  ),
+  ("study/util.py", "import random, util\nfirst = random.random()\ndef seed(n): random.seed(n)"),
+  ("study/models/__init__.py", "from .net import build"),
+  ("study/models/net.py", "from .. import nothing\nimport random\ndef build(): random.gauss(0, 1)"),
+  ("lib/lab/noise.py", "from random import Random\ndef add(): Random(2).random()"),
+]
+
+const project_report = """
+  Python's shared generator (random)
+    study/util.py:2        draw  random.random()     NOT REPEATABLE
+    study/util.py:3        seed  random.seed(n)      fixed at 1
+    study/models/net.py:3  draw  random.gauss(0, 1)  repeatable, seeded at study/util.py:3
+
+  The generator made at lib/lab/noise.py:2 (by way of study/train.py:4)
+    lib/lab/noise.py:2  seed  Random(2)           fixed at 2
+    lib/lab/noise.py:2  draw  Random(2).random()  repeatable, seeded at lib/lab/noise.py:2
+
+  study/util.py:2: draw before seeding (by way of study/train.py:1)
+    `random.random()` can run before its generator is seeded at study/util.py:3.
+
+  3 draws: 2 repeatable, 0 unknown, 1 not repeatable. 1 finding.
+
+  """
+
+test "the user's own modules are followed, and run when they're imported" with scenarios {
+  with_files(project, () => {
+    expect run_command("study/train.py --path lib")
+      == CommandResult { exit_code: 1, stdout: project_report }
+    expect not run_command("study/train.py").stdout.contains("noise")
+  })
+}

@@ -81,6 +81,18 @@ pub data Handler { catches: List<Text>, body: List<Statement> }
 pub data Import { module: Text, level: Size, takes: Takes }
 pub type Takes = top | whole | member(Text) | everything
 
+// None means that a relative import climbs out of the package that it's in.
+pub fn Import.absolute_name(self, package: Str) -> Text? {
+  if @level == 0 { return @module }
+  parts = package.split('.').filter(part => not part.is_empty())
+  kept = try Size.of(parts.size - (@level - 1))
+  dotted(parts[..kept].join("."), @module)
+}
+
+pub fn dotted(outer: Str, inner: Str) -> Text {
+  if outer.is_empty() or inner.is_empty() { "{outer}{inner}" } else { "{outer}.{inner}" }
+}
+
 pub type ParameterKind = positional | keyword | rest | rest_keyed
 pub data Parameter { name: Text, kind: ParameterKind }
 

@@ -17,6 +17,7 @@ part tracer/inputs
 part tracer/copies
 part tracer/unknown
 part tracer/callbacks
+part tracer/imports
 
 import ./catalog
 import ./flow { Event, Id, Library, Step, Stream }
@@ -30,7 +31,12 @@ import ./trace { Action, Deed, Guard, GuardKind, Place, Trace }
 import ./value { Thing, Value }
 
 // One of the user's files. The script is the first.
-pub data Source { file: Text, codes: List<Frozen<Code>> }
+pub data Source {
+  file: Text,
+  name: Text,  // as it's imported
+  package: Text,
+  codes: List<Frozen<Code>>,
+}
 
 // What sets a site apart from the others below the same one.
 type Detail = node(Size) | body(CodeId) | made(Kind) | copy_of(Site) | state_of(Stream) | role(Text)
@@ -108,12 +114,7 @@ fn Tracer.outside(edit self, name: Str) -> Id {
   @blob(@below(root, :role(name)), Origin.of(:option(name))).objects()[0]
 }
 
-fn Tracer.run_script(edit self) {
-  @running = Activation { module: 0, frame: @modules[0], context: root }
-  code = @code(CodeId { module: 0, code: @sources[0].codes.size - 1 })
-  @write(@modules[0], :name("__name__"), Value.of(:constant(:text("__main__"))))
-  _ = @follow(@state, tracer => tracer.run(code.body))
-}
+fn Tracer.run_script(edit self) { _ = @follow(@state, tracer => tracer.run_module(root, 0)) }
 
 fn Tracer.code(self, id: CodeId) -> Frozen<Code> { @sources[id.module].codes[id.code] }
 

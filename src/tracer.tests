@@ -728,3 +728,17 @@ test "a worker's shared generators aren't the script's" {
     torch.rand(1)  # unrepeatable
     `)
 }
+
+test "import * brings in a library's functions" {
+  check(`
+    from random import *
+    seed(1)
+    gauss(0, 1)  # repeatable
+    simulate(len([]))
+    from numpy import *
+    random.rand()  # unrepeatable
+    seed()
+    seed(1)
+    gauss(0, 1)  # repeatable
+    `)
+}

@@ -298,11 +298,14 @@ fn Tracer.get_by_name(edit self, at: Site, owner: Value, name: Value, default: V
   names = name.things.filter_map(thing => Value.of(thing).text())
   if names.size < name.things.size {
     // Whatever is picked from a random module by name is taken to draw.
-    return if owner.things.all(thing => thing is :library(_)) {
-      @attribute(at, owner, "?", false)
-    } else {
-      @unknown("getattr()")
-    }
+    if owner.things.all(thing => thing is :library(_)) { return @attribute(at, owner, "?", false) }
+
+    // From one of the user's modules, it may be any function or class that's there.
+    modules = owner.objects().filter(id => @kind(id) is :module(_))
+    members = modules
+      .flat_map(id => @entries(id).objects())
+      .filter(id => @kind(id) is :function(_) | :class(_))
+    return @unknown("getattr()").plus(Value { things: members.map(id => Thing.object(id)) })
   }
 
   @either(at, name.origin, names, (tracer, text) => {

@@ -36,9 +36,7 @@ fn Tracer.variable(self, variable: Variable) -> Value {
     return @variable(Variable { ..variable, scope: :global })
   }
 
-  if variable.scope is :global and found.things == [:absent] {
-    return Value.of(:library("builtins.{variable.name}"))
-  }
+  if variable.scope is :global and found.things == [:absent] { return @unset_global(variable.name) }
 
   @or_unknown(found, variable.name)
 }

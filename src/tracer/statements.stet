@@ -58,16 +58,3 @@ fn Tracer.assign(edit self, target: Target, value: Value) {
     :attribute(spot, owner, name) => @set_attribute(@site(spot), @evaluate(owner), name, value)
   }
 }
-
-fn Tracer.load(edit self, _at: Site, wanted: Import, variable: Variable?) {
-  name = match wanted.takes {
-    :top => Text(wanted.module.cut('.').0)
-    :whole | :everything => wanted.module
-    :member(member) => {
-      if variable is some(named) { @set_variable(named, @library_member(wanted.module, member)) }
-      return
-    }
-  }
-
-  if variable is some(named) { @set_variable(named, Value.of(:library(name))) }
-}
