@@ -64,6 +64,10 @@ fn explain(trace: Trace, draw: Draw, cause: Cause) -> (Kind, Text) {
   match cause {
     :never_seeded(:system) =>
       (:never_seeded, "draws from the operating system, which can't be seeded")
+    :uncalled(function) => (
+      :unknown_seed,
+      "depends on what calls {quoted(trace, function)}, and no call of that was found",
+    )
     :untraced => (:unknown_seed, "looks like a draw, but its generator can't be traced")
     :never_seeded(stream) => (:never_seeded, never_seeded(trace, stream))
     :before_seeding(seeding) =>

@@ -85,6 +85,8 @@ pub fn Heap.kind(self, id: Id) -> Kind { @object(id).kind }
 pub fn Heap.born(self, id: Id) -> Time { @object(id).born }
 pub fn Heap.keys(self, id: Id) -> List<Key> { @object(id).slots.keys() }
 
+pub fn Heap.ids(self) -> List<Id> { @changed_since(0).sorted_by(id => Int(id.site)) }
+
 // Makes one object, or with `is_many` an Id that stands for any number of them.
 pub fn Heap.create(edit self, site: Site, kind: Kind, now: Time, is_many: Bool = false) -> Id {
   id = Id { site, is_older: is_many or @has(Id { site }) }

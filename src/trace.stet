@@ -39,6 +39,7 @@ pub data Trace {
   places: List<Place>,  // one for each site
   steps: List<Step>,
   actions: List<Action>,
+  uncalled: Set<Site>,   // stand-ins for the callers that weren't found
   repeating: Set<Site>,  // the loops that may take more than one turn
 }
 
@@ -60,4 +61,11 @@ pub fn Trace.seed_origin(self, visits: [Action]) -> Origin {
   }
 
   origin
+}
+
+// The function that no call was found for, if that's how this site was reached.
+pub fn Trace.uncalled_function(self, site: Site) -> Site? {
+  var at = site
+  while @places[at].caller is some(caller) { at = caller }
+  if @uncalled.has(at) { at } else { none }
 }

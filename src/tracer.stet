@@ -18,6 +18,7 @@ part tracer/copies
 part tracer/unknown
 part tracer/callbacks
 part tracer/imports
+part tracer/uncalled
 
 import ./catalog
 import ./flow { Event, Id, Library, Step, Stream }
@@ -39,7 +40,14 @@ pub data Source {
 }
 
 // What sets a site apart from the others below the same one.
-type Detail = node(Size) | body(CodeId) | made(Kind) | copy_of(Site) | state_of(Stream) | role(Text)
+type Detail =
+  | node(Size)
+  | body(CodeId)
+  | made(Kind)
+  | copy_of(Site)
+  | state_of(Stream)
+  | uncalled(CodeId)
+  | role(Text)
 
 // All the runs that have got to one point.
 data State {
@@ -66,6 +74,11 @@ type Tracer {
   originals: Map<Site, Site> = Map(),    // what each copy was made from
   given_away: Set<Site> = Set(),         // the generators that a library has had
   is_in_thread: Bool = false,
+  given_at: Map<Site, List<Size>> = Map(),  // the steps at which a library was given each instance
+  defined: Set<CodeId> = Set(),
+  entered: Set<CodeId> = Set(),
+  instantiated: Set<CodeId> = Set(),
+  held: Id = Id { site: root },  // keeps those instances in the heap
   exits: Exits = Exits {},
   resumptions: List<Resumption> = [],
   catcher: Catch? = none,  // the innermost `try`
@@ -90,6 +103,7 @@ fn Tracer.new(take sources: List<Source>) -> Tracer {
     places: [Place { file: 0, line: 1, text: "", caller: none }],
     steps: [Step { event: :start }],
     actions: [],
+    uncalled: Set(),
     repeating: Set(),
   }
 
@@ -105,6 +119,7 @@ fn Tracer.new(take sources: List<Source>) -> Tracer {
     tracer.modules.push(id)
   }
 
+  tracer.held = tracer.create(root, :frame)
   tracer.environment = tracer.outside("the environment")
   tracer.command_line = tracer.outside("the command line")
   tracer
@@ -114,7 +129,11 @@ fn Tracer.outside(edit self, name: Str) -> Id {
   @blob(@below(root, :role(name)), Origin.of(:option(name))).objects()[0]
 }
 
-fn Tracer.run_script(edit self) { _ = @follow(@state, tracer => tracer.run_module(root, 0)) }
+fn Tracer.run_script(edit self) {
+  // If no run reaches the script's end, the state is that of the last one that was followed.
+  _ = @follow(@state, tracer => tracer.run_module(root, 0))
+  @follow_uncalled(@state)
+}
 
 fn Tracer.code(self, id: CodeId) -> Frozen<Code> { @sources[id.module].codes[id.code] }
 
@@ -135,7 +154,9 @@ fn Tracer.site(edit self, spot: Spot) -> Site {
 // A site for one of several things that happen at the same place.
 fn Tracer.below(edit self, parent: Site, detail: Detail) -> Site {
   if @sites.get((parent, detail)) is some(site) { return site }
-  @add_site(parent, detail, @trace.places[parent])
+  site = @add_site(parent, detail, @trace.places[parent])
+  if @trace.uncalled.has(parent) { @trace.uncalled.add(site) }
+  site
 }
 
 fn Tracer.add_site(edit self, parent: Site, detail: Detail, take place: Place) -> Site {

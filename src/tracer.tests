@@ -742,3 +742,42 @@ test "import * brings in a library's functions" {
     gauss(0, 1)  # repeatable
     `)
 }
+
+test "a function that nothing calls is still traced, but the script's seeding doesn't vouch for it" {
+  check(`
+    random.seed(1)
+    shared = Random(1)
+    def helper(rng):
+        rng.random()  # repeatable
+    def unused(seed):
+        random.random()  # unknown
+        shared.random()  # unknown
+        Random(seed).random()  # unknown
+        Random().random()  # unrepeatable
+        helper(Random(1))
+        return lambda: random.random()  # unknown
+    class Unused:
+        def __init__(self):
+            self.rng = Random(1)
+        def numbers(self):
+            yield self.rng.random()  # repeatable
+    sys.exit(0)
+    `)
+}
+
+test "a method that a library may call can undo a seeding" {
+  check(`
+    class Data(torch.utils.data.Dataset):
+        def __getitem__(self, index):
+            np.random.seed()
+            return random.random()  # unknown
+    random.seed(1)
+    np.random.seed(1)
+    np.random.rand()  # repeatable
+    def load():
+        mystery(Data())
+    load()
+    random.random()  # repeatable
+    np.random.rand()  # unknown
+    `)
+}

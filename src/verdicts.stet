@@ -16,6 +16,7 @@ pub type Cause =
   | sometimes_unseeded(Site)
   | bad_seed(Site, Mark)
   | untraced
+  | uncalled(function: Site)
   | chance(test: Site, Mark)  // chance decides which seedings or draws happen
 
 pub data Draw {
@@ -112,6 +113,10 @@ fn Verdicts.cause(self, trace: Trace, visits: [Action], history: History) -> Cau
   verdict = @on(visits[0].site)
   if verdict is :repeatable { return none }
   if history.unseeded is some(stream) { return unseeded_cause(trace, stream, visits[0].step) }
+  if verdict is :unknown and trace.uncalled_function(visits[0].site) is some(function) {
+    return :uncalled(function)
+  }
+
   if verdict is :unknown and visits.any(visit => visit.stream is :untraced) { return :untraced }
 
   earlier = history.actions.map(index => trace.actions[index])

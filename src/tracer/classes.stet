@@ -175,6 +175,10 @@ fn Tracer.set_attribute(edit self, at: Site, owner: Value, name: Str, value: Val
 }
 
 fn Tracer.instantiate(edit self, at: Site, class: Value, arguments: Arguments) -> Value {
+  for ancestor in class.things.flat_map(thing => @ancestors(thing)) {
+    if ancestor is :object(owner) and @kind(owner) is :class(code) { @instantiated.add(code) }
+  }
+
   id = @create(at, :instance)
   @write(id, :class, class)
   initializer = @special(id, "__init__").influenced_by(class.origin)

@@ -47,6 +47,7 @@ fn Tracer.set_variable(edit self, variable: Variable, value: Value) {
 
 fn Tracer.define(edit self, at: Site, code: Size, defaults: [(Text, Expression)]) -> Value {
   id = @create(at, :function(CodeId { module: @running.module, code }))
+  @defined.add(CodeId { module: @running.module, code })
   @write(id, :parent, Value.object(@running.frame))
   for (name, expression) in defaults { @write(id, :default(name), @evaluate(expression)) }
   Value.object(id)
@@ -127,6 +128,7 @@ fn Tracer.invoke(edit self, at: Site, function: Value, arguments: Arguments) -> 
 fn Tracer.enter(edit self, context: Site, callee: Callee, bindings: Bindings) -> Value {
   frame = @create(context, :frame)
   for (key, value) in bindings { @write(frame, key, copy value) }
+  @entered.add(callee.code)
   @callees.push(callee)
   end = @run_body(context, callee.code, frame)
   _ = @callees.pop()

@@ -67,6 +67,12 @@ fn Tracer.give_away(edit self, at: Site, value: Value) {
   var pending = value.objects(), seen = Set<Id>()
   while pending.pop() is some(id) {
     if not seen.add(id) { continue }
+    if @kind(id) is :instance and not @classes_of(id).is_empty() {
+      @write(@held, :position(id.site), Value.object(id), is_certain: false)
+      @advance(Step { event: :pass })
+      @given_at.get_or_insert(id.site, []).push(@state.tip)
+    }
+
     match @kind(id) {
       :generator(_) => @given_away.add(id.site)
       :collection(_) | :iterator | :instance => pending.append(@entries(id).objects())
