@@ -14,6 +14,7 @@ pub table Kind       | label: Str {
   left_to_chance     | "left to chance"
   shift              | "optional step shifts later draws"
   repeated_seed      | "same seed in a loop"
+  cut_short          | "trace cut short"
   unknown_seed       | "can't tell"
 }
 
@@ -68,6 +69,7 @@ fn explain(trace: Trace, draw: Draw, cause: Cause) -> (Kind, Text) {
       :unknown_seed,
       "depends on what calls {quoted(trace, function)}, and no call of that was found",
     )
+    :cut_short => (:unknown_seed, "can't be vouched for, as the trace was cut short")
     :untraced => (:unknown_seed, "looks like a draw, but its generator can't be traced")
     :never_seeded(stream) => (:never_seeded, never_seeded(trace, stream))
     :before_seeding(seeding) =>
@@ -125,4 +127,11 @@ pub fn of_repeat(trace: Trace, repeat: Repeat) -> Finding {
     + "{quoted(trace, repeat.loop_site)} at {trace.location(repeat.loop_site)}, so the turns draw the "
     + "same numbers. Seed once before the loop, or put the trial number in the seed."
   Finding { site: repeat.seeding, kind: :repeated_seed, message }
+}
+
+pub fn of_cutting_short() -> Finding {
+  message =
+    "There were too many chains of calls to follow them all, so draws may be missing and none "
+      + "is called repeatable. A larger --effort may help."
+  Finding { site: 0, kind: :cut_short, message }
 }

@@ -206,6 +206,14 @@ pub fn Heap.influence(edit self, since: Time, origin: Origin, now: Time) {
   @change_written(since, now, value => value.influenced_by(origin))
 }
 
+// What loops leave behind depends on how many turns they took, and no longer on which turn it is.
+pub fn Heap.settle(edit self, since: Time, open_loops: [Site], count: Origin, now: Time) {
+  @change_written(since, now, value => Value {
+    things: value.things,
+    origin: value.origin.plus(count).within(open_loops),
+  })
+}
+
 fn Heap.remove(edit self, id: Id, now: Time) {
   @buckets[id.site % bucket_count].edit_value(bucket => {
     bucket.changed = now

@@ -9,10 +9,13 @@ import ./tracer
 // Exits with 0 if there are no findings, 1 if there are, and 2 if the script can't be traced.
 data Options {
   script: cli.File,
-  paths: List<cli.File>,  // look for imported modules here too
+  paths: List<cli.File>,   // look for imported modules here too
+  effort: Size = 200_000,  // follow this many statements before cutting the trace short
 }
 
-Options is cli.Cli { script as "SCRIPT", paths as "--path DIR" }
+Options is cli.Cli {
+  script as "SCRIPT", paths as "--path DIR", effort as "--effort N"
+}
 
 // Python looks beside the script, and `python -m` in the working folder.
 fn folders(options: Options) -> List<Folder> {
@@ -38,7 +41,7 @@ fn main() -> u8 {
     return 2
   }
 
-  trace = tracer.follow(sources)
+  trace = tracer.follow(sources, options.effort)
   found = Report.of(trace)
   for line in found.text(trace).lines() { Console.print(printf.replace_control_chars(line)) }
   if found.findings.is_empty() { 0 } else { 1 }

@@ -91,3 +91,19 @@ test "the user's own modules are followed, and run when they're imported" with s
     expect not run_command("study/train.py").stdout.contains("noise")
   })
 }
+
+test "a trace that's cut short says so, and vouches for nothing" with scenarios {
+  var script = "import random\ndef f0(): pass\n"
+  for level in 1..40 {
+    script.add("def f{level}(): f{level - 1}(); f{level - 1}()\n")
+  }
+
+  script.add("random.seed(1)\nf39()\nrandom.random()\n")
+  with_files([("a.py", script)], () => {
+    result = run_command("a.py --effort 100")
+    expect result.exit_code == 1 and result.stdout.contains("a.py:1: trace cut short")
+    expect result.stdout.ends_with(
+      "1 draw: 0 repeatable, 1 unknown, 0 not repeatable. 2 findings.\n"
+    )
+  })
+}

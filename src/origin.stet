@@ -43,6 +43,17 @@ pub fn Origin.plus(take self, other: Origin) -> Origin {
 
 pub fn Origin.changes_with(self, loop_site: Site) -> Bool { @marks.has(:turn(loop_site)) }
 
+// Forgets the turns of the loops that have ended, or they would pile up.
+pub fn Origin.within(take self, open_loops: [Site]) -> Origin {
+  claim every mark in (old self).marks {
+    result.marks.has(mark) or (mark is :turn(site) and not open_loops.has(site))
+  }
+
+  var rest = self
+  rest.marks.retain(mark => if mark is :turn(site) { open_loops.has(site) } else { true })
+  rest
+}
+
 // The part of a condition's origin that can make two runs with the same inputs go different ways.
 pub fn Origin.chance(self) -> Origin {
   Origin { marks: @marks.filter(mark => mark is :entropy(_) | :draw(_)) }

@@ -92,6 +92,7 @@ pub fn find(trace: Trace, draws: [Draw]) -> List<Repeat> {
   used = Set.of(draws.flat_map(draw => draw.seedings))
   var repeats = List<Repeat>()
   for site, visits in seedings {
+    if not trace.is_complete_at(site) { continue }
     loop_site =
       repeating_loop(seed_and_tests(trace, visits), loops_around(trace, visits)) else continue
 

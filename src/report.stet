@@ -16,6 +16,7 @@ pub fn Report.of(trace: Trace) -> Report {
   draws = verdicts.draws(trace)
   var found = findings.of_draws(trace, draws)
   for repeat in repeats.find(trace, draws) { found.push(findings.of_repeat(trace, repeat)) }
+  if not trace.is_complete_at(0) { found.push(findings.of_cutting_short()) }
   for shift in shifts.find(trace, verdicts) { found.push(findings.of_shift(trace, shift)) }
 
   // Several chains of calls may lead to the same finding, and several tests may guard one step.
@@ -137,7 +138,7 @@ fn Report.summary(self, trace: Trace) -> Text {
     if Int(draw.verdict) > Int(verdict) { verdict = draw.verdict }
   }
 
-  if worst.is_empty() { return "No random draws were found.\n" }
+  if worst.is_empty() and @findings.is_empty() { return "No random draws were found.\n" }
   counts = Verdict.all.map(wanted => {
     "{worst.count((_, verdict) => verdict == wanted)} {wanted.word.lower_ascii()}"
   })

@@ -39,6 +39,7 @@ pub data Trace {
   places: List<Place>,  // one for each site
   steps: List<Step>,
   actions: List<Action>,
+  cut_short: Set<Site>,  // site 0 if the script wasn't followed in full, and any such stand-ins
   uncalled: Set<Site>,   // stand-ins for the callers that weren't found
   repeating: Set<Site>,  // the loops that may take more than one turn
 }
@@ -68,4 +69,9 @@ pub fn Trace.uncalled_function(self, site: Site) -> Site? {
   var at = site
   while @places[at].caller is some(caller) { at = caller }
   if @uncalled.has(at) { at } else { none }
+}
+
+// Whether every call that could matter to this site was followed.
+pub fn Trace.is_complete_at(self, site: Site) -> Bool {
+  not @cut_short.has(0) and not @cut_short.has(@uncalled_function(site) else 0)
 }

@@ -63,6 +63,8 @@ data OpenLoop { site: Site, began: Time }
 
 type Tracer {
   sources: List<Source>,
+  effort: Size,
+  statements_run: Size = 0,
   trace: Trace,
   state: State,
   running: Activation,
@@ -88,8 +90,10 @@ type Tracer {
   time: Time = 0,
 }
 
-pub fn follow(take sources: List<Source>) -> Trace {
-  var tracer = Tracer.new(sources)
+// The chains of calls can be exponentially many. After `effort` statements, a function that has
+// been followed already isn't followed again, and the trace says that it was cut short.
+pub fn follow(take sources: List<Source>, effort: Size) -> Trace {
+  var tracer = Tracer.new(sources, effort)
   tracer.run_script()
   take tracer.trace
 }
@@ -97,18 +101,20 @@ pub fn follow(take sources: List<Source>) -> Trace {
 // The site that all the others are below.
 const root: Site = 0
 
-fn Tracer.new(take sources: List<Source>) -> Tracer {
+fn Tracer.new(take sources: List<Source>, effort: Size) -> Tracer {
   trace = Trace {
     files: sources.map(source => source.file),
     places: [Place { file: 0, line: 1, text: "", caller: none }],
     steps: [Step { event: :start }],
     actions: [],
+    cut_short: Set(),
     uncalled: Set(),
     repeating: Set(),
   }
 
   var tracer = Tracer {
     sources,
+    effort,
     trace,
     state: State { heap: Heap.new(), tip: 0 },
     running: Activation { module: 0, frame: Id { site: root }, context: root },
@@ -175,7 +181,9 @@ fn Tracer.kind(self, id: Id) -> Kind { @state.heap.kind(id) }
 fn Tracer.read(self, id: Id, key: Key) -> Value { @state.heap.read(id, key) }
 
 fn Tracer.write(edit self, id: Id, key: Key, take value: Value, is_certain: Bool = true) {
-  @state.heap.write(id, key, value, is_certain, @tick())
+  Value { things, origin } = value
+  current = Value { things, origin: origin.within(@open_loops()) }
+  @state.heap.write(id, key, current, is_certain, @tick())
 }
 
 fn Tracer.link(edit self, from: Size, to: Size) { @trace.steps[from].next.push_unique(to) }

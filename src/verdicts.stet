@@ -16,6 +16,7 @@ pub type Cause =
   | sometimes_unseeded(Site)
   | bad_seed(Site, Mark)
   | untraced
+  | cut_short
   | uncalled(function: Site)
   | chance(test: Site, Mark)  // chance decides which seedings or draws happen
 
@@ -29,10 +30,12 @@ pub data Draw {
 pub type Verdicts { doubted: Set<Site>, refuted: Set<Site> }
 
 pub fn Verdicts.of(trace: Trace) -> Verdicts {
-  Verdicts {
-    doubted: flow.doubted_draws(trace.steps, :strict),
-    refuted: flow.doubted_draws(trace.steps, :lenient),
+  var doubted = flow.doubted_draws(trace.steps, :strict)
+  for action in trace.actions {
+    if not trace.is_complete_at(action.site) { doubted.add(action.site) }
   }
+
+  Verdicts { doubted, refuted: flow.doubted_draws(trace.steps, :lenient) }
 }
 
 pub fn Verdicts.on(self, draw: Site) -> Verdict {
@@ -113,6 +116,7 @@ fn Verdicts.cause(self, trace: Trace, visits: [Action], history: History) -> Cau
   verdict = @on(visits[0].site)
   if verdict is :repeatable { return none }
   if history.unseeded is some(stream) { return unseeded_cause(trace, stream, visits[0].step) }
+  if verdict is :unknown and not trace.is_complete_at(visits[0].site) { return :cut_short }
   if verdict is :unknown and trace.uncalled_function(visits[0].site) is some(function) {
     return :uncalled(function)
   }

@@ -55,7 +55,8 @@ fn Tracer.merge(edit self, take first: State?, take second: State?) -> State? {
     shared += 1
   }
 
-  merged.heap.join(other.heap, merged.deciders(shared).plus(other.deciders(shared)), @tick())
+  decider = merged.deciders(shared).plus(other.deciders(shared)).within(@open_loops())
+  merged.heap.join(other.heap, decider, @tick())
   merged.guards.truncate(shared)
   merged.tip = @join_tips(merged.tip, other.tip)
   merged

@@ -176,6 +176,11 @@ data Recursion {
 const max_closures_deep = 8
 
 fn Tracer.start(edit self, context: Site, callee: Callee, bindings: Bindings) -> Value {
+  if @statements_run > @effort and @entered.has(callee.code) {
+    @trace.cut_short.add(@trace.uncalled_function(context) else root)
+    return @unknown(@trace.places[context].text)
+  }
+
   is_deep = @callees.count(running => running.code == callee.code) >= max_closures_deep
   open = @recursions.find_last_where(
     open => open.callee == callee or (is_deep and open.callee.code == callee.code)

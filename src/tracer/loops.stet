@@ -32,7 +32,7 @@ fn Tracer.repeat(
     @age(at, since)
 
     // The tests that this turn passed on its way round decide whether there's another.
-    new_count = count.plus(@state.deciders(guards.size))
+    new_count = count.plus(@state.deciders(guards.size)).within(@open_loops())
     var grown = copy head.heap
     now = @tick()
     grown.join(@state.heap, Origin.of(:turn(at)), now)
@@ -47,6 +47,7 @@ fn Tracer.repeat(
   }
 
   _ = @loops.pop()
+  count = count.within(@open_loops())
   inner = replace(edit @exits, outer)
   if @after_loop(inner.returned, began, count) is some(returned) {
     @exits.returned = @merge(@exits.returned.take(), returned)
@@ -74,10 +75,12 @@ fn Tracer.repeat(
   exits
 }
 
-// What a loop leaves behind depends on how many turns it took.
+fn Tracer.open_loops(self) -> List<Site> { @loops.map(open => open.site) }
+
 fn Tracer.after_loop(edit self, take exit: State?, began: Time, count: Origin) -> State? {
   var state = try exit
-  state.heap.influence(began, count, @tick())
+  now = @tick()
+  state.heap.settle(began, @open_loops(), count, now)
   state
 }
 

@@ -2,6 +2,7 @@ part of tracer
 
 fn Tracer.run(edit self, statements: [Statement]) {
   for statement in statements {
+    @statements_run += 1
     @run_one(statement)
     @may_throw()
   }
