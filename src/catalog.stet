@@ -177,10 +177,10 @@ pub fn role(name: Str) -> Role {
   if pure_modules.has(name.cut('.').0) { :computes } else { unlisted_role(name) }
 }
 
+pub fn is_random_module(name: Str) -> Bool { name is "random" | "numpy.random" }
+
 // Whether a name is surely a module or a function, and not a setting of some library.
-pub fn is_known(name: Str) -> Bool {
-  name is "random" | "numpy.random" or role(name) is not :unknown
-}
+pub fn is_known(name: Str) -> Bool { is_random_module(name) or role(name) is not :unknown }
 
 // Whether what a maker of generators returns is of this class, or none if it may be either.
 pub fn is_made_by(class: Str, maker: Str) -> Bool? {

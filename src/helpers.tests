@@ -9,7 +9,7 @@ const imports = "import os, sys, time, random, torch, numpy as np; from random i
 
 pub fn traced(script: Str) -> Trace {
   codes = Parser.parse("{imports}\n{script}").codes.map(code => Frozen.of(code))
-  tracer.follow([tracer.Source { file: "a.py", name: "__main__", package: "", codes }], 100_000)
+  tracer.follow([tracer.Source { file: "a.py", name: "__main__", package: "", codes }], 1_000_000)
 }
 
 // The script, with its comments replaced by what the tracer found.

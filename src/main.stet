@@ -9,8 +9,8 @@ import ./tracer
 // Exits with 0 if there are no findings, 1 if there are, and 2 if the script can't be traced.
 data Options {
   script: cli.File,
-  paths: List<cli.File>,   // look for imported modules here too
-  effort: Size = 200_000,  // follow this many statements before cutting the trace short
+  paths: List<cli.File>,      // look for imported modules here too
+  effort: Size = 20_000_000,  // do this much work before cutting the trace short
 }
 
 Options is cli.Cli {

@@ -30,6 +30,9 @@ pub fn Origin.add(edit self, other: Origin) {
   claim every mark in other.marks { @accounts_for(mark) }
   claim every mark in @marks { (old @marks).has(mark) or other.marks.has(mark) }
 
+  // The loop is quadratic, and these two cases are the commonest.
+  if @marks == other.marks { return }
+  if @marks.is_empty() { return @marks.extend(other.marks) }
   for mark in other.marks {
     if not @accounts_for(mark) { @marks.push(mark) }
   }

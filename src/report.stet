@@ -84,7 +84,7 @@ fn draw_note(trace: Trace, draw: Draw) -> Text {
 fn callers(trace: Trace, site: Site) -> Text {
   var locations = List<Text>(), at = site
   while trace.places[at].caller is some(caller) {
-    locations.push(trace.location(caller))
+    if not trace.uncalled.has(caller) { locations.push(trace.location(caller)) }
     at = caller
   }
 

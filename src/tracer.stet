@@ -64,10 +64,11 @@ data OpenLoop { site: Site, began: Time }
 type Tracer {
   sources: List<Source>,
   effort: Size,
-  statements_run: Size = 0,
+  work: Size = 0,
   trace: Trace,
   state: State,
   running: Activation,
+  depths: List<Size> = [0],  // how many sites each one is below
   sites: Map<(Site, Detail), Site> = Map(),
   modules: List<Id> = [],
   loops: List<OpenLoop> = [],
@@ -90,7 +91,7 @@ type Tracer {
   time: Time = 0,
 }
 
-// The chains of calls can be exponentially many. After `effort` statements, a function that has
+// The chains of calls can be exponentially many. After `effort` units of work, a function that has
 // been followed already isn't followed again, and the trace says that it was cut short.
 pub fn follow(take sources: List<Source>, effort: Size) -> Trace {
   var tracer = Tracer.new(sources, effort)
@@ -168,6 +169,7 @@ fn Tracer.below(edit self, parent: Site, detail: Detail) -> Site {
 fn Tracer.add_site(edit self, parent: Site, detail: Detail, take place: Place) -> Site {
   site = @trace.places.size
   @trace.places.push(place)
+  @depths.push(@depths[parent] + 1)
   @sites[(parent, detail)] = site
   site
 }

@@ -781,3 +781,16 @@ test "a method that a library may call can undo a seeding" {
     np.random.rand()  # unknown
     `)
 }
+
+test "code that would go on forever is traced in a finite time" {
+  check(`
+    import tree
+    node = tree.root
+    while mystery():
+        node = node.left or node.right or node.parent or node.next
+    random.random()  # unrepeatable
+    class Endless: pass
+    Endless.__call__ = Endless()
+    Endless()()
+    `)
+}

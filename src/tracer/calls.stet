@@ -75,7 +75,17 @@ fn Tracer.call_method(edit self, at: Site, owner: Value, name: Str, arguments: A
   @call(at, @attribute(at, owner, name, is_called: true), arguments)
 }
 
+// A call takes two or three levels of sites. Python gives up at 1,000 calls, and the stack soon
+// after.
+const max_site_depth = 1000
+
+fn Tracer.cut_short(edit self, at: Site) -> Value {
+  @trace.cut_short.add(@trace.uncalled_function(at) else root)
+  @unknown(@trace.places[at].text)
+}
+
 fn Tracer.call(edit self, at: Site, function: Value, arguments: Arguments) -> Value {
+  if @depths[at] > max_site_depth { return @cut_short(at) }
   targets = function.things.group_by(thing => thing.target()).values()
   @either(at, function.origin, targets, (tracer, things) => {
     tracer.call_target(at, Value { things, origin: function.origin }, arguments)

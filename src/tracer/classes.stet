@@ -109,9 +109,11 @@ fn Tracer.bind_member(self, receiver: Id, member: Value, edit lookup: Lookup) {
 
 fn Tracer.attribute(edit self, at: Site, owner: Value, name: Str, is_called: Bool) -> Value {
   var lookup = Lookup { found: Value { origin: owner.origin } }
+  is_wide = owner.things.count(thing => thing is :library(_)) > max_library_names
   for thing in owner.things {
     match thing {
-      :library(path) => lookup.found.add(@library_member(path, name))
+      :library(path) if not is_wide or catalog.is_random_module(path) =>
+        lookup.found.add(@library_member(path, name))
       :object(id) | :part(id) => @look_up(id, name, is_called, edit lookup)
       :constant(:nothing) | :absent => {}
       :constant(_) | :plain =>

@@ -1,6 +1,15 @@
 part of tracer
 
 fn Tracer.evaluate(edit self, expression: Expression) -> Value {
+  value = @value_of(expression)
+
+  // Values are merged by comparing their parts in pairs.
+  parts = value.things.size + value.origin.marks.size
+  @work += parts * parts
+  value
+}
+
+fn Tracer.value_of(edit self, expression: Expression) -> Value {
   match expression {
     :constant(constant) => Value.of(:constant(constant))
     :variable(variable) => @variable(variable)

@@ -176,10 +176,7 @@ data Recursion {
 const max_closures_deep = 8
 
 fn Tracer.start(edit self, context: Site, callee: Callee, bindings: Bindings) -> Value {
-  if @statements_run > @effort and @entered.has(callee.code) {
-    @trace.cut_short.add(@trace.uncalled_function(context) else root)
-    return @unknown(@trace.places[context].text)
-  }
+  if @work > @effort and @entered.has(callee.code) { return @cut_short(context) }
 
   is_deep = @callees.count(running => running.code == callee.code) >= max_closures_deep
   open = @recursions.find_last_where(

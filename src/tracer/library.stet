@@ -1,8 +1,9 @@
 // Calls of code that isn't the user's.
 part of tracer
 
-// A loop such as `node = node.parent` would lengthen a name forever.
+// A loop such as `node = node.left or node.right` would make ever more names, and ever longer ones.
 const max_dots = 8
+const max_library_names = 4
 
 fn Tracer.library_member(self, path: Str, name: Str) -> Value {
   if path.count(".") >= max_dots { return @unknown(path) }

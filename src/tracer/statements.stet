@@ -2,7 +2,7 @@ part of tracer
 
 fn Tracer.run(edit self, statements: [Statement]) {
   for statement in statements {
-    @statements_run += 1
+    @work += 1 + @loops.size * @loops.size
     @run_one(statement)
     @may_throw()
   }
