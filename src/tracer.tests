@@ -256,6 +256,7 @@ test "a loop that the clock ends spoils its draws and its count" {
         if time.time() > 5:
             break
     Random(count).random()  # unrepeatable
+    [Random(n) for n in range(3)][count % 3].random()  # unrepeatable
     `)
 }
 

@@ -117,7 +117,17 @@ fn Tracer.call_target(edit self, at: Site, callee: Value, arguments: Arguments) 
     }
     :member(_, name) => {
       owners = callee.references()
-      @either(@below(at, :role("owner")), callee.origin.chance(), owners, (tracer, id) => {
+
+      // An older Id stands for many objects, so chance may choose among them too.
+      options = if owners is [only]
+          and only.is_older
+          and not callee.origin.chance().marks.is_empty() {
+        [only, only]
+      } else {
+        owners
+      }
+
+      @either(@below(at, :role("owner")), callee.origin.chance(), options, (tracer, id) => {
         tracer.call_member(at, id, name, arguments)
       })
     }
