@@ -459,6 +459,20 @@ test "an exception is a path around the rest of a try" {
     `)
 }
 
+test "a return that the clock decides on, inside a handler, spoils the draws after it" {
+  check(`
+    def run():
+        try:
+            mystery()
+        except KeyError:
+            if time.time() > 5:
+                return
+        random.random()  # unrepeatable
+    random.seed(1)
+    run()
+    `)
+}
+
 test "a finally runs on every way out" {
   check(`
     def run():

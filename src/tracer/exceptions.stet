@@ -96,12 +96,18 @@ fn Tracer.handle(
   (end, thrown) = @catching(at, tracer => tracer.run(body))
   _ = @follow(thrown, tracer => tracer.may_throw())
   var merged = @follow(end, tracer => tracer.run(otherwise))
+  var kept = if merged is some(state) { copy state.guards[depth..] } else { [] }
   for arm, handler in handlers {
     var start = copy thrown
     start.guards[depth].edit_value(guard => guard.arm = arm)
     after = @follow(start, tracer => tracer.run(handler.body))
+    if after is some(state) { kept.extend(state.guards[depth + 1..]) }
     merged = @merge(merged, after)
   }
 
+  // If some runs left from inside, as by a `return`, what follows depends on why these didn't.
   @resume(merged)
+  for guard in kept {
+    if not @state.is_under(guard.site) { @state.guards.push(guard) }
+  }
 }
