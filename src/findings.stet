@@ -130,8 +130,7 @@ pub fn of_repeat(trace: Trace, repeat: Repeat) -> Finding {
 }
 
 pub fn of_cutting_short() -> Finding {
-  message =
-    "There were too many chains of calls to follow them all, so draws may be missing and none "
-      + "is called repeatable. A larger --effort may help."
+  message = "There were too many calls and turns of loops to follow them all, so draws may be missing and none "
+    + "is called repeatable. A larger --effort may help."
   Finding { site: 0, kind: :cut_short, message }
 }

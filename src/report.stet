@@ -140,7 +140,7 @@ fn Report.summary(self, trace: Trace) -> Text {
 
   if worst.is_empty() and @findings.is_empty() { return "No random draws were found.\n" }
   counts = Verdict.all.map(wanted => {
-    "{worst.count((_, verdict) => verdict == wanted)} {wanted.word.lower_ascii()}"
+    "{worst.count((_, verdict) => verdict == wanted).with_commas()} {wanted.word.lower_ascii()}"
   })
 
   "{worst.size.with_noun("draw", "draws")}: {counts.join(", ")}. "

@@ -92,7 +92,8 @@ type Tracer {
 }
 
 // The chains of calls can be exponentially many. After `effort` units of work, a function that has
-// been followed already isn't followed again, and the trace says that it was cut short.
+// been followed already isn't followed again, nor is a loop's body, and the trace says that it was
+// cut short.
 pub fn follow(take sources: List<Source>, effort: Size) -> Trace {
   var tracer = Tracer.new(sources, effort)
   tracer.run_script()

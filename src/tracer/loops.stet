@@ -38,7 +38,9 @@ fn Tracer.repeat(
     grown.join(@state.heap, Origin.of(:turn(at)), now)
     is_settled = count.covers(new_count) and head.heap.covers(grown)
     count = new_count
-    if is_settled {
+    is_spent = @work > @effort
+    if is_spent and not is_settled { _ = @cut_short(at) }
+    if is_settled or is_spent {
       @link(@state.tip, head.tip)
       break
     }

@@ -1,0 +1,57 @@
+#!/usr/bin/env python3
+"""Traces the largest and deepest scripts through the built program, which must end with a report."""
+import os
+import subprocess
+
+
+def trace(script):
+    with open("script.py", "w") as out:
+        out.write(script)
+    return subprocess.run([os.environ["PROGRAM"], "script.py"], capture_output=True, text=True)
+
+
+def expect(script, code, ending):
+    result = trace(script)
+    output = result.stdout or result.stderr
+    assert result.returncode == code and output.endswith(ending + "\n"), (result.returncode, output[-400:])
+
+
+# 10,000 lines: 1,000 experiments, each with its own generator, loops and a branch.
+experiment = """
+def experiment{0}(seed):
+    rng = random.Random(seed)
+    total = 0
+    for step in range(10):
+        if rng.random() < 0.5:
+            total += random.random()
+    return total
+for trial in range(3):
+    experiment{0}(trial + {0})
+"""
+expect(
+    "import random\nrandom.seed(1)" + "".join(map(experiment.format, range(1000))),
+    0, "2,000 draws: 2,000 repeatable, 0 unknown, 0 not repeatable. 0 findings.",
+)
+
+# Calls that go deeper than Python allows, each inside several blocks.
+level = "def f{1}():\n if g():\n  with a:\n   try:\n    if h(): return [1 + f{0}()]\n   except E: pass\n"
+expect(
+    "import random\ndef f0(): random.random()\n" + "".join(level.format(n, n + 1) for n in range(1200)) + "f1200()",
+    1, "1 draw: 0 repeatable, 1 unknown, 0 not repeatable. 2 findings.",
+)
+
+# Loops nested as deeply as Python allows, each of which changes something.
+loops = "".join(f"{' ' * n}for i{n} in range(9):\n{' ' * n} x{n} = 0; x{max(n - 1, 0)} += 1\n" for n in range(20))
+expect(
+    f"import random\nrandom.seed(1)\n{loops}{' ' * 20}random.random()",
+    1, "1 draw: 0 repeatable, 1 unknown, 0 not repeatable. 2 findings.",
+)
+
+# A long chain of elifs is traced, and one that's too long for ast to walk is refused.
+chain = "import random\nif a: pass\n{}"
+expect(chain.format("elif b(): random.random()\n" * 200), 1, "200 not repeatable. 1 finding.")
+expect(chain.format("elif b(): random.random()\n" * 900), 2, "the code is nested too deeply")
+
+# The script is only read.
+expect("open('ran', 'w')", 0, "No random draws were found.")
+assert os.listdir() == ["script.py"]
