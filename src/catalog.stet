@@ -63,13 +63,15 @@ const other_entropy = words(`
 
 const machine_questions = words(`
   os.path.exists os.path.isfile os.path.isdir os.path.getsize os.path.getmtime os.listdir os.scandir
-  os.walk os.getcwd os.cpu_count glob.glob glob.iglob socket.gethostname platform.node
+  os.walk os.getcwd pathlib.Path.cwd pathlib.Path.home os.cpu_count glob.glob glob.iglob socket.gethostname platform.node
   multiprocessing.cpu_count torch.cuda.is_available torch.cuda.device_count
   `)
 
 const pure_builtins = words(
   "int float complex bool str bytes repr ascii format abs round pow divmod sum ord chr bin hex oct any all"
 )
+
+const pure_path_functions = words("os.path.join os.path.basename os.path.dirname os.path.splitext")
 
 const file_readers = words(
   "builtins.open io.open gzip.open numpy.load numpy.loadtxt numpy.genfromtxt numpy.fromfile omegaconf.OmegaConf.load"
@@ -137,7 +139,7 @@ fn random_role(library: Library, name: Str) -> Role {
     "SeedSequence" => :makes_seed
     "Random" | "SystemRandom" => :makes_generator
     _ if numpy_generators.has(name) => :makes_generator
-    _ if is_lower_case(name) => :draws(library)
+    _ if is_lower_case(name) and not name.starts_with("stateless_") => :draws(library)
     else => :unknown
   }
 }
@@ -159,16 +161,21 @@ pub fn role(name: Str) -> Role {
   if name is "sys.exit" | "os._exit" | "builtins.exit" | "builtins.quit" { return :exits }
   if clocks.has(name) { return :reads(:entropy("the clock")) }
   if other_entropy.has(name) { return :reads(:entropy(shown(name))) }
+  if name is "numpy.empty" | "numpy.empty_like" | "numpy.datetime64" { return :unknown }
   if machine_questions.has(name) { return :reads(:machine(shown(name))) }
   if file_readers.has(name) or name.starts_with("pandas.read_") { return :reads(:file("a file")) }
   if name == "builtins.input" { return :reads(:option("input()")) }
-  if name.starts_with("os.path.") or name.starts_with("builtins.int.") { return :computes }
+  if pure_path_functions.has(name) or name.starts_with("builtins.int.") { return :computes }
   if name.starts_with("secrets.") {
     return if name.ends_with("SystemRandom") { :makes_generator } else { :draws_from_system }
   }
 
   if seed_everything.has(name) { return :seeds([:python, :numpy, :torch]) }
   if name.ends_with("keras.utils.set_random_seed") { return :seeds([:python, :numpy, :tensorflow]) }
+  if name is "tensorflow.set_random_seed" | "tensorflow.compat.v1.set_random_seed" {
+    return :seeds([:tensorflow])
+  }
+
   if name.strip_prefix("random.") is some(rest) { return random_role(:python, rest) }
   if name.strip_prefix("numpy.random.") is some(rest) { return random_role(:numpy, rest) }
   if name.strip_prefix("tensorflow.random.") is some(rest) { return random_role(:tensorflow, rest) }
@@ -180,7 +187,9 @@ pub fn role(name: Str) -> Role {
 pub fn is_random_module(name: Str) -> Bool { name is "random" | "numpy.random" }
 
 // Whether a name is surely a module or a function, and not a setting of some library.
-pub fn is_known(name: Str) -> Bool { is_random_module(name) or role(name) is not :unknown }
+pub fn is_known(name: Str) -> Bool {
+  is_random_module(name) or role(name) is not :unknown | :may_seed
+}
 
 // Whether what a maker of generators returns is of this class, or none if it may be either.
 pub fn is_made_by(class: Str, maker: Str) -> Bool? {
@@ -207,8 +216,8 @@ pub fn exports(module: Str, name: Str) -> Bool {
   if found is :draws(_) { draw_methods.has(name) } else { found is not :unknown }
 }
 
-// A name as the report gives it.
-pub fn shown(name: Str) -> Text { "{name.trim_prefix("builtins.")}()" }
+// A function's name as the report gives it.
+fn shown(name: Str) -> Text { "{name.trim_prefix("builtins.")}()" }
 
 test role {
   "random.seed"              => :seeds([:python])

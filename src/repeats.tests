@@ -77,6 +77,9 @@ test "a trial is followed through objects" {
   expect repeats(trial, "one.run()") and repeats(trial, "Trial(1).run()")
   expect not repeats(trial, "Trial(t).run()") and not repeats(trial, "trials[t].run()")
   expect not repeats(trial, "one.run(); one.advance()")
+  expect not repeats(trial, "one.advance(); random.seed(str(one))")
+  expect not repeats(trial, "Trial.count = 0\ntype(one).count = t; random.seed(Trial.count)")
+  expect not repeats("import settings", "settings.seed = t; random.seed(settings.seed)")
 }
 
 test "a memoized generator is only made once" {

@@ -690,6 +690,12 @@ test "what can't be followed is unknown, and never repeatable" {
     random.seed(1)
     exec(code)
     random.random()  # unknown
+    Random(helpers.settings.seed).random()  # unknown
+    Random("".join({"a", "b"})).random()  # unknown
+    Random(os.path.getctime("a")).random()  # unknown
+    other = Random(1)
+    helpers.reseed(other)
+    other.random()  # unknown
     found = []
     mystery(found)
     for item in found:

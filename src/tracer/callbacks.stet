@@ -48,7 +48,10 @@ fn Tracer.call_as(
   function: Value,
   arguments: Arguments,
 ) -> Value {
-  if caller is :processes | :threads { @interfere_with_shared(at) }
+  if caller is :processes | :threads {
+    @interfere_with_shared(at, "the state that a worker starts with")
+  }
+
   outer = replace(edit @is_in_thread, @is_in_thread or caller is :threads)
   var result = Value {}
   end = @follow(@state, tracer => result = tracer.call(at, function, arguments))

@@ -281,7 +281,12 @@ fn Tracer.call_reflection(edit self, at: Site, name: Str, arguments: Arguments) 
     }
     "vars" | "dataclasses.asdict" if not first.things.is_empty() => first
     "getattr" => @get_by_name(at, first, second, arguments.get(2))
-    "setattr" => {
+    "type"
+        if arguments.positional.size == 1
+          and first.things.all(thing => thing is :object(id) and @kind(id) is :instance) => {
+      @or_unknown(@field(first, :class), "type()")
+    }
+    "setattr" | "object.__setattr__" => {
       value = arguments.get(2).without(:absent)
       if second.text() is some(text) {
         @set_attribute(at, first, text, value)

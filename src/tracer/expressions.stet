@@ -59,7 +59,7 @@ fn Tracer.origin_of(self, value: Value) -> Origin {
   var origin = value.origin, pending = copy value.things, seen = Set<Id>()
   while pending.pop() is some(thing) {
     match thing {
-      :library(name) => if not catalog.is_known(name) { origin.add(Origin.of(:unknown(name))) }
+      :library(name) => if catalog.role(name) is not :computes { origin.add(@unknown(name).origin) }
       :object(id) if @kind(id) is :collection(_) | :iterator | :blob => if seen.add(id) {
         if @kind(id) is :iterator { origin.add(@turns_since(@state.heap.born(id))) }
         for key in @state.heap.keys(id) {
@@ -70,7 +70,7 @@ fn Tracer.origin_of(self, value: Value) -> Origin {
       }
       :part(id) => origin.add(@read(id, :any_item).origin.plus(@read(id, :any_key).origin))
       :object(id) if @kind(id) is :function(_) | :class(_) => {}
-      :object(_) | :member(_, _) | :method(_, _) => origin.add(Origin.of(:unknown("an object")))
+      :object(_) | :member(_, _) | :method(_, _) => origin.add(@unknown("an object").origin)
       else => {}
     }
   }

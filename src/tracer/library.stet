@@ -17,7 +17,13 @@ fn Tracer.library_member(self, path: Str, name: Str) -> Value {
 
 fn Tracer.origin_of_all(self, arguments: Arguments) -> Origin {
   var origin = Origin {}
-  for value in arguments.all() { origin.add(@origin_of(value)) }
+  for value in arguments.all() {
+    origin.add(@origin_of(value))
+    if value.objects().any(id => @kind(id) is :collection(:set)) {
+      origin.add(Origin.of(:unknown(set_order)))
+    }
+  }
+
   origin
 }
 
@@ -43,7 +49,9 @@ fn Tracer.call_library(edit self, at: Site, name: Str, arguments: Arguments) -> 
     }
     :draws_by_default(stream) => @call_unknown(at, arguments, stream)
     :may_seed => {
-      @interfere_with_shared(at)
+      code = copy @trace.places[at].text
+      @interfere_with_shared(at, code)
+      for id in @generators_in(either_of(arguments.all())) { @interfere(at, :own(id), code) }
       @unknown(@trace.places[at].text)
     }
     :draws(library) => @draw(at, :shared(library), name.cut_last('.').1 else name, arguments)

@@ -6,11 +6,11 @@ fn Tracer.follow_uncalled(edit self, take end: State) {
   @state = State { ..end, guards: [] }
   for id in @state.heap.ids() {
     if @kind(id) is :generator(_) and @stream_of(id) is :own(_) {
-      @interfere(root, :own(id), is_certain: false)
+      @interfere(root, :own(id), "an unknown caller", is_certain: false)
     }
   }
 
-  @interfere_with_shared(root)
+  @interfere_with_shared(root, "an unknown caller")
   start = copy @state
   for id in @state.heap.ids() {
     if @kind(id) is :instance { @follow_methods(start, Value.object(id)) }
@@ -94,7 +94,7 @@ fn Tracer.disturb_after_giving(edit self, instance: Site, first_action: Size) {
     for seeding in seedings {
       @state.tip = step
       @state.guards.clear()
-      @interfere(seeding.site, seeding.stream)
+      @interfere(seeding.site, seeding.stream, "a library's call of that method")
       @link(@state.tip, step)
     }
   }

@@ -102,18 +102,20 @@ fn Tracer.seed_untraced(edit self, at: Site, seed: Value) {
   @seed(at, :untraced, seed)
   for site in copy @given_away {
     for id in [Id { site }, Id { site, is_older: true }] {
-      if @state.heap.has(id) { @interfere(at, :own(id), is_certain: false) }
+      if @state.heap.has(id) {
+        @interfere(at, :own(id), "the seeding of an unknown object", is_certain: false)
+      }
     }
   }
 }
 
 // Code that can't be read seeds a stream, with who knows what.
-fn Tracer.interfere(edit self, at: Site, stream: Stream, is_certain: Bool = true) {
+fn Tracer.interfere(edit self, at: Site, stream: Stream, why: Str, is_certain: Bool = true) {
   before = @state.tip
-  @record(at, :interference, stream, :seed(stream, Origin.of(:unknown(@trace.places[at].text))))
+  @record(at, :interference, stream, :seed(stream, Origin.of(:unknown(why))))
   if not is_certain { @state.tip = @join_tips(before, @state.tip) }
 }
 
-fn Tracer.interfere_with_shared(edit self, at: Site) {
-  for library in Library.all { @interfere(at, :shared(library)) }
+fn Tracer.interfere_with_shared(edit self, at: Site, why: Str) {
+  for library in Library.all { @interfere(at, :shared(library), why) }
 }
