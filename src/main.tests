@@ -107,3 +107,43 @@ test "a trace that's cut short says so, and vouches for nothing" with scenarios 
     )
   })
 }
+
+const trials = `
+  import argparse, random
+  parser = argparse.ArgumentParser()
+  parser.add_argument("--seed", default=0)
+  parser.add_argument("--plot", action="store_true")
+  args = parser.parse_args()
+  for trial in range(5):
+      split(data, random_state=1)
+      random.seed(args.seed + trial)
+      if args.plot: random.random()
+      random.gauss(0, 1)
+  `
+
+const trials_report = """
+  The generator made at a.py:7
+    a.py:7  seed  split(data, random_state=1)  fixed at 1; the same whenever it's reached
+    a.py:7  draw  split(data, random_state=1)  repeatable, seeded at a.py:7
+
+  Python's shared generator (random)
+    a.py:8   seed  random.seed(args.seed + trial)  from --seed; changes with the loop at a.py:6
+    a.py:9   draw  random.random()                 repeatable, seeded at a.py:8
+    a.py:10  draw  random.gauss(0, 1)              repeatable, seeded at a.py:8
+
+  a.py:7: same seed in a loop
+    `split(data, random_state=1)` uses the same seed on every turn of `for trial in range(5)` at a.py:6, so the turns draw the same numbers. Seed once before the loop, or put the trial number in the seed.
+
+  a.py:9: optional step shifts later draws
+    Whether `random.random()` runs depends on `args.plot` at a.py:9, and it changes what `random.gauss(0, 1)` draws at a.py:10. Give the step a generator of its own.
+
+  3 draws: 3 repeatable, 0 unknown, 0 not repeatable. 2 findings.
+
+  """
+
+test "the map says where each seed comes from, and whether it changes between trials"
+    with scenarios {
+  with_files([("a.py", trials)], () => {
+    expect run_command("a.py") == CommandResult { exit_code: 1, stdout: trials_report }
+  })
+}

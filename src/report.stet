@@ -53,7 +53,8 @@ fn seed_note(trace: Trace, visits: [Action]) -> Text {
     .filter(around => origin.changes_with(around.site))
     .map(around => trace.location(around.site))
   trend = if not changing.is_empty() {
-    "; changes with the loop at {Set.of(changing).keys().join(" and ")}"
+    verb = if origin.marks.any(mark => mark is :unknown(_)) { "may change" } else { "changes" }
+    "; {verb} with the loop at {Set.of(changing).keys().join(" and ")}"
   } else if loops.is_empty() {
     ""
   } else {
@@ -103,26 +104,27 @@ fn indented(rows: [List<Text>]) -> Text {
 
 fn Report.stream_map(self, trace: Trace) -> Text {
   draw_at = Map.of(@draws, draw => (draw.site, draw))
-  var streams = Map<Stream, Map<Site, List<Action>>>()
+  var streams = Map<Stream, Map<(Site, Bool), List<Action>>>()
   for action in trace.actions {
-    streams.get_or_insert(family(action.stream), Map()).get_or_insert(action.site, []).push(action)
+    // One call may both seed and draw, as `split(data, random_state=1)` does.
+    if action.deed is not :seeding(_) | :left_unseeded | :draw { continue }
+    key = (action.site, action.deed is :draw)
+    streams.get_or_insert(family(action.stream), Map()).get_or_insert(key, []).push(action)
   }
 
   var text = ""
   for stream, sites in streams {
     var rows = Set<List<Text>>()
-    for site, visits in sites {
+    for (site, _), visits in sites {
       (verb, note) = match visits[0].deed {
         :seeding(_) => ("seed", seed_note(trace, visits))
         :left_unseeded => ("make", Text("with no seed"))
-        :draw => ("draw", draw_note(trace, draw_at[site]))
-        :peek | :handover | :interference | :restore(_) => continue
+        else => ("draw", draw_note(trace, draw_at[site]))
       }
 
       rows.put([trace.location(site), verb, findings.shortened(trace.places[site].text), note])
     }
 
-    if rows.is_empty() { continue }
     text.add("{heading(trace, stream)}\n{indented(rows.keys())}\n")
   }
 
