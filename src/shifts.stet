@@ -1,5 +1,4 @@
 // Finds optional steps that draw from a stream, and so change what the later draws get.
-import arrays
 import ./flow { Stream }
 import ./origin { Origin, Site }
 import ./trace { Action, Trace }
@@ -23,9 +22,9 @@ data Guarded {
   arms: [Set<Site>; 2] = [Set(), Set()],
 }
 
+// Arms that make the same draws leave the stream in the same state.
 fn Guarded.is_balanced(self, trace: Trace) -> Bool {
-  [yes, no] = arrays.map(@arms, sites => sites.map(site => trace.places[site].text))
-  yes == no
+  @arms[0].map(site => trace.places[site].text) == @arms[1].map(site => trace.places[site].text)
 }
 
 pub fn find(trace: Trace, verdicts: Verdicts) -> List<Shift> {

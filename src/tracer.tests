@@ -1,4 +1,4 @@
-import ./helpers { check }
+import ./helpers { annotated, check, findings_in }
 
 test "a draw is repeatable once its generator is seeded" {
   check(`
@@ -814,4 +814,84 @@ test "code that would go on forever is traced in a finite time" {
     Endless.__call__ = Endless()
     Endless()()
     `)
+}
+
+// Ways for the value v to get into the seed s. The statements are separated by " ;; ".
+const carriers = `
+  s = [0, v][1:][0]
+  s = [*[v]][0]
+  s = list({v: 0})[0]
+  s = list({v: 0}.keys())[0]
+  s = dict([("a", v)])["a"]
+  s = ({"a": 0} | {"a": v})["a"]
+  s = {None: v}[None]
+  s = {"a": v}.pop("a")
+  s = {"a": v}.copy()["a"]
+  s = min(set([v]))
+  s = max(0, v)
+  s = max([0, v], key=lambda n: n)
+  s = range(v, v + 1)[0]
+  s = "abc"[v]
+  s = (v).real
+  s = [1, 2].index(v)
+  s = next(itertools.chain([v], [0]))
+  s = next(itertools.islice(itertools.count(v), 1))
+  s = next(itertools.repeat(v))
+  s = next(filter(lambda n: n > v, [1, 2]))
+  s = Random(1).choice([v, 0])
+  s = Random(1).sample([v, 0], 1)[0]
+  s = int.from_bytes(str(v).encode(), "big")
+  s = types.SimpleNamespace(n=v).n
+  s = getattr(types.SimpleNamespace(), "n", v)
+  *_, s = 0, v
+  for _, s in {"a": v}.items(): pass
+  for s in tqdm.tqdm([v]): pass
+  d = {"a": 0} ;; d.update(a=v) ;; s = d["a"]
+  d = [] ;; d.extend([v]) ;; s = d[0]
+  d = [0] ;; d.insert(0, v) ;; s = d[0]
+  d = [1, 2] ;; d.sort(key=lambda n: n * v) ;; s = d[0]
+  d = [] ;; heapq.heappush(d, v) ;; s = heapq.heappop(d)
+  d = np.zeros(1) ;; d.n = v ;; s = d.n
+  class A: n = 0 ;; d = A() ;; setattr(d, "n", v) ;; s = d.n
+  class A: n = 0 ;; d = A() ;; d.__dict__.update(n=v) ;; s = d.n
+  class A: v = v ;; s = A.v
+  class A: n: int = dataclasses.field(default=0) ;; s = dataclasses.replace(A(), n=v).n
+  class A: __getitem__ = lambda self, key: v ;; s = A()[0]
+  class A: __getitem__ = lambda self, key: v ;; s = list(A())[0]
+  class A: __iter__ = lambda self: iter([v]) ;; s = list(A())[0]
+  class A: __next__ = lambda self: v ;; s = next(A())
+  class A: n = functools.cached_property(lambda self: v) ;; s = A().n
+  class A(torch.nn.Module): forward = lambda self: v ;; s = A()()
+  def f(): ;;  for n in range(9): ;;   if n > v: return n ;;  return 0 ;; s = f()
+  def f(): ;;  if sys.argv[1]: ;;   if v: return 1 ;;  return 2 ;; s = f()
+  try: ;;  assert v ;;  s = 1 ;; except AssertionError: s = 2
+  match v: ;;  case 1: s = 1 ;;  case _: s = 2
+  `
+
+// The last line draws from a generator that's seeded with s.
+fn script(carrier: Str, value: Str) -> Text {
+  lines =
+    ["v = {value}"] + carrier.split_text(" ;; ").map(line => Text(line)) + ["Random(s).random()"]
+  "import itertools, functools, heapq, types, dataclasses, tqdm\nfor t in range(9):\n"
+    + lines.map(line => "  {line}").join("\n")
+}
+
+fn verdict(carrier: Str, value: Str) -> (Str, Text) {
+  lines = annotated(script(carrier, value))
+  (carrier, lines.cut_last(' ').1 else "")
+}
+
+test "a seed keeps its source, however it's carried" {
+  for carrier in carriers.lines() {
+    expect verdict(carrier, "int(sys.argv[1])") == (carrier, "repeatable")
+    expect verdict(carrier, "time.time_ns()") == (carrier, "unrepeatable")
+    expect verdict(carrier, "mystery()").1 != "repeatable"
+  }
+}
+
+test "a seed that varies with the trial isn't reported, however it's carried" {
+  for carrier in carriers.lines() {
+    if carrier.contains("Random(1)") { continue }  // That one does repeat.
+    expect (carrier, findings_in(script(carrier, "t"))) == (carrier, [])
+  }
 }
