@@ -220,14 +220,21 @@ pub fn exports(module: Str, name: Str) -> Bool {
 fn shown(name: Str) -> Text { "{name.trim_prefix("builtins.")}()" }
 
 test role {
-  "random.seed"              => :seeds([:python])
-  "numpy.random.seed"        => :seeds([:numpy])
-  "numpy.random.default_rng" => :makes_generator
-  "numpy.random.rand"        => :draws(:numpy)
-  "numpy.mean"               => :computes
-  "torch.nn.Linear"          => :draws(:torch)
-  "torch.cuda.manual_seed"   => :unknown
-  "time.time"                => :reads(:entropy("the clock"))
-  "randomness.seed"          => :may_seed
-  "randomness.mix"           => :unknown
+  "random.seed"                => :seeds([:python])
+  "numpy.random.seed"          => :seeds([:numpy])
+  "numpy.random.default_rng"   => :makes_generator
+  "numpy.random.rand"          => :draws(:numpy)
+  "numpy.mean"                 => :computes
+  "torch.nn.Linear"            => :draws(:torch)
+  "torch.cuda.manual_seed"     => :unknown
+  "tensorflow.random.set_seed" => :seeds([:tensorflow])
+  "tensorflow.random.normal"   => :draws(:tensorflow)
+  "transformers.set_seed"      => :seeds([:python, :numpy, :torch])
+  "torch.random.get_rng_state" => :saves_state(:torch)
+  "torch.nn.init.zeros_"       => :computes
+  "os.path.join"               => :computes
+  "numpy.empty"                => :unknown
+  "time.time"                  => :reads(:entropy("the clock"))
+  "randomness.seed"            => :may_seed
+  "randomness.mix"             => :unknown
 }

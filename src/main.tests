@@ -98,12 +98,12 @@ test "a trace that's cut short says so, and vouches for nothing" with scenarios 
     script.add("def f{level}(): f{level - 1}(); f{level - 1}()\n")
   }
 
-  script.add("random.seed(1)\nf39()\nrandom.random()\n")
+  script.add("random.seed(1)\nf39()\nrandom.random()\nrandom.Random().random()\n")
   with_files([("a.py", script)], () => {
     result = run_command("a.py --effort 100")
     expect result.exit_code == 1 and result.stdout.contains("a.py:1: trace cut short")
     expect result.stdout.ends_with(
-      "1 draw: 0 repeatable, 1 unknown, 0 not repeatable. 2 findings.\n"
+      "2 draws: 0 repeatable, 2 unknown, 0 not repeatable. 2 findings.\n"
     )
   })
 }

@@ -63,32 +63,40 @@ data OpenLoop { site: Site, began: Time }
 
 type Tracer {
   sources: List<Source>,
-  effort: Size,
-  work: Size = 0,
   trace: Trace,
   state: State,
+  time: Time = 0,
+  effort: Size,
+  work: Size = 0,
+
+  // What the code that's running is inside of, the innermost last.
   running: Activation,
-  depths: List<Size> = [0],  // how many sites each one is below
-  sites: Map<(Site, Detail), Site> = Map(),
-  modules: List<Id> = [],
+  callees: List<Callee> = [],
+  recursions: List<Recursion> = [],
+  resumptions: List<Resumption> = [],
   loops: List<OpenLoop> = [],
+  exits: Exits = Exits {},
+  catcher: Catch? = none,
+  collecting: Id? = none,  // what the innermost comprehension is making
+  is_in_thread: Bool = false,
+
+  sites: Map<(Site, Detail), Site> = Map(),
+  depths: List<Size> = [0],            // how many sites each one is below
+  originals: Map<Site, Site> = Map(),  // what each copy was made from
+
+  // The objects that every heap has.
+  modules: List<Id> = [],
   environment: Id = Id { site: root },   // os.environ
   command_line: Id = Id { site: root },  // sys.argv
-  originals: Map<Site, Site> = Map(),    // what each copy was made from
-  given_away: Set<Site> = Set(),         // the generators that a library has had
-  is_in_thread: Bool = false,
+  held: Id = Id { site: root },          // keeps alive the instances that a library was given
+
+  given_away: Set<Site> = Set(),            // the generators that a library has had
   given_at: Map<Site, List<Size>> = Map(),  // the steps at which a library was given each instance
+
+  // These tell which functions no call was found for.
   defined: Set<CodeId> = Set(),
   entered: Set<CodeId> = Set(),
   instantiated: Set<CodeId> = Set(),
-  held: Id = Id { site: root },  // keeps those instances in the heap
-  exits: Exits = Exits {},
-  resumptions: List<Resumption> = [],
-  catcher: Catch? = none,  // the innermost `try`
-  callees: List<Callee> = [],
-  recursions: List<Recursion> = [],
-  collecting: Id? = none,  // what the innermost comprehension is making
-  time: Time = 0,
 }
 
 // The chains of calls can be exponentially many. After `effort` units of work, a function that has

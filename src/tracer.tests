@@ -810,6 +810,9 @@ test "code that would go on forever is traced in a finite time" {
     while mystery():
         node = node.left or node.right or node.parent or node.next
     random.random()  # unrepeatable
+    `)
+  check(`
+    random.random()  # unknown
     class Endless: pass
     Endless.__call__ = Endless()
     Endless()()

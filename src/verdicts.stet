@@ -31,11 +31,16 @@ pub type Verdicts { doubted: Set<Site>, refuted: Set<Site> }
 
 pub fn Verdicts.of(trace: Trace) -> Verdicts {
   var doubted = flow.doubted_draws(trace.steps, :strict)
+  var refuted = flow.doubted_draws(trace.steps, :lenient)
+
+  // The calls that weren't followed may have seeded anything, well or badly.
   for action in trace.actions {
-    if not trace.is_complete_at(action.site) { doubted.add(action.site) }
+    if trace.is_complete_at(action.site) { continue }
+    doubted.add(action.site)
+    refuted.swap_remove(action.site)
   }
 
-  Verdicts { doubted, refuted: flow.doubted_draws(trace.steps, :lenient) }
+  Verdicts { doubted, refuted }
 }
 
 pub fn Verdicts.on(self, draw: Site) -> Verdict {
@@ -115,8 +120,8 @@ fn Verdicts.bad_seed(self, trace: Trace, actions: [Action], verdict: Verdict) ->
 fn Verdicts.cause(self, trace: Trace, visits: [Action], history: History) -> Cause? {
   verdict = @on(visits[0].site)
   if verdict is :repeatable { return none }
+  if not trace.is_complete_at(visits[0].site) { return :cut_short }
   if history.unseeded is some(stream) { return unseeded_cause(trace, stream, visits[0].step) }
-  if verdict is :unknown and not trace.is_complete_at(visits[0].site) { return :cut_short }
   if verdict is :unknown and trace.uncalled_function(visits[0].site) is some(function) {
     return :uncalled(function)
   }

@@ -75,8 +75,7 @@ fn Tracer.call_method(edit self, at: Site, owner: Value, name: Str, arguments: A
   @call(at, @attribute(at, owner, name, is_called: true), arguments)
 }
 
-// A call takes two or three levels of sites. Python gives up at 1,000 calls, and the stack soon
-// after.
+// This keeps the tracer within its stack. A call takes two or three levels of sites.
 const max_site_depth = 1000
 
 fn Tracer.cut_short(edit self, at: Site) -> Value {
