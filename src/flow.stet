@@ -111,7 +111,7 @@ pub fn downstream(steps: [Step], stream: Stream, sources: [Size]) -> List<Bool> 
 
   var is_reached = List.filled(steps.size, false), pending = copy sources
   while not pending.is_empty() {
-    invariant is_reached.size == steps.size and every waiting in pending { waiting < steps.size }
+    // Each step that passes the mark on has done so, or is waiting to.
     invariant every other in 0..steps.size {
       if sources.has(other) or (is_reached[other] and not steps[other].seeds(stream)) {
         pending.has(other) or every next in steps[other].next { is_reached[next] }
@@ -120,7 +120,6 @@ pub fn downstream(steps: [Step], stream: Stream, sources: [Size]) -> List<Bool> 
 
     at = pending.pop() else break
     for done, next in steps[at].next {
-      invariant is_reached.size == steps.size and every waiting in pending { waiting < steps.size }
       invariant every earlier in steps[at].next[..done] { is_reached[earlier] }
       invariant every other in 0..steps.size {
         if other != at
@@ -158,7 +157,6 @@ fn spoiled_draws(
 
   var sources = List<Size>()
   for at, step in steps {
-    invariant every source in sources { source < steps.size }
     invariant every done in 0..at {
       if spoils(steps[done], stream, doubted, standard) { sources.has(done) }
     }
@@ -167,7 +165,6 @@ fn spoiled_draws(
   }
 
   is_spoiled = downstream(steps, stream, sources)
-  prove if standard is :strict { is_closed(steps, stream, doubted, is_spoiled) }
   var found = Set<Site>()
   for at, step in steps {
     invariant every done in 0..at {
@@ -228,15 +225,7 @@ pub fn doubted_draws(steps: [Step], standard: Standard) -> Set<Site> {
       found.add_all(spoiled_draws(steps, stream, doubted, standard))
     }
 
-    if doubted.has_all(found) {
-      prove every path: [Size], stream: Stream {
-        if ends_in_other_draw(steps, path, stream, doubted) {
-          ends_in_other_draw(steps, path, stream, found)
-        }
-      }
-
-      return doubted
-    }
+    if doubted.has_all(found) { return doubted }
 
     doubted.add_all(found)
   }

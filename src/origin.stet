@@ -27,7 +27,10 @@ pub fn Origin.covers(self, other: Origin) -> Bool { other.marks.all(mark => @acc
 pub fn Origin.add(edit self, other: Origin) {
   // A value that's made from two others loses no source of either, and gains none.
   claim every mark in (old @marks) { @marks.has(mark) }
-  claim every mark in other.marks { @accounts_for(mark) }
+  claim every mark in other.marks {
+    @marks.has(mark) or (mark is :unknown(_) and any own in @marks { own is :unknown(_) })
+  }
+
   claim every mark in @marks { (old @marks).has(mark) or other.marks.has(mark) }
 
   // The loop is quadratic, and these two cases are the commonest.
