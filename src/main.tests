@@ -147,3 +147,18 @@ test "the map says where each seed comes from, and whether it changes between tr
     expect run_command("a.py") == CommandResult { exit_code: 1, stdout: trials_report }
   })
 }
+
+const notebook = `
+  {"cells": [{"cell_type": "code", "execution_count": null, "metadata": {}, "outputs": [], "source": ["import random\n", "print(random.random())"]}], "metadata": {}, "nbformat": 4, "nbformat_minor": 4}
+  `
+
+fn refusal(name: Str) -> CommandResult {
+  stderr = "seedtrace: {name}: notebooks can't be read; export it as a script first\n"
+  CommandResult { exit_code: 2, stderr }
+}
+
+test "a notebook is refused" with scenarios {
+  with_files([("study.ipynb", notebook)], () => {
+    expect run_command("study.ipynb") == refusal("study.ipynb")
+  })
+}
