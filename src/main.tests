@@ -162,3 +162,18 @@ test "a notebook is refused" with scenarios {
     expect run_command("study.ipynb") == refusal("study.ipynb")
   })
 }
+
+test "a script is refused just when its name ends in .ipynb, in any letter case" with scenarios {
+  ending = ".{each("i", "I")}{each("pyn", "PYN", "pYn")}{each("b", "B")}"
+  (name, is_notebook) = each(
+    ("a{ending}", true),
+    ("lab/a.py{ending}", true),
+    ("a{ending}.py", false),
+    ("a{ending}/b.py", false),
+  )
+
+  with_files([(name, each(notebook, "x = 1"))], () => {
+    traced = CommandResult { stdout: "No random draws were found.\n" }
+    expect run_command(name) == if is_notebook { refusal(name) } else { traced }
+  })
+}
