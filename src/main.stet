@@ -32,7 +32,15 @@ fn folders(options: Options) -> List<Folder> {
 
 fn main() -> u8 {
   options = cli.read<Options>("seedtrace") catch e { return cli.report(e) }
-  sources = loader.load(options.script.path(), options.script.text(), folders(options)) catch e {
+  name = options.script.text()
+
+  // A notebook's JSON would parse as a Python dict, with no draws in it.
+  if name.lower_ascii().ends_with(".ipynb") {
+    io.print_error("seedtrace: {name}: notebooks can't be read; export it as a script first")
+    return 2
+  }
+
+  sources = loader.load(options.script.path(), name, folders(options)) catch e {
     match e {
       io.Error(error) => io.print_error("seedtrace: {error}")
       NotPython(error) => io.print_error("seedtrace: {error.file}:{error.line}: {error.message}")
