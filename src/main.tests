@@ -177,3 +177,33 @@ test "a script is refused just when its name ends in .ipynb, in any letter case"
     expect run_command(name) == if is_notebook { refusal(name) } else { traced }
   })
 }
+
+fn expect_report(name: Str, script: Str, exit_code: u8, report: Str) {
+  with_files([(name, script)], () => {
+    expect run_command(name) == CommandResult { exit_code, stdout: "{report}\n" }
+  })
+}
+
+test "shuffled folds are a draw from NumPy's shared generator" with scenarios {
+  script = `
+    import random
+    from sklearn.model_selection import KFold
+
+    random.seed(1)
+    folds = KFold(5, shuffle=True)
+    plain = KFold(5)
+    `
+  report = """
+    Python's shared generator (random)
+      folds.py:4  seed  random.seed(1)  fixed at 1
+
+    NumPy's shared generator (numpy.random)
+      folds.py:5  draw  KFold(5, shuffle=True)  NOT REPEATABLE
+
+    folds.py:5: never seeded
+      `KFold(5, shuffle=True)` draws from NumPy's shared generator (numpy.random), which is never seeded. The seed at folds.py:4 is for another generator.
+
+    1 draw: 0 repeatable, 0 unknown, 1 not repeatable. 1 finding.
+    """
+  expect_report("folds.py", script, 1, report)
+}
