@@ -898,3 +898,26 @@ test "a seed that varies with the trial isn't reported, however it's carried" {
     expect (carrier, findings_in(script(carrier, "t"))) == (carrier, [])
   }
 }
+
+test "a K-fold splitter draws as the shuffle splitter does, unless its shuffling is surely off" {
+  splitter = each("KFold", "StratifiedKFold", "GroupKFold", "StratifiedGroupKFold")
+  (shuffling, may_be_on) = each(
+    ("", false),
+    ("shuffle=False,", false),
+    ("shuffle=0,", false),
+    ("shuffle=True,", true),
+    ("True,", true),
+    ("shuffle=mystery(),", true),
+    ("**mystery(),", true),
+  )
+
+  state = each("", "random_state=None", "random_state=1", "random_state=np.random.RandomState()")
+  for seeding in ["random.seed(1)", "np.random.seed(1)"] {
+    start = "from sklearn import model_selection as m; {seeding}\nm."
+    call = "(5, {shuffling} {state})"
+    shuffled = annotated("{start}ShuffleSplit{call}").cut('#').1
+    expect shuffled is not none
+    expect annotated("{start}{splitter}{call}").cut('#').1
+      == if may_be_on { shuffled } else { none }
+  }
+}
