@@ -12,6 +12,7 @@ pub type Role =
   | reads(Mark)               // its result comes from outside the code
   | computes                  // its result depends only on its arguments
   | draws_by_default(Stream)  // unless it's given a generator or a seed
+  | splits_folds              // and draws by default, if it shuffles
   | may_seed                  // in a way that can't be read
   | exits
   | unknown
@@ -100,6 +101,8 @@ const sklearn_draws = words(`
   make_regression make_blobs make_moons make_circles
   `)
 
+const sklearn_folds = words("KFold StratifiedKFold GroupKFold StratifiedGroupKFold")
+
 // What a method of this name draws from, if its object isn't known.
 pub fn stream_of_method(name: Str) -> Stream? {
   match name {
@@ -114,6 +117,7 @@ pub fn stream_of_method(name: Str) -> Stream? {
 fn unlisted_role(name: Str) -> Role {
   (path, last) = name.cut_last('.')
   function = last else name
+  if path.starts_with("sklearn.") and sklearn_folds.has(function) { return :splits_folds }
   if function == "rvs" or (path.starts_with("sklearn.") and sklearn_draws.has(function)) {
     return :draws_by_default(:shared(:numpy))
   }

@@ -48,6 +48,7 @@ fn Tracer.call_library(edit self, at: Site, name: Str, arguments: Arguments) -> 
       @blob(at, drawn.plus(@origin_of_all(arguments)).plus(@turns()))
     }
     :draws_by_default(stream) => @call_unknown(at, arguments, stream)
+    :splits_folds => @split_folds(at, arguments)
     :may_seed => {
       code = copy @trace.places[at].text
       @interfere_with_shared(at, code)
@@ -77,4 +78,16 @@ fn Tracer.call_library(edit self, at: Site, name: Str, arguments: Arguments) -> 
       @call_unknown(at, arguments, if is_shuffled { :shared(:torch) } else { none })
     }
   }
+}
+
+// Older versions of scikit-learn take `shuffle` and `random_state` by position too.
+fn Tracer.split_folds(edit self, at: Site, arguments: Arguments) -> Value {
+  shuffle = arguments.get(1, ["shuffle"]).without(:absent)
+  if shuffle.things.all(thing => @answer(:is_true, thing) == false) {
+    return @unknown(@trace.places[at].text)
+  }
+
+  var given = copy arguments
+  if arguments.positional.get(2) is some(state) { given.named["random_state"] = state }
+  @call_unknown(at, given, :shared(:numpy))
 }
