@@ -1,12 +1,5 @@
 # Notes
 
-## Open questions
-- **Which loop counts the trials?** The spec doesn't say. If loops around a seed have the word
-  "trial" in their header, those do. Otherwise any of them might, so a seed that changes with any
-  of them isn't reported as repeating.
-- **Is an option that may be left out a user-supplied seed?** Only if its default is a seed too.
-  `--seed` with no default is None on one path, and None seeds from the operating system.
-
 ## Rules that must always hold
 1. A draw is called repeatable only if its generator is seeded from fixed or user-supplied values
    on every path.
@@ -16,6 +9,10 @@
 5. My script is only read. It's never run, and no file is changed.
 
 ## Other rules that a user would notice
+- If loops around a seed have the word "trial" in their header, those count the trials. Otherwise any
+  of them might, so a seed that changes with any of them isn't reported as repeating.
+- An option that may be left out is a user-supplied seed only if its default is a seed too. `--seed`
+  with no default is None on one path, and None seeds from the operating system.
 - The command line, the environment, `input()` and the contents of files are user-supplied. A `.get`
   with no default may be None.
 - A test is decided only by a plain constant, such as a `seed=42` that was passed in. Every other arm
