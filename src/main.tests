@@ -207,3 +207,77 @@ test "shuffled folds are a draw from NumPy's shared generator" with scenarios {
     """
   expect_report("folds.py", script, 1, report)
 }
+
+test "threads that share a generator can't be vouched for" with scenarios {
+  script = `
+    import random
+    from concurrent.futures import ThreadPoolExecutor
+
+    def run(trial):
+        return sum(rng.random() for step in range(200000))
+
+    rng = random.Random(1)
+    with ThreadPoolExecutor(4) as pool:
+        print(list(pool.map(run, range(4))))
+    `
+  report = """
+    The generator made at threads.py:7
+      threads.py:7  seed  random.Random(1)  fixed at 1
+      threads.py:5  draw  rng.random()      unknown
+
+    threads.py:5: can't tell (by way of threads.py:9)
+      `rng.random()` is seeded at threads.py:9 from the state that a worker starts with, which can't be followed.
+
+    1 draw: 0 repeatable, 1 unknown, 0 not repeatable. 1 finding.
+    """
+  expect_report("threads.py", script, 1, report)
+}
+
+test "a generator that a worker process inherits can't be vouched for" with scenarios {
+  script = `
+    import random
+    from multiprocessing import Pool
+
+    rng = random.Random(1)
+
+    def run(trial):
+        return sum(rng.random() for step in range(200000))
+
+    if __name__ == "__main__":
+        with Pool(4) as pool:
+            print(pool.map(run, range(8)))
+    `
+  report = """
+    The generator made at forked.py:4
+      forked.py:4  seed  random.Random(1)  fixed at 1
+      forked.py:7  draw  rng.random()      unknown
+
+    forked.py:7: can't tell (by way of forked.py:11)
+      `rng.random()` is seeded at forked.py:11 from the state that a worker starts with, which can't be followed.
+
+    1 draw: 0 repeatable, 1 unknown, 0 not repeatable. 1 finding.
+    """
+  expect_report("forked.py", script, 1, report)
+}
+
+test "a generator that's made for one task stays repeatable" with scenarios {
+  script = `
+    import random
+    from concurrent.futures import ThreadPoolExecutor
+
+    def run(rng):
+        return rng.random()
+
+    with ThreadPoolExecutor(4) as pool:
+        jobs = [pool.submit(run, random.Random(trial)) for trial in range(4)]
+        print([job.result() for job in jobs])
+    `
+  report = """
+    The generator made at own.py:8
+      own.py:8  seed  random.Random(trial)  from fixed values; changes with the loop at own.py:8
+      own.py:5  draw  rng.random()          repeatable, seeded at own.py:8
+
+    1 draw: 1 repeatable, 0 unknown, 0 not repeatable. 0 findings.
+    """
+  expect_report("own.py", script, 0, report)
+}
