@@ -17,6 +17,7 @@ part tracer/inputs
 part tracer/copies
 part tracer/unknown
 part tracer/callbacks
+part tracer/workers
 part tracer/imports
 part tracer/uncalled
 
