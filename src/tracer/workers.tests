@@ -1,0 +1,102 @@
+import ../helpers { annotated }
+
+const prelude = `
+  import copy, functools, joblib, threading, multiprocessing.dummy, multiprocessing.pool
+  from concurrent.futures import ProcessPoolExecutor, ThreadPoolExecutor, as_completed, wait
+  from multiprocessing.pool import ThreadPool, ThreadPool as Pool
+  class Box:
+      def __init__(self, rng): self.rng = rng
+  rng = Random(1)
+  box = Box(rng)
+  `
+
+// Each line calls task(ARG) for four values of t, and waits. Statements are separated by " ;; ".
+const thread_pools = `
+  with ThreadPoolExecutor() as p: [p.submit(task, ARG) for t in range(4)]
+  with ThreadPoolExecutor() as p: p.map(task, [ARG for t in range(4)])
+  list(ThreadPoolExecutor().map(task, (ARG for t in range(4))))
+  p = ThreadPoolExecutor() ;; wait([p.submit(task, ARG) for t in range(4)])
+  Pool().map(task, [ARG for t in range(4)])
+  multiprocessing.dummy.Pool().starmap(task, [(ARG,) for t in range(4)])
+  p = ThreadPool() ;; for t in range(4): p.apply_async(task, (ARG,)) ;; p.close() ;; p.join()
+  ts = [threading.Thread(target=task, args=(ARG,)) for t in range(4)] ;; for t in ts: t.start() ;; for t in ts: t.join()
+  joblib.Parallel(2, prefer="threads")(joblib.delayed(task)(ARG) for t in range(4))
+  `
+
+const process_pools = `
+  with ProcessPoolExecutor(nThreads) as p: [p.submit(task, ARG) for t in range(4)]
+  with ProcessPoolExecutor() as p: [p.submit(task, x=ARG) for t in range(4)]
+  with ProcessPoolExecutor() as p: [p.submit(functools.partial(task, ARG)) for t in range(4)]
+  with ProcessPoolExecutor() as p: p.map(task, [ARG for t in range(4)])
+  multiprocessing.Pool().map(task, [ARG for t in range(4)])
+  list(multiprocessing.Pool().imap_unordered(task, [ARG for t in range(4)]))
+  multiprocessing.get_context("fork").Pool().starmap(task, [(ARG,) for t in range(4)])
+  multiprocessing.Pool().map_async(task, [ARG for t in range(4)]).get()
+  p = multiprocessing.Pool() ;; for t in range(4): p.apply_async(task, (ARG,)).get()
+  for t in range(4): multiprocessing.Process(target=task, kwargs=dict(x=ARG)).start()
+  joblib.Parallel(2)(joblib.delayed(task)(ARG) for t in range(4))
+  `
+
+// An argument that holds the generator GEN, and how the task gets it out.
+const holders: [(Str, Str)] = [
+  ("GEN", "x"),
+  ("Box(GEN)", "x.rng"),
+  ("[t, GEN]", "x[1]"),
+  ("dict(box=Box(GEN))", "x['box'].rng"),
+]
+
+// The task draws on its last line, and the script draws from rng before and after seeding it again.
+fn script(pool: Str, argument: Str, body: Str) -> Text {
+  launch = pool.replace("ARG", argument).replace(" ;; ", "\n")
+  "{prelude}\ndef task(x): {body}\n{launch}\nrng.random()\nrng.seed(2)\nrng.random()"
+}
+
+fn expect_verdicts(script: Str, wanted: Str) {
+  found = annotated(script).lines().filter_map(line => line.cut_text("  # ").1).join("; ")
+  expect (script, found) == (script, wanted)
+}
+
+test "a generator that threads share is unknown, however they reach it, until it's seeded again" {
+  pool = each(thread_pools.lines())
+  wanted = "unknown; unknown; repeatable"
+  for body in ["rng.random()", "box.rng.random()", "rng.seed(1); rng.random()", "mystery(rng)"] {
+    expect_verdicts(script(pool, "t", body), wanted)
+  }
+
+  for (holder, generator) in holders {
+    expect_verdicts(script(pool, holder.replace("GEN", "rng"), "{generator}.random()"), wanted)
+  }
+}
+
+test "a generator that a process inherits is unknown until the task seeds it" {
+  pool = each(process_pools.lines())
+  for generator in ["rng", "box.rng"] {
+    for argument in ["t", "rng"] {
+      expect_verdicts(
+        script(pool, argument, "{generator}.random()"),
+        "unknown; repeatable; repeatable",
+      )
+    }
+
+    expect_verdicts(
+      script(pool, "t", "{generator}.seed(x); {generator}.random(); {generator}.seed()"),
+      "repeatable; repeatable; repeatable",
+    )
+  }
+}
+
+test "a generator that's made in a task, or for one task alone, is repeatable" {
+  pool = each(thread_pools.lines() + process_pools.lines())
+  wanted = "repeatable; repeatable; repeatable"
+  expect_verdicts(script(pool, "t", "Random(x).random()"), wanted)
+  expect_verdicts(
+    script(pool, "t", "g = [Random(x + n) for n in range(3)]; g[0].random(); return g"),
+    wanted,
+  )
+  for (holder, generator) in holders {
+    expect_verdicts(
+      script(pool, holder.replace("GEN", "Random(t)"), "{generator}.random()"),
+      wanted,
+    )
+  }
+}
