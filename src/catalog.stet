@@ -17,6 +17,30 @@ pub type Role =
   | exits
   | unknown
 
+// Who calls a function of the user's. A worker process has its own copy of everything.
+pub table Caller | is_worker: Bool | is_process: Bool {
+  library        | false           | false
+  builtin        | false           | false
+  threads        | true            | false
+  processes      | true            | true  // a pool's, each of which may run many tasks
+  process        | true            | true  // one for each task
+  in_turn        | true            | false  // joblib with one job, which runs each task where it stands
+}
+
+// An executor's `map` returns at once, but that of one of multiprocessing's pools waits.
+pub data Pool { caller: Caller, is_executor: Bool = false }
+
+// The pool that a class of this name makes. multiprocessing.dummy has threads under processes'
+// names.
+pub fn pool(name: Str) -> Pool? {
+  if not name.ends_with("Pool") and not name.ends_with("PoolExecutor") { return none }
+  is_threads = ["Thread", "dummy", "gevent", "Green"].any(word => name.contains(word))
+  Pool {
+    caller: if is_threads { :threads } else { :processes },
+    is_executor: name.ends_with("Executor"),
+  }
+}
+
 fn words(text: Str) -> Set<Text> { Set.of(text.words().map(word => Text(word))) }
 
 // The methods of Python's and NumPy's generators that draw.

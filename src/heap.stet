@@ -1,6 +1,7 @@
 // The script's objects at one point of a run. Modules and calls' frames are objects too, whose
 // fields are their variables. A branch copies the heap, so the parts that it leaves alone are
 // shared.
+import ./catalog { Pool }
 import ./flow { Id }
 import ./origin { Origin, Site }
 import ./syntax { Shape }
@@ -24,6 +25,8 @@ pub type Kind =
   | paused(CodeId)  // a call of a function that yields
   | instance
   | wrapper(Wrapper)
+  | pool(Pool)
+  | task  // one call in a worker
 
 pub type Wrapper = property | static_method | class_method | factory | super | partial | delayed
 

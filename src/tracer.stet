@@ -17,11 +17,12 @@ part tracer/inputs
 part tracer/copies
 part tracer/unknown
 part tracer/callbacks
+part tracer/pools
 part tracer/workers
 part tracer/imports
 part tracer/uncalled
 
-import ./catalog
+import ./catalog { Caller, Pool }
 import ./flow { Event, Id, Library, Step, Stream }
 import ./heap { CodeId, Heap, Key, Kind, Time, Wrapper }
 import ./origin { Mark, Origin, Site }
@@ -79,7 +80,14 @@ type Tracer {
   exits: Exits = Exits {},
   catcher: Catch? = none,
   collecting: Id? = none,  // what the innermost comprehension is making
-  is_in_thread: Bool = false,
+  tasks: List<OpenTask> = [],
+
+  hindsight: Hindsight = Hindsight {},
+  launches: Map<Site, Launch> = Map(),  // for each site that makes tasks
+
+  // What joblib has been told to use by default.
+  joblib_jobs: Value = Value {},
+  joblib_backend: Value = Value {},
 
   sites: Map<(Site, Detail), Site> = Map(),
   depths: List<Size> = [0],            // how many sites each one is below
@@ -105,8 +113,32 @@ type Tracer {
 // cut short.
 pub fn follow(take sources: List<Source>, effort: Size) -> Trace {
   var tracer = Tracer.new(sources, effort)
-  tracer.run_script()
-  take tracer.trace
+  loop {
+    known = copy tracer.hindsight
+    tracer.run_script()
+    if tracer.hindsight == known or not tracer.trace.is_complete_at(root) {
+      return take tracer.trace
+    }
+
+    tracer = tracer.afresh()
+  }
+}
+
+// What later code shows about a task that has been followed already. A script is followed again
+// until nothing is added.
+data Hindsight {
+  callers: Map<Site, Caller> = Map(),  // who runs the calls that joblib.delayed made
+}
+
+// A tracer for the next pass, in which each site means what it did in this one.
+fn Tracer.afresh(take self) -> Tracer {
+  var next = Tracer.new(take @sources, @effort)
+  next.hindsight = take @hindsight
+  next.sites = take @sites
+  next.depths = take @depths
+  next.trace.places = take @trace.places
+  next.trace.uncalled = take @trace.uncalled
+  next
 }
 
 // The site that all the others are below.

@@ -173,7 +173,11 @@ fn Tracer.answer(self, question: Question, thing: Thing) -> Bool? {
   match (question, thing) {
     (_, :unknown | :absent | :part(_)) => none
     (:is_true, :constant(constant)) => is_true(constant)
-    (:is_true, :object(id)) => if @kind(id) is :generator(_) | :function(_) { true } else { none }
+    (:is_true, :object(id)) => if @kind(id) is :generator(_) | :function(_) | :pool(_) {
+      true
+    } else {
+      none
+    }
     (:equals(wanted), :constant(constant)) => is_equal(wanted, constant)
     (:equals(:nothing), :library(name)) => if catalog.is_known(name) { false } else { none }
     (:equals(:nothing), _) => false

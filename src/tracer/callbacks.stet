@@ -1,9 +1,6 @@
 // Functions of the user's that a library calls.
 part of tracer
 
-// Who makes the calls. A worker process has its own copies of the shared generators.
-type Caller = library | builtin | threads | processes
-
 fn Tracer.callables_in(self, value: Value) -> Value {
   things = value.things.filter(thing => match thing {
     :object(id) => @kind(id) is :function(_) | :wrapper(:partial)
@@ -23,6 +20,7 @@ fn Tracer.call_back(
   caller: Caller,
   function: Value,
   arguments: fn(edit Tracer) -> Arguments fails Ended,
+  pool: Site? = none,
 ) -> Value {
   site = @below(at, :role("calls"))
   results = @new_collection(site, :sequence)
@@ -31,7 +29,13 @@ fn Tracer.call_back(
   exits = @repeat(site, Origin {}, tracer => {
     given = arguments(edit tracer)
     tracer.finish(tracer.state)
-    tracer.add_items(results, tracer.call_as(site, caller, function, given))
+    result = if caller.is_worker {
+      tracer.run_task(site, tracer.new_task(site, caller, pool), function, given)
+    } else {
+      tracer.call(site, function, given)
+    }
+
+    tracer.add_items(results, result)
   })
 
   // Nothing says that an unknown library calls it more than once, or that such calls are trials.
@@ -56,6 +60,7 @@ fn Tracer.map_items(
   function: Value,
   columns: [Value],
   is_spread: Bool = false,
+  pool: Site? = none,
 ) -> Value {
   turn = Origin.of(:turn(@below(at, :role("calls"))))
   results = @call_back(at, caller, function, tracer => {
@@ -67,7 +72,7 @@ fn Tracer.map_items(
     }
 
     arguments
-  })
+  }, pool)
 
   @collection_of(
     at,
@@ -122,10 +127,9 @@ fn Tracer.call_higher_order(edit self, at: Site, name: Str, arguments: Arguments
       bound
     }
     "multiprocessing.Process" | "threading.Thread" => {
-      caller: Caller = if name == "threading.Thread" { :threads } else { :processes }
+      caller: Caller = if name == "threading.Thread" { :threads } else { :process }
       target = try arguments.named.get("target")
-      _ = @call_in_worker(at, caller, target, @packed_arguments(at, arguments, none))
-      @unknown(@trace.places[at].text)
+      @call_in_worker(at, caller, none, target, @packed_arguments(at, arguments, none))
     }
     else => none
   }
@@ -151,6 +155,6 @@ fn Tracer.call_partial(edit self, at: Site, partial: Value, arguments: Arguments
     return @call(@below(at, :role("partial")), inner, all)
   }
 
-  @give_away(at, @call_in_worker(at, :processes, inner, all))
-  @unknown(@trace.places[at].text)
+  caller = @hindsight.callers.get(@below(at, :role("worker"))) else Caller.processes
+  @call_in_worker(at, caller, none, inner, all)
 }

@@ -100,6 +100,7 @@ fn Tracer.call_target(edit self, at: Site, callee: Value, arguments: Arguments) 
       :class(_) => @instantiate(at, callee, arguments)
       :wrapper(:partial | :delayed) => @call_partial(at, callee, arguments)
       :instance => @call_instance(at, callee, arguments)
+      :pool(pool) => @call_parallel(at, pool, arguments)
       else => @call_unknown(at, arguments)
     }
     :method(_, _) => {
@@ -143,6 +144,7 @@ fn Tracer.call_member(edit self, at: Site, id: Id, name: Str, arguments: Argumen
       @write(id, :setter, arguments.get(0))
       Value.object(id)
     }
+    :pool(pool) => @call_pool(at, pool, id.site, name, arguments) else @call_unknown(at, arguments)
     :blob => @call_blob(at, id, name, arguments)
     :parser => @call_parser(at, id, name, arguments)
     :collection(_) | :iterator | :instance => @call_collection(at, id, name, arguments)

@@ -45,7 +45,7 @@ fn Tracer.seed_origin(self, seed: Value) -> Origin {
 fn Tracer.seed(edit self, at: Site, stream: Stream, seed: Value) {
   if stream is :system { return }
   var origin = @seed_origin(seed)
-  if @is_in_thread and stream is :shared(_) {
+  if @tasks.any(task => task.caller is :threads) and stream is :shared(_) {
     origin.add(Origin.of(:unknown("the order in which threads run")))
   }
 

@@ -88,7 +88,8 @@ fn Tracer.call_unknown_member(
   name: Str,
   arguments: Arguments,
 ) -> Value {
-  if @call_pool(at, owner, name, arguments) is some(result) { return result }
+  if @call_pool(at, guess_pool(owner), none, name, arguments) is some(result) { return result }
+  if catalog.pool(name) is some(pool) { return @make_pool(at, pool, arguments) }
   if name is "seed" | "manual_seed" | "setstate" | "set_state" {
     @seed_untraced(at, arguments.seed())
     return @unknown(@trace.places[at].text)

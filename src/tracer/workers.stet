@@ -1,87 +1,49 @@
 // Tasks that run in threads and in worker processes.
 part of tracer
 
-fn Tracer.call_as(
-  edit self,
-  at: Site,
-  caller: Caller,
-  function: Value,
-  arguments: Arguments,
-) -> Value {
-  if caller is :processes | :threads {
-    @interfere_with_shared(at, "the state that a worker starts with")
-  }
+// How the tasks from one site are started.
+data Launch { call: Site, caller: Caller, pool: Site? }
 
-  outer = replace(edit @is_in_thread, @is_in_thread or caller is :threads)
+// A task whose code is running.
+data OpenTask { id: Id, caller: Caller }
+
+fn Tracer.new_task(edit self, at: Site, caller: Caller, pool: Site?) -> Id {
+  task = @create(@below(at, :role(caller.name)), :task)
+  @launches[task.site] = Launch { call: at, caller, pool }
+  task
+}
+
+const worker_state = "the state that a worker starts with"
+
+fn Tracer.run_task(edit self, at: Site, task: Id, function: Value, arguments: Arguments) -> Value {
+  @interfere_with_shared(at, worker_state)
+  @tasks.push(OpenTask { id: task, caller: @launches[task.site].caller })
   var result = Value {}
   end = @follow(@state, tracer => result = tracer.call(at, function, arguments))
-  @is_in_thread = outer
+  _ = @tasks.pop()
   @resume(end)
   result
 }
 
-// One call in a worker, which may not have finished when the code after it runs.
+// One call in a worker, which may not have finished when the code after it runs. Returns its task.
 fn Tracer.call_in_worker(
   edit self,
   at: Site,
   caller: Caller,
+  pool: Site?,
   function: Value,
   arguments: Arguments,
 ) -> Value {
   site = @below(at, :role("worker"))
   saved = @save_shared(site, caller)
-
+  task = @new_task(site, caller, pool)
   result = @either(site, Origin {}, [true, false], (tracer, has_run) => {
-    if has_run { tracer.call_as(site, caller, function, arguments) } else { Value {} }
+    if has_run { tracer.run_task(site, task, function, arguments) } else { Value {} }
   })
 
   @restore_shared(site, caller, saved)
-  result
-}
-
-// The arguments of `Process(target=f, args=…, kwargs=…)` or `pool.apply_async(f, args, kwds)`.
-fn Tracer.packed_arguments(
-  edit self,
-  at: Site,
-  arguments: Arguments,
-  position: Size?,
-) -> Arguments {
-  var unpacked = Arguments {}
-  @spread(at, arguments.get(position, ["args"]).without(:absent), edit unpacked)
-  @spread_keyed(
-    at,
-    arguments.get(position.map(first => first + 1), ["kwargs", "kwds"]),
-    edit unpacked,
-  )
-  unpacked
-}
-
-// Returns none if this isn't a pool's way to call a function.
-fn Tracer.call_pool(edit self, at: Site, pool: Origin, name: Str, arguments: Arguments) -> Value? {
-  [function, ..] = arguments.positional else return none
-  if @callables_in(function).things.is_empty() { return none }
-  is_processes = pool.marks.any(
-    mark => mark is :unknown(code) and code.contains("Pool") and not code.contains("Thread")
-  )
-  caller: Caller = if is_processes { :processes } else { :threads }
-  rest = arguments.positional[1..]
-  match name {
-    "map" | "imap" | "imap_unordered" | "map_async" if not rest.is_empty() =>
-      @map_items(at, caller, function, rest)
-    "starmap" | "starmap_async" =>
-      @map_items(at, caller, function, rest.first_items(1), is_spread: true)
-    "submit" | "apply_async" => {
-      given = if name == "submit" {
-        Arguments { ..arguments, positional: rest }
-      } else {
-        @packed_arguments(at, arguments, 1)
-      }
-
-      @give_away(at, @call_in_worker(at, caller, function, given))
-      @unknown(@trace.places[at].text)
-    }
-    else => none
-  }
+  @give_away(at, result)
+  Value.object(task).influenced_by(@unknown(@trace.places[at].text).origin)
 }
 
 // A stream's state at one step, which a later step can go back to.
@@ -98,7 +60,7 @@ fn Tracer.restore(edit self, at: Site, saved: Saved) {
 }
 
 fn Tracer.save_shared(edit self, at: Site, caller: Caller) -> List<Saved> {
-  if caller is :library | :builtin { return [] }
+  if not caller.is_worker { return [] }
   Library.all.map(library => @save(at, :shared(library)))
 }
 
@@ -110,6 +72,6 @@ fn Tracer.restore_shared(edit self, at: Site, caller: Caller, saved: [Saved]) {
     is_used = @trace.actions[first..].any(
       action => action.stream == state.stream and action.deed is :draw | :seeding(_)
     )
-    if caller is :processes or not is_used { @restore(at, state) }
+    if caller is not :threads or not is_used { @restore(at, state) }
   }
 }

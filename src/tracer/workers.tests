@@ -100,3 +100,29 @@ test "a generator that's made in a task, or for one task alone, is repeatable" {
     )
   }
 }
+
+test "a pool has threads or processes by what made it, whatever it's called" {
+  body = "random.seed(x); random.random()"
+  expect_verdicts(
+    script(each(process_pools.lines()), "t", body),
+    "repeatable; repeatable; repeatable",
+  )
+  expect_verdicts(script(each(thread_pools.lines()), "t", body), "unknown; repeatable; repeatable")
+}
+
+test "joblib's tasks are run as its settings say" {
+  (pool, verdict) = each(
+    ("jobs = [JOB] ;; joblib.Parallel(2, 'threading')(jobs)", "unknown"),
+    ("joblib.Parallel(2, backend=mystery())(JOB)", "unknown"),
+    ("with joblib.parallel_backend('threading'): joblib.Parallel()(JOB)", "unknown"),
+    ("with joblib.parallel_config(prefer='threads'): joblib.Parallel(2)(JOB)", "unknown"),
+    ("joblib.Parallel(2, backend='loky')(JOB)", "repeatable"),
+    ("joblib.Parallel(prefer='threads')(JOB)", "repeatable"),
+  )
+
+  launch = pool.replace("JOB", "joblib.delayed(task)(t) for t in range(4)")
+  expect_verdicts(
+    script(launch, "", "random.seed(x); random.random()"),
+    "{verdict}; repeatable; repeatable",
+  )
+}

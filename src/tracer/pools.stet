@@ -1,0 +1,111 @@
+// The libraries' ways to start tasks.
+part of tracer
+
+// Returns none if the name isn't one of those that make a pool or set one up.
+fn Tracer.call_pool_maker(edit self, at: Site, name: Str, arguments: Arguments) -> Value? {
+  match name {
+    "joblib.Parallel" => @make_pool(at, Pool { caller: @joblib_caller(arguments) }, arguments)
+    "joblib.parallel_backend" | "joblib.parallel_config" => {
+      @joblib_jobs.add(arguments.get(1, ["n_jobs"]))
+      if name.ends_with("backend") { @joblib_jobs.add(integer_value(-1)) }
+      @joblib_backend.add(backend_settings(arguments, 0))
+      none
+    }
+    else => @make_pool(at, try catalog.pool(name), arguments)
+  }
+}
+
+fn Tracer.make_pool(edit self, at: Site, pool: Pool, arguments: Arguments) -> Value {
+  origin = @call_unknown(at, arguments).origin
+  Value.of(:object(@create(at, :pool(pool))), origin)
+}
+
+// For a pool that a library made, there's only the code that made it to go by.
+fn guess_pool(owner: Origin) -> Pool {
+  for mark in owner.marks {
+    if mark is :unknown(code) and code.contains("Pool") and not code.contains("Thread") {
+      return Pool { caller: :processes, is_executor: code.contains("Executor") }
+    }
+  }
+
+  Pool { caller: :threads, is_executor: true }
+}
+
+fn backend_settings(arguments: Arguments, position: Size) -> Value {
+  preferences = [arguments.get(none, ["prefer"]), arguments.get(none, ["require"])]
+  arguments.get(position, ["backend"]).plus(either_of(preferences))
+}
+
+// A setting that can't be read may ask for threads.
+fn Tracer.joblib_caller(self, arguments: Arguments) -> Caller {
+  var jobs = arguments.get(0, ["n_jobs"]).or_none()
+  if jobs.may_be_none() { jobs.add(@joblib_jobs) }
+  if jobs.things.all(thing => thing is :absent | :constant(:nothing | :integer(1))) {
+    return :in_turn
+  }
+
+  is_processes = backend_settings(arguments, 1)
+    .plus(@joblib_backend).things
+    .all(
+      thing => thing is :absent
+        | :constant(:nothing | :text("loky" | "multiprocessing" | "processes"))
+    )
+
+  if is_processes { :processes } else { :threads }
+}
+
+// joblib's tasks are followed where they're delayed, which is before it's known who runs them.
+fn Tracer.call_parallel(edit self, at: Site, pool: Pool, arguments: Arguments) -> Value {
+  drained = @drain(at, arguments)
+  for holder in drained.get(0).objects() {
+    for task in @entries(holder).objects().filter(id => @kind(id) is :task) {
+      edit caller = @hindsight.callers.get_or_insert(@launches[task.site].call, pool.caller)
+      if pool.caller is :threads or caller is :in_turn { caller = pool.caller }
+    }
+  }
+
+  @call_unknown(at, drained)
+}
+
+// The arguments of `Process(target=f, args=…, kwargs=…)` or `pool.apply_async(f, args, kwds)`.
+fn Tracer.packed_arguments(
+  edit self,
+  at: Site,
+  arguments: Arguments,
+  position: Size?,
+) -> Arguments {
+  var unpacked = Arguments {}
+  @spread(at, arguments.get(position, ["args"]).without(:absent), edit unpacked)
+  @spread_keyed(
+    at,
+    arguments.get(position.map(first => first + 1), ["kwargs", "kwds"]),
+    edit unpacked,
+  )
+  unpacked
+}
+
+// Returns none if this isn't a pool's way to call a function. `made` is the pool's site, if it's
+// known.
+fn Tracer.call_pool(
+  edit self,
+  at: Site,
+  pool: Pool,
+  made: Site?,
+  name: Str,
+  arguments: Arguments,
+) -> Value? {
+  [function, ..] = arguments.positional else return none
+  if @callables_in(function).things.is_empty() { return none }
+  rest = arguments.positional[1..]
+  match name {
+    "map" | "imap" | "imap_unordered" | "map_async" if not rest.is_empty() =>
+      @map_items(at, pool.caller, function, rest, pool: made)
+    "starmap" | "starmap_async" =>
+      @map_items(at, pool.caller, function, rest.first_items(1), is_spread: true, pool: made)
+    "submit" =>
+      @call_in_worker(at, pool.caller, made, function, Arguments { ..arguments, positional: rest })
+    "apply_async" =>
+      @call_in_worker(at, pool.caller, made, function, @packed_arguments(at, arguments, 1))
+    else => none
+  }
+}
