@@ -6,7 +6,7 @@ import ./origin { Origin, Site }
 import ./repeats
 import ./shifts
 import ./syntax { Constant }
-import ./trace { Action, Trace, family }
+import ./trace { Action, Trace }
 import ./verdicts { Draw, Verdict, Verdicts }
 
 pub data Report { draws: List<Draw>, findings: List<Finding> }
@@ -109,7 +109,7 @@ fn Report.stream_map(self, trace: Trace) -> Text {
     // One call may both seed and draw, as `split(data, random_state=1)` does.
     if action.deed is not :seeding(_) | :left_unseeded | :draw { continue }
     key = (action.site, action.deed is :draw)
-    streams.get_or_insert(family(action.stream), Map()).get_or_insert(key, []).push(action)
+    streams.get_or_insert(trace.family(action.stream), Map()).get_or_insert(key, []).push(action)
   }
 
   var text = ""

@@ -27,6 +27,31 @@ fn Guarded.is_balanced(self, trace: Trace) -> Bool {
   @arms[0].map(site => trace.places[site].text) == @arms[1].map(site => trace.places[site].text)
 }
 
+// The first draw outside the test that can follow one of these steps. It may be a process's, from a
+// copy of the generator.
+fn next_draw(
+  trace: Trace,
+  verdicts: Verdicts,
+  test: Site,
+  stream: Stream,
+  steps: [Size],
+) -> Action? {
+  var reached = Map.of_pairs([(stream, flow.downstream(trace.steps, stream, steps))])
+  for action in trace.actions {
+    if action.deed is not :draw | :handover(_) { continue }
+    source = if action.deed is :handover(from) { from } else { action.stream }
+    is_after = reached.get(source) is some(after) and after[action.step]
+    if not is_after or action.guards.any(guard => guard.site == test) { continue }
+    if action.deed is :draw {
+      if verdicts.on(action.site) is not :unrepeatable { return action }
+    } else if action.stream is :own(id) and trace.sent.has(id.site) {
+      reached[action.stream] = flow.downstream(trace.steps, action.stream, [action.step])
+    }
+  }
+
+  none
+}
+
 pub fn find(trace: Trace, verdicts: Verdicts) -> List<Shift> {
   draws =
     trace.actions.filter(action => action.deed is :draw and action.stream is :shared(_) | :own(_))
@@ -44,14 +69,7 @@ pub fn find(trace: Trace, verdicts: Verdicts) -> List<Shift> {
   var shifts = List<Shift>()
   for (test, stream), guarded in tests {
     if not is_optional(guarded.origin) or guarded.is_balanced(trace) { continue }
-    is_after = flow.downstream(trace.steps, stream, guarded.steps)
-    later = draws.first_where(draw => {
-      is_after[draw.step]
-        and draw.stream == stream
-        and not draw.guards.any(guard => guard.site == test)
-        and verdicts.on(draw.site) is not :unrepeatable
-    }) else continue
-
+    later = next_draw(trace, verdicts, test, stream, guarded.steps) else continue
     optional =
       draws.first_where(draw => draw.step == guarded.steps[0]) else panic("it's a draw's step")
     shifts.push(Shift { test, optional: optional.site, later: later.site })

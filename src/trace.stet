@@ -28,8 +28,8 @@ pub type Deed =
   | interference         // a seeding by code that can't be read
   | restore(step: Size)  // a stream goes back to its state at an earlier step
   | draw
-  | peek      // its state is read, and left as it is
-  | handover  // the latest generator from a site becomes one of the older ones
+  | peek                    // its state is read, and left as it is
+  | handover(from: Stream)  // a generator joins the older ones from its site, or goes to a process
 
 // One visit to a seeding or a draw. A site in a loop is visited several times.
 pub data Action { deed: Deed, stream: Stream, site: Site, step: Size, guards: List<Frozen<Guard>> }
@@ -39,9 +39,10 @@ pub data Trace {
   places: List<Place>,  // one for each site
   steps: List<Step>,
   actions: List<Action>,
-  cut_short: Set<Site>,  // site 0 if the script wasn't followed in full, and any such stand-ins
-  uncalled: Set<Site>,   // stand-ins for the callers that weren't found
-  repeating: Set<Site>,  // the loops that may take more than one turn
+  cut_short: Set<Site>,   // site 0 if the script wasn't followed in full, and any such stand-ins
+  uncalled: Set<Site>,    // stand-ins for the callers that weren't found
+  repeating: Set<Site>,   // the loops that may take more than one turn
+  sent: Map<Site, Site>,  // for each worker process's copy of a generator, the original
 }
 
 pub fn Trace.location(self, site: Site) -> Text {
@@ -49,9 +50,10 @@ pub fn Trace.location(self, site: Site) -> Text {
   "{@files[place.file]}:{place.line}"
 }
 
-// The report shows a site's latest generator and its older ones as one stream.
-pub fn family(stream: Stream) -> Stream {
-  if stream is :own(id) { :own(Id { site: id.site }) } else { stream }
+// The report shows a site's latest generator, its older ones and the processes' copies as one
+// stream.
+pub fn Trace.family(self, stream: Stream) -> Stream {
+  if stream is :own(id) { :own(Id { site: @sent.get(id.site) else id.site }) } else { stream }
 }
 
 // Where a seed comes from, over all the visits to its seeding.

@@ -90,6 +90,7 @@ type Tracer {
   joblib_backend: Value = Value {},
 
   sites: Map<(Site, Detail), Site> = Map(),
+  parents: List<Site> = [root],
   depths: List<Size> = [0],            // how many sites each one is below
   originals: Map<Site, Site> = Map(),  // what each copy was made from
 
@@ -128,6 +129,8 @@ pub fn follow(take sources: List<Source>, effort: Size) -> Trace {
 // until nothing is added.
 data Hindsight {
   callers: Map<Site, Caller> = Map(),  // who runs the calls that joblib.delayed made
+  // for each task, the generators whose state it can't count on
+  doubted: Map<Site, Set<Site>> = Map(),
 }
 
 // A tracer for the next pass, in which each site means what it did in this one.
@@ -135,6 +138,7 @@ fn Tracer.afresh(take self) -> Tracer {
   var next = Tracer.new(take @sources, @effort)
   next.hindsight = take @hindsight
   next.sites = take @sites
+  next.parents = take @parents
   next.depths = take @depths
   next.trace.places = take @trace.places
   next.trace.uncalled = take @trace.uncalled
@@ -153,6 +157,7 @@ fn Tracer.new(take sources: List<Source>, effort: Size) -> Tracer {
     cut_short: Set(),
     uncalled: Set(),
     repeating: Set(),
+    sent: Map(),
   }
 
   var tracer = Tracer {
@@ -211,9 +216,16 @@ fn Tracer.below(edit self, parent: Site, detail: Detail) -> Site {
 fn Tracer.add_site(edit self, parent: Site, detail: Detail, take place: Place) -> Site {
   site = @trace.places.size
   @trace.places.push(place)
+  @parents.push(parent)
   @depths.push(@depths[parent] + 1)
   @sites[(parent, detail)] = site
   site
+}
+
+fn Tracer.is_below(self, site: Site, ancestor: Site) -> Bool {
+  var at = site
+  while @depths[at] > @depths[ancestor] { at = @parents[at] }
+  at == ancestor
 }
 
 fn Tracer.create(edit self, at: Site, kind: Kind, is_many: Bool = false) -> Id {

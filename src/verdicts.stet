@@ -1,7 +1,7 @@
 // Judges each draw of a trace, and looks back from it for its seedings and for what's wrong.
 import ./flow { Standard, Stream }
 import ./origin { Mark, Site }
-import ./trace { Action, Trace, family }
+import ./trace { Action, Trace }
 
 pub table Verdict | word: Str {
   repeatable      | "repeatable"
@@ -74,17 +74,19 @@ fn Past.of(trace: Trace) -> Past {
 }
 
 // The actions on a stream that may lead up to a draw, back to the latest seeding on each path.
-data History { actions: List<Size> = [], unseeded: Stream? = none }
+data History { actions: Set<Size> = Set(), unseeded: Stream? = none }
 
 fn Past.search(self, trace: Trace, stream: Stream, from: [Size], edit history: History) {
-  var is_seen = List.filled(trace.steps.size, false), pending = copy from, handovers = List<Size>()
+  var is_seen = List.filled(trace.steps.size, false), pending = copy from
+  var handovers = Map<Stream, List<Size>>()
   while pending.pop() is some(later) {
     for at in @earlier[later] {
       if replace(edit is_seen[at], true) { continue }
       if at == 0 and stream is :shared(_) | :system { history.unseeded = stream }
       if @action_at.get(at) is some(index) and trace.actions[index].stream == stream {
-        history.actions.push(index)
-        if trace.actions[index].deed is :handover { handovers.push(at) }
+        if history.actions.add(index) and trace.actions[index].deed is :handover(source) {
+          handovers.get_or_insert(source, []).push(at)
+        }
 
         if trace.actions[index].deed is :restore(saved) { pending.push(saved) }
         if trace.actions[index].deed is :left_unseeded { history.unseeded = stream }
@@ -94,13 +96,13 @@ fn Past.search(self, trace: Trace, stream: Stream, from: [Size], edit history: H
     }
   }
 
-  if not handovers.is_empty() { @search(trace, family(stream), handovers, edit history) }
+  for source, steps in handovers { @search(trace, source, steps, edit history) }
 }
 
 fn unseeded_cause(trace: Trace, stream: Stream, first_step: Size) -> Cause {
   seeding = trace.actions.first_where(
-    action => action.deed is :seeding(_) and family(action.stream) == family(stream)
-  ) else return :never_seeded(family(stream))
+    action => action.deed is :seeding(_) and trace.family(action.stream) == trace.family(stream)
+  ) else return :never_seeded(trace.family(stream))
   if seeding.step > first_step {
     :before_seeding(seeding.site)
   } else {
@@ -128,7 +130,7 @@ fn Verdicts.cause(self, trace: Trace, visits: [Action], history: History) -> Cau
 
   if verdict is :unknown and visits.any(visit => visit.stream is :untraced) { return :untraced }
 
-  earlier = history.actions.map(index => trace.actions[index])
+  earlier = history.actions.keys().sorted().map(index => trace.actions[index])
   seedings = earlier.filter(action => action.deed is :seeding(_) | :interference)
   if @bad_seed(trace, seedings, verdict) is some(cause) { return cause }
   for action in earlier + visits {
@@ -159,9 +161,8 @@ pub fn Verdicts.draws(self, trace: Trace) -> List<Draw> {
       past.search(trace, stream, steps, edit history)
     }
 
-    history.actions.sort()
     var seedings = List<Site>()
-    for index in history.actions {
+    for index in history.actions.keys().sorted() {
       if trace.actions[index].deed is :seeding(_) {
         seedings.push_unique(trace.actions[index].site)
       }

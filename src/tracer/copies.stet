@@ -1,36 +1,52 @@
-// copy.copy and copy.deepcopy. A generator's copy is a stream of its own, which starts where it
-// was.
+// copy.copy, copy.deepcopy, and what's sent to a worker process. A generator's copy is a stream of
+// its own, which starts where it was.
 part of tracer
 
-fn Tracer.copy_value(
-  edit self,
-  at: Site,
-  value: Value,
-  is_deep: Bool,
-  edit copies: Map<Id, Id>,
-) -> Value {
+type CopyKind = shallow | deep | sent
+
+// One call's copying, with the copy of each object so far.
+data Copier { at: Site, kind: CopyKind, copies: Map<Id, Id> = Map() }
+
+fn Tracer.copy_value(edit self, value: Value, edit copier: Copier) -> Value {
+  is_sent = copier.kind is :sent
   things = value.things.map(thing => match thing {
-    :object(id) if @kind(id) is :collection(_) | :instance | :blob | :generator(_) => {
-      Thing.object(@copy_object(at, id, is_deep, edit copies))
-    }
+    :object(id) => Thing.object(@copy_object(id, edit copier))
+    :method(receiver, function) if is_sent =>
+      Thing.method(@copy_object(receiver, edit copier), function)
+    :member(id, name) if is_sent => Thing.member(@copy_object(id, edit copier), name)
     else => thing
   })
 
   Value { things, origin: value.origin }
 }
 
-fn Tracer.copy_object(edit self, at: Site, id: Id, is_deep: Bool, edit copies: Map<Id, Id>) -> Id {
-  if copies.get(id) is some(made) { return made }
+// Functions, classes and the like are their own copies.
+fn Tracer.copy_object(edit self, id: Id, edit copier: Copier) -> Id {
+  kind = @kind(id)
+  is_sent = copier.kind is :sent
+  is_copied = kind is :collection(_) | :instance | :blob | :generator(_)
+    or (is_sent and kind is :wrapper(:partial))
+  if not is_copied { return id }
+  if copier.copies.get(id) is some(made) { return made }
 
   // A copy of a copy is filed under the original, or a loop could go on making new sites.
   original = @originals.get(id.site) else id.site
-  made = @create(@below(at, :copy_of(original)), @kind(id), is_many: id.is_older)
+  shown = @trace.sent.get(id.site) else id.site
+  is_hidden = is_sent and kind is :generator(_)
+  site = @below(copier.at, :copy_of(if is_hidden { shown } else { original }))
+  made = @create(site, kind, is_many: id.is_older)
   @originals[made.site] = original
-  copies[id] = made
-  if @kind(id) is :generator(_) { @seed(at, @stream_of(made), @peek(at, @stream_of(id))) }
+  copier.copies[id] = made
+  if is_hidden {
+    @trace.sent[made.site] = shown
+    if @stream_of(id) is :own(_) { @hand_over(site, id, made) }
+  } else if kind is :generator(_) {
+    @seed(copier.at, @stream_of(made), @peek(copier.at, @stream_of(id)))
+  }
+
   for key in @state.heap.keys(id) {
     value = @read(id, key)
-    @write(made, key, if is_deep { @copy_value(at, value, is_deep, edit copies) } else { value })
+    @write(made, key, if copier.kind is :shallow { value } else { @copy_value(value, edit copier) })
   }
 
   made
@@ -39,8 +55,8 @@ fn Tracer.copy_object(edit self, at: Site, id: Id, is_deep: Bool, edit copies: M
 // Returns none if the name isn't one of the functions that copy.
 fn Tracer.call_copier(edit self, at: Site, name: Str, arguments: Arguments) -> Value? {
   if name is not "copy.copy" | "copy.deepcopy" | "dataclasses.replace" { return none }
-  var copies = Map<Id, Id>()
-  made = @copy_value(at, arguments.get(0).without(:absent), name == "copy.deepcopy", edit copies)
+  var copier = Copier { at, kind: if name == "copy.deepcopy" { :deep } else { :shallow } }
+  made = @copy_value(arguments.get(0).without(:absent), edit copier)
   if name == "dataclasses.replace" {
     for field, value in arguments.named { @set_field(made, :name(field), value) }
     for id in made.objects() {

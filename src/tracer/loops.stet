@@ -91,9 +91,7 @@ fn Tracer.age(edit self, at: Site, since: Time) {
   for id in @state.heap.age(since, @tick()) {
     older = Id { ..id, is_older: true }
     if @kind(older) is not :generator(_) { continue }
-    handover = @below(at, :copy_of(id.site))
-    @record(handover, :peek, :own(id), :draw(:own(id), handover))
-    @record(handover, :handover, :own(older), :seed(:own(older), Origin.of(:draw(handover))))
+    @hand_over(@below(at, :copy_of(id.site)), id, older)
   }
 }
 

@@ -6,8 +6,9 @@ fn Arguments.seed(self) -> Value {
 }
 
 fn Tracer.record(edit self, at: Site, deed: Deed, stream: Stream, take event: Event) {
+  if deed is :draw | :seeding(_) { @note_use(stream) }
   before = @state.tip
-  control = if deed is :peek | :handover { Origin {} } else { @state.deciders(0).chance() }
+  control = if deed is :peek | :handover(_) { Origin {} } else { @state.deciders(0).chance() }
   @advance(Step { event, control })
   @trace.actions.push(Action { deed, stream, site: at, step: @state.tip, guards: @state.guards })
 
@@ -15,7 +16,9 @@ fn Tracer.record(edit self, at: Site, deed: Deed, stream: Stream, take event: Ev
 
   // To seed one of many generators leaves the others as they were.
   is_many = stream is :untraced or (stream is :own(id) and id.is_older)
-  if is_many and deed is not :draw | :peek { @state.tip = @join_tips(before, @state.tip) }
+  if is_many and deed is not :draw | :peek | :restore(_) {
+    @state.tip = @join_tips(before, @state.tip)
+  }
 }
 
 fn Tracer.stream_of(self, id: Id) -> Stream {
@@ -57,6 +60,12 @@ fn Tracer.peek(edit self, at: Site, stream: Stream) -> Value {
   site = @below(at, :role("state"))
   @record(site, :peek, stream, :draw(stream, site))
   Value.marked(:draw(site)).influenced_by(@turns())
+}
+
+// One generator carries on from another's state, and the report shows them as one.
+fn Tracer.hand_over(edit self, at: Site, from: Id, to: Id) {
+  @record(at, :peek, :own(from), :draw(:own(from), at))
+  @record(at, :handover(:own(from)), :own(to), :seed(:own(to), Origin.of(:draw(at))))
 }
 
 fn Tracer.draw(edit self, at: Site, stream: Stream, method: Str, arguments: Arguments) -> Value {

@@ -102,10 +102,8 @@ fn Tracer.call_unknown_member(
 fn Tracer.seed_untraced(edit self, at: Site, seed: Value) {
   @seed(at, :untraced, seed)
   for site in copy @given_away {
-    for id in [Id { site }, Id { site, is_older: true }] {
-      if @state.heap.has(id) {
-        @interfere(at, :own(id), "the seeding of an unknown object", is_certain: false)
-      }
+    for id in @live_ids(site) {
+      @interfere(at, :own(id), "the seeding of an unknown object", is_certain: false)
     }
   }
 }

@@ -16,13 +16,68 @@ fn Tracer.new_task(edit self, at: Site, caller: Caller, pool: Site?) -> Id {
 const worker_state = "the state that a worker starts with"
 
 fn Tracer.run_task(edit self, at: Site, task: Id, function: Value, arguments: Arguments) -> Value {
+  if not @launches[task.site].caller.is_process {
+    return @enter_task(at, task, function, arguments)
+  }
+
+  var copier = Copier { at, kind: :sent }
+  sent_function = @copy_value(function, edit copier)
+  var sent = Arguments {
+    positional: arguments.positional.map(value => @copy_value(value, edit copier)),
+    more: @copy_value(arguments.more, edit copier),
+    more_named: @copy_value(arguments.more_named, edit copier),
+  }
+
+  for name, value in arguments.named { sent.named[name] = @copy_value(value, edit copier) }
+
+  // What the task does to the generators that it inherits stays in its process.
+  saved = @doubted_by(task).map(stream => @save(at, stream))
+  result = @enter_task(at, task, sent_function, sent)
+  for state in saved { @restore(at, state) }
+  result
+}
+
+fn Tracer.enter_task(
+  edit self,
+  at: Site,
+  task: Id,
+  function: Value,
+  arguments: Arguments,
+) -> Value {
   @interfere_with_shared(at, worker_state)
+  for stream in @doubted_by(task) { @interfere(at, stream, worker_state) }
   @tasks.push(OpenTask { id: task, caller: @launches[task.site].caller })
   var result = Value {}
   end = @follow(@state, tracer => result = tracer.call(at, function, arguments))
   _ = @tasks.pop()
   @resume(end)
   result
+}
+
+fn Tracer.doubt(edit self, task: Id, generator: Id) {
+  @hindsight.doubted.get_or_insert(task.site, Set()).add(generator.site)
+}
+
+// The generators whose state depends on what the other workers have done when this task starts.
+fn Tracer.doubted_by(self, task: Id) -> List<Stream> {
+  sites = @hindsight.doubted.get(task.site) else return []
+  sites.keys().flat_map(site => @live_ids(site)).map(id => Stream.own(id))
+}
+
+fn Tracer.live_ids(self, site: Site) -> List<Id> {
+  [Id { site }, Id { site, is_older: true }].filter(id => @state.heap.has(id))
+}
+
+// Whether an object was made by a task's own code, or was sent to its process.
+fn Tracer.is_made_in(self, id: Id, task: Id) -> Bool {
+  @is_below(id.site, @launches[task.site].call)
+}
+
+// Called for each draw and seeding.
+fn Tracer.note_use(edit self, stream: Stream) {
+  :own(id) = stream else return
+  process = @tasks.last_where(task => task.caller.is_process)?.id else return
+  if not @is_made_in(id, process) { @doubt(process, id) }
 }
 
 // One call in a worker, which may not have finished when the code after it runs. Returns its task.

@@ -1,4 +1,4 @@
-import ../helpers { annotated }
+import ../helpers { annotated, findings_in }
 
 const prelude = `
   import copy, functools, joblib, threading, multiprocessing.dummy, multiprocessing.pool
@@ -125,4 +125,19 @@ test "joblib's tasks are run as its settings say" {
     script(launch, "", "random.seed(x); random.random()"),
     "{verdict}; repeatable; repeatable",
   )
+}
+
+test "a process gets its arguments as they were, and changes only its own copies" {
+  pool = each(process_pools.lines())
+  expect_verdicts(script(pool, "Random()", "x.random()"), "unrepeatable; repeatable; repeatable")
+  expect_verdicts(
+    script(pool, "box", "x.rng.random(); x.rng.seed(); x.rng = Random()"),
+    "repeatable; repeatable; repeatable",
+  )
+}
+
+test "an optional step shifts what a process draws from its copy" {
+  source =
+    "g = Random(1)\nif sys.argv[1]: g.random()\nPool().apply_async(lambda x: x.random(), [g])"
+  expect findings_in(source) == ["shift 3"]
 }
