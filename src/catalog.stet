@@ -109,6 +109,11 @@ const reading_methods = words(`
   std astype tolist item reshape flatten generate_state
   `)
 
+const whole_readers = words("list tuple set dict sorted sum min max numpy.fromiter")
+
+// Whether a function reads all the items of its first argument.
+pub fn reads_to_end(name: Str) -> Bool { whole_readers.has(name.trim_prefix("builtins.")) }
+
 pub fn is_reading_method(name: Str) -> Bool { reading_methods.has(name) }
 
 // Everything in these is taken to be a function of its arguments, unless it's listed above.

@@ -40,6 +40,8 @@ pub type Key =
   | wrapped
   | starred  // the libraries that a module has imported everything from
   | setter
+  // the tasks that have changed a generator's state, or have only read it
+  | users(is_changing: Bool)
   | name(Text)  // a variable, an attribute, or a dict's entry
   | position(Int)
   | size      // how many entries a collection has

@@ -19,6 +19,8 @@ part tracer/unknown
 part tracer/callbacks
 part tracer/pools
 part tracer/workers
+part tracer/sharing
+part tracer/waiting
 part tracer/imports
 part tracer/uncalled
 
@@ -84,6 +86,8 @@ type Tracer {
 
   hindsight: Hindsight = Hindsight {},
   launches: Map<Site, Launch> = Map(),  // for each site that makes tasks
+  // the tasks that have finished once a collection is read to its end
+  awaited: Map<Site, Set<Site>> = Map(),
 
   // What joblib has been told to use by default.
   joblib_jobs: Value = Value {},
@@ -99,6 +103,7 @@ type Tracer {
   environment: Id = Id { site: root },   // os.environ
   command_line: Id = Id { site: root },  // sys.argv
   held: Id = Id { site: root },          // keeps alive the instances that a library was given
+  workers: Id = Id { site: root },       // holds the tasks that may not have finished
 
   given_away: Set<Site> = Set(),            // the generators that a library has had
   given_at: Map<Site, List<Size>> = Map(),  // the steps at which a library was given each instance
@@ -174,6 +179,7 @@ fn Tracer.new(take sources: List<Source>, effort: Size) -> Tracer {
   }
 
   tracer.held = tracer.create(root, :frame)
+  tracer.workers = tracer.create(tracer.below(root, :role("workers")), :frame)
   tracer.environment = tracer.outside("the environment")
   tracer.command_line = tracer.outside("the command line")
   tracer

@@ -27,6 +27,7 @@ pub fn Value.of(take thing: Thing, take origin: Origin = Origin {}) -> Value {
 }
 
 pub fn Value.object(id: Id) -> Value { Value.of(:object(id)) }
+pub fn Value.objects_of(ids: [Id]) -> Value { Value { things: ids.map(id => Thing.object(id)) } }
 pub fn Value.nothing() -> Value { Value.of(:constant(:nothing)) }
 pub fn Value.marked(take mark: Mark) -> Value { Value.of(:plain, Origin.of(mark)) }
 

@@ -29,13 +29,13 @@ fn Tracer.call_back(
   exits = @repeat(site, Origin {}, tracer => {
     given = arguments(edit tracer)
     tracer.finish(tracer.state)
-    result = if caller.is_worker {
-      tracer.run_task(site, tracer.new_task(site, caller, pool), function, given)
-    } else {
-      tracer.call(site, function, given)
+    if not caller.is_worker {
+      return tracer.add_items(results, tracer.call(site, function, given))
     }
 
-    tracer.add_items(results, result)
+    task = tracer.new_task(site, caller, pool)
+    tracer.add_items(results, tracer.run_task(site, task, function, given))
+    tracer.leave_running(task)
   })
 
   // Nothing says that an unknown library calls it more than once, or that such calls are trials.

@@ -138,13 +138,15 @@ fn Tracer.call_target(edit self, at: Site, callee: Value, arguments: Arguments) 
 }
 
 fn Tracer.call_member(edit self, at: Site, id: Id, name: Str, arguments: Arguments) -> Value {
+  if is_full_wait(name, arguments) { @read_to_end(Value.object(id)) }
   match @kind(id) {
     :generator(_) => @call_generator(at, id, name, arguments)
     :wrapper(:property) if name == "setter" => {
       @write(id, :setter, arguments.get(0))
       Value.object(id)
     }
-    :pool(pool) => @call_pool(at, pool, id.site, name, arguments) else @call_unknown(at, arguments)
+    :pool(pool) => @call_pool_member(at, id, pool, name, arguments)
+    :task => @call_task(at, id, name, arguments)
     :blob => @call_blob(at, id, name, arguments)
     :parser => @call_parser(at, id, name, arguments)
     :collection(_) | :iterator | :instance => @call_collection(at, id, name, arguments)

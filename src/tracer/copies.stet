@@ -39,12 +39,16 @@ fn Tracer.copy_object(edit self, id: Id, edit copier: Copier) -> Id {
   copier.copies[id] = made
   if is_hidden {
     @trace.sent[made.site] = shown
-    if @stream_of(id) is :own(_) { @hand_over(site, id, made) }
+    if @stream_of(id) is :own(_) {
+      @before_reading(:own(id), is_changing: false)
+      @hand_over(site, id, made)
+    }
   } else if kind is :generator(_) {
     @seed(copier.at, @stream_of(made), @peek(copier.at, @stream_of(id)))
   }
 
   for key in @state.heap.keys(id) {
+    if key is :users(_) { continue }
     value = @read(id, key)
     @write(made, key, if copier.kind is :shallow { value } else { @copy_value(value, edit copier) })
   }

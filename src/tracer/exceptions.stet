@@ -51,12 +51,23 @@ fn Tracer.with_cleanup(
 ) {
   outer = replace(edit @exits, Exits {})
   (end, thrown) = @catching(at, body)
-  Exits { returned, broke, continued, .. } = replace(edit @exits, outer)
+  inner = replace(edit @exits, outer)
   _ = @follow(State { ..thrown, guards: thrown.guards[..thrown.guards.size - 1] }, tracer => {
     cleanup(edit tracer)
     tracer.may_throw()
   })
 
+  @clean_up(end, inner, cleanup)
+}
+
+// Runs `cleanup` for the runs that got to the end of a block, and for those that jumped out of it.
+fn Tracer.clean_up(
+  edit self,
+  take end: State?,
+  take exits: Exits,
+  cleanup: fn(edit Tracer) fails Ended,
+) {
+  Exits { returned, broke, continued, .. } = exits
   after_return = @follow(returned, cleanup)
   @exits.returned = @merge(@exits.returned.take(), after_return)
   after_break = @follow(broke, cleanup)

@@ -28,6 +28,7 @@ fn Tracer.origin_of_all(self, arguments: Arguments) -> Origin {
 }
 
 fn Tracer.call_library(edit self, at: Site, name: Str, arguments: Arguments) -> Value {
+  if catalog.reads_to_end(name) { @read_to_end(arguments.get(0)) }
   if @call_higher_order(at, name, arguments) is some(result) { return result }
   if @call_pool_maker(at, name, arguments) is some(result) { return result }
   if @call_builtin(at, name, arguments) is some(result) { return result }

@@ -122,7 +122,7 @@ fn Tracer.for_each(
   size = @size_of(source)
   known_size = if size.constant() is some(:integer(number)) { some(number) } else { none }
   may_be_empty = (known_size else 0) == 0
-  exits = @repeat(at, size.origin, tracer => {
+  var exits = @repeat(at, size.origin, tracer => {
     item = if known_size == 0 { Value {} } else { tracer.items(at, source) }
     if may_be_empty { tracer.finish(tracer.state) }
     if item.things.is_empty() { fail Ended {} }
@@ -133,6 +133,7 @@ fn Tracer.for_each(
     if known_size == 1 and tracer.size_of(source) == size { fail Ended {} }
   })
 
+  exits.finished = @follow(exits.finished.take(), tracer => tracer.read_to_end(source))
   @leave_loop(exits, otherwise)
 }
 

@@ -108,6 +108,10 @@ fn Tracer.manage(edit self, at: Site, manager: Value, target: Target?, body: [St
 
   if own.is_empty() {
     if target is some(named) { @assign(named, manager) }
+    if manager.things is [:object(id)] and @kind(id) is :pool(pool) {
+      return @manage_pool(id, pool, body)
+    }
+
     return @run(body)
   }
 

@@ -61,6 +61,7 @@ fn Tracer.call_parallel(edit self, at: Site, pool: Pool, arguments: Arguments) -
     for task in @entries(holder).objects().filter(id => @kind(id) is :task) {
       edit caller = @hindsight.callers.get_or_insert(@launches[task.site].call, pool.caller)
       if pool.caller is :threads or caller is :in_turn { caller = pool.caller }
+      @wait_for_sites(Set.of([task.site]))
     }
   }
 
@@ -84,6 +85,20 @@ fn Tracer.packed_arguments(
   unpacked
 }
 
+fn Tracer.call_pool_member(
+  edit self,
+  at: Site,
+  id: Id,
+  pool: Pool,
+  name: Str,
+  arguments: Arguments,
+) -> Value {
+  if @call_pool(at, pool, id.site, name, arguments) is some(result) { return result }
+  is_patient = arguments.get(0, ["wait"]).things is [:absent] | [:constant(:truth(true))]
+  if name is "join" | "shutdown" and is_patient { @wait_for_pool(id) }
+  @call_unknown(at, arguments)
+}
+
 // Returns none if this isn't a pool's way to call a function. `made` is the pool's site, if it's
 // known.
 fn Tracer.call_pool(
@@ -98,10 +113,14 @@ fn Tracer.call_pool(
   if @callables_in(function).things.is_empty() { return none }
   rest = arguments.positional[1..]
   match name {
-    "map" | "imap" | "imap_unordered" | "map_async" if not rest.is_empty() =>
-      @map_items(at, pool.caller, function, rest, pool: made)
-    "starmap" | "starmap_async" =>
-      @map_items(at, pool.caller, function, rest.first_items(1), is_spread: true, pool: made)
+    "map" | "imap" | "imap_unordered" | "map_async" | "starmap" | "starmap_async"
+        if not rest.is_empty() => {
+      is_spread = name.starts_with("star")
+      columns = if is_spread { rest[..1] } else { rest }
+      results = @map_items(at, pool.caller, function, columns, is_spread, made)
+      @start_map(at, results, is_lazy: pool.is_executor or name is not "map" | "starmap")
+      results
+    }
     "submit" =>
       @call_in_worker(at, pool.caller, made, function, Arguments { ..arguments, positional: rest })
     "apply_async" =>

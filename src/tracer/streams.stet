@@ -6,7 +6,7 @@ fn Arguments.seed(self) -> Value {
 }
 
 fn Tracer.record(edit self, at: Site, deed: Deed, stream: Stream, take event: Event) {
-  if deed is :draw | :seeding(_) { @note_use(stream) }
+  if deed is :draw { @before_reading(stream, is_changing: true) }
   before = @state.tip
   control = if deed is :peek | :handover(_) { Origin {} } else { @state.deciders(0).chance() }
   @advance(Step { event, control })
@@ -53,10 +53,12 @@ fn Tracer.seed(edit self, at: Site, stream: Stream, seed: Value) {
   }
 
   @record(at, :seeding(seed.constant()), stream, :seed(stream, origin))
+  @after_seeding(stream)
 }
 
 // Reads a stream's state. It's as repeatable as a draw would be.
-fn Tracer.peek(edit self, at: Site, stream: Stream) -> Value {
+fn Tracer.peek(edit self, at: Site, stream: Stream, is_spawning: Bool = false) -> Value {
+  @before_reading(stream, is_changing: is_spawning)  // Each spawning gives other children.
   site = @below(at, :role("state"))
   @record(site, :peek, stream, :draw(stream, site))
   Value.marked(:draw(site)).influenced_by(@turns())
@@ -128,7 +130,8 @@ fn Tracer.call_generator(edit self, at: Site, id: Id, name: Str, arguments: Argu
     "getstate" | "get_state" | "initial_seed" => @peek(at, stream)
     "spawn" | "jumped" => {
       child = @create(at, @kind(id), is_many: name == "spawn")
-      @seed(at, @stream_of(child), @peek(at, stream).influenced_by(@origin_of_all(arguments)))
+      state = @peek(at, stream, is_spawning: name == "spawn")
+      @seed(at, @stream_of(child), state.influenced_by(@origin_of_all(arguments)))
       if name == "jumped" { return Value.object(child) }
       @collection_of(at, :collection(:sequence), Value.object(child), Value.of(:plain))
     }

@@ -1,15 +1,15 @@
 // Tasks that run in threads and in worker processes.
 part of tracer
 
-// How the tasks from one site are started.
-data Launch { call: Site, caller: Caller, pool: Site? }
+// How the tasks from one site are started, and which of the shared generators they use.
+data Launch { call: Site, caller: Caller, pool: Site?, libraries: Set<Library> = Set() }
 
-// A task whose code is running.
-data OpenTask { id: Id, caller: Caller }
+// A task whose code is running. It has used these generators from outside it, and changed some.
+data OpenTask { id: Id, caller: Caller, used: Map<Id, Bool> = Map() }
 
 fn Tracer.new_task(edit self, at: Site, caller: Caller, pool: Site?) -> Id {
-  task = @create(@below(at, :role(caller.name)), :task)
-  @launches[task.site] = Launch { call: at, caller, pool }
+  task = @create(@below(at, :role("{caller.name} {pool else root}")), :task)
+  _ = @launches.get_or_insert(task.site, Launch { call: at, caller, pool })
   task
 }
 
@@ -32,7 +32,10 @@ fn Tracer.run_task(edit self, at: Site, task: Id, function: Value, arguments: Ar
 
   // What the task does to the generators that it inherits stays in its process.
   saved = @doubted_by(task).map(stream => @save(at, stream))
+  running = @unfinished()
+  @set_unfinished([])
   result = @enter_task(at, task, sent_function, sent)
+  @set_unfinished(running)
   for state in saved { @restore(at, state) }
   result
 }
@@ -49,35 +52,10 @@ fn Tracer.enter_task(
   @tasks.push(OpenTask { id: task, caller: @launches[task.site].caller })
   var result = Value {}
   end = @follow(@state, tracer => result = tracer.call(at, function, arguments))
-  _ = @tasks.pop()
+  open = @tasks.pop() else panic("each task takes itself off")
   @resume(end)
+  if open.caller is :threads { @note_users(open) }
   result
-}
-
-fn Tracer.doubt(edit self, task: Id, generator: Id) {
-  @hindsight.doubted.get_or_insert(task.site, Set()).add(generator.site)
-}
-
-// The generators whose state depends on what the other workers have done when this task starts.
-fn Tracer.doubted_by(self, task: Id) -> List<Stream> {
-  sites = @hindsight.doubted.get(task.site) else return []
-  sites.keys().flat_map(site => @live_ids(site)).map(id => Stream.own(id))
-}
-
-fn Tracer.live_ids(self, site: Site) -> List<Id> {
-  [Id { site }, Id { site, is_older: true }].filter(id => @state.heap.has(id))
-}
-
-// Whether an object was made by a task's own code, or was sent to its process.
-fn Tracer.is_made_in(self, id: Id, task: Id) -> Bool {
-  @is_below(id.site, @launches[task.site].call)
-}
-
-// Called for each draw and seeding.
-fn Tracer.note_use(edit self, stream: Stream) {
-  :own(id) = stream else return
-  process = @tasks.last_where(task => task.caller.is_process)?.id else return
-  if not @is_made_in(id, process) { @doubt(process, id) }
 }
 
 // One call in a worker, which may not have finished when the code after it runs. Returns its task.
@@ -97,6 +75,7 @@ fn Tracer.call_in_worker(
   })
 
   @restore_shared(site, caller, saved)
+  @leave_running(task)
   @give_away(at, result)
   Value.object(task).influenced_by(@unknown(@trace.places[at].text).origin)
 }

@@ -1,4 +1,4 @@
-import ../helpers { annotated, findings_in }
+import ../helpers { annotated, check, findings_in }
 
 const prelude = `
   import copy, functools, joblib, threading, multiprocessing.dummy, multiprocessing.pool
@@ -140,4 +140,53 @@ test "an optional step shifts what a process draws from its copy" {
   source =
     "g = Random(1)\nif sys.argv[1]: g.random()\nPool().apply_async(lambda x: x.random(), [g])"
   expect findings_in(source) == ["shift 3"]
+}
+
+test "seeding a generator helps only once the threads that use it have finished" {
+  (launch, has_finished) = each(
+    ("job = threading.Thread(target=task, args=[1]) ;; job.start() ;; job.join()", true),
+    ("job = threading.Thread(target=task, args=[1]) ;; job.start() ;; job.join(5)", false),
+    ("job = ThreadPoolExecutor().submit(task, 1) ;; job.result()", true),
+    ("job = ThreadPoolExecutor().submit(task, 1) ;; mystery() and job.result()", false),
+    ("p = ThreadPoolExecutor() ;; p.map(task, range(4))", false),
+    ("p = ThreadPoolExecutor() ;; p.map(task, range(4)) ;; p.shutdown()", true),
+    ("p = ThreadPoolExecutor() ;; p.map(task, range(4)) ;; p.shutdown(wait=False)", false),
+    ("p = ThreadPoolExecutor() ;; for r in p.map(task, range(4)): pass", true),
+    ("p = ThreadPoolExecutor() ;; for r in p.map(task, range(4)): break", false),
+    ("p = ThreadPoolExecutor() ;; p.map(task, range(4)) ;; with ThreadPoolExecutor(): pass", false),
+    ("def f(): ;;  with ThreadPoolExecutor() as p: return p.map(task, range(4)) ;; f()", true),
+    ("with ThreadPool() as p: p.map_async(task, range(4))", false),
+    ("with ThreadPool() as p: p.map_async(task, range(4)).wait()", true),
+  )
+
+  generator = each("rng", "random")
+  source = script(launch, "", "{generator}.random()")
+    .replace("rng.seed(2)\nrng", "{generator}.seed(2)\n{generator}")
+  expect annotated(source).ends_with(if has_finished { "# repeatable" } else { "# unknown" })
+}
+
+test "a lone thread shares a generator only if the script uses it meanwhile" {
+  check(`
+    import threading
+    a, b = Random(1), Random(2)
+    def first():
+        a.random()  # repeatable
+    def second():
+        b.random()  # unknown
+    one, two = threading.Thread(target=first), threading.Thread(target=second)
+    one.start(); two.start()
+    b.random()  # unknown
+    one.join(); two.join()
+    a.random()  # repeatable
+    b.random()  # unknown
+    `)
+}
+
+test "threads may all read a generator's state, but not spawn from it" {
+  pool = each(thread_pools.lines())
+  expect_verdicts(
+    script(pool, "t", "copy.deepcopy(rng).random()"),
+    "repeatable; repeatable; repeatable",
+  )
+  expect_verdicts(script(pool, "t", "rng.spawn(1)[0].random()"), "unknown; unknown; repeatable")
 }

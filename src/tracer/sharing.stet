@@ -1,0 +1,97 @@
+// Which generators a task shares with others, so that what it draws depends on how they're
+// scheduled.
+part of tracer
+
+fn Tracer.doubt(edit self, task: Id, generator: Id) {
+  @hindsight.doubted.get_or_insert(task.site, Set()).add(generator.site)
+}
+
+// The generators whose state depends on what the other workers have done when this task starts.
+fn Tracer.doubted_by(self, task: Id) -> List<Stream> {
+  sites = @hindsight.doubted.get(task.site) else return []
+  sites.keys().flat_map(site => @live_ids(site)).map(id => Stream.own(id))
+}
+
+fn Tracer.live_ids(self, site: Site) -> List<Id> {
+  [Id { site }, Id { site, is_older: true }].filter(id => @state.heap.has(id))
+}
+
+// Whether an object was made by a task's own code, or was sent to its process.
+fn Tracer.is_made_in(self, id: Id, task: Id) -> Bool {
+  @is_below(id.site, @launches[task.site].call)
+}
+
+fn Tracer.is_thread(self, task: Id) -> Bool { @launches[task.site].caller is :threads }
+
+// The unfinished threads, but for those from the same sites as the tasks whose code this is.
+fn Tracer.other_threads(self) -> List<Id> {
+  @unfinished()
+    .filter(task => @is_thread(task) and not @tasks.any(open => open.id.site == task.site))
+}
+
+// The tasks whose use of a generator clashes with this one.
+fn Tracer.rivals(self, generator: Id, is_changing: Bool) -> List<Id> {
+  changers = @read(generator, :users(true)).objects()
+  if is_changing { changers + @read(generator, :users(false)).objects() } else { changers }
+}
+
+// Notes that the running code reads or changes a stream's state. Returns the call that started a
+// thread which may change it at the same time.
+fn Tracer.note_use(edit self, stream: Stream, is_changing: Bool) -> Site? {
+  for at in reverse 0..@tasks.size {
+    OpenTask { id: task, caller, .. } = @tasks[at]
+    if stream is :shared(library) { @launches[task.site].libraries.add(library) }
+    if stream is :own(id) and not @is_made_in(id, task) {
+      edit has_changed = @tasks[at].used.get_or_insert(id, false)
+      has_changed = has_changed or is_changing
+      if caller.is_process and is_changing { @doubt(task, id) }
+    }
+
+    if caller.is_process { break }
+  }
+
+  others = @other_threads()
+  rival = match stream {
+    :shared(library) => others.first_where(task => @launches[task.site].libraries.has(library))
+    :own(id) => {
+      for task in @rivals(id, is_changing) {
+        if others.has(task) { @doubt(task, id) }
+      }
+
+      others.first_where(task => @rivals(id, is_changing: false).has(task))
+    }
+    :system | :untraced => none
+  }
+
+  @launches[(try rival).site].call
+}
+
+fn Tracer.before_reading(edit self, stream: Stream, is_changing: Bool) {
+  // A shared generator has been unknown since the thread started.
+  if @note_use(stream, is_changing) is some(call) and stream is :own(_) {
+    @interfere(call, stream, worker_state)
+  }
+}
+
+// To seed a generator does no good while another thread may use it.
+fn Tracer.after_seeding(edit self, stream: Stream) {
+  rival = @note_use(stream, is_changing: true)
+  if @tasks.last() is some(task) and task.caller is :threads and @doubted_by(task.id).has(stream) {
+    @interfere(@launches[task.id.site].call, stream, worker_state)
+  } else if rival is some(call) {
+    @interfere(call, stream, worker_state, is_certain: false)
+  }
+}
+
+// Called as a thread's task ends. Two threads that use one generator share it, whenever they run.
+fn Tracer.note_users(edit self, task: OpenTask) {
+  for id, is_changing in task.used {
+    if not @state.heap.has(id) { continue }
+    for rival in @rivals(id, is_changing) {
+      @doubt(rival, id)
+      @doubt(task.id, id)
+    }
+
+    @state.heap.write(id, :users(is_changing), Value.object(task.id), is_certain: false, @tick())
+  }
+}

@@ -1,0 +1,63 @@
+// A task may be running from the call that makes it until the script has surely waited for it.
+part of tracer
+
+fn Tracer.unfinished(self) -> List<Id> { @read(@workers, :any_item).objects() }
+
+fn Tracer.set_unfinished(edit self, tasks: [Id]) {
+  if tasks == @unfinished() { return }
+  @state.heap.write(@workers, :any_item, Value.objects_of(tasks), is_certain: true, @tick())
+}
+
+fn Tracer.leave_running(edit self, task: Id) {
+  var tasks = @unfinished()
+  tasks.push_unique(task)
+  @set_unfinished(tasks)
+}
+
+fn Tracer.wait_for_sites(edit self, sites: Set<Site>) {
+  @set_unfinished(@unfinished().filter(task => not sites.has(task.site)))
+}
+
+fn Tracer.wait_for_pool(edit self, pool: Id) {
+  if pool.is_older { return }
+  @set_unfinished(@unfinished().filter(task => @launches[task.site].pool != pool.site))
+}
+
+// A wait that's given a time limit may end first.
+fn is_full_wait(name: Str, arguments: Arguments) -> Bool {
+  name is "join" | "result" | "exception" | "get" | "wait"
+    and arguments.all().all(value => value.things is [] | [:constant(:nothing)])
+}
+
+fn Tracer.call_task(edit self, at: Site, task: Id, name: Str, arguments: Arguments) -> Value {
+  if is_full_wait(name, arguments) and not task.is_older {
+    @set_unfinished(@unfinished().filter(other => other != task))
+  }
+
+  @call_unknown(at, arguments)
+}
+
+// Some of a pool's maps return at once, and their results wait for the tasks as they're read.
+fn Tracer.start_map(edit self, at: Site, results: Value, is_lazy: Bool) {
+  call = @below(at, :role("calls"))
+  tasks = Set.of(@unfinished().map(task => task.site).filter(site => @launches[site].call == call))
+  if not is_lazy { return @wait_for_sites(tasks) }
+  for id in results.objects() { @awaited[id.site] = copy tasks }
+}
+
+fn Tracer.awaited_by(self, value: Value) -> Set<Site> {
+  [:object(id)] = value.things else return Set()
+  if id.is_older { Set() } else { @awaited.get(id.site) else Set() }
+}
+
+fn Tracer.read_to_end(edit self, value: Value) { @wait_for_sites(@awaited_by(value)) }
+
+// Leaving a `with` waits for an executor's tasks and kills a pool's processes, but not its threads.
+fn Tracer.manage_pool(edit self, id: Id, pool: Pool, body: [Statement]) {
+  outer = replace(edit @exits, Exits {})
+  end = @follow(@state, tracer => tracer.run(body))
+  inner = replace(edit @exits, outer)
+  @clean_up(end, inner, tracer => {
+    if pool.is_executor or pool.caller.is_process { tracer.wait_for_pool(id) }
+  })
+}
