@@ -114,6 +114,11 @@ const whole_readers = words("list tuple set dict sorted sum min max numpy.fromit
 // Whether a function reads all the items of its first argument.
 pub fn reads_to_end(name: Str) -> Bool { whole_readers.has(name.trim_prefix("builtins.")) }
 
+// Whether a function's result has each item of its arguments once.
+pub fn is_view(name: Str) -> Bool {
+  name.trim_prefix("builtins.") is "list" | "tuple" | "reversed" | "enumerate" | "zip"
+}
+
 pub fn is_reading_method(name: Str) -> Bool { reading_methods.has(name) }
 
 // Everything in these is taken to be a function of its arguments, unless it's listed above.

@@ -48,7 +48,8 @@ pub type Key =
   | any_key   // a dict's keys that aren't known
   | any_item  // the entries whose keys aren't known
 
-data Slot { value: Frozen<Value>, written: Time }
+// Nothing that a slot held before it was `assigned` is still in it.
+data Slot { value: Frozen<Value>, written: Time, assigned: Time }
 data Object { kind: Kind, born: Time, changed: Time, slots: Map<Key, Slot> }
 data Bucket { changed: Time, objects: Map<Id, Frozen<Object>> }
 
@@ -92,6 +93,19 @@ pub fn Heap.keys(self, id: Id) -> List<Key> { @object(id).slots.keys() }
 
 pub fn Heap.ids(self) -> List<Id> { @changed_since(0).sorted_by(id => Int(id.site)) }
 
+// These objects and all that they hold, but not the frames that their functions were defined in.
+pub fn Heap.reach(self, from: [Id]) -> Set<Id> {
+  var reached = Set<Id>(), pending = from.filter(id => @has(id))
+  while pending.pop() is some(id) {
+    if not reached.add(id) { continue }
+    for key, slot in @object(id).slots {
+      if key is not :parent | :users(_) { pending.append(slot.value.references()) }
+    }
+  }
+
+  reached
+}
+
 // Makes one object, or with `is_many` an Id that stands for any number of them.
 pub fn Heap.create(edit self, site: Site, kind: Kind, now: Time, is_many: Bool = false) -> Id {
   id = Id { site, is_older: is_many or @has(Id { site }) }
@@ -107,10 +121,20 @@ pub fn Heap.read(self, id: Id, key: Key) -> Value {
   slot.value.value
 }
 
+pub fn Heap.assigned(self, id: Id, key: Key) -> Time {
+  @object(id).slots.get(key)?.assigned else @born(id)
+}
+
 // Only a write that's certain, to an Id that stands for one object, replaces what was there.
 pub fn Heap.write(edit self, id: Id, key: Key, take value: Value, is_certain: Bool, now: Time) {
-  stored = if is_certain and not id.is_older { value } else { @read(id, key).plus(value) }
-  @change(id, now, object => object.slots[key] = Slot { value: Frozen.of(stored), written: now })
+  is_replaced = is_certain and not id.is_older
+  stored = if is_replaced { value } else { @read(id, key).plus(value) }
+  assigned = if is_replaced { now } else { @assigned(id, key) }
+  @change(id, now, object => object.slots[key] = Slot {
+    value: Frozen.of(stored),
+    written: now,
+    assigned,
+  })
 }
 
 // Keeps only the things that passed a test. That isn't a write, so a loop doesn't see a change.
@@ -134,13 +158,14 @@ fn Object.join(edit self, other: Object, decider: Origin, now: Time) {
 
     either =
       slot.value.plus(if theirs is some(their) { their.value.value } else { Value.of(:absent) })
-    slot = Slot { value: Frozen.of(either.influenced_by(decider)), written: now }
+    assigned = min(slot.assigned, theirs?.assigned else slot.assigned)
+    slot = Slot { value: Frozen.of(either.influenced_by(decider)), written: now, assigned }
   }
 
   for key, theirs in other.slots {
     if @slots.has(key) { continue }
     either = theirs.value.plus(Value.of(:absent))
-    @slots[key] = Slot { value: Frozen.of(either.influenced_by(decider)), written: now }
+    @slots[key] = Slot { ..theirs, value: Frozen.of(either.influenced_by(decider)), written: now }
   }
 }
 
@@ -198,7 +223,7 @@ fn Heap.change_written(edit self, since: Time, now: Time, change: nonblocking fn
       now,
       object => for _, edit slot in object.slots {
         if slot.written > since {
-          slot = Slot { value: Frozen.of(change(slot.value)), written: now }
+          slot = Slot { ..slot, value: Frozen.of(change(slot.value)), written: now }
         }
       },
     )

@@ -20,6 +20,7 @@ part tracer/callbacks
 part tracer/pools
 part tracer/workers
 part tracer/sharing
+part tracer/dealing
 part tracer/waiting
 part tracer/imports
 part tracer/uncalled
@@ -63,7 +64,15 @@ data State {
 // The code that's running.
 data Activation { module: Size, frame: Id, context: Site }
 
-data OpenLoop { site: Site, began: Time }
+data OpenLoop {
+  site: Site,
+  began: Time,
+  depth: Size,    // how many guards a turn starts with
+  source: Value,  // what it takes its items from
+  turn_began: Time = 0,
+  fetched: Set<Id> = Set(),    // what this turn has read from variables that were set before it
+  awaited: Set<Site> = Set(),  // the tasks that it waits for, one on each turn
+}
 
 type Tracer {
   sources: List<Source>,
@@ -88,6 +97,10 @@ type Tracer {
   launches: Map<Site, Launch> = Map(),  // for each site that makes tasks
   // the tasks that have finished once a collection is read to its end
   awaited: Map<Site, Set<Site>> = Map(),
+
+  // For a collection and what it holds, whether no two of its entries lead to the same such object.
+  singles: Map<(Site, Site), Bool> = Map(),
+  mixed: Set<Site> = Set(),  // the collections and objects for which that's no longer known
 
   // What joblib has been told to use by default.
   joblib_jobs: Value = Value {},
@@ -126,6 +139,11 @@ pub fn follow(take sources: List<Source>, effort: Size) -> Trace {
       return take tracer.trace
     }
 
+    // Until it was known that there are workers, their objects weren't told apart.
+    if not known.has_workers {
+      tracer.hindsight = Hindsight { has_workers: true, callers: tracer.hindsight.callers }
+    }
+
     tracer = tracer.afresh()
   }
 }
@@ -133,6 +151,7 @@ pub fn follow(take sources: List<Source>, effort: Size) -> Trace {
 // What later code shows about a task that has been followed already. A script is followed again
 // until nothing is added.
 data Hindsight {
+  has_workers: Bool = false,
   callers: Map<Site, Caller> = Map(),  // who runs the calls that joblib.delayed made
   // for each task, the generators whose state it can't count on
   doubted: Map<Site, Set<Site>> = Map(),

@@ -155,7 +155,7 @@ fn Tracer.call_collection(edit self, at: Site, id: Id, name: Str, arguments: Arg
   first = arguments.get(0).without(:absent)
   fallback = arguments.get(1, ["default"])
   match name {
-    "append" | "add" => @add_items(id, first)
+    "append" | "add" => @add_item(id, first)
     "insert" | "appendleft" => {
       @add_items(id, arguments.positional.last() else first)
       @loosen(id, if name == "insert" { @origin_of(first) } else { Origin {} })
@@ -191,8 +191,13 @@ fn Tracer.call_collection(edit self, at: Site, id: Id, name: Str, arguments: Arg
     }
     "reverse" | "rotate" | "remove" | "discard" | "clear" => @loosen(id, @origin_of_all(arguments))
     "keys" => return @collection_of(at, :collection(:sequence), @keys_of(id), @size_of(whole))
-    "values" => return @collection_of(at, :collection(:sequence), @entries(id), @size_of(whole))
-    "items" => return @rows(at, [@keys_of(id), @entries(id)], @size_of(whole))
+    "values" => return @view_of(
+      at,
+      [whole],
+      @collection_of(at, :collection(:sequence), @entries(id), @size_of(whole)),
+    )
+    "items" =>
+      return @view_of(at, [whole], @rows(at, [@keys_of(id), @entries(id)], @size_of(whole)))
     "copy" | "union" | "difference" | "intersection" =>
       return @combine(at, [whole] + arguments.positional)
     "index" | "count" => return Value.of(:plain, @origin_of(whole).plus(@origin_of_all(arguments)))

@@ -13,28 +13,29 @@ fn Tracer.callables_in(self, value: Value) -> Value {
   Value { things, origin: value.origin }
 }
 
-// Calls a function any number of times, and returns all that it may return.
+// Calls a function any number of times, and returns a list of what it returns.
 fn Tracer.call_back(
   edit self,
   at: Site,
   caller: Caller,
   function: Value,
   arguments: fn(edit Tracer) -> Arguments fails Ended,
+  source: Value = Value {},
   pool: Site? = none,
-) -> Value {
+) -> Id {
   site = @below(at, :role("calls"))
   results = @new_collection(site, :sequence)
   saved = @save_shared(site, caller)
 
-  exits = @repeat(site, Origin {}, tracer => {
+  exits = @repeat(site, Origin {}, (copy source).plus(function), tracer => {
     given = arguments(edit tracer)
     tracer.finish(tracer.state)
     if not caller.is_worker {
-      return tracer.add_items(results, tracer.call(site, function, given))
+      return tracer.add_item(results, tracer.call(site, function, given))
     }
 
     task = tracer.new_task(site, caller, pool)
-    tracer.add_items(results, tracer.run_task(site, task, function, given))
+    tracer.add_item(results, tracer.run_task(site, task, function, given))
     tracer.leave_running(task)
   })
 
@@ -42,14 +43,14 @@ fn Tracer.call_back(
   if caller is :library { _ = @trace.repeating.swap_remove(site) }
   @resume(exits.finished)
   @restore_shared(site, caller, saved)
-  @entries(results)
+  results
 }
 
 // The user's functions among a call's arguments get whatever the library gives them.
 fn Tracer.call_back_all(edit self, at: Site, arguments: Arguments) -> Value {
   functions = @callables_in(either_of(arguments.all()))
   if functions.things.is_empty() { return Value {} }
-  @call_back(at, :library, Value { things: functions.things }, _ => Arguments {})
+  @entries(@call_back(at, :library, Value { things: functions.things }, _ => Arguments {}))
 }
 
 // Calls a function on the items of some collections, as map does.
@@ -72,13 +73,13 @@ fn Tracer.map_items(
     }
 
     arguments
-  }, pool)
+  }, either_of(columns), pool)
 
-  @collection_of(
+  size = Value.of(:plain, @size_of(either_of(columns)).origin)
+  @view_of(
     at,
-    :collection(:sequence),
-    results,
-    Value.of(:plain, @size_of(either_of(columns)).origin),
+    [Value.object(results)],
+    @collection_of(at, :collection(:sequence), @entries(results), size),
   )
 }
 
@@ -109,7 +110,7 @@ fn Tracer.call_higher_order(edit self, at: Site, name: Str, arguments: Arguments
     "collections.defaultdict" => {
       id = @new_collection(at, :mapping)
       if not first.without(:constant(:nothing)).things.is_empty() {
-        @add_items(id, @call_back(at, :library, first, _ => Arguments {}))
+        @add_items(id, @entries(@call_back(at, :library, first, _ => Arguments {})))
       }
 
       Value.object(id)

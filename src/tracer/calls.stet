@@ -117,6 +117,7 @@ fn Tracer.call_target(edit self, at: Site, callee: Value, arguments: Arguments) 
     }
     :member(_, name) => {
       owners = callee.references()
+      if is_full_wait(name, arguments) { @note_wait(callee) }
 
       // An older Id stands for many objects, so chance may choose among them too.
       options = if owners is [only]

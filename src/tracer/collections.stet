@@ -47,13 +47,21 @@ fn Tracer.resize(edit self, id: Id, cause: Origin = Origin {}) {
 
 // Adds an item of a literal.
 fn Tracer.push(edit self, id: Id, item: Value) {
-  size = @exact_size(id) else return @add_items(id, item)
-  if @kind(id) != :collection(:sequence) or size >= max_positions { return @add_items(id, item) }
+  size = @exact_size(id) else return @add_item(id, item)
+  if @kind(id) != :collection(:sequence) or size >= max_positions { return @add_item(id, item) }
+  @note_entry(id, item)
   @write(id, :position(size), item)
   @write(id, :size, integer_value(size + 1))
 }
 
+fn Tracer.add_item(edit self, id: Id, item: Value) {
+  @note_entry(id, item)
+  @write(id, :any_item, item, is_certain: false)
+  @resize(id)
+}
+
 fn Tracer.add_items(edit self, id: Id, items: Value, count: Origin = Origin {}) {
+  @mixed.add(id.site)
   @write(id, :any_item, items, is_certain: false)
   @resize(id, count)
 }
@@ -100,10 +108,12 @@ fn Tracer.entry(self, id: Id, key: Value) -> Value {
 
 fn Tracer.set_entry(edit self, id: Id, key: Value, value: Value, is_certain: Bool = true) {
   if @slot_for(id, key) is some(slot) {
+    @note_entry(id, value)
     @write(id, slot, value, is_certain)
     if @kind(id) is :collection(:mapping) { @resize(id) }
   } else {
-    @add_items(id, value.influenced_by(@origin_of(key)))
+    @note_entry(id, key)
+    @add_item(id, value.influenced_by(@origin_of(key)))
     if @kind(id) is :collection(:mapping) { @write(id, :any_key, key, is_certain: false) }
   }
 }
@@ -119,6 +129,7 @@ fn Tracer.loosen(edit self, id: Id, cause: Origin) {
 }
 
 fn Tracer.update(edit self, at: Site, id: Id, source: Value) {
+  if not source.objects().is_empty() { @mixed.add(id.site) }
   for thing in source.things {
     if thing is :object(from) and @kind(from) is :collection(:mapping) | :instance {
       for key in @entry_keys(from) + [:any_key] {

@@ -12,7 +12,11 @@ fn Tracer.evaluate(edit self, expression: Expression) -> Value {
 fn Tracer.value_of(edit self, expression: Expression) -> Value {
   match expression {
     :constant(constant) => Value.of(:constant(constant))
-    :variable(variable) => @variable(variable)
+    :variable(variable) => {
+      value = @variable(variable)
+      @note_fetch(variable, value)
+      value
+    }
     :attribute(spot, owner, name) => {
       value = @evaluate(owner)
       @attribute(@site(spot), value, name, is_called: false)

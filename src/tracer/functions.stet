@@ -18,6 +18,10 @@ fn Tracer.field(self, owner: Value, key: Key) -> Value {
 
 fn Tracer.set_field(edit self, owner: Value, key: Key, value: Value) {
   for id in owner.objects() {
+    if id.is_older and @kind(id) is :instance {
+      @mixed.extend(value.references().filter(held => held.is_older).map(held => held.site))
+    }
+
     is_certain = owner.things.size == 1 and not id.is_older and @kind(id) is not :blob
     @write(
       id,
@@ -195,7 +199,7 @@ fn Tracer.recurse(edit self, context: Site, callee: Callee, bindings: Bindings) 
   for (key, value) in bindings { @write(pending, key, copy value) }
   index = @recursions.size
   @recursions.push(Recursion { callee, pending })
-  exits = @repeat(context, Origin {}, tracer => {
+  exits = @repeat(context, Origin {}, Value.object(pending), tracer => {
     tracer.recursions[index].head = tracer.state
     joined = bindings.map(((key, _)) => (key, tracer.read(pending, key)))
     end = tracer.follow(tracer.state, inner => {

@@ -31,7 +31,11 @@ fn Tracer.call_library(edit self, at: Site, name: Str, arguments: Arguments) -> 
   if catalog.reads_to_end(name) { @read_to_end(arguments.get(0)) }
   if @call_higher_order(at, name, arguments) is some(result) { return result }
   if @call_pool_maker(at, name, arguments) is some(result) { return result }
-  if @call_builtin(at, name, arguments) is some(result) { return result }
+  if @call_waiter(at, name, arguments) is some(result) { return result }
+  if @call_builtin(at, name, arguments) is some(result) {
+    return if catalog.is_view(name) { @view_of(at, arguments.positional, result) } else { result }
+  }
+
   if @call_reflection(at, name, arguments) is some(result) { return result }
   if @call_input(at, name, arguments) is some(result) { return result }
   if @call_copier(at, name, arguments) is some(result) { return result }

@@ -15,18 +15,22 @@ fn Tracer.repeat(
   edit self,
   at: Site,
   take length: Origin,
+  take source: Value,
   turn: fn(edit Tracer) fails Ended,
 ) -> Exits {
   outer = replace(edit @exits, Exits {})
   guards = copy @state.guards
   began = @tick()
-  @loops.push(OpenLoop { site: at, began })
+  level = @loops.size
+  @loops.push(OpenLoop { site: at, began, depth: guards.size + 1, source })
   var count = length
   loop {
     @state.guards = guards + [Frozen.of(Guard { site: at, arm: 0, kind: :turns, origin: count })]
     @advance(Step { event: :pass })
     head = copy @state
     since = @tick()
+    @loops[level].turn_began = since
+    @loops[level].fetched.clear()
     @state = @follow(head, turn) else break
     @trace.repeating.add(at)
     @age(at, since)
@@ -48,7 +52,7 @@ fn Tracer.repeat(
     @state.heap = grown
   }
 
-  _ = @loops.pop()
+  open = @loops.remove(level)
   count = count.within(@open_loops())
   inner = replace(edit @exits, outer)
   if @after_loop(inner.returned, began, count) is some(returned) {
@@ -65,6 +69,11 @@ fn Tracer.repeat(
     broke: @after_loop(inner.broke, began, count),
     finished: @after_loop(inner.finished, began, count),
   }
+
+  exits.finished = @follow(exits.finished.take(), tracer => {
+    tracer.wait_for_sites(open.awaited)
+    tracer.read_to_end(open.source)
+  })
 
   // If there are two ways out, the count also decides which is taken.
   is_either = exits.broke is not none and exits.finished is not none
@@ -122,7 +131,7 @@ fn Tracer.for_each(
   size = @size_of(source)
   known_size = if size.constant() is some(:integer(number)) { some(number) } else { none }
   may_be_empty = (known_size else 0) == 0
-  var exits = @repeat(at, size.origin, tracer => {
+  exits = @repeat(at, size.origin, source, tracer => {
     item = if known_size == 0 { Value {} } else { tracer.items(at, source) }
     if may_be_empty { tracer.finish(tracer.state) }
     if item.things.is_empty() { fail Ended {} }
@@ -133,12 +142,11 @@ fn Tracer.for_each(
     if known_size == 1 and tracer.size_of(source) == size { fail Ended {} }
   })
 
-  exits.finished = @follow(exits.finished.take(), tracer => tracer.read_to_end(source))
   @leave_loop(exits, otherwise)
 }
 
 fn Tracer.repeat_while(edit self, at: Site, test: Test, body: [Statement], otherwise: [Statement]) {
-  exits = @repeat(at, Origin {}, tracer => {
+  exits = @repeat(at, Origin {}, Value {}, tracer => {
     depth = tracer.state.guards.size
     Outcomes { yes, no } = tracer.split(test)
     tracer.finish(no)

@@ -83,15 +83,30 @@ fn Tracer.after_seeding(edit self, stream: Stream) {
   }
 }
 
+// A paused function is followed from its start each time, so its generators seem new when they
+// aren't. The function stands in for them.
+fn Tracer.keepers(self, generator: Id) -> List<Id> {
+  var site = generator.site, keepers = [generator].filter(id => @state.heap.has(id))
+  while not @is_below(@running.context, site) {
+    keepers.append(@live_ids(site).filter(id => @kind(id) is :paused(_)))
+    site = @parents[site]
+  }
+
+  keepers
+}
+
 // Called as a thread's task ends. Two threads that use one generator share it, whenever they run.
 fn Tracer.note_users(edit self, task: OpenTask) {
-  for id, is_changing in task.used {
-    if not @state.heap.has(id) { continue }
-    for rival in @rivals(id, is_changing) {
-      @doubt(rival, id)
-      @doubt(task.id, id)
-    }
+  common = @common_since(0)
+  for generator, is_changing in task.used {
+    for id in @keepers(generator) {
+      for rival in @rivals(id, is_changing) {
+        if rival.site == task.id.site and not common.has(id) { continue }
+        @doubt(rival, generator)
+        @doubt(task.id, generator)
+      }
 
-    @state.heap.write(id, :users(is_changing), Value.object(task.id), is_certain: false, @tick())
+      @state.heap.write(id, :users(is_changing), Value.object(task.id), is_certain: false, @tick())
+    }
   }
 }

@@ -133,7 +133,9 @@ fn Tracer.call_generator(edit self, at: Site, id: Id, name: Str, arguments: Argu
       state = @peek(at, stream, is_spawning: name == "spawn")
       @seed(at, @stream_of(child), state.influenced_by(@origin_of_all(arguments)))
       if name == "jumped" { return Value.object(child) }
-      @collection_of(at, :collection(:sequence), Value.object(child), Value.of(:plain))
+      children = @collection_of(at, :collection(:sequence), Value.object(child), Value.of(:plain))
+      for list in children.objects() { @note_single(list, child, is_single: true) }
+      children
     }
     else => @draw(at, stream, name, arguments)
   }

@@ -37,6 +37,38 @@ fn Tracer.call_task(edit self, at: Site, task: Id, name: Str, arguments: Argumen
   @call_unknown(at, arguments)
 }
 
+// The sites of the tasks that are surely all in this collection.
+fn Tracer.tasks_in(self, list: Value) -> Set<Site> {
+  if list.things.size != 1 { return Set() }
+  Set.of(@dealt(list).filter(id => @kind(id) is :task).map(task => task.site))
+}
+
+// A loop that waits for its item on every turn has waited for them all by its end.
+fn Tracer.note_wait(edit self, item: Value) {
+  open = @loops.last() else return
+  if @state.guards.size != open.depth or not item.origin.changes_with(open.site) { return }
+  waited = item.references().filter(id => @kind(id) is :task).map(task => task.site)
+  if waited.is_empty() { return }
+  listed = @tasks_in(open.source)
+  @loops[@loops.size - 1].awaited.extend(waited.filter(site => listed.has(site)))
+}
+
+// Returns none if the name isn't one of the functions that wait for a list of tasks.
+fn Tracer.call_waiter(edit self, at: Site, name: Str, arguments: Arguments) -> Value? {
+  if name is not "concurrent.futures.wait" | "concurrent.futures.as_completed" { return none }
+  is_patient = arguments.positional.size == 1 and arguments.named.is_empty()
+  tasks = if is_patient { @tasks_in(arguments.get(0)) } else { Set() }
+  result = @call_unknown(at, arguments)
+  if name.ends_with("wait") {
+    @wait_for_sites(tasks)
+    return result
+  }
+
+  completed = @collection_of(at, :collection(:sequence), result, Value.of(:plain, result.origin))
+  for id in completed.objects() { @awaited[id.site] = copy tasks }
+  completed
+}
+
 // Some of a pool's maps return at once, and their results wait for the tasks as they're read.
 fn Tracer.start_map(edit self, at: Site, results: Value, is_lazy: Bool) {
   call = @below(at, :role("calls"))

@@ -1,15 +1,28 @@
 // Tasks that run in threads and in worker processes.
 part of tracer
 
-// How the tasks from one site are started, and which of the shared generators they use.
-data Launch { call: Site, caller: Caller, pool: Site?, libraries: Set<Library> = Set() }
+// How the tasks from one site are started.
+data Launch {
+  call: Site,
+  caller: Caller,
+  pool: Site?,
+  depth: Size,                      // how many guards it's under
+  libraries: Set<Library> = Set(),  // the shared generators that they use
+}
 
 // A task whose code is running. It has used these generators from outside it, and changed some.
 data OpenTask { id: Id, caller: Caller, used: Map<Id, Bool> = Map() }
 
 fn Tracer.new_task(edit self, at: Site, caller: Caller, pool: Site?) -> Id {
+  @hindsight.has_workers = true
   task = @create(@below(at, :role("{caller.name} {pool else root}")), :task)
-  _ = @launches.get_or_insert(task.site, Launch { call: at, caller, pool })
+  _ = @launches.get_or_insert(task.site, Launch {
+    call: at,
+    caller,
+    pool,
+    depth: @state.guards.size,
+  })
+
   task
 }
 

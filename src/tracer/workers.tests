@@ -155,12 +155,27 @@ test "seeding a generator helps only once the threads that use it have finished"
     ("p = ThreadPoolExecutor() ;; for r in p.map(task, range(4)): break", false),
     ("p = ThreadPoolExecutor() ;; p.map(task, range(4)) ;; with ThreadPoolExecutor(): pass", false),
     ("def f(): ;;  with ThreadPoolExecutor() as p: return p.map(task, range(4)) ;; f()", true),
+    ("js = JOBS ;; for j in js: j.result()", true),
+    ("js = JOBS ;; [j.result() for i, j in enumerate(js)]", true),
+    ("js = JOBS ;; for j in as_completed(js): pass", true),
+    ("js = \{ThreadPoolExecutor().submit(task, t): t for t in range(4)} ;; wait(js)", true),
+    ("js = JOBS ;; wait(js, timeout=1)", false),
+    ("js = JOBS ;; js[0].result()", false),
+    ("js = JOBS ;; for j in js[:2]: j.result()", false),
+    ("js = JOBS ;; for j in js: mystery() and j.result()", false),
+    ("js = JOBS ;; for j in js: js[0].result()", false),
+    ("js = JOBS ;; js.pop() ;; for j in js: j.result()", false),
+    (
+      "js = [] ;; for t in range(4): ;;  j = Pool().apply_async(task, [t]) ;;  if t: js.append(j) ;; for j in js: j.get()",
+      false,
+    ),
     ("with ThreadPool() as p: p.map_async(task, range(4))", false),
     ("with ThreadPool() as p: p.map_async(task, range(4)).wait()", true),
   )
 
   generator = each("rng", "random")
-  source = script(launch, "", "{generator}.random()")
+  jobs = "[ThreadPoolExecutor().submit(task, t) for t in range(4)]"
+  source = script(launch.replace("JOBS", jobs), "", "{generator}.random()")
     .replace("rng.seed(2)\nrng", "{generator}.seed(2)\n{generator}")
   expect annotated(source).ends_with(if has_finished { "# repeatable" } else { "# unknown" })
 }
@@ -189,4 +204,42 @@ test "threads may all read a generator's state, but not spawn from it" {
     "repeatable; repeatable; repeatable",
   )
   expect_verdicts(script(pool, "t", "rng.spawn(1)[0].random()"), "unknown; unknown; repeatable")
+}
+
+// The verdict on a task that draws from its argument, or from the generator in it.
+fn handed(launch: Str) -> Text {
+  start = "p = ThreadPoolExecutor() ;; gs = [Random(n) for n in range(4)]"
+  source = script("{start} ;; {launch}", "", "(x.rng if isinstance(x, Box) else x).random()")
+  annotated(source).lines().filter_map(line => line.cut_text("  # ").1)[0]
+}
+
+test handed {
+  "p.map(task, gs)"                                        => "repeatable"
+  "p.map(task, [Random(1), Random(2)])"                    => "repeatable"
+  "p.map(task, np.random.default_rng(1).spawn(4))"         => "repeatable"
+  "p.map(task, map(Random, range(4)))"                     => "repeatable"
+  "p.map(task, [Box(g) for g in gs])"                      => "repeatable"
+  "for g in gs: p.submit(task, g)"                         => "repeatable"
+  "for t, g in zip(range(4), reversed(gs)): p.submit(task, Box(g))" => "repeatable"
+  "for g in \{n: Random(n) for n in range(4)}.values(): p.submit(task, g)" => "repeatable"
+  "hs = [] ;; for n in range(4): hs.append(Random(n)) ;; p.map(task, hs)" => "repeatable"
+  "for n in range(4): p.map(task, [Random(n + k) for k in range(4)])" => "repeatable"
+  "for n in range(4): p.submit(task, rng.spawn(1)[0])"     => "repeatable"
+  "p.submit(task, Random(1)) ;; p.submit(task, Random(2))" => "repeatable"
+
+  "p.submit(task, rng) ;; p.submit(task, box)"             => "unknown"
+  "p.map(task, [rng, rng])"                                => "unknown"
+  "p.map(task, gs * 2)"                                    => "unknown"
+  "p.map(task, [g for g in gs for k in range(2)])"         => "unknown"
+  "import itertools ;; p.map(task, itertools.cycle(gs))"   => "unknown"
+  "gs.append(gs[0]) ;; p.map(task, gs)"                    => "unknown"
+  "gs[1] = gs[0] ;; p.map(task, gs)"                       => "unknown"
+  "gs += gs ;; p.map(task, gs)"                            => "unknown"
+  "bs = [Box(Random(n)) for n in range(4)] ;; bs[1].rng = bs[0].rng ;; p.map(task, bs)" => "unknown"
+  "for n in range(4): p.map(task, gs)"                     => "unknown"
+  "for g in gs: p.submit(task, gs[0])"                     => "unknown"
+  "for g in gs: ;;  for k in range(2): p.submit(task, g)"  => "unknown"
+  "for n in range(8): p.submit(task, gs[n % 4])"           => "unknown"
+  "for n in range(4): ;;  if n % 2 == 0: g = Random(n) ;;  p.submit(task, g)" => "unknown"
+  "def same(): ;;  g = Random(1) ;;  while True: yield g ;; p.map(task, same())" => "unknown"
 }
