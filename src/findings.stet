@@ -25,6 +25,7 @@ pub fn source(trace: Trace, mark: Mark) -> Text? {
   match mark {
     :option(name) | :file(name) | :machine(name) | :entropy(name) => name
     :unknown(code) => "{shortened(code)}, which can't be followed"
+    :race(_) => "the order in which the workers run, which can't be followed"
     :draw(site) => "the generator used at {trace.location(site)}"
     :turn(_) => none
   }

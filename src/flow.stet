@@ -76,7 +76,7 @@ pub spec fn ends_in_other_draw(
 pub fn is_reliable(mark: Mark, doubted: Set<Site>, standard: Standard) -> Bool {
   match mark {
     :option(_) | :file(_) | :turn(_) => true
-    :machine(_) | :unknown(_) => standard is :lenient
+    :machine(_) | :unknown(_) | :race(_) => standard is :lenient
     :entropy(_) => false
     :draw(site) => not doubted.has(site)
   }

@@ -9,6 +9,7 @@ pub type Mark =
   | file(Text)     // the contents of a file
   | machine(Text)  // a question about the machine, such as whether a file exists
   | unknown(Text)  // something that the tracer can't follow
+  | race(Site)     // the order in which the workers that this call starts happen to run
   | entropy(Text)  // something that's new in each run, such as the clock
   | draw(Site)     // a random draw
   | turn(Site)     // the value may change from one turn of this loop to the next

@@ -53,7 +53,12 @@ fn seed_note(trace: Trace, visits: [Action]) -> Text {
     .filter(around => origin.changes_with(around.site))
     .map(around => trace.location(around.site))
   trend = if not changing.is_empty() {
-    verb = if origin.marks.any(mark => mark is :unknown(_)) { "may change" } else { "changes" }
+    verb = if origin.marks.any(mark => mark is :unknown(_) | :race(_)) {
+      "may change"
+    } else {
+      "changes"
+    }
+
     "; {verb} with the loop at {Set.of(changing).keys().join(" and ")}"
   } else if loops.is_empty() {
     ""

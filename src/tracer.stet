@@ -21,6 +21,7 @@ part tracer/pools
 part tracer/workers
 part tracer/sharing
 part tracer/dealing
+part tracer/races
 part tracer/waiting
 part tracer/imports
 part tracer/uncalled
@@ -94,7 +95,8 @@ type Tracer {
   tasks: List<OpenTask> = [],
 
   hindsight: Hindsight = Hindsight {},
-  launches: Map<Site, Launch> = Map(),  // for each site that makes tasks
+  launches: Map<Site, Launch> = Map(),           // for each site that makes tasks
+  writers: Map<(Site, Key), Set<Site>> = Map(),  // the tasks that write each slot from outside them
   // the tasks that have finished once a collection is read to its end
   awaited: Map<Site, Set<Site>> = Map(),
 
@@ -152,7 +154,8 @@ pub fn follow(take sources: List<Source>, effort: Size) -> Trace {
 // until nothing is added.
 data Hindsight {
   has_workers: Bool = false,
-  callers: Map<Site, Caller> = Map(),  // who runs the calls that joblib.delayed made
+  unsteady: Set<(Site, Site, Key)> = Set(),  // a thread, and a slot that others write while it runs
+  callers: Map<Site, Caller> = Map(),        // who runs the calls that joblib.delayed made
   // for each task, the generators whose state it can't count on
   doubted: Map<Site, Set<Site>> = Map(),
 }
@@ -259,11 +262,20 @@ fn Tracer.create(edit self, at: Site, kind: Kind, is_many: Bool = false) -> Id {
 }
 
 fn Tracer.kind(self, id: Id) -> Kind { @state.heap.kind(id) }
-fn Tracer.read(self, id: Id, key: Key) -> Value { @state.heap.read(id, key) }
+
+fn Tracer.read(self, id: Id, key: Key) -> Value {
+  value = @state.heap.read(id, key)
+  if @hindsight.has_workers { value.influenced_by(@race_on(id, key)) } else { value }
+}
 
 fn Tracer.write(edit self, id: Id, key: Key, take value: Value, is_certain: Bool = true) {
   Value { things, origin } = value
-  current = Value { things, origin: origin.within(@open_loops()) }
+  var current = Value { things, origin: origin.within(@open_loops()) }
+  if @hindsight.has_workers {
+    @note_write(id, key)
+    current.origin.add(@race_in_thread(id, key))
+  }
+
   @state.heap.write(id, key, current, is_certain, @tick())
 }
 

@@ -186,7 +186,8 @@ fn Tracer.items_of(edit self, at: Site, thing: Thing) -> Value {
       :collection(:mapping) => @keys_of(id)
       :collection(:set) => @entries(id).influenced_by(Origin.of(:unknown(set_order)))
       :collection(:sequence) => @entries(id)
-      :iterator => @entries(id).influenced_by(@turns_since(@state.heap.born(id)))
+      :iterator =>
+        @entries(id).influenced_by(@turns_since(@state.heap.born(id)).plus(@take_from(id)))
       else => @produce(at, id)
     }
     :constant(:nothing) | :absent => Value {}

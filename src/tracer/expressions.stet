@@ -2,6 +2,7 @@ part of tracer
 
 fn Tracer.evaluate(edit self, expression: Expression) -> Value {
   value = @value_of(expression)
+  if @hindsight.has_workers { @doubt_if_raced(value) }
 
   // Values are merged by comparing their parts in pairs.
   parts = value.things.size + value.origin.marks.size

@@ -38,7 +38,7 @@ fn Tracer.unpause(edit self, id: Id, stop: Stop) -> Value {
   @resume(end)
   @state.guards = guards
   _ = @state.heap.sweep(since, items, @tick())
-  items.influenced_by(turns)
+  items.influenced_by(turns.plus(@take_from(id)))
 }
 
 fn Tracer.yield(edit self, take item: Value) -> Value {

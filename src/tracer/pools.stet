@@ -119,6 +119,10 @@ fn Tracer.call_pool(
       columns = if is_spread { rest[..1] } else { rest }
       results = @map_items(at, pool.caller, function, columns, is_spread, made)
       @start_map(at, results, is_lazy: pool.is_executor or name is not "map" | "starmap")
+      if name == "imap_unordered" {
+        for id in results.objects() { @loosen(id, Origin.of(:race(at))) }
+      }
+
       results
     }
     "submit" =>

@@ -96,8 +96,7 @@ fn Tracer.keepers(self, generator: Id) -> List<Id> {
 }
 
 // Called as a thread's task ends. Two threads that use one generator share it, whenever they run.
-fn Tracer.note_users(edit self, task: OpenTask) {
-  common = @common_since(0)
+fn Tracer.note_users(edit self, task: OpenTask, common: Set<Id>) {
   for generator, is_changing in task.used {
     for id in @keepers(generator) {
       for rival in @rivals(id, is_changing) {

@@ -1,7 +1,7 @@
 // A task may be running from the call that makes it until the script has surely waited for it.
 part of tracer
 
-fn Tracer.unfinished(self) -> List<Id> { @read(@workers, :any_item).objects() }
+fn Tracer.unfinished(self) -> List<Id> { @state.heap.read(@workers, :any_item).objects() }
 
 fn Tracer.set_unfinished(edit self, tasks: [Id]) {
   if tasks == @unfinished() { return }

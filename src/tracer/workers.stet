@@ -10,8 +10,14 @@ data Launch {
   libraries: Set<Library> = Set(),  // the shared generators that they use
 }
 
-// A task whose code is running. It has used these generators from outside it, and changed some.
-data OpenTask { id: Id, caller: Caller, used: Map<Id, Bool> = Map() }
+// A task whose code is running, with what it has touched that it didn't make.
+data OpenTask {
+  id: Id,
+  caller: Caller,
+  began: Time,
+  used: Map<Id, Bool> = Map(),  // generators, and whether it has changed each one's state
+  written: Set<Cell> = Set(),
+}
 
 fn Tracer.new_task(edit self, at: Site, caller: Caller, pool: Site?) -> Id {
   @hindsight.has_workers = true
@@ -62,12 +68,18 @@ fn Tracer.enter_task(
 ) -> Value {
   @interfere_with_shared(at, worker_state)
   for stream in @doubted_by(task) { @interfere(at, stream, worker_state) }
-  @tasks.push(OpenTask { id: task, caller: @launches[task.site].caller })
+  began = @tick()
+  @tasks.push(OpenTask { id: task, caller: @launches[task.site].caller, began })
   var result = Value {}
   end = @follow(@state, tracer => result = tracer.call(at, function, arguments))
   open = @tasks.pop() else panic("each task takes itself off")
   @resume(end)
-  if open.caller is :threads { @note_users(open) }
+  if open.caller is :threads {
+    common = @common_since(0)
+    @note_users(open, common)
+    @note_writers(open, common)
+  }
+
   result
 }
 

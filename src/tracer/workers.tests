@@ -243,3 +243,52 @@ test handed {
   "for n in range(4): ;;  if n % 2 == 0: g = Random(n) ;;  p.submit(task, g)" => "unknown"
   "def same(): ;;  g = Random(1) ;;  while True: yield g ;; p.map(task, same())" => "unknown"
 }
+
+test "a seed or a generator that tasks pass through a common variable is unknown" {
+  pool =
+    each(thread_pools.lines() + process_pools.lines().filter(line => not line.contains("Process(")))
+  for body in [
+    "global n; n += 1; Random(n).random()",
+    "Random(seeds.pop()).random()",
+    "Random(next(counter)).random()",
+    "global spare; spare = spare or Random(1); spare.random()",
+  ] {
+    start = "n, seeds, counter, spare = 0, [1, 2, 3, 4], iter(range(4)), None ;; "
+    expect_verdicts(script("{start}{pool}", "t", body), "unknown; repeatable; repeatable")
+  }
+}
+
+test "a task's own write can be overwritten by another thread, but not by another process" {
+  for body in ["global g; g = Random(x); g.random()", "box.n = x; Random(box.n).random()"] {
+    for pool in thread_pools.lines() {
+      expect_verdicts(script(pool, "t", body), "unknown; repeatable; repeatable")
+    }
+
+    for pool in process_pools.lines() {
+      expect_verdicts(script(pool, "t", body), "repeatable; repeatable; repeatable")
+    }
+  }
+}
+
+test "a thread reads the script's variables whenever it happens to run" {
+  check(`
+    from concurrent.futures import ThreadPoolExecutor
+    results = []
+    def run(seed):
+        rng = Random(seed)
+        results.append((rng, rng.random()))  # repeatable
+    with ThreadPoolExecutor() as pool:
+        for trial in range(4):
+            rng = Random(trial)
+            pool.submit(lambda: rng.random())  # unknown
+            pool.submit(lambda: Random(trial).random())  # unknown
+            pool.submit(lambda n=trial: Random(n).random())  # repeatable
+            pool.submit(run, trial)
+    random.seed(1)
+    for result in results:
+        random.random()  # repeatable
+    Random(results[0][1]).random()  # unknown
+    for n in Pool().imap_unordered(lambda n: n, range(4)):
+        Random(n).random()  # unknown
+    `)
+}
