@@ -41,6 +41,18 @@ pub fn pool(name: Str) -> Pool? {
   }
 }
 
+// Who runs the functions that are passed to a library's function or method of this name.
+pub fn caller(name: Str) -> Caller {
+  match name.cut_last('.').1 else name {
+    "Timer" if name.starts_with("threading.") => :threads
+    "Thread" | "start_new_thread" | "to_thread" | "run_in_executor" | "add_done_callback"
+      | "thread_map" => :threads
+    "Process" => if name.contains("dummy") { :threads } else { :process }
+    "process_map" => :processes
+    else => :library
+  }
+}
+
 fn words(text: Str) -> Set<Text> { Set.of(text.words().map(word => Text(word))) }
 
 // The methods of Python's and NumPy's generators that draw.

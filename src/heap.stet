@@ -40,6 +40,7 @@ pub type Key =
   | wrapped
   | starred  // the libraries that a module has imported everything from
   | setter
+  | task  // what a Thread of the script's own has started
   // the tasks that have changed a generator's state, or have only read it
   | users(is_changing: Bool)
   | name(Text)  // a variable, an attribute, or a dict's entry
@@ -99,7 +100,7 @@ pub fn Heap.reach(self, from: [Id]) -> Set<Id> {
   while pending.pop() is some(id) {
     if not reached.add(id) { continue }
     for key, slot in @object(id).slots {
-      if key is not :parent | :users(_) { pending.append(slot.value.references()) }
+      if key is not :parent | :task | :users(_) { pending.append(slot.value.references()) }
     }
   }
 

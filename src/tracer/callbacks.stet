@@ -39,18 +39,33 @@ fn Tracer.call_back(
     tracer.leave_running(task)
   })
 
-  // Nothing says that an unknown library calls it more than once, or that such calls are trials.
-  if caller is :library { _ = @trace.repeating.swap_remove(site) }
   @resume(exits.finished)
   @restore_shared(site, caller, saved)
   results
 }
 
 // The user's functions among a call's arguments get whatever the library gives them.
-fn Tracer.call_back_all(edit self, at: Site, arguments: Arguments) -> Value {
+fn Tracer.call_back_all(
+  edit self,
+  at: Site,
+  arguments: Arguments,
+  caller: Caller = :library,
+) -> Value {
   functions = @callables_in(either_of(arguments.all()))
   if functions.things.is_empty() { return Value {} }
-  @entries(@call_back(at, :library, Value { things: functions.things }, _ => Arguments {}))
+
+  // A subclass of Thread passes its `target` on by name.
+  is_target = caller is :library
+    and not @callables_in(arguments.named.get("target") else Value {}).things.is_empty()
+  @call_any_times(at, if is_target { :threads } else { caller }, Value { things: functions.things })
+}
+
+// Nothing says that an unknown library calls a function more than once, or that such calls are
+// trials.
+fn Tracer.call_any_times(edit self, at: Site, caller: Caller, function: Value) -> Value {
+  results = @call_back(at, caller, function, _ => Arguments {})
+  _ = @trace.repeating.swap_remove(@below(at, :role("calls")))
+  @entries(results)
 }
 
 // Calls a function on the items of some collections, as map does.
@@ -110,7 +125,7 @@ fn Tracer.call_higher_order(edit self, at: Site, name: Str, arguments: Arguments
     "collections.defaultdict" => {
       id = @new_collection(at, :mapping)
       if not first.without(:constant(:nothing)).things.is_empty() {
-        @add_items(id, @entries(@call_back(at, :library, first, _ => Arguments {})))
+        @add_items(id, @call_any_times(at, :library, first))
       }
 
       Value.object(id)
@@ -128,9 +143,14 @@ fn Tracer.call_higher_order(edit self, at: Site, name: Str, arguments: Arguments
       bound
     }
     "multiprocessing.Process" | "threading.Thread" => {
-      caller: Caller = if name == "threading.Thread" { :threads } else { :process }
       target = try arguments.named.get("target")
-      @call_in_worker(at, caller, none, target, @packed_arguments(at, arguments, none))
+      @call_in_worker(
+        at,
+        catalog.caller(name),
+        none,
+        target,
+        @packed_arguments(at, arguments, none),
+      )
     }
     else => none
   }

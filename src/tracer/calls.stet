@@ -148,6 +148,7 @@ fn Tracer.call_member(edit self, at: Site, id: Id, name: Str, arguments: Argumen
     }
     :pool(pool) => @call_pool_member(at, id, pool, name, arguments)
     :task => @call_task(at, id, name, arguments)
+    :instance if @is_thread_method(id, name) => @call_thread(at, id, name, arguments)
     :blob => @call_blob(at, id, name, arguments)
     :parser => @call_parser(at, id, name, arguments)
     :collection(_) | :iterator | :instance => @call_collection(at, id, name, arguments)

@@ -141,7 +141,11 @@ fn Tracer.look_up(self, id: Id, name: Str, is_called: Bool, edit lookup: Lookup)
       if own.things != [:absent] or member.things != [:absent] { return }
       is_of_fields = is_called and @kind(id) is :instance and not @has_foreign_base(id)
       lookup.found.add(
-        if is_of_fields { Value.of(:member(id, name)) } else { @unknown_member(name, is_called) }
+        if is_of_fields or @is_thread_method(id, name) {
+          Value.of(:member(id, name))
+        } else {
+          @unknown_member(name, is_called)
+        }
       )
     }
     :blob if not is_called => lookup.found.add(@blob_entry(id, text_value(name)))

@@ -81,7 +81,12 @@ fn Tracer.call_library(edit self, at: Site, name: Str, arguments: Arguments) -> 
       is_shuffled = name.ends_with(".DataLoader")
         and arguments.get(none, ["shuffle"]).things
           .any(thing => thing is not :absent | :constant(:truth(false)))
-      @call_unknown(at, arguments, if is_shuffled { :shared(:torch) } else { none })
+      @call_unknown(
+        at,
+        arguments,
+        if is_shuffled { :shared(:torch) } else { none },
+        catalog.caller(name),
+      )
     }
   }
 }

@@ -96,7 +96,7 @@ fn Tracer.call_pool_member(
   if @call_pool(at, pool, id.site, name, arguments) is some(result) { return result }
   is_patient = arguments.get(0, ["wait"]).things is [:absent] | [:constant(:truth(true))]
   if name is "join" | "shutdown" and is_patient { @wait_for_pool(id) }
-  @call_unknown(at, arguments)
+  @call_unknown(at, arguments, caller: pool.caller)
 }
 
 // Returns none if this isn't a pool's way to call a function. `made` is the pool's site, if it's
@@ -131,4 +131,24 @@ fn Tracer.call_pool(
       @call_in_worker(at, pool.caller, made, function, @packed_arguments(at, arguments, 1))
     else => none
   }
+}
+
+// Whether this is `start` or `join` on an instance of one of the script's subclasses of Thread.
+fn Tracer.is_thread_method(self, id: Id, name: Str) -> Bool {
+  name is "start" | "join"
+    and @kind(id) is :instance
+    and @classes_of(id).any(class => @ancestors(class).has(:library("threading.Thread")))
+}
+
+fn Tracer.call_thread(edit self, at: Site, thread: Id, name: Str, arguments: Arguments) -> Value {
+  if name == "start" {
+    run = @special(thread, "run").without(:absent)
+    if not run.things.is_empty() {
+      @write(thread, :task, @call_in_worker(at, :threads, none, run, Arguments {}))
+    }
+  } else if not thread.is_older and @read(thread, :task).objects() is [task] {
+    _ = @call_task(at, task, name, arguments)
+  }
+
+  Value.nothing()
 }

@@ -49,11 +49,17 @@ fn Tracer.as_stream(self, thing: Thing) -> Stream? {
   }
 }
 
-fn Tracer.call_unknown(edit self, at: Site, given: Arguments, default: Stream? = none) -> Value {
+fn Tracer.call_unknown(
+  edit self,
+  at: Site,
+  given: Arguments,
+  default: Stream? = none,
+  caller: Caller = :library,
+) -> Value {
   arguments = @drain(at, given)
   drawn = @draw_for_library(at, arguments, default)
   for value in arguments.all() { @give_away(at, value) }
-  @give_away(at, @call_back_all(at, arguments))
+  @give_away(at, @call_back_all(at, arguments, caller))
   @unknown(@trace.places[at].text).influenced_by(drawn)
 }
 
@@ -95,7 +101,7 @@ fn Tracer.call_unknown_member(
     return @unknown(@trace.places[at].text)
   }
 
-  @call_unknown(at, arguments, catalog.stream_of_method(name))
+  @call_unknown(at, arguments, catalog.stream_of_method(name), catalog.caller(name))
 }
 
 // An unknown value may be any generator that was given away, so seeding it may spoil each of them.

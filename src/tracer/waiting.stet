@@ -37,20 +37,25 @@ fn Tracer.call_task(edit self, at: Site, task: Id, name: Str, arguments: Argumen
   @call_unknown(at, arguments)
 }
 
+// The sites of the tasks among some objects, and of those that the threads among them have started.
+fn Tracer.task_sites(self, ids: [Id]) -> Set<Site> {
+  tasks = ids.flat_map(id => if @kind(id) is :task { [id] } else { @read(id, :task).objects() })
+  Set.of(tasks.map(task => task.site))
+}
+
 // The sites of the tasks that are surely all in this collection.
 fn Tracer.tasks_in(self, list: Value) -> Set<Site> {
-  if list.things.size != 1 { return Set() }
-  Set.of(@dealt(list).filter(id => @kind(id) is :task).map(task => task.site))
+  if list.things.size == 1 { @task_sites(@dealt(list).keys()) } else { Set() }
 }
 
 // A loop that waits for its item on every turn has waited for them all by its end.
 fn Tracer.note_wait(edit self, item: Value) {
   open = @loops.last() else return
   if @state.guards.size != open.depth or not item.origin.changes_with(open.site) { return }
-  waited = item.references().filter(id => @kind(id) is :task).map(task => task.site)
+  waited = @task_sites(item.references())
   if waited.is_empty() { return }
-  listed = @tasks_in(open.source)
-  @loops[@loops.size - 1].awaited.extend(waited.filter(site => listed.has(site)))
+  listed = waited.intersection(@tasks_in(open.source))
+  @loops[@loops.size - 1].awaited.add_all(listed)
 }
 
 // Returns none if the name isn't one of the functions that wait for a list of tasks.

@@ -292,3 +292,34 @@ test "a thread reads the script's variables whenever it happens to run" {
         Random(n).random()  # unknown
     `)
 }
+
+test "a subclass of Thread runs in a thread" {
+  start = "class W(threading.Thread): ;;  def __init__(self, x): super().__init__(); self.x = x ;;  def run(self): task(self.x)"
+  launch = each(
+    "ws = [W(ARG) for t in range(4)] ;; for w in ws: w.start() ;; for w in ws: w.join()",
+    "t = 1; a, b = W(ARG), W(ARG) ;; a.start(); b.start(); a.join(); b.join()",
+  )
+
+  expect_verdicts(
+    script("{start} ;; {launch}", "rng", "x.random()"),
+    "unknown; unknown; repeatable",
+  )
+  expect_verdicts(
+    script("{start} ;; {launch}", "Random(t)", "x.random()"),
+    "repeatable; repeatable; repeatable",
+  )
+}
+
+test "a function that a library runs in a worker is doubted, though its arguments aren't followed" {
+  (launch, wanted) = each(
+    ("threading.Timer(1, task).start()", "unknown; unknown; unknown"),
+    ("import asyncio; asyncio.to_thread(task)", "unknown; unknown; unknown"),
+    ("mystery().run_in_executor(None, task)", "unknown; unknown; unknown"),
+    ("class W(threading.Thread): pass ;; W(target=task).start()", "unknown; unknown; unknown"),
+    ("multiprocessing.Pool().apply(task)", "unknown; repeatable; repeatable"),
+    ("multiprocessing.get_context().Process(target=task)", "unknown; repeatable; repeatable"),
+    ("import timeit; timeit.Timer(task)", "repeatable; repeatable; repeatable"),
+  )
+
+  expect_verdicts(script(launch, "", "rng.random()"), wanted)
+}
