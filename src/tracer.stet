@@ -154,8 +154,9 @@ pub fn follow(take sources: List<Source>, effort: Size) -> Trace {
 // until nothing is added.
 data Hindsight {
   has_workers: Bool = false,
+  sent_late: Set<(Site, Site)> = Set(),  // a task, and a generator that may change before it's sent
   unsteady: Set<(Site, Site, Key)> = Set(),  // a thread, and a slot that others write while it runs
-  callers: Map<Site, Caller> = Map(),        // who runs the calls that joblib.delayed made
+  callers: Map<Site, Caller> = Map(),  // who runs the calls that joblib.delayed made
   // for each task, the generators whose state it can't count on
   doubted: Map<Site, Set<Site>> = Map(),
 }

@@ -50,20 +50,44 @@ fn Tracer.note_use(edit self, stream: Stream, is_changing: Bool) -> Site? {
     if caller.is_process { break }
   }
 
-  others = @other_threads()
+  threads = @other_threads()
   rival = match stream {
-    :shared(library) => others.first_where(task => @launches[task.site].libraries.has(library))
+    :shared(library) => threads.first_where(task => @launches[task.site].libraries.has(library))
     :own(id) => {
-      for task in @rivals(id, is_changing) {
-        if others.has(task) { @doubt(task, id) }
+      running = @rivals(id, is_changing)
+        .filter(task => @unfinished().has(task) and not @had_another(task, id))
+      for task in running {
+        if threads.has(task) { @doubt(task, id) }
+        if not @is_thread(task) { @hindsight.sent_late.add((task.site, id.site)) }
       }
 
-      others.first_where(task => @rivals(id, is_changing: false).has(task))
+      running.first_where(task => threads.has(task) and @rivals(id, is_changing: false).has(task))
     }
     :system | :untraced => none
   }
 
   @launches[(try rival).site].call
+}
+
+// Whether these are tasks from this loop's earlier turns, and each turn has its own such generator.
+fn Tracer.had_another(self, task: Id, generator: Id) -> Bool {
+  open = @loops.last_where(open => open.began < @state.heap.born(task)) else return false
+  task.is_older
+    and @launches[task.site].loop_site == open.site
+    and not @common_since(open.began).has(generator)
+}
+
+// A pool copies a task's arguments when it gets round to it, and not at the call.
+fn Tracer.note_sent(edit self, task: Id, original: Id, made: Id) {
+  @add_user(original, task, is_changing: false)
+  Launch { call, caller, .. } = @launches[task.site]
+  if caller is :processes and @hindsight.sent_late.has((task.site, original.site)) {
+    @interfere(call, :own(made), worker_state)
+  }
+}
+
+fn Tracer.add_user(edit self, generator: Id, task: Id, is_changing: Bool) {
+  @state.heap.write(generator, :users(is_changing), Value.object(task), is_certain: false, @tick())
 }
 
 fn Tracer.before_reading(edit self, stream: Stream, is_changing: Bool) {
@@ -100,12 +124,12 @@ fn Tracer.note_users(edit self, task: OpenTask, common: Set<Id>) {
   for generator, is_changing in task.used {
     for id in @keepers(generator) {
       for rival in @rivals(id, is_changing) {
-        if rival.site == task.id.site and not common.has(id) { continue }
+        if not @is_thread(rival) or (rival.site == task.id.site and not common.has(id)) { continue }
         @doubt(rival, generator)
         @doubt(task.id, generator)
       }
 
-      @state.heap.write(id, :users(is_changing), Value.object(task.id), is_certain: false, @tick())
+      @add_user(id, task.id, is_changing)
     }
   }
 }

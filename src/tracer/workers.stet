@@ -6,6 +6,7 @@ data Launch {
   call: Site,
   caller: Caller,
   pool: Site?,
+  loop_site: Site?,                 // the innermost loop around it
   depth: Size,                      // how many guards it's under
   libraries: Set<Library> = Set(),  // the shared generators that they use
 }
@@ -26,6 +27,7 @@ fn Tracer.new_task(edit self, at: Site, caller: Caller, pool: Site?) -> Id {
     call: at,
     caller,
     pool,
+    loop_site: @loops.last()?.site,
     depth: @state.guards.size,
   })
 
@@ -48,6 +50,9 @@ fn Tracer.run_task(edit self, at: Site, task: Id, function: Value, arguments: Ar
   }
 
   for name, value in arguments.named { sent.named[name] = @copy_value(value, edit copier) }
+  for original, made in copier.copies {
+    if @kind(original) is :generator(_) { @note_sent(task, original, made) }
+  }
 
   // What the task does to the generators that it inherits stays in its process.
   saved = @doubted_by(task).map(stream => @save(at, stream))

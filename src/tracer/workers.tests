@@ -323,3 +323,25 @@ test "a function that a library runs in a worker is doubted, though its argument
 
   expect_verdicts(script(launch, "", "rng.random()"), wanted)
 }
+
+test "a pool's copy is unknown if the script may change the original before it's made" {
+  (launch, wanted) = each(
+    ("for t in range(4): p.submit(task, rng); rng.seed(t)", "unknown"),
+    ("for t in range(4): p.submit(task, rng).result(); rng.seed(t)", "repeatable"),
+    ("for t in range(4): g = Random(t); p.submit(task, g); g.seed(1)", "unknown"),
+    ("for t in range(4): g = Random(t); g.seed(t); p.submit(task, g)", "repeatable"),
+    ("for t, g in enumerate(gs): g.seed(t); p.submit(task, g)", "repeatable"),
+    (
+      "for t in range(4): g = Random(t); [p.submit(task, g) for k in range(2)]; g.seed(1)",
+      "unknown",
+    ),
+    ("for g in gs: p.submit(task, g) ;;  for g in gs: g.seed(1)", "unknown"),
+    (
+      "for t in range(4): multiprocessing.Process(target=task, args=[rng]).start(); rng.seed(t)",
+      "repeatable",
+    ),
+  )
+
+  start = "gs = [Random(n) for n in range(4)] ;; with ProcessPoolExecutor() as p: ;;  "
+  expect_verdicts(script("{start}{launch}", "", "x.random()"), "{wanted}; repeatable; repeatable")
+}
