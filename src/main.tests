@@ -281,3 +281,83 @@ test "a generator that's made for one task stays repeatable" with scenarios {
     """
   expect_report("own.py", script, 0, report)
 }
+
+test "tasks that are each sent a copy of one generator repeat" with scenarios {
+  script = `
+    import random
+    from concurrent.futures import ProcessPoolExecutor
+
+    def run(rng):
+        return rng.random()
+
+    if __name__ == "__main__":
+        rng = random.Random(1)
+        with ProcessPoolExecutor(2) as pool:
+            jobs = [pool.submit(run, rng) for trial in range(4)]
+            print([job.result() for job in jobs])
+    `
+  report = """
+    The generator made at pool.py:8
+      pool.py:8  seed  random.Random(1)  fixed at 1
+      pool.py:5  draw  rng.random()      repeatable, seeded at pool.py:8
+
+    pool.py:10: same seed in a loop
+      `pool.submit(run, rng)` copies the same generator state on every turn of `for trial in range(4)` at pool.py:10, so the turns draw the same numbers. Give each turn a generator with its own seed.
+
+    1 draw: 1 repeatable, 0 unknown, 0 not repeatable. 1 finding.
+    """
+  expect_report("pool.py", script, 1, report)
+}
+
+test "trials that each copy one generator repeat" with scenarios {
+  script = `
+    import copy, random
+
+    class World:
+        def __init__(self):
+            self.rng = random.Random(1)
+
+    base = World()
+    for trial in range(3):
+        world = copy.deepcopy(base)
+        print(world.rng.random())
+    `
+  report = """
+    The generator made at clone.py:5 (by way of clone.py:7)
+      clone.py:5  seed  random.Random(1)  fixed at 1
+
+    The generator made at clone.py:9
+      clone.py:9   seed  copy.deepcopy(base)  from the generator used at clone.py:9; the same whenever it's reached
+      clone.py:10  draw  world.rng.random()   repeatable, seeded at clone.py:9
+
+    clone.py:9: same seed in a loop
+      `copy.deepcopy(base)` copies the same generator state on every turn of `for trial in range(3)` at clone.py:8, so the turns draw the same numbers. Give each turn a generator with its own seed.
+
+    1 draw: 1 repeatable, 0 unknown, 0 not repeatable. 1 finding.
+    """
+  expect_report("clone.py", script, 1, report)
+}
+
+test "copies of a generator that moves on don't repeat" with scenarios {
+  script = `
+    import copy, random
+
+    base = random.Random(1)
+    for trial in range(3):
+        rng = copy.deepcopy(base)
+        print(rng.random())
+        base.random()
+    `
+  report = """
+    The generator made at moving.py:3
+      moving.py:3  seed  random.Random(1)  fixed at 1
+      moving.py:7  draw  base.random()     repeatable, seeded at moving.py:3
+
+    The generator made at moving.py:5
+      moving.py:5  seed  copy.deepcopy(base)  from the generator used at moving.py:5; changes with the loop at moving.py:4
+      moving.py:6  draw  rng.random()         repeatable, seeded at moving.py:5
+
+    2 draws: 2 repeatable, 0 unknown, 0 not repeatable. 0 findings.
+    """
+  expect_report("moving.py", script, 0, report)
+}
