@@ -2,7 +2,8 @@
 """Makes up scripts with workers, traces each, and then runs it with real threads and processes.
 
 Every task pauses at random, so each run is scheduled differently. A draw that's called repeatable
-must give each trial the same numbers in every run.
+must give each trial the same numbers in every run, and trials that are reported as repeating must
+draw the same number.
 Usage: workers_against_python.py [FIRST_SEED [COUNT]], with the built program in $PROGRAM.
 """
 import collections
@@ -23,6 +24,7 @@ class Box:
 rng, spare, count = Random(1), None, 0
 box, rngs = Box(rng), [Random(n) for n in range(4)]
 """
+TASK_DRAW = len(PRELUDE.splitlines()) + 4  # the line on which a task draws
 
 # A script's `pause` and `show` aren't defined, so to the tracer they're a library's.
 RUNNER = """\
@@ -105,13 +107,17 @@ def check(seed):
         verdicts[int(line)].add(verdict)
     repeatable = [line for line, found in verdicts.items() if found == {"repeatable"}]
 
+    is_repeating = "copies the same generator state" in traced.stdout
+
     runs = [run(file) for _ in range(3)]
     for numbers in runs:
         assert set(numbers) <= set(verdicts), f"{file}: a draw was missed among lines {list(numbers)}"
         for line in repeatable:
             assert numbers[line] == runs[0][line], f"{file}:{line} isn't repeatable"
+        drawn = {number for _, number in numbers[TASK_DRAW]}
+        assert len(drawn) == 1 or not is_repeating, f"{file}: its trials differ"
     os.remove(file)
-    return collections.Counter(draws=len(verdicts), repeatable=len(repeatable))
+    return collections.Counter(draws=len(verdicts), repeatable=len(repeatable), repeating=is_repeating)
 
 
 if __name__ == "__main__":
@@ -120,5 +126,5 @@ if __name__ == "__main__":
         totals = sum(pool.map(check, range(first, first + count)), collections.Counter())
     print(dict(totals))
 
-    # A tracer that vouched for nothing would pass the checks above.
-    assert totals["repeatable"] > totals["draws"] / 3
+    # A tracer that vouched for nothing, or reported nothing, would pass the checks above.
+    assert totals["repeatable"] > totals["draws"] / 3 and totals["repeating"] > count / 20

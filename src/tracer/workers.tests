@@ -345,3 +345,40 @@ test "a pool's copy is unknown if the script may change the original before it's
   start = "gs = [Random(n) for n in range(4)] ;; with ProcessPoolExecutor() as p: ;;  "
   expect_verdicts(script("{start}{launch}", "", "x.random()"), "{wanted}; repeatable; repeatable")
 }
+
+fn is_reported(script: Str) -> (Text, Bool) {
+  (script, findings_in(script).any(found => found.starts_with("repeated_seed")))
+}
+
+// Each line calls task with a copy of ARG for four values of t.
+const copiers = `
+  for t in range(4): task(copy.deepcopy(ARG))
+  for x in [copy.deepcopy(ARG) for t in range(4)]: task(x)
+  with ThreadPoolExecutor() as p: p.map(lambda t: task(copy.deepcopy(ARG)), range(4))
+  with ProcessPoolExecutor() as p: [p.submit(task, copy.deepcopy(ARG)) for t in range(4)]
+  `
+
+test "turns repeat just when each draws from a copy of one generator in one state" {
+  pool = each(process_pools.lines() + copiers.lines())
+  for (holder, generator) in holders {
+    for (source, body, is_repeat) in [
+      ("rng", "G.random()", true),
+      ("rng", "G.random(); G.seed(5 if mystery() else 6)", true),
+      ("rng", "G.seed(mystery()); G.random()", false),
+      ("rng", "mystery() and G.seed(mystery()); G.random()", false),
+      ("rng", "pass", false),
+      ("Random(t)", "G.random()", false),
+      ("[rng, Random(2), Random(3), Random(4)][t]", "G.random()", false),
+    ] {
+      code = script(pool, holder.replace("GEN", source), body.replace("G", generator))
+      expect is_reported(code) == (code, is_repeat)
+    }
+  }
+}
+
+test "tasks that aren't given copies don't repeat" {
+  pool =
+    each(thread_pools.lines() + ["joblib.Parallel()(joblib.delayed(task)(ARG) for t in range(4))"])
+  code = script(pool, "rng", "x.random()")
+  expect is_reported(code) == (code, false)
+}
