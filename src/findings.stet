@@ -130,6 +130,13 @@ pub fn of_repeat(trace: Trace, repeat: Repeat) -> Finding {
   Finding { site: repeat.seeding, kind: :repeated_seed, message }
 }
 
+pub fn of_repeated_copy(trace: Trace, repeat: Repeat) -> Finding {
+  message = "{quoted(trace, repeat.seeding)} copies the same generator state on every turn of "
+    + "{quoted(trace, repeat.loop_site)} at {trace.location(repeat.loop_site)}, so the turns draw the "
+    + "same numbers. Give each turn a generator with its own seed."
+  Finding { site: repeat.seeding, kind: :repeated_seed, message }
+}
+
 pub fn of_cutting_short() -> Finding {
   message = "There were too many calls and turns of loops to follow them all, so draws may be missing and none "
     + "is called repeatable. A larger --effort may help."

@@ -50,6 +50,8 @@ pub fn Origin.plus(take self, other: Origin) -> Origin {
 
 pub fn Origin.changes_with(self, loop_site: Site) -> Bool { @marks.has(:turn(loop_site)) }
 
+pub fn Origin.turns(self) -> Origin { Origin { marks: @marks.filter(mark => mark is :turn(_)) } }
+
 // Forgets the turns of the loops that have ended, or they would pile up.
 pub fn Origin.within(take self, open_loops: [Site]) -> Origin {
   claim every mark in (old self).marks {

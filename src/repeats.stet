@@ -71,12 +71,17 @@ pub fn loops_around(trace: Trace, visits: [Action]) -> List<Loop> {
 
 pub data Repeat { seeding: Site, loop_site: Site }
 
-// A seeding that only some turns get to, as under `if trial == 0`, changes with the loop too.
-fn seed_and_tests(trace: Trace, visits: [Action]) -> Origin {
-  var origin = trace.seed_origin(visits)
+// What else can set the turns of a seeding apart. It may be that only some of them get to it, as
+// under `if trial == 0`, or that each takes other numbers from what it seeded.
+pub fn differences(trace: Trace, visits: [Action]) -> Origin {
+  var origin = Origin {}
   for action in visits {
     for guard in action.guards {
       if guard.kind is :branch | :dispatch { origin.add(guard.origin) }
+    }
+
+    if action.stream is :own(id) and trace.offsets.get(id.site) is some(offset) {
+      origin.add(offset)
     }
   }
 
@@ -93,8 +98,8 @@ pub fn find(trace: Trace, draws: [Draw]) -> List<Repeat> {
   var repeats = List<Repeat>()
   for site, visits in seedings {
     if not trace.is_complete_at(site) { continue }
-    loop_site =
-      repeating_loop(seed_and_tests(trace, visits), loops_around(trace, visits)) else continue
+    origin = trace.seed_origin(visits).plus(differences(trace, visits))
+    loop_site = repeating_loop(origin, loops_around(trace, visits)) else continue
 
     // A library may draw from a shared generator unseen, unless the turn seeds it again first.
     is_last_word = visits.any(

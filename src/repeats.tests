@@ -125,3 +125,62 @@ test "a pool's tasks are trials, but a library that calls main isn't a loop" {
   expect findings_in("{run}Pool().starmap(run, [(n, False) for n in range(9)])").is_empty()
   expect findings_in("{run}app.run(run)").is_empty()
 }
+
+// Whether a loop that does this with copies of `base` is reported.
+fn copies_repeat(body: Str) -> Bool {
+  before = """
+    from copy import copy, deepcopy
+    from concurrent.futures import ProcessPoolExecutor
+    base, others, kept = Random(1), [Random(n) for n in range(9)], Random(2)
+    model, pool = mystery(kept), ProcessPoolExecutor()
+    class Fresh:
+        def __init__(self): self.rng = Random(1)
+        def __deepcopy__(self, memo): return mystery()
+    fresh = Fresh()
+    def run(rng): rng.random()
+    def pick(rngs, n): rngs[n].random()
+    """
+  repeats(before, body)
+}
+
+test copies_repeat {
+  "copy(base).random()"                                   => true
+  "deepcopy(deepcopy(base)).random()"                     => true
+  "deepcopy(others[0]).random()"                          => true
+  "for rng in deepcopy(others): rng.random()"             => true
+  "base.seed(1); deepcopy(base).random()"                 => true
+  "a, b = deepcopy((base, others[0])); a.random(); others[0].random()" => true
+  "deepcopy(kept).random()"                               => true
+  "pool.submit(base.random)"                              => true
+  "pool.map(run, [base] * 4, chunksize=1)"                => true
+  "pool.map(pick, [[base]] * 4, range(4), chunksize=2)"   => true
+
+  "deepcopy(base).random(); mystery() and base.random()"  => false
+  "deepcopy(base).random(); mystery(base)"                => false
+  "deepcopy(base).random(); base.seed(2)"                 => false
+  "base.seed(t); deepcopy(base).random()"                 => false
+  "base = deepcopy(base); base.random()"                  => false
+  "base = pool.submit(run, base).result()"                => false
+  "others = list(pool.map(lambda rng: (rng.random(), rng)[1], others))" => false
+  "deepcopy(kept).random(); model.step()"                 => false
+  "deepcopy(others[t]).random()"                          => false
+  "deepcopy(others)[t].random()"                          => false
+  "deepcopy([base, kept])[t].random()"                    => false
+  "pool.submit(pick, others, t)"                          => false
+  "rng = deepcopy(base); rng.advance(t); rng.random()"    => false
+  "rng = deepcopy(base)\nif t: rng.seed(t)\nrng.random()" => false
+  "rng = deepcopy(base)\nif t == 0: rng.random()"         => false
+  "if t == 0: deepcopy(base).random()"                    => false
+  "deepcopy(fresh).rng.random()"                          => false
+  "pool.map(run, [base] * 4, chunksize=4)"                => false
+}
+
+test "turns that start from the same seeds but go to other numbers don't repeat" {
+  expect not repeats(
+    "",
+    "bits = np.random.PCG64(1); bits.advance(t << 64); np.random.Generator(bits).random()",
+  )
+  expect not repeats("", "[Random(1), Random(2)][t].random()")
+  expect repeats("", "rngs = [Random(1), Random(2)]\nfor n in range(2): rngs[n].random()")
+  expect repeats("", "rngs = [Random(1), Random(2)]; rngs[random.randrange(2)].random()")
+}

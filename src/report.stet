@@ -1,5 +1,6 @@
 // The map of the streams, then the findings, then a count of the draws.
 import unicode
+import ./copied { Copies }
 import ./findings { Finding }
 import ./flow { Stream }
 import ./origin { Origin, Site }
@@ -9,13 +10,18 @@ import ./syntax { Constant }
 import ./trace { Action, Trace }
 import ./verdicts { Draw, Verdict, Verdicts }
 
-pub data Report { draws: List<Draw>, findings: List<Finding> }
+pub data Report { draws: List<Draw>, findings: List<Finding>, copies: Copies }
 
 pub fn Report.of(trace: Trace) -> Report {
   verdicts = Verdicts.of(trace)
   draws = verdicts.draws(trace)
   var found = findings.of_draws(trace, draws)
   for repeat in repeats.find(trace, draws) { found.push(findings.of_repeat(trace, repeat)) }
+  copies = Copies.of(trace)
+  for repeat in copies.repeats(trace, draws) {
+    found.push(findings.of_repeated_copy(trace, repeat))
+  }
+
   if not trace.is_complete_at(0) { found.push(findings.of_cutting_short()) }
   for shift in shifts.find(trace, verdicts) { found.push(findings.of_shift(trace, shift)) }
 
@@ -32,7 +38,7 @@ pub fn Report.of(trace: Trace) -> Report {
   })
 
   found.sort_by(finding => (trace.places[finding.site].file, trace.places[finding.site].line))
-  Report { draws, findings: found }
+  Report { draws, findings: found, copies }
 }
 
 fn literal(constant: Constant) -> Text {
@@ -46,8 +52,8 @@ fn literal(constant: Constant) -> Text {
 }
 
 // Where a seed comes from, and whether it changes between turns.
-fn seed_note(trace: Trace, visits: [Action]) -> Text {
-  origin = trace.seed_origin(visits)
+fn Report.seed_note(self, trace: Trace, visits: [Action]) -> Text {
+  origin = @copies.origin(visits[0].site, trace.seed_origin(visits))
   loops = repeats.loops_around(trace, visits).filter(around => around.goes_round)
   changing = loops
     .filter(around => origin.changes_with(around.site))
@@ -122,7 +128,7 @@ fn Report.stream_map(self, trace: Trace) -> Text {
     var rows = Set<List<Text>>()
     for (site, _), visits in sites {
       (verb, note) = match visits[0].deed {
-        :seeding(_) => ("seed", seed_note(trace, visits))
+        :seeding(_) => ("seed", @seed_note(trace, visits))
         :left_unseeded => ("make", Text("with no seed"))
         else => ("draw", draw_note(trace, draw_at[site]))
       }

@@ -34,15 +34,28 @@ pub type Deed =
 // One visit to a seeding or a draw. A site in a loop is visited several times.
 pub data Action { deed: Deed, stream: Stream, site: Site, step: Size, guards: List<Frozen<Guard>> }
 
+pub fn Action.is_under(self, site: Site) -> Bool { @guards.any(guard => guard.site == site) }
+
+// One call's copying of one generator.
+pub data Copying {
+  reads: Map<Stream, List<Size>> = Map(),  // the steps at which it reads each original
+  // the turns with which it may take another original, or copy it otherwise
+  choice: Origin = Origin {},
+}
+
 pub data Trace {
   files: List<Text>,
   places: List<Place>,  // one for each site
   steps: List<Step>,
   actions: List<Action>,
-  cut_short: Set<Site>,   // site 0 if the script wasn't followed in full, and any such stand-ins
-  uncalled: Set<Site>,    // stand-ins for the callers that weren't found
-  repeating: Set<Site>,   // the loops that may take more than one turn
+  cut_short: Set<Site>,  // site 0 if the script wasn't followed in full, and any such stand-ins
+  uncalled: Set<Site>,  // stand-ins for the callers that weren't found
+  repeating: Set<Site>,  // the loops that may take more than one turn
   sent: Map<Site, Site>,  // for each worker process's copy of a generator, the original
+  copyings: Map<Site, Copying>,  // by the site of the copy's first seeding
+  picks: Map<Site, Origin>,  // for a method of one of several generators, what chooses which
+  // for a site's generators, what decides which of their numbers a turn gets
+  offsets: Map<Site, Origin>,
 }
 
 pub fn Trace.location(self, site: Site) -> Text {

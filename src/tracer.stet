@@ -34,7 +34,7 @@ import ./syntax {
   Argument, Code, Constant, Expression, Handler, Import, Operator, Shape, Spot, Statement, Target,
   Test, Variable,
 }
-import ./trace { Action, Deed, Guard, GuardKind, Place, Trace }
+import ./trace { Action, Copying, Deed, Guard, GuardKind, Place, Trace }
 import ./value { Thing, Value }
 
 // One of the user's files. The script is the first.
@@ -121,6 +121,7 @@ type Tracer {
   workers: Id = Id { site: root },       // holds the tasks that may not have finished
 
   given_away: Set<Site> = Set(),            // the generators that a library has had
+  library_loops: Set<Site> = Set(),         // the loops that call a library
   given_at: Map<Site, List<Size>> = Map(),  // the steps at which a library was given each instance
 
   // These tell which functions no call was found for.
@@ -186,6 +187,9 @@ fn Tracer.new(take sources: List<Source>, effort: Size) -> Tracer {
     uncalled: Set(),
     repeating: Set(),
     sent: Map(),
+    copyings: Map(),
+    picks: Map(),
+    offsets: Map(),
   }
 
   var tracer = Tracer {
@@ -216,6 +220,7 @@ fn Tracer.run_script(edit self) {
   // If no run reaches the script's end, the state is that of the last one that was followed.
   _ = @follow(@state, tracer => tracer.run_module(root, 0))
   @follow_uncalled(@state)
+  @vary_copies_of_given()
 }
 
 fn Tracer.code(self, id: CodeId) -> Frozen<Code> { @sources[id.module].codes[id.code] }

@@ -61,9 +61,9 @@ fn Verdicts.blame(self, marks: [Mark], verdict: Verdict) -> Mark? {
 }
 
 // The trace's graph, read backwards.
-type Past { earlier: List<List<Size>>, action_at: Map<Size, Size> }
+pub type Past { earlier: List<List<Size>>, action_at: Map<Size, Size> }
 
-fn Past.of(trace: Trace) -> Past {
+pub fn Past.of(trace: Trace) -> Past {
   var past = Past { earlier: List.filled(trace.steps.size, List<Size>()), action_at: Map() }
   for at, step in trace.steps {
     for next in step.next { past.earlier[next].push(at) }
@@ -74,7 +74,11 @@ fn Past.of(trace: Trace) -> Past {
 }
 
 // The actions on a stream that may lead up to a draw, back to the latest seeding on each path.
-data History { actions: Set<Size> = Set(), unseeded: Stream? = none }
+data History {
+  actions: Set<Size> = Set(),
+  unseeded: Stream? = none,
+  stops_at_copies: Bool = false,  // or else a process's copy has its original's history too
+}
 
 fn Past.search(self, trace: Trace, stream: Stream, from: [Size], edit history: History) {
   var is_seen = List.filled(trace.steps.size, false), pending = copy from
@@ -85,7 +89,10 @@ fn Past.search(self, trace: Trace, stream: Stream, from: [Size], edit history: H
       if at == 0 and stream is :shared(_) | :system { history.unseeded = stream }
       if @action_at.get(at) is some(index) and trace.actions[index].stream == stream {
         if history.actions.add(index) and trace.actions[index].deed is :handover(source) {
-          handovers.get_or_insert(source, []).push(at)
+          is_copy = trace.copyings.has(trace.actions[index].site)
+          if not (is_copy and history.stops_at_copies) {
+            handovers.get_or_insert(source, []).push(at)
+          }
         }
 
         if trace.actions[index].deed is :restore(saved) { pending.push(saved) }
@@ -97,6 +104,13 @@ fn Past.search(self, trace: Trace, stream: Stream, from: [Size], edit history: H
   }
 
   for source, steps in handovers { @search(trace, source, steps, edit history) }
+}
+
+// What may have been done to each stream before these steps, since it was last seeded or copied.
+pub fn Past.since_start(self, trace: Trace, reads: Map<Stream, List<Size>>) -> List<Action> {
+  var history = History { stops_at_copies: true }
+  for stream, steps in reads { @search(trace, stream, steps, edit history) }
+  history.actions.map(index => trace.actions[index])
 }
 
 fn unseeded_cause(trace: Trace, stream: Stream, first_step: Size) -> Cause {

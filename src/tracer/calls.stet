@@ -117,7 +117,10 @@ fn Tracer.call_target(edit self, at: Site, callee: Value, arguments: Arguments) 
     }
     :member(_, name) => {
       owners = callee.references()
-      if is_full_wait(name, arguments) { @note_wait(callee) }
+      if @hindsight.has_workers { @note_wait(callee, name, arguments) }
+      if @kind(owners[0]) is :generator(_) {
+        @trace.picks.get_or_insert(at, Origin {}).add(callee.origin)
+      }
 
       // An older Id stands for many objects, so chance may choose among them too.
       options = if owners is [only]

@@ -222,7 +222,10 @@ fn Tracer.index(edit self, at: Site, owner: Value, key: Value) -> Value {
       :object(id) if @special(id, "__getitem__").things != [:absent] =>
         lookup.calls.add(@special(id, "__getitem__"))
       :object(id) | :part(id) if @kind(id) is :blob => lookup.found.add(@blob_entry(id, key))
-      :object(id) if @has_entries(id) => lookup.found.add(@entry(id, key))
+      :object(id) if @has_entries(id) => {
+        @note_pick(id, key)
+        lookup.found.add(@entry(id, key))
+      }
       :constant(:nothing) => {}
       :constant(_) | :plain => lookup.found.add(Value.of(:plain, @origin_of(key)))
       else => lookup.found.add(@unknown("an object's entry"))

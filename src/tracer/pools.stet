@@ -118,6 +118,7 @@ fn Tracer.call_pool(
       is_spread = name.starts_with("star")
       columns = if is_spread { rest[..1] } else { rest }
       results = @map_items(at, pool.caller, function, columns, is_spread, made)
+      if @may_be_one_chunk(pool, columns, arguments) { @send_once(at) }
       @start_map(at, results, is_lazy: pool.is_executor or name is not "map" | "starmap")
       if name == "imap_unordered" {
         for id in results.objects() { @loosen(id, Origin.of(:race(at))) }
@@ -130,6 +131,33 @@ fn Tracer.call_pool(
     "apply_async" =>
       @call_in_worker(at, pool.caller, made, function, @packed_arguments(at, arguments, 1))
     else => none
+  }
+}
+
+// Whether a map's tasks may all go to a process together.
+fn Tracer.may_be_one_chunk(self, pool: Pool, columns: [Value], arguments: Arguments) -> Bool {
+  given = arguments.get(if pool.is_executor { none } else { some(2) }, ["chunksize"]).or_none()
+  chunk = match given.constant() {
+    some(:nothing) => 1
+    some(:integer(size)) => size
+    else => return true
+  }
+
+  sizes = columns.filter_map(column => if @size_of(column).constant() is some(:integer(size)) {
+    some(size)
+  } else {
+    none
+  })
+
+  if sizes.min() is some(size) { size <= chunk } else { chunk > 1 }
+}
+
+// The tasks of one chunk share a copy of each generator, and so draw different numbers from it.
+fn Tracer.send_once(edit self, at: Site) {
+  calls = @below(at, :role("calls"))
+  sent = @below(calls, :role("sent"))
+  for site, edit copying in @trace.copyings {
+    if @parents[site] == sent { copying.choice.add(Origin.of(:turn(calls))) }
   }
 }
 

@@ -77,13 +77,13 @@ fn Tracer.had_another(self, task: Id, generator: Id) -> Bool {
     and not @common_since(open.began).has(generator)
 }
 
-// A pool copies a task's arguments when it gets round to it, and not at the call.
-fn Tracer.note_sent(edit self, task: Id, original: Id, made: Id) {
+// A pool copies a task's arguments when it gets round to it, and a Process when it's started.
+fn Tracer.note_sent(edit self, at: Site, task: Id, original: Id, made: Id) {
   @add_user(original, task, is_changing: false)
+  if not @hindsight.sent_late.has((task.site, original.site)) { return }
+  @trace.copyings[at].choice.add(@turns())
   Launch { call, caller, .. } = @launches[task.site]
-  if caller is :processes and @hindsight.sent_late.has((task.site, original.site)) {
-    @interfere(call, :own(made), worker_state)
-  }
+  if caller is :processes { @interfere(call, :own(made), worker_state) }
 }
 
 fn Tracer.add_user(edit self, generator: Id, task: Id, is_changing: Bool) {

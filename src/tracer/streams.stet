@@ -137,6 +137,27 @@ fn Tracer.call_generator(edit self, at: Site, id: Id, name: Str, arguments: Argu
       for list in children.objects() { @note_single(list, child, is_single: true) }
       children
     }
-    else => @draw(at, stream, name, arguments)
+    else => {
+      if name == "advance" { @offset(id, @origin_of_all(arguments)) }
+      @draw(at, stream, name, arguments)
+    }
   }
+}
+
+// Notes that turns which start a generator in one state may still get different numbers from it.
+fn Tracer.offset(edit self, generator: Id, cause: Origin) {
+  for site in [generator.site, @trace.sent.get(generator.site) else generator.site] {
+    @trace.offsets.get_or_insert(site, Origin {}).add(cause)
+  }
+}
+
+// Each turn may make the same generators, and then pick its own by its number.
+fn Tracer.note_pick(edit self, collection: Id, key: Value) {
+  if not key.origin.marks.all(mark => mark is :turn(_) | :option(_) | :file(_)) { return }
+  born = @state.heap.born(collection)
+  turns = key.origin.turns().within(@loops.filter(open => open.began < born).map(open => open.site))
+  if turns.marks.is_empty() { return }
+  generators = @held_by(collection).keys().filter(id => @kind(id) is :generator(_))
+  if generators is [only] and not only.is_older { return }
+  for id in generators { @offset(id, turns) }
 }

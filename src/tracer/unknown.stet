@@ -57,6 +57,7 @@ fn Tracer.call_unknown(
   caller: Caller = :library,
 ) -> Value {
   arguments = @drain(at, given)
+  @library_loops.extend(@open_loops())
   drawn = @draw_for_library(at, arguments, default)
   for value in arguments.all() { @give_away(at, value) }
   @give_away(at, @call_back_all(at, arguments, caller))

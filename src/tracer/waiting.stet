@@ -29,8 +29,13 @@ fn is_full_wait(name: Str, arguments: Arguments) -> Bool {
     and arguments.all().all(value => value.things is [] | [:constant(:nothing)])
 }
 
+// Once a Process has started, nothing that the script does can reach it.
+fn Tracer.waits_for(self, task: Site, name: Str, arguments: Arguments) -> Bool {
+  is_full_wait(name, arguments) or (name == "start" and @launches[task].caller is :process)
+}
+
 fn Tracer.call_task(edit self, at: Site, task: Id, name: Str, arguments: Arguments) -> Value {
-  if is_full_wait(name, arguments) and not task.is_older {
+  if @waits_for(task.site, name, arguments) and not task.is_older {
     @set_unfinished(@unfinished().filter(other => other != task))
   }
 
@@ -49,10 +54,11 @@ fn Tracer.tasks_in(self, list: Value) -> Set<Site> {
 }
 
 // A loop that waits for its item on every turn has waited for them all by its end.
-fn Tracer.note_wait(edit self, item: Value) {
+fn Tracer.note_wait(edit self, item: Value, name: Str, arguments: Arguments) {
   open = @loops.last() else return
   if @state.guards.size != open.depth or not item.origin.changes_with(open.site) { return }
-  waited = @task_sites(item.references())
+  var waited = @task_sites(item.references())
+  waited.retain(task => @waits_for(task, name, arguments))
   if waited.is_empty() { return }
   listed = waited.intersection(@tasks_in(open.source))
   @loops[@loops.size - 1].awaited.add_all(listed)

@@ -41,7 +41,7 @@ fn Tracer.run_task(edit self, at: Site, task: Id, function: Value, arguments: Ar
     return @enter_task(at, task, function, arguments)
   }
 
-  var copier = Copier { at, kind: :sent }
+  var copier = Copier { at: @below(at, :role("sent")), kind: :sent }
   sent_function = @copy_value(function, edit copier)
   var sent = Arguments {
     positional: arguments.positional.map(value => @copy_value(value, edit copier)),
@@ -50,8 +50,9 @@ fn Tracer.run_task(edit self, at: Site, task: Id, function: Value, arguments: Ar
   }
 
   for name, value in arguments.named { sent.named[name] = @copy_value(value, edit copier) }
-  for original, made in copier.copies {
-    if @kind(original) is :generator(_) { @note_sent(task, original, made) }
+  @note_choices(copier, [function] + arguments.all())
+  for original, site in copier.seedings {
+    @note_sent(site, task, original, copier.copies[original])
   }
 
   // What the task does to the generators that it inherits stays in its process.

@@ -360,10 +360,13 @@ const copiers = `
 
 test "turns repeat just when each draws from a copy of one generator in one state" {
   pool = each(process_pools.lines() + copiers.lines())
+
+  // To seed one of a list of copies may be to seed the next one, for all that can be told.
+  is_listed = pool.starts_with("for x in [")
   for (holder, generator) in holders {
     for (source, body, is_repeat) in [
       ("rng", "G.random()", true),
-      ("rng", "G.random(); G.seed(5 if mystery() else 6)", true),
+      ("rng", "G.random(); G.seed(5 if mystery() else 6)", not is_listed),
       ("rng", "G.seed(mystery()); G.random()", false),
       ("rng", "mystery() and G.seed(mystery()); G.random()", false),
       ("rng", "pass", false),
