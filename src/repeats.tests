@@ -182,5 +182,9 @@ test "turns that start from the same seeds but go to other numbers don't repeat"
   )
   expect not repeats("", "[Random(1), Random(2)][t].random()")
   expect repeats("", "rngs = [Random(1), Random(2)]\nfor n in range(2): rngs[n].random()")
+  expect repeats(
+    "import copy\nrngs = [Random(1)]",
+    "rngs = copy.deepcopy(rngs); g = Random(2); rngs.append(g); g.random(); rngs[t]",
+  )
   expect repeats("", "rngs = [Random(1), Random(2)]; rngs[random.randrange(2)].random()")
 }

@@ -151,13 +151,16 @@ fn Tracer.offset(edit self, generator: Id, cause: Origin) {
   }
 }
 
-// Each turn may make the same generators, and then pick its own by its number.
+// Each turn may make the same generators afresh, and then pick its own by its number.
 fn Tracer.note_pick(edit self, collection: Id, key: Value) {
   if not key.origin.marks.all(mark => mark is :turn(_) | :option(_) | :file(_)) { return }
   born = @state.heap.born(collection)
-  turns = key.origin.turns().within(@loops.filter(open => open.began < born).map(open => open.site))
-  if turns.marks.is_empty() { return }
-  generators = @held_by(collection).keys().filter(id => @kind(id) is :generator(_))
-  if generators is [only] and not only.is_older { return }
-  for id in generators { @offset(id, turns) }
+  for open in @loops.filter(open => open.began < born and key.origin.changes_with(open.site)) {
+    generators = @held_by(collection).keys().filter(id => @kind(id) is :generator(_))
+    is_carried = generators.any(id => @originals.has(id.site))  // Copies come from earlier turns.
+    if is_carried or (generators is [only] and not only.is_older) { continue }
+    for id in generators {
+      if @state.heap.born(id) > open.began { @offset(id, Origin.of(:turn(open.site))) }
+    }
+  }
 }
