@@ -2,35 +2,40 @@
 import ./flow { Stream }
 import ./origin { Origin, Site }
 import ./repeats { Repeat }
-import ./trace { Action, Trace }
+import ./trace { Action, Copying, Trace }
 import ./verdicts { Draw, Past }
 
-// Both are by the site of a copy's first seeding.
 pub type Copies {
-  visits: Map<Site, List<Action>>,
-  changes: Map<Site, Origin>,  // the turns with which its state may change
+  actions: Map<Site, List<Action>>,  // on the generators from each site, where there are copies
+  changes: Map<Site, Origin>,  // for each copying, the turns with which the copy's state may change
 }
 
-fn starts_stream(trace: Trace, action: Action) -> Bool {
+// Whether an action gives its stream a state that doesn't follow from the one that it had.
+fn is_start(trace: Trace, action: Action) -> Bool {
   action.deed is :seeding(_) | :left_unseeded | :interference
     or (action.deed is :handover(_) and trace.copyings.has(action.site))
 }
 
+fn Copies.visits(self, trace: Trace, site: Site) -> List<Action> {
+  @actions[trace.copyings[site].made].filter(
+    action => action.site == site and is_start(trace, action)
+  )
+}
+
 pub fn Copies.of(trace: Trace) -> Copies {
-  var copies = Copies { visits: Map(), changes: Map() }
+  var copies = Copies { actions: Map(), changes: Map() }
   if trace.copyings.is_empty() { return copies }
   for action in trace.actions {
-    if trace.copyings.has(action.site) and starts_stream(trace, action) {
-      copies.visits.get_or_insert(action.site, []).push(action)
-    }
+    if action.stream is :own(id) { copies.actions.get_or_insert(id.site, []).push(action) }
   }
 
   past = Past.of(trace)
   for site, copying in trace.copyings {
-    history = past.since_start(trace, copying.reads)
+    if not trace.is_complete_at(site) { continue }
     var change = copy copying.choice
-    for around in repeats.loops_around(trace, copies.visits[site]) {
-      if copies.may_move(trace, copying.reads, history, around.site) {
+    for around in repeats.loops_around(trace, copies.visits(trace, site)) {
+      if not change.changes_with(around.site)
+          and copies.may_move(trace, past, copying, around.site) {
         change.add(Origin.of(:turn(around.site)))
       }
     }
@@ -41,121 +46,105 @@ pub fn Copies.of(trace: Trace) -> Copies {
   copies
 }
 
-// Whether an original, which has this history when it's copied, may be in another state next turn.
-fn Copies.may_move(
-  self,
-  trace: Trace,
-  reads: Map<Stream, List<Size>>,
-  history: [Action],
-  loop_site: Site,
-) -> Bool {
-  if history.any(action => action.deed is :draw | :interference and action.is_under(loop_site)) {
-    return true
+// Whether the original may be in another state when the loop's next turn copies it.
+fn Copies.may_move(self, trace: Trace, past: Past, copying: Copying, loop_site: Site) -> Bool {
+  var is_seeded = false
+  for stream, _ in copying.reads {
+    :own(id) = stream else panic("only the script's own generators are copied")
+    for action in @actions[id.site] {
+      if not action.is_under(loop_site) { continue }
+      if action.deed is :draw | :interference { return true }
+      is_seeded = is_seeded or is_start(trace, action)
+    }
   }
 
-  starts = history.filter(action => starts_stream(trace, action))
-  if not starts.any(start => start.is_under(loop_site)) { return false }
+  if not is_seeded { return false }
 
-  // Each turn may give it one and the same seed, if it's only there to be copied.
-  site = starts[0].site
-  if starts.any(start => start.site != site) { return true }
-  if trace.actions.any(
-    action => action.deed is :draw and reads.has(action.stream) and action.is_under(loop_site)
-  ) {
-    return true
-  }
-
-  if trace.copyings.has(site) and not @changes.has(site) { return true }
-  @origin(site, trace.seed_origin(starts))
-    .plus(repeats.differences(trace, starts))
-    .changes_with(loop_site)
+  // Each turn may give it one and the same seed first.
+  starts = starts_before(trace, past, copying.reads)
+  [first, ..] = starts else return true
+  origin = @origin(first.site, trace.seed_origin(starts)).plus(repeats.differences(trace, starts))
+  starts.any(start => start.site != first.site)
+    or (trace.copyings.has(first.site) and not @changes.has(first.site))
+    or origin.changes_with(loop_site)
 }
 
-// The tracer takes a generator's state to be new each time that it's read. This says when a copy's
-// is.
+fn starts_before(trace: Trace, past: Past, reads: Map<Stream, List<Size>>) -> List<Action> {
+  past.since_start(trace, reads).filter(action => is_start(trace, action))
+}
+
+// The tracer takes a state to be new each time that it's read. This says when a copy's really is.
 pub fn Copies.origin(self, seeding: Site, take traced: Origin) -> Origin {
   change = @changes.get(seeding) else return traced
   traced.within([]).plus(change)
 }
 
-// What may keep some of the turns that make this copy from drawing the same numbers here.
-fn draw_varies_with(
-  trace: Trace,
-  visits: [Action],
-  loops: [repeats.Loop],
-  is_one_generator: Bool,
-) -> Origin {
-  var origin = Origin {}
-  for visit in visits {
+// The loop whose turns all make this copy alike, and then all get to this draw from it. If the draw
+// is from one of several generators, each turn has to pick the same one.
+fn Copies.repeating_loop(self, trace: Trace, site: Site, draw: [Action], is_one: Bool) -> Site? {
+  visits = @visits(trace, site)
+  loops = repeats.loops_around(trace, visits)
+  var origin = (try @changes.get(site)).plus(repeats.differences(trace, visits))
+  for visit in draw {
     for guard in visit.guards {
       if guard.kind is :branch { origin.add(guard.origin) }
     }
   }
 
-  if is_one_generator { return origin }
-
-  // Each turn may pick another of the generators that were copied.
-  pick = trace.picks.get(visits[0].site)
   for around in loops {
-    if not (pick is some(chooser)
-        and not chooser.changes_with(around.site)
-        and visits[0].is_under(around.site)) {
-      origin.add(Origin.of(:turn(around.site)))
-    }
+    is_same_pick = is_one or draw.all(visit => {
+      visit.is_under(around.site)
+        and trace.picks.get(visit.site) is some(pick)
+        and not pick.changes_with(around.site)
+    })
+
+    if not is_same_pick { origin.add(Origin.of(:turn(around.site))) }
   }
 
-  origin
-}
-
-// A draw that can only be from these copies, which nothing has seeded since.
-data Use { draw: Draw, visits: List<Action>, copies: Set<Site> }
-
-fn Copies.uses(self, trace: Trace, draws: [Draw]) -> List<Use> {
-  if @changes.is_empty() { return [] }
-  past = Past.of(trace)
-  visits = trace.actions.filter(action => action.deed is :draw).group_by(action => action.site)
-  draws.filter_map(draw => {
-    var reads = Map<Stream, List<Size>>()
-    for visit in visits[draw.site] {
-      if visit.stream is not :own(_) { return none }
-      reads.get_or_insert(visit.stream, []).push(visit.step)
-    }
-
-    starts = past.since_start(trace, reads).filter(action => starts_stream(trace, action))
-    if not starts.all(start => start.deed is not :interference and @changes.has(start.site)) {
-      return none
-    }
-
-    Use { draw, visits: visits[draw.site], copies: Set.of(starts.map(start => start.site)) }
-  })
-}
-
-fn Copies.repeating_loop(self, trace: Trace, site: Site, use: Use) -> Site? {
-  if not trace.is_complete_at(site) { return none }
-  loops = repeats.loops_around(trace, @visits[site])
-  is_one_generator =
-    use.copies.size == 1 and trace.copyings[site].reads.keys() is [:own(id)] and not id.is_older
-  var origin = @changes[site].plus(repeats.differences(trace, @visits[site]))
-  origin.add(draw_varies_with(trace, use.visits, loops, is_one_generator))
   repeats.repeating_loop(origin, loops)
 }
 
-pub fn Copies.repeats(self, trace: Trace, draws: [Draw]) -> List<Repeat> {
+// The repeating copies that a draw is from, or none of them if it may be from anything else.
+fn Copies.repeats_of(self, trace: Trace, past: Past, draw: [Action]) -> List<Repeat> {
+  var reads = Map<Stream, List<Size>>()
+  for visit in draw { reads.get_or_insert(visit.stream, []).push(visit.step) }
+  starts = starts_before(trace, past, reads)
+  if starts.any(start => start.deed is :interference or not @changes.has(start.site)) { return [] }
+  sites = Set.of(starts.map(start => start.site)).keys()
+  is_one = sites is [only] and trace.copyings[only].reads.keys() is [:own(id)] and not id.is_older
   var found = List<Repeat>()
-  for use in @uses(trace, draws) {
-    repeating = use.copies.filter_map(
-      site => @repeating_loop(trace, site, use)
-        .map(loop_site => Repeat { seeding: site, loop_site })
-    )
-    if repeating.size < use.copies.size { continue }
-    for repeat in repeating {
+  for site in sites {
+    loop_site = @repeating_loop(trace, site, draw, is_one) else return []
+    found.push(Repeat { seeding: site, loop_site })
+  }
+
+  found
+}
+
+pub fn Copies.repeats(self, trace: Trace, draws: [Draw]) -> List<Repeat> {
+  // Looking back from a draw is slow, so that's only done for those from copies that may repeat.
+  suspects = Set.of(
+    @changes.keys()
+      .filter(site => @repeating_loop(trace, site, [], true) is not none)
+      .map(site => trace.copyings[site].made)
+  )
+  if suspects.is_empty() { return [] }
+  past = Past.of(trace)
+  visits = trace.actions.filter(action => action.deed is :draw).group_by(action => action.site)
+  var found = List<Repeat>()
+  for draw in draws {
+    if not visits[draw.site].all(visit => visit.stream is :own(id) and suspects.has(id.site)) {
+      continue
+    }
+
+    for repeat in @repeats_of(trace, past, visits[draw.site]) {
       // If each turn seeds or copies what it then sends to a process, the fault lies there.
-      earlier = use.draw.seedings.filter(
+      inside = draw.seedings.filter(
         site => trace.actions.any(
           action => action.site == site and action.is_under(repeat.loop_site)
         )
       )
-      for site in if earlier.is_empty() { [repeat.seeding] } else { earlier } {
+      for site in if inside.is_empty() { [repeat.seeding] } else { inside } {
         if @changes.has(site) { found.push_unique(Repeat { ..repeat, seeding: site }) }
       }
     }

@@ -38,6 +38,7 @@ pub fn Action.is_under(self, site: Site) -> Bool { @guards.any(guard => guard.si
 
 // One call's copying of one generator.
 pub data Copying {
+  made: Site,                              // the copy's own
   reads: Map<Stream, List<Size>> = Map(),  // the steps at which it reads each original
   // the turns with which it may take another original, or copy it otherwise
   choice: Origin = Origin {},

@@ -68,7 +68,7 @@ fn Tracer.copy_state(edit self, at: Site, original: Id, made: Id, copier: Copier
   peek = @trace.actions.last_where(action => action.deed is :peek)
     else panic("a copy reads its original")
   @trace.copyings
-    .get_or_insert(at, Copying {}).reads
+    .get_or_insert(at, Copying { made: made.site }).reads
     .get_or_insert(:own(original), [])
     .push(peek.step)
 }
