@@ -33,6 +33,43 @@ expect(
     0, "2,000 draws: 2,000 repeatable, 0 unknown, 0 not repeatable. 0 findings.",
 )
 
+# 1,500 lines: 50 studies, each with threads that share a generator and processes that copy one.
+study = """
+class World{0}:
+    def __init__(self, seed):
+        self.rng = random.Random(seed)
+        self.log = []
+    def run(self, trial):
+        for step in range(10):
+            self.log.append(step)
+        return self.rng.random()
+def own{0}(rng):
+    return rng.random()
+def copied{0}(rng):
+    return rng.random()
+def study{0}():
+    world = World{0}({0})
+    with ThreadPoolExecutor() as pool:
+        shared = list(pool.map(world.run, range(4)))
+        rngs = [random.Random(n) for n in range(4)]
+        jobs = []
+        for rng in rngs:
+            jobs.append(pool.submit(own{0}, rng))
+        for job in jobs:
+            job.result()
+    base = random.Random({0})
+    with ProcessPoolExecutor() as pool:
+        for trial in range(4):
+            jobs.append(pool.submit(copied{0}, base))
+    return shared, jobs
+
+study{0}()
+"""
+expect(
+    "import random\nfrom concurrent.futures import ProcessPoolExecutor, ThreadPoolExecutor" + "".join(map(study.format, range(50))),
+    1, "150 draws: 100 repeatable, 50 unknown, 0 not repeatable. 100 findings.",
+)
+
 # Calls that go deeper than Python allows, each inside several blocks.
 level = "def f{1}():\n if g():\n  with a:\n   try:\n    if h(): return [1 + f{0}()]\n   except E: pass\n"
 expect(

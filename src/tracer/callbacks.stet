@@ -57,7 +57,10 @@ fn Tracer.call_back_all(
   // A subclass of Thread passes its `target` on by name.
   is_target = caller is :library
     and not @callables_in(arguments.named.get("target") else Value {}).things.is_empty()
-  @call_any_times(at, if is_target { :threads } else { caller }, Value { things: functions.things })
+  runner: Caller = if is_target { :threads } else { caller }
+  results = @call_any_times(at, runner, Value { things: functions.things })
+  if runner is :threads { @share_with_threads(at, arguments) }
+  results
 }
 
 // Nothing says that an unknown library calls a function more than once, or that such calls are

@@ -117,7 +117,7 @@ fn Tracer.call_target(edit self, at: Site, callee: Value, arguments: Arguments) 
     }
     :member(_, name) => {
       owners = callee.references()
-      if @hindsight.has_workers { @note_wait(callee, name, arguments) }
+      if @hindsight.has_workers { @note_wait(at, callee, name, arguments) }
       if @kind(owners[0]) is :generator(_) {
         @trace.picks.get_or_insert(at, Origin {}).add(callee.origin)
       }

@@ -110,11 +110,14 @@ fn Tracer.call_pool(
   arguments: Arguments,
 ) -> Value? {
   [function, ..] = arguments.positional else return none
-  if @callables_in(function).things.is_empty() { return none }
+  is_map = name is "map" | "imap" | "imap_unordered" | "map_async" | "starmap" | "starmap_async"
+  if not (is_map or name is "submit" | "apply_async") or not @is_task(pool, function, arguments) {
+    return none
+  }
+
   rest = arguments.positional[1..]
   match name {
-    "map" | "imap" | "imap_unordered" | "map_async" | "starmap" | "starmap_async"
-        if not rest.is_empty() => {
+    _ if is_map and not rest.is_empty() => {
       is_spread = name.starts_with("star")
       columns = if is_spread { rest[..1] } else { rest }
       results = @map_items(at, pool.caller, function, columns, is_spread, made)
@@ -132,6 +135,15 @@ fn Tracer.call_pool(
       @call_in_worker(at, pool.caller, made, function, @packed_arguments(at, arguments, 1))
     else => none
   }
+}
+
+// A library's function is only worth following if it's given a generator.
+fn Tracer.is_task(self, pool: Pool, function: Value, arguments: Arguments) -> Bool {
+  is_callable_object = function.objects()
+    .any(id => @kind(id) is :class(_) or @special(id, "__call__").things != [:absent])
+  not @callables_in(function).things.is_empty()
+    or (pool.caller is :threads and is_callable_object)
+    or not @generators_under(arguments).is_empty()
 }
 
 // Whether a map's tasks may all go to a process together.

@@ -133,3 +133,19 @@ fn Tracer.note_users(edit self, task: OpenTask, common: Set<Id>) {
     }
   }
 }
+
+fn Tracer.generators_under(self, arguments: Arguments) -> List<Id> {
+  held = @state.heap.reach(either_of(arguments.all()).references())
+  held.keys().filter(id => @kind(id) is :generator(_) and @stream_of(id) is :own(_))
+}
+
+// What a library passes to the threads that it starts isn't followed, so it may be anything that
+// it's given.
+fn Tracer.share_with_threads(edit self, at: Site, arguments: Arguments) {
+  for task in @started_by(at) {
+    for id in @generators_under(arguments) {
+      @interfere(at, :own(id), worker_state)
+      @add_user(id, task, is_changing: true)
+    }
+  }
+}

@@ -54,9 +54,10 @@ fn Tracer.tasks_in(self, list: Value) -> Set<Site> {
 }
 
 // A loop that waits for its item on every turn has waited for them all by its end.
-fn Tracer.note_wait(edit self, item: Value, name: Str, arguments: Arguments) {
+fn Tracer.note_wait(edit self, at: Site, item: Value, name: Str, arguments: Arguments) {
   open = @loops.last() else return
-  if @state.guards.size != open.depth or not item.origin.changes_with(open.site) { return }
+  is_every_turn = @state.guards.count(guard => guard.site != at) == open.depth
+  if not is_every_turn or not item.origin.changes_with(open.site) { return }
   var waited = @task_sites(item.references())
   waited.retain(task => @waits_for(task, name, arguments))
   if waited.is_empty() { return }
@@ -80,10 +81,15 @@ fn Tracer.call_waiter(edit self, at: Site, name: Str, arguments: Arguments) -> V
   completed
 }
 
+// The unfinished tasks of a call that starts any number of them.
+fn Tracer.started_by(edit self, at: Site) -> List<Id> {
+  calls = @below(at, :role("calls"))
+  @unfinished().filter(task => @launches[task.site].call == calls)
+}
+
 // Some of a pool's maps return at once, and their results wait for the tasks as they're read.
 fn Tracer.start_map(edit self, at: Site, results: Value, is_lazy: Bool) {
-  call = @below(at, :role("calls"))
-  tasks = Set.of(@unfinished().map(task => task.site).filter(site => @launches[site].call == call))
+  tasks = Set.of(@started_by(at).map(task => task.site))
   if not is_lazy { return @wait_for_sites(tasks) }
   for id in results.objects() { @awaited[id.site] = copy tasks }
 }

@@ -159,6 +159,10 @@ test "seeding a generator helps only once the threads that use it have finished"
     ("js = JOBS ;; [j.result() for i, j in enumerate(js)]", true),
     ("js = JOBS ;; for j in as_completed(js): pass", true),
     ("js = \{ThreadPoolExecutor().submit(task, t): t for t in range(4)} ;; wait(js)", true),
+    (
+      "a = Pool().apply_async(task, [1]) ;; b = Pool().apply_async(task, [2]) ;; for j in (a, b): j.get()",
+      true,
+    ),
     ("js = JOBS ;; wait(js, timeout=1)", false),
     ("js = JOBS ;; js[0].result()", false),
     ("js = JOBS ;; for j in js[:2]: j.result()", false),
@@ -384,4 +388,17 @@ test "tasks that aren't given copies don't repeat" {
     each(thread_pools.lines() + ["joblib.Parallel()(joblib.delayed(task)(ARG) for t in range(4))"])
   code = script(pool, "rng", "x.random()")
   expect is_reported(code) == (code, false)
+}
+
+test "threads share a generator even if the code that draws from it isn't a plain function" {
+  (launch, wanted) = each(
+    ("Pool().map(mystery, [rng] * 4)", "unknown; unknown; repeatable"),
+    (
+      "class Run: __call__ = lambda self, t: rng.random() ;; Pool().map(Run(), range(4))",
+      "unknown; unknown; repeatable",
+    ),
+    ("threading.Timer(1, task, [box]).start()", "unknown; unknown"),
+  )
+
+  expect_verdicts(script(launch, "", "pass"), wanted)
 }
