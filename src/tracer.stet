@@ -94,11 +94,11 @@ type Tracer {
   collecting: Id? = none,  // what the innermost comprehension is making
   tasks: List<OpenTask> = [],
 
+  // What's known about the workers, with each task by its site.
   hindsight: Hindsight = Hindsight {},
-  launches: Map<Site, Launch> = Map(),           // for each site that makes tasks
-  writers: Map<(Site, Key), Set<Site>> = Map(),  // the tasks that write each slot from outside them
-  // the tasks that have finished once a collection is read to its end
-  awaited: Map<Site, Set<Site>> = Map(),
+  launches: Map<Site, Launch> = Map(),
+  writers: Map<(Site, Key), Set<Site>> = Map(),  // who writes each slot from outside its task
+  awaited: Map<Site, Set<Site>> = Map(),  // who has finished once each collection has been read
 
   // For a collection and what it holds, whether no two of its entries lead to the same such object.
   singles: Map<(Site, Site), Bool> = Map(),
@@ -155,11 +155,10 @@ pub fn follow(take sources: List<Source>, effort: Size) -> Trace {
 // until nothing is added.
 data Hindsight {
   has_workers: Bool = false,
-  sent_late: Set<(Site, Site)> = Set(),  // a task, and a generator that may change before it's sent
-  unsteady: Set<(Site, Site, Key)> = Set(),  // a thread, and a slot that others write while it runs
-  callers: Map<Site, Caller> = Map(),  // who runs the calls that joblib.delayed made
-  // for each task, the generators whose state it can't count on
-  doubted: Map<Site, Set<Site>> = Map(),
+  callers: Map<Site, Caller> = Map(),  // who runs each call that joblib.delayed makes
+  doubted: Map<Site, Set<Site>> = Map(),  // the generators that each task shares or inherits
+  sent_late: Set<(Site, Site)> = Set(),  // a task, and a generator that changes before it's sent
+  unsteady: Set<(Site, Site, Key)> = Set(),  // a thread, and a slot that's written as it runs
 }
 
 // A tracer for the next pass, in which each site means what it did in this one.

@@ -33,7 +33,7 @@ fn Tracer.note_writers(edit self, task: OpenTask, common: Set<Id>) {
   }
 }
 
-// It has a mark if the running code is a thread's, and others may write this slot meanwhile.
+// The race that a thread is in if others may write this slot while it runs.
 fn Tracer.race_in_thread(self, id: Id, key: Key) -> Origin {
   task = @tasks.last_where(open => @hindsight.unsteady.has((open.id.site, id.site, key)))
     else return Origin {}

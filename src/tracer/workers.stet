@@ -77,13 +77,16 @@ fn Tracer.enter_task(
   began = @tick()
   @tasks.push(OpenTask { id: task, caller: @launches[task.site].caller, began })
   var result = Value {}
-  end = @follow(@state, tracer => result = tracer.call(at, function, arguments))
+  start = copy @state
+  end = @follow(start, tracer => result = tracer.call(at, function, arguments))
   open = @tasks.pop() else panic("each task takes itself off")
-  @resume(end)
   if open.caller is :threads {
+    @state = end else start  // The script carries on beside a thread that never returns.
     common = @common_since(0)
     @note_users(open, common)
     @note_writers(open, common)
+  } else {
+    @resume(end)
   }
 
   result

@@ -402,3 +402,18 @@ test "threads share a generator even if the code that draws from it isn't a plai
 
   expect_verdicts(script(launch, "", "pass"), wanted)
 }
+
+test "a thread that never returns shares its generators too" {
+  check(`
+    import threading
+    rng = Random(1)
+    random.seed(1)
+    def work():
+        while True:
+            rng.random()  # unknown
+            random.random()  # unknown
+    threading.Thread(target=work, daemon=True).start()
+    rng.random()  # unknown
+    random.random()  # unknown
+    `)
+}
