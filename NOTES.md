@@ -1,5 +1,11 @@
 # Notes
 
+## Open questions
+- **What if I draw from or seed a generator just after handing it to a process pool?** The ticket asks
+  for no finding when the original moves between copies. But a pool makes its copy some time after the
+  call, and real runs of such a script differ, so rule 6 wins: the task's draws are unknown unless I
+  wait for the task first. They're never reported as repeating.
+
 ## Rules that must always hold
 1. A draw is called repeatable only if its generator is seeded from fixed or user-supplied values
    on every path.
@@ -7,6 +13,8 @@
 3. A seed that varies with the trial number is never reported as repeating.
 4. What the tracer can't follow is called unknown, and never repeatable.
 5. My script is only read. It's never run, and no file is changed.
+6. A draw whose numbers depend on how the workers happen to be scheduled is never called repeatable.
+7. Trials that get different numbers, from copies or otherwise, are never reported as repeating.
 
 ## Other rules that a user would notice
 - If loops around a seed have the word "trial" in their header, those count the trials. Otherwise any
@@ -30,6 +38,22 @@
   Its own draws are listed only if src/catalog.stet knows of them. Its results are unknown.
 - `exec`, and a library function with "seed" in its name that isn't known, make the shared generators
   unknown. So does running in a worker, until the worker seeds them, and seeding them in a thread.
+- A generator of mine is unknown in a thread if another thread's task uses it, at any time, or if I use it
+  before the task has finished. My later draws from it are unknown until I seed it after they finish.
+  One that a process inherits is unknown there until the task seeds it, and mine is left as it was.
+- A task has finished after `join`, `result`, `get` or `wait` with no time limit, after its executor's
+  `with` or `shutdown`, and once its `map` has been read to the end. A loop that waits for each task in
+  a list waits for them all. The tasks that one line starts count as one batch.
+- A seed or a generator is unknown if it's read from a variable that others write while a thread runs,
+  or that a pool's earlier task may have left in its process.
+- A pool whose class isn't known has threads, unless the code that made it says "Pool" and not "Thread".
+  joblib has threads if its settings may ask for them, and with one job it makes no copies.
+- Copies of one generator in one state repeat, whether `copy` makes them or a process is sent them.
+  They aren't reported if the original may be drawn from or given another seed in the loop, which a
+  library that has it may do, or if the copy may be seeded before it's used or nothing draws from it.
+  Nor are they if its holder has its own `__deepcopy__` or `__setstate__`, or if a `chunksize` may put all
+  the tasks in one chunk, where they share a copy.
+- Turns don't repeat if each calls `advance`, or picks one of the generators that it made, by its number.
 - An `async` function is taken to run where it's called.
 - A function that no call is found for is traced with unknown arguments, and the script's seedings
   don't vouch for it. In an imported module, that's done only for the methods of objects in use.
