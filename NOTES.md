@@ -5,6 +5,8 @@
   for no finding when the original moves between copies. But a pool makes its copy some time after the
   call, and real runs of such a script differ, so rule 6 wins: the task's draws are unknown unless I
   wait for the task first. They're never reported as repeating.
+- **Does `random.seed(1)` in each of a pool's threads repeat?** It's still reported so, as before, though
+  the threads may interleave and get different numbers, against rule 7. Their draws are unknown anyway.
 
 ## Rules that must always hold
 1. A draw is called repeatable only if its generator is seeded from fixed or user-supplied values
@@ -45,7 +47,8 @@
   `with` or `shutdown`, and once its `map` has been read to the end. A loop that waits for each task in
   a list waits for them all. The tasks that one line starts count as one batch.
 - A seed or a generator is unknown if it's read from a variable that others write while a thread runs,
-  or that a pool's earlier task may have left in its process.
+  or that a pool's earlier task may have left in its process. So are a thread's draws in a loop that such
+  a variable ends.
 - A pool whose class isn't known has threads, unless the code that made it says "Pool" and not "Thread".
   joblib has threads if its settings may ask for them, and with one job it makes no copies.
 - Copies of one generator in one state repeat, whether `copy` makes them or a process is sent them.

@@ -23,6 +23,8 @@ fn Tracer.is_made_in(self, id: Id, task: Id) -> Bool {
 
 fn Tracer.is_thread(self, task: Id) -> Bool { @launches[task.site].caller is :threads }
 
+fn Tracer.is_in_thread(self) -> Bool { @tasks.any(task => task.caller is :threads) }
+
 // The unfinished threads, but for those from the same sites as the tasks whose code this is.
 fn Tracer.other_threads(self) -> List<Id> {
   @unfinished()

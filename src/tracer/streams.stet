@@ -8,7 +8,7 @@ fn Arguments.seed(self) -> Value {
 fn Tracer.record(edit self, at: Site, deed: Deed, stream: Stream, take event: Event) {
   if deed is :draw { @before_reading(stream, is_changing: true) }
   before = @state.tip
-  control = if deed is :peek | :handover(_) { Origin {} } else { @state.deciders(0).chance() }
+  control = if deed is :peek | :handover(_) { Origin {} } else { @control() }
   @advance(Step { event, control })
   @trace.actions.push(Action { deed, stream, site: at, step: @state.tip, guards: @state.guards })
 
@@ -19,6 +19,16 @@ fn Tracer.record(edit self, at: Site, deed: Deed, stream: Stream, take event: Ev
   if is_many and deed is not :draw | :peek | :restore(_) {
     @state.tip = @join_tips(before, @state.tip)
   }
+}
+
+// What can make two runs differ on whether they get here, or on how often.
+fn Tracer.control(self) -> Origin {
+  var control = @state.deciders(0).chance()
+  if @is_in_thread() {
+    for guard in @state.guards { control.add(guard.race()) }
+  }
+
+  control
 }
 
 fn Tracer.stream_of(self, id: Id) -> Stream {
@@ -48,7 +58,7 @@ fn Tracer.seed_origin(self, seed: Value) -> Origin {
 fn Tracer.seed(edit self, at: Site, stream: Stream, seed: Value) {
   if stream is :system { return }
   var origin = @seed_origin(seed)
-  if @tasks.any(task => task.caller is :threads) and stream is :shared(_) {
+  if @is_in_thread() and stream is :shared(_) {
     origin.add(Origin.of(:unknown("the order in which threads run")))
   }
 

@@ -417,3 +417,17 @@ test "a thread that never returns shares its generators too" {
     random.random()  # unknown
     `)
 }
+
+test "a thread's own generator is unknown if a race decides how often it's drawn from" {
+  check(`
+    import threading
+    stop = mystery()
+    def work(rng):
+        rng.random()  # repeatable
+        while not stop:
+            rng.random()  # unknown
+        rng.random()  # unknown
+    threading.Thread(target=work, args=[Random(1)]).start()
+    stop = True
+    `)
+}
