@@ -361,3 +361,133 @@ test "copies of a generator that moves on don't repeat" with scenarios {
     """
   expect_report("moving.py", script, 0, report)
 }
+
+const world_script = `
+  import copy, multiprocessing, random
+  from concurrent.futures import ProcessPoolExecutor
+
+  class World:
+      def __init__(self):
+          self.rng = random.Random(1)
+
+  def run(world, steps=1):
+      return world.rng.random() * steps
+
+  base = World()
+  `
+
+test "copies that are made first and mapped over by processes repeat" with scenarios {
+  script = `
+    worlds = [copy.deepcopy(base) for trial in range(4)]
+    with multiprocessing.Pool(4) as pool:
+        print(pool.map(run, worlds))
+    `
+  report = """
+    The generator made at worlds.py:6 (by way of worlds.py:11)
+      worlds.py:6  seed  random.Random(1)  fixed at 1
+
+    The generator made at worlds.py:12
+      worlds.py:12  seed  copy.deepcopy(base)  from the generator used at worlds.py:12; the same whenever it's reached
+      worlds.py:9   draw  world.rng.random()   repeatable, seeded at worlds.py:12
+
+    worlds.py:12: same seed in a loop
+      `copy.deepcopy(base)` copies the same generator state on every turn of `for trial in range(4)` at worlds.py:12, so the turns draw the same numbers. Give each turn a generator with its own seed.
+
+    1 draw: 1 repeatable, 0 unknown, 0 not repeatable. 1 finding.
+    """
+  expect_report("worlds.py", "{world_script}\n{script}", 1, report)
+}
+
+test "copies that are made first and submitted one by one repeat" with scenarios {
+  script = `
+    worlds = []
+    for trial in range(4):
+        worlds.append(copy.deepcopy(base))
+    with ProcessPoolExecutor(4) as pool:
+        jobs = [pool.submit(run, world) for world in worlds]
+        print([job.result() for job in jobs])
+    `
+  report = """
+    The generator made at jobs.py:6 (by way of jobs.py:11)
+      jobs.py:6  seed  random.Random(1)  fixed at 1
+
+    The generator made at jobs.py:14
+      jobs.py:14  seed  copy.deepcopy(base)  from the generator used at jobs.py:14; the same whenever it's reached
+      jobs.py:9   draw  world.rng.random()   repeatable, seeded at jobs.py:14
+
+    jobs.py:14: same seed in a loop
+      `copy.deepcopy(base)` copies the same generator state on every turn of `for trial in range(4)` at jobs.py:13, so the turns draw the same numbers. Give each turn a generator with its own seed.
+
+    1 draw: 1 repeatable, 0 unknown, 0 not repeatable. 1 finding.
+    """
+  expect_report("jobs.py", "{world_script}\n{script}", 1, report)
+}
+
+test "copies that are held inside a task's arguments repeat" with scenarios {
+  script = `
+    tasks = [(copy.deepcopy(base), 5) for trial in range(4)]
+    with multiprocessing.Pool(4) as pool:
+        print(pool.starmap(run, tasks))
+    `
+  report = """
+    The generator made at pairs.py:6 (by way of pairs.py:11)
+      pairs.py:6  seed  random.Random(1)  fixed at 1
+
+    The generator made at pairs.py:12
+      pairs.py:12  seed  copy.deepcopy(base)  from the generator used at pairs.py:12; the same whenever it's reached
+      pairs.py:9   draw  world.rng.random()   repeatable, seeded at pairs.py:12
+
+    pairs.py:12: same seed in a loop
+      `copy.deepcopy(base)` copies the same generator state on every turn of `for trial in range(4)` at pairs.py:12, so the turns draw the same numbers. Give each turn a generator with its own seed.
+
+    1 draw: 1 repeatable, 0 unknown, 0 not repeatable. 1 finding.
+    """
+  expect_report("pairs.py", "{world_script}\n{script}", 1, report)
+}
+
+test "copies that are seeded before they're sent don't repeat" with scenarios {
+  script = `
+    worlds = []
+    for trial in range(4):
+        world = copy.deepcopy(base)
+        world.rng.seed(trial)
+        worlds.append(world)
+    with multiprocessing.Pool(4) as pool:
+        print(pool.map(run, worlds))
+    `
+  report = """
+    The generator made at seeded.py:6 (by way of seeded.py:11)
+      seeded.py:6  seed  random.Random(1)  fixed at 1
+
+    The generator made at seeded.py:14
+      seeded.py:14  seed  copy.deepcopy(base)    from the generator used at seeded.py:14; the same whenever it's reached
+      seeded.py:15  seed  world.rng.seed(trial)  from fixed values; changes with the loop at seeded.py:13
+      seeded.py:9   draw  world.rng.random()     repeatable, seeded at seeded.py:15
+
+    1 draw: 1 repeatable, 0 unknown, 0 not repeatable. 0 findings.
+    """
+  expect_report("seeded.py", "{world_script}\n{script}", 0, report)
+}
+
+test "copies that are sent don't repeat if the original moved between them" with scenarios {
+  script = `
+    worlds = []
+    for trial in range(4):
+        base.rng.random()
+        worlds.append(copy.deepcopy(base))
+    with multiprocessing.Pool(4) as pool:
+        print(pool.map(run, worlds))
+    `
+  report = """
+    The generator made at moved.py:6 (by way of moved.py:11)
+      moved.py:6   seed  random.Random(1)   fixed at 1
+      moved.py:14  draw  base.rng.random()  repeatable, seeded at moved.py:6
+
+    The generator made at moved.py:15
+      moved.py:15  seed  copy.deepcopy(base)  from the generator used at moved.py:15; changes with the loop at moved.py:13
+      moved.py:9   draw  world.rng.random()   repeatable, seeded at moved.py:15
+
+    2 draws: 2 repeatable, 0 unknown, 0 not repeatable. 0 findings.
+    """
+  expect_report("moved.py", "{world_script}\n{script}", 0, report)
+}
