@@ -1,4 +1,5 @@
-import ../helpers { annotated, check, findings_in }
+import ../helpers { annotated, check, findings_in, traced }
+import ../report { Report }
 
 const prelude = `
   import copy, functools, joblib, threading, multiprocessing.dummy, multiprocessing.pool
@@ -381,6 +382,84 @@ test "turns repeat just when each draws from a copy of one generator in one stat
       expect is_reported(code) == (code, is_repeat)
     }
   }
+}
+
+// Each line calls task once with each item of the list xs. The first two make no further copies.
+const list_readers = `
+  for x in xs: task(x)
+  with ThreadPoolExecutor() as p: p.map(task, xs)
+  multiprocessing.Pool().map(task, xs)
+  multiprocessing.Pool().map(task, xs, chunksize=mystery())
+  multiprocessing.Pool().starmap(task, zip(xs), 4)
+  for x in xs: multiprocessing.Process(target=task, args=[x]).start()
+  ProcessPoolExecutor().submit(lambda ys: [task(y) for y in ys], xs)
+  multiprocessing.Pool().map(functools.partial(lambda ys, t: task(ys[t]), xs), range(4))
+  multiprocessing.Pool().map(lambda x: ProcessPoolExecutor().submit(task, x), xs)
+  for n in range(2): xs = multiprocessing.Pool().map(lambda x: (task(x), x)[1], xs)
+  multiprocessing.Pool().map(task, xs) ;; multiprocessing.Pool().map(task, xs)
+  `
+
+// Each report of repeating turns, as the call that's blamed and the loop that's named.
+fn repeats_in(script: Str) -> List<Text> {
+  Report.of(traced(script)).findings.filter(found => found.kind is :repeated_seed).map(found => {
+    parts = found.message.split('`').list()
+    "{parts[1]} in {parts[3]}"
+  })
+}
+
+test "copies that wait in a list are reported alike, whoever draws from them" {
+  reader = each(list_readers.lines() + process_pools.lines())
+  (holder, generator) = each(holders)
+  for (filling, body, is_repeat) in [
+    ("xs = [ITEM for t in range(4)]", "G.random()", true),
+    ("xs = [] ;; for t in range(4): xs.append(ITEM)", "mystery(G)", true),
+    ("xs = [ITEM for t in range(4)]", "pass", false),
+    ("xs = [ITEM for t in range(4)]", "mystery() and G.seed(mystery()); G.random()", false),
+    ("xs = [] ;; for t in range(4): x = ITEM; G.seed(t); xs.append(x)", "G.random()", false),
+    ("xs = [ITEM for t in range(4)] ;; x = xs[0]; G.seed(2)", "G.random()", false),
+    ("xs = [] ;; for t in range(4): xs.append(ITEM); rng.random()", "G.random()", false),
+    ("xs = [] ;; for t in range(4): rng.seed(t); xs.append(ITEM)", "G.random()", false),
+  ] {
+    start = filling.replace("G", generator).replace("ITEM", holder.replace("GEN", "copy.copy(rng)"))
+    code = script("{start} ;; {reader}", "xs[t]", body.replace("G", generator))
+    wanted: List<Text> = if is_repeat { ["copy.copy(rng) in for t in range(4)"] } else { [] }
+    expect (code, repeats_in(code)) == (code, wanted)
+  }
+}
+
+// What's reported if these statements follow the making of four copies.
+fn after_copying(launch: Str) -> Text {
+  start = "p = multiprocessing.Pool() ;; xs = [copy.copy(rng) for n in range(4)]"
+  repeats_in(script("{start} ;; {launch}", "", "x.random()")).join("; ")
+}
+
+const copying = "copy.copy(rng) in for n in range(4)"
+
+test after_copying {
+  "for x in xs: p.apply_async(x.random)"            => copying
+  "p.map(lambda x: (x.advance(9), task(x)), xs)"    => copying
+  "p.map(task, xs) ;; xs[0].seed(2)"                => copying
+  "p.map(task, p.map(lambda x: x, [rng] * 4))"      => "p.map(lambda x: x, [rng] * 4) in p.map(lambda x: x, [rng] * 4)"
+  "for t in range(4): p.apply_async(task, [xs[0]])" => "p.apply_async(task, [xs[0]]) in for t in range(4)"
+  "for trial in range(2): p.map(task, xs)"          => "{copying}; p.map(task, xs) in for trial in range(2)"
+}
+
+test "copies aren't reported if their trials get different numbers" {
+  launch = each(
+    "p.map(task, xs + [Random(2)])",
+    "p.map(task, [xs[0]] * 4, chunksize=4)",
+    "p.map_async(task, xs) ;; xs[0].seed(2)",
+    "p.starmap(lambda t, x: (x.advance(t), task(x)), enumerate(xs))",
+    "for t, x in enumerate(xs): x.advance(t) ;; p.map(task, xs)",
+    "for t, x in enumerate(xs): x.advance(t); task(x)",
+    "xs = [np.random.PCG64(1) for n in range(4)] ;; for t, x in enumerate(xs): x.advance(t); task(x)",
+    "xs = [] ;; for t in range(4): x = copy.copy(rng); t and task(x); xs.append(x) ;; p.map(task, xs)",
+    "xs = [copy.copy(Random(t)) for t in range(4)] ;; p.map(task, xs)",
+    "xs = [copy.deepcopy([rng, Random(2)])[t] for t in range(2)] ;; p.map(task, xs)",
+    "class B(Box): __setstate__ = mystery ;; p.map(lambda b: task(b.rng), [B(x) for x in xs])",
+  )
+
+  expect (launch, after_copying(launch)) == (launch, "")
 }
 
 test "tasks that aren't given copies don't repeat" {
