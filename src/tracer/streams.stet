@@ -157,8 +157,22 @@ fn Tracer.call_generator(edit self, at: Site, id: Id, name: Str, arguments: Argu
 // Notes that turns which start a generator in one state may still get different numbers from it.
 fn Tracer.offset(edit self, generator: Id, cause: Origin) {
   for site in [generator.site, @trace.sent.get(generator.site) else generator.site] {
-    @trace.offsets.get_or_insert(site, Origin {}).add(cause)
+    origin = @ended_turns(site, cause).plus(cause)
+    @trace.offsets.get_or_insert(site, Origin {}).add(origin)
   }
+}
+
+// A later loop may go through the generators that an earlier one made, so what changes with the
+// later one may set apart the earlier one's turns.
+fn Tracer.ended_turns(self, generator: Site, cause: Origin) -> Origin {
+  making = @trace.actions.first_where(action => action.stream is :own(id) and id.site == generator)
+    else return Origin {}
+  if not @loops.any(open => cause.changes_with(open.site) and not making.is_under(open.site)) {
+    return Origin {}
+  }
+
+  ended = making.guards.filter(guard => guard.kind is :turns and not @open_loops().has(guard.site))
+  Origin { marks: ended.map(guard => Mark.turn(guard.site)) }
 }
 
 // Each turn may make the same generators afresh, and then pick its own by its number.
