@@ -104,13 +104,51 @@ fn Copies.repeating_loop(self, trace: Trace, site: Site, draw: [Action], is_one:
   repeats.repeating_loop(origin, loops)
 }
 
-// The repeating copies that a draw is from, or none of them if it may be from anything else.
-fn Copies.repeats_of(self, trace: Trace, past: Past, draw: [Action]) -> List<Repeat> {
-  var reads = Map<Stream, List<Size>>()
-  for visit in draw { reads.get_or_insert(visit.stream, []).push(visit.step) }
-  starts = starts_before(trace, past, reads)
-  if starts.any(start => start.deed is :interference or not @changes.has(start.site)) { return [] }
-  sites = Set.of(starts.map(start => start.site)).keys()
+// The copyings that started a history, or none if anything else may have.
+fn Copies.copyings_in(self, trace: Trace, history: [Action]) -> List<Site>? {
+  starts = history.filter(action => is_start(trace, action))
+  if starts.any(start => start.deed is :interference or not @changes.has(start.site)) {
+    return none
+  }
+
+  Set.of(starts.map(start => start.site)).keys()
+}
+
+// Whether this copying sends processes generators that were made earlier, and nothing on the way or
+// in the tasks sets them apart.
+fn passes_on(trace: Trace, site: Site) -> Bool {
+  copying = trace.copyings[site]
+  offset = trace.offsets.get(copying.made) else Origin {}
+  trace.sent.has(copying.made)
+    and copying.reads.any((original, _) => original is :own(id) and id.is_older)
+    and not copying.may_diverge
+    and offset.turns().marks.is_empty()
+}
+
+// Looks behind the copyings that only pass generators on, for those that made them. Returns none if
+// they may not be copies, or if the script may have drawn from some before it sent them.
+fn Copies.makers(self, trace: Trace, past: Past, sites: [Site]) -> List<Site>? {
+  var makers = List<Site>(), seen = Set<Site>(), pending = copy sites
+  while pending.pop() is some(site) {
+    if not seen.add(site) { continue }
+    if not passes_on(trace, site) {
+      makers.push(site)
+      continue
+    }
+
+    history = past.since_start(trace, trace.copyings[site].reads)
+    is_touched = history.any(
+      action => action.deed is :draw and action.stream is :own(id) and not trace.sent.has(id.site)
+    )
+    if is_touched { return none }
+    pending.append(try @copyings_in(trace, history))
+  }
+
+  makers
+}
+
+// The repeats of these copyings, which a draw is from, or none of them unless they all repeat.
+fn Copies.repeats_among(self, trace: Trace, sites: [Site], draw: [Action]) -> List<Repeat> {
   is_one = sites is [only] and trace.copyings[only].reads.keys() is [:own(id)] and not id.is_older
   var found = List<Repeat>()
   for site in sites {
@@ -121,14 +159,35 @@ fn Copies.repeats_of(self, trace: Trace, past: Past, draw: [Action]) -> List<Rep
   found
 }
 
+// The repeating copies that a draw is from, or none of them if it may be from anything else.
+fn Copies.repeats_of(self, trace: Trace, past: Past, draw: [Action]) -> List<Repeat> {
+  var reads = Map<Stream, List<Size>>()
+  for visit in draw { reads.get_or_insert(visit.stream, []).push(visit.step) }
+  sites = @copyings_in(trace, past.since_start(trace, reads)) else return []
+  found = @repeats_among(trace, sites, draw)
+
+  // If every task is sent one and the same generator, its likeness to others doesn't matter.
+  var choice = copy trace.picks.get(draw[0].site) else Origin {}
+  for site in sites { choice.add(trace.copyings[site].choice) }
+  if not found.is_empty() and choice.turns().marks.is_empty() { return found }
+  makers = @makers(trace, past, sites) else return found
+  found + @repeats_among(trace, makers, draw)
+}
+
 pub fn Copies.repeats(self, trace: Trace, draws: [Draw]) -> List<Repeat> {
-  // Looking back from a draw is slow, so that's only done for those from copies that may repeat.
-  suspects = Set.of(
+  // Looking back from a draw is slow, so that's only done for those from copies that may repeat,
+  // and from the processes' copies of those.
+  var suspects = Set.of(
     @changes.keys()
       .filter(site => @repeating_loop(trace, site, [], true) is not none)
       .map(site => trace.copyings[site].made)
   )
   if suspects.is_empty() { return [] }
+  families = Set.of(suspects.map(site => trace.sent.get(site) else site))
+  for made, original in trace.sent {
+    if families.has(original) { suspects.add(made) }
+  }
+
   past = Past.of(trace)
   visits = trace.actions.filter(action => action.deed is :draw).group_by(action => action.site)
   var found = List<Repeat>()
@@ -137,6 +196,7 @@ pub fn Copies.repeats(self, trace: Trace, draws: [Draw]) -> List<Repeat> {
       continue
     }
 
+    var blamed = Set<Site>()  // One call may be found both as a sender's fault and as a maker.
     for repeat in @repeats_of(trace, past, visits[draw.site]) {
       // If each turn seeds or copies what it then sends to a process, the fault lies there.
       inside = draw.seedings.filter(
@@ -145,7 +205,9 @@ pub fn Copies.repeats(self, trace: Trace, draws: [Draw]) -> List<Repeat> {
         )
       )
       for site in if inside.is_empty() { [repeat.seeding] } else { inside } {
-        if @changes.has(site) { found.push_unique(Repeat { ..repeat, seeding: site }) }
+        if @changes.has(site) and blamed.add(site) {
+          found.push_unique(Repeat { ..repeat, seeding: site })
+        }
       }
     }
   }

@@ -47,6 +47,8 @@ pub data Copying {
   reads: Map<Stream, List<Size>> = Map(),  // the steps at which it reads each original
   // the turns with which it may take another original, or copy it otherwise
   choice: Origin = Origin {},
+  // The script's own methods may change the copy, or several tasks may draw from it in turn.
+  may_diverge: Bool = false,
 }
 
 pub data Trace {

@@ -101,6 +101,7 @@ fn Tracer.note_choices(edit self, copier: Copier, values: [Value]) {
   is_custom = holders.any(id => copying_methods.any(name => @special(id, name).things != [:absent]))
   for id, site in copier.seedings {
     @trace.copyings[site].choice.add(if is_custom { @turns() } else { choices[id] })
+    if is_custom { @trace.copyings[site].may_diverge = true }
   }
 }
 

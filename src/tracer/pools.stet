@@ -121,7 +121,10 @@ fn Tracer.call_pool(
       is_spread = name.starts_with("star")
       columns = if is_spread { rest[..1] } else { rest }
       results = @map_items(at, pool.caller, function, columns, is_spread, made)
-      if @may_be_one_chunk(pool, columns, arguments) { @send_once(at) }
+      if @may_be_one_chunk(pool, columns, arguments) {
+        @send_once(at, either_of(columns).plus(function))
+      }
+
       @start_map(at, results, is_lazy: pool.is_executor or name is not "map" | "starmap")
       if name == "imap_unordered" {
         for id in results.objects() { @loosen(id, Origin.of(:race(at))) }
@@ -165,11 +168,17 @@ fn Tracer.may_be_one_chunk(self, pool: Pool, columns: [Value], arguments: Argume
 }
 
 // The tasks of one chunk share a copy of each generator, and so draw different numbers from it.
-fn Tracer.send_once(edit self, at: Site) {
+// Where each has a generator of its own in the source, those are still copied one by one.
+fn Tracer.send_once(edit self, at: Site, source: Value) {
   calls = @below(at, :role("calls"))
   sent = @below(calls, :role("sent"))
+  dealt = @dealt(source)
   for site, edit copying in @trace.copyings {
-    if @parents[site] == sent { copying.choice.add(Origin.of(:turn(calls))) }
+    if @parents[site] != sent { continue }
+    copying.choice.add(Origin.of(:turn(calls)))
+    if not copying.reads.all((original, _) => original is :own(id) and dealt.has(id)) {
+      copying.may_diverge = true
+    }
   }
 }
 

@@ -450,6 +450,7 @@ test "copies aren't reported if their trials get different numbers" {
     "p.map(task, [xs[0]] * 4, chunksize=4)",
     "p.map_async(task, xs) ;; xs[0].seed(2)",
     "p.starmap(lambda t, x: (x.advance(t), task(x)), enumerate(xs))",
+    "p.starmap(lambda t, x: (x.advance(t), task(x)), enumerate(p.map(lambda x: x, [rng] * 4)))",
     "for t, x in enumerate(xs): x.advance(t) ;; p.map(task, xs)",
     "for t, x in enumerate(xs): x.advance(t); task(x)",
     "xs = [np.random.PCG64(1) for n in range(4)] ;; for t, x in enumerate(xs): x.advance(t); task(x)",
