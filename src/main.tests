@@ -491,3 +491,81 @@ test "copies that are sent don't repeat if the original moved between them" with
     """
   expect_report("moved.py", "{world_script}\n{script}", 0, report)
 }
+
+test "threads that give a shared generator one seed may or may not repeat" with scenarios {
+  script = `
+    import random
+    from concurrent.futures import ThreadPoolExecutor
+
+    def run(trial):
+        random.seed(1)
+        return sum(random.random() for step in range(200000))
+
+    with ThreadPoolExecutor(4) as pool:
+        print(list(pool.map(run, range(4))))
+    `
+  report = """
+    Python's shared generator (random)
+      threads.py:5  seed  random.seed(1)   from the order in which threads run, which can't be followed; the same whenever it's reached
+      threads.py:6  draw  random.random()  unknown
+
+    threads.py:5: can't tell (by way of threads.py:9)
+      `random.seed(1)` uses the same seed on every turn of `pool.map(run, range(4))` at threads.py:9, but threads share this generator, so the turns may or may not draw the same numbers. Give each turn a generator with its own seed.
+
+    threads.py:6: can't tell (by way of threads.py:9)
+      `random.random()` is seeded at threads.py:5 from the order in which threads run, which can't be followed.
+
+    1 draw: 0 repeatable, 1 unknown, 0 not repeatable. 2 findings.
+    """
+  expect_report("threads.py", script, 1, report)
+}
+
+test "that's so even if only a library draws from it" with scenarios {
+  script = `
+    import numpy as np
+    import simulator
+    from concurrent.futures import ThreadPoolExecutor
+
+    def run(trial):
+        np.random.seed(1)
+        return simulator.simulate()
+
+    with ThreadPoolExecutor(4) as pool:
+        print(list(pool.map(run, range(4))))
+    `
+  report = """
+    NumPy's shared generator (numpy.random)
+      unseen.py:6  seed  np.random.seed(1)  from the order in which threads run, which can't be followed; the same whenever it's reached
+
+    unseen.py:6: can't tell (by way of unseen.py:10)
+      `np.random.seed(1)` uses the same seed on every turn of `pool.map(run, range(4))` at unseen.py:10, but threads share this generator, so the turns may or may not draw the same numbers. Give each turn a generator with its own seed.
+
+    0 draws: 0 repeatable, 0 unknown, 0 not repeatable. 1 finding.
+    """
+  expect_report("unseen.py", script, 1, report)
+}
+
+test "processes that give a shared generator one seed repeat" with scenarios {
+  script = `
+    import random
+    from concurrent.futures import ProcessPoolExecutor
+
+    def run(trial):
+        random.seed(1)
+        return random.random()
+
+    with ProcessPoolExecutor(4) as pool:
+        print(list(pool.map(run, range(4))))
+    `
+  report = """
+    Python's shared generator (random)
+      procs.py:5  seed  random.seed(1)   fixed at 1; the same whenever it's reached
+      procs.py:6  draw  random.random()  repeatable, seeded at procs.py:5
+
+    procs.py:5: same seed in a loop (by way of procs.py:9)
+      `random.seed(1)` uses the same seed on every turn of `pool.map(run, range(4))` at procs.py:9, so the turns draw the same numbers. Seed once before the loop, or put the trial number in the seed.
+
+    1 draw: 1 repeatable, 0 unknown, 0 not repeatable. 1 finding.
+    """
+  expect_report("procs.py", script, 1, report)
+}
