@@ -15,7 +15,7 @@ import subprocess
 import sys
 
 PRELUDE = """\
-import copy, functools, multiprocessing, multiprocessing.dummy, threading
+import copy, functools, multiprocessing, multiprocessing.dummy, random, threading
 from concurrent.futures import ProcessPoolExecutor, ThreadPoolExecutor, as_completed, wait
 from random import Random
 class Box:
@@ -43,6 +43,7 @@ BODIES = [
     "g = rng", "g = rngs[t]", "g = rng; g.seed(t)", "g = copy.deepcopy(rng)",
     "spare = Random(t); pause(); g = spare", "spare = spare or Random(1); g = spare",
     "count += 1; g = Random(count)",
+    "g = random; g.seed(1)", "g = rng; g.seed(1)", "g = rngs[0]; g.seed(1)", "g = Random(1)",
 ]
 POOLS = ["ThreadPoolExecutor(2)", "ProcessPoolExecutor(2)", "multiprocessing.dummy.Pool(2)", "multiprocessing.Pool(2)"]
 
@@ -107,7 +108,7 @@ def check(seed):
         verdicts[int(line)].add(verdict)
     repeatable = [line for line, found in verdicts.items() if found == {"repeatable"}]
 
-    is_repeating = "copies the same generator state" in traced.stdout
+    is_repeating = "so the turns draw the same numbers" in traced.stdout
 
     runs = [run(file) for _ in range(3)]
     for numbers in runs:

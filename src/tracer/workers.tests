@@ -511,3 +511,52 @@ test "a thread's own generator is unknown if a race decides how often it's drawn
     stop = True
     `)
 }
+
+// The label of each finding about one seed on every turn.
+fn same_seed_labels(script: Str) -> Text {
+  findings = Report.of(traced(script)).findings
+  findings
+    .filter(found => found.message.contains("uses the same seed"))
+    .map(found => found.kind.label)
+    .join("; ")
+}
+
+test "one seed surely repeats unless threads share the generator that gets it" {
+  (pools, if_shared) = each((thread_pools, "can't tell"), (process_pools, "same seed in a loop"))
+  pool = each(pools.lines())
+  for (body, wanted) in [
+    ("random.seed(1); random.random()", if_shared),
+    ("np.random.seed(1); mystery()", if_shared),
+    ("torch.manual_seed(1); torch.rand(1)", if_shared),
+    ("gs[0].seed(1); gs[0].random()", if_shared),
+    ("env.seed(1); env.step()", if_shared),
+    ("random.seed(x); random.random()", ""),
+    ("Random(1).random()", "same seed in a loop"),
+    ("gs[x].seed(1); gs[x].random()", "same seed in a loop"),
+    ("mystery().seed(1)", "same seed in a loop"),
+    ("mystery(random_state=1)", "same seed in a loop"),
+  ] {
+    code = script("env, gs = mystery(), [Random(n) for n in range(4)] ;; {pool}", "t", body)
+    expect (code, same_seed_labels(code)) == (code, wanted)
+  }
+}
+
+// What's said of a task that gives the shared generator one seed, if it's run like this.
+fn reseeded(launch: Str) -> Text {
+  start = "p, ps = ThreadPoolExecutor(1), ProcessPoolExecutor()"
+  same_seed_labels(script("{start} ;; {launch}", "", "random.seed(1); random.random()"))
+}
+
+test reseeded {
+  "for t in range(4): p.submit(task, t).result()"                                   => "can't tell"
+  "p.submit(lambda: [task(t) for t in range(4)])"                                   => "can't tell"
+  "ps.map(lambda t: p.submit(task, t), range(4))"                                   => "can't tell"
+  "p.submit(lambda: joblib.Parallel(1)(joblib.delayed(task)(t) for t in range(4)))" => "can't tell"
+  "for t in range(4): task(t); p.submit(random.random)"                             => "can't tell"
+
+  "p.map(lambda t: ps.submit(task, t), range(4))"                                   => "same seed in a loop"
+  "joblib.Parallel(1)(joblib.delayed(task)(t) for t in range(4))"                   => "same seed in a loop"
+  "for t in range(4): task(t); p.submit(random.random).result()"                    => "same seed in a loop"
+  "for t in range(4): task(t); p.submit(np.random.rand)"                            => "same seed in a loop"
+  "env = mystery() ;; p.submit(lambda: [env.seed(1) for t in range(4)])"            => "same seed in a loop"
+}
