@@ -124,9 +124,16 @@ pub fn of_shift(trace: Trace, shift: Shift) -> Finding {
 }
 
 pub fn of_repeat(trace: Trace, repeat: Repeat) -> Finding {
-  message = "{quoted(trace, repeat.seeding)} uses the same seed on every turn of "
-    + "{quoted(trace, repeat.loop_site)} at {trace.location(repeat.loop_site)}, so the turns draw the "
-    + "same numbers. Seed once before the loop, or put the trial number in the seed."
+  fact = "{quoted(trace, repeat.seeding)} uses the same seed on every turn of "
+    + "{quoted(trace, repeat.loop_site)} at {trace.location(repeat.loop_site)}"
+  if trace.contested.has(repeat.seeding) {
+    message = "{fact}, but threads share this generator, so the turns may or may not draw the same "
+      + "numbers. Give each turn a generator with its own seed."
+    return Finding { site: repeat.seeding, kind: :unknown_seed, message }
+  }
+
+  message = "{fact}, so the turns draw the same numbers. Seed once before the loop, or put the "
+    + "trial number in the seed."
   Finding { site: repeat.seeding, kind: :repeated_seed, message }
 }
 

@@ -64,6 +64,7 @@ pub data Trace {
   picks: Map<Site, Origin>,  // for a method of one of several generators, what chooses which
   // for a site's generators, what decides which of their numbers a turn gets
   offsets: Map<Site, Origin>,
+  contested: Set<Site>,  // the seedings of generators that threads share
 }
 
 pub fn Trace.location(self, site: Site) -> Text {

@@ -189,6 +189,7 @@ fn Tracer.new(take sources: List<Source>, effort: Size) -> Tracer {
     copyings: Map(),
     picks: Map(),
     offsets: Map(),
+    contested: Set(),
   }
 
   var tracer = Tracer {

@@ -99,9 +99,23 @@ fn Tracer.before_reading(edit self, stream: Stream, is_changing: Bool) {
   }
 }
 
+// Whether this seeding runs in a thread, on a generator that every thread like it has too.
+fn Tracer.is_shared_by_thread(self, at: Site, stream: Stream) -> Bool {
+  task = @tasks.last_where(open => open.caller is not :in_turn) else return false
+  if task.caller is not :threads { return false }
+  if stream is :shared(_) { return true }
+  loop_site = @launches[task.id.site].loop_site else return false
+  pick = @trace.picks.get(at) else return false
+  not pick.changes_with(loop_site) and (stream is :untraced or @doubted_by(task.id).has(stream))
+}
+
 // To seed a generator does no good while another thread may use it.
-fn Tracer.after_seeding(edit self, stream: Stream) {
+fn Tracer.after_seeding(edit self, at: Site, stream: Stream) {
   rival = @note_use(stream, is_changing: true)
+  if @is_shared_by_thread(at, stream) or (stream is :shared(_) and rival is not none) {
+    @trace.contested.add(at)
+  }
+
   if @tasks.last() is some(task) and task.caller is :threads and @doubted_by(task.id).has(stream) {
     @interfere(@launches[task.id.site].call, stream, worker_state)
   } else if rival is some(call) {

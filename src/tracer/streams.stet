@@ -63,7 +63,7 @@ fn Tracer.seed(edit self, at: Site, stream: Stream, seed: Value) {
   }
 
   @record(at, :seeding(seed.constant()), stream, :seed(stream, origin))
-  @after_seeding(stream)
+  @after_seeding(at, stream)
 }
 
 // Reads a stream's state. It's as repeatable as a draw would be.
