@@ -560,3 +560,28 @@ test reseeded {
   "for t in range(4): task(t); p.submit(np.random.rand)"                            => "same seed in a loop"
   "env = mystery() ;; p.submit(lambda: [env.seed(1) for t in range(4)])"            => "same seed in a loop"
 }
+
+test "a task that has its own seed or generator isn't taken for the others, however it's started" {
+  launch = each(
+    "for w in ws: w.start()",
+    "for t in range(4): ws[t].start()",
+    "for w in ws: threading.Thread(target=w.run).start()",
+    "for w in ws: ThreadPoolExecutor().submit(w.run)",
+    "for w in ws: w.run()",
+  )
+
+  (body, wanted) = each(
+    ("Random(x.n).random()", ""),
+    ("random.seed(x.n)", ""),
+    ("Random(1).random()", "same seed in a loop"),
+    ("x.env.seed(1)", "same seed in a loop"),
+  )
+
+  start = """
+    class W(threading.Thread):
+        def __init__(self, n): super().__init__(); self.n, self.env = n, mystery()
+        def run(self): task(self)
+    ws = [W(n) for n in range(4)]
+    """
+  expect same_seed_labels(script("{start}\n{launch}", "", body)) == wanted
+}
