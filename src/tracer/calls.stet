@@ -132,7 +132,7 @@ fn Tracer.call_target(edit self, at: Site, callee: Value, arguments: Arguments) 
       }
 
       @either(@below(at, :role("owner")), callee.origin.chance(), options, (tracer, id) => {
-        tracer.call_member(at, id, name, arguments)
+        tracer.call_member(at, id, callee.origin, name, arguments)
       })
     }
     :member_of_unknown(name) => @call_unknown_member(at, callee.origin, name, arguments)
@@ -141,7 +141,15 @@ fn Tracer.call_target(edit self, at: Site, callee: Value, arguments: Arguments) 
   }
 }
 
-fn Tracer.call_member(edit self, at: Site, id: Id, name: Str, arguments: Arguments) -> Value {
+// `pick` is what chose this object.
+fn Tracer.call_member(
+  edit self,
+  at: Site,
+  id: Id,
+  pick: Origin,
+  name: Str,
+  arguments: Arguments,
+) -> Value {
   if is_full_wait(name, arguments) { @read_to_end(Value.object(id)) }
   match @kind(id) {
     :generator(_) => @call_generator(at, id, name, arguments)
@@ -151,7 +159,7 @@ fn Tracer.call_member(edit self, at: Site, id: Id, name: Str, arguments: Argumen
     }
     :pool(pool) => @call_pool_member(at, id, pool, name, arguments)
     :task => @call_task(at, id, name, arguments)
-    :instance if @is_thread_method(id, name) => @call_thread(at, id, name, arguments)
+    :instance if @is_thread_method(id, name) => @call_thread(at, id, pick, name, arguments)
     :blob => @call_blob(at, id, name, arguments)
     :parser => @call_parser(at, id, name, arguments)
     :collection(_) | :iterator | :instance => @call_collection(at, id, name, arguments)

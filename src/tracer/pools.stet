@@ -189,9 +189,16 @@ fn Tracer.is_thread_method(self, id: Id, name: Str) -> Bool {
     and @classes_of(id).any(class => @ancestors(class).has(:library("threading.Thread")))
 }
 
-fn Tracer.call_thread(edit self, at: Site, thread: Id, name: Str, arguments: Arguments) -> Value {
+fn Tracer.call_thread(
+  edit self,
+  at: Site,
+  thread: Id,
+  pick: Origin,
+  name: Str,
+  arguments: Arguments,
+) -> Value {
   if name == "start" {
-    run = @special(thread, "run").without(:absent)
+    run = @special(thread, "run").without(:absent).influenced_by(pick.turns())
     if not run.things.is_empty() {
       @write(thread, :task, @call_in_worker(at, :threads, none, run, Arguments {}))
     }
