@@ -70,6 +70,25 @@ expect(
     1, "150 draws: 100 repeatable, 50 unknown, 0 not repeatable. 100 findings.",
 )
 
+# 600 lines: 50 studies, each with a list of copies for processes, and threads that use one seed.
+study = """
+def listed{0}(rng):
+    return rng.random()
+def reseeded{0}(trial):
+    random.seed(1)
+def study{0}():
+    base = random.Random({0})
+    rngs = [copy.deepcopy(base) for trial in range(4)]
+    multiprocessing.Pool().map(listed{0}, rngs, 4)
+    multiprocessing.dummy.Pool().map(reseeded{0}, range(4))
+    random.seed(2)
+study{0}()
+"""
+expect(
+    "import copy, multiprocessing.dummy, random" + "".join(map(study.format, range(50))),
+    1, "50 draws: 50 repeatable, 0 unknown, 0 not repeatable. 100 findings.",
+)
+
 # Calls that go deeper than Python allows, each inside several blocks.
 level = "def f{1}():\n if g():\n  with a:\n   try:\n    if h(): return [1 + f{0}()]\n   except E: pass\n"
 expect(
