@@ -1,12 +1,14 @@
 # Notes
 
 ## Open questions
-- **What if I draw from or seed a generator just after handing it to a process pool?** The ticket asks
-  for no finding when the original moves between copies. But a pool makes its copy some time after the
-  call, and real runs of such a script differ, so rule 6 wins: the task's draws are unknown unless I
-  wait for the task first. They're never reported as repeating.
-- **Does `random.seed(1)` in each of a pool's threads repeat?** It's still reported so, as before, though
-  the threads may interleave and get different numbers, against rule 7. Their draws are unknown anyway.
+- **May `starmap` tell a tuple's items apart, if that changes the map?** Today it mixes them up, and the
+  map has to stay, so listed copies go unreported if their tuple also has a dict, an unknown value or
+  another holder of a generator, against rule 8. The first two get "can't tell" at the draw instead.
+- **Should `rngs[i].seed(1)` in threads get "can't tell"?** Where each turn picks a generator, it's still
+  "same seed in a loop". That's right if each picks its own, but against rule 7 for `rngs[i % 2]`, and
+  the two can't be told apart.
+- **Do trials repeat if they start alike, but I draw more from some than from others?** They're reported,
+  since they go through the same numbers, though what they end up printing may differ.
 
 ## Rules that must always hold
 1. A draw is called repeatable only if its generator is seeded from fixed or user-supplied values
@@ -17,6 +19,8 @@
 5. My script is only read. It's never run, and no file is changed.
 6. A draw whose numbers depend on how the workers happen to be scheduled is never called repeatable.
 7. Trials that get different numbers, from copies or otherwise, are never reported as repeating.
+8. Copies that I leave untouched are reported alike, whether my own loop or a worker process draws
+   from them.
 
 ## Other rules that a user would notice
 - If loops around a seed have the word "trial" in their header, those count the trials. Otherwise any
@@ -56,7 +60,18 @@
   library that has it may do, or if the copy may be seeded before it's used or nothing draws from it.
   Nor are they if its holder has its own `__deepcopy__` or `__setstate__`, or if a `chunksize` may put all
   the tasks in one chunk, where they share a copy.
+- Copies that I make first and send to processes later are reported once, at the call that made them.
+  What the processes draw doesn't count if I may have drawn from the copies first. If a loop sends
+  them all again on each turn, that may be a second finding. To send just one of them to every task is
+  reported only where it's sent.
+- A process pool makes its copy some time after the call. If I draw from or seed the generator before
+  I've waited for the task, the task's draws are unknown, and they're never reported as repeating.
+- One seed on every turn gets "can't tell", and not "same seed in a loop", if a thread gives it to a
+  library's shared generator, even if the threads run one at a time. So it does if I give it while a
+  thread may still use that generator, or if a loop's threads all give it to one unknown object or to
+  one entry of a list. A process that a thread starts is still a process.
 - Turns don't repeat if each calls `advance`, or picks one of the generators that it made, by its number.
+  Nor do they if a later loop advances what they made by its own.
 - An `async` function is taken to run where it's called.
 - A function that no call is found for is traced with unknown arguments, and the script's seedings
   don't vouch for it. In an imported module, that's done only for the methods of objects in use.
