@@ -60,25 +60,26 @@ def write(seed):
         ("for t, item in enumerate(rngs)", holder.format("item")),
     ])
     between = pick(["pass", "pass", "pass", "show(t, rng.random())"])
+    closure = f"lambda trial=t: task({item}, t, trial)"  # It may read t late, so that can't name its trial.
     if "(" not in pool:
         start, finish = f"jobs.append({pool}(target=task, args=({item}, t))); jobs[-1].start()", "job.join()"
     elif "Executor" in pool:
         start, finish = pick([
-            f"jobs.append(pool.submit(task, {item}, t))", f"jobs.append(pool.submit(lambda: task({item}, t)))",
+            f"jobs.append(pool.submit(task, {item}, t))", f"jobs.append(pool.submit({closure}))",
             f"jobs.append(pool.submit(functools.partial(task, {item}), t))",
         ]), "job.exception()"
     else:
         start, finish = f"jobs.append(pool.apply_async(task, ({item}, t)))", "job.wait()"
     if "Process" in pool:
-        start = start.replace(f"lambda: task({item}, t)", f"task, {item}, t")  # A lambda can't be sent.
+        start = start.replace(closure, f"task, {item}, t")  # A lambda can't be sent.
     work = [f"{header}:", f"    {start}", f"    pause(); {between}"]
     if "(" in pool and pick([True, False]):
         items = f"[{item} {header}]"
         work = [f"list(pool.map(task, {items}, range(4)))" if "Executor" in pool else f"pool.starmap(task, zip({items}, range(4)))"]
     early = pick(["pass", "pass", "rng.seed(5)", "show(0, rng.random())"])
     lines = [
-        "def task(x, t):", "    global spare, count",
-        f"    pause(); {pick(BODIES).format(x=inner)}", "    pause(); show(t, g.random())",
+        "def task(x, t, trial=None):", "    global spare, count",
+        f"    pause(); {pick(BODIES).format(x=inner)}", "    pause(); show(t if trial is None else trial, g.random())",
         f"jobs, t, pool = [], 0, {pool}", *work, f"pause(); {early}",
         f"for job in {pick(['jobs', 'jobs', 'jobs[:1]'])}: {finish}",
         f"pause(); {pick(['pass', 'rng.seed(6)'])}", "pause(); show(0, rng.random())", "show(0, rngs[0].random())",
