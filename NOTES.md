@@ -1,9 +1,6 @@
 # Notes
 
 ## Open questions
-- **May `starmap` tell a tuple's items apart, if that changes the map?** Today it mixes them up, and the
-  map has to stay, so listed copies go unreported if their tuple also has a dict, an unknown value or
-  another holder of a generator, against rule 8. The first two get "can't tell" at the draw instead.
 - **Should `rngs[i].seed(1)` in threads get "can't tell"?** Where each turn picks a generator, it's still
   "same seed in a loop". That's right if each picks its own, but against rule 7 for `rngs[i % 2]`, and
   the two can't be told apart.

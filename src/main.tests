@@ -569,3 +569,17 @@ test "processes that give a shared generator one seed repeat" with scenarios {
     """
   expect_report("procs.py", script, 1, report)
 }
+
+test "one seed that starmap spreads beside the trial number is reported" with scenarios {
+  script = `
+    import multiprocessing, random
+    def task(seed, trial):
+        return random.Random(seed).random()
+    multiprocessing.Pool().starmap(task, [(42, trial) for trial in range(4)])
+    `
+  with_files([("a.py", script)], () => {
+    result = run_command("a.py")
+    expect result.exit_code == 1 and result.stdout.contains("a.py:3: same seed in a loop")
+    expect result.stdout.contains("fixed at 42; the same whenever it's reached")
+  })
+}

@@ -41,11 +41,19 @@ fn Tracer.arguments(edit self, at: Site, given: [Argument]) -> Arguments {
   arguments
 }
 
-fn Tracer.spread(edit self, at: Site, value: Value, edit arguments: Arguments) {
-  if value.things is [:object(id)]
+// How many items a value has, if each tuple that it may be has that many, all in known positions.
+fn Tracer.row_size(self, value: Value) -> Int? {
+  is_rows = value.things.all(thing => {
+    thing is :object(id)
       and @kind(id) is :collection(:sequence)
       and @read(id, :any_item).things == [:absent]
-      and @exact_size(id) is some(size) {
+  })
+
+  if is_rows and @size_of(value).constant() is some(:integer(size)) { size } else { none }
+}
+
+fn Tracer.spread(edit self, at: Site, value: Value, edit arguments: Arguments) {
+  if @row_size(value) is some(size) {
     for position in 0..size { arguments.push(@index(at, value, integer_value(position))) }
   } else {
     arguments.more.add(@items(at, value))

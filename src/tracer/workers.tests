@@ -585,3 +585,44 @@ test "a task that has its own seed or generator isn't taken for the others, howe
     """
   expect same_seed_labels(script("{start}\n{launch}", "", body)) == wanted
 }
+
+// Each line calls task with the items of each tuple in ROWS.
+const spreaders = `
+  multiprocessing.Pool().starmap(task, ROWS)
+  multiprocessing.Pool().starmap_async(task, ROWS).get()
+  multiprocessing.Pool().map(lambda row: task(*row), ROWS)
+  for row in ROWS: ProcessPoolExecutor().submit(task, *row)
+  for row in ROWS: multiprocessing.Pool().apply_async(task, row)
+  for row in ROWS: multiprocessing.Process(target=task, args=row).start()
+  for row in ROWS: task(*row)
+  ThreadPool().starmap(task, ROWS)
+  `
+
+fn spreading(spreader: Str, rows: Str, body: Str) -> Text {
+  "{prelude}\ndef task(first, second, third=0): {body}\n{spreader.replace("ROWS", rows)}"
+}
+
+test "a tuple's items are told apart when they're spread over a task's parameters" {
+  spreader = each(spreaders.lines())
+  for (rows, is_repeat) in [
+    ("[(42, trial) for trial in range(4)]", true),
+    ("[[42, trial, time.time()] for trial in range(4)]", true),
+    ("[(42, 0), (42, 1)]", true),
+    ("[(trial, 42) for trial in range(4)]", false),
+    ("[(42, 0), (43, 0)]", false),
+    ("[(42, 0), (43, 0, 42)]", false),
+    ("[(*[trial], 42) for trial in range(4)]", false),
+    ("[(42, 0) if trial else (43, 0) for trial in range(4)]", false),
+  ] {
+    code = spreading(spreader, rows, "Random(first).random()")
+    wanted: List<Text> = if is_repeat { ["repeated_seed"] } else { [] }
+    expect (code, findings_in(code).map(found => Text(found.cut(' ').0))) == (code, wanted)
+  }
+}
+
+test "a listed copy is reported whatever else its tuple holds" {
+  other = each("t", "dict(n=t)", "mystery()", "Random(t)", "Box(Random(t))")
+  rows = "[(copy.copy(rng), {other}) for t in range(4)]"
+  code = spreading(each(spreaders.lines()), rows, "first.random()")
+  expect (code, repeats_in(code)) == (code, ["copy.copy(rng) in for t in range(4)"])
+}
