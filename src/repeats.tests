@@ -188,3 +188,19 @@ test "turns that start from the same seeds but go to other numbers don't repeat"
   )
   expect repeats("", "rngs = [Random(1), Random(2)]; rngs[random.randrange(2)].random()")
 }
+
+test "a list of one seed repeats unless other seeds may have been added to it" {
+  (seeds, is_repeat) = each(
+    ("[42] * 2 + [42]", true),
+    ("[42] * int(sys.argv[1])", true),
+    ("([42] * 9)[:mystery()]", true),
+    ("[42] + sys.argv[1:]", false),
+    ("[42] * 2 + mystery()", false),
+    ("([42] + mystery()) * 2", false),
+    ("[42] + np.arange(9)", false),
+    ("[42] * np.arange(9)", false),
+    ("sorted(\{42}.union(mystery()))", false),
+  )
+
+  expect (seeds, repeats("seeds = {seeds}", "Random(seeds[t]).random()")) == (seeds, is_repeat)
+}

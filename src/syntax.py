@@ -341,11 +341,12 @@ class Reducer:
             case ast.Call():
                 return Expression.call(self.quoted(node), self.expression(node.func), self.arguments(node))
             case ast.BinOp():
-                operands, left = [], node
-                while isinstance(left, ast.BinOp):
+                operands, left, is_product = [], node, isinstance(node.op, ast.Mult)
+                while isinstance(left, ast.BinOp) and isinstance(left.op, ast.Mult) == is_product:
                     operands.append(left.right)
                     left = left.left
-                return self.operation(node, Operator.arithmetic, [left, *reversed(operands)])
+                operator = Operator.repetition if is_product else Operator.arithmetic
+                return self.operation(node, operator, [left, *reversed(operands)])
             case ast.Compare(_, [ast.Is() | ast.IsNot()], [ast.Constant()]) | ast.UnaryOp(ast.Not()):
                 yes, no = (Expression.constant(Constant.truth(each)) for each in (True, False))
                 return Expression.choice(self.test(node), yes, no)

@@ -27,8 +27,9 @@ pub type Expression =
   | bind(Variable, Expression)
   | yield(Expression)
 
-// A `scalar` operator, such as a comparison or an f-string, never gives a collection.
-pub type Operator = arithmetic | in_place | scalar
+// A `scalar` operator, such as a comparison or an f-string, never gives a collection. A
+// `repetition` is a product or a slice, which gives a list no items that it didn't have.
+pub type Operator = arithmetic | repetition | in_place | scalar
 pub type Shape = sequence | mapping | set
 
 // An argument of a call, or an entry of a collection.

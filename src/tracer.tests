@@ -921,3 +921,16 @@ test "a K-fold splitter draws as the shuffle splitter does, unless its shuffling
       == if may_be_on { shuffled } else { none }
   }
 }
+
+test "what's added to a list brings its own items" {
+  check(`
+    for s in [42] + mystery():
+        Random(s).random()  # unknown
+    for s in [42] + [time.time()][:mystery()] * 2:
+        Random(s).random()  # unrepeatable
+    for g in [Random(1)] + mystery():
+        g.random()  # unknown
+    for g in [Random(1)] * mystery():
+        g.random()  # repeatable
+    `)
+}

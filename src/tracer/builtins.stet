@@ -199,7 +199,7 @@ fn Tracer.call_collection(edit self, at: Site, id: Id, name: Str, arguments: Arg
     "items" =>
       return @view_of(at, [whole], @rows(at, [@keys_of(id), @entries(id)], @size_of(whole)))
     "copy" | "union" | "difference" | "intersection" =>
-      return @combine(at, [whole] + arguments.positional)
+      return @combine(at, :arithmetic, [whole] + arguments.positional)
     "index" | "count" => return Value.of(:plain, @origin_of(whole).plus(@origin_of_all(arguments)))
     else => return @call_unknown(at, Arguments { positional: [whole] + arguments.all() })
   }

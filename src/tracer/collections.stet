@@ -276,7 +276,7 @@ fn Tracer.unpack(edit self, at: Site, targets: [Target], starred: Size?, value: 
 }
 
 // A slice, a sum or a product of collections, which has some of their items.
-fn Tracer.combine(edit self, at: Site, operands: [Value]) -> Value {
+fn Tracer.combine(edit self, at: Site, operator: Operator, operands: [Value]) -> Value {
   var items = Value {}, size = Origin {}
   for operand in operands {
     for id in @collections_in(operand) { items.add(@entries(id).influenced_by(operand.origin)) }
@@ -292,9 +292,14 @@ fn Tracer.combine(edit self, at: Site, operands: [Value]) -> Value {
 
   // With an array or a number, the operator may work on each item.
   for operand in operands {
-    if not operand.things.all(thing => thing is :object(id) and @kind(id) is :collection(_)) {
-      items.origin.add(@origin_of(operand))
-    }
+    others =
+      operand.things.filter(thing => not (thing is :object(id) and @kind(id) is :collection(_)))
+    if others.is_empty() { continue }
+    items.origin.add(@origin_of(operand))
+
+    // What's added to a list may be a list too, with items of its own.
+    is_array = operand.objects().any(id => @kind(id) is :blob)
+    if operator is :arithmetic or is_array { items.add(@items(at, Value { things: others })) }
   }
 
   @collection_of(at, @kind(first), items, Value.of(:plain, size))
@@ -308,7 +313,7 @@ fn Tracer.operate(edit self, at: Site, operator: Operator, operands: [Value]) ->
   var result = Value {}
   has_collection =
     operator is not :scalar and operands.any(operand => not @collections_in(operand).is_empty())
-  if has_collection { result.add(@combine(at, operands)) }
+  if has_collection { result.add(@combine(at, operator, operands)) }
   if not has_collection
       or not operands.any(operand => @collections_in(operand).size == operand.things.size) {
     origin = @origin_of(either_of(operands))

@@ -26,7 +26,7 @@ fn Tracer.value_of(edit self, expression: Expression) -> Value {
     :index(spot, owner, key) => @index(@site(spot), @evaluate(owner), @evaluate(key))
     :slice(spot, owner, bounds) => {
       whole = @evaluate(owner)
-      @operate(@site(spot), :arithmetic, [whole] + bounds.map(bound => @evaluate(bound)))
+      @operate(@site(spot), :repetition, [whole] + bounds.map(bound => @evaluate(bound)))
     }
     :operation(spot, operator, operands) => {
       @operate(@site(spot), operator, operands.map(operand => @evaluate(operand)))
