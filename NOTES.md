@@ -34,6 +34,8 @@
   one by one in a later loop vouches for none of them.
 - A step is optional if an option, a switch, a question about the machine, or a file or unknown value
   that's the same on each turn decides it. One that a draw decides is part of the algorithm.
+- A list's entries are known to be one seed if they're all one constant, or all one value that was set
+  outside any loop, such as `args.seed`. Otherwise a seed that's taken from it "changes with the loop".
 - A seeding that only some turns reach, as under `if trial == 0`, isn't reported as repeating. Nor are
   two calls with one seed outside a loop. The tasks of `map` and of a pool are turns of a loop.
 - Library code is taken to draw from a generator or a seed that it's given, to call the functions that

@@ -141,7 +141,7 @@ pub fn Heap.write(edit self, id: Id, key: Key, take value: Value, is_certain: Bo
 // Keeps only the things that passed a test. That isn't a write, so a loop doesn't see a change.
 pub fn Heap.narrow(edit self, id: Id, key: Key, things: [Thing], now: Time) {
   if id.is_older or not @object(id).slots.has(key) { return }
-  narrowed = Value { things, origin: @read(id, key).origin }
+  narrowed = Value { ..@read(id, key), things }
   @change(id, now, object => object.slots[key].value = Frozen.of(narrowed))
 }
 
@@ -242,6 +242,7 @@ pub fn Heap.settle(edit self, since: Time, open_loops: [Site], count: Origin, no
   @change_written(since, now, value => Value {
     things: value.things,
     origin: value.origin.plus(count).within(open_loops),
+    stamp: value.stamp,
   })
 }
 

@@ -204,3 +204,36 @@ test "a list of one seed repeats unless other seeds may have been added to it" {
 
   expect (seeds, repeats("seeds = {seeds}", "Random(seeds[t]).random()")) == (seeds, is_repeat)
 }
+
+test "a seed that was set once is known again in each entry of a list" {
+  source = each("int(sys.argv[1])", "sys.argv[1]", "6 * 7", "time.time()")
+  (seeds, is_repeat) = each(
+    ("[a] * 9", true),
+    ("[a, a]", true),
+    ("[row[0] for row in [(a, n) for n in range(9)]]", true),
+    ("[run['seed'] for run in [dict(seed=a, n=n) for n in range(9)]]", true),
+    ("[a, b]", false),
+    ("[a, 1]", false),
+    ("[a, first]", false),
+    ("[a + n for n in range(9)]", false),
+    ("[b if n else a for n in range(9)]", false),
+    ("[a] + np.arange(9)", false),
+    ("[a] * np.arange(9)", false),
+    ("[a] * 9; seeds[1] += 1", false),
+    ("[a] * 9; seeds.append(b)", false),
+    ("[]\nfor n in range(9): seeds.append(a); a = b", false),
+    ("[]\nfor n in range(9): c = a + n; seeds.append(c)", false),
+    ("[shift(0), shift(1)]", false),
+    ("[next(it)]; b = b + 1; seeds.append(next(it))", false),
+  )
+
+  before = """
+    a = {source}; first = a; a = a + 1; b = a + 1
+    def shift(n): c = a + n; return c
+    def shifts():
+        while True: c = b + 1; yield c
+    it = shifts()
+    seeds = {seeds}
+    """
+  expect (before, repeats(before, "Random(seeds[t]).random()")) == (before, is_repeat)
+}

@@ -274,9 +274,17 @@ fn Tracer.read(self, id: Id, key: Key) -> Value {
   if @hindsight.has_workers { value.influenced_by(@race_on(id, key)) } else { value }
 }
 
+fn Tracer.is_data(self, value: Value) -> Bool {
+  value.things.all(thing => {
+    thing is :constant(_) | :plain | :part(_) or (thing is :object(id) and @kind(id) is :blob)
+  })
+}
+
 fn Tracer.write(edit self, id: Id, key: Key, take value: Value, is_certain: Bool = true) {
-  Value { things, origin } = value
-  var current = Value { things, origin: origin.within(@open_loops()) }
+  Value { things, origin, stamp } = value
+  var current = Value { things, origin: origin.within(@open_loops()), stamp }
+  is_once = key is :name(_) and is_certain and not id.is_older and @loops.is_empty()
+  if is_once and stamp is none and @is_data(current) { current.stamp = @tick() }
   if @hindsight.has_workers {
     @note_write(id, key)
     current.origin.add(@race_in_thread(id, key))

@@ -17,7 +17,12 @@ pub type Thing =
   | member_of_unknown(Text)
 
 // A value with no things belongs to code that can't be reached.
-pub data Value { things: List<Thing> = [], origin: Origin = Origin {} }
+pub data Value {
+  things: List<Thing> = [],
+  origin: Origin = Origin {},
+  // Set if this is surely the data that one assignment stored, outside any loop. Each has its own.
+  stamp: Size? = none,
+}
 
 // Past this many, constants are kept as plain data, so that a long table stays cheap.
 const max_constants = 8
@@ -48,11 +53,19 @@ fn Value.allows(self, thing: Thing) -> Bool {
 }
 
 pub fn Value.covers(self, other: Value) -> Bool {
-  other.things.all(thing => @allows(thing)) and @origin.covers(other.origin)
+  other.things.all(thing => @allows(thing))
+    and @origin.covers(other.origin)
+    and (@stamp is none or @stamp == other.stamp)
 }
+
+fn Value.is_unset(self) -> Bool { @things is [] | [:absent] }
 
 // Makes this a value that may be either of the two.
 pub fn Value.add(edit self, other: Value) {
+  if @stamp != other.stamp and not other.is_unset() {
+    @stamp = if @is_unset() { other.stamp } else { none }
+  }
+
   @origin.add(other.origin)
   for thing in other.things {
     if not @allows(thing) { @things.push(thing) }
@@ -69,7 +82,9 @@ pub fn Value.plus(take self, other: Value) -> Value {
 }
 
 pub fn Value.influenced_by(take self, origin: Origin) -> Value {
-  Value { things: take @things, origin: (take @origin).plus(origin) }
+  var influenced = self
+  influenced.origin.add(origin)
+  influenced
 }
 
 pub fn Value.constant(self) -> Constant? {
@@ -96,10 +111,13 @@ pub fn Value.or_none(take self) -> Value {
   if @may_be_absent() { @without(:absent).plus(Value.nothing()) } else { self }
 }
 
-// The value, given that it's set. One that can be only a single constant depends on nothing.
+// The value, given that it's set. One that can be only a single constant depends on nothing, and
+// one that has a stamp is the same whichever turn picked it out.
 pub fn Value.present(take self) -> Value {
-  rest = @without(:absent)
-  if rest.things is [] | [:constant(_)] { Value { things: take rest.things } } else { rest }
+  var rest = @without(:absent)
+  if rest.things is [] | [:constant(_)] { return Value { things: take rest.things } }
+  if rest.stamp is not none { rest.origin = rest.origin.within([]) }
+  rest
 }
 
 pub fn Value.objects(self) -> List<Id> {
@@ -145,7 +163,7 @@ pub fn Value.aged(self, ids: Set<Id>) -> Value {
     })
   }
 
-  Value { things, origin: @origin }
+  Value { things, origin: @origin, stamp: @stamp }
 }
 
 fn age(id: Id, ids: Set<Id>) -> Id {

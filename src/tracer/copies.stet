@@ -22,7 +22,7 @@ fn Tracer.copy_value(edit self, value: Value, edit copier: Copier) -> Value {
     else => thing
   })
 
-  Value { things, origin: value.origin }
+  Value { things, origin: value.origin, stamp: value.stamp }
 }
 
 // Functions, classes and the like are their own copies.

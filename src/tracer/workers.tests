@@ -599,7 +599,8 @@ const spreaders = `
   `
 
 fn spreading(spreader: Str, rows: Str, body: Str) -> Text {
-  "{prelude}\ndef task(first, second, third=0): {body}\n{spreader.replace("ROWS", rows)}"
+  task = "def task(first, second, third=0): {body}"
+  "{prelude}\ngiven = int(sys.argv[1])\n{task}\n{spreader.replace("ROWS", rows)}"
 }
 
 test "a tuple's items are told apart when they're spread over a task's parameters" {
@@ -608,6 +609,8 @@ test "a tuple's items are told apart when they're spread over a task's parameter
     ("[(42, trial) for trial in range(4)]", true),
     ("[[42, trial, time.time()] for trial in range(4)]", true),
     ("[(42, 0), (42, 1)]", true),
+    ("[(given, trial) for trial in range(4)]", true),
+    ("[(given + trial, 42) for trial in range(4)]", false),
     ("[(trial, 42) for trial in range(4)]", false),
     ("[(42, 0), (43, 0)]", false),
     ("[(42, 0), (43, 0, 42)]", false),
