@@ -111,9 +111,10 @@ fn Tracer.call_pool(
 ) -> Value? {
   [function, ..] = arguments.positional else return none
   is_map = name is "map" | "imap" | "imap_unordered" | "map_async" | "starmap" | "starmap_async"
-  if not (is_map or name is "submit" | "apply_async") or not @is_task(pool, function, arguments) {
-    return none
-  }
+
+  // An unknown object's `apply` is likelier to be a table's.
+  is_single = name is "submit" | "apply_async" or (name == "apply" and made is not none)
+  if not (is_map or is_single) or not @is_task(pool, function, arguments) { return none }
 
   rest = arguments.positional[1..]
   match name {
@@ -136,6 +137,10 @@ fn Tracer.call_pool(
       @call_in_worker(at, pool.caller, made, function, Arguments { ..arguments, positional: rest })
     "apply_async" =>
       @call_in_worker(at, pool.caller, made, function, @packed_arguments(at, arguments, 1))
+    "apply" => {
+      task = @call_in_worker(at, pool.caller, made, function, @packed_arguments(at, arguments, 1))
+      @call_task(at, task.objects()[0], "get", Arguments {})
+    }
     else => none
   }
 }

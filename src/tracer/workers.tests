@@ -34,6 +34,7 @@ const process_pools = `
   multiprocessing.get_context("fork").Pool().starmap(task, [(ARG,) for t in range(4)])
   multiprocessing.Pool().map_async(task, [ARG for t in range(4)]).get()
   p = multiprocessing.Pool() ;; for t in range(4): p.apply_async(task, (ARG,)).get()
+  p = multiprocessing.Pool() ;; for t in range(4): p.apply(task, (ARG,))
   for t in range(4): multiprocessing.Process(target=task, kwargs=dict(x=ARG)).start()
   joblib.Parallel(2)(joblib.delayed(task)(ARG) for t in range(4))
   `
@@ -148,6 +149,7 @@ test "seeding a generator helps only once the threads that use it have finished"
     ("job = threading.Thread(target=task, args=[1]) ;; job.start() ;; job.join()", true),
     ("job = threading.Thread(target=task, args=[1]) ;; job.start() ;; job.join(5)", false),
     ("job = ThreadPoolExecutor().submit(task, 1) ;; job.result()", true),
+    ("ThreadPool().apply(task, [1])", true),
     ("job = ThreadPoolExecutor().submit(task, 1) ;; mystery() and job.result()", false),
     ("p = ThreadPoolExecutor() ;; p.map(task, range(4))", false),
     ("p = ThreadPoolExecutor() ;; p.map(task, range(4)) ;; p.shutdown()", true),
