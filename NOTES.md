@@ -50,8 +50,9 @@
   `with` or `shutdown`, and once its `map` has been read to the end. A loop that waits for each task in
   a list waits for them all. The tasks that one line starts count as one batch.
 - A seed or a generator is unknown if it's read from a variable that others write while a thread runs,
-  or that a pool's earlier task may have left in its process. So are a thread's draws in a loop that such
-  a variable ends.
+  or that a pool's earlier task may have left in its process. So is a draw if such a variable, the order
+  of `as_completed` or a task's `done()` decides whether it happens, and so are its generator's later
+  ones. A list that threads only append to has the same length in any order.
 - A pool whose class isn't known has threads, unless the code that made it says "Pool" and not "Thread".
   joblib has threads if its settings may ask for them, and with one job it makes no copies.
 - Copies of one generator in one state repeat, whether `copy` makes them or a process is sent them.

@@ -65,5 +65,7 @@ pub fn Origin.within(take self, open_loops: [Site]) -> Origin {
 
 // The part of a condition's origin that can make two runs with the same inputs go different ways.
 pub fn Origin.chance(self) -> Origin {
-  Origin { marks: @marks.filter(mark => mark is :entropy(_) | :draw(_)) }
+  Origin { marks: @marks.filter(mark => mark is :entropy(_) | :draw(_) | :race(_)) }
 }
+
+pub fn Origin.has_race(self) -> Bool { @marks.any(mark => mark is :race(_)) }

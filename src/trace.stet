@@ -22,11 +22,6 @@ pub data Guard { site: Site, arm: Size, kind: GuardKind, origin: Origin }
 
 pub fn Guard.is_same_arm(self, other: Guard) -> Bool { @site == other.site and @arm == other.arm }
 
-// The race that decides how long a loop goes on, if this guard is a loop's.
-pub fn Guard.race(self) -> Origin {
-  Origin { marks: @origin.marks.filter(mark => mark is :race(_) and @kind is :turns | :check) }
-}
-
 pub type Deed =
   | seeding(Constant?)   // with its seed, if that can be just one constant
   | left_unseeded        // a generator is made with no seed

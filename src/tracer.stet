@@ -271,7 +271,11 @@ fn Tracer.kind(self, id: Id) -> Kind { @state.heap.kind(id) }
 
 fn Tracer.read(self, id: Id, key: Key) -> Value {
   value = @state.heap.read(id, key)
-  if @hindsight.has_workers { value.influenced_by(@race_on(id, key)) } else { value }
+  if not @hindsight.has_workers { return value }
+
+  // What a worker may be changing can differ each time that it's read.
+  race = @race_on(id, key)
+  if race.has_race() { value.influenced_by(race.plus(@turns())) } else { value }
 }
 
 fn Tracer.is_data(self, value: Value) -> Bool {
@@ -287,7 +291,7 @@ fn Tracer.write(edit self, id: Id, key: Key, take value: Value, is_certain: Bool
   if is_once and stamp is none and @is_data(current) { current.stamp = @tick() }
   if @hindsight.has_workers {
     @note_write(id, key)
-    current.origin.add(@race_in_thread(id, key))
+    if key is not :size { current.origin.add(@race_in_thread(id, key)) }
   }
 
   @state.heap.write(id, key, current, is_certain, @tick())

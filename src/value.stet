@@ -111,10 +111,19 @@ pub fn Value.or_none(take self) -> Value {
   if @may_be_absent() { @without(:absent).plus(Value.nothing()) } else { self }
 }
 
+// A worker may have stored something that the tracer hasn't got to, so no constant is certain.
+fn Value.raced(take self) -> Value {
+  var value = self
+  if value.things is [] | [:constant(_)] { value.things.push(:unknown) }
+  value.stamp = none
+  value
+}
+
 // The value, given that it's set. One that can be only a single constant depends on nothing, and
 // one that has a stamp is the same whichever turn picked it out.
 pub fn Value.present(take self) -> Value {
   var rest = @without(:absent)
+  if rest.origin.has_race() { return rest.raced() }
   if rest.things is [] | [:constant(_)] { return Value { things: take rest.things } }
   if rest.stamp is not none { rest.origin = rest.origin.within([]) }
   rest

@@ -149,7 +149,7 @@ fn Verdicts.cause(self, trace: Trace, visits: [Action], history: History) -> Cau
   if @bad_seed(trace, seedings, verdict) is some(cause) { return cause }
   for action in earlier + visits {
     for guard in action.guards {
-      if @blame(guard.origin.chance().plus(guard.race()).marks, verdict) is some(mark) {
+      if @blame(guard.origin.chance().marks, verdict) is some(mark) {
         return :chance(guard.site, mark)
       }
     }

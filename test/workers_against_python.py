@@ -21,7 +21,7 @@ from random import Random
 class Box:
     def __init__(self, rng):
         self.rng = rng
-rng, spare, count = Random(1), None, 0
+rng, spare, count, level = Random(1), None, 0, 1
 box, rngs = Box(rng), [Random(n) for n in range(4)]
 """
 TASK_DRAW = len(PRELUDE.splitlines()) + 4  # the line on which a task draws
@@ -42,7 +42,8 @@ BODIES = [
     "g = {x}", "g = {x}", "g = {x}", "g = {x}; g.seed(t)", "g = copy.deepcopy({x})", "g = Random(t)",
     "g = rng", "g = rngs[t]", "g = rng; g.seed(t)", "g = copy.deepcopy(rng)",
     "spare = Random(t); pause(); g = spare", "spare = spare or Random(1); g = spare",
-    "count += 1; g = Random(count)",
+    "count += 1; g = Random(count)", "count += 1; g = Random(t); count % 2 and g.random()",
+    "g = Random(level)", "g = Random(t); level == 1 and g.random()",
     "g = random; g.seed(1)", "g = rng; g.seed(1)", "g = rngs[0]; g.seed(1)", "g = Random(1)",
 ]
 POOLS = ["ThreadPoolExecutor(2)", "ProcessPoolExecutor(2)", "multiprocessing.dummy.Pool(2)", "multiprocessing.Pool(2)"]
@@ -80,7 +81,7 @@ def write(seed):
     lines = [
         "def task(x, t, trial=None):", "    global spare, count",
         f"    pause(); {pick(BODIES).format(x=inner)}", "    pause(); show(t if trial is None else trial, g.random())",
-        f"jobs, t, pool = [], 0, {pool}", *work, f"pause(); {early}",
+        f"jobs, t, pool = [], 0, {pool}", *work, f"pause(); level = 2; {early}",
         f"for job in {pick(['jobs', 'jobs', 'jobs[:1]'])}: {finish}",
         f"pause(); {pick(['pass', 'rng.seed(6)'])}", "pause(); show(0, rng.random())", "show(0, rngs[0].random())",
         f"for job in jobs: {finish}",

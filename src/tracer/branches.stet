@@ -119,7 +119,8 @@ data Cell { owner: Id, key: Key }
 
 fn Tracer.split_on(edit self, spot: Spot, subject: Expression, question: Question) -> Outcomes {
   value = @evaluate(subject)
-  answers = value.things.map(thing => @answer(question, thing))
+  var answers = value.things.map(thing => @answer(question, thing))
+  if @is_changing(subject, value) { answers.push(none) }
   if answers.all(answer => answer == true) { return Outcomes { yes: @state, no: none } }
   if answers.all(answer => answer == false) { return Outcomes { yes: none, no: @state } }
 

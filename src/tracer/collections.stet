@@ -41,8 +41,9 @@ fn Tracer.exact_size(self, id: Id) -> Int? {
   size
 }
 
+// A collection ends up as large in whatever order threads add to it, so this is in no race.
 fn Tracer.resize(edit self, id: Id, cause: Origin = Origin {}) {
-  @write(id, :size, Value.of(:plain, @read(id, :size).origin.plus(cause)))
+  @write(id, :size, Value.of(:plain, @state.heap.read(id, :size).origin.plus(cause)))
 }
 
 // Adds an item of a literal.
@@ -176,6 +177,11 @@ fn Tracer.items(edit self, at: Site, value: Value) -> Value {
 
   var items = Value { origin: copy value.origin }
   for thing in value.things { items.add(@items_of(at, thing)) }
+  if @hindsight.has_workers {
+    // A worker may be adding items that aren't there yet.
+    for id in @collections_in(value) { items.origin.add(@race_on(id, :size)) }
+  }
+
   items.present()
 }
 

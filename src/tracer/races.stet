@@ -55,6 +55,13 @@ fn Tracer.race_on(self, id: Id, key: Key) -> Origin {
   if is_left { race.plus(@race_with(process.id)) } else { race }
 }
 
+// Whether a worker may be storing something else in the variable or the field that a test reads.
+fn Tracer.is_changing(self, subject: Expression, value: Value) -> Bool {
+  value.origin.has_race()
+    and @cell(subject) is some(cell)
+    and @race_on(cell.owner, cell.key).has_race()
+}
+
 // To take an item from an iterator changes what the next reader gets.
 fn Tracer.take_from(edit self, iterator: Id) -> Origin {
   if not @hindsight.has_workers { return Origin {} }

@@ -22,14 +22,7 @@ fn Tracer.record(edit self, at: Site, deed: Deed, stream: Stream, take event: Ev
 }
 
 // What can make two runs differ on whether they get here, or on how often.
-fn Tracer.control(self) -> Origin {
-  var control = @state.deciders(0).chance()
-  if @is_in_thread() {
-    for guard in @state.guards { control.add(guard.race()) }
-  }
-
-  control
-}
+fn Tracer.control(self) -> Origin { @state.deciders(0).chance() }
 
 fn Tracer.stream_of(self, id: Id) -> Stream {
   if @kind(id) is :generator(maker) and maker.ends_with("SystemRandom") {

@@ -39,7 +39,9 @@ fn Tracer.call_task(edit self, at: Site, task: Id, name: Str, arguments: Argumen
     @set_unfinished(@unfinished().filter(other => other != task))
   }
 
-  @call_unknown(at, arguments)
+  result = @call_unknown(at, arguments)
+  is_poll = name is "done" | "running" | "ready" | "is_alive"
+  if is_poll { result.influenced_by(@race_with(task)) } else { result }
 }
 
 // The sites of the tasks among some objects, and of those that the threads among them have started.
@@ -76,7 +78,9 @@ fn Tracer.call_waiter(edit self, at: Site, name: Str, arguments: Arguments) -> V
     return result
   }
 
-  completed = @collection_of(at, :collection(:sequence), result, Value.of(:plain, result.origin))
+  size = Value.of(:plain, copy result.origin)
+  completed =
+    @collection_of(at, :collection(:sequence), result.influenced_by(Origin.of(:race(at))), size)
   for id in completed.objects() { @awaited[id.site] = copy tasks }
   completed
 }

@@ -631,3 +631,82 @@ test "a listed copy is reported whatever else its tuple holds" {
   code = spreading(each(spreaders.lines()), rows, "first.random()")
   expect (code, repeats_in(code)) == (code, ["copy.copy(rng) in for t in range(4)"])
 }
+
+// A variable's first value, what's stored in it later, and a test of it.
+const changing_flags: [(Str, Str, Str)] = [
+  ("False", "flag = True", "flag"),
+  ("False", "flag = True; flag = False", "not flag"),
+  ("int(sys.argv[1])", "flag = 1", "flag"),
+  ("None", "flag = 1", "flag is None"),
+  ("box", "flag = None", "flag is None"),
+  ("Box(False)", "flag.rng = True", "flag.rng"),
+  ("[]", "flag.append(1)", "len(flag) == 0"),
+  ("[1]", "flag.append(2)", "flag[-1] == 1"),
+]
+
+test "a draw that a race decides on is unknown, and so are the later ones, whoever makes them" {
+  (first, change, test) = each(changing_flags)
+  (reader, writer) = each(
+    ("threading.Thread(target=read).start()", "write()"),
+    ("threading.Thread(target=write).start()", "read()"),
+    ("ThreadPoolExecutor().submit(read)", "ThreadPoolExecutor().submit(write)"),
+  )
+
+  keyword = each("if", "while")
+  source = """
+    {prelude}
+    flag = {first}
+    def write(): global flag; {change}
+    def read():
+        g = Random(2)
+        g.random()
+        {keyword} {test}: g.random()
+        g.random()
+    {reader}
+    {writer}
+    """
+  expect_verdicts(source, "repeatable; unknown; unknown")
+}
+
+test "a constant that's replaced while a thread runs isn't a fixed seed" {
+  check(`
+    import threading
+    seed, steady, seeds = 1, 1, []
+    def work():
+        Random(seed).random()  # unknown
+        Random(steady).random()  # repeatable
+        for n in seeds:
+            Random(n).random()  # unknown
+    threading.Thread(target=work).start()
+    seed = 2
+    seeds.append(3)
+    `)
+}
+
+test "the order in which tasks finish decides which draws happen, but not how many tasks there are" {
+  check(`
+    from concurrent.futures import ThreadPoolExecutor, as_completed
+    a, b = Random(1), Random(2)
+    for job in as_completed([ThreadPoolExecutor().submit(print, n) for n in range(4)]):
+        a.random()  # repeatable
+        if job.result():
+            b.random()  # unknown
+        b.random()  # unknown
+    `)
+}
+
+test "a draw that's made until a task has finished is unknown" {
+  (job, is_running) = each(
+    ("ThreadPoolExecutor().submit(task, 1)", "not job.done()"),
+    ("multiprocessing.Pool().apply_async(task, [1])", "not job.ready()"),
+    ("threading.Thread(target=task, args=[1]) ;; job.start()", "job.is_alive()"),
+  )
+
+  launch = "job = {job} ;; while {is_running}: rng.random()"
+  expect_verdicts(script(launch, "", "pass"), "unknown; unknown; repeatable")
+}
+
+test "a seed that's replaced while the trials run isn't the same on every turn" {
+  launch = "level = 1 ;; for t in range(4): ThreadPoolExecutor().submit(task, t) ;; level = 2"
+  expect same_seed_labels(script(launch, "", "Random(level).random()")) == ""
+}
