@@ -1,9 +1,9 @@
 # Notes
 
 ## Open questions
-- **Should `rngs[i].seed(1)` in threads get "can't tell"?** Where each turn picks a generator, it's still
-  "same seed in a loop". That's right if each picks its own, but against rule 7 for `rngs[i % 2]`, and
-  the two can't be told apart.
+- **Should `envs[i].seed(1)` in threads get "can't tell", if a library made the objects?** It's "same seed
+  in a loop", as each thread is taken to have its own. That's against rule 7 for `envs[i % 2]`, but to
+  doubt it would also lose `make_env().seed(1)`, since unknown objects can't be told apart.
 - **Do trials repeat if they start alike, but I draw more from some than from others?** They're reported,
   since they go through the same numbers, though what they end up printing may differ.
 
@@ -69,7 +69,7 @@
 - One seed on every turn gets "can't tell", and not "same seed in a loop", if a thread gives it to a
   library's shared generator, even if the threads run one at a time. So it does if I give it while a
   thread may still use that generator, or if a loop's threads all give it to one unknown object or to
-  one entry of a list. A process that a thread starts is still a process.
+  generators that they may share, as `rngs[i]` may be. A process that a thread starts is still a process.
 - Turns don't repeat if each calls `advance`, or picks one of the generators that it made, by its number.
   Nor do they if a later loop advances what they made by its own.
 - An `async` function is taken to run where it's called.

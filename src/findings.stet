@@ -127,8 +127,12 @@ pub fn of_repeat(trace: Trace, repeat: Repeat) -> Finding {
   fact = "{quoted(trace, repeat.seeding)} uses the same seed on every turn of "
     + "{quoted(trace, repeat.loop_site)} at {trace.location(repeat.loop_site)}"
   if trace.contested.has(repeat.seeding) {
-    message = "{fact}, but threads share this generator, so the turns may or may not draw the same "
-      + "numbers. Give each turn a generator with its own seed."
+    is_picked =
+      trace.picks.get(repeat.seeding) is some(pick) and pick.changes_with(repeat.loop_site)
+    share = if is_picked { "may share" } else { "share" }
+    message =
+      "{fact}, but threads {share} this generator, so the turns may or may not draw the same "
+        + "numbers. Give each turn a generator with its own seed."
     return Finding { site: repeat.seeding, kind: :unknown_seed, message }
   }
 

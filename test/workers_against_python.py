@@ -45,6 +45,7 @@ BODIES = [
     "count += 1; g = Random(count)", "count += 1; g = Random(t); count % 2 and g.random()",
     "g = Random(level)", "g = Random(t); level == 1 and g.random()",
     "g = random; g.seed(1)", "g = rng; g.seed(1)", "g = rngs[0]; g.seed(1)", "g = Random(1)",
+    "g = rngs[t % 2]; g.seed(1)", "g = {x}; g.seed(1)",
 ]
 POOLS = ["ThreadPoolExecutor(2)", "ProcessPoolExecutor(2)", "multiprocessing.dummy.Pool(2)", "multiprocessing.Pool(2)"]
 

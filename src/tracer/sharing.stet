@@ -99,14 +99,16 @@ fn Tracer.before_reading(edit self, stream: Stream, is_changing: Bool) {
   }
 }
 
-// Whether this seeding runs in a thread, on a generator that every thread like it has too.
+// Whether this seeding runs in a thread, on a generator that other threads like it may have too.
 fn Tracer.is_shared_by_thread(self, at: Site, stream: Stream) -> Bool {
   task = @tasks.last_where(open => open.caller is not :in_turn) else return false
   if task.caller is not :threads { return false }
   if stream is :shared(_) { return true }
   loop_site = @launches[task.id.site].loop_site else return false
   pick = @trace.picks.get(at) else return false
-  not pick.changes_with(loop_site) and (stream is :untraced or @doubted_by(task.id).has(stream))
+
+  // Turns that each pick a generator may pick the same one, as `rngs[i % 2]` does.
+  @doubted_by(task.id).has(stream) or (stream is :untraced and not pick.changes_with(loop_site))
 }
 
 // To seed a generator does no good while another thread may use it.

@@ -534,7 +534,8 @@ test "one seed surely repeats unless threads share the generator that gets it" {
     ("env.seed(1); env.step()", if_shared),
     ("random.seed(x); random.random()", ""),
     ("Random(1).random()", "same seed in a loop"),
-    ("gs[x].seed(1); gs[x].random()", "same seed in a loop"),
+    ("gs[x].seed(1); gs[x].random()", if_shared),
+    ("gs[x % 2].seed(1); gs[x % 2].random()", if_shared),
     ("mystery().seed(1)", "same seed in a loop"),
     ("mystery(random_state=1)", "same seed in a loop"),
   ] {
@@ -709,4 +710,9 @@ test "a draw that's made until a task has finished is unknown" {
 test "a seed that's replaced while the trials run isn't the same on every turn" {
   launch = "level = 1 ;; for t in range(4): ThreadPoolExecutor().submit(task, t) ;; level = 2"
   expect same_seed_labels(script(launch, "", "Random(level).random()")) == ""
+}
+
+test "one seed surely repeats in threads that are each handed a generator of their own" {
+  code = script(each(thread_pools.lines()), "Random(t)", "x.seed(1); x.random()")
+  expect (code, same_seed_labels(code)) == (code, "same seed in a loop")
 }
