@@ -3,20 +3,24 @@
 
 A draw that's called repeatable must give the same numbers in every run with the same input, and a
 seed that's reported as repeating must be the same each time that it's used. A script with nothing
-unrepeatable in it must raise no false alarm.
+unrepeatable in it must raise no false alarm. Scripts take options by argparse, and half of them import
+a module that's made up in the same way.
 Usage: against_python.py [FIRST_SEED [COUNT]], with the built program in $PROGRAM.
 """
+import argparse
 import collections
 import concurrent.futures
 import os
+import pathlib
 import random
 import re
+import shutil
 import subprocess
 import sys
 import types
 
 PRELUDE = """\
-import contextlib, copy, random, sys, time
+import argparse, contextlib, copy, random, sys, time
 from random import Random
 class Box:
     def __init__(self, n, rng):
@@ -32,16 +36,35 @@ def borrowed(rng):
 a, b = 1, int(sys.argv[1])
 g, h = Random(1), Random(2)
 box, numbers, rngs, table = Box(3, Random(3)), [1, 2], [Random(4)], {"n": 5, "rng": g}
-random.seed(6)
+parser = argparse.ArgumentParser()
+parser.add_argument("count", type=int)
+parser.add_argument("--flag", action="store_true")
+parser.add_argument("--maybe", type=int)
 """
+
+# Ways to declare an option that's always a seed, and ways that may leave it as None.
+SURE_OPTIONS = [
+    'parser.add_argument("--seed", type=int, default=3)',
+    'parser.add_argument("-s", "--seed", type=int, required=True)',
+    'parser.add_argument("--seed", type=int); parser.set_defaults(seed=3)',
+    'parser.add_argument_group().add_argument("--seed-value", dest="seed", type=int, default=3)',
+]
+RISKY_OPTIONS = [
+    'parser.add_argument("--seed", type=int, default=None)',
+    'parser.add_argument("--seed", type=int, default=3); parser.set_defaults(seed=None)',
+    'parser.add_argument("--seed", type=int, default=time.time_ns())',
+]
+
+# Ways to import the module, with what each then calls the module's names.
+IMPORTS = [("import lab", "lab.{}"), ("import lab as mine", "mine.{}"), ("from lab import {}", "lab_{}")]
 
 
 class Writer:
-    def __init__(self, seed):
-        self.rng = random.Random(seed)
+    def __init__(self, rng, risk):
+        self.rng, self.risk = rng, risk  # The risk is how often something unrepeatable is used.
         self.lines = PRELUDE.splitlines()
         self.functions, self.sequences = [], []
-        self.risk = self.rng.choice([0, 0.03, 0.1])  # how often something unrepeatable is used
+        self.numbers, self.generators = [], []  # those that come from the module
 
     def pick(self, *choices):
         choice = self.rng.choice(choices)
@@ -52,13 +75,14 @@ class Writer:
             return "time.time_ns()"
         return self.pick(
             "7", "8", "a", "b", "box.n", "numbers[0]", "numbers[-1]", "len(numbers)", 'table["n"]', *names, *names,
+            "args.count", 'vars(args)["count"]', "(5 if args.maybe is None else args.maybe)", *self.numbers,
             lambda: f"({self.number(names)} + {self.number(names)})",
             lambda: f"({self.number(names)} if {self.test(names)} else {self.number(names)})",
         )
 
     def test(self, names):
         return self.pick(
-            "mystery()", "g is h", lambda: f"{self.number(names)} % 2", lambda: f"{self.number(names)} == 7",
+            "mystery()", "g is h", "args.flag", "args.maybe", lambda: f"{self.number(names)} % 2", lambda: f"{self.number(names)} == 7",
             lambda: f"{self.number(names)} % 2", lambda: f"not {self.number(names)} % 3",
             lambda: f"({self.test(names)} {self.pick('and', 'or')} {self.test(names)})",
         )
@@ -66,12 +90,13 @@ class Writer:
     def generator(self, names):
         return self.pick(
             "g", "h", "random", "box.rng", "rngs[-1]", "rngs[0]", 'table["rng"]', *(["r", "r"] if "p" in names else []),
+            *self.generators,
             lambda: f"rngs[{self.number(names)} % len(rngs)]",
             lambda: f"({self.generator(names)} if {self.test(names)} else {self.generator(names)})",
         )
 
     def block(self, depth, names, jumps):
-        for _ in range(self.rng.randint(1, 3) if depth else 8):
+        for _ in range(self.rng.randint(1, 3)):
             self.statement(depth, names, jumps)
 
     def statement(self, depth, names, jumps):
@@ -83,8 +108,9 @@ class Writer:
             self.block(depth + 1, [*names, *more_names], [*jumps, *more_jumps])
 
         number, generator, test = self.number(names), self.generator(names), self.test(names)
-        seed = "None" if self.rng.random() < self.risk else number
-        variable, holder = self.pick("a", "b", "box.n", 'table["n"]', "numbers[0]"), self.pick("g", "h", "box.rng", 'table["rng"]')
+        seed = self.pick("None", "args.maybe") if self.rng.random() < self.risk else self.pick(number, number, number, "args.seed")
+        variable = self.pick("a", "b", "box.n", 'table["n"]', "numbers[0]", *self.numbers[:1])
+        holder = self.pick("g", "h", "box.rng", 'table["rng"]', *self.generators[:1])
         turn, loop_jumps = f"i{depth}", ["break", "continue"]
         match self.rng.randrange(20 if depth < 3 else 13):
             case 0 | 1 | 2:
@@ -124,8 +150,20 @@ class Writer:
             case _:
                 line("pass")
 
-    def script(self):
-        shared = "    global a, b, g, h, box, rngs"
+    def load(self, module):
+        """Imports the module that another Writer has written."""
+        statement, name = self.rng.choice(IMPORTS)
+        names = ["a", "g", "box", *module.functions]
+        self.lines.append(statement.format(", ".join(f"{each} as lab_{each}" for each in names)))
+        self.numbers = [name.format("a"), name.format("box") + ".n"]
+        self.generators = [name.format("g"), name.format("box") + ".rng"]
+        self.functions = [name.format(each) for each in module.functions]
+
+    def script(self, option, module=None, length=8):
+        self.lines += [option, "args = parser.parse_args()", "random.seed(6)"]
+        if module:
+            self.load(module)
+        shared = "    global a, b, g, h, box, rngs, lab_a, lab_g"
         for name in ["first", "second"][:self.rng.randint(0, 2)]:
             self.lines += [f"def {name}(p, r, left):", shared]
             self.block(1, ["p"], ["return {}"])
@@ -140,18 +178,31 @@ class Writer:
                 self.block(1, ["p"], [])
                 self.lines.append(f"    yield {self.number(['p'])}")
             self.sequences.append("sequence")
-        self.block(0, [], [])
+        for _ in range(length):
+            self.statement(0, [], [])
         return "\n".join(self.lines) + "\n"
 
 
-def run(code, argument):
+def write(seed):
+    """Returns the text of each file, by its module's name."""
+    rng = random.Random(seed)
+    risk = rng.choice([0, 0.03, 0.1])
+    option = rng.choice(SURE_OPTIONS + (RISKY_OPTIONS if risk else []))
+    if rng.random() < 0.5:
+        return {"script": Writer(rng, risk).script(option)}
+    module = Writer(rng, risk)
+    return {"lab": module.script(option, length=2), "script": Writer(rng, risk).script(option, module)}
+
+
+def run(codes, argv):
     """Returns the draws on each line, and the seeds on each line by each chain of calls."""
     draws, seeds = collections.defaultdict(list), collections.defaultdict(set)
 
     def record(kind, value):
         frame, lines = sys._getframe(1), []
-        while frame.f_code.co_filename == "script":
-            lines.append(frame.f_lineno)
+        while frame:
+            if frame.f_code.co_filename in codes:
+                lines.append(f"{frame.f_code.co_filename}.py:{frame.f_lineno}")
             frame = frame.f_back
         if kind == "draw":
             draws[lines[0]].append(value)
@@ -162,43 +213,58 @@ def run(code, argument):
     shared = random.Random()
     shared.Random = random.Random
     clock = types.SimpleNamespace(time_ns=lambda: random.SystemRandom().randrange(7, 99))
-    modules = {"random": shared, "time": clock, "sys": types.SimpleNamespace(argv=["", argument])}
-    builtins = vars(__builtins__) | {
-        "__import__": lambda name, *rest: modules.get(name) or __import__(name, *rest),
-        "print": record,
-        "mystery": lambda: bool(int(argument) % 2),
+
+    class Parser(argparse.ArgumentParser):
+        def parse_args(self):
+            return super().parse_args(argv)
+
+    modules = {
+        "random": shared, "time": clock, "sys": types.SimpleNamespace(argv=["", *argv]),
+        "argparse": types.SimpleNamespace(ArgumentParser=Parser),
     }
-    exec(code, {"__builtins__": builtins, "__name__": "__main__"})
+
+    def load(name, *rest):
+        if name in codes and name not in modules:
+            modules[name] = types.ModuleType(name)
+            modules[name].__builtins__ = builtins
+            exec(codes[name], vars(modules[name]))
+        return modules.get(name) or __import__(name, *rest)
+
+    builtins = vars(__builtins__) | {"__import__": load, "print": record, "mystery": lambda: bool(int(argv[0]) % 2)}
+    load("script")
     return draws, seeds
 
 
 def check(seed):
-    script, file = Writer(seed).script(), f"script{seed}.py"
-    with open(file, "w") as out:
-        out.write(script)
-    traced = subprocess.run([os.environ["PROGRAM"], file], capture_output=True, text=True)
-    assert traced.returncode in (0, 1), f"{file}: {traced.stderr}"
+    folder, texts = pathlib.Path(f"script{seed}"), write(seed)
+    folder.mkdir()
+    for name, text in texts.items():
+        (folder / f"{name}.py").write_text(text)
+    traced = subprocess.run([os.environ["PROGRAM"], "script.py"], cwd=folder, capture_output=True, text=True)
+    assert traced.returncode in (0, 1), f"{folder}: {traced.stderr}"
 
     verdicts = collections.defaultdict(set)
-    for line, verdict in re.findall(r"^  \S+:(\d+) +draw .*?  (repeatable|unknown|NOT REPEATABLE)", traced.stdout, re.M):
-        verdicts[int(line)].add(verdict)
+    for line, verdict in re.findall(r"^  (\S+:\d+) +draw .*?  (repeatable|unknown|NOT REPEATABLE)", traced.stdout, re.M):
+        verdicts[line].add(verdict)
     repeatable = [line for line, found in verdicts.items() if found == {"repeatable"}]
     headings = re.findall(r"^.*: same seed in a loop.*", traced.stdout, re.M)
-    repeating = [tuple(map(int, re.findall(r"py:(\d+)", heading))) for heading in headings]
+    repeating = [tuple(re.findall(r"\w+\.py:\d+", heading)) for heading in headings]
 
-    if "time_ns" not in script and "None" not in script:
-        assert "NOT REPEATABLE" not in traced.stdout, f"{file} has a false alarm"
+    source = "".join(texts.values())
+    if not re.search(r"time_ns|= ?None|s = args.maybe", source):
+        assert "NOT REPEATABLE" not in traced.stdout, f"{folder} has a false alarm"
 
-    code = compile(script, "script", "exec")
-    for argument in "78":
-        runs = [run(code, argument) for _ in range(5)]
+    # One run gives every option, and the other only those that it has to.
+    codes = {name: compile(text, name, "exec") for name, text in texts.items()}
+    for argv in ["7", "--flag", "--maybe", "2", "--seed", "4"], ["8", *["--seed", "5"] * ("required" in source)]:
+        runs = [run(codes, argv) for _ in range(5)]
         for draws, seeds in runs:
-            assert set(draws) <= set(verdicts), f"{file}: a draw was missed among lines {list(draws)}"
+            assert set(draws) <= set(verdicts), f"{folder}: a draw was missed among lines {list(draws)}"
             for line in repeatable:
-                assert draws.get(line) == runs[0][0].get(line), f"{file}:{line} isn't repeatable"
+                assert draws.get(line) == runs[0][0].get(line), f"{folder}/{line} isn't repeatable"
             for lines in repeating:
-                assert len(seeds[lines]) <= 1, f"{file}:{lines} has the seeds {seeds[lines]}"
-    os.remove(file)
+                assert len(seeds[lines]) <= 1, f"{folder}: {lines} has the seeds {seeds[lines]}"
+    shutil.rmtree(folder)
     return collections.Counter(draws=len(verdicts), repeatable=len(repeatable), repeating=len(repeating))
 
 
