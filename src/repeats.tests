@@ -30,6 +30,7 @@ test repeats {
   "", "random.seed(1 if t < 3 else 2)"                       => false
   "", "if t < 3: random.seed(1)\nelse: random.seed(2)"       => false
   "", "n = 0\nfor _ in range(t): n += 1\nrandom.seed(n)"     => false
+  "", "for n in range(9):\n if n % 2: continue\n if n > t: break\nrandom.seed(n)" => false
   "r = Random(1)", "random.seed(r.random())"                 => false
   "", "random.seed(mystery())"                               => false
   "", "random.seed(time.time())"                             => false

@@ -63,13 +63,19 @@ data State {
 }
 
 // The code that's running.
-data Activation { module: Size, frame: Id, context: Site }
+data Activation {
+  module: Size,
+  frame: Id,
+  context: Site,
+  outer_loops: Size = 0,  // how many of the open loops are its callers'
+}
 
 data OpenLoop {
   site: Site,
   began: Time,
-  depth: Size,    // how many guards a turn starts with
-  source: Value,  // what it takes its items from
+  depth: Size,                // how many guards a turn starts with
+  source: Value,              // what it takes its items from
+  stops: Origin = Origin {},  // what the jumps out of it depend on
   turn_began: Time = 0,
   fetched: Set<Id> = Set(),    // what this turn has read from variables that were set before it
   awaited: Set<Site> = Set(),  // the tasks that it waits for, one on each turn

@@ -934,3 +934,21 @@ test "what's added to a list brings its own items" {
         g.random()  # repeatable
     `)
 }
+
+test "a jump that the clock decides on spoils a loop's draws, though some turns skip its test" {
+  check(`
+    a, b, c = Random(1), Random(2), Random(3)
+    def run():
+        for n in range(9):
+            a.random()  # unrepeatable
+            if n % 2: continue
+            if time.time() > 5: return
+    for k in range(9):
+        run()
+        b.random()  # repeatable
+        for n in range(9):
+            c.random()  # unrepeatable
+            if n % 2: continue
+            if time.time() > 5: break
+    `)
+}

@@ -142,7 +142,13 @@ fn Tracer.enter(edit self, context: Site, callee: Callee, bindings: Bindings) ->
 
 // Runs some code in a frame, and returns the state once it has returned.
 fn Tracer.run_body(edit self, context: Site, code: CodeId, frame: Id) -> State? {
-  caller = replace(edit @running, Activation { module: code.module, frame, context })
+  caller = replace(edit @running, Activation {
+    module: code.module,
+    frame,
+    context,
+    outer_loops: @loops.size,
+  })
+
   outer = replace(edit @exits, Exits {})
   guards = copy @state.guards
   body = @code(code)
@@ -161,6 +167,7 @@ fn Tracer.run_body(edit self, context: Site, code: CodeId, frame: Id) -> State? 
 fn Tracer.give_back(edit self, take value: Value) {
   is_paused = @callees.last() is some(callee) and @code(callee.code).kind is :generator
   @write(@running.frame, :result, if is_paused { Value {} } else { value })
+  @note_jump(@running.outer_loops)
   @exits.returned = @merge(@exits.returned.take(), @state)
   fail Ended {}
 }

@@ -36,7 +36,8 @@ fn Tracer.repeat(
     @age(at, since)
 
     // The tests that this turn passed on its way round decide whether there's another.
-    new_count = count.plus(@state.deciders(guards.size)).within(@open_loops())
+    passed = @state.deciders(guards.size).plus(@loops[level].stops)
+    new_count = count.plus(passed).within(@open_loops())
     var grown = copy head.heap
     now = @tick()
     grown.join(@state.heap, Origin.of(:turn(at)), now)
@@ -84,6 +85,12 @@ fn Tracer.repeat(
   }
 
   exits
+}
+
+// Notes a jump out of all but the first few loops. The turns that go round may not have got to its
+// test, as after a `continue`, and yet it decides how many there are.
+fn Tracer.note_jump(edit self, kept_loops: Size) {
+  for edit open in @loops[kept_loops..] { open.stops.add(@state.deciders(open.depth)) }
 }
 
 fn Tracer.open_loops(self) -> List<Site> { @loops.map(open => open.site) }

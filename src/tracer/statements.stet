@@ -25,6 +25,7 @@ fn Tracer.run_one(edit self, statement: Statement) {
       @for_each(@site(spot), target, @evaluate(source), body, otherwise)
     :repeat_while(spot, test, body, otherwise) => @repeat_while(@site(spot), test, body, otherwise)
     :leave_loop => {
+      @note_jump(@loops.size - 1)
       @exits.broke = @merge(@exits.broke.take(), @state)
       fail Ended {}
     }
