@@ -97,6 +97,7 @@ type Tracer {
   loops: List<OpenLoop> = [],
   exits: Exits = Exits {},
   catcher: Catch? = none,
+  gambles: Gambles? = none,
   collecting: Id? = none,  // what the innermost comprehension is making
   tasks: List<OpenTask> = [],
 

@@ -952,3 +952,33 @@ test "a jump that the clock decides on spoils a loop's draws, though some turns 
             if time.time() > 5: break
     `)
 }
+
+test "a raise that the clock decides on spoils the draws that it skips, after its call or its loop" {
+  check(`
+    a, b, c, d = Random(1), Random(2), Random(3), Random(4)
+    def check_time():
+        if time.time() > 5: raise TimeoutError()
+    def check_draw():
+        if d.random() > 0.5: raise TimeoutError()  # repeatable
+    try:
+        check_draw()
+        a.random()  # repeatable
+        check_time()
+        b.random()  # unrepeatable
+    except TimeoutError: pass
+    try:
+        for n in range(9):
+            if time.time() > 5: break
+            if n > 3: raise TimeoutError()
+        c.random()  # unrepeatable
+    except TimeoutError: pass
+    try: check_time()
+    finally: pass
+    a.random()  # repeatable
+    b.random()  # unrepeatable
+    for n in range(9):
+        try: check_time()
+        except TimeoutError: continue
+        a.seed(1); a.random()  # unrepeatable
+    `)
+}

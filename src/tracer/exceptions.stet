@@ -22,7 +22,41 @@ fn Tracer.throw(edit self) {
     catcher.cause.add(@state.deciders(min(catcher.thrown.guards.size, @state.guards.size)))
   }
 
+  if edit @gambles is some(gambles) {
+    for guard in @state.guards[min(gambles.depth, @state.guards.size)..] {
+      chance = guard.origin.chance()
+      if not chance.marks.is_empty() { gambles.tests.push((guard.site, chance)) }
+    }
+  }
+
   fail Ended {}
+}
+
+// The tests by which chance may have made the code raise, inside the innermost `try` with handlers.
+data Gambles {
+  depth: Size,  // how many guards the `try` is under
+  tests: List<(Site, Origin)> = [],
+}
+
+fn Tracer.gamble_count(self) -> Size { @gambles?.tests.size else 0 }
+
+// The arm of a `check` guard which says that a call or a loop didn't raise.
+const not_raised: Size = 3
+
+// The guards for the code after a call or a loop, which runs only if its gambles didn't raise.
+fn Tracer.past_gambles(self, take before: List<Frozen<Guard>>, first: Size) -> List<Frozen<Guard>> {
+  gambles = @gambles else return before
+  var tests = Map<Site, Origin>(), guards = before
+  for (site, chance) in gambles.tests[first..] {
+    is_known = guards.any(guard => guard.site == site and guard.origin.covers(chance))
+    if not is_known { tests.get_or_insert(site, Origin {}).add(chance) }
+  }
+
+  for site, origin in tests {
+    guards.push(Frozen.of(Guard { site, arm: not_raised, kind: :check, origin }))
+  }
+
+  guards
 }
 
 // Follows some code, and returns the states in which it ends and in which it raises.
@@ -104,16 +138,24 @@ fn Tracer.handle(
   }
 
   depth = @state.guards.size
+  outer = replace(edit @gambles, Gambles { depth })
   (end, thrown) = @catching(at, tracer => tracer.run(body))
+  @gambles = outer
   _ = @follow(thrown, tracer => tracer.may_throw())
   var merged = @follow(end, tracer => tracer.run(otherwise))
   var kept = if merged is some(state) { copy state.guards[depth..] } else { [] }
+  var all_go_on = true
   for arm, handler in handlers {
     var start = copy thrown
     start.guards[depth].edit_value(guard => guard.arm = arm)
     after = @follow(start, tracer => tracer.run(handler.body))
     if after is some(state) { kept.extend(state.guards[depth + 1..]) }
+    all_go_on = all_go_on and after is not none
     merged = @merge(merged, after)
+  }
+
+  if all_go_on {
+    kept.retain(guard => not (guard.kind is :check and guard.arm == not_raised))
   }
 
   // If some runs left from inside, as by a `return`, what follows depends on why these didn't.

@@ -151,6 +151,7 @@ fn Tracer.run_body(edit self, context: Site, code: CodeId, frame: Id) -> State? 
 
   outer = replace(edit @exits, Exits {})
   guards = copy @state.guards
+  gambles = @gamble_count()
   body = @code(code)
   _ = @follow(@state, tracer => {
     tracer.run(body.body)
@@ -160,7 +161,7 @@ fn Tracer.run_body(edit self, context: Site, code: CodeId, frame: Id) -> State? 
   @running = caller
   returned = replace(edit @exits, outer).returned
   var end = try (if body.kind is :generator { @stopped(returned) } else { returned })
-  end.guards = guards
+  end.guards = @past_gambles(guards, gambles)
   end
 }
 

@@ -20,6 +20,7 @@ fn Tracer.repeat(
 ) -> Exits {
   outer = replace(edit @exits, Exits {})
   guards = copy @state.guards
+  gambles = @gamble_count()
   began = @tick()
   level = @loops.size
   @loops.push(OpenLoop { site: at, began, depth: guards.size + 1, source })
@@ -61,7 +62,7 @@ fn Tracer.repeat(
   }
 
   // If some runs returned from inside the loop, the code after it depends on why these didn't.
-  var after = guards
+  var after = @past_gambles(guards, gambles)
   if inner.returned is not none {
     after.push(Frozen.of(Guard { site: at, arm: 1, kind: :check, origin: count }))
   }
