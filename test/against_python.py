@@ -164,7 +164,9 @@ class Writer:
         if module:
             self.load(module)
         shared = "    global a, b, g, h, box, rngs, lab_a, lab_g"
-        for name in ["first", "second"][:self.rng.randint(0, 2)]:
+
+        # The chains of calls multiply, so the two files have two such functions between them.
+        for name in ["first", "second"][len(self.functions):self.rng.randint(0, 2)]:
             self.lines += [f"def {name}(p, r, left):", shared]
             self.block(1, ["p"], ["return {}"])
             if self.rng.random() < 0.3:
