@@ -242,7 +242,10 @@ def check(seed):
     folder.mkdir()
     for name, text in texts.items():
         (folder / f"{name}.py").write_text(text)
-    traced = subprocess.run([os.environ["PROGRAM"], "script.py"], cwd=folder, capture_output=True, text=True)
+
+    # A rare script, with recursions inside loops, takes a minute to use up the default effort.
+    command = [os.environ["PROGRAM"], "script.py", "--effort", "2000000"]
+    traced = subprocess.run(command, cwd=folder, capture_output=True, text=True)
     assert traced.returncode in (0, 1), f"{folder}: {traced.stderr}"
 
     verdicts = collections.defaultdict(set)
