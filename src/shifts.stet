@@ -19,12 +19,16 @@ fn is_optional(test: Origin) -> Bool {
 data Guarded {
   origin: Origin = Origin {},
   steps: List<Size> = [],
-  arms: [Set<Site>; 2] = [Set(), Set()],
+  arms: [Map<Site, Text>; 2] = [Map(), Map()],  // each draw's code, after that of its loops
 }
 
 // Arms that make the same draws leave the stream in the same state.
-fn Guarded.is_balanced(self, trace: Trace) -> Bool {
-  @arms[0].map(site => trace.places[site].text) == @arms[1].map(site => trace.places[site].text)
+fn Guarded.is_balanced(self) -> Bool { @arms[0].values() == @arms[1].values() }
+
+// A draw's code, with the headers of the loops between it and its test.
+fn code_below(trace: Trace, draw: Action, test: Size) -> Text {
+  loops = draw.guards[test..].filter(guard => guard.kind is :turns).map(guard => guard.site)
+  (loops + [draw.site]).map(site => trace.places[site].text).join(": ")
 }
 
 // The first draw outside the test that can follow one of these steps. It may be a process's, from a
@@ -57,18 +61,18 @@ pub fn find(trace: Trace, verdicts: Verdicts) -> List<Shift> {
     trace.actions.filter(action => action.deed is :draw and action.stream is :shared(_) | :own(_))
   var tests = Map<(Site, Stream), Guarded>()
   for draw in draws {
-    for guard in draw.guards {
+    for depth, guard in draw.guards {
       if guard.kind is not :branch | :skip { continue }
       edit guarded = tests.get_or_insert((guard.site, draw.stream), Guarded {})
       guarded.origin.add(guard.origin)
       guarded.steps.push(draw.step)
-      guarded.arms[guard.arm].add(draw.site)
+      _ = guarded.arms[guard.arm].get_or_insert_by(draw.site, () => code_below(trace, draw, depth))
     }
   }
 
   var shifts = List<Shift>()
   for (test, stream), guarded in tests {
-    if not is_optional(guarded.origin) or guarded.is_balanced(trace) { continue }
+    if not is_optional(guarded.origin) or guarded.is_balanced() { continue }
     later = next_draw(trace, verdicts, test, stream, guarded.steps) else continue
     optional =
       draws.first_where(draw => draw.step == guarded.steps[0]) else panic("it's a draw's step")

@@ -24,3 +24,11 @@ test "a step isn't optional if a draw decides it, both arms draw alike, or the s
     .is_empty()
   expect after_seeding("if AUGMENT: random.random(); sys.exit()\nrandom.random()").is_empty()
 }
+
+test "both arms are compared, whatever the test is made of" {
+  test = each("AUGMENT", "AUGMENT and f()", "AUGMENT or f()", "f() and (AUGMENT or not g())")
+  start = "if {test}: random.random()\nelse:\n "
+  expect after_seeding("{start}random.random()\nrandom.random()").is_empty()
+  expect after_seeding("{start}random.gauss(0, 1)").is_empty()
+  expect after_seeding("{start}for n in range(2): random.random()\nrandom.random()").has("shift 3")
+}

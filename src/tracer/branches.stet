@@ -85,6 +85,21 @@ fn Tracer.either<T>(
 
 data Outcomes { yes: State?, no: State? }
 
+// `a and b` can fail in two ways, which are merged under a guard for the whole test. Each outcome
+// then gets the other arm of the other's guards, so that they're seen to be alternatives.
+fn Outcomes.oppose(edit self, depth: Size, failure: Guard) {
+  edit failed = @no else return
+  failed.guards.push(Frozen.of(failure))
+  edit passed = @yes else return
+  for guard in passed.guards[depth..] {
+    if guard.kind is :branch {
+      failed.guards.push(Frozen.of(Guard { ..guard.value, arm: 1 - guard.arm }))
+    }
+  }
+
+  passed.guards.push(Frozen.of(Guard { ..failure, arm: 0 }))
+}
+
 fn Tracer.split(edit self, test: Test) -> Outcomes {
   match test {
     :negated(inner) => {
@@ -96,14 +111,13 @@ fn Tracer.split(edit self, test: Test) -> Outcomes {
       Outcomes { yes, no } = @split(first)
       var then = Outcomes { yes: none, no: none }
       _ = @follow(yes, tracer => then = tracer.split(second))
-      var failed = @merge(no, then.no)
+      var outcomes = Outcomes { yes: take then.yes, no: @merge(no, then.no) }
       if no is some(early) and then.no is some(late) {
         origin = early.deciders(depth).plus(late.deciders(depth))
-        guard = Guard { site: @site(spot), arm: 1, kind: :branch, origin }
-        failed = failed.map(state => state.guarded(guard))
+        outcomes.oppose(depth, Guard { site: @site(spot), arm: 1, kind: :branch, origin })
       }
 
-      Outcomes { yes: take then.yes, no: failed }
+      outcomes
     }
     :holds(spot, subject) => @split_on(spot, subject, :is_true)
     :equals(spot, subject, constant) => @split_on(spot, subject, :equals(constant))
