@@ -39,8 +39,15 @@ pub spec fn is_path(steps: [Step], path: [Size]) -> Bool {
     and every i in 1..path.size { steps[path[i - 1]].next.has(path[i]) }
 }
 
-// Whether the latest seeding of this stream on the path is made only of fixed values, what the user
-// supplied, and repeatable draws. It looks at no other stream's seedings.
+// Whether a value is made only of fixed values, what the user supplied, and repeatable draws.
+pub spec fn is_steady(source: Origin, doubted: Set<Site>) -> Bool {
+  every mark in source.marks {
+    mark is :option(_) | :file(_) | :turn(_) or (mark is :draw(site) and not doubted.has(site))
+  }
+}
+
+// Whether the latest seeding of this stream on the path is steady, and neither it nor any draw from
+// the stream since was left to chance. It looks at no other stream's seedings.
 pub spec fn ends_well_seeded(
   steps: [Step],
   path: [Size],
@@ -51,9 +58,11 @@ pub spec fn ends_well_seeded(
   step = steps.get(last) else return true
   if step.event is :start and stream is not :own(_) { return false }
   if step.event is :seed(seeded, source) and seeded == stream {
-    return every mark in source.marks {
-      mark is :option(_) | :file(_) | :turn(_) or (mark is :draw(site) and not doubted.has(site))
-    }
+    return is_steady(source, doubted) and is_steady(step.control, doubted)
+  }
+
+  if step.event is :draw(drawn, _) and drawn == stream and not is_steady(step.control, doubted) {
+    return false
   }
 
   ends_well_seeded(steps, path[..path.size - 1], stream, doubted)
@@ -194,7 +203,8 @@ fn spoiled_draws(
 pub fn doubted_draws(steps: [Step], standard: Standard) -> Set<Site> {
   require is_linked(steps)
 
-  // A draw is repeatable only if its own generator is well seeded on every path that leads to it.
+  // A draw is repeatable only if, on every path that leads to it, its own generator is well seeded
+  // and nothing since was left to chance.
   claim every path: [Size], stream: Stream {
     if standard is :strict and ends_in_other_draw(steps, path, stream, result) {
       ends_well_seeded(steps, path, stream, result)
@@ -240,4 +250,43 @@ pub proof fn no_generator_vouches_for_another(steps: [Step], path: [Size], libra
   }
 
   never_seeded(steps, path, :shared(library), doubted_draws(steps, :strict))
+}
+
+// Whether a value may come from the clock or the like, a race, the machine or unreadable code.
+pub spec fn is_unsure(source: Origin) -> Bool {
+  any mark in source.marks { mark is :entropy(_) | :race(_) | :machine(_) | :unknown(_) }
+}
+
+// A draw that's left to chance is never repeatable, however well its generator is seeded.
+pub proof fn no_chance_draw_is_repeatable(steps: [Step], at: Size) {
+  require is_linked(steps), at < steps.size
+  claim if steps[at].event is :draw(_, site) and is_unsure(steps[at].control) {
+    doubted_draws(steps, :strict).has(site)
+  }
+
+  if steps[at].event is :draw(stream, _) and is_unsure(steps[at].control) {
+    prove is_path(steps, [at])
+    prove not ends_well_seeded(steps, [at], stream, doubted_draws(steps, :strict))
+  }
+}
+
+// Whether a step gives the stream an unsure seed, or is a use of it that's left to chance.
+pub spec fn unsettles(step: Step, stream: Stream) -> Bool {
+  match step.event {
+    :seed(seeded, source) => seeded == stream and (is_unsure(source) or is_unsure(step.control))
+    :draw(drawn, _) => drawn == stream and is_unsure(step.control)
+    :start | :pass => false
+  }
+}
+
+// Nor is any draw that can follow such a step, until its generator is seeded again. That's how a
+// worker's draws are doubted, since the tracer gives a generator that's shared an unknown seed.
+pub proof fn no_later_draw_is_repeatable(steps: [Step], path: [Size], stream: Stream) {
+  require is_linked(steps), is_path(steps, path), path.size > 0, unsettles(steps[path[0]], stream)
+  require every i in 1..path.size { not steps[path[i]].seeds(stream) }
+  claim if steps[path[path.size - 1]].event is :draw(drawn, site) and drawn == stream {
+    doubted_draws(steps, :strict).has(site)
+  }
+
+  stays_unsettled(steps, path, stream, doubted_draws(steps, :strict))
 }

@@ -60,7 +60,9 @@ fn can_arrive_unseeded(steps: [Step], at: Size, stream: Stream, visited: [Size])
     if not step.next.has(at) or visited.has(from) { continue }
     is_bad = match step.event {
       :start => true
-      :seed(seeded, source) if seeded == stream => not source.marks.is_empty()
+      :seed(seeded, source) if seeded == stream =>
+        not source.marks.is_empty() or not step.control.marks.is_empty()
+      :draw(drawn, _) if drawn == stream and not step.control.marks.is_empty() => true
       else => can_arrive_unseeded(steps, from, stream, visited + [from])
     }
 
@@ -70,7 +72,11 @@ fn can_arrive_unseeded(steps: [Step], at: Size, stream: Stream, visited: [Size])
   false
 }
 
-test "exactly the draws with a badly seeded path are doubted" (acts: Acts, jumps: List<(u8, u8)>) {
+test "exactly the draws with a path that's badly seeded or left to chance are doubted" (
+  acts: Acts,
+  jumps: List<(u8, u8)>,
+  raced: u8?,
+) {
   var events = List<Event>()
   for at, act in acts {
     events.push(match act {
@@ -85,11 +91,13 @@ test "exactly the draws with a badly seeded path are doubted" (acts: Acts, jumps
   size = acts.size + 1
   var edges = List<(Size, Size)>()
   for (from, to) in jumps.first_items(6) { edges.push((Int(from) % size, Int(to) % size)) }
-  steps = graph(events, edges)
+  var steps = graph(events, edges)
+  if raced is some(at) { steps[Int(at) % size].control = Origin.of(:race(0)) }
   found = doubted(steps)
   for at, step in steps {
     if step.event is :draw(stream, site) {
-      expect found.has(site) == can_arrive_unseeded(steps, at, stream, [])
+      is_raced = not step.control.marks.is_empty()
+      expect found.has(site) == (is_raced or can_arrive_unseeded(steps, at, stream, []))
     }
   }
 }

@@ -65,6 +65,10 @@ pub fn Origin.within(take self, open_loops: [Site]) -> Origin {
 
 // The part of a condition's origin that can make two runs with the same inputs go different ways.
 pub fn Origin.chance(self) -> Origin {
+  claim every mark in @marks {
+    result.marks.has(mark) == (mark is :entropy(_) | :draw(_) | :race(_))
+  }
+
   Origin { marks: @marks.filter(mark => mark is :entropy(_) | :draw(_) | :race(_)) }
 }
 

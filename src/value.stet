@@ -122,6 +122,11 @@ fn Value.raced(take self) -> Value {
 // The value, given that it's set. One that can be only a single constant depends on nothing, and
 // one that has a stamp is the same whichever turn picked it out.
 pub fn Value.present(take self) -> Value {
+  // A value that a race has a part in loses none of its sources, and is never taken for a constant.
+  claim if any mark in (old self).origin.marks { mark is :race(_) } {
+    result.origin == (old self).origin and result.things is not [] | [:constant(_)]
+  }
+
   var rest = @without(:absent)
   if rest.origin.has_race() { return rest.raced() }
   if rest.things is [] | [:constant(_)] { return Value { things: take rest.things } }

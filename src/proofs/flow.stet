@@ -36,3 +36,14 @@ proof fn never_seeded(steps: [Step], path: [Size], stream: Stream, doubted: Set<
   require steps[path[0]].event is :start, every step in steps { not step.seeds(stream) }
   claim not ends_well_seeded(steps, path, stream, doubted)
 }
+
+proof fn stays_unsettled(steps: [Step], path: [Size], stream: Stream, doubted: Set<Site>) {
+  require path.size > 0, every at in path { at < steps.size }
+  require unsettles(steps[path[0]], stream)
+  require every i in 1..path.size { not steps[path[i]].seeds(stream) }
+  claim not ends_well_seeded(steps, path, stream, doubted)
+
+  if path.size > 1 {
+    stays_unsettled(steps, path[..path.size - 1], stream, doubted)
+  }
+}

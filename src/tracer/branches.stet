@@ -15,6 +15,10 @@ fn Tracer.resume(edit self, take state: State?) { @state = state else fail Ended
 
 // What the guards past the first few depend on.
 fn State.deciders(self, skipped: Size) -> Origin {
+  claim every guard in @guards[skipped..] {
+    every mark in guard.origin.marks { mark is :unknown(_) or result.marks.has(mark) }
+  }
+
   var origin = Origin {}
   for guard in @guards[skipped..] { origin.add(guard.origin) }
   origin

@@ -22,7 +22,17 @@ fn Tracer.record(edit self, at: Site, deed: Deed, stream: Stream, take event: Ev
 }
 
 // What can make two runs differ on whether they get here, or on how often.
-fn Tracer.control(self) -> Origin { @state.deciders(0).chance() }
+fn Tracer.control(self) -> Origin {
+  // No test on the way here is overlooked, of whatever kind, if the clock, a draw or a race decides
+  // it.
+  claim every guard in @state.guards {
+    every mark in guard.origin.marks {
+      if mark is :entropy(_) | :draw(_) | :race(_) { result.marks.has(mark) }
+    }
+  }
+
+  @state.deciders(0).chance()
+}
 
 fn Tracer.stream_of(self, id: Id) -> Stream {
   if @kind(id) is :generator(maker) and maker.ends_with("SystemRandom") {
