@@ -92,6 +92,9 @@ fn explain(trace: Trace, draw: Draw, cause: Cause) -> (Kind, Text) {
 
 // One finding for each cause, at the first draw that it spoils.
 pub fn of_draws(trace: Trace, draws: [Draw]) -> List<Finding> {
+  claim if any draw in draws { draw.cause is not none } { result.size > 0 }
+  claim every finding in result { finding.kind is not :repeated_seed }
+
   var spoiled = Map<(Kind, Text), List<Site>>()
   for draw in draws {
     if draw.cause is some(cause) {

@@ -198,10 +198,11 @@ fn spoiled_draws(
   found
 }
 
-// Returns the draws that can't be called repeatable. A draw may seed another generator, so doubt
-// spreads until a round adds nothing.
-pub fn doubted_draws(steps: [Step], standard: Standard) -> Set<Site> {
+// Returns the draws that can't be called repeatable, with those that are `given` as such. A draw
+// may seed another generator, so doubt spreads until a round adds nothing.
+pub fn doubted_draws(steps: [Step], standard: Standard, given: [Site] = []) -> Set<Site> {
   require is_linked(steps)
+  claim every site in given { result.has(site) }
 
   // A draw is repeatable only if, on every path that leads to it, its own generator is well seeded
   // and nothing since was left to chance.
@@ -220,7 +221,7 @@ pub fn doubted_draws(steps: [Step], standard: Standard) -> Set<Site> {
     if step.event is :draw(stream, _) { streams.add(stream) }
   }
 
-  var doubted = Set<Site>()
+  var doubted = Set.of(given)
   loop {
     var found = Set<Site>()
     for stream in streams {

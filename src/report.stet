@@ -13,6 +13,25 @@ import ./verdicts { Draw, Verdict, Verdicts }
 pub data Report { draws: List<Draw>, findings: List<Finding>, copies: Copies }
 
 pub fn Report.of(trace: Trace) -> Report {
+  // Every draw is in the report, and it's repeatable there only if the proved rule says so.
+  claim every action in trace.actions {
+    if action.deed is :draw {
+      any draw in result.draws { draw.site == action.site }
+    }
+  }
+
+  claim every draw in result.draws {
+    (draw.verdict is :repeatable) == not Verdicts.of(trace).doubted.has(draw.site)
+  }
+
+  // A trace that was cut short vouches for nothing.
+  claim if trace.cut_short.has(0) {
+    every draw in result.draws { draw.verdict is :unknown }
+  }
+
+  // Any other draw than a repeatable one makes for a finding, and so for an exit code of 1.
+  claim if any draw in result.draws { draw.verdict is not :repeatable } { result.findings.size > 0 }
+
   verdicts = Verdicts.of(trace)
   draws = verdicts.draws(trace)
   var found = findings.of_draws(trace, draws)
@@ -25,20 +44,22 @@ pub fn Report.of(trace: Trace) -> Report {
   if not trace.is_complete_at(0) { found.push(findings.of_cutting_short()) }
   for shift in shifts.find(trace, verdicts) { found.push(findings.of_shift(trace, shift)) }
 
-  // Several chains of calls may lead to the same finding, and several tests may guard one step.
-  var seen = Set<(Text, findings.Kind, Text)>()
-  found.retain(finding => {
-    seen.put(
-      (
-        trace.location(finding.site),
-        finding.kind,
-        if finding.kind is :shift { "" } else { finding.message },
-      )
-    )
-  })
+  Report { draws, findings: tidied(trace, found), copies }
+}
 
-  found.sort_by(finding => (trace.places[finding.site].file, trace.places[finding.site].line))
-  Report { draws, findings: found, copies }
+// Several chains of calls may lead to the same finding, and several tests may guard one step.
+fn tidied(trace: Trace, found: [Finding]) -> List<Finding> {
+  claim result.is_empty() == found.is_empty()
+  claim every finding in result { found.has(finding) }
+
+  var firsts = Map<(Text, findings.Kind, Text), Finding>()
+  for finding in found {
+    message = if finding.kind is :shift { "" } else { finding.message }
+    _ = firsts.get_or_insert((trace.location(finding.site), finding.kind, message), finding)
+  }
+
+  firsts.values()
+    .sorted_by(finding => (trace.places[finding.site].file, trace.places[finding.site].line))
 }
 
 fn literal(constant: Constant) -> Text {
@@ -87,6 +108,8 @@ fn source_note(trace: Trace, visits: [Action], origin: Origin) -> Text {
 }
 
 fn draw_note(trace: Trace, draw: Draw) -> Text {
+  claim result.starts_with("repeatable") == (draw.verdict is :repeatable)
+
   if draw.verdict is not :repeatable { return draw.verdict.word }
   seedings = Set.of(draw.seedings.map(site => trace.location(site))).keys()
   "repeatable, seeded at {seedings.join(" or ")}"

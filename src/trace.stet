@@ -92,5 +92,8 @@ pub fn Trace.uncalled_function(self, site: Site) -> Site? {
 
 // Whether every call that could matter to this site was followed.
 pub fn Trace.is_complete_at(self, site: Site) -> Bool {
+  claim if @cut_short.has(0) { not result }
+  claim if @cut_short.is_empty() { result }
+
   not @cut_short.has(0) and not @cut_short.has(@uncalled_function(site) else 0)
 }

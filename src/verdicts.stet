@@ -27,19 +27,30 @@ pub data Draw {
   cause: Cause?,
 }
 
-pub type Verdicts { doubted: Set<Site>, refuted: Set<Site> }
+pub type Verdicts { pub readonly doubted: Set<Site>, refuted: Set<Site> }
+
+// Whether every draw but these is well seeded on every path, by way of no draw among these.
+pub spec fn vouches_soundly(trace: Trace, doubted: Set<Site>) -> Bool {
+  every path: [Size], stream: Stream {
+    if flow.ends_in_other_draw(trace.steps, path, stream, doubted) {
+      flow.ends_well_seeded(trace.steps, path, stream, doubted)
+    }
+  }
+}
 
 pub fn Verdicts.of(trace: Trace) -> Verdicts {
-  var doubted = flow.doubted_draws(trace.steps, :strict)
-  var refuted = flow.doubted_draws(trace.steps, :lenient)
+  claim vouches_soundly(trace, result.doubted)
 
-  // The calls that weren't followed may have seeded anything, well or badly.
-  for action in trace.actions {
-    if trace.is_complete_at(action.site) { continue }
-    doubted.add(action.site)
-    refuted.swap_remove(action.site)
+  // Where the trace was cut short, a draw is neither vouched for nor blamed.
+  claim every action in trace.actions {
+    if not trace.is_complete_at(action.site) { result.on(action.site) is :unknown }
   }
 
+  // The calls that weren't followed may have seeded anything, well or badly.
+  unfollowed =
+    trace.actions.map(action => action.site).filter(site => not trace.is_complete_at(site))
+  doubted = flow.doubted_draws(trace.steps, :strict, unfollowed)
+  refuted = flow.doubted_draws(trace.steps, :lenient).difference(Set.of(unfollowed))
   Verdicts { doubted, refuted }
 }
 
@@ -134,6 +145,8 @@ fn Verdicts.bad_seed(self, trace: Trace, actions: [Action], verdict: Verdict) ->
 }
 
 fn Verdicts.cause(self, trace: Trace, visits: [Action], history: History) -> Cause? {
+  claim visits.size > 0 and (result is none) == (@on(visits[0].site) is :repeatable)
+
   verdict = @on(visits[0].site)
   if verdict is :repeatable { return none }
   if not trace.is_complete_at(visits[0].site) { return :cut_short }
@@ -162,26 +175,49 @@ fn Verdicts.cause(self, trace: Trace, visits: [Action], history: History) -> Cau
 
 // Every draw, in the order in which they're first reached.
 pub fn Verdicts.draws(self, trace: Trace) -> List<Draw> {
+  // No draw is left out. Each has its own site's verdict, and a cause unless it's repeatable.
+  claim every action in trace.actions {
+    if action.deed is :draw {
+      any draw in result { draw.site == action.site }
+    }
+  }
+
+  claim every draw in result {
+    draw.verdict == @on(draw.site) and (draw.cause is none) == (draw.verdict is :repeatable)
+  }
+
+  claim every draw in result {
+    any action in trace.actions { action.site == draw.site }
+  }
+
   past = Past.of(trace)
   var visits = Map<Site, List<Action>>()
-  for action in trace.actions {
+  for at, action in trace.actions {
+    invariant every done in trace.actions[..at] { done.deed is not :draw or visits.has(done.site) }
+    invariant every site, found in visits {
+      found.size > 0 and found[0].site == site and any done in trace.actions { done.site == site }
+    }
+
     if action.deed is :draw { visits.get_or_insert(action.site, []).push(action) }
   }
 
-  visits.map((site, actions) => {
-    var history = History {}
-    for stream in Set.of(actions.map(action => action.stream)) {
-      steps = actions.filter(action => action.stream == stream).map(action => action.step)
-      past.search(trace, stream, steps, edit history)
-    }
+  visits.map((site, actions) => @judge(trace, past, site, actions))
+}
 
-    var seedings = List<Site>()
-    for index in history.actions.keys().sorted() {
-      if trace.actions[index].deed is :seeding(_) {
-        seedings.push_unique(trace.actions[index].site)
-      }
-    }
+fn Verdicts.judge(self, trace: Trace, past: Past, site: Site, visits: [Action]) -> Draw {
+  claim result.site == site and result.verdict == @on(site)
+  claim visits.size > 0 and (result.cause is none) == (@on(visits[0].site) is :repeatable)
 
-    Draw { site, verdict: @on(site), seedings, cause: @cause(trace, actions, history) }
-  })
+  var history = History {}
+  for stream in Set.of(visits.map(action => action.stream)) {
+    steps = visits.filter(action => action.stream == stream).map(action => action.step)
+    past.search(trace, stream, steps, edit history)
+  }
+
+  var seedings = List<Site>()
+  for index in history.actions.keys().sorted() {
+    if trace.actions[index].deed is :seeding(_) { seedings.push_unique(trace.actions[index].site) }
+  }
+
+  Draw { site, verdict: @on(site), seedings, cause: @cause(trace, visits, history) }
 }
