@@ -127,6 +127,10 @@ pub fn of_shift(trace: Trace, shift: Shift) -> Finding {
 }
 
 pub fn of_repeat(trace: Trace, repeat: Repeat) -> Finding {
+  // Threads that share a generator take numbers from each other, so their turns may differ.
+  claim result.site == repeat.seeding
+  claim (result.kind is :repeated_seed) == not trace.contested.has(repeat.seeding)
+
   fact = "{quoted(trace, repeat.seeding)} uses the same seed on every turn of "
     + "{quoted(trace, repeat.loop_site)} at {trace.location(repeat.loop_site)}"
   if trace.contested.has(repeat.seeding) {

@@ -29,6 +29,11 @@ pub fn repeating_loop(seed: Origin, loops: [Loop]) -> Site? {
     result is not none
   }
 
+  claim if result is some(site) {
+    not seed.marks.has(:turn(site))
+      and any around in loops { around.site == site and around.goes_round }
+  }
+
   trial_loops = loops.filter(around => may_count_trials(around, loops))
   if trial_loops.any(around => seed.changes_with(around.site)) { return none }
   trial_loops.last_where(around => around.goes_round)?.site
@@ -55,8 +60,22 @@ test mentions_trial {
 }
 
 pub fn loops_around(trace: Trace, visits: [Action]) -> List<Loop> {
+  claim every action in visits {
+    every guard in action.guards {
+      if guard.kind is :turns {
+        any around in result { around.site == guard.site }
+      }
+    }
+  }
+
+  claim every around in result { around.mentions_trial == names_trials(trace, around.site) }
+
   var sites = Set<Site>()
-  for action in visits {
+  for at, action in visits {
+    invariant every done in visits[..at] {
+      every guard in done.guards { guard.kind is not :turns or sites.has(guard.site) }
+    }
+
     for guard in action.guards {
       if guard.kind is :turns { sites.add(guard.site) }
     }
@@ -69,14 +88,71 @@ pub fn loops_around(trace: Trace, visits: [Action]) -> List<Loop> {
   })
 }
 
+pub spec fn names_trials(trace: Trace, loop_site: Site) -> Bool {
+  trace.places.get(loop_site) is some(place) and mentions_trial(place.text)
+}
+
 pub data Repeat { seeding: Site, loop_site: Site }
+
+// Whether only some turns of a loop may get to this action, or each may skip to other numbers.
+pub spec fn is_set_apart(trace: Trace, action: Action, loop_site: Site) -> Bool {
+  (any guard in action.guards {
+    guard.kind is :branch | :dispatch and guard.origin.marks.has(:turn(loop_site))
+  })
+    or (action.stream is :own(id)
+      and trace.offsets.get(id.site) is some(offset)
+      and offset.marks.has(:turn(loop_site)))
+}
+
+// Whether this visit to a seeding does the same on each turn of the loop, and its seed varies with
+// no other loop that says it counts the trials.
+pub spec fn is_alike(trace: Trace, visit: Action, loop_site: Site) -> Bool {
+  not trace.is_seeded_by(visit, :turn(loop_site))
+    and not is_set_apart(trace, visit, loop_site)
+    and every guard in visit.guards {
+      if guard.kind is :turns and names_trials(trace, guard.site) {
+        not trace.is_seeded_by(visit, :turn(guard.site))
+      }
+    }
+}
+
+// Whether that holds of every visit to a seeding, in a trace that wasn't cut short.
+pub spec fn is_seeded_alike(trace: Trace, repeat: Repeat) -> Bool {
+  not trace.cut_short.has(0) and every action in trace.actions {
+    if action.site == repeat.seeding and action.deed is :seeding(_) {
+      is_alike(trace, action, repeat.loop_site)
+    }
+  }
+}
 
 // What else can set the turns of a seeding apart. It may be that only some of them get to it, as
 // under `if trial == 0`, or that each takes other numbers from what it seeded.
 pub fn differences(trace: Trace, visits: [Action]) -> Origin {
+  claim every action in visits {
+    every site: Site {
+      if is_set_apart(trace, action, site) { result.marks.has(:turn(site)) }
+    }
+  }
+
   var origin = Origin {}
-  for action in visits {
-    for guard in action.guards {
+  for at, action in visits {
+    invariant every done in visits[..at] {
+      every site: Site {
+        if is_set_apart(trace, done, site) { origin.marks.has(:turn(site)) }
+      }
+    }
+
+    spec before = origin
+    for depth, guard in action.guards {
+      invariant every mark in before.marks { origin.marks.has(mark) }
+      invariant every passed in action.guards[..depth] {
+        every site: Site {
+          if passed.kind is :branch | :dispatch and passed.origin.marks.has(:turn(site)) {
+            origin.marks.has(:turn(site))
+          }
+        }
+      }
+
       if guard.kind is :branch | :dispatch { origin.add(guard.origin) }
     }
 
@@ -88,9 +164,25 @@ pub fn differences(trace: Trace, visits: [Action]) -> Origin {
   origin
 }
 
+// The loop whose turns all get the same numbers from these visits to a seeding.
+fn reseeding_loop(trace: Trace, visits: [Action]) -> Site? {
+  claim if result is some(site) {
+    every visit in visits { is_alike(trace, visit, site) }
+  }
+
+  origin = trace.seed_origin(visits).plus(differences(trace, visits))
+  repeating_loop(origin, loops_around(trace, visits))
+}
+
 pub fn find(trace: Trace, draws: [Draw]) -> List<Repeat> {
+  claim every repeat in result { is_seeded_alike(trace, repeat) }
+
   var seedings = Map<Site, List<Action>>()
-  for action in trace.actions {
+  for at, action in trace.actions {
+    invariant every done in trace.actions[..at] {
+      if done.deed is :seeding(_) { seedings.get(done.site) is some(visits) and visits.has(done) }
+    }
+
     if action.deed is :seeding(_) { seedings.get_or_insert(action.site, []).push(action) }
   }
 
@@ -98,8 +190,7 @@ pub fn find(trace: Trace, draws: [Draw]) -> List<Repeat> {
   var repeats = List<Repeat>()
   for site, visits in seedings {
     if not trace.is_complete_at(site) { continue }
-    origin = trace.seed_origin(visits).plus(differences(trace, visits))
-    loop_site = repeating_loop(origin, loops_around(trace, visits)) else continue
+    loop_site = reseeding_loop(trace, visits) else continue
 
     // A library may draw from a shared generator unseen, unless the turn seeds it again first.
     is_last_word = visits.any(

@@ -1,6 +1,6 @@
 // What the tracer found: the graph of seedings and draws, and the code that each step stands for.
 import ./flow { Id, Step, Stream }
-import ./origin { Origin, Site }
+import ./origin { Mark, Origin, Site }
 import ./syntax { Constant }
 
 pub data Place {
@@ -73,8 +73,21 @@ pub fn Trace.family(self, stream: Stream) -> Stream {
   if stream is :own(id) { :own(Id { site: @sent.get(id.site) else id.site }) } else { stream }
 }
 
+// Whether this action is a seeding whose seed has the mark.
+pub spec fn Trace.is_seeded_by(self, action: Action, mark: Mark) -> Bool {
+  @steps.get(action.step) is some(step)
+    and step.event is :seed(_, source)
+    and source.marks.has(mark)
+}
+
 // Where a seed comes from, over all the visits to its seeding.
 pub fn Trace.seed_origin(self, visits: [Action]) -> Origin {
+  claim every action in visits {
+    every site: Site {
+      if @is_seeded_by(action, :turn(site)) { result.marks.has(:turn(site)) }
+    }
+  }
+
   var origin = Origin {}
   for action in visits {
     if @steps[action.step].event is :seed(_, source) { origin.add(source) }
