@@ -4,13 +4,21 @@ import ./copied { Copies }
 import ./findings { Finding }
 import ./flow { Stream }
 import ./origin { Origin, Site }
-import ./repeats
+import ./repeats { Repeat }
 import ./shifts
 import ./syntax { Constant }
 import ./trace { Action, Trace }
 import ./verdicts { Draw, Verdict, Verdicts }
 
 pub data Report { draws: List<Draw>, findings: List<Finding>, copies: Copies }
+
+pub spec fn is_true_repeat(trace: Trace, site: Site) -> Bool {
+  any repeat: Repeat {
+    repeat.seeding == site
+      and ((repeats.is_seeded_alike(trace, repeat) and not trace.contested.has(site))
+        or copied.is_copied_alike(trace, repeat))
+  }
+}
 
 pub fn Report.of(trace: Trace) -> Report {
   // Every draw is in the report, and it's repeatable there only if the proved rule says so.
@@ -31,6 +39,12 @@ pub fn Report.of(trace: Trace) -> Report {
 
   // Any other draw than a repeatable one makes for a finding, and so for an exit code of 1.
   claim if any draw in result.draws { draw.verdict is not :repeatable } { result.findings.size > 0 }
+
+  // Turns are said to draw the same numbers only if they're seeded alike, with no thread to contest
+  // that, or are given copies of a generator that stands still.
+  claim every finding in result.findings {
+    if finding.kind is :repeated_seed { is_true_repeat(trace, finding.site) }
+  }
 
   verdicts = Verdicts.of(trace)
   draws = verdicts.draws(trace)
