@@ -121,7 +121,6 @@ fn Copies.change(self, trace: Trace, past: Past, site: Site) -> Change {
   loops = repeats.loops_around(trace, @visits(trace, site))
   var origin = copy copying.choice
   for at, around in loops {
-    invariant every mark in copying.choice.marks { origin.marks.has(mark) }
     invariant if is_index(@actions, trace.actions) {
       every done in loops[..at] {
         if may_differ(trace, copying, done.site) { origin.marks.has(:turn(done.site)) }

@@ -267,7 +267,6 @@ pub proof fn no_chance_draw_is_repeatable(steps: [Step], at: Size) {
 
   if steps[at].event is :draw(stream, _) and is_unsure(steps[at].control) {
     prove is_path(steps, [at])
-    prove not ends_well_seeded(steps, [at], stream, doubted_draws(steps, :strict))
   }
 }
 

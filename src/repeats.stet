@@ -135,16 +135,8 @@ pub fn differences(trace: Trace, visits: [Action]) -> Origin {
   }
 
   var origin = Origin {}
-  for at, action in visits {
-    invariant every done in visits[..at] {
-      every site: Site {
-        if is_set_apart(trace, done, site) { origin.marks.has(:turn(site)) }
-      }
-    }
-
-    spec before = origin
+  for action in visits {
     for depth, guard in action.guards {
-      invariant every mark in before.marks { origin.marks.has(mark) }
       invariant every passed in action.guards[..depth] {
         every site: Site {
           if passed.kind is :branch | :dispatch and passed.origin.marks.has(:turn(site)) {
