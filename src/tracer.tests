@@ -831,6 +831,10 @@ const carriers = `
   s = {"a": v}.pop("a")
   s = {"a": v}.copy()["a"]
   s = min(set([v]))
+  s = len({0, v})
+  s = len(set([0, v]))
+  s = len({0: 1, v: 2})
+  d = {0} ;; d.update([v]) ;; s = len(d)
   s = max(0, v)
   s = max([0, v], key=lambda n: n)
   s = range(v, v + 1)[0]

@@ -31,7 +31,7 @@ fn Tracer.tuple(edit self, at: Site, items: [Value]) -> Value {
 fn Tracer.collection_of(edit self, at: Site, kind: Kind, items: Value, size: Value) -> Value {
   id = @create(at, kind)
   @write(id, :any_item, items)
-  @write(id, :size, size)
+  @write(id, :size, (copy size).influenced_by(@growth(id, items)))
   Value.object(id)
 }
 
@@ -55,16 +55,21 @@ fn Tracer.push(edit self, id: Id, item: Value) {
   @write(id, :size, integer_value(size + 1))
 }
 
+// A set grows only if the item is new to it.
+fn Tracer.growth(self, id: Id, items: Value) -> Origin {
+  if @kind(id) is :collection(:set) { @origin_of(items) } else { Origin {} }
+}
+
 fn Tracer.add_item(edit self, id: Id, item: Value) {
   @note_entry(id, item)
   @write(id, :any_item, item, is_certain: false)
-  @resize(id)
+  @resize(id, @growth(id, item))
 }
 
 fn Tracer.add_items(edit self, id: Id, items: Value, count: Origin = Origin {}) {
   @mixed.add(id.site)
   @write(id, :any_item, items, is_certain: false)
-  @resize(id, count)
+  @resize(id, @growth(id, items).plus(count))
 }
 
 fn Tracer.entry_keys(self, id: Id) -> List<Key> {
@@ -115,7 +120,10 @@ fn Tracer.set_entry(edit self, id: Id, key: Value, value: Value, is_certain: Boo
   } else {
     @note_entry(id, key)
     @add_item(id, value.influenced_by(@origin_of(key)))
-    if @kind(id) is :collection(:mapping) { @write(id, :any_key, key, is_certain: false) }
+    if @kind(id) is :collection(:mapping) {
+      @write(id, :any_key, key, is_certain: false)
+      @resize(id, @origin_of(key))
+    }
   }
 }
 
