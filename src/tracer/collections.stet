@@ -313,7 +313,8 @@ fn Tracer.combine(edit self, at: Site, operator: Operator, operands: [Value]) ->
 
     // What's added to a list may be a list too, with items of its own.
     is_array = operand.objects().any(id => @kind(id) is :blob)
-    if operator is :arithmetic or is_array { items.add(@items(at, Value { things: others })) }
+    if operator is :repetition and not is_array { continue }
+    items.add(Value.of(if @is_data(Value { things: others }) { :plain } else { :unknown }))
   }
 
   @collection_of(at, @kind(first), items, Value.of(:plain, size))
