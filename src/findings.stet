@@ -18,7 +18,12 @@ pub table Kind       | label: Str {
   unknown_seed       | "can't tell"
 }
 
-pub data Finding { site: Site, kind: Kind, message: Text }
+pub data Finding {
+  site: Site,
+  kind: Kind,
+  message: Text,
+  loop_site: Site? = none,  // the loop whose turns it says draw the same numbers
+}
 
 // Names the source of a value, to follow the word "from".
 pub fn source(trace: Trace, mark: Mark) -> Text? {
@@ -145,14 +150,14 @@ pub fn of_repeat(trace: Trace, repeat: Repeat) -> Finding {
 
   message = "{fact}, so the turns draw the same numbers. Seed once before the loop, or put the "
     + "trial number in the seed."
-  Finding { site: repeat.seeding, kind: :repeated_seed, message }
+  Finding { site: repeat.seeding, kind: :repeated_seed, message, loop_site: repeat.loop_site }
 }
 
 pub fn of_repeated_copy(trace: Trace, repeat: Repeat) -> Finding {
   message = "{quoted(trace, repeat.seeding)} copies the same generator state on every turn of "
     + "{quoted(trace, repeat.loop_site)} at {trace.location(repeat.loop_site)}, so the turns draw the "
     + "same numbers. Give each turn a generator with its own seed."
-  Finding { site: repeat.seeding, kind: :repeated_seed, message }
+  Finding { site: repeat.seeding, kind: :repeated_seed, message, loop_site: repeat.loop_site }
 }
 
 pub fn of_cutting_short() -> Finding {

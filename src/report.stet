@@ -12,12 +12,10 @@ import ./verdicts { Draw, Verdict, Verdicts }
 
 pub data Report { draws: List<Draw>, findings: List<Finding>, copies: Copies }
 
-pub spec fn is_true_repeat(trace: Trace, site: Site) -> Bool {
-  any repeat: Repeat {
-    repeat.seeding == site
-      and ((repeats.is_seeded_alike(trace, repeat) and not trace.contested.has(site))
-        or copied.is_copied_alike(trace, repeat))
-  }
+// Whether the graph bears out that this site's numbers are the same on each turn of that loop.
+pub spec fn is_true_repeat(trace: Trace, repeat: Repeat) -> Bool {
+  (repeats.is_seeded_alike(trace, repeat) and not trace.contested.has(repeat.seeding))
+    or copied.is_copied_alike(trace, repeat)
 }
 
 pub fn Report.of(trace: Trace) -> Report {
@@ -43,7 +41,10 @@ pub fn Report.of(trace: Trace) -> Report {
   // Turns are said to draw the same numbers only if they're seeded alike, with no thread to contest
   // that, or are given copies of a generator that stands still.
   claim every finding in result.findings {
-    if finding.kind is :repeated_seed { is_true_repeat(trace, finding.site) }
+    if finding.kind is :repeated_seed {
+      finding.loop_site is some(loop_site)
+        and is_true_repeat(trace, Repeat { seeding: finding.site, loop_site })
+    }
   }
 
   verdicts = Verdicts.of(trace)
