@@ -4,6 +4,12 @@
 - **Should `envs[i].seed(1)` in threads get "can't tell", if a library made the objects?** It's "same seed
   in a loop", as each thread is taken to have its own. That's against rule 7 for `envs[i % 2]`, but to
   doubt it would also lose `make_env().seed(1)`, since unknown objects can't be told apart.
+- **Is "can't tell" enough for copies that a process inherits?** If tasks get them from a global list,
+  their draws are unknown and the copies aren't reported, which falls short of rule 8. So does a sliced
+  or reordered list that a `chunksize` may send in one chunk, since those trials may differ.
+- **Should a draw's arguments count?** `rng.shuffle(xs)` takes more numbers for a longer list, so if the
+  clock decides its length, later draws differ, but they're called repeatable. To doubt them would also
+  flag every `rng.gauss(mean, 1)` whose mean isn't repeatable.
 - **Do trials repeat if they start alike, but I draw more from some than from others?** They're reported,
   since they go through the same numbers, though what they end up printing may differ.
 
@@ -34,7 +40,7 @@
 - The generators that one line makes in a loop are told apart only within their own turn. To seed them
   one by one in a later loop vouches for none of them.
 - A step is optional if an option, a switch, a question about the machine, or a file or unknown value
-  that's the same on each turn decides it. One that a draw decides is part of the algorithm.
+  that's the same on each turn decides it. One that a draw or a race decides is part of the algorithm.
 - A list's entries are known to be one seed if they're all one constant, or all one value that was set
   outside any loop, such as `args.seed`. Otherwise a seed that's taken from it "changes with the loop".
 - A seeding that only some turns reach, as under `if trial == 0`, isn't reported as repeating. Nor are
@@ -73,6 +79,7 @@
   generators that they may share, as `rngs[i]` may be. A process that a thread starts is still a process.
 - Turns don't repeat if each calls `advance`, or picks one of the generators that it made, by its number.
   Nor do they if a later loop advances what they made by its own.
+- What's stored through `globals()` isn't seen, so a variable keeps the value that the code gave it.
 - An `async` function is taken to run where it's called.
 - A function that no call is found for is traced with unknown arguments, and the script's seedings
   don't vouch for it. In an imported module, that's done only for the methods of objects in use.
