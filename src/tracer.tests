@@ -986,3 +986,40 @@ test "a raise that the clock decides on spoils the draws that it skips, after it
         a.seed(1); a.random()  # unrepeatable
     `)
 }
+
+test "a default seed is overridden, though the name is computed or the dict is merged" {
+  check(`
+    class Config:
+        seed = 1
+        def __init__(self, **settings):
+            for name, value in settings.items():
+                setattr(self, name, value)
+    Random(Config(seed=None, rate=2).seed).random()  # unrepeatable
+    Random(Config(size=None, rate=None).seed).random()  # repeatable
+    settings = {"seed": 1}
+    settings |= {"seed": time.time_ns()}
+    Random(settings["seed"]).random()  # unrepeatable
+    seed = 1
+    globals().update(seed=None)
+    Random(seed).random()  # unrepeatable
+    `)
+}
+
+test "a dataclass's default seed is overridden, whatever its bases and its other fields" {
+  check(`
+    from dataclasses import dataclass, field
+    class Logged:
+        def __init__(self): pass
+    @dataclass
+    class Study(Logged):
+        log: list = field(init=False)
+        seed: int = 1
+    class Pilot(Study):
+        def __init__(self, **settings):
+            super().__init__(**settings)
+    Random(Study().seed).random()  # repeatable
+    Random(Study(seed=None).seed).random()  # unrepeatable
+    Random(Study(None).seed).random()  # unrepeatable
+    Random(Pilot(seed=None).seed).random()  # unrepeatable
+    `)
+}
