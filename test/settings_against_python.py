@@ -1,0 +1,104 @@
+#!/usr/bin/env python3
+"""Passes a seed through each way that a script may keep its settings, traces it, and runs it in Python.
+
+The seed is in turn the trial number, None, the clock and a constant. The draw may be called repeatable
+only if two runs agree, and the trials may be reported only if they get the same number. With a constant,
+nothing may be called NOT REPEATABLE unless it is.
+Usage: settings_against_python.py, with the built program in $PROGRAM.
+"""
+import concurrent.futures
+import itertools
+import os
+import subprocess
+import sys
+
+PRELUDE = """\
+import argparse, collections, dataclasses, json, random, sys, time, types
+from dataclasses import dataclass, field
+class Base:
+    def __init__(self): pass
+"""
+VALUES = ["trial + 2", "None", "time.time_ns()", "7"]
+
+# In all of these, statements are separated by " ;; ", the new seed is v, and the one that's used is s.
+
+# Settings c whose seed is 1 by default, with how to get at their dict and at their seed.
+HOLDERS = [
+    ('c = {"seed": 1}', "c", 'c["seed"]'),
+    ("""c = json.loads('{"seed": 1}')""", "c", 'c["seed"]'),
+    ("c = types.SimpleNamespace(seed=1)", "vars(c)", "c.seed"),
+    ("class C: seed = 1 ;; c = C()", "c.__dict__", "c.seed"),
+    ("@dataclass ;; class C: seed: int = 1 ;; c = C()", "vars(c)", "c.seed"),
+    ("seed = 1", "globals()", "seed"),
+]
+
+# Ways to put it in DICT under NAME, which is written out, one of a few, or can't be read.
+NAMES = ['"seed"', '("seed" if len(sys.argv) else "rate")', '"SEED".lower()']
+STORES = [
+    "DICT[NAME] = v", "DICT.update({NAME: v})", "DICT.update(**{NAME: v})", "DICT.update([(NAME, v)])",
+    "d = DICT ;; d |= {NAME: v}", "for key, value in {NAME: v}.items(): DICT[key] = value",
+]
+
+OTHERS = [
+    "class C: seed = 1 ;; c = C() ;; c.__dict__ = {NAME: v} ;; s = c.seed",
+    "class C: seed = 1 ;; setattr(C, NAME, v) ;; s = C().seed",
+    "class C: seed = v ;; c = C() ;; c.seed = 1 ;; del c.seed ;; s = c.seed",
+    'c = {"seed": 1} ;; c.popitem() ;; s = c.get("seed", v)',
+    'c = collections.defaultdict(int, {NAME: v}) ;; s = c["seed"]',
+    "@dataclass ;; class C: seed: int = 1 ;; s = dataclasses.replace(C(), **{NAME: v}).seed",
+    "@dataclass ;; class C(Base): seed: int = 1 ;; s = C(**{NAME: v}).seed",
+    "@dataclass(frozen=True) ;; class C(Base): seed: int = 1 ;; s = C(v).seed",
+    "@dataclass ;; class C: log: list = field(init=False); seed: int = 1 ;; s = C(v).seed",
+    "@dataclass ;; class C: rate: int = field(default=0, kw_only=True); seed: int = 1 ;; s = C(v).seed",
+    "@dataclass ;; class C: seed: int = 1 ;; class D(C): ;;  def __init__(self, n): super().__init__(n) ;; s = D(v).seed",
+]
+
+
+def ways():
+    for make, entries, seed in HOLDERS:
+        for store in STORES + ["setattr(c, NAME, v)"] * seed.startswith("c."):
+            yield f"{make} ;; {store.replace('DICT', entries)} ;; s = {seed}"
+    yield from OTHERS
+
+
+def scripts():
+    for way, name, value in itertools.product(ways(), NAMES, VALUES):
+        lines = [f"v = {value}", *way.replace("NAME", name).split(" ;; "), "print(random.Random(s).random())"]
+        yield PRELUDE + "for trial in range(2):\n" + "".join(f"    {line}\n" for line in lines), value
+
+
+def run(script):
+    """Returns each trial's number."""
+    numbers = []
+    exec(script, {"__name__": __name__, "print": numbers.append})
+    return numbers
+
+
+def check(number, case):
+    """Returns what's wrong with the report, and whether it vouches for the draw."""
+    (script, value), file = case, f"settings{number}.py"
+    with open(file, "w") as out:
+        out.write(script)
+    traced = subprocess.run([os.environ["PROGRAM"], file], capture_output=True, text=True)
+    assert traced.returncode in (0, 1), f"{file}: {traced.stderr}"
+    os.remove(file)
+
+    first, second = run(script), run(script)
+    is_repeatable = "0 unknown, 0 not repeatable" in traced.stdout
+    faults = {
+        "isn't repeatable": is_repeatable and first != second,
+        "has trials that differ": "same seed in a loop" in traced.stdout and first[0] != first[1],
+        "is a false alarm": value == "7" and "NOT REPEATABLE" in traced.stdout and first == second,
+    }
+    return [f"This {fault}:\n{script.removeprefix(PRELUDE)}" for fault, is_so in faults.items() if is_so], is_repeatable
+
+
+if __name__ == "__main__":
+    with concurrent.futures.ThreadPoolExecutor(3) as pool:
+        results = list(pool.map(check, itertools.count(), dict.fromkeys(scripts())))
+    faults = [fault for found, _ in results for fault in found]
+    vouched = sum(is_repeatable for _, is_repeatable in results)
+    print(*faults, f"{len(results)} scripts, {vouched} repeatable, {len(faults)} wrong", sep="\n")
+
+    # A tracer that vouched for nothing would pass the checks above.
+    sys.exit(bool(faults) or vouched < len(results) * 0.4)
