@@ -29,7 +29,8 @@
 - If loops around a seed have the word "trial" in their header, those count the trials. Otherwise any
   of them might, so a seed that changes with any of them isn't reported as repeating.
 - An option that may be left out is a user-supplied seed only if its default is a seed too. `--seed`
-  with no default is None on one path, and None seeds from the operating system.
+  with no default is None on one path, and None seeds from the operating system. In a loop, such a seed
+  is reported as repeating too, for the runs in which it isn't None.
 - The command line, the environment, `input()` and the contents of files are user-supplied. A `.get`
   with no default may be None.
 - A test is decided only by a plain constant, such as a `seed=42` that was passed in. Every other arm
@@ -79,7 +80,8 @@
   generators that they may share, as `rngs[i]` may be. A process that a thread starts is still a process.
 - Turns don't repeat if each calls `advance`, or picks one of the generators that it made, by its number.
   Nor do they if a later loop advances what they made by its own.
-- What's stored through `globals()` isn't seen, so a variable keeps the value that the code gave it.
+- A store under a name that can't be read, by `setattr`, `__dict__` or `globals()`, may replace any of
+  that object's or module's values, but not its functions, classes or imports.
 - An `async` function is taken to run where it's called.
 - A function that no call is found for is traced with unknown arguments, and the script's seedings
   don't vouch for it. In an imported module, that's done only for the methods of objects in use.

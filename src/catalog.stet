@@ -256,7 +256,7 @@ pub fn gives_scalar(name: Str) -> Bool { name.cut('.').0 is "builtins" | "math" 
 const builtins = words(`
   range len list tuple set frozenset dict sorted reversed enumerate zip iter next map filter min max
   hash id print input open exec exit quit super property staticmethod classmethod vars getattr setattr
-  hasattr isinstance object
+  delattr hasattr isinstance object globals locals
   `)
 
 // Whether `from module import *` brings in a name that the tracer knows.

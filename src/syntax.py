@@ -138,7 +138,7 @@ class Reducer:
                 result = self.operation(node, Operator.in_place, [target, value])
                 return [Statement.assign([self.target(target)], result)]
             case ast.Delete(targets):
-                return [self.removal(each) for each in targets if isinstance(each, ast.Subscript)]
+                return [self.removal(each) for each in targets if isinstance(each, ast.Subscript | ast.Attribute)]
             case ast.Import() | ast.ImportFrom():
                 return [self.load(node, alias) for alias in node.names]
             case ast.If(test, body, otherwise):
@@ -194,6 +194,9 @@ class Reducer:
         return len(self.blocks) == 1 and is_truth and is_setting
 
     def removal(self, node):
+        if isinstance(node, ast.Attribute):
+            arguments = [Argument.plain(self.expression(node.value)), Argument.plain(text_constant(node.attr))]
+            return Statement.evaluate(Expression.call(self.quoted(node), self.builtin("delattr"), arguments))
         pop = Expression.attribute(self.spot(node), self.expression(node.value), "pop")
         key = Argument.plain(self.expression(node.slice))
         return Statement.evaluate(Expression.call(self.quoted(node), pop, [key]))

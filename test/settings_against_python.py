@@ -28,6 +28,7 @@ HOLDERS = [
     ("""c = json.loads('{"seed": 1}')""", "c", 'c["seed"]'),
     ("c = types.SimpleNamespace(seed=1)", "vars(c)", "c.seed"),
     ("class C: seed = 1 ;; c = C()", "c.__dict__", "c.seed"),
+    ("class C(Exception): seed = 1; update = print ;; c = C()", "c.__dict__", "c.seed"),
     ("@dataclass ;; class C: seed: int = 1 ;; c = C()", "vars(c)", "c.seed"),
     ("seed = 1", "globals()", "seed"),
 ]
@@ -85,9 +86,12 @@ def check(number, case):
 
     first, second = run(script), run(script)
     is_repeatable = "0 unknown, 0 not repeatable" in traced.stdout
+
+    # A seed that may be None or a constant is reported for each, and a run shows only one of them.
+    is_repeating = "same seed in a loop" in traced.stdout and not (value == "None" and "when the seed is None" in traced.stdout)
     faults = {
         "isn't repeatable": is_repeatable and first != second,
-        "has trials that differ": "same seed in a loop" in traced.stdout and first[0] != first[1],
+        "has trials that differ": is_repeating and first[0] != first[1],
         "is a false alarm": value == "7" and "NOT REPEATABLE" in traced.stdout and first == second,
     }
     return [f"This {fault}:\n{script.removeprefix(PRELUDE)}" for fault, is_so in faults.items() if is_so], is_repeatable

@@ -190,6 +190,10 @@ fn Tracer.call_collection(edit self, at: Site, id: Id, name: Str, arguments: Arg
       @loosen(id, @origin_of(order).plus(@origin_of_all(arguments)))
     }
     "reverse" | "rotate" | "remove" | "discard" | "clear" => @loosen(id, @origin_of_all(arguments))
+    "popitem" => {
+      @loosen(id, Origin {})
+      return @call_unknown(at, Arguments { positional: [whole] })
+    }
     "keys" => return @collection_of(at, :collection(:sequence), @keys_of(id), @size_of(whole))
     "values" => return @view_of(
       at,

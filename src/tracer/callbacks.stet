@@ -131,6 +131,7 @@ fn Tracer.call_higher_order(edit self, at: Site, name: Str, arguments: Arguments
         @add_items(id, @call_any_times(at, :library, first))
       }
 
+      @update_from(at, id, Arguments { ..arguments, positional: rest })
       Value.object(id)
     }
     "functools.partial" | "joblib.delayed" => {

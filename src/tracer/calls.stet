@@ -69,9 +69,25 @@ fn Tracer.spread_keyed(edit self, at: Site, value: Value, edit arguments: Argume
   }
 }
 
+// An object stands for its own __dict__, but its class may have an `update` that isn't the dict's.
+fn is_dict_of_object(expression: Expression) -> Bool {
+  expression is :attribute(_, _, "__dict__") | :call(_, :variable(Variable { name: "vars", .. }), _)
+}
+
+// The `update` of a dict, or of an object's __dict__.
+fn Tracer.dict_update(edit self, at: Site, owner: Value) -> Value {
+  if owner.objects().size < owner.things.size { return @attribute(at, owner, "update", true) }
+  Value { things: owner.objects().map(id => Thing.member(id, "update")), origin: owner.origin }
+}
+
 fn Tracer.evaluate_call(edit self, at: Site, callee: Expression, given: [Argument]) -> Value {
   function = if callee is :attribute(spot, owner, name) {
-    @attribute(@site(spot), @evaluate(owner), name, is_called: true)
+    receiver = @evaluate(owner)
+    if name == "update" and is_dict_of_object(owner) {
+      @dict_update(@site(spot), receiver)
+    } else {
+      @attribute(@site(spot), receiver, name, is_called: true)
+    }
   } else {
     @evaluate(callee)
   }
@@ -170,7 +186,7 @@ fn Tracer.call_member(
     :instance if @is_thread_method(id, name) => @call_thread(at, id, pick, name, arguments)
     :blob => @call_blob(at, id, name, arguments)
     :parser => @call_parser(at, id, name, arguments)
-    :collection(_) | :iterator | :instance => @call_collection(at, id, name, arguments)
+    :collection(_) | :iterator | :instance | :module(_) => @call_collection(at, id, name, arguments)
     else => @call_unknown(at, arguments)
   }
 }

@@ -129,17 +129,37 @@ fn Tracer.unknown_member(self, name: Str, is_called: Bool) -> Value {
   if is_called { Value.of(:member_of_unknown(name)) } else { @unknown(".{name}") }
 }
 
+fn Tracer.has_attributes(self, id: Id) -> Bool {
+  @kind(id) is :instance | :class(_) | :function(_) | :module(_)
+}
+
+// Whether a store under a name that can't be read may replace this. It's taken to leave code alone.
+fn Tracer.is_setting(self, name: Str, value: Value) -> Bool {
+  not name.starts_with("__") and value.things.any(thing => match thing {
+    :object(id) => @kind(id) is not :function(_) | :class(_) | :module(_) | :wrapper(_)
+    else => thing is not :library(_) | :absent
+  })
+}
+
 fn Tracer.look_up(self, id: Id, name: Str, is_called: Bool, edit lookup: Lookup) {
   match @kind(id) {
-    :instance | :class(_) | :function(_) | :module(_) => {
+    _ if @has_attributes(id) => {
       if name == "__dict__" { return lookup.found.add(Value.object(id)) }
       own = if @kind(id) is :class(_) { Value.of(:absent) } else { @read(id, :name(name)) }
       lookup.found.add(own.without(:absent))
       if not own.may_be_absent() { return }
       member = @inherited(id, name)
       @bind_member(id, member, edit lookup)
+      if @is_setting(name, member) { lookup.found.add(@read(id, :any_item).without(:absent)) }
       if own.things != [:absent] or member.things != [:absent] { return }
-      is_of_fields = is_called and @kind(id) is :instance and not @has_foreign_base(id)
+
+      // A module stands for its own globals().
+      is_of_fields = is_called and match @kind(id) {
+        :instance => not @has_foreign_base(id)
+        :module(_) => name == "update"
+        else => false
+      }
+
       lookup.found.add(
         if is_of_fields or @is_thread_method(id, name) {
           Value.of(:member(id, name))
@@ -164,6 +184,10 @@ fn Tracer.look_up(self, id: Id, name: Str, is_called: Bool, edit lookup: Lookup)
 fn Tracer.set_attribute(edit self, at: Site, owner: Value, name: Str, value: Value) {
   if not @blobs_in(owner).is_empty() { @set_in_blobs(owner, text_value(name), value) }
   if owner.things.has(:unknown) { @give_away(at, value) }
+  if name == "__dict__" {
+    for id in owner.objects() { @update(at, id, value) }
+  }
+
   var setters = Value { origin: owner.origin }
   for id in owner.objects() {
     if @kind(id) is :generator(_) and name == "state" {
@@ -295,15 +319,17 @@ fn Tracer.call_reflection(edit self, at: Site, name: Str, arguments: Arguments) 
       if second.text() is some(text) {
         @set_attribute(at, first, text, value)
       } else {
-        for id in first.objects() {
-          for key in @entry_keys(id) + [:any_item] {
-            @write(id, key, copy value, is_certain: false)
-          }
-        }
+        for id in first.objects() { @set_entry(id, second, value, is_certain: false) }
       }
 
       Value.nothing()
     }
+    "delattr" => {
+      @set_field(first, :name(try second.text()), Value.of(:absent))
+      Value.nothing()
+    }
+    "globals" => Value.object(@modules[@running.module])
+    "locals" | "vars" if @kind(@running.frame) is :module(_) => Value.object(@running.frame)
     "hasattr" | "isinstance" | "callable" => Value.of(:plain, first.origin.plus(@turns()))
     else => none
   }

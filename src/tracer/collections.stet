@@ -62,13 +62,25 @@ fn Tracer.growth(self, id: Id, items: Value) -> Origin {
 
 fn Tracer.add_item(edit self, id: Id, item: Value) {
   @note_entry(id, item)
-  @write(id, :any_item, item, is_certain: false)
+  @write_anywhere(id, item)
   @resize(id, @growth(id, item))
+}
+
+// Stores a value under a key that isn't known. An attribute or a variable is read from its own slot
+// alone, so each one that may be a setting gets the value too.
+fn Tracer.write_anywhere(edit self, id: Id, value: Value) {
+  @write(id, :any_item, value, is_certain: false)
+  if not @has_attributes(id) { return }
+  for key in @entry_keys(id) {
+    if key is :name(name) and @is_setting(name, @read(id, key)) {
+      @write(id, key, copy value, is_certain: false)
+    }
+  }
 }
 
 fn Tracer.add_items(edit self, id: Id, items: Value, count: Origin = Origin {}) {
   @mixed.add(id.site)
-  @write(id, :any_item, items, is_certain: false)
+  @write_anywhere(id, items)
   @resize(id, @growth(id, items).plus(count))
 }
 
@@ -117,6 +129,9 @@ fn Tracer.set_entry(edit self, id: Id, key: Value, value: Value, is_certain: Boo
     @note_entry(id, value)
     @write(id, slot, value, is_certain)
     if @kind(id) is :collection(:mapping) { @resize(id) }
+  } else if @has_attributes(id) and key.things.all(thing => thing is :constant(:text(_))) {
+    chosen = value.influenced_by(key.origin)
+    for name in key.things { @set_entry(id, Value.of(name), chosen, is_certain: false) }
   } else {
     @note_entry(id, key)
     @add_item(id, value.influenced_by(@origin_of(key)))
@@ -145,7 +160,12 @@ fn Tracer.update(edit self, at: Site, id: Id, source: Value) {
         value = @read(from, key).influenced_by(source.origin)
         is_certain =
           source.things.size == 1 and not value.may_be_absent() and key is :name(_) | :position(_)
-        if value.things != [:absent] { @write(id, key, value.without(:absent), is_certain) }
+        if value.things == [:absent] { continue }
+        if key is :any_item {
+          @write_anywhere(id, value.without(:absent))
+        } else {
+          @write(id, key, value.without(:absent), is_certain)
+        }
       }
     } else if thing is not :absent {
       // A list of pairs, or data whose shape isn't known.
@@ -324,7 +344,19 @@ fn Tracer.collections_in(self, value: Value) -> List<Id> {
   value.objects().filter(id => @kind(id) is :collection(_))
 }
 
+// Whether an operator that works in place on these is a dict's `|=`.
+fn Tracer.is_merging(self, target: Value, other: Value) -> Bool {
+  is_shapeless = not @blobs_in(target).is_empty() or target.objects().any(id => @has_attributes(id))
+  witness = if is_shapeless { other } else { target }
+  witness.objects().any(id => @kind(id) is :collection(:mapping))
+}
+
 fn Tracer.operate(edit self, at: Site, operator: Operator, operands: [Value]) -> Value {
+  if operator is :in_place and @is_merging(operands[0], operands[1]) {
+    _ = @call(at, @dict_update(at, operands[0]), Arguments { positional: [operands[1]] })
+    return operands[0]
+  }
+
   var result = Value {}
   has_collection =
     operator is not :scalar and operands.any(operand => not @collections_in(operand).is_empty())

@@ -38,11 +38,20 @@ fn Tracer.call_blob(edit self, at: Site, id: Id, name: Str, arguments: Arguments
   }
 
   result = @call_data(at, @origin_of(Value.object(id)), name, arguments)
+  if name == "update" { @update_blob(at, id, arguments) }
   if not catalog.is_reading_method(name) {
     @add_items(id, Value.of(:plain, @origin_of_all(arguments)))
   }
 
   result
+}
+
+fn Tracer.update_blob(edit self, at: Site, id: Id, arguments: Arguments) {
+  changes = @new_collection(at, :mapping)
+  @update_from(at, changes, arguments)
+  for key in @entry_keys(changes) {
+    @write(id, key, @read(changes, key).without(:absent), is_certain: false)
+  }
 }
 
 // A method of some data with this origin.
