@@ -53,6 +53,20 @@ def text_constant(text):
     return Expression.constant(Constant.text(text))
 
 
+def keywords(node):
+    """The code of each keyword argument, if this is a call."""
+    return {ast.unparse(each) for each in node.keywords} if isinstance(node, ast.Call) else set()
+
+
+def field_kind(default):
+    return ParameterKind.keyword if keywords(default) & {"init=False", "kw_only=True"} else ParameterKind.positional
+
+
+def makes_initializer(decorator):
+    name = ast.unparse(decorator.func if isinstance(decorator, ast.Call) else decorator)
+    return name.endswith("dataclass") and "init=False" not in keywords(decorator)
+
+
 @dataclass
 class Block:
     """A scope that's being reduced. A comprehension that runs at once has no frame of its own."""
@@ -278,7 +292,7 @@ class Reducer:
     def class_(self, node):
         bases = [self.expression(each) for each in node.bases]
         fields = [
-            Parameter(each.target.id, ParameterKind.positional)
+            Parameter(each.target.id, field_kind(each.value))
             for each in node.body
             if isinstance(each, ast.AnnAssign) and isinstance(each.target, ast.Name)
             and "ClassVar" not in ast.unparse(each.annotation)
@@ -286,6 +300,8 @@ class Reducer:
         table = self.tables[node.name, node.lineno]
         self.blocks.append(Block(CodeKind.class_, table, {"__class__": "__class__"}, class_name=node.name))
         body = self.block(node.body)
+        if any(makes_initializer(each) for each in node.decorator_list):
+            body.insert(0, self.assign(Variable("__init__", Scope.enclosing(0)), NONE))  # It hides the bases'.
         self.blocks.pop()
         code = self.add_code(node.name, node.lineno, fields, body, CodeKind.class_)
         return Expression.class_(self.spot(node), code, bases)

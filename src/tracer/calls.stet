@@ -184,6 +184,7 @@ fn Tracer.call_member(
     :pool(pool) => @call_pool_member(at, id, pool, name, arguments)
     :task => @call_task(at, id, name, arguments)
     :instance if @is_thread_method(id, name) => @call_thread(at, id, pick, name, arguments)
+    :instance if name == "__init__" => @initialize_base(at, id, arguments)
     :blob => @call_blob(at, id, name, arguments)
     :parser => @call_parser(at, id, name, arguments)
     :collection(_) | :iterator | :instance | :module(_) => @call_collection(at, id, name, arguments)

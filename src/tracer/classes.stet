@@ -174,6 +174,11 @@ fn Tracer.look_up(self, id: Id, name: Str, is_called: Bool, edit lookup: Lookup)
       lookup.calls.add(Value.of(:member(id, "getstate")))
     :wrapper(:super) => for receiver in @read(id, :wrapped).objects() {
       member = @inherited(receiver, name, after: @read(id, :class).things)
+      if name == "__init__" and @kind(receiver) is :instance and is_filled_by_library(member) {
+        lookup.found.add(Value.of(:member(receiver, name)))
+        continue
+      }
+
       @bind_member(receiver, member.influenced_by(@read(id, :wrapped).origin), edit lookup)
       if member.may_be_absent() { lookup.found.add(@unknown_member(name, is_called)) }
     }
@@ -212,7 +217,7 @@ fn Tracer.instantiate(edit self, at: Site, class: Value, arguments: Arguments) -
   id = @create(at, :instance)
   @write(id, :class, class)
   initializer = @special(id, "__init__").influenced_by(class.origin)
-  if initializer.things == [:absent] {
+  if is_filled_by_library(initializer) {
     @fill_fields(at, id, arguments)
   } else {
     _ = @call(at, initializer.without(:absent), arguments)
@@ -221,18 +226,43 @@ fn Tracer.instantiate(edit self, at: Site, class: Value, arguments: Arguments) -
   Value.object(id)
 }
 
-// A class with annotated fields and no __init__ is a dataclass, a NamedTuple or the like.
-fn Tracer.fill_fields(edit self, at: Site, id: Id, arguments: Arguments) {
-  var names = List<Text>()
+// A class with annotated fields and no __init__ is a dataclass, a NamedTuple or the like. The
+// parser gives a dataclass an __init__ of None.
+fn is_filled_by_library(initializer: Value) -> Bool {
+  initializer.things is [:absent] | [:constant(:nothing)]
+}
+
+// The argument for each annotated field, which is absent if it may be left out.
+fn Tracer.field_arguments(self, id: Id, arguments: Arguments) -> Map<Text, Value> {
+  var given = Map<Text, Value>(), position = 0
   for ancestor in reverse @classes_of(id).flat_map(class => @ancestors(class)) {
-    if ancestor is :object(owner) and @kind(owner) is :class(code) {
-      for field in @code(code).parameters { names.push_unique(field.name) }
+    :object(owner) = ancestor else continue
+    :class(code) = @kind(owner) else continue
+    for field in @code(code).parameters {
+      if given.has(field.name) { continue }
+      is_positional = field.kind is :positional
+      given[field.name] = arguments.get(if is_positional { position } else { none }, [field.name])
+      if is_positional { position += 1 }
     }
   }
 
-  if names.is_empty() { _ = @call_unknown(at, arguments) }
-  for position, name in names {
-    var lookup = Lookup { found: arguments.get(position, [name]) }
+  given
+}
+
+// A library's __init__ that's reached by super() may fill the fields, as a dataclass's does.
+fn Tracer.initialize_base(edit self, at: Site, id: Id, arguments: Arguments) -> Value {
+  for name, value in @field_arguments(id, arguments) {
+    if value.things != [:absent] { @write(id, :name(name), copy value, is_certain: false) }
+  }
+
+  @call_unknown(at, arguments)
+}
+
+fn Tracer.fill_fields(edit self, at: Site, id: Id, arguments: Arguments) {
+  fields = @field_arguments(id, arguments)
+  if fields.is_empty() { _ = @call_unknown(at, arguments) }
+  for name, given in fields {
+    var lookup = Lookup { found: given }
     if lookup.found.may_be_absent() {
       default = @inherited(id, name)
       is_factory = default.objects().any(each_one => @kind(each_one) is :wrapper(:factory))
