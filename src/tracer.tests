@@ -1023,3 +1023,24 @@ test "a dataclass's default seed is overridden, whatever its bases and its other
     Random(Pilot(seed=None).seed).random()  # unrepeatable
     `)
 }
+
+test "an option is as good as the arguments that the script hands to its parser" {
+  parser = "import argparse; p = argparse.ArgumentParser(); p.add_argument('--seed', default=0)"
+  expect findings_in("""
+    {parser}
+    for trial in range(3):
+        Random(p.parse_args(['--seed', str(trial)]).seed).random()
+        sys.argv = ['train.py', '--seed', str(trial)]
+        Random(p.parse_args().seed).random()
+    """)
+    .is_empty()
+  check("""
+    {parser}
+    p.add_argument('--out')
+    p.add_argument('--other', default='now', type=lambda s: time.time() if s == 'now' else int(s))
+    Random(p.parse_args(['--seed', str(time.time())]).seed).random()  # unrepeatable
+    Random(p.parse_args(['--out', str(time.time())]).seed).random()  # repeatable
+    Random(p.parse_args(sys.argv[1:]).seed).random()  # repeatable
+    Random(p.parse_args().other).random()  # unrepeatable
+    """)
+}
