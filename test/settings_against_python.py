@@ -54,12 +54,33 @@ OTHERS = [
     "@dataclass ;; class C: seed: int = 1 ;; class D(C): ;;  def __init__(self, n): super().__init__(n) ;; s = D(v).seed",
 ]
 
+# Ways to set an option of the parser p, which each of these starts with.
+PARSER = "p = argparse.ArgumentParser() ;; sys.argv = ['train.py']"
+OPTION = 'p.add_argument("--seed", default=1)'
+OPTIONS = [
+    f'{OPTION} ;; s = p.parse_args(["--seed", str(v)]).seed',
+    f'{OPTION} ;; s = p.parse_known_args(args=f"--seed={{v}}".split())[0].seed',
+    f'{OPTION} ;; p.add_argument("--out") ;; s = p.parse_args(["--out", "a", "--se", str(v)]).seed',
+    f'{OPTION} ;; sys.argv = ["train.py", "--seed", str(v)] ;; s = p.parse_args().seed',
+    f'{OPTION} ;; sys.argv += ["--seed", str(v)] ;; s = p.parse_args(None).seed',
+    f'{OPTION} ;; sys.argv[1:] = ["--seed", str(v)] ;; s = p.parse_args(sys.argv[1:]).seed',
+    f"{OPTION} ;; p.set_defaults(**{{NAME: v}}) ;; s = p.parse_args().seed",
+    f"{OPTION} ;; s = p.parse_args(namespace=argparse.Namespace(**{{NAME: v}})).seed",
+    f"{OPTION} ;; class C: seed = v ;; s = p.parse_args([], C()).seed",
+    f'{OPTION} ;; class C: seed = 1 ;; c = C() ;; p.parse_args(["--seed", str(v)], c) ;; s = c.seed',
+    'p.add_argument("--seed", default="auto", type=lambda text: v) ;; s = p.parse_args().seed',
+    'p.add_argument("seeds", nargs="+", type=lambda text: v) ;; s = p.parse_args(["auto"]).seeds[0]',
+    'p.add_subparsers().add_parser("a").add_argument("--seed", default=1) ;; s = getattr(p.parse_args(), "seed", v)',
+    'sys.argv = ["train.py", str(v)] ;; s = sys.argv[1]',
+]
+
 
 def ways():
     for make, entries, seed in HOLDERS:
         for store in STORES + ["setattr(c, NAME, v)"] * seed.startswith("c."):
             yield f"{make} ;; {store.replace('DICT', entries)} ;; s = {seed}"
     yield from OTHERS
+    yield from (f"{PARSER} ;; {way}" for way in OPTIONS)
 
 
 def scripts():
@@ -98,7 +119,7 @@ def check(number, case):
 
 
 if __name__ == "__main__":
-    with concurrent.futures.ThreadPoolExecutor(3) as pool:
+    with concurrent.futures.ProcessPoolExecutor(3) as pool:  # The scripts change sys.argv.
         results = list(pool.map(check, itertools.count(), dict.fromkeys(scripts())))
     faults = [fault for found, _ in results for fault in found]
     vouched = sum(is_repeatable for _, is_repeatable in results)
