@@ -31,6 +31,8 @@
 - An option that may be left out is a user-supplied seed only if its default is a seed too. `--seed`
   with no default is None on one path, and None seeds from the operating system. In a loop, such a seed
   is reported as repeating too, for the runs in which it isn't None.
+- What my script passes to `parse_args`, or puts in `sys.argv`, may set any option. But in a written-out
+  list that's passed, a word that follows an option's long flag sets that one alone.
 - The command line, the environment, `input()` and the contents of files are user-supplied. A `.get`
   with no default may be None.
 - A test is decided only by a plain constant, such as a `seed=42` that was passed in. Every other arm

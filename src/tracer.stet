@@ -215,7 +215,7 @@ fn Tracer.new(take sources: List<Source>, effort: Size) -> Tracer {
   tracer.held = tracer.create(root, :frame)
   tracer.workers = tracer.create(tracer.below(root, :role("workers")), :frame)
   tracer.environment = tracer.outside("the environment")
-  tracer.command_line = tracer.outside("the command line")
+  tracer.command_line = tracer.outside(command_line_name)
   tracer
 }
 

@@ -189,6 +189,10 @@ fn Tracer.look_up(self, id: Id, name: Str, is_called: Bool, edit lookup: Lookup)
 fn Tracer.set_attribute(edit self, at: Site, owner: Value, name: Str, value: Value) {
   if not @blobs_in(owner).is_empty() { @set_in_blobs(owner, text_value(name), value) }
   if owner.things.has(:unknown) { @give_away(at, value) }
+  if name == "argv" and owner.things.has(:library("sys")) {
+    @add_items(@command_line, @items(at, value))
+  }
+
   if name == "__dict__" {
     for id in owner.objects() { @update(at, id, value) }
   }

@@ -1,6 +1,8 @@
 // What comes from outside the code: options, the environment, files and arrays.
 part of tracer
 
+const command_line_name = "the command line"
+
 // A blob is data whose shape isn't known, such as a parsed file or an array. It's an object so that
 // a change to it is seen through all of its names. Whatever is read from it is one of its parts.
 fn Tracer.blob(edit self, at: Site, origin: Origin) -> Value {
@@ -104,9 +106,11 @@ fn Tracer.add_option(edit self, parser: Id, arguments: Arguments, at: Site) {
   var given = if is_flag {
     Value { things: [:constant(:truth(true)), :constant(:truth(false))], origin }
   } else if count.things == [:absent] and action is "" | "store" {
-    Value.of(:plain, origin)
+    @converted(at, arguments, origin)
   } else {
-    @blob(at, origin)
+    list = @blob(at, origin)
+    @set_in_blobs(list, Value.of(:plain), @converted(at, arguments, origin))
+    list
   }
 
   if action == "store_const" or (count.text() == "?" and bare is none) {
@@ -126,13 +130,23 @@ fn Tracer.add_option(edit self, parser: Id, arguments: Arguments, at: Site) {
   @write(parser, :default(name), default.or_none())
 }
 
-// Each option's value, whether it's given or not.
+// A word of the command line, after the function of the user's that's given as its `type`.
+fn Tracer.converted(edit self, at: Site, option: Arguments, origin: Origin) -> Value {
+  word = Value.of(:plain, origin)
+  convert = @callables_in(option.get(none, ["type"]))
+  if convert.things.is_empty() { return word }
+  @call(@below(at, :role("type")), convert, Arguments { positional: [word] }).influenced_by(origin)
+}
+
+// Each option's value, whether it's given or not. One that only a subcommand has may be absent.
 fn Tracer.options(self, parser: Id) -> Map<Text, Value> {
   var options = Map<Text, Value>(), parsers: List<Id> = [parser], done = 0
   while parsers.get(done) is some(id) {
     for key in @state.heap.keys(id) {
       if key is :name(name) | :default(name) {
-        options.get_or_insert(name, Value {}).add(@read(id, key).without(:absent))
+        edit value =
+          options.get_or_insert(name, if done == 0 { Value {} } else { Value.of(:absent) })
+        value.add(@read(id, key).plus(@read(id, :any_key)).without(:absent))
       }
     }
 
@@ -143,11 +157,66 @@ fn Tracer.options(self, parser: Id) -> Map<Text, Value> {
   options
 }
 
+// What the script itself has put among a parser's arguments, with the word before if that's known.
+fn Tracer.own_words(edit self, at: Site, list: Value) -> List<(Text?, Origin)> {
+  var words = Arguments {}
+  given = list.without(:absent).without(:constant(:nothing))
+  @spread(at, given, edit words)
+  if given != list { words.more.add(@entries(@command_line)) }
+
+  var found: List<(Text?, Origin)> = [(none, @origin_of(words.more))], before: Text? = none
+  for word in words.positional {
+    found.push((before, @origin_of(word)))
+    before = word.text()
+  }
+
+  // Each option already says that it's from the command line.
+  for edit word in found {
+    word.1.marks.retain(mark => mark != :option(command_line_name))
+  }
+
+  found
+}
+
+// Any of the script's own words may set any option, unless it follows another one's flag.
+fn Tracer.parse_options(edit self, at: Site, parser: Id, arguments: Arguments) -> Value {
+  var options = @options(parser)
+  for (before, origin) in @own_words(at, arguments.get(0, ["args"])) {
+    flag = before.map(text => Mark.option(text))
+    is_taken = options.any((_, value) => value.things.has(:plain) and is_from(value, flag))
+    for _, edit value in options {
+      if not is_taken or is_from(value, flag) { value.origin.add(origin) }
+    }
+  }
+
+  // What a given namespace has already is used in place of a default.
+  var namespace = arguments.get(1, ["namespace"]).or_none()
+  if namespace.may_be_none() {
+    namespace = namespace.without(:constant(:nothing)).plus(Value.object(@create(at, :instance)))
+  }
+
+  for name, edit value in options {
+    for id in namespace.objects() {
+      had = @entry(id, text_value(name)).plus(@inherited(id, name))
+      value.add(had.without(:absent))
+    }
+
+    @set_field(namespace, :name(name), value)
+  }
+
+  namespace
+}
+
+fn is_from(value: Value, mark: Mark?) -> Bool { mark is some(own) and value.origin.marks.has(own) }
+
 fn Tracer.call_parser(edit self, at: Site, parser: Id, name: Str, arguments: Arguments) -> Value {
   match name {
     "add_argument" => @add_option(parser, arguments, at)
-    "set_defaults" => for option, value in arguments.named {
-      @write(parser, :default(option), copy value)
+    "set_defaults" => {
+      for option, value in arguments.named { @write(parser, :default(option), copy value) }
+
+      // These may be any option's.
+      @write(parser, :any_key, arguments.more_named, is_certain: false)
     }
     "add_subparsers" =>
       @add_option(parser, Arguments { ..arguments, positional: [text_value("the subcommand")] }, at)
@@ -157,10 +226,10 @@ fn Tracer.call_parser(edit self, at: Site, parser: Id, name: Str, arguments: Arg
       return subcommand
     }
     "parse_args" | "parse_known_args" => {
-      id = @create(at, :instance)
-      for option, value in @options(parser) { @write(id, :name(option), copy value) }
-      if name == "parse_args" { return Value.object(id) }
-      return @tuple(at, [Value.object(id), @blob(at, Origin.of(:option("the command line")))])
+      namespace = @parse_options(at, parser, arguments)
+      if name == "parse_args" { return namespace }
+      rest = Origin.of(:option(command_line_name)).plus(@origin_of(arguments.get(0, ["args"])))
+      return @tuple(at, [namespace, @blob(at, rest)])
     }
     "error" | "exit" => @throw()
     else => {}
