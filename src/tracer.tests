@@ -1044,3 +1044,25 @@ test "an option is as good as the arguments that the script hands to its parser"
     Random(p.parse_args().other).random()  # unrepeatable
     """)
 }
+
+test "a default doesn't stand in for what a library, or a caller that wasn't found, may pass" {
+  expect findings_in(`
+    def objective(x, seed=0): return Random(seed).random()
+    for trial in range(3): minimize(objective, 0, args=(trial,))
+    `)
+    == ["unknown_seed 2"]
+  check(`
+    import fire, click
+    def unused(seed=42, is_noisy=False):
+        Random(seed).random()  # unknown
+        if is_noisy: Random().random()  # unrepeatable
+    def main(seed=42, augment=False):
+        Random(seed).random()  # repeatable
+        if augment: random.random()  # unrepeatable
+    fire.Fire(main)
+    @group.command()
+    @click.option("--seed", default=1)
+    def train(seed):
+        Random(seed).random()  # repeatable
+    `)
+}
