@@ -13,7 +13,7 @@ import subprocess
 import sys
 
 PRELUDE = """\
-import argparse, collections, dataclasses, json, random, sys, time, types
+import argparse, collections, contextlib, dataclasses, functools, itertools, json, operator, random, sys, time, types
 from dataclasses import dataclass, field
 class Base:
     def __init__(self): pass
@@ -74,12 +74,27 @@ OPTIONS = [
     'sys.argv = ["train.py", str(v)] ;; s = sys.argv[1]',
 ]
 
+# Ways for a library to pass the seed to a function that has a default for it.
+CALLEES = [
+    "def f(n, seed=1): got.append(seed)",
+    "def f(n, *seeds): got.extend(seeds)",
+    "def g(n, seed=1): got.append(seed) ;; f = functools.partial(g)",
+    "def g(n, seed=1): got.append(seed) ;; f = lambda *given, **named: g(*given, **named)",
+    "class C: ;;  def g(self, n, seed=1): got.append(seed) ;; f = C().g",
+]
+CALLERS = [
+    "list(itertools.starmap(f, [(0, v)]))", "functools.reduce(f, [v], 0)", "operator.call(f, 0, v)",
+    "with contextlib.ExitStack() as stack: stack.callback(f, 0, v)",
+]
+
 
 def ways():
     for make, entries, seed in HOLDERS:
         for store in STORES + ["setattr(c, NAME, v)"] * seed.startswith("c."):
             yield f"{make} ;; {store.replace('DICT', entries)} ;; s = {seed}"
     yield from OTHERS
+    for callee, caller in itertools.product(CALLEES, CALLERS):
+        yield f"got = [1] ;; {callee} ;; {caller} ;; s = got[-1]"
     yield from (f"{PARSER} ;; {way}" for way in OPTIONS)
 
 
