@@ -50,7 +50,8 @@
   two calls with one seed outside a loop. The tasks of `map` and of a pool are turns of a loop.
 - Library code is taken to draw from a generator or a seed that it's given, to call the functions that
   it's given there and then, and to leave the data that it's given and the shared generators alone.
-  Its own draws are listed only if src/catalog.stet knows of them. Its results are unknown.
+  Its own draws are listed only if src/catalog.stet knows of them. Its results are unknown, and so is
+  any parameter of a function that it calls, default or no. `fire.Fire` and `typer.run` pass options.
 - `exec`, and a library function with "seed" in its name that isn't known, make the shared generators
   unknown. So does running in a worker, until the worker seeds them, and seeding them in a thread.
 - A generator of mine is unknown in a thread if another thread's task uses it, at any time, or if I use it

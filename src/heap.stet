@@ -33,6 +33,7 @@ pub type Wrapper = property | static_method | class_method | factory | super | p
 pub type Key =
   | parent  // the frame that a function was defined in
   | default(Text)
+  | option(Text)  // what click passes for a parameter
   | result
   | cached  // what a memoized function has returned
   | class

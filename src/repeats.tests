@@ -124,7 +124,8 @@ test "a pool's tasks are trials, but a library that calls main isn't a loop" {
   run = "def run(n, fixed=True):\n    Random(1 if fixed else n).random()\n"
   expect findings_in("{run}Pool().map(run, range(9))") == ["repeated_seed 3"]
   expect findings_in("{run}Pool().starmap(run, [(n, False) for n in range(9)])").is_empty()
-  expect findings_in("{run}app.run(run)").is_empty()
+  expect findings_in("{run}app.run(run)") == ["unknown_seed 3"]
+  expect findings_in("def run(n): Random(1).random()\napp.run(run)").is_empty()
 }
 
 // Whether a loop that does this with copies of `base` is reported.

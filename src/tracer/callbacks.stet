@@ -58,15 +58,21 @@ fn Tracer.call_back_all(
   is_target = caller is :library
     and not @callables_in(arguments.named.get("target") else Value {}).things.is_empty()
   runner: Caller = if is_target { :threads } else { caller }
-  results = @call_any_times(at, runner, Value { things: functions.things })
+  results = @call_any_times(at, runner, Value { things: functions.things }, @unseen_arguments())
   if runner is :threads { @share_with_threads(at, arguments) }
   results
 }
 
 // Nothing says that an unknown library calls a function more than once, or that such calls are
 // trials.
-fn Tracer.call_any_times(edit self, at: Site, caller: Caller, function: Value) -> Value {
-  results = @call_back(at, caller, function, _ => Arguments {})
+fn Tracer.call_any_times(
+  edit self,
+  at: Site,
+  caller: Caller,
+  function: Value,
+  arguments: Arguments,
+) -> Value {
+  results = @call_back(at, caller, function, _ => arguments)
   _ = @trace.repeating.swap_remove(@below(at, :role("calls")))
   @entries(results)
 }
@@ -128,11 +134,16 @@ fn Tracer.call_higher_order(edit self, at: Site, name: Str, arguments: Arguments
     "collections.defaultdict" => {
       id = @new_collection(at, :mapping)
       if not first.without(:constant(:nothing)).things.is_empty() {
-        @add_items(id, @call_any_times(at, :library, first))
+        @add_items(id, @call_any_times(at, :library, first, Arguments {}))
       }
 
       @update_from(at, id, Arguments { ..arguments, positional: rest })
       Value.object(id)
+    }
+    "fire.Fire" | "typer.run" => {
+      main = @callables_in(first)
+      if main.things.is_empty() { return none }
+      @call(at, main, Arguments.any(Value.marked(:option(command_line_name))))
     }
     "functools.partial" | "joblib.delayed" => {
       bound = @wrap(at, if name == "joblib.delayed" { :delayed } else { :partial }, first)

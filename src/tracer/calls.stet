@@ -20,6 +20,11 @@ fn Arguments.get(self, position: Size?, names: [Str] = []) -> Value {
   found
 }
 
+// Any arguments, or none, each of which is this value.
+fn Arguments.any(value: Value) -> Arguments { Arguments { more: value, more_named: value } }
+
+fn Tracer.unseen_arguments(self) -> Arguments { Arguments.any(@unknown("a caller's argument")) }
+
 fn Arguments.all(self) -> List<Value> { @positional + @named.values() + [@more, @more_named] }
 
 fn Arguments.push(edit self, take value: Value) {

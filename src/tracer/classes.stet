@@ -298,7 +298,7 @@ fn Tracer.wrap(edit self, at: Site, wrapper: Wrapper, inner: Value) -> Value {
 fn Tracer.decorate(edit self, at: Site, decorator: Value, inner: Value) -> Value {
   // click passes each option to the parameter of the same name.
   if decorator.things is [:object(id)] and @kind(id) is :parser {
-    for name, value in @options(id) { @set_field(inner, :default(name), value) }
+    for name, value in @options(id) { @set_field(inner, :option(name), value) }
     return inner
   }
 

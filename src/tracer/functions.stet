@@ -72,7 +72,15 @@ fn Tracer.bind(edit self, at: Site, code: Code, function: Value, arguments: Argu
     }
 
     if parameter.kind is :positional { position += 1 }
-    if value.may_be_absent() { value.add(@field(function, :default(name))) }
+    if value.may_be_absent() {
+      option = @field(function, :option(name))
+      value = if option.may_be_absent() {
+        value.plus(option).plus(@field(function, :default(name)))
+      } else {
+        option
+      }
+    }
+
     bindings.push((:name(name), @or_unknown(value, "the parameter {name}")))
   }
 

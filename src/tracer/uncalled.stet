@@ -27,7 +27,10 @@ fn Tracer.follow_uncalled(edit self, take end: State) {
       :class(code) if code.module == 0 and not @instantiated.has(code) => {
         at = @uncalled_site(code)
         var instance = Value {}
-        made = @follow(start, tracer => instance = tracer.call(at, Value.object(id), Arguments {}))
+        made = @follow(
+          start,
+          tracer => instance = tracer.call(at, Value.object(id), tracer.unseen_arguments()),
+        )
         if made is some(state) { @follow_methods(state, instance) }
       }
       else => {}
@@ -58,7 +61,7 @@ fn Tracer.follow_once(edit self, start: State, code: CodeId, callee: Value) {
   if @entered.has(code) { return }
   at = @uncalled_site(code)
   _ = @follow(start, tracer => {
-    result = tracer.call(at, callee, Arguments {})
+    result = tracer.call(at, callee, tracer.unseen_arguments())
     _ = tracer.drain(at, Arguments { positional: [result] })
   })
 }
