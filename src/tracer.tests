@@ -1066,3 +1066,20 @@ test "a default doesn't stand in for what a library, or a caller that wasn't fou
         Random(seed).random()  # repeatable
     `)
 }
+
+test "a lookup in outside data may give None, by whatever method" {
+  check(`
+    import json, re, configparser
+    config = json.load(open("config.json"))
+    seed = config.pop("seed", None)
+    if seed is None: seed = time.time_ns()
+    Random(seed).random()  # unrepeatable
+    Random(config.pop("seed", 1) + config.pop("other")).random()  # repeatable
+    ini = configparser.ConfigParser()
+    Random(ini.getint("run", "seed", fallback=None)).random()  # unrepeatable
+    Random(ini.getint("run", "seed")).random()  # repeatable
+    found = re.search("seed([0-9]+)", sys.argv[1])
+    Random(found.group(1)).random()  # repeatable
+    Random(None if found is None else found.group(1)).random()  # unrepeatable
+    `)
+}
