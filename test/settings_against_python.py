@@ -13,7 +13,8 @@ import subprocess
 import sys
 
 PRELUDE = """\
-import argparse, collections, contextlib, dataclasses, functools, itertools, json, operator, random, sys, time, types
+import argparse, collections, configparser, contextlib, dataclasses, functools, itertools, json, operator
+import os, random, re, sys, time, types
 from dataclasses import dataclass, field
 class Base:
     def __init__(self): pass
@@ -87,12 +88,27 @@ CALLERS = [
     "with contextlib.ExitStack() as stack: stack.callback(f, 0, v)",
 ]
 
+# Lookups that find nothing, and so give None, and the code that then falls back on v.
+SOURCES = (
+    'c = json.loads("{}") ;; ini = configparser.ConfigParser() ;; ini.add_section("run") ;; '
+    f'{PARSER} ;; p.add_argument("--more", type=json.loads, default="{{}}") ;; args = p.parse_args()'
+)
+MISSES = [
+    'c.get("seed")', 'c.pop("seed", None)', 'c.setdefault("seed")', 'c.setdefault("seed", None)', 'args.more.get("seed")',
+    'os.environ.pop("NO_SUCH_SEED", None)', 'ini.get("run", "seed", fallback=None)', 'ini["run"].getint("seed")',
+    'ini.getint("run", "seed", fallback=None)', 'ini.getfloat("run", "seed", fallback=None)',
+    're.search("seed", sys.argv[0])', 're.compile("seed").fullmatch(sys.argv[0])',
+]
+FALLBACKS = ["s = MISS ;; if s is None: s = v", "s = 1 if MISS is not None else v", "s = MISS or v"]
+
 
 def ways():
     for make, entries, seed in HOLDERS:
         for store in STORES + ["setattr(c, NAME, v)"] * seed.startswith("c."):
             yield f"{make} ;; {store.replace('DICT', entries)} ;; s = {seed}"
     yield from OTHERS
+    for miss, fallback in itertools.product(MISSES, FALLBACKS):
+        yield f"{SOURCES} ;; {fallback.replace('MISS', miss)}"
     for callee, caller in itertools.product(CALLEES, CALLERS):
         yield f"got = [1] ;; {callee} ;; {caller} ;; s = got[-1]"
     yield from (f"{PARSER} ;; {way}" for way in OPTIONS)
