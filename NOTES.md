@@ -34,7 +34,7 @@
 - What my script passes to `parse_args`, or puts in `sys.argv`, may set any option. But in a written-out
   list that's passed, a word that follows an option's long flag sets that one alone.
 - The command line, the environment, `input()` and the contents of files are user-supplied. A `.get`
-  with no default may be None.
+  with no default may be None, and so may `setdefault`, `getint` and a search with `re`.
 - A test is decided only by a plain constant, such as a `seed=42` that was passed in. Every other arm
   is a path, even if two tests always agree, so some warnings are about paths that no run takes.
 - A module's `NAME = True` or `False` is a switch that its user may edit, so both ways are followed.

@@ -110,9 +110,10 @@ const pure_builtins = words(
 
 const pure_path_functions = words("os.path.join os.path.basename os.path.dirname os.path.splitext")
 
-const file_readers = words(
-  "builtins.open io.open gzip.open numpy.load numpy.loadtxt numpy.genfromtxt numpy.fromfile omegaconf.OmegaConf.load"
-)
+const file_readers = words(`
+  builtins.open io.open gzip.open numpy.load numpy.loadtxt numpy.genfromtxt numpy.fromfile
+  omegaconf.OmegaConf.load configparser.ConfigParser
+  `)
 
 // Methods of data that leave it as it is, and give the same result each time.
 const reading_methods = words(`

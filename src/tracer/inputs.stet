@@ -33,10 +33,24 @@ fn Tracer.set_in_blobs(edit self, owner: Value, key: Value, value: Value) {
   }
 }
 
+// What a method of this name gives if it's a lookup, and finds nothing.
+fn missed(method: Str, arguments: Arguments) -> Value {
+  fallback = arguments.named.get("fallback") else arguments.get(1, ["default"])
+  match method {
+    "get" | "setdefault" | "getint" | "getfloat" | "getboolean" => fallback.or_none()
+    "pop" => fallback.without(:absent)
+    "match" | "fullmatch" | "search" => Value.nothing()
+    else => Value {}
+  }
+}
+
 fn Tracer.call_blob(edit self, at: Site, id: Id, name: Str, arguments: Arguments) -> Value {
   if name == "get" {
-    fallback = arguments.get(1, ["default", "fallback"]).or_none()
-    return @blob_entry(id, arguments.get(0)).plus(fallback)
+    return @blob_entry(id, arguments.get(0)).plus(missed(name, arguments))
+  }
+
+  if name == "setdefault" {
+    @set_in_blobs(Value.object(id), arguments.get(0), missed(name, arguments))
   }
 
   result = @call_data(at, @origin_of(Value.object(id)), name, arguments)
@@ -81,7 +95,7 @@ fn Tracer.call_data(edit self, at: Site, origin: Origin, name: Str, arguments: A
     else => {}
   }
 
-  @blob(at, result)
+  @blob(at, result).plus(missed(name, arguments))
 }
 
 fn Tracer.read_outside(edit self, at: Site, mark: Mark, arguments: Arguments) -> Value {

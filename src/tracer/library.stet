@@ -71,7 +71,8 @@ fn Tracer.call_library(edit self, at: Site, name: Str, arguments: Arguments) -> 
       drained = @drain(at, arguments)
       called = @call_back_all(at, arguments)
       origin = @origin_of_all(drained).plus(@origin_of(called))
-      if catalog.gives_scalar(name) { Value.of(:plain, origin) } else { @blob(at, origin) }
+      if catalog.gives_scalar(name) { return Value.of(:plain, origin) }
+      @blob(at, origin).plus(missed(name.strip_prefix("re.") else "", arguments))
     }
     :exits => {
       @throw()
