@@ -1083,3 +1083,26 @@ test "a lookup in outside data may give None, by whatever method" {
     Random(None if found is None else found.group(1)).random()  # unrepeatable
     `)
 }
+
+test "a with whose manager may stop an exception is a path around the rest of its block" {
+  check(`
+    import contextlib
+    class Quiet:
+        def __enter__(self): pass
+        def __exit__(self, *error): return True
+    @contextlib.contextmanager
+    def logged():
+        try: yield
+        except Exception as error: print(error)
+    @contextlib.contextmanager
+    def loud():
+        try: yield
+        except Exception: raise
+    with Quiet(): random.seed(int(sys.argv[1]))
+    random.random()  # unrepeatable
+    with logged(): np.random.seed(int(sys.argv[1]))
+    np.random.rand()  # unrepeatable
+    with loud(): torch.manual_seed(int(sys.argv[1]))
+    torch.rand(1)  # repeatable
+    `)
+}
