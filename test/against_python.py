@@ -33,6 +33,17 @@ def borrowed(rng):
         yield
     finally:
         rng.setstate(state)
+@contextlib.contextmanager
+def ignoring():
+    try:
+        yield
+    except KeyError:
+        pass
+class Ignoring:
+    def __enter__(self):
+        pass
+    def __exit__(self, kind, error, trace):
+        return kind is KeyError
 a, b = 1, int(sys.argv[1])
 g, h = Random(1), Random(2)
 box, numbers, rngs, table = Box(3, Random(3)), [1, 2], [Random(4)], {"n": 5, "rng": g}
@@ -112,7 +123,7 @@ class Writer:
         variable = self.pick("a", "b", "box.n", 'table["n"]', "numbers[0]", *self.numbers[:1])
         holder = self.pick("g", "h", "box.rng", 'table["rng"]', *self.generators[:1])
         turn, loop_jumps = f"i{depth}", ["break", "continue"]
-        match self.rng.randrange(20 if depth < 3 else 13):
+        match self.rng.randrange(21 if depth < 3 else 13):
             case 0 | 1 | 2:
                 line(f"x = {generator}.random(); print('draw', x)" + self.pick("", f"; {variable} = int(x * 99)"))
             case 3 | 4:
@@ -147,6 +158,10 @@ class Writer:
                     self.block(depth + 1, names, [])
             case 19:
                 nested(f"with borrowed({generator}):")
+            case 20:
+                line(f"with {self.pick('ignoring()', 'Ignoring()', 'contextlib.suppress(KeyError)')}:")
+                line(f"    if {test}: raise KeyError()")
+                self.block(depth + 1, names, [*jumps, "raise KeyError()"])
             case _:
                 line("pass")
 

@@ -101,12 +101,23 @@ MISSES = [
 ]
 FALLBACKS = ["s = MISS ;; if s is None: s = v", "s = 1 if MISS is not None else v", "s = MISS or v"]
 
+# Managers that stop an error, so that the seed which their block would have set isn't.
+MANAGERS = [
+    "def M(): return contextlib.suppress(KeyError)",
+    "class M: ;;  def __enter__(self): pass ;;  def __exit__(self, *error): return True",
+    "class M: ;;  def __enter__(self): pass ;;  def __exit__(self, kind, *rest): return kind is KeyError",
+    "class M(contextlib.AbstractContextManager): __exit__ = lambda self, *error: True",
+    "@contextlib.contextmanager ;; def M(): ;;  try: yield ;;  except KeyError: pass",
+    "@contextlib.contextmanager ;; def M(): ;;  try: ;;   if sys.argv: yield ;;  except KeyError: ;;   if sys.argv: return ;;   raise",
+]
+
 
 def ways():
     for make, entries, seed in HOLDERS:
         for store in STORES + ["setattr(c, NAME, v)"] * seed.startswith("c."):
             yield f"{make} ;; {store.replace('DICT', entries)} ;; s = {seed}"
     yield from OTHERS
+    yield from (f'{manager} ;; s = v ;; with M(): s = int(os.environ["NO_SUCH_SEED"])' for manager in MANAGERS)
     for miss, fallback in itertools.product(MISSES, FALLBACKS):
         yield f"{SOURCES} ;; {fallback.replace('MISS', miss)}"
     for callee, caller in itertools.product(CALLEES, CALLERS):
