@@ -39,7 +39,8 @@
   is a path, even if two tests always agree, so some warnings are about paths that no run takes.
 - A module's `NAME = True` or `False` is a switch that its user may edit, so both ways are followed.
 - Any statement in a `try` may raise, and the nearest handlers are taken to catch a `raise` that chance
-  decides on. Only imports of NumPy, PyTorch and TensorFlow are taken to succeed.
+  decides on. So may any in a `with` whose manager is `suppress`, or is mine and may stop an exception.
+  Only imports of NumPy, PyTorch and TensorFlow are taken to succeed.
 - The generators that one line makes in a loop are told apart only within their own turn. To seed them
   one by one in a later loop vouches for none of them.
 - A step is optional if an option, a switch, a question about the machine, or a file or unknown value

@@ -67,6 +67,28 @@ def makes_initializer(decorator):
     return name.endswith("dataclass") and "init=False" not in keywords(decorator)
 
 
+def has(nodes, kind):
+    return any(isinstance(part, kind) for node in nodes for part in ast.walk(node))
+
+
+def is_false(node):
+    return isinstance(node, ast.Constant) and not node.value
+
+
+def may_swallow(function, kind):
+    """Whether a `yield` has a handler that may not raise again, or else whether the result may be true."""
+    if kind == CodeKind.generator:
+        return any(
+            not isinstance(handler.body[-1], ast.Raise) or has(handler.body, ast.Return)
+            for node in ast.walk(function) if isinstance(node, ast.Try | ast.TryStar) and has(node.body, ast.Yield)
+            for handler in node.handlers
+        )
+    return isinstance(function, ast.Lambda) or any(
+        isinstance(node, ast.Return) and node.value and not is_false(node.value)
+        for node in ast.walk(function)
+    )
+
+
 @dataclass
 class Block:
     """A scope that's being reduced. A comprehension that runs at once has no frame of its own."""
@@ -97,8 +119,8 @@ class Reducer:
         self.add_code("<module>", 1, [], self.block(tree.body), CodeKind.module)
         return Module(self.codes, self.imports)
 
-    def add_code(self, *fields):
-        self.codes.append(Code(*fields))
+    def add_code(self, *fields, may_swallow=False):
+        self.codes.append(Code(*fields, may_swallow))
         return len(self.codes) - 1
 
     def spot(self, node, text=""):
@@ -177,10 +199,7 @@ class Reducer:
                 for item in reversed(items):
                     target = item.optional_vars and self.target(item.optional_vars)
                     manager = item.context_expr
-                    if ast.unparse(manager).startswith(("suppress(", "contextlib.suppress(")):
-                        inner = [Statement.attempt(self.quoted(manager), inner, [Handler([], [])], [], [])]
-                    else:
-                        inner = [Statement.manage(self.quoted(manager), self.expression(manager), target, inner)]
+                    inner = [Statement.manage(self.quoted(manager), self.expression(manager), target, inner)]
                 return inner
             case ast.FunctionDef() | ast.AsyncFunctionDef():
                 block = Block(CodeKind.function, self.tables[node.name, node.lineno])
@@ -286,7 +305,7 @@ class Reducer:
         self.blocks.append(block)
         body = reduce_body()
         self.blocks.pop()
-        code = self.add_code(name, node.lineno, parameters, body, block.kind)
+        code = self.add_code(name, node.lineno, parameters, body, block.kind, may_swallow=may_swallow(node, block.kind))
         return Expression.function(self.spot(node), code, defaults)
 
     def class_(self, node):

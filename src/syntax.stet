@@ -104,6 +104,7 @@ pub data Code {
   parameters: List<Parameter>,  // for a class, its annotated fields
   body: List<Statement>,
   kind: CodeKind,
+  may_swallow: Bool,  // it may stop an exception, as a `with`'s manager or as that one's __exit__
 }
 
 pub type CodeKind = module | class | function | generator

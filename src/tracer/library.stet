@@ -40,6 +40,8 @@ fn Tracer.call_library(edit self, at: Site, name: Str, arguments: Arguments) -> 
   if @call_input(at, name, arguments) is some(result) { return result }
   if @call_copier(at, name, arguments) is some(result) { return result }
   if name == "torch.random.fork_rng" { return Value.of(:library(name)) }
+  if name.ends_with(".suppress") { return Value.of(:library("contextlib.suppress")) }
+
   match catalog.role(name) {
     :seeds(libraries) => {
       for library in libraries { @seed(at, :shared(library), arguments.seed()) }

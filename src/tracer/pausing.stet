@@ -98,6 +98,19 @@ fn Tracer.drain(edit self, at: Site, arguments: Arguments) -> Arguments {
   drained
 }
 
+fn Tracer.may_swallow(self, manager: Value) -> Bool {
+  manager.things.has(:library("contextlib.suppress")) or manager.objects().any(id => {
+    ([id] + @inherited(id, "__exit__").objects()).any(
+      part => @kind(part) is :paused(code) | :function(code) and @code(code).may_swallow
+    )
+  })
+}
+
+fn Tracer.run_block(edit self, at: Site, may_swallow: Bool, body: [Statement]) {
+  if not may_swallow { return @run(body) }
+  @handle(@below(at, :role("swallowed")), body, [Handler { catches: [], body: [] }], [])
+}
+
 fn Tracer.manage(edit self, at: Site, manager: Value, target: Target?, body: [Statement]) {
   own = manager.objects()
     .filter(id => @kind(id) is :paused(_) or @special(id, "__enter__").things != [:absent])
@@ -106,13 +119,14 @@ fn Tracer.manage(edit self, at: Site, manager: Value, target: Target?, body: [St
     return @with_cleanup(at, tracer => tracer.run(body), tracer => tracer.restore(at, saved))
   }
 
+  may_swallow = @may_swallow(manager)
   if own.is_empty() {
     if target is some(named) { @assign(named, manager) }
     if manager.things is [:object(id)] and @kind(id) is :pool(pool) {
       return @manage_pool(id, pool, body)
     }
 
-    return @run(body)
+    return @run_block(at, may_swallow, body)
   }
 
   entered = @either(at, manager.origin, manager.things, (tracer, thing) => match thing {
@@ -124,7 +138,7 @@ fn Tracer.manage(edit self, at: Site, manager: Value, target: Target?, body: [St
   if target is some(named) { @assign(named, entered) }
   @with_cleanup(
     at,
-    tracer => tracer.run(body),
+    tracer => tracer.run_block(at, may_swallow, body),
     tracer => {
       _ = tracer.either(at, manager.origin, manager.things, (inner, thing) => match thing {
         :object(id) if inner.kind(id) is :paused(_) => inner.unpause(id, :at_end)
