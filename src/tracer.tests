@@ -1106,3 +1106,26 @@ test "a with whose manager may stop an exception is a path around the rest of it
     torch.rand(1)  # repeatable
     `)
 }
+
+test "a seed doesn't vouch for code that draws from other generators under the same names" {
+  check(`
+    import numba
+    @numba.njit
+    def walk(): return np.random.rand()  # unrepeatable
+    @numba.jit(nopython=True)
+    def start(seed): random.seed(seed)
+    def step(): return random.random()  # repeatable
+    @numba.njit(parallel=True)
+    def sweep():
+        for n in numba.prange(9): random.random()  # unknown
+    np.random.seed(1)
+    walk()
+    start(1)
+    random.random()  # unrepeatable
+    numba.njit(step)()
+    sweep()
+    np.random.rand()  # repeatable
+    random.seed(1)
+    if os.fork() == 0: random.random()  # unknown
+    `)
+}
