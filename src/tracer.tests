@@ -1129,3 +1129,29 @@ test "a seed doesn't vouch for code that draws from other generators under the s
     if os.fork() == 0: random.random()  # unknown
     `)
 }
+
+test "of all the shared generators, only the one that's seeded is vouched for" {
+  compiler = each("numba.njit", "numba.jit(cache=True)", "numba.vectorize(['f8(f8)'])")
+  generators: List<(Text, Text, Text)> = [
+    ("keep", "random.seed", "random.random"),
+    ("keep", "np.random.seed", "np.random.rand"),
+    ("keep", "torch.manual_seed", "torch.rand"),
+    ("keep", "tf.random.set_seed", "tf.random.normal"),
+    (compiler, "random.seed", "random.random"),
+    (compiler, "np.random.seed", "np.random.rand"),
+  ]
+
+  for seeded, (first, seed, _) in generators {
+    for drawn, (second, _, draw) in generators {
+      check("""
+        import numba, tensorflow as tf; keep = lambda function: function
+        def helper(): {draw}()  # {if seeded == drawn { "repeatable" } else { "unrepeatable" }}
+        @{first}
+        def start(): {seed}(1)
+        @{second}
+        def run(): helper()
+        start(); run()
+        """)
+    }
+  }
+}
