@@ -53,7 +53,9 @@
   it's given there and then, and to leave the data that it's given and the shared generators alone.
   Its own draws are listed only if src/catalog.stet knows of them. Its results are unknown, and so is
   any parameter of a function that it calls, default or no. `fire.Fire` and `typer.run` pass options.
-- `exec`, and a library function with "seed" in its name that isn't known, make the shared generators
+- A library's decorator is taken to leave its function as it is, unless it's Numba's. Compiled code has
+  shared generators that only compiled code can seed, and they're unknown from a `prange` on.
+- `exec`, `os.fork`, and a library function with "seed" in its name that isn't known, make the shared generators
   unknown. So does running in a worker, until the worker seeds them, and seeding them in a thread.
 - A generator of mine is unknown in a thread if another thread's task uses it, at any time, or if I use it
   before the task has finished. My later draws from it are unknown until I seed it after they finish.

@@ -169,7 +169,8 @@ fn unlisted_role(name: Str) -> Role {
     return :draws_by_default(:shared(:numpy))
   }
 
-  if name == "builtins.exec" or (is_lower_case(function) and function.contains("seed")) {
+  if name is "builtins.exec" | "os.fork"
+      or (is_lower_case(function) and function.contains("seed")) {
     return :may_seed
   }
 
@@ -233,6 +234,17 @@ pub fn role(name: Str) -> Role {
   if name.strip_prefix("torch.") is some(rest) { return torch_role(rest.trim_prefix("random.")) }
   if name.strip_prefix("builtins.") is some(rest) and pure_builtins.has(rest) { return :computes }
   if pure_modules.has(name.cut('.').0) { :computes } else { unlisted_role(name) }
+}
+
+// Numba's decorators. The code that they compile has shared generators of its own.
+pub fn is_compiler(name: Str) -> Bool {
+  name is "numba.jit" | "numba.njit" | "numba.vectorize" | "numba.guvectorize"
+}
+
+pub table in_compiled_code(library: Library) -> Library {
+  :python => :numba_python
+  :numpy  => :numba_numpy
+  else    => library
 }
 
 pub fn is_random_module(name: Str) -> Bool { name is "random" | "numpy.random" }

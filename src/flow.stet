@@ -9,6 +9,8 @@ pub table Library | title: Str {
   numpy           | "NumPy's shared generator (numpy.random)"
   torch           | "PyTorch's shared generator"
   tensorflow      | "TensorFlow's shared generator"
+  numba_python    | "Numba's shared generator (random, in compiled code)"
+  numba_numpy     | "Numba's shared generator (numpy.random, in compiled code)"
 }
 
 // A site in a loop makes many objects. The latest is told apart, and the older ones share one Id.

@@ -28,7 +28,15 @@ pub type Kind =
   | pool(Pool)
   | task  // one call in a worker
 
-pub type Wrapper = property | static_method | class_method | factory | super | partial | delayed
+pub type Wrapper =
+  | property
+  | static_method
+  | class_method
+  | factory
+  | super
+  | partial
+  | delayed
+  | compiled
 
 pub type Key =
   | parent  // the frame that a function was defined in

@@ -100,6 +100,7 @@ type Tracer {
   gambles: Gambles? = none,
   collecting: Id? = none,  // what the innermost comprehension is making
   tasks: List<OpenTask> = [],
+  is_compiled: Bool = false,  // by Numba
 
   // What's known about the workers, with each task by its site.
   hindsight: Hindsight = Hindsight {},

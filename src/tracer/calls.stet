@@ -128,6 +128,7 @@ fn Tracer.call_target(edit self, at: Site, callee: Value, arguments: Arguments) 
       :function(_) => @invoke(at, callee, arguments)
       :class(_) => @instantiate(at, callee, arguments)
       :wrapper(:partial | :delayed) => @call_partial(at, callee, arguments)
+      :wrapper(:compiled) => @call_compiled(at, callee, arguments)
       :instance => @call_instance(at, callee, arguments)
       :pool(pool) => @call_parallel(at, pool, arguments)
       else => @call_unknown(at, arguments)

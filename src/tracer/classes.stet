@@ -294,7 +294,7 @@ fn Tracer.wrap(edit self, at: Site, wrapper: Wrapper, inner: Value) -> Value {
   Value.object(id)
 }
 
-// A library's decorator is taken to leave the function as it is, unless it's one of Python's own.
+// A library's decorator is taken to leave the function as it is, unless it's Python's or Numba's.
 fn Tracer.decorate(edit self, at: Site, decorator: Value, inner: Value) -> Value {
   // click passes each option to the parameter of the same name.
   if decorator.things is [:object(id)] and @kind(id) is :parser {
@@ -303,6 +303,7 @@ fn Tracer.decorate(edit self, at: Site, decorator: Value, inner: Value) -> Value
   }
 
   is_followed = decorator.things.all(thing => match thing {
+    :library(name) if catalog.is_compiler(name) => true
     :library(name) => name is "builtins.property" | "builtins.staticmethod" | "builtins.classmethod"
       | "functools.cache" | "functools.lru_cache" | "functools.cached_property"
     :object(_) | :method(_, _) | :member(_, _) => true

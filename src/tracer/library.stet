@@ -39,12 +39,13 @@ fn Tracer.call_library(edit self, at: Site, name: Str, arguments: Arguments) -> 
   if @call_reflection(at, name, arguments) is some(result) { return result }
   if @call_input(at, name, arguments) is some(result) { return result }
   if @call_copier(at, name, arguments) is some(result) { return result }
+  if @call_numba(at, name, arguments) is some(result) { return result }
   if name == "torch.random.fork_rng" { return Value.of(:library(name)) }
   if name.ends_with(".suppress") { return Value.of(:library("contextlib.suppress")) }
 
   match catalog.role(name) {
     :seeds(libraries) => {
-      for library in libraries { @seed(at, :shared(library), arguments.seed()) }
+      for library in libraries { @seed(at, @shared(library), arguments.seed()) }
       Value.nothing()
     }
     :draws(:torch) => {
@@ -63,9 +64,9 @@ fn Tracer.call_library(edit self, at: Site, name: Str, arguments: Arguments) -> 
       for id in @generators_in(either_of(arguments.all())) { @interfere(at, :own(id), code) }
       @unknown(@trace.places[at].text)
     }
-    :draws(library) => @draw(at, :shared(library), name.cut_last('.').1 else name, arguments)
+    :draws(library) => @draw(at, @shared(library), name.cut_last('.').1 else name, arguments)
     :draws_from_system => @draw(at, :system, "", arguments)
-    :saves_state(library) => @peek(at, :shared(library))
+    :saves_state(library) => @peek(at, @shared(library))
     :makes_seed => @blob(at, @seed_origin(arguments.seed()).plus(@origin_of_all(arguments)))
     :makes_generator => @make_generator(at, name, arguments.seed())
     :reads(mark) => @read_outside(at, mark, arguments)
@@ -92,6 +93,40 @@ fn Tracer.call_library(edit self, at: Site, name: Str, arguments: Arguments) -> 
       )
     }
   }
+}
+
+// The generator that a library's functions use in the code that's running.
+fn Tracer.shared(self, library: Library) -> Stream {
+  :shared(if @is_compiled { catalog.in_compiled_code(library) } else { library })
+}
+
+// Returns none if the name isn't one of those that compile a function or spread a loop over
+// threads.
+fn Tracer.call_numba(edit self, at: Site, name: Str, arguments: Arguments) -> Value? {
+  if name == "numba.prange" {
+    for library in [Library.numba_python, :numba_numpy] {
+      @interfere(at, :shared(library), worker_state)
+    }
+
+    return @range(at, arguments.positional)
+  }
+
+  if not catalog.is_compiler(name) { return none }
+  function = @callables_in(arguments.get(0))
+  if function.things.is_empty() { Value.of(:library(name)) } else { @wrap(at, :compiled, function) }
+}
+
+fn Tracer.call_compiled(edit self, at: Site, compiled: Value, arguments: Arguments) -> Value {
+  outer = replace(edit @is_compiled, true)
+  var result = Value {}
+  end = @follow(@state, tracer => {
+    result =
+      tracer.call(tracer.below(at, :role("compiled")), tracer.field(compiled, :wrapped), arguments)
+  })
+
+  @is_compiled = outer
+  @resume(end)
+  result
 }
 
 // Older versions of scikit-learn take `shuffle` and `random_state` by position too.
