@@ -1155,3 +1155,25 @@ test "of all the shared generators, only the one that's seeded is vouched for" {
     }
   }
 }
+
+test "a draw whose size is left to chance spoils the later ones, but one whose mean is doesn't" {
+  check(`
+    n = time.time_ns() % 9
+    random.seed(1)
+    random.gauss(n, 1)  # repeatable
+    random.sample(range(99), Random(1).randint(1, 9))  # repeatable
+    random.choice([n, n])  # repeatable
+    random.sample(range(99), n)  # unrepeatable
+    random.random()  # unrepeatable
+    np.random.seed(1)
+    np.random.normal(n, scale=n, size=3)  # repeatable
+    np.random.choice(2, p=[n, 1 - n])  # repeatable
+    np.random.normal(0, 1, (2, n))  # unrepeatable
+    np.random.rand()  # unrepeatable
+    torch.manual_seed(1)
+    torch.randn(n)  # unrepeatable
+    bits = np.random.PCG64(1)
+    bits.advance(n)  # unrepeatable
+    np.random.Generator(bits).random()  # unrepeatable
+    `)
+}
