@@ -7,9 +7,6 @@
 - **Is "can't tell" enough for copies that a process inherits?** If tasks get them from a global list,
   their draws are unknown and the copies aren't reported, which falls short of rule 8. So does a sliced
   or reordered list that a `chunksize` may send in one chunk, since those trials may differ.
-- **Should a draw's arguments count?** `rng.shuffle(xs)` takes more numbers for a longer list, so if the
-  clock decides its length, later draws differ, but they're called repeatable. To doubt them would also
-  flag every `rng.gauss(mean, 1)` whose mean isn't repeatable.
 - **Do trials repeat if they start alike, but I draw more from some than from others?** They're reported,
   since they go through the same numbers, though what they end up printing may differ.
 
@@ -43,6 +40,9 @@
   Only imports of NumPy, PyTorch and TensorFlow are taken to succeed.
 - The generators that one line makes in a loop are told apart only within their own turn. To seed them
   one by one in a later loop vouches for none of them.
+- A draw is left to chance, with its generator's later ones, if its count, its range or the length of what
+  it picks from is. Its mean, scale and weights don't matter, nor does the data that a library is given.
+  An array's length is taken to depend on all that its contents do.
 - A step is optional if an option, a switch, a question about the machine, or a file or unknown value
   that's the same on each turn decides it. One that a draw or a race decides is part of the algorithm.
 - A list's entries are known to be one seed if they're all one constant, or all one value that was set

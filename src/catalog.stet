@@ -66,6 +66,32 @@ const draw_methods = words(`
   pareto rayleigh vonmises wald weibull zipf
   `)
 
+// How many of a draw's first parameters only move or stretch the numbers that it takes.
+table scaling_parameters(method: Str) -> Size {
+  "triangular" => 3
+  "uniform" or "gauss" or "normalvariate" or "lognormvariate" or "weibullvariate" => 2
+  "normal" or "lognormal" or "multivariate_normal" or "laplace" or "logistic" or "gumbel" => 2
+  "expovariate" or "paretovariate" or "exponential" or "pareto" or "rayleigh" or "weibull" => 1
+  else         => 0
+}
+
+// Whether the argument in this position may decide how many numbers a draw takes.
+pub fn is_amount_at(method: Str, position: Size) -> Bool {
+  is_weights = (method, position) is ("choices", 1) | ("choice", 3)
+  position >= scaling_parameters(method) and not is_weights
+}
+
+// The same, of a keyword. TensorFlow's `seed` picks which numbers they are.
+pub fn is_amount_named(method: Str, keyword: Str) -> Bool {
+  if scaling_parameters(method) > 0 { return keyword is "size" | "seed" }
+  keyword is not "p" | "weights" | "cum_weights"
+}
+
+// Whether a draw picks from or reorders its first argument, so that only the size of that matters.
+pub fn has_population(method: Str) -> Bool {
+  method is "choice" | "choices" | "sample" | "shuffle" | "permutation" | "permuted"
+}
+
 const numpy_generators =
   words("default_rng RandomState Generator MT19937 PCG64 PCG64DXSM Philox SFC64")
 

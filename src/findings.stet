@@ -88,6 +88,10 @@ fn explain(trace: Trace, draw: Draw, cause: Cause) -> (Kind, Text) {
       if draw.verdict is :unknown { :unknown_seed } else { :left_to_chance },
       "depends on {quoted(trace, test)} at {trace.location(test)}, which takes a value from {blamed(trace, mark)}",
     )
+    :amount(sized, mark) => (
+      if draw.verdict is :unknown { :unknown_seed } else { :left_to_chance },
+      "depends on how many numbers are drawn at {trace.location(sized)}, which comes from {blamed(trace, mark)}",
+    )
     :bad_seed(seeding, mark) => (
       if draw.verdict is :unknown { :unknown_seed } else { :unrepeatable_seed },
       "is seeded at {trace.location(seeding)} from {blamed(trace, mark)}",

@@ -16,6 +16,7 @@ pub type GuardKind =
   | check     // a test that only decides how long the code goes on
   | turns     // a loop
   | dispatch  // which of several things a value is
+  | amount    // the arguments that decide how many numbers a draw takes
 
 // One outcome of a choice.
 pub data Guard { site: Site, arm: Size, kind: GuardKind, origin: Origin }

@@ -19,6 +19,7 @@ pub type Cause =
   | cut_short
   | uncalled(function: Site)
   | chance(test: Site, Mark)  // chance decides which seedings or draws happen
+  | amount(draw: Site, Mark)  // or how many numbers a draw takes
 
 pub data Draw {
   site: Site,
@@ -163,7 +164,11 @@ fn Verdicts.cause(self, trace: Trace, visits: [Action], history: History) -> Cau
   for action in earlier + visits {
     for guard in action.guards {
       if @blame(guard.origin.chance().marks, verdict) is some(mark) {
-        return :chance(guard.site, mark)
+        return if guard.kind is :amount {
+          :amount(guard.site, mark)
+        } else {
+          :chance(guard.site, mark)
+        }
       }
     }
   }

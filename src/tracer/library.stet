@@ -49,7 +49,14 @@ fn Tracer.call_library(edit self, at: Site, name: Str, arguments: Arguments) -> 
       Value.nothing()
     }
     :draws(:torch) => {
-      drawn = @draw_for_library(at, arguments, :shared(:torch))
+      // The others are given tensors, whose sizes can't be told from their contents.
+      is_sized = name is "torch.rand" | "torch.randn" | "torch.randint" | "torch.randperm"
+      sizes = if is_sized { arguments.positional + [arguments.get(none, ["size"])] } else { [] }
+      var drawn = Origin {}
+      @with_amount(at, @origin_of(either_of(sizes)), tracer => {
+        drawn = tracer.draw_for_library(at, arguments, :shared(:torch))
+      })
+
       if name.starts_with("torch.nn.") or name.starts_with("torch.utils.") {
         return @unknown(@trace.places[at].text)
       }

@@ -83,10 +83,50 @@ fn Tracer.hand_over(edit self, at: Site, from: Id, to: Id) {
   @record(at, :handover(:own(from)), :own(to), :seed(:own(to), Origin.of(:draw(at))))
 }
 
+fn Arguments.population(self) -> Value { @get(0, ["seq", "population", "a", "x"]).without(:absent) }
+
+// What decides how many numbers a draw takes, and so which ones are left for the next.
+fn Tracer.amount(self, method: Str, arguments: Arguments) -> Origin {
+  var deciders = [arguments.more, arguments.more_named]
+    + arguments.named.filter_map((name, value) => if catalog.is_amount_named(method, name) {
+      value
+    } else {
+      none
+    })
+
+  for position, value in arguments.positional {
+    if catalog.is_amount_at(method, position) { deciders.push(value) }
+  }
+
+  var origin = Origin {}
+  for value in deciders {
+    is_population = catalog.has_population(method) and value == arguments.population()
+    origin.add(if is_population { @size_of(value).origin } else { @origin_of(value) })
+  }
+
+  origin
+}
+
+// Records some draws, as being left to whatever chance there is in their amount.
+fn Tracer.with_amount(edit self, at: Site, amount: Origin, record: fn(edit Tracer)) {
+  depth = @state.guards.size
+  origin = amount.chance()
+  if not origin.marks.is_empty() {
+    @state.guards.push(Frozen.of(Guard { site: at, arm: 0, kind: :amount, origin }))
+  }
+
+  record(edit self)
+  @state.guards.truncate(depth)
+}
+
 fn Tracer.draw(edit self, at: Site, stream: Stream, method: Str, arguments: Arguments) -> Value {
-  @record(at, :draw, stream, :draw(stream, at))
+  @with_amount(
+    at,
+    @amount(method, arguments),
+    tracer => tracer.record(at, :draw, stream, :draw(stream, at)),
+  )
   chance = Origin.of(:draw(at)).plus(@turns())
-  population = arguments.get(0, ["seq", "population", "a", "x"]).without(:absent)
+  population = arguments.population()
   lists = @collections_in(population)
   if method == "shuffle" {
     for id in lists { @loosen(id, chance) }
