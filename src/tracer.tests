@@ -1177,3 +1177,26 @@ test "a draw whose size is left to chance spoils the later ones, but one whose m
     np.random.Generator(bits).random()  # unrepeatable
     `)
 }
+
+test "a seed varies with each argument that picks it, and not only with the first" {
+  expect findings_in(`
+    from itertools import islice
+    for trial in range(3):
+        np.random.Generator(np.random.Philox(key=42, counter=trial)).random()
+        Random(list(islice([1, 2, 3], trial, None))[0]).random()
+    `)
+    .is_empty()
+}
+
+test "a shared generator is seeded anew by any of its names, and a device isn't a seed" {
+  check(`
+    np.random.seed(1)
+    np.random.set_bit_generator(np.random.PCG64())
+    np.random.rand()  # unknown
+    torch.default_generator.manual_seed(1)
+    torch.rand(1, generator=torch.default_generator)  # repeatable
+    torch.default_generator.seed()
+    torch.rand(1)  # unrepeatable
+    torch.rand(1, generator=torch.Generator("cpu"))  # unrepeatable
+    `)
+}
