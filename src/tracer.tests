@@ -843,7 +843,21 @@ const carriers = `
   s = [1, 2].index(v)
   s = next(itertools.chain([v], [0]))
   s = next(itertools.islice(itertools.count(v), 1))
+  s = list(itertools.islice([1, 2], v, None))[0]
   s = next(itertools.repeat(v))
+  s = len(list(itertools.repeat(1, v)))
+  s = len(list(itertools.product([1, 2], repeat=v)))
+  s = list(enumerate([1], v))[0][0]
+  s = list(reversed(range(v)))[0]
+  s = sorted([1, 2], reverse=v)[0]
+  s = sorted([1, 2], key=lambda n: n, reverse=v)[0]
+  s = collections.deque([1, 2], v)[0]
+  s = range(0, 9, v)[1]
+  s = np.random.Generator(np.random.Philox(key=1, counter=v)).bytes(8)
+  s = np.random.Generator(np.random.Philox(1, v)).bytes(8)
+  s = np.random.SeedSequence(1, spawn_key=(v,))
+  s = np.random.PCG64(1).jumped(v).random_raw()
+  d = types.SimpleNamespace() ;; if v: d.n = 1 ;; s = hasattr(d, "n")
   s = next(filter(lambda n: n > v, [1, 2]))
   s = Random(1).choice([v, 0])
   s = Random(1).sample([v, 0], 1)[0]
@@ -879,7 +893,7 @@ const carriers = `
 fn script(carrier: Str, value: Str) -> Text {
   lines =
     ["v = {value}"] + carrier.split_text(" ;; ").map(line => Text(line)) + ["Random(s).random()"]
-  "import itertools, functools, heapq, types, dataclasses, tqdm\nfor t in range(9):\n"
+  "import collections, itertools, functools, heapq, types, dataclasses, tqdm\nfor t in range(9):\n"
     + lines.map(line => "  {line}").join("\n")
 }
 
