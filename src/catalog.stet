@@ -212,7 +212,8 @@ fn is_lower_case(name: Str) -> Bool { not name.has('.') and name == name.lower_a
 // What a name in a library's random module does.
 fn random_role(library: Library, name: Str) -> Role {
   match name {
-    "seed" | "manual_seed" | "set_seed" | "setstate" | "set_state" => :seeds([library])
+    "seed" | "manual_seed" | "set_seed" | "setstate" | "set_state" | "set_bit_generator" =>
+      :seeds([library])
     "getstate" | "get_state" => :saves_state(library)
     "SeedSequence" => :makes_seed
     "Random" | "SystemRandom" => :makes_generator
@@ -224,8 +225,8 @@ fn random_role(library: Library, name: Str) -> Role {
 
 fn torch_role(name: Str) -> Role {
   match name {
-    "seed" | "manual_seed" | "set_rng_state" => :seeds([:torch])
-    "get_rng_state" | "initial_seed" => :saves_state(:torch)
+    "seed" | "manual_seed" | "set_rng_state" | "set_state" => :seeds([:torch])
+    "get_rng_state" | "get_state" | "initial_seed" => :saves_state(:torch)
     "Generator" => :makes_generator
     "nn.init.zeros_" | "nn.init.ones_" | "nn.init.constant_" | "nn.init.calculate_gain" => :computes
     "utils.data.random_split" | "utils.data.RandomSampler" => :draws(:torch)

@@ -7,12 +7,20 @@ fn Tracer.call_builtin(edit self, at: Site, name: Str, arguments: Arguments) -> 
   match name.trim_prefix("builtins.") {
     "range" | "tqdm.trange" => @range(at, arguments.positional)
     "len" => @size_of(first)
-    "list" | "tuple" | "reversed" | "collections.deque" =>
-      @copy_items(at, :collection(:sequence), first)
+    "list" | "tuple" => @copy_items(at, :collection(:sequence), first)
+    "reversed" =>
+      @copy_items(at, :collection(:sequence), first.influenced_by(@size_of(first).origin))
+    "collections.deque" => {
+      limit = @origin_of(arguments.get(1, ["maxlen"]))
+      @copy_items(at, :collection(:sequence), first.influenced_by(limit))
+    }
     "set" | "frozenset" => @copy_items(at, :collection(:set), first)
     "iter" if first.objects().any(id => @kind(id) is :paused(_)) => first
     "iter" | "itertools.cycle" => @copy_items(at, :iterator, first)
-    "sorted" => @collection_of(at, :collection(:sequence), @unordered(at, first), @size_of(first))
+    "sorted" => {
+      items = @unordered(at, first).influenced_by(@origin_of(arguments.get(none, ["reverse"])))
+      @collection_of(at, :collection(:sequence), items, @size_of(first))
+    }
     "min" | "max" => {
       candidates = if arguments.positional.size == 1 {
         @unordered(at, first)
@@ -34,7 +42,7 @@ fn Tracer.call_builtin(edit self, at: Site, name: Str, arguments: Arguments) -> 
       @reading([first], @rows(at, [count, @items(at, first)], @size_of(first)))
     }
     "zip" | "itertools.product" => {
-      var size = Value.of(:plain)
+      var size = Value.of(:plain, @origin_of(arguments.get(none, ["repeat"])))
       for each_one in arguments.positional { size.add(@size_of(each_one)) }
       @reading(
         arguments.positional,
@@ -43,10 +51,18 @@ fn Tracer.call_builtin(edit self, at: Site, name: Str, arguments: Arguments) -> 
     }
     "itertools.chain" | "itertools.islice" => {
       sources = if name.ends_with("chain") { arguments.positional } else { [first] }
-      items = either_of(sources.map(source => @items(at, source)))
+      var items = either_of(sources.map(source => @items(at, source)))
+      if name.ends_with("islice") and arguments.positional is [_, start, _, ..] {
+        items.origin.add(@origin_of(start).plus(@origin_of(arguments.get(3))))
+      }
+
       @collection_of(at, :iterator, items, Value.of(:plain, @origin_of_all(arguments)))
     }
-    "itertools.repeat" => @collection_of(at, :iterator, first, Value.of(:plain))
+    "itertools.repeat" => {
+      @collection_of(at, :iterator, first, Value.of(:plain, @origin_of(arguments.get(1, [
+        "times",
+      ]))))
+    }
     "itertools.count" => {
       @collection_of(at, :iterator, Value.of(:plain, @origin_of_all(arguments)), Value.of(:plain))
     }

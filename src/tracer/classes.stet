@@ -365,7 +365,11 @@ fn Tracer.call_reflection(edit self, at: Site, name: Str, arguments: Arguments) 
     }
     "globals" => Value.object(@modules[@running.module])
     "locals" | "vars" if @kind(@running.frame) is :module(_) => Value.object(@running.frame)
-    "hasattr" | "isinstance" | "callable" => Value.of(:plain, first.origin.plus(@turns()))
+    "hasattr" => {
+      field = @field(first, second.text().map(text => Key.name(text)) else :any_item)
+      Value.of(:plain, field.origin.plus(second.origin).plus(@turns()))
+    }
+    "isinstance" | "callable" => Value.of(:plain, first.origin.plus(@turns()))
     else => none
   }
 }

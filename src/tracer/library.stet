@@ -9,6 +9,7 @@ fn Tracer.library_member(self, path: Str, name: Str) -> Value {
   if path.count(".") >= max_dots { return @unknown(path) }
   match "{path}.{name}"[..] {
     "numpy.random.mtrand" | "numpy.random._rand" | "random._inst" => Value.of(:library(path))
+    "torch.default_generator" => Value.of(:library("torch.random"))
     "os.environ" => Value.object(@environment)
     "sys.argv" => Value.object(@command_line)
     else => Value.of(:library("{path}.{name}"))
@@ -75,7 +76,7 @@ fn Tracer.call_library(edit self, at: Site, name: Str, arguments: Arguments) -> 
     :draws_from_system => @draw(at, :system, "", arguments)
     :saves_state(library) => @peek(at, @shared(library))
     :makes_seed => @blob(at, @seed_origin(arguments.seed()).plus(@origin_of_all(arguments)))
-    :makes_generator => @make_generator(at, name, arguments.seed())
+    :makes_generator => @make_generator(at, name, @first_seed(name, arguments))
     :reads(mark) => @read_outside(at, mark, arguments)
     :computes => {
       drained = @drain(at, arguments)

@@ -2,7 +2,7 @@
 part of tracer
 
 fn Arguments.seed(self) -> Value {
-  @get(0, ["seed", "a", "x", "entropy", "key", "bit_generator", "state"])
+  @get(0, ["seed", "a", "x", "entropy", "key", "bit_generator", "bitgen", "state"])
 }
 
 fn Tracer.record(edit self, at: Site, deed: Deed, stream: Stream, take event: Event) {
@@ -148,6 +148,14 @@ fn Tracer.draw(edit self, at: Site, stream: Stream, method: Str, arguments: Argu
     @or_unknown(@items(at, population), "an item that isn't there").influenced_by(numbers.origin)
   if method == "choice" and arguments.positional.size + arguments.named.size == 1 { return picked }
   @collection_of(at, :collection(:sequence), picked, Value.of(:plain, @size_of(population).origin))
+}
+
+// What a new generator starts from. PyTorch's takes a device, and no seed.
+fn Tracer.first_seed(self, maker: Str, arguments: Arguments) -> Value {
+  if maker == "torch.Generator" { return Value.of(:absent) }
+  counter = arguments.get(1, ["counter"])
+  if not maker.ends_with("Philox") or counter.things == [:absent] { return arguments.seed() }
+  arguments.seed().plus(Value.of(:plain, @origin_of(counter)))
 }
 
 // NumPy wraps a generator that it's given in place of a seed, so that both share one stream.

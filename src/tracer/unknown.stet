@@ -45,6 +45,7 @@ fn Tracer.as_stream(self, thing: Thing) -> Stream? {
     :object(id) if @kind(id) is :generator(_) => @stream_of(id)
     :library("random") => :shared(:python)
     :library("numpy.random") => :shared(:numpy)
+    :library("torch.random") => :shared(:torch)
     else => none
   }
 }
