@@ -32,3 +32,17 @@ test "both arms are compared, whatever the test is made of" {
   expect after_seeding("{start}random.gauss(0, 1)").is_empty()
   expect after_seeding("{start}for n in range(2): random.random()\nrandom.random()").has("shift 3")
 }
+
+test "a turn may be skipped in one arm of a test, while chance may raise in the other" {
+  expect after_seeding(`
+    def check():
+        if time.time() > 3: raise TimeoutError()
+    try:
+        for n in range(3):
+            if AUGMENT: continue
+            else: check()
+            random.random()
+    except TimeoutError: pass
+    `)
+    == ["left_to_chance 9"]
+}
