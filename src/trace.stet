@@ -20,6 +20,7 @@ pub type GuardKind =
 
 // One outcome of a choice.
 pub data Guard { site: Site, arm: Size, kind: GuardKind, origin: Origin }
+  where @arm < 2 or @kind is not :branch | :skip, "a test in the code has two arms"
 
 pub fn Guard.is_same_arm(self, other: Guard) -> Bool { @site == other.site and @arm == other.arm }
 

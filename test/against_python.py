@@ -138,6 +138,8 @@ class Writer:
                 line(f"{variable} = {self.pick(*self.functions)}({number}, {generator}, 2)")
             case 11 | 12 if jumps:
                 line(f"if {test}: {self.pick(*jumps).format(number)}")
+                if depth < 3 and self.rng.random() < 0.3:
+                    nested("else:")
             case 13 | 14:
                 nested(f"if {test}:")
                 if self.rng.random() < 0.5:
