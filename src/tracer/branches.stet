@@ -26,8 +26,11 @@ fn State.deciders(self, skipped: Size) -> Origin {
 
 fn State.is_under(self, site: Site) -> Bool { @guards.any(guard => guard.site == site) }
 
+// Gives the code's own tests, past the first few guards, another kind.
 fn State.relabel(edit self, skipped: Size, kind: GuardKind) {
-  for edit guard in @guards[skipped..] { guard.edit_value(own => own.kind = kind) }
+  for edit guard in @guards[skipped..] {
+    guard.edit_value(own => if own.kind is :branch | :skip { own.kind = kind })
+  }
 }
 
 fn State.guarded(take self, take guard: Guard) -> State {
