@@ -64,3 +64,10 @@ test "every construct of the language is read" {
   expect Parser.parse(every_construct).codes.map(code => code.kind)
     == [:generator, :generator, :class, :generator, :module]
 }
+
+test "so is code that parses, but that Python won't compile" {
+  expect Parser.parse(
+    "x = 1\n{each("break", "continue", "yield 1", "return", "class A: yield")}"
+  ) fails Invalid { line: 2, .. }
+  expect Parser.parse("await main()").codes.size == 1  // An exported notebook may have this.
+}
