@@ -22,6 +22,9 @@ warnings.simplefilter("ignore")
 def parse(source):
     try:
         tree = ast.parse(source)
+
+        # Only the compiler refuses a `break` outside a loop, and the like. What it makes is thrown away.
+        compile(source, "script", "exec", ast.PyCF_ALLOW_TOP_LEVEL_AWAIT, dont_inherit=True)
         return Reducer(symtable.symtable(source, "script", "exec")).module(tree)
     except SyntaxError as error:
         raise Invalid(max(error.lineno or 1, 1), valid_text(error.msg)) from None
