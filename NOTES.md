@@ -91,7 +91,8 @@
 - An `async` function is taken to run where it's called.
 - A function that no call is found for is traced with unknown arguments, and the script's seedings
   don't vouch for it. In an imported module, that's done only for the methods of objects in use.
-- Modules are looked for beside the script, in each `--path`, and in the working folder.
+- Modules are looked for beside the script, in each `--path`, and in the working folder. Symbolic links are
+  followed as Python follows them. A module that isn't found is taken for a library.
 - When a trace runs out of effort, or calls go some hundreds deep, its draws are all unknown and no
   seed is reported as repeating.
 - The script has to be Python that the interpreter it was built with can parse.

@@ -50,7 +50,12 @@ fn Loader.find(edit self, name: Str) {
   for folder in copy @folders {
     for (relative, package) in [("{stem}/__init__.py", name), ("{stem}.py", parent)] {
       path = folder.path.inside(relative) else continue
-      contents = io.read(path) catch io.Error { reason: :missing | :not_folder | :is_folder, .. } {
+
+      // Python follows links wherever they lead, and code is often shared that way.
+      contents = io.read(path.any_links()) catch io.Error {
+        reason: :missing | :not_folder | :is_folder,
+        ..,
+      } {
         continue
       }
 

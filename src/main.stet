@@ -1,6 +1,7 @@
 import cli
 import io
 import printf
+import system
 import ./loader { Folder, NotPython }
 import ./report { Report }
 import ./tracer
@@ -17,17 +18,30 @@ Options is cli.Cli {
   script as "SCRIPT", paths as "--path DIR", effort as "--effort N"
 }
 
+fn folder_prefix(file: Str) -> Text { file[..(file.find_last('/') else -1) + 1] }
+
+// The folder that a script is in, or that it leads to if it's a link.
+fn script_folder(script: cli.File) -> Folder {
+  named = Folder {
+    path: "{script.setting().parent_folder()}",
+    prefix: folder_prefix(script.text()),
+  }
+
+  // A pipe has no real path.
+  real = io.real_path(script.path()) catch io.Error { reason: :missing, .. } { return named }
+  prefix = folder_prefix(real)
+  path = system.any_path(prefix)
+  if io.is_same_file(path, named.path) { named } else { Folder { path, prefix } }
+}
+
 // Python looks beside the script, and `python -m` in the working folder.
 fn folders(options: Options) -> List<Folder> {
-  file = options.script.text()
-  prefix = file[..(file.find_last('/') else -1) + 1]
-  beside = Folder { path: "{options.script.setting().parent_folder()}", prefix }
   given = options.paths.map(folder => Folder {
     path: folder.path(),
     prefix: "{folder.text().trim_suffix("/")}/",
   })
 
-  [beside] + given + [Folder { path: ".", prefix: "" }]
+  [script_folder(options.script)] + given + [Folder { path: ".", prefix: "" }]
 }
 
 fn main() -> u8 {
