@@ -1214,3 +1214,13 @@ test "a shared generator is seeded anew by any of its names, and a device isn't 
     torch.rand(1, generator=torch.Generator("cpu"))  # unrepeatable
     `)
 }
+
+test "a split that isn't shuffled draws nothing" {
+  check(`
+    from sklearn.model_selection import train_test_split
+    train_test_split(data, labels, shuffle=False)
+    train_test_split(data, labels, shuffle=mystery())  # unrepeatable
+    train_test_split(data, labels, **mystery())  # unrepeatable
+    train_test_split(data, labels)  # unrepeatable
+    `)
+}

@@ -716,3 +716,20 @@ test "one seed surely repeats in threads that are each handed a generator of the
   code = script(each(thread_pools.lines()), "Random(t)", "x.seed(1); x.random()")
   expect (code, same_seed_labels(code)) == (code, "same seed in a loop")
 }
+
+test "a function that sets up each worker process doesn't seed the script's generators" {
+  maker = each(
+    "multiprocessing.Pool(4, start)",
+    "multiprocessing.Pool(initializer=np.random.seed)",
+    "concurrent.futures.ProcessPoolExecutor(initializer=start)",
+    "torch.utils.data.DataLoader(data, num_workers=4, worker_init_fn=start)",
+  )
+
+  check("""
+    import multiprocessing, concurrent.futures
+    def start(*worker): np.random.seed()
+    np.random.seed(1)
+    {maker}
+    np.random.rand()  # repeatable
+    """)
+}
