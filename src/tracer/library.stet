@@ -64,7 +64,15 @@ fn Tracer.call_library(edit self, at: Site, name: Str, arguments: Arguments) -> 
 
       @blob(at, drawn.plus(@origin_of_all(arguments)).plus(@turns()))
     }
-    :draws_by_default(stream) => @call_unknown(at, arguments, stream)
+    :draws_by_default(stream) => {
+      is_in_order = name.ends_with(".train_test_split")
+        and arguments.get(none, ["shuffle"]).things.all(thing => @answer(:is_true, thing) == false)
+      if is_in_order {
+        @unknown(@trace.places[at].text)
+      } else {
+        @call_unknown(at, arguments, stream)
+      }
+    }
     :splits_folds => @split_folds(at, arguments)
     :may_seed => {
       code = copy @trace.places[at].text
@@ -97,7 +105,7 @@ fn Tracer.call_library(edit self, at: Site, name: Str, arguments: Arguments) -> 
         at,
         arguments,
         if is_shuffled { :shared(:torch) } else { none },
-        catalog.caller(name),
+        if arguments.named.has("worker_init_fn") { :process } else { catalog.caller(name) },
       )
     }
   }

@@ -16,7 +16,9 @@ fn Tracer.call_pool_maker(edit self, at: Site, name: Str, arguments: Arguments) 
 }
 
 fn Tracer.make_pool(edit self, at: Site, pool: Pool, arguments: Arguments) -> Value {
-  origin = @call_unknown(at, arguments).origin
+  // An initializer runs once in each process.
+  caller: Caller = if pool.caller.is_process { :process } else { :library }
+  origin = @call_unknown(at, arguments, caller: caller).origin
   Value.of(:object(@create(at, :pool(pool))), origin)
 }
 
