@@ -116,13 +116,19 @@ pub spec fn is_alike(trace: Trace, visit: Action, loop_site: Site) -> Bool {
     }
 }
 
-// Whether that holds of every visit to a seeding, in a trace that wasn't cut short.
+pub spec fn is_seeding(trace: Trace, site: Site) -> Bool {
+  any action in trace.actions { action.site == site and action.deed is :seeding(_) }
+}
+
+// Whether this is a seeding, and that holds of every visit to it, in a trace that wasn't cut short.
 pub spec fn is_seeded_alike(trace: Trace, repeat: Repeat) -> Bool {
-  not trace.cut_short.has(0) and every action in trace.actions {
-    if action.site == repeat.seeding and action.deed is :seeding(_) {
-      is_alike(trace, action, repeat.loop_site)
+  not trace.cut_short.has(0)
+    and is_seeding(trace, repeat.seeding)
+    and every action in trace.actions {
+      if action.site == repeat.seeding and action.deed is :seeding(_) {
+        is_alike(trace, action, repeat.loop_site)
+      }
     }
-  }
 }
 
 // What else can set the turns of a seeding apart. It may be that only some of them get to it, as
@@ -174,6 +180,8 @@ pub fn find(trace: Trace, draws: [Draw]) -> List<Repeat> {
     invariant every done in trace.actions[..at] {
       if done.deed is :seeding(_) { seedings.get(done.site) is some(visits) and visits.has(done) }
     }
+
+    invariant every site, _ in seedings { is_seeding(trace, site) }
 
     if action.deed is :seeding(_) { seedings.get_or_insert(action.site, []).push(action) }
   }
