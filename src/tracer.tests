@@ -1224,3 +1224,24 @@ test "a split that isn't shuffled draws nothing" {
     train_test_split(data, labels)  # unrepeatable
     `)
 }
+
+test "what a function did before it yielded isn't done again when it goes on" {
+  check(`
+    import contextlib
+    def batches():
+        global seed
+        seed = 1
+        yield
+    for batch in batches(): seed = None
+    Random(seed).random()  # unrepeatable
+    @contextlib.contextmanager
+    def fixed():
+        global seed
+        before, seed = seed, 1
+        yield
+        seed = before
+    seed = None
+    with fixed(): Random(seed).random()  # repeatable
+    Random(seed).random()  # unrepeatable
+    `)
+}
