@@ -111,12 +111,24 @@ MANAGERS = [
     "@contextlib.contextmanager ;; def M(): ;;  try: ;;   if sys.argv: yield ;;  except KeyError: ;;   if sys.argv: return ;;   raise",
 ]
 
+# Functions that set a seed before they yield, and the code that leaves v in its place.
+PAUSES = [
+    "def f(): PLACE = 1; yield ;; for _ in f(): PLACE = v",
+    "def f(): PLACE = 1; yield; yield ;; it = f() ;; next(it) ;; PLACE = v ;; next(it)",
+    "def f(): before = PLACE; PLACE = 1; yield; PLACE = before ;; PLACE = v ;; list(f())",
+    "@contextlib.contextmanager ;; def f(): PLACE = 1; yield ;; with f(): PLACE = v",
+    "@contextlib.contextmanager ;; def f(): before = PLACE; PLACE = 1; yield; PLACE = before ;; PLACE = v ;; with f(): pass",
+    "@contextlib.contextmanager ;; def f(): before = [PLACE]; PLACE = 1; yield; PLACE = before[0] ;; PLACE = v ;; with f(): pass",
+]
+
 
 def ways():
     for make, entries, seed in HOLDERS:
         for store in STORES + ["setattr(c, NAME, v)"] * seed.startswith("c."):
             yield f"{make} ;; {store.replace('DICT', entries)} ;; s = {seed}"
     yield from OTHERS
+    for (make, _, seed), way in itertools.product(HOLDERS[:3], PAUSES):
+        yield f"{make} ;; {way.replace('PLACE', seed)} ;; s = {seed}"
     yield from (f'{manager} ;; s = v ;; with M(): s = int(os.environ["NO_SUCH_SEED"])' for manager in MANAGERS)
     for miss, fallback in itertools.product(MISSES, FALLBACKS):
         yield f"{SOURCES} ;; {fallback.replace('MISS', miss)}"
