@@ -43,7 +43,8 @@ pub type Key =
   | default(Text)
   | option(Text)  // what click passes for a parameter
   | result
-  | cached  // what a memoized function has returned
+  | kept(Text)  // a paused function's variable
+  | cached      // what a memoized function has returned
   | class
   | base(Size)
   | wrapped

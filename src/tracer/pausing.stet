@@ -6,8 +6,10 @@ part of tracer
 type Stop = at_yield | at_end | anywhere
 
 data Resumption {
+  paused: Id,
+  began: Time,
   stop: Stop,
-  from: Size?,  // if it has started already, the step from which it may go on after any `yield`
+  from: State?,  // if it has started already, the state from which it may go on after any `yield`
   yielded: State? = none,
 }
 
@@ -17,7 +19,7 @@ fn Tracer.unpause(edit self, id: Id, stop: Stop) -> Value {
   has_started = @read(id, :result).things != [:absent]
   @write(id, :result, Value.nothing())
   bindings =
-    @state.heap.keys(id).filter(key => key is not :result).map(key => (key, @read(id, key)))
+    @state.heap.keys(id).filter(key => key is :parent | :name(_)).map(key => (key, @read(id, key)))
   turns = @turns_since(@state.heap.born(id))
   guards = copy @state.guards
 
@@ -26,8 +28,9 @@ fn Tracer.unpause(edit self, id: Id, stop: Stop) -> Value {
     @state.guards.push(Frozen.of(Guard { site: id.site, arm: 0, kind: :dispatch, origin: turns }))
   }
 
-  @resumptions.push(Resumption { stop, from: if has_started { @state.tip } else { none } })
   since = @tick()
+  from = if has_started { some(@state) } else { none }
+  @resumptions.push(Resumption { paused: id, began: since, stop, from })
   context = @below(id.site, :body(code))
   var items = Value {}
   end = @follow(
@@ -44,9 +47,36 @@ fn Tracer.unpause(edit self, id: Id, stop: Stop) -> Value {
 fn Tracer.yield(edit self, take item: Value) -> Value {
   index = @resumptions.size - 1
   @write(@running.frame, :result, item.influenced_by(@state.deciders(0).chance()))
+  Resumption { paused, began, .. } = @resumptions[index]
+  @keep_variables(paused, began)
   @resumptions[index].yielded = @merge(@resumptions[index].yielded.take(), @state)
-  if @resumptions[index].from is some(from) { @state.tip = @join_tips(@state.tip, from) }
+  if copy @resumptions[index].from is some(from) { @go_on_from(from, paused) }
   @unknown("what's sent to a generator function")
+}
+
+// Saves the running function's variables for when it goes on. Of what it made itself, only
+// containers are kept, since its generators and closures are made again each time.
+fn Tracer.keep_variables(edit self, paused: Id, began: Time) {
+  for key in @entry_keys(@running.frame) {
+    :name(name) = key else continue
+    var value = @read(@running.frame, key).without(:absent)
+    value.things.retain(thing => @state.heap.reach(Value.of(thing).references()).all(id => {
+      @state.heap.born(id) < began or @kind(id) is :collection(_) | :instance | :blob
+    }))
+
+    kept: Key = :kept(name)
+    if not @read(paused, kept).covers(value) { @write(paused, kept, value, is_certain: false) }
+  }
+}
+
+// The code before this `yield` may have run earlier, and not just now.
+fn Tracer.go_on_from(edit self, from: State, paused: Id) {
+  @state.tip = @join_tips(@state.tip, from.tip)
+  @state.heap.join(from.heap, Origin {}, @tick())
+  for key in @state.heap.keys(paused) {
+    :kept(name) = key else continue
+    @write(@running.frame, :name(name), @read(paused, key).without(:absent), is_certain: false)
+  }
 }
 
 // The state in which a paused function is left, given the one in which it ends.
