@@ -173,8 +173,9 @@ class Reducer:
                 return [Statement.assign([self.target(each) for each in targets], self.expression(value))]
             case ast.AnnAssign(target, _, value) if value:
                 return [Statement.assign([self.target(target)], self.expression(value))]
-            case ast.AugAssign(target, _, value):
-                result = self.operation(node, Operator.in_place, [target, value])
+            case ast.AugAssign(target, operator, value):
+                kind = Operator.merging if isinstance(operator, ast.BitOr) else Operator.in_place
+                result = self.operation(node, kind, [target, value])
                 return [Statement.assign([self.target(target)], result)]
             case ast.Delete(targets):
                 return [self.removal(each) for each in targets if isinstance(each, ast.Subscript | ast.Attribute)]

@@ -29,7 +29,8 @@ pub type Expression =
 
 // A `scalar` operator, such as a comparison or an f-string, never gives a collection. A
 // `repetition` is a product or a slice, which gives a list no items that it didn't have.
-pub type Operator = arithmetic | repetition | in_place | scalar
+// `merging` is `|=`.
+pub type Operator = arithmetic | repetition | in_place | merging | scalar
 pub type Shape = sequence | mapping | set
 
 // An argument of a call, or an entry of a collection.

@@ -344,15 +344,15 @@ fn Tracer.collections_in(self, value: Value) -> List<Id> {
   value.objects().filter(id => @kind(id) is :collection(_))
 }
 
-// Whether an operator that works in place on these is a dict's `|=`.
-fn Tracer.is_merging(self, target: Value, other: Value) -> Bool {
+// Whether a `|=` may be a dict's, and not a set's or a number's.
+fn Tracer.is_of_dicts(self, target: Value, other: Value) -> Bool {
   is_shapeless = not @blobs_in(target).is_empty() or target.objects().any(id => @has_attributes(id))
   witness = if is_shapeless { other } else { target }
   witness.objects().any(id => @kind(id) is :collection(:mapping))
 }
 
 fn Tracer.operate(edit self, at: Site, operator: Operator, operands: [Value]) -> Value {
-  if operator is :in_place and @is_merging(operands[0], operands[1]) {
+  if operator is :merging and @is_of_dicts(operands[0], operands[1]) {
     _ = @call(at, @dict_update(at, operands[0]), Arguments { positional: [operands[1]] })
     return operands[0]
   }
@@ -368,7 +368,7 @@ fn Tracer.operate(edit self, at: Site, operator: Operator, operands: [Value]) ->
     result.add(if has_blob { @blob(at, origin) } else { Value.of(:plain, origin) })
   }
 
-  if operator is :in_place {
+  if operator is :in_place | :merging {
     for id in operands[0].objects() {
       if @kind(id) is :blob { @add_items(id, Value.of(:plain, @origin_of(operands[1]))) }
     }
