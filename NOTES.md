@@ -1,6 +1,19 @@
 # Notes
 
 ## Open questions
+- **Should a test that can't be read make the draws under it unknown?** `if mystery(): seed(1)`, with
+  `else: seed(2)`, is repeatable. So is a loop that a queue, `os.listdir` or an unlisted clock such as
+  `pd.Timestamp.now()` ends, which is against rules 4 and 6. To doubt them all would also flag every draw
+  in a loop over a library's data, such as `for batch in loader`.
+- **Should an import that isn't found be named?** It's taken for a library, silently, as it is after a
+  mistyped `--path` or a `sys.path.append`. If it's mine and undoes a seed, the draws still look repeatable.
+  To name them all would list NumPy and the rest in every report.
+- **Do `asyncio` and `dask` tasks count as workers?** They're followed as plain calls, so tasks that share a
+  generator look repeatable in whatever order they run. That's against rule 6 if they count.
+- **Where does a scikit-learn model draw?** It's taken to be where it's made, and not at `fit`, so a seeding
+  between the two is misjudged. To do better, library objects would have to be told apart.
+- **Is it an optional step if an option only changes how much is drawn?** `rand(1000 if big else 10)` isn't
+  reported, nor are two arms that call one helper with other sizes, though later draws shift.
 - **Should `envs[i].seed(1)` in threads get "can't tell", if a library made the objects?** It's "same seed
   in a loop", as each thread is taken to have its own. That's against rule 7 for `envs[i % 2]`, but to
   doubt it would also lose `make_env().seed(1)`, since unknown objects can't be told apart.
@@ -8,7 +21,8 @@
   their draws are unknown and the copies aren't reported, which falls short of rule 8. So does a sliced
   or reordered list that a `chunksize` may send in one chunk, since those trials may differ.
 - **Do trials repeat if they start alike, but I draw more from some than from others?** They're reported,
-  since they go through the same numbers, though what they end up printing may differ.
+  since they go through the same numbers, though what they end up printing may differ. So are trials
+  that share TensorFlow's global seed and give their draws another `seed=` each.
 
 ## Rules that must always hold
 1. A draw is called repeatable only if its generator is seeded from fixed or user-supplied values
@@ -55,8 +69,10 @@
   any parameter of a function that it calls, default or no. `fire.Fire` and `typer.run` pass options.
 - A library's decorator is taken to leave its function as it is, unless it's Numba's. Compiled code has
   shared generators that only compiled code can seed, and they're unknown from a `prange` on.
-- `exec`, `os.fork`, and a library function with "seed" in its name that isn't known, make the shared generators
-  unknown. So does running in a worker, until the worker seeds them, and seeding them in a thread.
+- `exec`, `os.fork`, and a library function with "seed" in its name that isn't known, make the shared
+  generators unknown. So does running in a worker, until the worker seeds them, and seeding them in a thread.
+- Code that's run by `exec` or `eval`, or by an operator's method such as `__add__` or `__bool__`, isn't
+  followed there. What it stores isn't seen, and nor is a seeding by any of them but `exec`.
 - A generator of mine is unknown in a thread if another thread's task uses it, at any time, or if I use it
   before the task has finished. My later draws from it are unknown until I seed it after they finish.
   One that a process inherits is unknown there until the task seeds it, and mine is left as it was.
