@@ -583,3 +583,26 @@ test "one seed that starmap spreads beside the trial number is reported" with sc
     expect result.stdout.contains("fixed at 42; the same whenever it's reached")
   })
 }
+
+test "a loop that a library's clock ends is left to chance" with scenarios {
+  script = `
+    import random
+    import pandas as pd
+    random.seed(1)
+    end = pd.Timestamp.now() + pd.Timedelta(seconds=1)
+    while pd.Timestamp.now() < end:
+        best = random.random()
+    print(best)
+    `
+  report = """
+    Python's shared generator (random)
+      budget.py:3  seed  random.seed(1)   fixed at 1
+      budget.py:6  draw  random.random()  NOT REPEATABLE
+
+    budget.py:6: left to chance
+      `random.random()` depends on `pd.Timestamp.now() < end` at budget.py:5, which takes a value from the clock.
+
+    1 draw: 0 repeatable, 0 unknown, 1 not repeatable. 1 finding.
+    """
+  expect_report("budget.py", script, 1, report)
+}
