@@ -1245,3 +1245,27 @@ test "what a function did before it yielded isn't done again when it goes on" {
     Random(seed).random()  # unrepeatable
     `)
 }
+
+test "any library's now, utcnow and today are the clock, but the script's own are followed" {
+  (name, verdict) = each(
+    ("now", "unrepeatable"),
+    ("utcnow", "unrepeatable"),
+    ("today", "unrepeatable"),
+    ("known", "repeatable"),
+  )
+
+  owner = each("arrow", "arrow.Arrow", "mystery()", "Stamp", "np.load('dates')[0]")
+  check("""
+    import arrow
+    class Stamp(arrow.Arrow): pass
+    class Simulation:
+        def {name}(self): return 1
+    random.seed(1)
+    while Simulation().{name}() < end or mystery().{name} < end:
+        random.random()  # repeatable
+    while ({owner}.{name}() - start).seconds < 5:
+        random.random()  # {verdict}
+    if arrow.{name} is None:
+        Random().random()  # unrepeatable
+    """)
+}
