@@ -2,8 +2,8 @@
 
 ## Open questions
 - **Should a test that can't be read make the draws under it unknown?** `if mystery(): seed(1)`, with
-  `else: seed(2)`, is repeatable. So is a loop that a queue, `os.listdir` or an unlisted clock such as
-  `pd.Timestamp.now()` ends, which is against rules 4 and 6. To doubt them all would also flag every draw
+  `else: seed(2)`, is repeatable. So is a loop that a queue, or `os.listdir`
+  ends, which is against rules 4 and 6. To doubt them all would also flag every draw
   in a loop over a library's data, such as `for batch in loader`.
 - **Should an import that isn't found be named?** It's taken for a library, silently, as it is after a
   mistyped `--path` or a `sys.path.append`. If it's mine and undoes a seed, the draws still look repeatable.
@@ -46,6 +46,7 @@
   list that's passed, a word that follows an option's long flag sets that one alone.
 - The command line, the environment, `input()` and the contents of files are user-supplied. A `.get`
   with no default may be None, and so may `setdefault`, `getint` and a search with `re`.
+- Every clock in `time` is the clock, and so is a call of any library's `now`, `utcnow` or `today`.
 - A test is decided only by a plain constant, such as a `seed=42` that was passed in. Every other arm
   is a path, even if two tests always agree, so some warnings are about paths that no run takes.
 - A module's `NAME = True` or `False` is a switch that its user may edit, so both ways are followed.

@@ -43,7 +43,7 @@ pub fn pool(name: Str) -> Pool? {
 
 // Who runs the functions that are passed to a library's function or method of this name.
 pub fn caller(name: Str) -> Caller {
-  match name.cut_last('.').1 else name {
+  match last_name(name) {
     "Timer" if name.starts_with("threading.") => :threads
     "Thread" | "start_new_thread" | "to_thread" | "run_in_executor" | "add_done_callback"
       | "thread_map" => :threads
@@ -114,10 +114,17 @@ const seed_everything = words(`
 
 const clocks = words(`
   time.time time.time_ns time.perf_counter time.perf_counter_ns time.monotonic time.monotonic_ns
-  time.process_time time.clock time.localtime time.gmtime time.ctime time.strftime
-  datetime.datetime.now datetime.datetime.utcnow datetime.datetime.today datetime.date.today
-  timeit.default_timer
+  time.process_time time.process_time_ns time.thread_time time.thread_time_ns time.clock
+  time.clock_gettime time.clock_gettime_ns time.localtime time.gmtime time.ctime time.asctime
+  time.strftime timeit.default_timer
   `)
+
+pub const clock = Mark.entropy("the clock")
+
+// Whether a function or a method of this name reads the clock, whichever library it's from.
+pub fn tells_time(name: Str) -> Bool { last_name(name) is "now" | "utcnow" | "today" }
+
+pub fn last_name(name: Str) -> Str { name.cut_last('.').1 else name }
 
 const other_entropy = words(`
   os.urandom os.getrandom os.getpid os.getppid uuid.uuid1 uuid.uuid4 builtins.id threading.get_ident
@@ -238,7 +245,7 @@ fn torch_role(name: Str) -> Role {
 
 pub fn role(name: Str) -> Role {
   if name is "sys.exit" | "os._exit" | "builtins.exit" | "builtins.quit" { return :exits }
-  if clocks.has(name) { return :reads(:entropy("the clock")) }
+  if clocks.has(name) or tells_time(name) { return :reads(clock) }
   if other_entropy.has(name) { return :reads(:entropy(shown(name))) }
   if name is "numpy.empty" | "numpy.empty_like" | "numpy.datetime64" { return :unknown }
   if machine_questions.has(name) { return :reads(:machine(shown(name))) }
@@ -278,6 +285,7 @@ pub fn is_random_module(name: Str) -> Bool { name is "random" | "numpy.random" }
 
 // Whether a name is surely a module or a function, and not a setting of some library.
 pub fn is_known(name: Str) -> Bool {
+  if tells_time(name) { return name.starts_with("datetime.") }
   is_random_module(name) or role(name) is not :unknown | :may_seed
 }
 

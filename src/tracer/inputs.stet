@@ -72,6 +72,8 @@ fn Tracer.update_blob(edit self, at: Site, id: Id, arguments: Arguments) {
 
 // A method of some data with this origin.
 fn Tracer.call_data(edit self, at: Site, origin: Origin, name: Str, arguments: Arguments) -> Value {
+  if catalog.tells_time(name) { return @read_outside(at, catalog.clock, arguments) }
+
   // A table's `sample` uses NumPy's generator. Data that came from who knows where may hold one.
   is_unknown = origin.marks.any(mark => mark is :unknown(_))
   if catalog.stream_of_method(name) is some(stream)

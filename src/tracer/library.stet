@@ -80,7 +80,7 @@ fn Tracer.call_library(edit self, at: Site, name: Str, arguments: Arguments) -> 
       for id in @generators_in(either_of(arguments.all())) { @interfere(at, :own(id), code) }
       @unknown(@trace.places[at].text)
     }
-    :draws(library) => @draw(at, @shared(library), name.cut_last('.').1 else name, arguments)
+    :draws(library) => @draw(at, @shared(library), catalog.last_name(name), arguments)
     :draws_from_system => @draw(at, :system, "", arguments)
     :saves_state(library) => @peek(at, @shared(library))
     :makes_seed => @blob(at, @seed_origin(arguments.seed()).plus(@origin_of_all(arguments)))

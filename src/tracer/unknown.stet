@@ -98,6 +98,7 @@ fn Tracer.call_unknown_member(
 ) -> Value {
   if @call_pool(at, guess_pool(owner), none, name, arguments) is some(result) { return result }
   if catalog.pool(name) is some(pool) { return @make_pool(at, pool, arguments) }
+  if catalog.tells_time(name) { return @read_outside(at, catalog.clock, arguments) }
   if name is "seed" | "manual_seed" | "setstate" | "set_state" {
     @trace.picks.get_or_insert(at, Origin {}).add(owner)
     @seed_untraced(at, arguments.seed())
