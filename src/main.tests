@@ -606,3 +606,26 @@ test "a loop that a library's clock ends is left to chance" with scenarios {
     """
   expect_report("budget.py", script, 1, report)
 }
+
+test "a loop that a timer's event ends can't be vouched for" with scenarios {
+  script = `
+    import random, threading
+    stop = threading.Event()
+    random.seed(1)
+    threading.Timer(0.05, stop.set).start()
+    while not stop.is_set():
+        best = random.random()
+    print(best)
+    `
+  report = """
+    Python's shared generator (random)
+      timer.py:3  seed  random.seed(1)   fixed at 1
+      timer.py:6  draw  random.random()  unknown
+
+    timer.py:6: can't tell
+      `random.random()` depends on `stop.is_set()` at timer.py:5, which takes a value from the order in which the workers run, which can't be followed.
+
+    1 draw: 0 repeatable, 1 unknown, 0 not repeatable. 1 finding.
+    """
+  expect_report("timer.py", script, 1, report)
+}

@@ -701,6 +701,8 @@ test "a draw that's made until a task has finished is unknown" {
     ("ThreadPoolExecutor().submit(task, 1)", "not job.done()"),
     ("multiprocessing.Pool().apply_async(task, [1])", "not job.ready()"),
     ("threading.Thread(target=task, args=[1]) ;; job.start()", "job.is_alive()"),
+    ("ThreadPoolExecutor().submit(time.sleep, 1)", "not job.done()"),
+    ("mystery().submit(model.fit)", "not job.done()"),
   )
 
   launch = "job = {job} ;; while {is_running}: rng.random()"
