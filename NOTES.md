@@ -84,6 +84,9 @@
   or that a pool's earlier task may have left in its process. So is a draw if such a variable, the order
   of `as_completed` or a task's `done()` decides whether it happens, and so are its generator's later
   ones. A list that threads only append to has the same length in any order.
+- In a script that starts workers, whatever a standard-library queue or event answers counts as `done()`
+  does, even if no worker has it. So do `ready()`, `is_alive()`, `exitcode`, a `wait` that may end early,
+  and a `get` or a `result` that may time out inside a `try`. The task may be a library's function.
 - A process pool's `initializer` and a `worker_init_fn` run in processes, and leave my generators alone.
 - A pool whose class isn't known has threads, unless the code that made it says "Pool" and not "Thread".
   joblib has threads if its settings may ask for them, and with one job it makes no copies.

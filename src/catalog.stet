@@ -53,6 +53,20 @@ pub fn caller(name: Str) -> Caller {
   }
 }
 
+// Whether a function or a method of this name starts a task, and returns what stands for it.
+pub fn returns_job(name: Str) -> Bool {
+  name == "threading.Timer"
+    or last_name(name) is "Thread" | "Process" | "to_thread" | "run_in_executor" | "submit"
+      | "apply_async" | "map_async" | "starmap_async"
+}
+
+// Whether a class is one of the standard library's queues or events.
+pub fn is_channel(name: Str) -> Bool {
+  name.trim_prefix("torch.").cut('.').0 is "queue" | "threading" | "multiprocessing" | "asyncio"
+    and last_name(name) is "Queue" | "LifoQueue" | "PriorityQueue" | "SimpleQueue" | "JoinableQueue"
+      | "Event"
+}
+
 fn words(text: Str) -> Set<Text> { Set.of(text.words().map(word => Text(word))) }
 
 // The methods of Python's and NumPy's generators that draw.

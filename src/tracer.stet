@@ -23,6 +23,7 @@ part tracer/sharing
 part tracer/dealing
 part tracer/races
 part tracer/waiting
+part tracer/timing
 part tracer/imports
 part tracer/uncalled
 

@@ -58,7 +58,8 @@ fn Tracer.call_back_all(
   is_target = caller is :library
     and not @callables_in(arguments.named.get("target") else Value {}).things.is_empty()
   runner: Caller = if is_target { :threads } else { caller }
-  results = @call_any_times(at, runner, Value { things: functions.things }, @unseen_arguments())
+  given = Arguments.any(@unseen_arguments().more.plus(@channels_under(arguments)))
+  results = @call_any_times(at, runner, Value { things: functions.things }, given)
   if runner is :threads { @share_with_threads(at, arguments) }
   results
 }

@@ -180,6 +180,7 @@ fn Tracer.call_member(
   name: Str,
   arguments: Arguments,
 ) -> Value {
+  if @call_racing(at, id, name, arguments) is some(answer) { return answer }
   if is_full_wait(name, arguments) { @read_to_end(Value.object(id)) }
   match @kind(id) {
     :generator(_) => @call_generator(at, id, name, arguments)

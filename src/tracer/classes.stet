@@ -164,10 +164,12 @@ fn Tracer.look_up(self, id: Id, name: Str, is_called: Bool, edit lookup: Lookup)
         if is_of_fields or @is_thread_method(id, name) {
           Value.of(:member(id, name))
         } else {
-          @unknown_member(name, is_called)
+          @foreign_member(id, name, is_called)
         }
       )
     }
+    :task if not is_called and not is_wait(name) =>
+      lookup.found.add(@foreign_member(id, name, is_called))
     :blob if not is_called => lookup.found.add(@blob_entry(id, text_value(name)))
     :generator(_) if name == "bit_generator" => lookup.found.add(Value.object(id))
     :generator(_) if name is "state" | "seed_seq" =>
@@ -180,7 +182,7 @@ fn Tracer.look_up(self, id: Id, name: Str, is_called: Bool, edit lookup: Lookup)
       }
 
       @bind_member(receiver, member.influenced_by(@read(id, :wrapped).origin), edit lookup)
-      if member.may_be_absent() { lookup.found.add(@unknown_member(name, is_called)) }
+      if member.may_be_absent() { lookup.found.add(@foreign_member(receiver, name, is_called)) }
     }
     else => lookup.found.add(Value.of(:member(id, name)))
   }
@@ -220,6 +222,7 @@ fn Tracer.instantiate(edit self, at: Site, class: Value, arguments: Arguments) -
 
   id = @create(at, :instance)
   @write(id, :class, class)
+  if @is_worker_object(id) { @hindsight.has_workers = true }
   initializer = @special(id, "__init__").influenced_by(class.origin)
   if is_filled_by_library(initializer) {
     @fill_fields(at, id, arguments)

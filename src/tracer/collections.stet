@@ -260,6 +260,7 @@ fn Tracer.index(edit self, at: Site, owner: Value, key: Value) -> Value {
         @note_pick(id, key)
         lookup.found.add(@entry(id, key))
       }
+      :library(name) if catalog.is_channel(name) => lookup.found.add(Value.of(thing))  // Queue[int]
       :constant(:nothing) => {}
       :constant(_) | :plain => lookup.found.add(Value.of(:plain, @origin_of(key)))
       else => lookup.found.add(@unknown("an object's entry"))

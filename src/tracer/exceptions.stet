@@ -43,6 +43,15 @@ fn Tracer.gamble_count(self) -> Size { @gambles?.tests.size else 0 }
 // The arm of a `check` guard which says that a call or a loop didn't raise.
 const not_raised: Size = 3
 
+// Chance may make a library raise here. That only matters if the script may carry on afterwards.
+fn Tracer.gamble(edit self, at: Site, chance: Origin) {
+  if @gambles is none { return }
+  start = copy @state
+  raised = Guard { site: at, arm: 0, kind: :check, origin: chance }
+  _ = @follow(start.guarded(raised), tracer => tracer.throw())
+  @state = start.guarded(Guard { ..raised, arm: not_raised })
+}
+
 // The guards for the code after a call or a loop, which runs only if its gambles didn't raise.
 fn Tracer.past_gambles(self, take before: List<Frozen<Guard>>, first: Size) -> List<Frozen<Guard>> {
   gambles = @gambles else return before

@@ -32,6 +32,7 @@ fn Tracer.call_library(edit self, at: Site, name: Str, arguments: Arguments) -> 
   if catalog.reads_to_end(name) { @read_to_end(arguments.get(0)) }
   if @call_higher_order(at, name, arguments) is some(result) { return result }
   if @call_pool_maker(at, name, arguments) is some(result) { return result }
+  if @make_channel(at, name, arguments) is some(result) { return result }
   if @call_waiter(at, name, arguments) is some(result) { return result }
   if @call_builtin(at, name, arguments) is some(result) {
     return if catalog.is_view(name) { @view_of(at, arguments.positional, result) } else { result }
@@ -101,12 +102,14 @@ fn Tracer.call_library(edit self, at: Site, name: Str, arguments: Arguments) -> 
       is_shuffled = name.ends_with(".DataLoader")
         and arguments.get(none, ["shuffle"]).things
           .any(thing => thing is not :absent | :constant(:truth(false)))
-      @call_unknown(
+      result = @call_unknown(
         at,
         arguments,
         if is_shuffled { :shared(:torch) } else { none },
         if arguments.named.has("worker_init_fn") { :process } else { catalog.caller(name) },
       )
+
+      @as_job(at, name, arguments, result)
     }
   }
 }

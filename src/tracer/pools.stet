@@ -98,7 +98,7 @@ fn Tracer.call_pool_member(
   if @call_pool(at, pool, id.site, name, arguments) is some(result) { return result }
   is_patient = arguments.get(0, ["wait"]).things is [:absent] | [:constant(:truth(true))]
   if name is "join" | "shutdown" and is_patient { @wait_for_pool(id) }
-  @call_unknown(at, arguments, caller: pool.caller)
+  @as_job(at, name, arguments, @call_unknown(at, arguments, caller: pool.caller))
 }
 
 // Returns none if this isn't a pool's way to call a function. `made` is the pool's site, if it's
@@ -191,9 +191,7 @@ fn Tracer.send_once(edit self, at: Site, source: Value) {
 
 // Whether this is `start` or `join` on an instance of one of the script's subclasses of Thread.
 fn Tracer.is_thread_method(self, id: Id, name: Str) -> Bool {
-  name is "start" | "join"
-    and @kind(id) is :instance
-    and @classes_of(id).any(class => @ancestors(class).has(:library("threading.Thread")))
+  name is "start" | "join" and @is_of_library(id, class => class == "threading.Thread")
 }
 
 fn Tracer.call_thread(

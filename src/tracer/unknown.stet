@@ -58,6 +58,7 @@ fn Tracer.call_unknown(
   caller: Caller = :library,
 ) -> Value {
   arguments = @drain(at, given)
+  if caller.is_worker and @may_have_function(arguments) { @hindsight.has_workers = true }
   @library_loops.extend(@open_loops())
   drawn = @draw_for_library(at, arguments, default)
   for value in arguments.all() { @give_away(at, value) }
@@ -98,6 +99,9 @@ fn Tracer.call_unknown_member(
 ) -> Value {
   if @call_pool(at, guess_pool(owner), none, name, arguments) is some(result) { return result }
   if catalog.pool(name) is some(pool) { return @make_pool(at, pool, arguments) }
+
+  // A Manager and a context have multiprocessing's own queues and events.
+  if @make_channel(at, "multiprocessing.{name}", arguments) is some(channel) { return channel }
   if catalog.tells_time(name) { return @read_outside(at, catalog.clock, arguments) }
   if name is "seed" | "manual_seed" | "setstate" | "set_state" {
     @trace.picks.get_or_insert(at, Origin {}).add(owner)
@@ -105,7 +109,8 @@ fn Tracer.call_unknown_member(
     return @unknown(@trace.places[at].text)
   }
 
-  @call_unknown(at, arguments, catalog.stream_of_method(name), catalog.caller(name))
+  result = @call_unknown(at, arguments, catalog.stream_of_method(name), catalog.caller(name))
+  @as_job(at, name, arguments, result)
 }
 
 // An unknown value may be any generator that was given away, so seeding it may spoil each of them.

@@ -23,10 +23,11 @@ fn Tracer.wait_for_pool(edit self, pool: Id) {
   @set_unfinished(@unfinished().filter(task => @launches[task.site].pool != pool.site))
 }
 
+fn is_wait(name: Str) -> Bool { name is "join" | "result" | "exception" | "get" | "wait" }
+
 // A wait that's given a time limit may end first.
 fn is_full_wait(name: Str, arguments: Arguments) -> Bool {
-  name is "join" | "result" | "exception" | "get" | "wait"
-    and arguments.all().all(value => value.things is [] | [:constant(:nothing)])
+  is_wait(name) and arguments.all().all(value => value.things is [] | [:constant(:nothing)])
 }
 
 // Once a Process has started, nothing that the script does can reach it.
@@ -39,9 +40,7 @@ fn Tracer.call_task(edit self, at: Site, task: Id, name: Str, arguments: Argumen
     @set_unfinished(@unfinished().filter(other => other != task))
   }
 
-  result = @call_unknown(at, arguments)
-  is_poll = name is "done" | "running" | "ready" | "is_alive"
-  if is_poll { result.influenced_by(@race_with(task)) } else { result }
+  @call_unknown_member(at, Origin {}, name, arguments)
 }
 
 // The sites of the tasks among some objects, and of those that the threads among them have started.
@@ -67,6 +66,13 @@ fn Tracer.note_wait(edit self, at: Site, item: Value, name: Str, arguments: Argu
   @loops[@loops.size - 1].awaited.add_all(listed)
 }
 
+fn may_end_early(wait: Arguments) -> Bool {
+  wait.get(1, ["timeout"]).or_none().constant() is not some(:nothing)
+    or not wait.get(2, ["return_when"]).things.all(thing => {
+      thing is :absent or (thing is :library(name) and name.ends_with(".ALL_COMPLETED"))
+    })
+}
+
 // Returns none if the name isn't one of the functions that wait for a list of tasks.
 fn Tracer.call_waiter(edit self, at: Site, name: Str, arguments: Arguments) -> Value? {
   if name is not "concurrent.futures.wait" | "concurrent.futures.as_completed" { return none }
@@ -75,7 +81,11 @@ fn Tracer.call_waiter(edit self, at: Site, name: Str, arguments: Arguments) -> V
   result = @call_unknown(at, arguments)
   if name.ends_with("wait") {
     @wait_for_sites(tasks)
-    return result
+    return if may_end_early(arguments) {
+      result.influenced_by(Origin.of(:race(at)))
+    } else {
+      result
+    }
   }
 
   size = Value.of(:plain, copy result.origin)

@@ -735,3 +735,24 @@ test "a function that sets up each worker process doesn't seed the script's gene
     np.random.rand()  # repeatable
     """)
 }
+
+test "only the standard library's queues are in a race, and only if the script starts workers" {
+  (maker, other, verdict) = each(
+    ("queue.Queue()", "threading.Thread(target=mystery).start()", "unknown"),
+    ("multiprocessing.Manager().Queue()", "multiprocessing.Pool().map(abs, [1])", "unknown"),
+    ("asyncio.Queue()", "asyncio.to_thread(mystery)", "unknown"),
+    ("queue.Queue()", "psutil.Process(os.getpid()); mystery().submit('yes')", "repeatable"),
+    ("mystery()", "threading.Thread(target=mystery).start()", "repeatable"),
+  )
+
+  check("""
+    import asyncio, multiprocessing, psutil, queue, threading
+    rng, q = Random(1), {maker}
+    if q is not None: q.put(rng.random())  # repeatable
+    try: q.get_nowait()
+    except queue.Empty: pass
+    rng.random()  # repeatable
+    while not q.empty(): rng.random()  # {verdict}
+    {other}
+    """)
+}
