@@ -629,3 +629,56 @@ test "a loop that a timer's event ends can't be vouched for" with scenarios {
     """
   expect_report("timer.py", script, 1, report)
 }
+
+const helper = "import random\n\ndef noise():\n    return random.random()\n"
+
+fn path_refusal(location: Str) -> CommandResult {
+  stderr =
+    "seedtrace: {location}: this changes sys.path; name the folders that it adds with --path\n"
+  CommandResult { exit_code: 2, stderr }
+}
+
+test "a script that changes sys.path is refused, unless there's a --path" with scenarios {
+  script = "import sys\nsys.path.append(\"lib\")\nimport helpers\nprint(helpers.noise())\n"
+  with_files([("run.py", script), ("lib/helpers.py", helper)], () => {
+    expect run_command("run.py") == path_refusal("run.py:2")
+    expect run_command("run.py --path lib").stdout.contains("lib/helpers.py:4: never seeded")
+    expect run_command("run.py --path .")
+      == CommandResult { stdout: "No random draws were found.\n" }
+  })
+}
+
+test "the first --path that isn't a folder is refused" with scenarios {
+  (options, named) = each(
+    ("--path libb", "libb"),
+    ("--path lib --path run.py --path libb", "run.py"),
+    ("--path lib/helpers.py/ --path lib", "lib/helpers.py/"),
+  )
+
+  with_files(
+    [("run.py", "import helpers\nprint(helpers.noise())\n"), ("lib/helpers.py", helper)],
+    () => {
+      expect run_command("run.py {options}")
+        == CommandResult { exit_code: 2, stderr: "seedtrace: --path {named}: no such folder\n" }
+    },
+  )
+}
+
+test "the script's own first change to sys.path is named, and then those of its modules"
+    with scenarios {
+  change = "import sys\ndef unused(): sys.path.pop()\nsys.path.pop()\n"
+  files: [(Str, [u8])] = [
+    ("a.py", "import c\n{change}"),
+    ("b.py", "import d, c"),
+    ("c.py", change),
+    ("d.py", "import lab.e"),
+    ("lab/e.py", change),
+    ("f.py", "import sys"),
+  ]
+
+  with_files(files, () => {
+    expect run_command("a.py") == path_refusal("a.py:3")
+    expect run_command("b.py") == path_refusal("lab/e.py:2")
+    expect run_command("f.py").exit_code == 0
+  })
+}
