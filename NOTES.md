@@ -5,9 +5,6 @@
   `else: seed(2)`, is repeatable. So is a loop that a queue, or `os.listdir`
   ends, which is against rules 4 and 6. To doubt them all would also flag every draw
   in a loop over a library's data, such as `for batch in loader`.
-- **Should an import that isn't found be named?** It's taken for a library, silently, as it is after a
-  mistyped `--path` or a `sys.path.append`. If it's mine and undoes a seed, the draws still look repeatable.
-  To name them all would list NumPy and the rest in every report.
 - **Do `asyncio` and `dask` tasks count as workers?** They're followed as plain calls, so tasks that share a
   generator look repeatable in whatever order they run. That's against rule 6 if they count.
 - **Where does a scikit-learn model draw?** It's taken to be where it's made, and not at `fit`, so a seeding
@@ -116,6 +113,9 @@
   don't vouch for it. In an imported module, that's done only for the methods of objects in use.
 - Modules are looked for beside the script, in each `--path`, and in the working folder. Symbolic links are
   followed as Python follows them. A module that isn't found is taken for a library.
+- With no `--path`, a line that changes `sys.path` is refused even if it never runs. The script's own first
+  such line is named, or else that of the first module that's loaded. `site.addsitedir` counts, and so does
+  a variable that's ever set to `sys.path`. A function that's passed the list and changes it isn't noticed.
 - When a trace runs out of effort, or calls go some hundreds deep, its draws are all unknown and no
   seed is reported as repeating.
 - The script has to be Python that the interpreter it was built with can parse.

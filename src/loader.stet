@@ -8,10 +8,19 @@ pub data Folder { path: Path, prefix: Text }
 
 pub data NotPython { file: Text, line: Size, message: Text }
 
-type Loader { folders: List<Folder>, sources: List<Source> = [], tried: Set<Text> = Set() }
+pub data ChangesPath { file: Text, line: Size }
 
-pub fn load(script: Path, file: Str, take folders: List<Folder>) -> List<Source> {
-  var loader = Loader { folders }
+type Loader {
+  folders: List<Folder>,
+  has_paths: Bool,
+  sources: List<Source> = [],
+  tried: Set<Text> = Set(),
+}
+
+// `has_paths` says that the user has named some folders, which are taken to be all that the code
+// adds to sys.path.
+pub fn load(script: Path, file: Str, take folders: List<Folder>, has_paths: Bool) -> List<Source> {
+  var loader = Loader { folders, has_paths }
   loader.add(file, "__main__", package_of(file), io.read(script))
   take loader.sources
 }
@@ -30,10 +39,11 @@ test package_of {
 }
 
 fn Loader.add(edit self, file: Str, name: Str, package: Str, contents: [u8]) {
-  Module { codes, imports } = Parser.parse(contents) catch e {
+  Module { codes, imports, path_change } = Parser.parse(contents) catch e {
     fail NotPython { file, line: e.line, message: e.message }
   }
 
+  if not @has_paths and path_change is some(line) { fail ChangesPath { file, line } }
   @sources.push(Source { file, name, package, codes: codes.map(code => Frozen.of(code)) })
   for wanted in imports {
     module = wanted.absolute_name(package) else continue

@@ -2,7 +2,7 @@ import cli
 import io
 import printf
 import system
-import ./loader { Folder, NotPython }
+import ./loader { ChangesPath, Folder, NotPython }
 import ./report { Report }
 import ./tracer
 
@@ -34,8 +34,14 @@ fn script_folder(script: cli.File) -> Folder {
   if io.is_same_file(path, named.path) { named } else { Folder { path, prefix } }
 }
 
+data NoFolder { name: Text }
+
 // Python looks beside the script, and `python -m` in the working folder.
 fn folders(options: Options) -> List<Folder> {
+  for folder in options.paths {
+    if io.stat(folder.path())?.kind is not some(:folder) { fail NoFolder { name: folder.text() } }
+  }
+
   given = options.paths.map(folder => Folder {
     path: folder.path(),
     prefix: "{folder.text().trim_suffix("/")}/",
@@ -54,10 +60,15 @@ fn main() -> u8 {
     return 2
   }
 
-  sources = loader.load(options.script.path(), name, folders(options)) catch e {
+  has_paths = not options.paths.is_empty()
+  sources = loader.load(options.script.path(), name, folders(options), has_paths) catch e {
     match e {
       io.Error(error) => io.print_error("seedtrace: {error}")
       NotPython(error) => io.print_error("seedtrace: {error.file}:{error.line}: {error.message}")
+      NoFolder(folder) => io.print_error("seedtrace: --path {folder.name}: no such folder")
+      ChangesPath(change) => io.print_error(
+        "seedtrace: {change.file}:{change.line}: this changes sys.path; name the folders that it adds with --path"
+      )
     }
 
     return 2

@@ -25,7 +25,9 @@ def parse(source):
 
         # Only the compiler refuses a `break` outside a loop, and the like. What it makes is thrown away.
         compile(source, "script", "exec", ast.PyCF_ALLOW_TOP_LEVEL_AWAIT, dont_inherit=True)
-        return Reducer(symtable.symtable(source, "script", "exec")).module(tree)
+        codes, imports = Reducer(symtable.symtable(source, "script", "exec")).module(tree)
+        may_change_path = b"sys" in source or b"site" in source
+        return Module(codes, imports, min(path_changes(tree, {}), default=None) if may_change_path else None)
     except SyntaxError as error:
         raise Invalid(max(error.lineno or 1, 1), valid_text(error.msg)) from None
     except ValueError as error:
@@ -92,6 +94,90 @@ def may_swallow(function, kind):
     )
 
 
+SCOPES = ast.FunctionDef | ast.AsyncFunctionDef | ast.Lambda | ast.ClassDef | ast.ListComp | ast.SetComp | ast.DictComp | ast.GeneratorExp
+LIST_CHANGES = "append insert extend remove pop clear reverse sort __iadd__ __setitem__ __delitem__".split()
+
+# What leads to a change of sys.path, by an owner and its member. A module's owner is "".
+PATH_ROUTES = {
+    ("", "sys"): "sys", ("", "os"): "os", ("", "site"): "site", ("os", "sys"): "sys", ("sys", "path"): "sys.path",
+    ("site", "addsitedir"): "change", **{("sys.path", method): "change" for method in LIST_CHANGES},
+}
+
+
+def routes(owners, member):
+    return {PATH_ROUTES[owner, member] for owner in owners if (owner, member) in PATH_ROUTES}
+
+
+def meanings(node, names):
+    """Which of the routes to sys.path an expression may be. `names` has those of the names that are bound."""
+    match node:
+        case ast.Name(name):
+            return names.get(name, routes([""], name))
+        case ast.Attribute(owner, name):
+            return routes(meanings(owner, names), name)
+        case ast.Call(ast.Name("__import__" | "import_module") | ast.Attribute(_, "import_module"), [ast.Constant(name), *_]):
+            return routes([""], name)
+    return set()
+
+
+def own_nodes(scope):
+    """A scope's nodes in order, with the scopes inside it but not their parts."""
+    pending = [scope]
+    while pending:
+        node = pending.pop()
+        if node is not scope:
+            yield node
+        is_annotation = isinstance(node, ast.AnnAssign) and not node.value
+        if node is scope or not (isinstance(node, SCOPES) or is_annotation):
+            pending.extend(reversed(list(ast.iter_child_nodes(node))))
+
+
+def path_names(nodes, outer):
+    """What each name may mean in a scope, wherever in it that's set."""
+    declared = {name for node in nodes if isinstance(node, ast.Global | ast.Nonlocal) for name in node.names}
+    stored = {node.id for node in nodes if isinstance(node, ast.Name) and isinstance(node.ctx, ast.Store)}
+    parameters = {node.arg for node in nodes if isinstance(node, ast.arg)}
+    names = outer | dict.fromkeys((stored | parameters) - declared, set())
+    for node in nodes:
+        match node:
+            case ast.Import(aliases):
+                tops = [(alias.asname, alias.name if alias.asname else alias.name.partition(".")[0]) for alias in aliases]
+                bound = [(name or module, routes([""], module)) for name, module in tops]
+            case ast.ImportFrom(module, [ast.alias("*")], 0):
+                bound = [(member, {route}) for (owner, member), route in PATH_ROUTES.items() if owner == module]
+            case ast.ImportFrom(module, aliases, 0):
+                bound = [(alias.asname or alias.name, routes([module, ""], alias.name)) for alias in aliases]
+            case ast.Assign([ast.Name(name), *_], value) | ast.AnnAssign(ast.Name(name), _, value) | ast.NamedExpr(ast.Name(name), value):
+                bound = [(name, meanings(value, names))]
+            case _:
+                continue
+        for name, found in bound:
+            names[name] = names.get(name, set()) | found
+    return names
+
+
+def changes_path(node, names):
+    match node:
+        case ast.Attribute(_, _, ast.Store() | ast.Del()):
+            return "sys.path" in meanings(node, names)
+        case ast.Subscript(target, _, ast.Store() | ast.Del()) | ast.AugAssign(target):
+            return "sys.path" in meanings(target, names)
+        case ast.Call(ast.Name("setattr"), [owner, ast.Constant("path"), _]):
+            return "sys" in meanings(owner, names)
+    return "change" in meanings(node, names)
+
+
+def path_changes(scope, outer):
+    """The lines that change sys.path, whether or not they ever run."""
+    nodes = list(own_nodes(scope))
+    names = path_names(nodes, outer)
+    for node in nodes:
+        if isinstance(node, SCOPES):
+            yield from path_changes(node, outer if isinstance(scope, ast.ClassDef) else names)
+        elif changes_path(node, names):
+            yield node.lineno
+
+
 @dataclass
 class Block:
     """A scope that's being reduced. A comprehension that runs at once has no frame of its own."""
@@ -120,7 +206,7 @@ class Reducer:
 
     def module(self, tree):
         self.add_code("<module>", 1, [], self.block(tree.body), CodeKind.module)
-        return Module(self.codes, self.imports)
+        return self.codes, self.imports
 
     def add_code(self, *fields, may_swallow=False):
         self.codes.append(Code(*fields, may_swallow))

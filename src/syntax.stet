@@ -111,7 +111,11 @@ pub data Code {
 pub type CodeKind = module | class | function | generator
 
 // The module's own body is the last code.
-pub data Module { codes: List<Code>, imports: List<Import> }
+pub data Module {
+  codes: List<Code>,
+  imports: List<Import>,
+  path_change: Size?,  // the first line that changes sys.path
+}
 
 pub data Invalid { line: Size, message: Text }
 
