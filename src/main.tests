@@ -682,3 +682,23 @@ test "the script's own first change to sys.path is named, and then those of its 
     expect run_command("f.py").exit_code == 0
   })
 }
+
+test "eval may seed the shared generators, as exec may" with scenarios {
+  script = `
+    import random
+    random.seed(1)
+    eval("random.seed()")
+    print(random.random())
+    `
+  report = """
+    Python's shared generator (random)
+      text.py:2  seed  random.seed(1)   fixed at 1
+      text.py:4  draw  random.random()  unknown
+
+    text.py:4: can't tell
+      `random.random()` is seeded at text.py:3 from eval('random.seed()'), which can't be followed.
+
+    1 draw: 0 repeatable, 1 unknown, 0 not repeatable. 1 finding.
+    """
+  expect_report("text.py", script, 1, report)
+}

@@ -1269,3 +1269,16 @@ test "any library's now, utcnow and today are the clock, but the script's own ar
         Random().random()  # unrepeatable
     """)
 }
+
+test "an operator's method can undo a seeding" {
+  check(`
+    class Noisy:
+        def __add__(self, other): random.seed()
+        def __sub__(self, other): return self
+    random.seed(1)
+    Noisy() - 1, Noisy() is None, 1 + 1
+    random.random()  # repeatable
+    Noisy() + 1
+    random.random()  # unrepeatable
+    `)
+}
