@@ -67,10 +67,10 @@
   any parameter of a function that it calls, default or no. `fire.Fire` and `typer.run` pass options.
 - A library's decorator is taken to leave its function as it is, unless it's Numba's. Compiled code has
   shared generators that only compiled code can seed, and they're unknown from a `prange` on.
-- `exec`, `os.fork`, and a library function with "seed" in its name that isn't known, make the shared
+- `exec`, `eval`, `os.fork`, and a library function with "seed" in its name that isn't known, make the shared
   generators unknown. So does running in a worker, until the worker seeds them, and seeding them in a thread.
 - Code that's run by `exec` or `eval`, or by an operator's method such as `__add__` or `__bool__`, isn't
-  followed there. What it stores isn't seen, and nor is a seeding by any of them but `exec`.
+  followed there. What it stores isn't seen, and nor is a seeding by an operator's method.
 - A generator of mine is unknown in a thread if another thread's task uses it, at any time, or if I use it
   before the task has finished. My later draws from it are unknown until I seed it after they finish.
   One that a process inherits is unknown there until the task seeds it, and mine is left as it was.

@@ -216,7 +216,7 @@ fn unlisted_role(name: Str) -> Role {
     return :draws_by_default(:shared(:numpy))
   }
 
-  if name is "builtins.exec" | "os.fork"
+  if name is "builtins.exec" | "builtins.eval" | "os.fork"
       or (is_lower_case(function) and function.contains("seed")) {
     return :may_seed
   }
@@ -317,7 +317,7 @@ pub fn gives_scalar(name: Str) -> Bool { name.cut('.').0 is "builtins" | "math" 
 
 const builtins = words(`
   range len list tuple set frozenset dict sorted reversed enumerate zip iter next map filter min max
-  hash id print input open exec exit quit super property staticmethod classmethod vars getattr setattr
+  hash id print input open exec eval exit quit super property staticmethod classmethod vars getattr setattr
   delattr hasattr isinstance object globals locals
   `)
 
