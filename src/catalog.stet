@@ -284,6 +284,58 @@ pub fn role(name: Str) -> Role {
   if pure_modules.has(name.cut('.').0) { :computes } else { unlisted_role(name) }
 }
 
+// The special methods that a function calls on its arguments.
+pub fn methods_called_by(name: Str) -> List<Text> {
+  if name.strip_prefix("operator.") is some(function) {
+    bare = function.trim_chars("_")
+    return if bare is "not" | "truth" { ["__bool__"] } else { ["__{bare}__", "__r{bare}__"] }
+  }
+
+  builtin = name.strip_prefix("builtins.") else return []
+  match builtin {
+    "abs" | "bool" | "len" | "int" | "float" | "complex" | "round" | "hash" | "str" | "repr"
+      | "format" => ["__{builtin}__"]
+    "pow" | "divmod" => ["__{builtin}__", "__r{builtin}__"]
+    "print" => ["__str__"]
+    else => []
+  }
+}
+
+// The same, on their items.
+pub fn methods_called_on_items_by(name: Str) -> List<Text> {
+  match name {
+    "builtins.sum" => ["__add__", "__radd__"]
+    "builtins.sorted" | "builtins.min" | "builtins.max" => ["__lt__", "__gt__"]
+    "builtins.any" | "builtins.all" => ["__bool__"]
+    else => []
+  }
+}
+
+// What Python, or functools.total_ordering, may call if an object doesn't have this special method.
+pub fn stand_ins(method: Str) -> List<Text> {
+  match method {
+    "__bool__" => ["__len__"]
+    "__ne__" => ["__eq__"]
+    "__lt__" | "__le__" | "__gt__" | "__ge__" => ["__lt__", "__le__", "__gt__", "__ge__", "__eq__"]
+    "__contains__" => ["__iter__", "__next__", "__getitem__"]
+    "__format__" | "__str__" => ["__str__", "__repr__"]
+    "__rmod__" => ["__str__", "__repr__", "__int__", "__float__", "__index__"]  // "%s" % x
+    "__int__" | "__float__" => ["__index__"]
+    else => if method.strip_prefix("__i") is some(rest) { ["__{rest}"] } else { [] }  // x += 1
+  }
+}
+
+// What a built-in collection's special method calls on its items.
+pub fn passed_to_items(method: Str) -> List<Text> {
+  match method {
+    "__eq__" | "__ne__" | "__contains__" => ["__eq__"]
+    "__lt__" | "__le__" | "__gt__" | "__ge__" => ["__eq__", method]
+    "__format__" | "__str__" | "__repr__" => ["__repr__"]
+    "__rmod__" => stand_ins(method)
+    else => []
+  }
+}
+
 // Numba's decorators. The code that they compile has shared generators of its own.
 pub fn is_compiler(name: Str) -> Bool {
   name is "numba.jit" | "numba.njit" | "numba.vectorize" | "numba.guvectorize"
@@ -318,7 +370,7 @@ pub fn gives_scalar(name: Str) -> Bool { name.cut('.').0 is "builtins" | "math" 
 const builtins = words(`
   range len list tuple set frozenset dict sorted reversed enumerate zip iter next map filter min max
   hash id print input open exec eval exit quit super property staticmethod classmethod vars getattr setattr
-  delattr hasattr isinstance object globals locals
+  delattr hasattr isinstance object globals locals <del>
   `)
 
 // Whether `from module import *` brings in a name that the tracer knows.

@@ -9,11 +9,24 @@ import warnings
 from dataclasses import dataclass, field
 
 from stet import (
-    Argument, Code, CodeKind, Constant, Expression, Handler, Import, Invalid, Module, Operator,
-    Parameter, ParameterKind, Scope, Shape, Spot, Statement, Takes, Target, Test, Variable,
+    Argument, Code, CodeKind, Constant, Expression, Handler, Import, Invalid, Module, Operand,
+    Operator, Parameter, ParameterKind, Scope, Shape, Spot, Statement, Takes, Target, Test, Variable,
 )
 
 NONE = Expression.constant(Constant.nothing)
+
+# The special methods of Python's operators. A comparison has its left operand's, and then its right one's.
+BINARY = {
+    ast.Add: "add", ast.Sub: "sub", ast.Mult: "mul", ast.MatMult: "matmul", ast.Div: "truediv", ast.FloorDiv: "floordiv",
+    ast.Mod: "mod", ast.Pow: "pow", ast.LShift: "lshift", ast.RShift: "rshift", ast.BitAnd: "and", ast.BitOr: "or", ast.BitXor: "xor",
+}
+UNARY = {ast.USub: "__neg__", ast.UAdd: "__pos__", ast.Invert: "__invert__"}
+COMPARISONS = {
+    ast.Lt: ("__lt__", "__gt__"), ast.LtE: ("__le__", "__ge__"), ast.Gt: ("__gt__", "__lt__"), ast.GtE: ("__ge__", "__le__"),
+    ast.Eq: ("__eq__", "__eq__"), ast.NotEq: ("__ne__", "__ne__"), ast.Is: (None, None), ast.IsNot: (None, None),
+    ast.In: ("__eq__", "__contains__"), ast.NotIn: ("__eq__", "__contains__"),
+}
+CONVERSIONS = {-1: "__format__", ord("s"): "__str__", ord("r"): "__repr__", ord("a"): "__repr__"}
 
 # A script's doubtful escapes and comparisons are no business of this tool's.
 warnings.simplefilter("ignore")
@@ -261,7 +274,8 @@ class Reducer:
                 return [Statement.assign([self.target(target)], self.expression(value))]
             case ast.AugAssign(target, operator, value):
                 kind = Operator.merging if isinstance(operator, ast.BitOr) else Operator.in_place
-                result = self.operation(node, kind, [target, value])
+                name = BINARY[type(operator)]
+                result = self.operation(node, kind, [(target,), (value, f"__i{name}__", f"__r{name}__")])
                 return [Statement.assign([self.target(target)], result)]
             case ast.Delete(targets):
                 return [self.removal(each) for each in targets if isinstance(each, ast.Subscript | ast.Attribute)]
@@ -320,9 +334,8 @@ class Reducer:
         if isinstance(node, ast.Attribute):
             arguments = [Argument.plain(self.expression(node.value)), Argument.plain(text_constant(node.attr))]
             return Statement.evaluate(Expression.call(self.quoted(node), self.builtin("delattr"), arguments))
-        pop = Expression.attribute(self.spot(node), self.expression(node.value), "pop")
-        key = Argument.plain(self.expression(node.slice))
-        return Statement.evaluate(Expression.call(self.quoted(node), pop, [key]))
+        arguments = [self.item(node.value), self.item(node.slice)]
+        return Statement.evaluate(Expression.call(self.quoted(node), self.builtin("<del>"), arguments))
 
     def load(self, node, alias):
         if isinstance(node, ast.Import):
@@ -353,12 +366,13 @@ class Reducer:
             return []
         pattern, value = cases[0].pattern, Expression.variable(held)
         spot = self.spot(pattern, f"{ast.unparse(subject)} matches {ast.unparse(pattern)}")
-        unsure = Expression.operation(self.spot(pattern), Operator.scalar, [value])
+        method = "__eq__" if has([pattern], ast.MatchValue) else None
+        unsure = Expression.operation(self.spot(pattern), Operator.scalar, [Operand(value, None, method)])
         match pattern:
             case ast.MatchAs(None):
                 test = Test.holds(spot, Expression.constant(Constant.truth(True)))
             case ast.MatchSingleton(wanted) | ast.MatchValue(ast.Constant(wanted)):
-                test = Test.equals(spot, value, constant(wanted))
+                test = Test.equals(spot, value, constant(wanted), method)
             case _:
                 test = Test.holds(spot, unsure)
         captures = []
@@ -440,16 +454,20 @@ class Reducer:
                 for other in others:
                     whole = Test.both(self.quoted(node), whole, other)
                 return flip(whole)
-            case ast.Compare(subject, [ast.Is() | ast.Eq()], [ast.Constant(value)]):
-                return Test.equals(self.quoted(node), self.expression(subject), constant(value))
-            case ast.Compare(subject, [ast.IsNot() | ast.NotEq()], [ast.Constant(value)]):
-                return Test.negated(Test.equals(self.quoted(node), self.expression(subject), constant(value)))
+            case ast.Compare(subject, [ast.Is() | ast.Eq() | ast.IsNot() | ast.NotEq() as sign], [ast.Constant(value)]):
+                method, _ = COMPARISONS[type(sign)]
+                equals = Test.equals(self.quoted(node), self.expression(subject), constant(value), method)
+                return equals if isinstance(sign, ast.Is | ast.Eq) else Test.negated(equals)
             case ast.Call(ast.Name("isinstance"), [subject, classes], []):
                 return Test.is_instance(self.quoted(node), self.expression(subject), self.expression(classes))
         return Test.holds(self.quoted(node), self.expression(node))
 
     def operation(self, node, operator, operands):
-        return Expression.operation(self.spot(node), operator, [self.expression(each) for each in operands if each])
+        """Each operand is a tuple of its node, if there is one, and any methods."""
+        return Expression.operation(self.spot(node), operator, [self.operand(*each) for each in operands if each[0]])
+
+    def operand(self, node, left_method=None, own_method=None):
+        return Operand(self.expression(node), left_method, own_method)
 
     def expression(self, node):
         match node:
@@ -471,23 +489,25 @@ class Reducer:
             case ast.BinOp():
                 operands, left, is_product = [], node, isinstance(node.op, ast.Mult)
                 while isinstance(left, ast.BinOp) and isinstance(left.op, ast.Mult) == is_product:
-                    operands.append(left.right)
+                    name = BINARY[type(left.op)]
+                    operands.append((left.right, f"__{name}__", f"__r{name}__"))
                     left = left.left
                 operator = Operator.repetition if is_product else Operator.arithmetic
-                return self.operation(node, operator, [left, *reversed(operands)])
+                return self.operation(node, operator, [(left,), *reversed(operands)])
             case ast.Compare(_, [ast.Is() | ast.IsNot()], [ast.Constant()]) | ast.UnaryOp(ast.Not()):
                 yes, no = (Expression.constant(Constant.truth(each)) for each in (True, False))
                 return Expression.choice(self.test(node), yes, no)
-            case ast.UnaryOp(_, operand):
-                return self.operation(node, Operator.arithmetic, [operand])
-            case ast.Compare(left, _, others):
-                return self.operation(node, Operator.scalar, [left, *others])
+            case ast.UnaryOp(sign, operand):
+                return self.operation(node, Operator.arithmetic, [(operand, None, UNARY[type(sign)])])
+            case ast.Compare(left, signs, others):
+                operands = [(other, *COMPARISONS[type(sign)]) for sign, other in zip(signs, others)]
+                return self.operation(node, Operator.scalar, [(left,), *operands])
             case ast.JoinedStr(parts):
-                return self.operation(node, Operator.scalar, parts)
-            case ast.FormattedValue(value, _, layout):
-                return self.operation(node, Operator.scalar, [value, layout])
+                return self.operation(node, Operator.scalar, [(part,) for part in parts])
+            case ast.FormattedValue(value, conversion, layout):
+                return self.operation(node, Operator.scalar, [(value, None, CONVERSIONS[conversion]), (layout,)])
             case ast.Slice(lower, upper, step):
-                return self.operation(node, Operator.scalar, [lower, upper, step])
+                return self.operation(node, Operator.scalar, [(lower,), (upper,), (step,)])
             case ast.BoolOp(operator, values):
                 return self.first_that_decides(operator, values)
             case ast.IfExp(test, yes, no):

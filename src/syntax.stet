@@ -17,7 +17,7 @@ pub type Expression =
   | index(Spot, Expression, Expression)
   | slice(Spot, Expression, bounds: List<Expression>)
   | call(Spot, Expression, List<Argument>)
-  | operation(Spot, Operator, List<Expression>)
+  | operation(Spot, Operator, List<Operand>)
   | choice(Test, Expression, Expression)
   | collection(Spot, Shape, List<Argument>)
   | comprehension(Spot, Shape, List<Statement>)  // its statements end in a `collect`
@@ -31,6 +31,11 @@ pub type Expression =
 // `repetition` is a product or a slice, which gives a list no items that it didn't have.
 // `merging` is `|=`.
 pub type Operator = arithmetic | repetition | in_place | merging | scalar
+
+// Once it has been evaluated, Python may call a special method of what's to its left, such as
+// __add__, and one of its own, such as __radd__ or __neg__.
+pub data Operand { value: Expression, left_method: Text?, own_method: Text? }
+
 pub type Shape = sequence | mapping | set
 
 // An argument of a call, or an entry of a collection.
@@ -42,7 +47,7 @@ pub type Argument =
 
 pub type Test =
   | holds(Spot, Expression)
-  | equals(Spot, Expression, Constant)
+  | equals(Spot, Expression, Constant, method: Text?)  // `is` calls no method
   | is_instance(Spot, Expression, classes: Expression)
   | negated(Test)
   | both(Spot, Test, Test)

@@ -10,6 +10,9 @@ pub data Place {
   caller: Site?,  // the call that led to this code
 }
 
+// What's the same for all the chains of calls that lead to a place.
+pub fn Place.code(self) -> (Size, Size, Text) { (@file, @line, @text) }
+
 pub type GuardKind =
   | branch    // a test in the code
   | skip      // a test whose other arm only skips the rest of a turn

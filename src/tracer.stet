@@ -11,6 +11,7 @@ part tracer/builtins
 part tracer/loops
 part tracer/functions
 part tracer/classes
+part tracer/operators
 part tracer/exceptions
 part tracer/pausing
 part tracer/inputs
@@ -32,8 +33,8 @@ import ./flow { Event, Id, Library, Step, Stream }
 import ./heap { CodeId, Heap, Key, Kind, Time, Wrapper }
 import ./origin { Mark, Origin, Site }
 import ./syntax {
-  Argument, Code, Constant, Expression, Handler, Import, Operator, Shape, Spot, Statement, Target,
-  Test, Variable,
+  Argument, Code, Constant, Expression, Handler, Import, Operand, Operator, Shape, Spot, Statement,
+  Target, Test, Variable,
 }
 import ./trace { Action, Copying, Deed, Guard, GuardKind, Place, Trace }
 import ./value { Thing, Value }
@@ -102,6 +103,7 @@ type Tracer {
   collecting: Id? = none,  // what the innermost comprehension is making
   tasks: List<OpenTask> = [],
   is_compiled: Bool = false,  // by Numba
+  is_implied: Bool = false,   // by an operator
 
   // What's known about the workers, with each task by its site.
   hindsight: Hindsight = Hindsight {},
@@ -136,7 +138,9 @@ type Tracer {
   // These tell which functions no call was found for.
   defined: Set<CodeId> = Set(),
   entered: Set<CodeId> = Set(),
+  called: Set<CodeId> = Set(),  // those that were entered other than by way of an operator
   instantiated: Set<CodeId> = Set(),
+  implied_draws: Set<Site> = Set(),
 }
 
 // The chains of calls can be exponentially many. After `effort` units of work, a function that has
@@ -229,6 +233,7 @@ fn Tracer.run_script(edit self) {
   // If no run reaches the script's end, the state is that of the last one that was followed.
   _ = @follow(@state, tracer => tracer.run_module(root, 0))
   @follow_uncalled(@state)
+  @unlist_implied_draws()
   @vary_copies_of_given()
 }
 

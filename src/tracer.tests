@@ -1282,3 +1282,18 @@ test "an operator's method can undo a seeding" {
     random.random()  # unrepeatable
     `)
 }
+
+test "an operator's method vouches for nothing, and may tell the time" {
+  check(`
+    class Budget:
+        def __neg__(self): random.seed(1)
+        def __add__(self, other): return rng.random()  # unknown
+        def __bool__(self): return time.time() < end
+    budget, rng = Budget(), Random(1)
+    -budget
+    random.random()  # unrepeatable
+    budget + 1
+    rng.random()  # repeatable
+    while budget: Random(2).random()  # unrepeatable
+    `)
+}

@@ -126,11 +126,11 @@ fn Tracer.split(edit self, test: Test) -> Outcomes {
 
       outcomes
     }
-    :holds(spot, subject) => @split_on(spot, subject, :is_true)
-    :equals(spot, subject, constant) => @split_on(spot, subject, :equals(constant))
+    :holds(spot, subject) => @split_on(spot, subject, :is_true, "__bool__")
+    :equals(spot, subject, constant, method) => @split_on(spot, subject, :equals(constant), method)
     :is_instance(spot, subject, classes) => {
       wanted = @evaluate(classes)
-      @split_on(spot, subject, :is_instance(wanted))
+      @split_on(spot, subject, :is_instance(wanted), none)
     }
   }
 }
@@ -138,8 +138,19 @@ fn Tracer.split(edit self, test: Test) -> Outcomes {
 // A field or a variable, which a test can tell more about.
 data Cell { owner: Id, key: Key }
 
-fn Tracer.split_on(edit self, spot: Spot, subject: Expression, question: Question) -> Outcomes {
-  value = @evaluate(subject)
+// `method` is the special one that Python asks the question with.
+fn Tracer.split_on(
+  edit self,
+  spot: Spot,
+  subject: Expression,
+  question: Question,
+  method: Text?,
+) -> Outcomes {
+  var value = @evaluate(subject)
+  if method is some(name) and not value.objects().is_empty() {
+    value.origin.add(@imply(@site(spot), value, name).origin)
+  }
+
   var answers = value.things.map(thing => @answer(question, thing))
   if @is_changing(subject, value) { answers.push(none) }
   if answers.all(answer => answer == true) { return Outcomes { yes: @state, no: none } }

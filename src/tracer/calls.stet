@@ -123,7 +123,10 @@ fn Tracer.call(edit self, at: Site, function: Value, arguments: Arguments) -> Va
 // The callee's things differ only in which objects they belong to.
 fn Tracer.call_target(edit self, at: Site, callee: Value, arguments: Arguments) -> Value {
   match callee.things[0] {
-    :library(name) => @call_library(at, name, arguments)
+    :library(name) => {
+      implied = @imply_by(at, name, arguments)
+      @call_library(at, name, arguments).plus(implied)
+    }
     :object(id) => match @kind(id) {
       :function(_) => @invoke(at, callee, arguments)
       :class(_) => @instantiate(at, callee, arguments)

@@ -366,6 +366,10 @@ fn Tracer.call_reflection(edit self, at: Site, name: Str, arguments: Arguments) 
       @set_field(first, :name(try second.text()), Value.of(:absent))
       Value.nothing()
     }
+    "<del>" => {
+      _ = @imply(at, first, "__delitem__", second)
+      @call_method(at, first, "pop", Arguments { positional: [second] })
+    }
     "globals" => Value.object(@modules[@running.module])
     "locals" | "vars" if @kind(@running.frame) is :module(_) => Value.object(@running.frame)
     "hasattr" => {

@@ -26,11 +26,11 @@ fn Tracer.value_of(edit self, expression: Expression) -> Value {
     :index(spot, owner, key) => @index(@site(spot), @evaluate(owner), @evaluate(key))
     :slice(spot, owner, bounds) => {
       whole = @evaluate(owner)
-      @operate(@site(spot), :repetition, [whole] + bounds.map(bound => @evaluate(bound)))
+      at = @site(spot)
+      part = @operate(at, :repetition, [whole] + bounds.map(bound => @evaluate(bound)))
+      part.plus(@imply(at, whole, "__getitem__"))
     }
-    :operation(spot, operator, operands) => {
-      @operate(@site(spot), operator, operands.map(operand => @evaluate(operand)))
-    }
+    :operation(spot, operator, operands) => @evaluate_operation(@site(spot), operator, operands)
     :collection(spot, shape, entries) => {
       at = @site(spot)
       id = @new_collection(at, shape)

@@ -141,6 +141,7 @@ fn Tracer.enter(edit self, context: Site, callee: Callee, bindings: Bindings) ->
   frame = @create(context, :frame)
   for (key, value) in bindings { @write(frame, key, copy value) }
   @entered.add(callee.code)
+  if not @is_implied { @called.add(callee.code) }
   @callees.push(callee)
   end = @run_body(context, callee.code, frame)
   _ = @callees.pop()

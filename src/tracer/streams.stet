@@ -7,6 +7,7 @@ fn Arguments.seed(self) -> Value {
 
 fn Tracer.record(edit self, at: Site, deed: Deed, stream: Stream, take event: Event) {
   if deed is :draw { @before_reading(stream, is_changing: true) }
+  if deed is :draw and @is_implied { @implied_draws.add(at) }
   before = @state.tip
   control = if deed is :peek | :handover(_) { Origin {} } else { @control() }
   @advance(Step { event, control })

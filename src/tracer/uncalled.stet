@@ -42,7 +42,7 @@ fn Tracer.follow_uncalled(edit self, take end: State) {
   while done < @defined.size {
     code = @defined.key_at(done)
     done += 1
-    if code.module != 0 or @entered.has(code) { continue }
+    if code.module != 0 or @called.has(code) { continue }
     @state = start
     function = @create(@uncalled_site(code), :function(code))
     @follow_once(copy @state, code, Value.object(function))
@@ -58,7 +58,7 @@ fn Tracer.uncalled_site(edit self, code: CodeId) -> Site {
 }
 
 fn Tracer.follow_once(edit self, start: State, code: CodeId, callee: Value) {
-  if @entered.has(code) { return }
+  if @called.has(code) { return }
   at = @uncalled_site(code)
   _ = @follow(start, tracer => {
     result = tracer.call(at, callee, tracer.unseen_arguments())
