@@ -1297,3 +1297,32 @@ test "an operator's method vouches for nothing, and may tell the time" {
     while budget: Random(2).random()  # unrepeatable
     `)
 }
+
+test "the function that's given to map runs when the result is read" {
+  check(`
+    random.seed(1)
+    xs = map(lambda i: random.random(), range(3))  # unrepeatable
+    random.seed()
+    list(xs)
+    `)
+}
+
+test "a manager goes on from the arm that it paused in, though it has changed its own test" {
+  check(`
+    import contextlib
+    active = None
+    @contextlib.contextmanager
+    def seeded():
+        global active
+        if active is None:
+            active = 1
+            random.seed(1)
+            yield
+            random.seed()
+        else:
+            yield
+    with seeded():
+        random.random()  # repeatable
+    random.random()  # unrepeatable
+    `)
+}
