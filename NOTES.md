@@ -110,8 +110,8 @@
 - A store under a name that can't be read, by `setattr`, `__dict__` or `globals()`, may replace any of
   that object's or module's values, but not its functions, classes or imports.
 - An `async` function is taken to run where it's called, and so is the function that's given to `map`.
-- A function that yields is followed from its start each time that it goes on. If it has changed what one
-  of its own tests reads, the arm in which it paused may be missed.
+- A function that yields is followed from its start each time that it goes on. If its tests now lead away from
+  a `yield` that it may have paused at, they're also taken to go as they did before.
 - A function that no call is found for is traced with unknown arguments, and the script's seedings
   don't vouch for it. In an imported module, that's done only for the methods of objects in use.
 - Modules are looked for beside the script, in each `--path`, and in the working folder. Symbolic links are

@@ -530,11 +530,11 @@ class Reducer:
                 return Expression.bind(self.variable(target.id), self.expression(value))
             case ast.Yield(value):
                 self.blocks[-1].kind = CodeKind.generator
-                return Expression.yield_(self.expression(value) if value else NONE)
+                return Expression.yield_(self.spot(node), self.expression(value) if value else NONE)
             case ast.YieldFrom(items):
                 self.blocks[-1].kind = CodeKind.generator
                 item = self.temporary()
-                body = [Statement.evaluate(Expression.yield_(Expression.variable(item)))]
+                body = [Statement.evaluate(Expression.yield_(self.spot(node), Expression.variable(item)))]
                 loop = Statement.for_each(self.quoted(node), Target.variable(item), self.expression(items), body, [])
                 return Expression.comprehension(self.spot(node), Shape.sequence, [loop])
             case ast.Await(value) | ast.Starred(value):
@@ -600,7 +600,7 @@ class Reducer:
         source = self.temporary()
         body = self.loops(
             node, CodeKind.generator, Expression.variable(source),
-            lambda: Statement.evaluate(Expression.yield_(self.expression(node.elt))),
+            lambda: Statement.evaluate(Expression.yield_(self.spot(node), self.expression(node.elt))),
         )
         parameters = [Parameter(source.name, ParameterKind.positional)]
         code = self.add_code("<generator>", node.lineno, parameters, body, CodeKind.generator)

@@ -25,7 +25,7 @@ pub type Expression =
   | class(Spot, code: Size, bases: List<Expression>)
   | decorate(Spot, decorator: Expression, Expression)
   | bind(Variable, Expression)
-  | yield(Expression)
+  | yield(Spot, Expression)
 
 // A `scalar` operator, such as a comparison or an f-string, never gives a collection. A
 // `repetition` is a product or a slice, which gives a list no items that it didn't have.

@@ -115,6 +115,10 @@ type Tracer {
   singles: Map<(Site, Site), Bool> = Map(),
   mixed: Set<Site> = Set(),  // the collections and objects for which that's no longer known
 
+  // the nodes of the yields that each paused function got to
+  paused_at: Map<Site, Set<Size>> = Map(),
+  outcomes: Set<(Site, Bool)> = Set(),  // the ways that the tests inside paused functions have gone
+
   // What joblib has been told to use by default.
   joblib_jobs: Value = Value {},
   joblib_backend: Value = Value {},

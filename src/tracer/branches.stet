@@ -153,6 +153,13 @@ fn Tracer.split_on(
 
   var answers = value.things.map(thing => @answer(question, thing))
   if @is_changing(subject, value) { answers.push(none) }
+  if not @resumptions.is_empty() {
+    for outcome in [true, false] {
+      if answers.all(answer => answer == not outcome) { continue }
+      if @went_otherwise(@site(spot), outcome) { answers.push(not outcome) }
+    }
+  }
+
   if answers.all(answer => answer == true) { return Outcomes { yes: @state, no: none } }
   if answers.all(answer => answer == false) { return Outcomes { yes: none, no: @state } }
 

@@ -55,7 +55,7 @@ fn Tracer.value_of(edit self, expression: Expression) -> Value {
     :class(spot, code, bases) => @define_class(@site(spot), code, bases)
     :decorate(spot, decorator, inner) =>
       @decorate(@site(spot), @evaluate(decorator), @evaluate(inner))
-    :yield(item) => @yield(@evaluate(item))
+    :yield(spot, item) => @yield(spot, @evaluate(item))
   }
 }
 

@@ -140,7 +140,11 @@ fn Tracer.for_each(
   known_size = if size.constant() is some(:integer(number)) { some(number) } else { none }
   may_be_empty = (known_size else 0) == 0
   exits = @repeat(at, size.origin, source, tracer => {
-    item = if known_size == 0 { Value {} } else { tracer.items(at, source) }
+    var item = if known_size == 0 { Value {} } else { tracer.items(at, source) }
+    if tracer.went_otherwise(at, not item.things.is_empty()) {
+      item = tracer.or_unknown(item, "an item that's gone")
+    }
+
     if may_be_empty { tracer.finish(tracer.state) }
     if item.things.is_empty() { fail Ended {} }
 

@@ -11,15 +11,14 @@ data Resumption {
   stop: Stop,
   from: State?,  // if it has started already, the state from which it may go on after any `yield`
   yielded: State? = none,
+  reached: Set<Size> = Set(),  // the nodes of the yields that it has got to
+  is_retracing: Bool = false,  // its tests may also go any way that they went before
 }
 
 // Runs a paused function, and returns what it may yield. The whole body is followed each time.
 fn Tracer.unpause(edit self, id: Id, stop: Stop) -> Value {
-  :paused(code) = @kind(id) else panic("only a paused function is run")
   has_started = @read(id, :result).things != [:absent]
   @write(id, :result, Value.nothing())
-  bindings =
-    @state.heap.keys(id).filter(key => key is :parent | :name(_)).map(key => (key, @read(id, key)))
   turns = @turns_since(@state.heap.born(id))
   guards = copy @state.guards
 
@@ -30,22 +29,53 @@ fn Tracer.unpause(edit self, id: Id, stop: Stop) -> Value {
 
   since = @tick()
   from = if has_started { some(@state) } else { none }
-  @resumptions.push(Resumption { paused: id, began: since, stop, from })
-  context = @below(id.site, :body(code))
-  var items = Value {}
-  end = @follow(
-    @state,
-    tracer => items = tracer.start(context, Callee { site: root, code }, bindings),
-  )
-  _ = @resumptions.pop()
-  @resume(end)
+  items = @run_paused(Resumption { paused: id, began: since, stop, from })
   @state.guards = guards
   _ = @state.heap.sweep(since, items, @tick())
   items.influenced_by(turns.plus(@take_from(id)))
 }
 
-fn Tracer.yield(edit self, take item: Value) -> Value {
+// What a call's frame starts with, if the call was put off in this object.
+fn Tracer.bindings_in(self, id: Id) -> Bindings {
+  @state.heap.keys(id).filter(key => key is :parent | :name(_)).map(key => (key, @read(id, key)))
+}
+
+fn Tracer.run_paused(edit self, take resumption: Resumption) -> Value {
+  id = resumption.paused
+  :paused(code) = @kind(id) else panic("only a paused function is run")
+  @resumptions.push(resumption)
+  context = @below(id.site, :body(code))
+  var items = Value {}
+  end = @follow(@state, tracer => {
+    items = tracer.start(context, Callee { site: root, code }, tracer.bindings_in(id))
+  })
+
+  done = @resumptions.pop() else panic("each paused function takes itself off")
+  edit yields = @paused_at.get_or_insert(id.site, Set())
+  is_lost = not done.reached.has_all(yields)
+  yields.add_all(done.reached)
+
+  // What its tests read may have changed since, and led it away from a yield that it's paused at.
+  if is_lost and not done.is_retracing and done.from is some(from) {
+    @state = from
+    return @run_paused(Resumption { ..done, yielded: none, is_retracing: true })
+  }
+
+  @resume(end)
+  items
+}
+
+// Notes a way that a test goes. Returns whether a function that's being retraced went the other
+// way.
+fn Tracer.went_otherwise(edit self, test: Site, outcome: Bool) -> Bool {
+  if @resumptions.is_empty() { return false }
+  @outcomes.add((test, outcome))
+  @resumptions.any(open => open.is_retracing) and @outcomes.has((test, not outcome))
+}
+
+fn Tracer.yield(edit self, spot: Spot, take item: Value) -> Value {
   index = @resumptions.size - 1
+  @resumptions[index].reached.add(spot.node)
   @write(@running.frame, :result, item.influenced_by(@state.deciders(0).chance()))
   Resumption { paused, began, .. } = @resumptions[index]
   @keep_variables(paused, began)
