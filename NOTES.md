@@ -109,7 +109,9 @@
   Nor do they if a later loop advances what they made by its own.
 - A store under a name that can't be read, by `setattr`, `__dict__` or `globals()`, may replace any of
   that object's or module's values, but not its functions, classes or imports.
-- An `async` function is taken to run where it's called, and so is the function that's given to `map`.
+- An `async` function is taken to run where it's called.
+- The function that's given to `map`, `filter` or one of `itertools`' may run both there and wherever the
+  result is read. A generator expression that's passed straight to a call is taken to be used up by it.
 - A function that yields is followed from its start each time that it goes on. If its tests now lead away from
   a `yield` that it may have paused at, they're also taken to go as they did before.
 - A function that no call is found for is traced with unknown arguments, and the script's seedings

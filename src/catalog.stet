@@ -179,6 +179,15 @@ pub fn is_view(name: Str) -> Bool {
   name.trim_prefix("builtins.") is "list" | "tuple" | "reversed" | "enumerate" | "zip"
 }
 
+const lazy_tools = words(
+  "starmap takewhile dropwhile filterfalse accumulate groupby compress pairwise batched zip_longest chain.from_iterable"
+)
+
+// Whether a function is one of itertools' that put off their work, and whose items aren't followed.
+pub fn is_lazy(name: Str) -> Bool {
+  name.strip_prefix("itertools.") is some(tool) and lazy_tools.has(tool)
+}
+
 pub fn is_reading_method(name: Str) -> Bool { reading_methods.has(name) }
 
 // Everything in these is taken to be a function of its arguments, unless it's listed above.

@@ -37,6 +37,7 @@ pub type Wrapper =
   | partial
   | delayed
   | compiled
+  | lazy  // a function that an iterator calls as it's read
 
 pub type Key =
   | parent  // the frame that a function was defined in
@@ -48,7 +49,8 @@ pub type Key =
   | class
   | base(Size)
   | wrapped
-  | starred  // the libraries that a module has imported everything from
+  | deferred  // the code that runs as an iterator is read
+  | starred   // the libraries that a module has imported everything from
   | setter
   | task  // what a Thread of the script's own has started
   // the tasks that have changed a generator's state, or have only read it

@@ -14,6 +14,7 @@ part tracer/classes
 part tracer/operators
 part tracer/exceptions
 part tracer/pausing
+part tracer/lazy
 part tracer/inputs
 part tracer/copies
 part tracer/unknown

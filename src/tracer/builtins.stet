@@ -16,7 +16,8 @@ fn Tracer.call_builtin(edit self, at: Site, name: Str, arguments: Arguments) -> 
     }
     "set" | "frozenset" => @copy_items(at, :collection(:set), first)
     "iter" if first.objects().any(id => @kind(id) is :paused(_)) => first
-    "iter" | "itertools.cycle" => @copy_items(at, :iterator, first)
+    "iter" | "itertools.cycle" =>
+      @deferring(@deferred_in([first]), @copy_items(at, :iterator, first))
     "sorted" => {
       items = @unordered(at, first).influenced_by(@origin_of(arguments.get(none, ["reverse"])))
       @collection_of(at, :collection(:sequence), items, @size_of(first))
@@ -56,7 +57,8 @@ fn Tracer.call_builtin(edit self, at: Site, name: Str, arguments: Arguments) -> 
         items.origin.add(@origin_of(start).plus(@origin_of(arguments.get(3))))
       }
 
-      @collection_of(at, :iterator, items, Value.of(:plain, @origin_of_all(arguments)))
+      size = Value.of(:plain, @origin_of_all(arguments))
+      @deferring(@deferred_in(sources), @collection_of(at, :iterator, items, size))
     }
     "itertools.repeat" => {
       @collection_of(at, :iterator, first, Value.of(:plain, @origin_of(arguments.get(1, [
@@ -149,11 +151,11 @@ fn Tracer.rows(edit self, at: Site, columns: [Value], size: Value) -> Value {
   @collection_of(at, :iterator, row, size)
 }
 
-// Notes which paused functions an iterator reads from.
+// Notes which paused functions an iterator reads from, and what else its sources put off.
 fn Tracer.reading(edit self, sources: [Value], take iterator: Value) -> Value {
   paused = either_of(sources).objects().filter(id => @kind(id) is :paused(_))
   @set_field(iterator, :wrapped, Value { things: paused.map(id => Thing.object(id)) })
-  iterator
+  @deferring(@deferred_in(sources).filter(id => not paused.has(id)), iterator)
 }
 
 fn Tracer.update_from(edit self, at: Site, id: Id, arguments: Arguments) {

@@ -78,6 +78,12 @@ fn Tracer.call_any_times(
   @entries(results)
 }
 
+// The item that one of a map's calls gets.
+fn Tracer.turn_item(edit self, at: Site, items: Value) -> Value {
+  turn = Origin.of(:turn(@below(at, :role("calls"))))
+  @or_unknown(items, "an item that isn't there").influenced_by(turn)
+}
+
 // Calls a function on the items of some collections, as map does.
 fn Tracer.map_items(
   edit self,
@@ -88,12 +94,10 @@ fn Tracer.map_items(
   is_spread: Bool = false,
   pool: Site? = none,
 ) -> Value {
-  turn = Origin.of(:turn(@below(at, :role("calls"))))
   results = @call_back(at, caller, function, tracer => {
     var arguments = Arguments {}
     for column in columns {
-      item =
-        tracer.or_unknown(tracer.items(at, column), "an item that isn't there").influenced_by(turn)
+      item = tracer.turn_item(at, tracer.items(at, column))
       if is_spread { tracer.spread(at, item, edit arguments) } else { arguments.push(item) }
     }
 
@@ -113,17 +117,19 @@ fn Tracer.call_higher_order(edit self, at: Site, name: Str, arguments: Arguments
   first = arguments.get(0).without(:absent)
   rest = arguments.positional.last_items(max(arguments.positional.size - 1, 0))
   match name.trim_prefix("builtins.") {
-    "map" => @map_items(at, :builtin, first, rest)
+    "map" => @lazy_map(at, first, rest)
     "filter" => {
       chosen = if @callables_in(first).things.is_empty() {
         Value {}
       } else {
-        @map_items(at, :builtin, first, rest)
+        @lazy_map(at, first, rest)
       }
 
       items = @items(at, either_of(rest)).influenced_by(@origin_of(chosen))
-      @collection_of(at, :iterator, items, Value.of(:plain, items.origin))
+      iterator = @collection_of(at, :iterator, items, Value.of(:plain, items.origin))
+      @deferring(@deferred_in([chosen] + rest), iterator)
     }
+    _ if catalog.is_lazy(name) => @call_lazy_library(at, arguments)
     "sorted" | "min" | "max" => {
       key = @callables_in(try arguments.named.get("key"))
       if key.things.is_empty() { return none }

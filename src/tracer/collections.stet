@@ -192,11 +192,11 @@ fn Tracer.collect(edit self, at: Site, id: Id, entry: Argument) {
 
 // What a loop over this value may get.
 fn Tracer.items(edit self, at: Site, value: Value) -> Value {
-  // enumerate and zip read their sources a piece at a time too.
-  for id in value.objects() {
-    if @kind(id) is :iterator { _ = @items(at, @read(id, :wrapped)) }
-  }
+  @catch_up(at, value)
+  @items_so_far(at, value)
+}
 
+fn Tracer.items_so_far(edit self, at: Site, value: Value) -> Value {
   runs_code = value.objects().any(id => @kind(id) is :paused(_) | :instance)
   if runs_code {
     return @either(at, value.origin, value.things, (tracer, thing) => tracer.items_of(at, thing))

@@ -68,6 +68,7 @@ fn Tracer.origin_of(self, value: Value) -> Origin {
       :object(id) if @kind(id) is :collection(_) | :iterator | :blob => if seen.add(id) {
         if @kind(id) is :iterator { origin.add(@turns_since(@state.heap.born(id))) }
         for key in @state.heap.keys(id) {
+          if key is :deferred { continue }
           inner = @read(id, key).present()
           origin.add(inner.origin)
           pending.extend(inner.things)

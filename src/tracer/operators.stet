@@ -60,6 +60,7 @@ fn Tracer.evaluate_operation(
   var values = List<Value>(), implied = Value {}
   for operand in operands {
     value = @evaluate(operand.value)
+    if operand.own_method == "__contains__" { _ = @drain(at, Arguments { positional: [value] }) }
     if not @instantiated.is_empty() {
       left = either_of(values).plus(implied)
       if operand.left_method is some(name) { implied.add(@imply(at, left, name, value)) }

@@ -146,12 +146,14 @@ fn Tracer.produce(edit self, at: Site, id: Id) -> Value {
   @unknown("an object's items")
 }
 
-// Runs the paused functions among some arguments, as a library that's given them would.
+// Runs the code that some arguments have put off, as a library that's given them would.
 fn Tracer.drain(edit self, at: Site, arguments: Arguments) -> Arguments {
   var drained = copy arguments
   for edit value in drained.positional {
     if value.objects().any(id => @kind(id) is :paused(_)) {
       value = @copy_items(at, :iterator, value)
+    } else {
+      @catch_up(at, value)
     }
   }
 

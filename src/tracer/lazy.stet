@@ -1,0 +1,120 @@
+// Iterators that run the user's code as they're read, as map's does. That code is followed where
+// the iterator is made, which says what its items are, and again wherever it's read.
+part of tracer
+
+// The paused and the lazy functions that may run when any of these is read.
+fn Tracer.deferred_in(self, sources: [Value]) -> List<Id> {
+  var ids = Set<Id>()
+  for id in either_of(sources).objects() {
+    if @kind(id) is :paused(_) { ids.add(id) }
+    ids.extend(@state.heap.read(id, :deferred).objects())
+    if @kind(id) is :iterator { ids.extend(@read(id, :wrapped).objects()) }
+  }
+
+  ids.keys()
+}
+
+// Notes what an iterator runs as it's read, and returns it.
+fn Tracer.deferring(edit self, code: [Id], take iterator: Value) -> Value {
+  if not code.is_empty() { @set_field(iterator, :deferred, Value.objects_of(code)) }
+  iterator
+}
+
+fn Tracer.lazy_map(edit self, at: Site, function: Value, columns: [Value]) -> Value {
+  results = @map_items(at, :builtin, function, columns)
+  var code = @deferred_in(columns)
+  if not function.things.all(thing => thing is :library(name) and catalog.role(name) is :computes) {
+    lazy = @wrap(at, :lazy, function)
+    @set_field(lazy, :result, results)
+    for position, column in columns { @set_field(lazy, :position(position), column) }
+    code.append(lazy.objects())
+  }
+
+  @deferring(code, results)
+}
+
+// What itertools passes to a function isn't followed, and nor is what it makes of the results.
+fn Tracer.call_lazy_library(edit self, at: Site, arguments: Arguments) -> Value {
+  result = @call_unknown(at, arguments)
+  given = either_of(arguments.all())
+  var code = @deferred_in([given] + @collections_in(given).map(id => @entries(id)))
+  functions = @callables_in(given)
+  if not functions.things.is_empty() { code.append(@wrap(at, :lazy, functions).objects()) }
+  if code.is_empty() { return result }
+  @deferring(code, @collection_of(at, :iterator, result, Value.of(:plain, result.origin)))
+}
+
+// Runs the code that reading a value sets off.
+fn Tracer.catch_up(edit self, at: Site, value: Value) {
+  for id in value.objects() {
+    // enumerate and zip read their sources a piece at a time too.
+    if @kind(id) is :iterator { _ = @items(at, @read(id, :wrapped)) }
+
+    // If nothing has happened since it was made, there's nothing new to see.
+    code = @state.heap.read(id, :deferred).objects()
+    if code.is_empty() or @state.heap.assigned(id, :deferred) == @time { continue }
+
+    // Those of one iterator take turns, so each may follow any other.
+    var results = Value {}
+    for part in if code.size > 1 { code + code } else { code } {
+      results.add(@run_deferred(at, part, @state.heap.born(id)))
+    }
+
+    known = @origin_of(Value.object(id))
+    late = Origin {
+      marks: @origin_of(results).chance().marks.filter(mark => not known.accounts_for(mark)),
+    }
+
+    if late.marks.is_empty() { continue }
+    for key in [Key.any_item, :size] { @write(id, key, @read(id, key).influenced_by(late)) }
+  }
+}
+
+fn Tracer.run_deferred(edit self, at: Site, code: Id, made: Time) -> Value {
+  // The loops that read an iterator go through its calls, and don't repeat them.
+  guards = copy @state.guards
+  gambles = @gamble_count()
+  for open in @loops.filter(open => open.began > made) {
+    for edit guard in @state.guards {
+      if guard.site == open.site and guard.kind is :turns {
+        guard.edit_value(own => own.kind = :check)
+      }
+    }
+  }
+
+  results = if @kind(code) is :paused(_) {
+    @items(at, Value.object(code))
+  } else {
+    @call_lazy(code)
+  }
+
+  @state.guards = @past_gambles(guards, gambles)
+  results
+}
+
+// Calls the function under the same sites as at first, so that its draws are the same draws.
+fn Tracer.call_lazy(edit self, lazy: Id) -> Value {
+  at = @parents[lazy.site]
+  if @open_loops().has(@below(at, :role("calls"))) { return Value {} }
+  function = @read(lazy, :wrapped)
+  lists = @read(lazy, :result).objects()
+  if lists.is_empty() {
+    return @call_any_times(at, :library, function, @unseen_arguments())
+  }
+
+  columns = @entry_keys(lazy).map(key => @read(lazy, key))
+  results = @entries(
+    @call_back(
+      at,
+      :builtin,
+      function,
+      tracer => Arguments {
+        positional: columns.map(column => tracer.turn_item(at, tracer.items_so_far(at, column))),
+      },
+      either_of(columns),
+    )
+  )
+
+  for list in lists { @write(list, :any_item, results, is_certain: false) }
+  results
+}
