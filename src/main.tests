@@ -702,3 +702,43 @@ test "eval may seed the shared generators, as exec may" with scenarios {
     """
   expect_report("text.py", script, 1, report)
 }
+
+test "threads that give a library's objects one seed may or may not repeat" with scenarios {
+  script = `
+    import gym
+    from concurrent.futures import ThreadPoolExecutor
+    envs = [gym.make("CartPole-v1") for _ in range(2)]
+    def run(i):
+        envs[i % 2].seed(1)
+        return envs[i % 2].reset()
+    with ThreadPoolExecutor(4) as pool:
+        print(list(pool.map(run, range(4))))
+    `
+  report = """
+    A generator that can't be traced
+      envs.py:5  seed  envs[i % 2].seed(1)  fixed at 1; the same whenever it's reached
+
+    envs.py:5: can't tell (by way of envs.py:8)
+      `envs[i % 2].seed(1)` uses the same seed on every turn of `pool.map(run, range(4))` at envs.py:8, but threads may share this generator, so the turns may or may not draw the same numbers. Give each turn a generator with its own seed.
+
+    0 draws: 0 repeatable, 0 unknown, 0 not repeatable. 1 finding.
+    """
+  expect_report("envs.py", script, 1, report)
+}
+
+test "trials that give TensorFlow's draws their own seeds don't repeat" with scenarios {
+  script = `
+    import tensorflow as tf
+    for trial in range(4):
+        tf.random.set_seed(1)
+        print(tf.random.normal([3], seed=trial))
+    `
+  report = """
+    TensorFlow's shared generator
+      noise.py:3  seed  tf.random.set_seed(1)              fixed at 1; the same whenever it's reached
+      noise.py:4  draw  tf.random.normal([3], seed=trial)  repeatable, seeded at noise.py:3
+
+    1 draw: 1 repeatable, 0 unknown, 0 not repeatable. 0 findings.
+    """
+  expect_report("noise.py", script, 0, report)
+}
