@@ -239,3 +239,35 @@ test "a seed that was set once is known again in each entry of a list" {
     """
   expect (before, repeats(before, "Random(seeds[t]).random()")) == (before, is_repeat)
 }
+
+test "trials that share TensorFlow's seed repeat just when no draw's own seed changes with them" {
+  draw = each(
+    "tf.random.normal([3], seed=SEED)",
+    "tf.random.uniform([3], 0, 1, tf.float32, SEED)",
+    "tf.random.shuffle(data, SEED)",
+    "tf.random.normal([3], **dict(seed=SEED))",
+    "tf.random.normal([3]); tf.random.normal([3], seed=SEED)",
+    "tf.nn.dropout(data, 0.5, seed=SEED)",
+    "noise(SEED)",
+    "for step in range(9): noise(SEED + step)",
+  )
+
+  (seed, is_repeat) = each(("7", true), ("given", true), ("t", false), ("(1 if t else 2)", false))
+  seeding = each("tf.random.set_seed(1)", "tf.keras.utils.set_random_seed(1)")
+  before =
+    "import tensorflow as tf\ngiven = int(sys.argv[1])\ndef noise(n): tf.random.normal([3], seed=n)"
+  found = findings_in("{before}\nfor t in range(9):\n {seeding}\n {draw.replace("SEED", seed)}")
+  expect found.has("repeated_seed 6") == is_repeat
+}
+
+test "a TensorFlow draw's own seed sets apart only the seeding that it follows" {
+  start = "import tensorflow as tf\nfor t in range(9):\n tf.random.set_seed(1)\n"
+  varied = " tf.random.normal([3], seed=t)\n"
+  expect findings_in("{start}{varied} tf.random.set_seed(2)\n tf.random.normal([3])")
+    == ["repeated_seed 6"]
+  expect findings_in("{start}{varied} random.seed(1)") == ["repeated_seed 6"]
+  expect findings_in("{start} tf.random.normal([3], mean=t)") == ["repeated_seed 4"]
+  expect findings_in(
+    "{start} if t: tf.random.normal([3], seed=1)\n else: tf.random.normal([3], seed=2)"
+  ).is_empty()
+}

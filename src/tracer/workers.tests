@@ -536,7 +536,7 @@ test "one seed surely repeats unless threads share the generator that gets it" {
     ("Random(1).random()", "same seed in a loop"),
     ("gs[x].seed(1); gs[x].random()", if_shared),
     ("gs[x % 2].seed(1); gs[x % 2].random()", if_shared),
-    ("mystery().seed(1)", "same seed in a loop"),
+    ("mystery().seed(1)", if_shared),
     ("mystery(random_state=1)", "same seed in a loop"),
   ] {
     code = script("env, gs = mystery(), [Random(n) for n in range(4)] ;; {pool}", "t", body)
@@ -561,7 +561,7 @@ test reseeded {
   "joblib.Parallel(1)(joblib.delayed(task)(t) for t in range(4))"                   => "same seed in a loop"
   "for t in range(4): task(t); p.submit(random.random).result()"                    => "same seed in a loop"
   "for t in range(4): task(t); p.submit(np.random.rand)"                            => "same seed in a loop"
-  "env = mystery() ;; p.submit(lambda: [env.seed(1) for t in range(4)])"            => "same seed in a loop"
+  "env = mystery() ;; p.submit(lambda: [env.seed(1) for t in range(4)])"            => "can't tell"
 }
 
 test "a task that has its own seed or generator isn't taken for the others, however it's started" {
@@ -577,7 +577,10 @@ test "a task that has its own seed or generator isn't taken for the others, howe
     ("Random(x.n).random()", ""),
     ("random.seed(x.n)", ""),
     ("Random(1).random()", "same seed in a loop"),
-    ("x.env.seed(1)", "same seed in a loop"),
+    (
+      "x.env.seed(1)",
+      if launch.ends_with("w.run()") { "same seed in a loop" } else { "can't tell" },
+    ),
   )
 
   start = """
@@ -755,4 +758,19 @@ test "only the standard library's queues are in a race, and only if the script s
     while not q.empty(): rng.random()  # {verdict}
     {other}
     """)
+}
+
+test "threads are never said to repeat by way of an object that can't be traced" {
+  pool = each(thread_pools.lines())
+  for (owner, verb) in [
+    ("envs[x % 2]", "may share"),
+    ("envs[x]", "may share"),
+    ("mystery()", "may share"),
+    ("envs", "share"),
+  ] {
+    code = script("envs = [mystery(), mystery()] ;; {pool}", "t", "{owner}.seed(1)")
+    found = Report.of(traced(code)).findings
+    expect (code, found.map(finding => finding.kind.label)) == (code, ["can't tell"])
+    expect found[0].message.contains("threads {verb} this generator")
+  }
 }
