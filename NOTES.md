@@ -11,9 +11,6 @@
   between the two is misjudged. To do better, library objects would have to be told apart.
 - **Is it an optional step if an option only changes how much is drawn?** `rand(1000 if big else 10)` isn't
   reported, nor are two arms that call one helper with other sizes, though later draws shift.
-- **Should `envs[i].seed(1)` in threads get "can't tell", if a library made the objects?** It's "same seed
-  in a loop", as each thread is taken to have its own. That's against rule 7 for `envs[i % 2]`, but to
-  doubt it would also lose `make_env().seed(1)`, since unknown objects can't be told apart.
 - **Is "can't tell" enough for copies that a process inherits?** If tasks get them from a global list,
   their draws are unknown and the copies aren't reported, which falls short of rule 8. So does a sliced
   or reordered list that a `chunksize` may send in one chunk, since those trials may differ.
@@ -103,8 +100,8 @@
   I've waited for the task, the task's draws are unknown, and they're never reported as repeating.
 - One seed on every turn gets "can't tell", and not "same seed in a loop", if a thread gives it to a
   library's shared generator, even if the threads run one at a time. So it does if I give it while a
-  thread may still use that generator, or if a loop's threads all give it to one unknown object or to
-  generators that they may share, as `rngs[i]` may be. A process that a thread starts is still a process.
+  thread may still use that generator, if a thread gives it to any object that can't be traced, or if a loop's
+  threads give it to generators that they may share, as `rngs[i]` may be. A process that a thread starts is still a process.
 - Turns don't repeat if each calls `advance`, or picks one of the generators that it made, by its number.
   Nor do they if a later loop advances what they made by its own.
 - A store under a name that can't be read, by `setattr`, `__dict__` or `globals()`, may replace any of

@@ -100,15 +100,22 @@ fn Tracer.before_reading(edit self, stream: Stream, is_changing: Bool) {
 }
 
 // Whether this seeding runs in a thread, on a generator that other threads like it may have too.
-fn Tracer.is_shared_by_thread(self, at: Site, stream: Stream) -> Bool {
+fn Tracer.is_shared_by_thread(edit self, at: Site, stream: Stream) -> Bool {
   task = @tasks.last_where(open => open.caller is not :in_turn) else return false
   if task.caller is not :threads { return false }
   if stream is :shared(_) { return true }
-  loop_site = @launches[task.id.site].loop_site else return false
+  loop_site = @launches[task.id.site].loop_site
   pick = @trace.picks.get(at) else return false
+  if stream is :untraced {
+    // Unknown objects can't be told apart, so unless the threads all have one, any turn's may be
+    // new.
+    is_common = loop_site is some(site) and not pick.changes_with(site)
+    if not is_common { @trace.picks[at].add(@turns()) }
+    return true
+  }
 
   // Turns that each pick a generator may pick the same one, as `rngs[i % 2]` does.
-  @doubted_by(task.id).has(stream) or (stream is :untraced and not pick.changes_with(loop_site))
+  loop_site is not none and @doubted_by(task.id).has(stream)
 }
 
 // To seed a generator does no good while another thread may use it.

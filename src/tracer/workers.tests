@@ -766,9 +766,9 @@ test "threads are never said to repeat by way of an object that can't be traced"
     ("envs[x % 2]", "may share"),
     ("envs[x]", "may share"),
     ("mystery()", "may share"),
-    ("envs", "share"),
+    ("env", "share"),
   ] {
-    code = script("envs = [mystery(), mystery()] ;; {pool}", "t", "{owner}.seed(1)")
+    code = script("env = mystery() ;; envs = [env, mystery()] ;; {pool}", "t", "{owner}.seed(1)")
     found = Report.of(traced(code)).findings
     expect (code, found.map(finding => finding.kind.label)) == (code, ["can't tell"])
     expect found[0].message.contains("threads {verb} this generator")
