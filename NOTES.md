@@ -15,8 +15,7 @@
   their draws are unknown and the copies aren't reported, which falls short of rule 8. So does a sliced
   or reordered list that a `chunksize` may send in one chunk, since those trials may differ.
 - **Do trials repeat if they start alike, but I draw more from some than from others?** They're reported,
-  since they go through the same numbers, though what they end up printing may differ. So are trials
-  that share TensorFlow's global seed and give their draws another `seed=` each.
+  since they go through the same numbers, though what they end up printing may differ.
 
 ## Rules that must always hold
 1. A draw is called repeatable only if its generator is seeded from fixed or user-supplied values
@@ -103,7 +102,8 @@
   thread may still use that generator, if a thread gives it to any object that can't be traced, or if a loop's
   threads give it to generators that they may share, as `rngs[i]` may be. A process that a thread starts is still a process.
 - Turns don't repeat if each calls `advance`, or picks one of the generators that it made, by its number.
-  Nor do they if a later loop advances what they made by its own.
+  Nor do they if a later loop advances what they made by its own, or if they share TensorFlow's global seed
+  and any of their draws has a `seed=` that changes with them.
 - A store under a name that can't be read, by `setattr`, `__dict__` or `globals()`, may replace any of
   that object's or module's values, but not its functions, classes or imports.
 - An `async` function is taken to run where it's called.

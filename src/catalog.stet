@@ -101,6 +101,14 @@ pub fn is_amount_named(method: Str, keyword: Str) -> Bool {
   keyword is not "p" | "weights" | "cum_weights"
 }
 
+// Where one of TensorFlow's functions takes a seed of its own, besides as `seed=`.
+pub table seed_position(function: Str) -> Size? {
+  "normal" or "uniform" or "truncated_normal" or "gamma" => 4
+  "categorical" or "poisson" => 3
+  "shuffle"                  => 1
+  else                       => none
+}
+
 // Whether a draw picks from or reorders its first argument, so that only the size of that matters.
 pub fn has_population(method: Str) -> Bool {
   method is "choice" | "choices" | "sample" | "shuffle" | "permutation" | "permuted"

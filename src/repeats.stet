@@ -102,6 +102,7 @@ pub spec fn is_set_apart(trace: Trace, action: Action, loop_site: Site) -> Bool 
     or (action.stream is :own(id)
       and trace.offsets.get(id.site) is some(offset)
       and offset.marks.has(:turn(loop_site)))
+    or (trace.offsets.get(action.site) is some(own) and own.marks.has(:turn(loop_site)))
 }
 
 // Whether this visit to a seeding does the same on each turn of the loop, and its seed varies with
@@ -157,6 +158,8 @@ pub fn differences(trace: Trace, visits: [Action]) -> Origin {
     if action.stream is :own(id) and trace.offsets.get(id.site) is some(offset) {
       origin.add(offset)
     }
+
+    if trace.offsets.get(action.site) is some(offset) { origin.add(offset) }
   }
 
   origin

@@ -62,7 +62,7 @@ pub data Trace {
   sent: Map<Site, Site>,  // for each worker process's copy of a generator, the original
   copyings: Map<Site, Copying>,  // by the site of the copy's first seeding
   picks: Map<Site, Origin>,  // for a method of one of several generators, what chooses which
-  // for a site's generators, what decides which of their numbers a turn gets
+  // for a site's generators or its seeding, what decides which of their numbers a turn gets
   offsets: Map<Site, Origin>,
   contested: Set<Site>,  // the seedings of generators that threads share
 }

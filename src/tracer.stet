@@ -39,6 +39,7 @@ import ./syntax {
 }
 import ./trace { Action, Copying, Deed, Guard, GuardKind, Place, Trace }
 import ./value { Thing, Value }
+import ./verdicts { Past }
 
 // One of the user's files. The script is the first.
 pub data Source {
@@ -140,6 +141,9 @@ type Tracer {
   library_loops: Set<Site> = Set(),         // the loops that call a library
   given_at: Map<Site, List<Size>> = Map(),  // the steps at which a library was given each instance
 
+  // the turns that a TensorFlow draw's own seed changes with, by step
+  own_seeds: Map<Size, Origin> = Map(),
+
   // These tell which functions no call was found for.
   defined: Set<CodeId> = Set(),
   entered: Set<CodeId> = Set(),
@@ -240,6 +244,7 @@ fn Tracer.run_script(edit self) {
   @follow_uncalled(@state)
   @unlist_implied_draws()
   @vary_copies_of_given()
+  @offset_by_own_seeds()
 }
 
 fn Tracer.code(self, id: CodeId) -> Frozen<Code> { @sources[id.module].codes[id.code] }

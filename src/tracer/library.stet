@@ -45,6 +45,7 @@ fn Tracer.call_library(edit self, at: Site, name: Str, arguments: Arguments) -> 
   if name == "torch.random.fork_rng" { return Value.of(:library(name)) }
   if name.ends_with(".suppress") { return Value.of(:library("contextlib.suppress")) }
 
+  if name.cut('.').0 is "tensorflow" | "keras" { @note_own_seed(name, arguments) }
   match catalog.role(name) {
     :seeds(libraries) => {
       for library in libraries { @seed(at, @shared(library), arguments.seed()) }

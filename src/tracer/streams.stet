@@ -214,6 +214,33 @@ fn Tracer.offset(edit self, generator: Id, cause: Origin) {
   }
 }
 
+// TensorFlow mixes a draw's own seed with the global one.
+fn Tracer.note_own_seed(edit self, name: Str, arguments: Arguments) {
+  seed = arguments.get(catalog.seed_position(catalog.last_name(name)), ["seed"]).without(:absent)
+  if seed.things.is_empty() or catalog.role(name) is :seeds(_) { return }
+  var origin = @origin_of(seed)
+  for guard in @state.guards {
+    if guard.kind is :branch | :dispatch { origin.add(guard.origin) }
+  }
+
+  if origin.turns().marks.is_empty() { return }
+  @advance(Step { event: :pass })
+  @own_seeds[@state.tip] = origin.turns()
+}
+
+// Sets apart the turns of each seeding that such a draw may follow.
+fn Tracer.offset_by_own_seeds(edit self) {
+  if @own_seeds.is_empty() { return }
+  past = Past.of(@trace)
+  for step, turns in @own_seeds {
+    for action in past.since_start(@trace, Map.of_pairs([(Stream.shared(:tensorflow), [step])])) {
+      if action.deed is :seeding(_) {
+        @trace.offsets.get_or_insert(action.site, Origin {}).add(turns)
+      }
+    }
+  }
+}
+
 // A later loop may go through the generators that an earlier one made, so what changes with the
 // later one may set apart the earlier one's turns.
 fn Tracer.ended_turns(self, generator: Site, cause: Origin) -> Origin {
