@@ -742,3 +742,27 @@ test "trials that give TensorFlow's draws their own seeds don't repeat" with sce
     """
   expect_report("noise.py", script, 0, report)
 }
+
+test "asyncio's tasks that share a generator can't be vouched for" with scenarios {
+  script = `
+    import asyncio, os, random
+    rng = random.Random(1)
+    async def run(trial):
+        await asyncio.to_thread(os.listdir, ".")
+        return rng.random()
+    async def main():
+        print(await asyncio.gather(*[run(t) for t in range(8)]))
+    asyncio.run(main())
+    `
+  report = """
+    The generator made at tasks.py:2
+      tasks.py:2  seed  random.Random(1)  fixed at 1
+      tasks.py:5  draw  rng.random()      unknown
+
+    tasks.py:5: can't tell (by way of tasks.py:7, tasks.py:8)
+      `rng.random()` is seeded at tasks.py:7 from the state that a worker starts with, which can't be followed.
+
+    1 draw: 0 repeatable, 1 unknown, 0 not repeatable. 1 finding.
+    """
+  expect_report("tasks.py", script, 1, report)
+}

@@ -774,3 +774,13 @@ test "threads are never said to repeat by way of an object that can't be traced"
     expect found[0].message.contains("threads {verb} this generator")
   }
 }
+
+test "dask's tasks that share a generator can't be vouched for" {
+  check(`
+    import dask
+    rng = Random(1)
+    @dask.delayed
+    def run(trial): return rng.random()  # unknown
+    dask.compute(*[run(t) for t in range(8)])
+    `)
+}
