@@ -2,7 +2,7 @@ import ../helpers { annotated, check, findings_in, traced }
 import ../report { Report }
 
 const prelude = `
-  import copy, functools, joblib, threading, multiprocessing.dummy, multiprocessing.pool
+  import asyncio, copy, dask, functools, joblib, threading, multiprocessing.dummy, multiprocessing.pool
   from concurrent.futures import ProcessPoolExecutor, ThreadPoolExecutor, as_completed, wait
   from multiprocessing.pool import ThreadPool, ThreadPool as Pool
   class Box:
@@ -22,6 +22,10 @@ const thread_pools = `
   p = ThreadPool() ;; for t in range(4): p.apply_async(task, (ARG,)) ;; p.close() ;; p.join()
   ts = [threading.Thread(target=task, args=(ARG,)) for t in range(4)] ;; for t in ts: t.start() ;; for t in ts: t.join()
   joblib.Parallel(2, prefer="threads")(joblib.delayed(task)(ARG) for t in range(4))
+  async def run(x): task(x) ;; async def main(): await asyncio.gather(*[run(ARG) for t in range(4)]) ;; asyncio.run(main())
+  async def run(x): task(x) ;; async with asyncio.TaskGroup() as p: [p.create_task(run(ARG)) for t in range(4)]
+  dask.compute(*[dask.delayed(task)(ARG) for t in range(4)])
+  dask.delayed(sum)([dask.delayed(task)(ARG) for t in range(4)]).compute()
   `
 
 const process_pools = `
@@ -178,6 +182,35 @@ test "seeding a generator helps only once the threads that use it have finished"
     ),
     ("with ThreadPool() as p: p.map_async(task, range(4))", false),
     ("with ThreadPool() as p: p.map_async(task, range(4)).wait()", true),
+    ("async def run(): task(1) ;; job = asyncio.create_task(run())", false),
+    (
+      "async def run(): task(1) ;; mystery().run_until_complete(asyncio.gather(run(), run()))",
+      true,
+    ),
+    (
+      "async def run(): task(1) ;; async def f(): asyncio.gather(run(), run()) ;; asyncio.run(f())",
+      true,
+    ),
+    (
+      "async def run(): task(1) ;; async def f(): asyncio.gather(run()) ;; mystery().run_until_complete(f())",
+      false,
+    ),
+    (
+      "async def run(): task(1) ;; for t in range(4): ;;  j = asyncio.create_task(run()) ;;  if t: await asyncio.gather(j)",
+      false,
+    ),
+    ("job = dask.delayed(task)(1)", false),
+    ("job = dask.delayed(pure=True)(task)(1) ;; job.compute(scheduler='threads')", true),
+    ("a, b = dask.delayed(task)(1), dask.delayed(task)(2) ;; dask.compute(a)", false),
+    ("a, b = dask.delayed(task)(1), dask.delayed(task)(2) ;; dask.compute([a], b)", true),
+    ("for j in [dask.delayed(task)(t) for t in range(4)]: j.compute()", true),
+    ("dask.compute([dask.delayed(abs)(dask.delayed(task)(t)) for t in range(4)])", true),
+    ("class A: run = dask.delayed(lambda self: task(self)) ;; A().run().compute()", true),
+    ("job = dask.delayed(task)(1) ;; for t in range(4): job.compute()", false),
+    (
+      "js = [dask.delayed(task)(t) for t in range(4)] ;; dask.compute(*js); dask.compute(js)",
+      false,
+    ),
   )
 
   generator = each("rng", "random")
