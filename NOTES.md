@@ -76,6 +76,10 @@
 - A task has finished after `join`, `result`, `get` or `wait` with no time limit, after its executor's
   `with` or `shutdown`, and once its `map` has been read to the end. A loop that waits for each task in
   a list waits for them all. The tasks that one line starts count as one batch.
+- `asyncio`'s tasks count as threads', from the `gather`, `create_task`, `ensure_future`, `wait` or `as_completed`
+  that hands them over. They've finished once they're awaited, or their `TaskGroup` or `asyncio.run` has ended.
+- A task that's cancelled, as by the end of `asyncio.run` while it may be paused, leaves the generators and the
+  variables that it changes unknown. Its own draws are judged as if it had run on, as a daemon thread's are.
 - A seed or a generator is unknown if it's read from a variable that others write while a thread runs,
   or that a pool's earlier task may have left in its process. So is a draw if such a variable, the order
   of `as_completed` or a task's `done()` decides whether it happens, and so are its generator's later
@@ -106,7 +110,8 @@
   and any of their draws has a `seed=` that changes with them.
 - A store under a name that can't be read, by `setattr`, `__dict__` or `globals()`, may replace any of
   that object's or module's values, but not its functions, classes or imports.
-- An `async` function is taken to run where it's called.
+- A coroutine runs where it's awaited, or where code outside any coroutine gives it to a library. One that
+  nothing is seen to run may run where it's made, and as a task if the script may have made it one.
 - The function that's given to `map`, `filter` or one of `itertools`' may run both there and wherever the
   result is read. A generator expression that's passed straight to a call is taken to be used up by it.
 - A function that yields is followed from its start each time that it goes on. If its tests now lead away from

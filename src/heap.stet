@@ -20,9 +20,10 @@ pub type Kind =
   | iterator         // a collection that's used up as it's read
   | generator(Text)  // with the name of what made it
   | class(CodeId)
-  | blob            // data whose shape isn't known
-  | parser          // of command-line options
-  | paused(CodeId)  // a call of a function that yields
+  | blob               // data whose shape isn't known
+  | parser             // of command-line options
+  | paused(CodeId)     // a call of a function that yields
+  | coroutine(CodeId)  // a call of an async function
   | instance
   | wrapper(Wrapper)
   | pool(Pool)

@@ -306,7 +306,8 @@ class Reducer:
                     inner = [Statement.manage(self.quoted(manager), self.expression(manager), target, inner)]
                 return inner
             case ast.FunctionDef() | ast.AsyncFunctionDef():
-                block = Block(CodeKind.function, self.tables[node.name, node.lineno])
+                kind = CodeKind.coroutine if isinstance(node, ast.AsyncFunctionDef) else CodeKind.function
+                block = Block(kind, self.tables[node.name, node.lineno])
                 return [self.define(node, self.function(node, node.name, block, lambda: self.block(node.body)))]
             case ast.ClassDef():
                 return [self.define(node, self.class_(node))]
@@ -537,7 +538,9 @@ class Reducer:
                 body = [Statement.evaluate(Expression.yield_(self.spot(node), Expression.variable(item)))]
                 loop = Statement.for_each(self.quoted(node), Target.variable(item), self.expression(items), body, [])
                 return Expression.comprehension(self.spot(node), Shape.sequence, [loop])
-            case ast.Await(value) | ast.Starred(value):
+            case ast.Await(value):
+                return Expression.await_(self.quoted(node), self.expression(value))
+            case ast.Starred(value):
                 return self.expression(value)
         raise Invalid(node.lineno, f"a {type(node).__name__} expression isn't supported")
 
@@ -563,10 +566,17 @@ class Reducer:
             return [Argument.plain(Expression.variable(self.variable(name))) for name in ("__class__", first)]
 
         # A generator expression that's passed straight to a call is taken to be used up by it.
-        plain = [
-            Argument.plain(self.comprehension(each)) if isinstance(each, ast.GeneratorExp) else self.item(each)
-            for each in call.args
-        ]
+        # One that's spread over a call which takes tasks is a list, so that its items can be told apart.
+        takes_tasks = getattr(call.func, "attr", getattr(call.func, "id", "")) in ("gather", "compute")
+        plain = []
+        for each in call.args:
+            match each:
+                case ast.GeneratorExp():
+                    plain.append(Argument.plain(self.comprehension(each)))
+                case ast.Starred(ast.GeneratorExp() as items) if takes_tasks:
+                    plain.append(Argument.spread(self.comprehension(items)))
+                case _:
+                    plain.append(self.item(each))
         return plain + [self.entry(each.arg and text_constant(each.arg), each.value) for each in call.keywords]
 
     def loops(self, node, kind, first_items, innermost):

@@ -26,6 +26,7 @@ pub type Expression =
   | decorate(Spot, decorator: Expression, Expression)
   | bind(Variable, Expression)
   | yield(Spot, Expression)
+  | await(Spot, Expression)
 
 // A `scalar` operator, such as a comparison or an f-string, never gives a collection. A
 // `repetition` is a product or a slice, which gives a list no items that it didn't have.
@@ -113,7 +114,7 @@ pub data Code {
   may_swallow: Bool,  // it may stop an exception, as a `with`'s manager or as that one's __exit__
 }
 
-pub type CodeKind = module | class | function | generator
+pub type CodeKind = module | class | function | generator | coroutine
 
 // The module's own body is the last code.
 pub data Module {

@@ -15,6 +15,7 @@ part tracer/operators
 part tracer/exceptions
 part tracer/pausing
 part tracer/lazy
+part tracer/coroutines
 part tracer/inputs
 part tracer/copies
 part tracer/unknown
@@ -121,6 +122,8 @@ type Tracer {
   paused_at: Map<Site, Set<Size>> = Map(),
   outcomes: Set<(Site, Bool)> = Set(),  // the ways that the tests inside paused functions have gone
 
+  coroutines: Map<Site, Bool> = Map(),  // whether any from each site has been run
+
   // What joblib has been told to use by default.
   joblib_jobs: Value = Value {},
   joblib_backend: Value = Value {},
@@ -165,7 +168,7 @@ pub fn follow(take sources: List<Source>, effort: Size) -> Trace {
     }
 
     // Until it was known that there are workers, their objects weren't told apart.
-    if not known.has_workers {
+    if tracer.hindsight.has_workers and not known.has_workers {
       tracer.hindsight = Hindsight { has_workers: true, callers: tracer.hindsight.callers }
     }
 
@@ -173,10 +176,12 @@ pub fn follow(take sources: List<Source>, effort: Size) -> Trace {
   }
 }
 
-// What later code shows about a task that has been followed already. A script is followed again
-// until nothing is added.
+// What later code shows about a task or a coroutine that has been followed already. A script is
+// followed again until nothing is added.
 data Hindsight {
   has_workers: Bool = false,
+  dropped: Set<Site> = Set(),  // the coroutines that nothing was seen to run
+  starts_unknown: Bool = false,  // asyncio is handed something that may be one of them
   callers: Map<Site, Caller> = Map(),  // who runs each call that joblib.delayed makes
   doubted: Map<Site, Set<Site>> = Map(),  // the generators that each task shares or inherits
   sent_late: Set<(Site, Site)> = Set(),  // a task, and a generator that changes before it's sent
@@ -242,6 +247,7 @@ fn Tracer.run_script(edit self) {
   // If no run reaches the script's end, the state is that of the last one that was followed.
   _ = @follow(@state, tracer => tracer.run_module(root, 0))
   @follow_uncalled(@state)
+  @note_dropped()
   @unlist_implied_draws()
   @vary_copies_of_given()
   @offset_by_own_seeds()

@@ -185,6 +185,7 @@ fn Tracer.call_partial(edit self, at: Site, partial: Value, arguments: Arguments
   for value in arguments.positional { all.push(copy value) }
   for name, value in arguments.named { all.named[name] = value }
   all.more.add(arguments.more)
+  all.sources.clear()
   all.more_named.add(arguments.more_named)
 
   // A loop may wrap a partial in one from the same site, whose function is then among these too.

@@ -5,7 +5,11 @@ data Arguments {
   named: Map<Text, Value> = Map(),
   more: Value = Value {},        // any number of further positional ones
   more_named: Value = Value {},  // any number under names that aren't known
+  sources: List<Given> = [],     // what went into `more`, where that's known
 }
+
+// An argument, or a collection of them.
+data Given { value: Value, is_spread: Bool = false }
 
 // The argument at this position or with one of these names. It's absent if it may be left out.
 fn Arguments.get(self, position: Size?, names: [Str] = []) -> Value {
@@ -28,7 +32,16 @@ fn Tracer.unseen_arguments(self) -> Arguments { Arguments.any(@unknown("a caller
 fn Arguments.all(self) -> List<Value> { @positional + @named.values() + [@more, @more_named] }
 
 fn Arguments.push(edit self, take value: Value) {
-  if @more.things.is_empty() { @positional.push(value) } else { @more.add(value) }
+  if @more.things.is_empty() { return @positional.push(value) }
+  @more.add(value)
+  @sources.push(Given { value })
+}
+
+// The positional arguments as they were written, with what was spread still together.
+fn Arguments.as_given(self) -> List<Given> {
+  is_lost = @sources.is_empty() and not @more.things.is_empty()
+  rest = if is_lost { [Given { value: Value.of(:unknown), is_spread: true }] } else { @sources }
+  @positional.map(value => Given { value }) + rest
 }
 
 fn Tracer.arguments(edit self, at: Site, given: [Argument]) -> Arguments {
@@ -62,6 +75,7 @@ fn Tracer.spread(edit self, at: Site, value: Value, edit arguments: Arguments) {
     for position in 0..size { arguments.push(@index(at, value, integer_value(position))) }
   } else {
     arguments.more.add(@items(at, value))
+    arguments.sources.push(Given { value, is_spread: true })
   }
 }
 

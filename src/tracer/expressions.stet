@@ -55,6 +55,7 @@ fn Tracer.value_of(edit self, expression: Expression) -> Value {
     :class(spot, code, bases) => @define_class(@site(spot), code, bases)
     :decorate(spot, decorator, inner) =>
       @decorate(@site(spot), @evaluate(decorator), @evaluate(inner))
+    :await(spot, inner) => @await(@site(spot), @evaluate(inner))
     :yield(spot, item) => @yield(spot, @evaluate(item))
   }
 }

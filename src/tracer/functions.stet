@@ -114,10 +114,10 @@ fn Tracer.invoke(edit self, at: Site, function: Value, arguments: Arguments) -> 
   since = @tick()
   bindings = @bind(context, @code(code), function, arguments)
   if @code(code).kind is :generator {
-    paused = @create(context, :paused(code))
-    for (key, value) in bindings { @write(paused, key, copy value) }
-    return Value.object(paused)
+    return Value.object(@put_off(context, :paused(code), bindings))
   }
+
+  if @code(code).kind is :coroutine { return @make_coroutine(context, function, code, bindings) }
 
   cached = @field(function, :cached)
   result = if cached.things.is_empty() or cached.may_be_absent() {

@@ -41,6 +41,7 @@ fn Tracer.imply(
     result = tracer.either(site, owner.origin, [true, false], (inner, is_called) => {
       if not is_called { return Value {} }
       returned = inner.call(site, methods, Arguments { more: other })
+      if not inner.coroutines_in(returned).is_empty() { return inner.await(site, returned) }
       inner.drain(site, Arguments { positional: [returned] }).get(0)
     })
   })

@@ -35,9 +35,17 @@ fn Tracer.unpause(edit self, id: Id, stop: Stop) -> Value {
   items.influenced_by(turns.plus(@take_from(id)))
 }
 
-// What a call's frame starts with, if the call was put off in this object.
-fn Tracer.bindings_in(self, id: Id) -> Bindings {
-  @state.heap.keys(id).filter(key => key is :parent | :name(_)).map(key => (key, @read(id, key)))
+// Makes an object for a call whose body runs later.
+fn Tracer.put_off(edit self, context: Site, kind: Kind, bindings: Bindings) -> Id {
+  id = @create(context, kind)
+  for (key, value) in bindings { @write(id, key, copy value) }
+  id
+}
+
+// What the frame of such a call starts with. The objects are all from one site.
+fn Tracer.bindings_in(self, calls: Value) -> Bindings {
+  keys = @state.heap.keys(calls.objects()[0]).filter(key => key is :parent | :name(_))
+  keys.map(key => (key, @field(calls, key)))
 }
 
 fn Tracer.run_paused(edit self, take resumption: Resumption) -> Value {
@@ -47,7 +55,7 @@ fn Tracer.run_paused(edit self, take resumption: Resumption) -> Value {
   context = @below(id.site, :body(code))
   var items = Value {}
   end = @follow(@state, tracer => {
-    items = tracer.start(context, Callee { site: root, code }, tracer.bindings_in(id))
+    items = tracer.start(context, Callee { site: root, code }, tracer.bindings_in(Value.object(id)))
   })
 
   done = @resumptions.pop() else panic("each paused function takes itself off")
@@ -143,6 +151,7 @@ fn Tracer.produce(edit self, at: Site, id: Id) -> Value {
     return @index(at, whole, Value.of(:plain, @turns()))
   }
 
+  for name in ["__aiter__", "__anext__"] { _ = @imply(at, whole, name) }
   @unknown("an object's items")
 }
 
@@ -152,6 +161,8 @@ fn Tracer.drain(edit self, at: Site, arguments: Arguments) -> Arguments {
   for edit value in drained.positional {
     if value.objects().any(id => @kind(id) is :paused(_)) {
       value = @copy_items(at, :iterator, value)
+    } else if not @coroutines_in(value).is_empty() and not @is_in_coroutine() {
+      value = @await(at, value)
     } else {
       @catch_up(at, value)
     }
@@ -186,6 +197,15 @@ fn Tracer.manage(edit self, at: Site, manager: Value, target: Target?, body: [St
     if target is some(named) { @assign(named, manager) }
     if manager.things is [:object(id)] and @kind(id) is :pool(pool) {
       return @manage_pool(id, pool, body)
+    }
+
+    if manager.objects().any(id => @special(id, "__aenter__").things != [:absent]) {
+      _ = @imply(at, manager, "__aenter__")
+      return @with_cleanup(
+        at,
+        tracer => tracer.run(body),
+        tracer => { _ = tracer.imply(at, manager, "__aexit__") },
+      )
     }
 
     return @run_block(at, may_swallow, body)

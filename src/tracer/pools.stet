@@ -5,6 +5,7 @@ part of tracer
 fn Tracer.call_pool_maker(edit self, at: Site, name: Str, arguments: Arguments) -> Value? {
   match name {
     "joblib.Parallel" => @make_pool(at, Pool { caller: @joblib_caller(arguments) }, arguments)
+    "asyncio.TaskGroup" => @make_pool(at, Pool { caller: :threads, is_executor: true }, arguments)
     "joblib.parallel_backend" | "joblib.parallel_config" => {
       @joblib_jobs.add(arguments.get(1, ["n_jobs"]))
       if name.ends_with("backend") { @joblib_jobs.add(integer_value(-1)) }
@@ -96,6 +97,7 @@ fn Tracer.call_pool_member(
   arguments: Arguments,
 ) -> Value {
   if @call_pool(at, pool, id.site, name, arguments) is some(result) { return result }
+  if @call_async(at, name, arguments, group: id.site) is some(result) { return result }
   is_patient = arguments.get(0, ["wait"]).things is [:absent] | [:constant(:truth(true))]
   if name is "join" | "shutdown" and is_patient { @wait_for_pool(id) }
   @as_job(at, name, arguments, @call_unknown(at, arguments, caller: pool.caller))
@@ -147,13 +149,14 @@ fn Tracer.call_pool(
   }
 }
 
-// A library's function is only worth following if it's given a generator.
+// A library's function is only worth following if it's given a generator or a coroutine.
 fn Tracer.is_task(self, pool: Pool, function: Value, arguments: Arguments) -> Bool {
   is_callable_object = function.objects()
     .any(id => @kind(id) is :class(_) or @special(id, "__call__").things != [:absent])
   not @callables_in(function).things.is_empty()
     or (pool.caller is :threads and is_callable_object)
     or not @generators_under(arguments).is_empty()
+    or @has_awaitable(arguments, kind => kind is :coroutine(_))
 }
 
 // Whether a map's tasks may all go to a process together.

@@ -76,5 +76,12 @@ fn Tracer.may_have_function(self, arguments: Arguments) -> Bool {
 // The result of a library's function or method. If that starts a task, it can be polled like any.
 fn Tracer.as_job(edit self, at: Site, name: Str, arguments: Arguments, result: Value) -> Value {
   if not catalog.returns_job(name) or not @may_have_function(arguments) { return result }
-  Value.of(:object(@new_task(@below(at, :role("job")), :threads, none)), result.origin)
+  @new_job(at, [], result.origin)
+}
+
+// A task that runs none of the user's code itself, and finishes after those that it needs.
+fn Tracer.new_job(edit self, at: Site, take needs: List<Id>, origin: Origin) -> Value {
+  job = @new_task(@below(at, :role("job")), :threads, none)
+  @launches[job.site].needs = needs
+  Value.of(:object(job), origin)
 }

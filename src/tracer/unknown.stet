@@ -63,7 +63,10 @@ fn Tracer.call_unknown(
   drawn = @draw_for_library(at, arguments, default)
   for value in arguments.all() { @give_away(at, value) }
   @give_away(at, @call_back_all(at, arguments, caller))
-  @unknown(@trace.places[at].text).influenced_by(drawn)
+
+  // A library may wrap a coroutine in one of its own, which runs it wherever that's awaited.
+  wrapped = Value.objects_of(arguments.positional.flat_map(value => @coroutines_in(value)))
+  @unknown(@trace.places[at].text).influenced_by(drawn).plus(wrapped)
 }
 
 // Notes what a library now has hold of, and so may hand back as an unknown value.
@@ -98,6 +101,7 @@ fn Tracer.call_unknown_member(
   arguments: Arguments,
 ) -> Value {
   if @call_pool(at, guess_pool(owner), none, name, arguments) is some(result) { return result }
+  if @call_async(at, name, arguments) is some(result) { return result }
   if catalog.pool(name) is some(pool) { return @make_pool(at, pool, arguments) }
 
   // A Manager and a context have multiprocessing's own queues and events.

@@ -14,8 +14,62 @@ fn Tracer.leave_running(edit self, task: Id) {
   @set_unfinished(tasks)
 }
 
-fn Tracer.wait_for_sites(edit self, sites: Set<Site>) {
-  @set_unfinished(@unfinished().filter(task => not sites.has(task.site)))
+fn all_from(sites: Set<Site>) -> List<Id> {
+  sites.keys().flat_map(site => [Id { site }, Id { site, is_older: true }])
+}
+
+// These tasks, and those that they wait for. An older Id means all that it stands for.
+fn Tracer.with_needs(self, tasks: [Id]) -> Set<Id> {
+  var found = Set<Id>(), pending = copy tasks
+  while pending.pop() is some(task) {
+    if not found.add(task) { continue }
+    Launch { needs, depth, loop_site, .. } = @launches[task.site]
+    for needed in needs {
+      pending.push(needed)
+
+      // If each turn makes both, the earlier turns' tasks needed theirs.
+      other = @launches[needed.site]
+      if task.is_older and other.depth == depth and other.loop_site == loop_site {
+        pending.push(Id { ..needed, is_older: true })
+      }
+    }
+  }
+
+  found
+}
+
+fn Tracer.wait_for(edit self, tasks: [Id]) {
+  finished = @with_needs(tasks)
+  @set_unfinished(@unfinished().filter(task => not finished.has(task)))
+}
+
+fn Tracer.wait_for_sites(edit self, sites: Set<Site>) { @wait_for(all_from(sites)) }
+
+// The tasks that a value surely is, or surely holds.
+fn Tracer.sure_tasks(self, value: Value) -> List<Id> {
+  if value.things is [:object(id)] and @kind(id) is :task {
+    return if id.is_older { [] } else { [id] }
+  }
+
+  all_from(@tasks_in(value))
+}
+
+// A task that's cancelled has got as far as the timing let it.
+fn Tracer.cancel(edit self, tasks: [Id]) {
+  for task in @with_needs(tasks).keys().filter(task => @unfinished().has(task)) {
+    for id in @state.heap.ids() {
+      if @kind(id) is :generator(_) and @state.heap.read(id, :users(true)).objects().has(task) {
+        @interfere(@launches[task.site].call, :own(id), "a task that may have been cancelled")
+      }
+    }
+
+    for (site, key), writers in copy @writers {
+      if not writers.has(task.site) { continue }
+      for id in @live_ids(site) {
+        @write(id, key, @state.heap.read(id, key).influenced_by(@race_with(task)))
+      }
+    }
+  }
 }
 
 fn Tracer.wait_for_pool(edit self, pool: Id) {
@@ -36,10 +90,8 @@ fn Tracer.waits_for(self, task: Site, name: Str, arguments: Arguments) -> Bool {
 }
 
 fn Tracer.call_task(edit self, at: Site, task: Id, name: Str, arguments: Arguments) -> Value {
-  if @waits_for(task.site, name, arguments) and not task.is_older {
-    @set_unfinished(@unfinished().filter(other => other != task))
-  }
-
+  if name == "cancel" { @cancel([task]) }
+  if @waits_for(task.site, name, arguments) and not task.is_older { @wait_for([task]) }
   @call_unknown_member(at, Origin {}, name, arguments)
 }
 
@@ -88,6 +140,10 @@ fn Tracer.call_waiter(edit self, at: Site, name: Str, arguments: Arguments) -> V
     }
   }
 
+  @as_completed(at, result, tasks)
+}
+
+fn Tracer.as_completed(edit self, at: Site, result: Value, tasks: Set<Site>) -> Value {
   size = Value.of(:plain, copy result.origin)
   completed =
     @collection_of(at, :collection(:sequence), result.influenced_by(Origin.of(:race(at))), size)

@@ -9,6 +9,10 @@ data Launch {
   loop_site: Site?,                 // the innermost loop around it
   depth: Size,                      // how many guards it's under
   libraries: Set<Library> = Set(),  // the shared generators that they use
+  // the tasks that have finished once one of these has. An older Id is all of its site's
+  needs: List<Id> = [],
+  is_async: Bool = false,   // an event loop runs them
+  may_pause: Bool = false,  // they await something other than the user's coroutines
 }
 
 // A task whose code is running, with what it has touched that it didn't make.

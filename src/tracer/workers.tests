@@ -817,3 +817,21 @@ test "dask's tasks that share a generator can't be vouched for" {
     dask.compute(*[run(t) for t in range(8)])
     `)
 }
+
+test "a coroutine that a library gets hold of is a plain call, unless it may become a task" {
+  (launch, verdict) = each(
+    ("mystery(run)", "repeatable"),
+    ("mystery().run(run())", "repeatable"),
+    ("mystery([run()])", "repeatable"),
+    ("async def main(): await mystery(run()) ;; asyncio.run(main())", "repeatable"),
+    ("await asyncio.gather(*mystery([run() for t in range(4)]))", "unknown"),
+    (
+      "async def main(): await asyncio.gather(lab.run(run()), lab.run(run())) ;; asyncio.run(main())",
+      "unknown",
+    ),
+    ("for t in range(4): ThreadPoolExecutor().submit(asyncio.run, run())", "unknown"),
+  )
+
+  code = script("async def run(): task(1) ;; {launch}", "", "rng.random()")
+  expect (code, annotated(code).contains("task(x): rng.random()  # {verdict}\n")) == (code, true)
+}
