@@ -5,8 +5,6 @@
   `else: seed(2)`, is repeatable. So is a loop that a queue, or `os.listdir`
   ends, which is against rules 4 and 6. To doubt them all would also flag every draw
   in a loop over a library's data, such as `for batch in loader`.
-- **Do `asyncio` and `dask` tasks count as workers?** They're followed as plain calls, so tasks that share a
-  generator look repeatable in whatever order they run. That's against rule 6 if they count.
 - **Where does a scikit-learn model draw?** It's taken to be where it's made, and not at `fit`, so a seeding
   between the two is misjudged. To do better, library objects would have to be told apart.
 - **Is it an optional step if an option only changes how much is drawn?** `rand(1000 if big else 10)` isn't
@@ -61,7 +59,7 @@
   it's given there and then, and to leave the data that it's given and the shared generators alone.
   Its own draws are listed only if src/catalog.stet knows of them. Its results are unknown, and so is
   any parameter of a function that it calls, default or no. `fire.Fire` and `typer.run` pass options.
-- A library's decorator is taken to leave its function as it is, unless it's Numba's. Compiled code has
+- A library's decorator is taken to leave its function as it is, unless it's Numba's or dask's. Compiled code has
   shared generators that only compiled code can seed, and they're unknown from a `prange` on.
 - `exec`, `eval`, `os.fork`, and a library function with "seed" in its name that isn't known, make the shared
   generators unknown. So does running in a worker, until the worker seeds them, and seeding them in a thread.
@@ -78,6 +76,8 @@
   a list waits for them all. The tasks that one line starts count as one batch.
 - `asyncio`'s tasks count as threads', from the `gather`, `create_task`, `ensure_future`, `wait` or `as_completed`
   that hands them over. They've finished once they're awaited, or their `TaskGroup` or `asyncio.run` has ended.
+- So do `dask.delayed`'s, whatever the scheduler, from the call of the delayed function. They've finished once
+  they're computed, or a task that was given them is. One that's seen to be computed twice never finishes.
 - A task that's cancelled, as by the end of `asyncio.run` while it may be paused, leaves the generators and the
   variables that it changes unknown. Its own draws are judged as if it had run on, as a daemon thread's are.
 - A seed or a generator is unknown if it's read from a variable that others write while a thread runs,

@@ -60,6 +60,8 @@ pub fn returns_job(name: Str) -> Bool {
       | "apply_async" | "map_async" | "starmap_async"
 }
 
+pub fn is_dask_delayed(name: Str) -> Bool { name is "dask.delayed" | "dask.delayed.delayed" }
+
 // Whether a class is one of the standard library's queues or events.
 pub fn is_channel(name: Str) -> Bool {
   name.trim_prefix("torch.").cut('.').0 is "queue" | "threading" | "multiprocessing" | "asyncio"

@@ -36,7 +36,8 @@ pub type Wrapper =
   | factory
   | super
   | partial
-  | delayed
+  | delayed  // by joblib
+  | dask
   | compiled
   | lazy  // a function that an iterator calls as it's read
 
@@ -53,7 +54,8 @@ pub type Key =
   | deferred  // the code that runs as an iterator is read
   | starred   // the libraries that a module has imported everything from
   | setter
-  | task  // what a Thread of the script's own has started
+  | computed  // dask has run this task, or those in this collection
+  | task      // what a Thread of the script's own has started
   // the tasks that have changed a generator's state, or have only read it
   | users(is_changing: Bool)
   | name(Text)  // a variable, an attribute, or a dict's entry

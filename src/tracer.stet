@@ -21,6 +21,7 @@ part tracer/copies
 part tracer/unknown
 part tracer/callbacks
 part tracer/pools
+part tracer/dask
 part tracer/workers
 part tracer/sharing
 part tracer/dealing
@@ -184,6 +185,7 @@ data Hindsight {
   starts_unknown: Bool = false,  // asyncio is handed something that may be one of them
   callers: Map<Site, Caller> = Map(),  // who runs each call that joblib.delayed makes
   doubted: Map<Site, Set<Site>> = Map(),  // the generators that each task shares or inherits
+  recomputed: Set<Site> = Set(),  // dask's tasks that may run again after they've finished
   sent_late: Set<(Site, Site)> = Set(),  // a task, and a generator that changes before it's sent
   unsteady: Set<(Site, Site, Key)> = Set(),  // a thread, and a slot that's written as it runs
 }

@@ -3,7 +3,7 @@ part of tracer
 
 fn Tracer.callables_in(self, value: Value) -> Value {
   things = value.things.filter(thing => match thing {
-    :object(id) => @kind(id) is :function(_) | :wrapper(:partial | :compiled)
+    :object(id) => @kind(id) is :function(_) | :wrapper(:partial | :compiled | :dask)
     :method(_, _) => true
     :member(id, _) => @kind(id) is :generator(_)
     :library(name) => catalog.role(name) is :draws(_) | :seeds(_) | :makes_generator

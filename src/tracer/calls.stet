@@ -145,6 +145,7 @@ fn Tracer.call_target(edit self, at: Site, callee: Value, arguments: Arguments) 
       :function(_) => @invoke(at, callee, arguments)
       :class(_) => @instantiate(at, callee, arguments)
       :wrapper(:partial | :delayed) => @call_partial(at, callee, arguments)
+      :wrapper(:dask) => @call_delayed(at, callee, arguments)
       :wrapper(:compiled) => @call_compiled(at, callee, arguments)
       :instance => @call_instance(at, callee, arguments)
       :pool(pool) => @call_parallel(at, pool, arguments)
@@ -165,6 +166,10 @@ fn Tracer.call_target(edit self, at: Site, callee: Value, arguments: Arguments) 
     :member(_, name) => {
       owners = callee.references()
       if @hindsight.has_workers { @note_wait(at, callee, name, arguments) }
+      if name == "compute" and owners is [task] and @kind(task) is :task {
+        @compute([Value.object(task)])
+      }
+
       if @kind(owners[0]) is :generator(_) {
         @trace.picks.get_or_insert(at, Origin {}).add(callee.origin)
       }
@@ -205,6 +210,7 @@ fn Tracer.call_member(
       @write(id, :setter, arguments.get(0))
       Value.object(id)
     }
+    :wrapper(:dask) => @call_unknown_member(at, pick, name, arguments)
     :pool(pool) => @call_pool_member(at, id, pool, name, arguments)
     :task => @call_task(at, id, name, arguments)
     :instance if @is_thread_method(id, name) => @call_thread(at, id, pick, name, arguments)

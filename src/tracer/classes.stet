@@ -95,7 +95,8 @@ fn Tracer.bind_member(self, receiver: Id, member: Value, edit lookup: Lookup) {
     }
 
     match @kind(id) {
-      :function(_) if is_instance => lookup.found.add(Value.of(:method(receiver, id)))
+      :function(_) | :wrapper(:dask) if is_instance =>
+        lookup.found.add(Value.of(:method(receiver, id)))
       :wrapper(:property) if is_instance =>
         lookup.calls.add(methods_of(receiver, @read(id, :wrapped)))
       :wrapper(:static_method) => lookup.found.add(@read(id, :wrapped))
@@ -297,7 +298,8 @@ fn Tracer.wrap(edit self, at: Site, wrapper: Wrapper, inner: Value) -> Value {
   Value.object(id)
 }
 
-// A library's decorator is taken to leave the function as it is, unless it's Python's or Numba's.
+// A library's decorator is taken to leave the function as it is, unless it's Python's, Numba's or
+// dask's.
 fn Tracer.decorate(edit self, at: Site, decorator: Value, inner: Value) -> Value {
   // click passes each option to the parameter of the same name.
   if decorator.things is [:object(id)] and @kind(id) is :parser {
@@ -306,7 +308,7 @@ fn Tracer.decorate(edit self, at: Site, decorator: Value, inner: Value) -> Value
   }
 
   is_followed = decorator.things.all(thing => match thing {
-    :library(name) if catalog.is_compiler(name) => true
+    :library(name) if catalog.is_compiler(name) or catalog.is_dask_delayed(name) => true
     :library(name) => name is "builtins.property" | "builtins.staticmethod" | "builtins.classmethod"
       | "functools.cache" | "functools.lru_cache" | "functools.cached_property"
     :object(_) | :method(_, _) | :member(_, _) => true

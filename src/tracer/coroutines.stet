@@ -77,9 +77,8 @@ fn Tracer.await(edit self, at: Site, value: Value) -> Value {
 fn Tracer.await_other(edit self, at: Site, value: Value) -> Value {
   if @tasks.last() is some(task) { @launches[task.id.site].may_pause = true }
   _ = @imply(at, value, "__await__")
-  if not value.objects().any(id => @kind(id) is :task) { return value }
   @wait_for(@sure_tasks(value))
-  Value { origin: value.origin }.plus(@unknown(@trace.places[at].text))
+  @result_of(at, value)
 }
 
 // The function that an event loop's task is taken to call, with its coroutine.

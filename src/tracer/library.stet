@@ -34,6 +34,7 @@ fn Tracer.call_library(edit self, at: Site, name: Str, arguments: Arguments) -> 
   if @call_pool_maker(at, name, arguments) is some(result) { return result }
   if @make_channel(at, name, arguments) is some(result) { return result }
   if @call_async(at, name, arguments) is some(result) { return result }
+  if @call_dask(at, name, arguments) is some(result) { return result }
   if @call_waiter(at, name, arguments) is some(result) { return result }
   if @call_builtin(at, name, arguments) is some(result) {
     return if catalog.is_view(name) { @view_of(at, arguments.positional, result) } else { result }

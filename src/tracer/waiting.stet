@@ -39,7 +39,8 @@ fn Tracer.with_needs(self, tasks: [Id]) -> Set<Id> {
 }
 
 fn Tracer.wait_for(edit self, tasks: [Id]) {
-  finished = @with_needs(tasks)
+  var finished = @with_needs(tasks)
+  finished.retain(task => not @hindsight.recomputed.has(task.site))
   @set_unfinished(@unfinished().filter(task => not finished.has(task)))
 }
 
@@ -52,6 +53,13 @@ fn Tracer.sure_tasks(self, value: Value) -> List<Id> {
   }
 
   all_from(@tasks_in(value))
+}
+
+// A value with each task that it may be replaced by that task's result, which isn't followed.
+fn Tracer.result_of(self, at: Site, value: Value) -> Value {
+  others = value.things.filter(thing => not (thing is :object(id) and @kind(id) is :task))
+  if others.size == value.things.size { return value }
+  Value { things: others, origin: copy value.origin }.plus(@unknown(@trace.places[at].text))
 }
 
 // A task that's cancelled has got as far as the timing let it.
@@ -86,7 +94,9 @@ fn is_full_wait(name: Str, arguments: Arguments) -> Bool {
 
 // Once a Process has started, nothing that the script does can reach it.
 fn Tracer.waits_for(self, task: Site, name: Str, arguments: Arguments) -> Bool {
-  is_full_wait(name, arguments) or (name == "start" and @launches[task].caller is :process)
+  is_full_wait(name, arguments)
+    or name == "compute"
+    or (name == "start" and @launches[task].caller is :process)
 }
 
 fn Tracer.call_task(edit self, at: Site, task: Id, name: Str, arguments: Arguments) -> Value {
