@@ -9,9 +9,9 @@ import itertools
 import runs
 
 BINARY = "add sub mul matmul truediv floordiv mod pow lshift rshift and or xor".split()
-OTHER = "neg pos invert abs lt le gt ge eq ne bool len contains iter getitem setitem delitem format str repr int float hash"
+OTHER = "neg pos invert abs lt le gt ge eq ne bool len contains iter getitem setitem delitem format str repr int float hash index"
 METHODS = [f"__{kind}{name}__" for name in BINARY for kind in ["", "r", "i"]] + [f"__{name}__" for name in OTHER.split()]
-RESULTS = dict(getitem="1", bool="True", len="1", iter="iter([1])", format="''", str="''", repr="''", int="1", float="1.0", hash="1")
+RESULTS = dict(getitem="1", bool="True", len="1", iter="iter([1])", format="''", str="''", repr="''", int="1", float="1.0", hash="1", index="0")
 
 USES = [
     *(use.replace("?", sign) for sign in "+ - * @ / // % ** << >> & | ^".split() for use in ["x ? 1", "1 ? x", "x ?= 1"]),
@@ -19,6 +19,7 @@ USES = [
     "-x", "+x", "~x", "not x", "x and 1", "x or 1", "1 if x else 2", "if x: pass", "while x: break", "assert x",
     "1 in x", "1 not in x", "x in [1]", "1 in [x]", "[x] == [1]", "0 < 1 < x", "n = 1 ;; n += x", "1 + 2 - x",
     "x[1]", "x[1:]", "x[1] = 1", "x[1:] = []", "del x[1]", "f'{x}'", "f'{x!r}'", "f'{[x]}'", "'%s' % x",
+    "[1][x]", "[1][x:]", "[1] * x", "x in {1}", "(x, 1) in {1}", "d = {} ;; d[x] = 1", "del [1][x]",
     "match x: ;;  case 1: pass", "match x: ;;  case 1 | 2: pass", "(Quiet() + 1) * 2", "Quiet() + 1 - 2", "q = Quiet() ;; q += 1 ;; -q",
     "abs(x)", "len(x)", "bool(x)", "int(x)", "float(x)", "str(x)", "repr(x)", "format(x)", "hash(x)", "pow(x, 2)",
     "print(x, file=io.StringIO())", "sum([x])", "sorted([x, x])", "max(x, x)", "any([x])", "operator.add(x, 1)", "operator.neg(x)",
