@@ -66,8 +66,8 @@
 - Code that's run by `exec` or `eval` isn't followed, so what it stores or does to my own generators isn't seen.
 - An operator, a test or a built-in such as `len`, `sum` or `print` may call my special methods, such as
   `__add__` or `__bool__`. A seeding there can spoil later draws, but vouches for none. The method's own draws
-  are judged as those of a function that no call is found for. `__getattr__`, a key's `__hash__` and a
-  metaclass's methods aren't followed where they're used.
+  are judged as those of a function that no call is found for. `__getattr__` and a metaclass's methods
+  aren't followed where they're used, and nor are those of an object that a library hands back.
 - A generator of mine is unknown in a thread if another thread's task uses it, at any time, or if I use it
   before the task has finished. My later draws from it are unknown until I seed it after they finish.
   One that a process inherits is unknown there until the task seeds it, and mine is left as it was.

@@ -339,7 +339,8 @@ pub fn stand_ins(method: Str) -> List<Text> {
     "__contains__" => ["__iter__", "__next__", "__getitem__"]
     "__format__" | "__str__" => ["__str__", "__repr__"]
     "__rmod__" => ["__str__", "__repr__", "__int__", "__float__", "__index__"]  // "%s" % x
-    "__int__" | "__float__" => ["__index__"]
+    "__int__" | "__float__" | "__mul__" | "__rmul__" => ["__index__"]
+    "<key>" => ["__hash__", "__eq__", "__index__"]  // which stands for any use as a key or an index
     else => if method.strip_prefix("__i") is some(rest) { ["__{rest}"] } else { [] }  // x += 1
   }
 }
@@ -350,7 +351,7 @@ pub fn passed_to_items(method: Str) -> List<Text> {
     "__eq__" | "__ne__" | "__contains__" => ["__eq__"]
     "__lt__" | "__le__" | "__gt__" | "__ge__" => ["__eq__", method]
     "__format__" | "__str__" | "__repr__" => ["__repr__"]
-    "__rmod__" => stand_ins(method)
+    "__rmod__" | "<key>" => stand_ins(method)
     else => []
   }
 }

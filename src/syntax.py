@@ -24,7 +24,7 @@ UNARY = {ast.USub: "__neg__", ast.UAdd: "__pos__", ast.Invert: "__invert__"}
 COMPARISONS = {
     ast.Lt: ("__lt__", "__gt__"), ast.LtE: ("__le__", "__ge__"), ast.Gt: ("__gt__", "__lt__"), ast.GtE: ("__ge__", "__le__"),
     ast.Eq: ("__eq__", "__eq__"), ast.NotEq: ("__ne__", "__ne__"), ast.Is: (None, None), ast.IsNot: (None, None),
-    ast.In: ("__eq__", "__contains__"), ast.NotIn: ("__eq__", "__contains__"),
+    ast.In: ("<key>", "__contains__"), ast.NotIn: ("<key>", "__contains__"),
 }
 CONVERSIONS = {-1: "__format__", ord("s"): "__str__", ord("r"): "__repr__", ord("a"): "__repr__"}
 

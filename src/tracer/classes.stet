@@ -370,6 +370,7 @@ fn Tracer.call_reflection(edit self, at: Site, name: Str, arguments: Arguments) 
     }
     "<del>" => {
       _ = @imply(at, first, "__delitem__", second)
+      _ = @imply(at, second, "<key>")
       @call_method(at, first, "pop", Arguments { positional: [second] })
     }
     "globals" => Value.object(@modules[@running.module])

@@ -23,11 +23,12 @@ fn Tracer.value_of(edit self, expression: Expression) -> Value {
       @attribute(@site(spot), value, name, is_called: false)
     }
     :call(spot, callee, arguments) => @evaluate_call(@site(spot), callee, arguments)
-    :index(spot, owner, key) => @index(@site(spot), @evaluate(owner), @evaluate(key))
+    :index(spot, owner, key) =>
+      @index(@site(spot), @evaluate(owner), @evaluate_key(@site(spot), key))
     :slice(spot, owner, bounds) => {
       whole = @evaluate(owner)
       at = @site(spot)
-      part = @operate(at, :repetition, [whole] + bounds.map(bound => @evaluate(bound)))
+      part = @operate(at, :repetition, [whole] + bounds.map(bound => @evaluate_key(at, bound)))
       part.plus(@imply(at, whole, "__getitem__"))
     }
     :operation(spot, operator, operands) => @evaluate_operation(@site(spot), operator, operands)

@@ -74,6 +74,12 @@ fn Tracer.evaluate_operation(
   @operate(at, operator, values).plus(implied)
 }
 
+fn Tracer.evaluate_key(edit self, at: Site, key: Expression) -> Value {
+  value = @evaluate(key)
+  _ = @imply(at, value, "<key>")
+  value
+}
+
 // Follows the special methods that one of Python's own functions calls.
 fn Tracer.imply_by(edit self, at: Site, function: Str, arguments: Arguments) -> Value {
   if @instantiated.is_empty() { return Value {} }

@@ -55,7 +55,8 @@ fn Tracer.run_one(edit self, statement: Statement) {
 fn Tracer.assign(edit self, target: Target, value: Value) {
   match target {
     :variable(variable) => @set_variable(variable, value)
-    :index(spot, owner, key) => @set_index(@site(spot), @evaluate(owner), @evaluate(key), value)
+    :index(spot, owner, key) =>
+      @set_index(@site(spot), @evaluate(owner), @evaluate_key(@site(spot), key), value)
     :unpack(spot, targets, starred) => @unpack(@site(spot), targets, starred, value)
     :attribute(spot, owner, name) => @set_attribute(@site(spot), @evaluate(owner), name, value)
   }
