@@ -1,31 +1,25 @@
 # Notes
 
 ## Open questions
-- **Should a test that can't be read make the draws under it unknown?** `if mystery(): seed(1)`, with
-  `else: seed(2)`, is repeatable. So is a loop that a queue, or `os.listdir`
-  ends, which is against rules 4 and 6. To doubt them all would also flag every draw
-  in a loop over a library's data, such as `for batch in loader`.
-- **Where does a scikit-learn model draw?** It's taken to be where it's made, and not at `fit`, so a seeding
-  between the two is misjudged. To do better, library objects would have to be told apart.
-- **Is it an optional step if an option only changes how much is drawn?** `rand(1000 if big else 10)` isn't
-  reported, nor are two arms that call one helper with other sizes, though later draws shift.
-- **Is "can't tell" enough for copies that a process inherits?** If tasks get them from a global list,
-  their draws are unknown and the copies aren't reported, which falls short of rule 8. So does a sliced
-  or reordered list that a `chunksize` may send in one chunk, since those trials may differ.
-- **Do trials repeat if they start alike, but I draw more from some than from others?** They're reported,
-  since they go through the same numbers, though what they end up printing may differ.
+- **Should a cancelled task's own draws be unknown?** A task that draws in a loop until `cancel()` or the end
+  of `asyncio.run` stops it gets the same numbers in every run, but not as many. Those draws are called
+  repeatable, as a daemon thread's are, and only what comes after is doubted. That's against rule 6 if the
+  count matters. To doubt them would also flag sound tasks whose `gather` is inside a `try`.
 
 ## Rules that must always hold
 1. A draw is called repeatable only if its generator is seeded from fixed or user-supplied values
    on every path.
 2. Seeding one generator never vouches for another.
 3. A seed that varies with the trial number is never reported as repeating.
-4. What the tracer can't follow is called unknown, and never repeatable.
+4. What the tracer can't follow is called unknown, and never repeatable. But a test that can't be read is
+   taken to go the same way in every run, unless the clock, a draw or the workers are seen to decide it.
 5. My script is only read. It's never run, and no file is changed.
 6. A draw whose numbers depend on how the workers happen to be scheduled is never called repeatable.
-7. Trials that get different numbers, from copies or otherwise, are never reported as repeating.
+7. Trials that get different numbers, from copies or otherwise, are never reported as repeating. Trials
+   that start alike do repeat, however much each of them draws.
 8. Copies that I leave untouched are reported alike, whether my own loop or a worker process draws
-   from them.
+   from them. But "can't tell" is enough for copies that a process inherits, and copies that a `chunksize`
+   may send in one chunk go unreported, since those trials may differ.
 
 ## Other rules that a user would notice
 - If loops around a seed have the word "trial" in their header, those count the trials. Otherwise any
@@ -51,6 +45,8 @@
   An array's length is taken to depend on all that its contents do.
 - A step is optional if an option, a switch, a question about the machine, or a file or unknown value
   that's the same on each turn decides it. One that a draw or a race decides is part of the algorithm.
+  To change only how much is drawn, as `rand(1000 if big else 10)` does, isn't an optional step.
+- A scikit-learn model draws where it's made, and not at `fit`.
 - A list's entries are known to be one seed if they're all one constant, or all one value that was set
   outside any loop, such as `args.seed`. Otherwise a seed that's taken from it "changes with the loop".
 - A seeding that only some turns reach, as under `if trial == 0`, isn't reported as repeating. Nor are
