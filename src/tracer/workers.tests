@@ -835,3 +835,10 @@ test "a coroutine that a library gets hold of is a plain call, unless it may bec
   code = script("async def run(): task(1) ;; {launch}", "", "rng.random()")
   expect (code, annotated(code).contains("task(x): rng.random()  # {verdict}\n")) == (code, true)
 }
+
+test "threads that read their generator from the loop's variable may get the same one" {
+  (closure, wanted) =
+    each(("lambda: task(g)", "can't tell"), ("lambda g=g: task(g)", "same seed in a loop"))
+  launch = "for g in [Random(t) for t in range(4)]: ThreadPoolExecutor().submit({closure})"
+  expect same_seed_labels(script(launch, "", "x.seed(1); x.random()")) == wanted
+}
