@@ -114,8 +114,9 @@ fn Tracer.is_shared_by_thread(edit self, at: Site, stream: Stream) -> Bool {
     return true
   }
 
-  // Turns that each pick a generator may pick the same one, as `rngs[i % 2]` does.
-  loop_site is not none and @doubted_by(task.id).has(stream)
+  // Turns that each pick a generator may pick the same one, as `rngs[i % 2]` does, or a
+  // variable that's read late.
+  loop_site is not none and (@doubted_by(task.id).has(stream) or pick.has_race())
 }
 
 // To seed a generator does no good while another thread may use it.
