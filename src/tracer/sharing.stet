@@ -99,8 +99,9 @@ fn Tracer.before_reading(edit self, stream: Stream, is_changing: Bool) {
   }
 }
 
-// Whether this seeding runs in a thread, on a generator that other threads like it may have too.
-fn Tracer.is_shared_by_thread(edit self, at: Site, stream: Stream) -> Bool {
+// Notes a seeding that a thread makes. Returns whether other threads like it may have that
+// generator too.
+fn Tracer.note_thread_seeding(edit self, at: Site, stream: Stream) -> Bool {
   task = @tasks.last_where(open => open.caller is not :in_turn) else return false
   if task.caller is not :threads { return false }
   if stream is :shared(_) { return true }
@@ -122,7 +123,7 @@ fn Tracer.is_shared_by_thread(edit self, at: Site, stream: Stream) -> Bool {
 // To seed a generator does no good while another thread may use it.
 fn Tracer.after_seeding(edit self, at: Site, stream: Stream) {
   rival = @note_use(stream, is_changing: true)
-  if @is_shared_by_thread(at, stream) or (stream is :shared(_) and rival is not none) {
+  if @note_thread_seeding(at, stream) or (stream is :shared(_) and rival is not none) {
     @trace.contested.add(at)
   }
 
