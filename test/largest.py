@@ -89,6 +89,28 @@ expect(
     1, "50 draws: 50 repeatable, 0 unknown, 0 not repeatable. 100 findings.",
 )
 
+# 750 lines: 50 studies, each with asyncio's and dask's tasks, an operator and a chain of lazy maps.
+study = """
+class Vector{0}:
+    def __add__(self, other): return Vector{0}()
+async def shared{0}(rng):
+    return rng.random()
+async def own{0}(rng):
+    return rng.random()
+async def study{0}(rng):
+    await asyncio.gather(*[shared{0}(rng) for trial in range(4)])
+    await asyncio.gather(*[own{0}(random.Random(trial)) for trial in range(4)])
+    dask.compute([dask.delayed(lambda n: random.Random(n).random())(trial) for trial in range(4)])
+    rng.seed(1)
+    xs = map(lambda n: rng.random(), range(4))
+    for x in {1}: Vector{0}() + x + x
+asyncio.run(study{0}(random.Random({0})))
+"""
+expect(
+    "import asyncio, dask, random" + "".join(study.format(n, "map(lambda x: x, " * 4 + "xs" + ")" * 4) for n in range(50)),
+    1, "200 draws: 150 repeatable, 50 unknown, 0 not repeatable. 50 findings.",
+)
+
 # Calls that go deeper than Python allows, each inside several blocks.
 level = "def f{1}():\n if g():\n  with a:\n   try:\n    if h(): return [1 + f{0}()]\n   except E: pass\n"
 expect(
