@@ -1,10 +1,9 @@
 # Notes
 
 ## Open questions
-- **Should a cancelled task's own draws be unknown?** A task that draws in a loop until `cancel()` or the end
-  of `asyncio.run` stops it gets the same numbers in every run, but not as many. Those draws are called
-  repeatable, as a daemon thread's are, and only what comes after is doubted. That's against rule 6 if the
-  count matters. To doubt them would also flag sound tasks whose `gather` is inside a `try`.
+- **Should a test that an unstable order decides spoil the draws under it?** In `if files[0] == "a": draw()`,
+  the order decides whether the draw happens, and so what later ones get. Rule 9 would doubt them, but rule 4
+  takes such a test to go the same way in every run. The ticket lists no such draw, so rule 4 is kept.
 
 ## Rules that must always hold
 1. A draw is called repeatable only if its generator is seeded from fixed or user-supplied values
@@ -20,6 +19,9 @@
 8. Copies that I leave untouched are reported alike, whether my own loop or a worker process draws
    from them. But "can't tell" is enough for copies that a process inherits, and copies that a `chunksize`
    may send in one chunk go unreported, since those trials may differ.
+9. If an unstable order can change what a draw picks, or which item gets its numbers, that draw is never
+   called repeatable.
+10. Data that I've plainly sorted, whole, is never blamed for its order.
 
 ## Other rules that a user would notice
 - If loops around a seed have the word "trial" in their header, those count the trials. Otherwise any
@@ -43,6 +45,15 @@
 - A draw is left to chance, with its generator's later ones, if its count, its range or the length of what
   it picks from is. Its mean, scale and weights don't matter, nor does the data that a library is given.
   An array's length is taken to depend on all that its contents do.
+- A set, a folder's listing and results in the order that workers finish have an unstable order, and so has
+  whatever is built from one in order. A set that's seen to hold only numbers, written out or from `range`, is
+  stable, and so is what a difference leaves of it. Setting `PYTHONHASHSEED` in the script changes nothing.
+- An unstable order spoils a draw that picks from it, shuffles it, splits it or takes its weights from it, and
+  one whose result indexes it. The generator's later draws are judged as before.
+- It also spoils a draw in a loop over it, and the generator's later ones until that's seeded again, unless
+  the turn first seeds the generator with a seed that the order can't change.
+- A spoiled draw's result counts as any unrepeatable draw's does. A draw that's unknown or not repeatable
+  for another reason keeps that verdict and that finding alone.
 - A step is optional if an option, a switch, a question about the machine, or a file or unknown value
   that's the same on each turn decides it. One that a draw or a race decides is part of the algorithm.
   To change only how much is drawn, as `rand(1000 if big else 10)` does, isn't an optional step.
@@ -75,7 +86,8 @@
 - So do `dask.delayed`'s, whatever the scheduler, from the call of the delayed function. They've finished once
   they're computed, or a task that was given them is. One that's seen to be computed twice never finishes.
 - A task that's cancelled, as by the end of `asyncio.run` while it may be paused, leaves the generators and the
-  variables that it changes unknown. Its own draws are judged as if it had run on, as a daemon thread's are.
+  variables that it changes unknown. Its own draws are judged as if it had run on, as a daemon thread's are, so
+  they can be repeatable however many it got to.
 - A seed or a generator is unknown if it's read from a variable that others write while a thread runs,
   or that a pool's earlier task may have left in its process. So is a draw if such a variable, the order
   of `as_completed` or a task's `done()` decides whether it happens, and so are its generator's later
