@@ -12,6 +12,7 @@ pub table Kind       | label: Str {
   sometimes_unseeded | "not always seeded"
   unrepeatable_seed  | "unrepeatable seed"
   left_to_chance     | "left to chance"
+  unstable_order     | "unstable order"
   shift              | "optional step shifts later draws"
   repeated_seed      | "same seed in a loop"
   cut_short          | "trace cut short"
@@ -32,12 +33,12 @@ pub fn source(trace: Trace, mark: Mark) -> Text? {
     :unknown(code) => "{shortened(code)}, which can't be followed"
     :race(_) => "the order in which the workers run, which can't be followed"
     :draw(site) => "the generator used at {trace.location(site)}"
-    :turn(_) => none
+    :turn(_) | :order(_) => none
   }
 }
 
 fn blamed(trace: Trace, mark: Mark) -> Text {
-  source(trace, mark) else panic("a loop's turn is never what's wrong with a seed")
+  source(trace, mark) else panic("a turn is never to blame, and an order has its own finding")
 }
 
 const max_code_chars = 48
@@ -91,6 +92,10 @@ fn explain(trace: Trace, draw: Draw, cause: Cause) -> (Kind, Text) {
     :amount(sized, mark) => (
       if draw.verdict is :unknown { :unknown_seed } else { :left_to_chance },
       "depends on how many numbers are drawn at {trace.location(sized)}, which comes from {blamed(trace, mark)}",
+    )
+    :order(made) => (
+      :unstable_order,
+      "depends on the order of {quoted(trace, made)} at {trace.location(made)}, which can differ between runs unless it's sorted",
     )
     :bad_seed(seeding, mark) => (
       if draw.verdict is :unknown { :unknown_seed } else { :unrepeatable_seed },

@@ -31,9 +31,10 @@ pub data Step {
   next: List<Size> = [],
 }
 
-// The strict standard decides what's repeatable. The lenient one gives unknown sources the benefit
-// of the doubt, which tells a draw that's unknown from one that's known to be unrepeatable.
-pub type Standard = strict | lenient
+// The strict standard decides what's repeatable. The orderless one overlooks unstable orders, which
+// tells the draws that nothing else is wrong with. The lenient one also gives unknown sources the
+// benefit of the doubt, which tells a draw that's unknown from one that's known to be unrepeatable.
+pub type Standard = strict | orderless | lenient
 
 // A path is the steps that one run takes, in order.
 pub spec fn is_path(steps: [Step], path: [Size]) -> Bool {
@@ -88,6 +89,7 @@ pub fn is_reliable(mark: Mark, doubted: Set<Site>, standard: Standard) -> Bool {
   match mark {
     :option(_) | :file(_) | :turn(_) => true
     :machine(_) | :unknown(_) | :race(_) => standard is :lenient
+    :order(_) => standard is not :strict
     :entropy(_) => false
     :draw(site) => not doubted.has(site)
   }
@@ -106,6 +108,11 @@ fn spoils(step: Step, stream: Stream, doubted: Set<Site>, standard: Standard) ->
     :draw(drawn, _) =>
       drawn == stream and not step.control.marks.all(mark => is_reliable(mark, doubted, standard))
   }
+}
+
+// The code that made an unstable order which decides this step, or its seed.
+pub fn Step.order_source(self) -> Site? {
+  @control.order_source() else if @event is :seed(_, source) { source.order_source() } else { none }
 }
 
 pub fn Step.seeds(self, stream: Stream) -> Bool { @event is :seed(seeded, _) and seeded == stream }
@@ -255,9 +262,12 @@ pub proof fn no_generator_vouches_for_another(steps: [Step], path: [Size], libra
   never_seeded(steps, path, :shared(library), doubted_draws(steps, :strict))
 }
 
-// Whether a value may come from the clock or the like, a race, the machine or unreadable code.
+// Whether a value may come from the clock or the like, a race, the machine, unreadable code or an
+// unstable order.
 pub spec fn is_unsure(source: Origin) -> Bool {
-  any mark in source.marks { mark is :entropy(_) | :race(_) | :machine(_) | :unknown(_) }
+  any mark in source.marks {
+    mark is :entropy(_) | :race(_) | :machine(_) | :unknown(_) | :order(_)
+  }
 }
 
 // A draw that's left to chance is never repeatable, however well its generator is seeded.

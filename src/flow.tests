@@ -51,6 +51,14 @@ test "an unknown seed is doubted only by the strict standard" {
   expect doubted(steps) == [1] and doubted_draws(steps, :lenient).is_empty()
 }
 
+test "a draw that an order decides spoils the later ones, by the strict standard alone" {
+  var steps =
+    graph([fixed(python), :draw(python, 1), :draw(python, 2), fixed(python), :draw(python, 3)])
+  steps[2].control = Origin.of(:order(0))
+  expect doubted(steps) == [1, 2]
+  expect doubted_draws(steps, each(Standard.orderless, :lenient)).is_empty()
+}
+
 type Act = draw(Bool) | seed_well(Bool) | seed_badly(Bool)
 type Acts = List<Act> where it.size <= 7
 

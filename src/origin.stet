@@ -12,6 +12,7 @@ pub type Mark =
   | race(Site)     // the order in which the workers that this call starts happen to run
   | entropy(Text)  // something that's new in each run, such as the clock
   | draw(Site)     // a random draw
+  | order(Site)    // the unstable order of the set, the listing or the results that this code makes
   | turn(Site)     // the value may change from one turn of this loop to the next
 
 pub data Origin { marks: List<Mark> = [] }
@@ -73,3 +74,9 @@ pub fn Origin.chance(self) -> Origin {
 }
 
 pub fn Origin.has_race(self) -> Bool { @marks.any(mark => mark is :race(_)) }
+
+// The code that made an unstable order which this depends on.
+pub fn Origin.order_source(self) -> Site? {
+  :order(source) = try @marks.first_where(mark => mark is :order(_)) else return none
+  source
+}

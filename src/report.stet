@@ -30,6 +30,11 @@ pub fn Report.of(trace: Trace) -> Report {
     (draw.verdict is :repeatable) == not Verdicts.of(trace).doubted.has(draw.site)
   }
 
+  // A draw that meets an unstable order isn't repeatable.
+  claim every draw in result.draws {
+    if trace.spoiled.has(draw.site) { draw.verdict is not :repeatable }
+  }
+
   // A trace that was cut short vouches for nothing.
   claim if trace.cut_short.has(0) {
     every draw in result.draws { draw.verdict is :unknown }

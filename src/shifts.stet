@@ -47,7 +47,7 @@ fn next_draw(
     is_after = reached.get(source) is some(after) and after[action.step]
     if not is_after or action.guards.any(guard => guard.site == test) { continue }
     if action.deed is :draw {
-      if verdicts.on(action.site) is not :unrepeatable { return action }
+      if verdicts.order_aside(action.site) is not :unrepeatable { return action }
     } else if action.stream is :own(id) and trace.sent.has(id.site) {
       reached[action.stream] = flow.downstream(trace.steps, action.stream, [action.step])
     }

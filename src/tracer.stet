@@ -219,6 +219,7 @@ fn Tracer.new(take sources: List<Source>, effort: Size) -> Tracer {
     picks: Map(),
     offsets: Map(),
     contested: Set(),
+    spoiled: Map(),
   }
 
   var tracer = Tracer {

@@ -20,6 +20,7 @@ pub type Cause =
   | uncalled(function: Site)
   | chance(test: Site, Mark)  // chance decides which seedings or draws happen
   | amount(draw: Site, Mark)  // or how many numbers a draw takes
+  | order(source: Site)       // an unstable order decides what it picks, or who gets its numbers
 
 pub data Draw {
   site: Site,
@@ -28,7 +29,11 @@ pub data Draw {
   cause: Cause?,
 }
 
-pub type Verdicts { pub readonly doubted: Set<Site>, refuted: Set<Site> }
+pub type Verdicts {
+  pub readonly doubted: Set<Site>,
+  pub readonly faulty: Set<Site>,  // those that would be doubted if every order were stable
+  refuted: Set<Site>,              // those that would be unrepeatable
+}
 
 // Whether every draw but these is well seeded on every path, by way of no draw among these.
 pub spec fn vouches_soundly(trace: Trace, doubted: Set<Site>) -> Bool {
@@ -47,28 +52,53 @@ pub fn Verdicts.of(trace: Trace) -> Verdicts {
     if not trace.is_complete_at(action.site) { result.on(action.site) is :unknown }
   }
 
+  // A draw that meets an unstable order is never vouched for.
+  claim every site, _ in trace.spoiled { result.doubted.has(site) }
+  claim result.doubted.has_all(result.faulty)
+
   // The calls that weren't followed may have seeded anything, well or badly.
   unfollowed =
     trace.actions.map(action => action.site).filter(site => not trace.is_complete_at(site))
-  doubted = flow.doubted_draws(trace.steps, :strict, unfollowed)
+  doubted = flow.doubted_draws(trace.steps, :strict, unfollowed + trace.spoiled.keys())
+  has_order =
+    not trace.spoiled.is_empty() or trace.steps.any(step => step.order_source() is not none)
+  faulty = if has_order {
+    flow.doubted_draws(trace.steps, :orderless, unfollowed).intersection(doubted)
+  } else {
+    copy doubted
+  }
+
   refuted = flow.doubted_draws(trace.steps, :lenient).difference(Set.of(unfollowed))
-  Verdicts { doubted, refuted }
+  Verdicts { doubted, faulty, refuted }
 }
 
 pub fn Verdicts.on(self, draw: Site) -> Verdict {
   // Only the proved rule can make a draw repeatable.
   claim (result is :repeatable) == not @doubted.has(draw)
 
+  // An unstable order leaves any other fault's verdict as it is, and is never merely unknown.
+  claim if @doubted.has(draw) {
+    result == if @faulty.has(draw) { @order_aside(draw) } else { Verdict.unrepeatable }
+  }
+
   if not @doubted.has(draw) { return :repeatable }
+  if @faulty.has(draw) { @order_aside(draw) } else { :unrepeatable }
+}
+
+// What the verdict would be if every order were stable.
+pub fn Verdicts.order_aside(self, draw: Site) -> Verdict {
+  if not @faulty.has(draw) { return :repeatable }
   if @refuted.has(draw) { :unrepeatable } else { :unknown }
 }
 
-// The first of these marks that's bad enough to explain the verdict.
-fn Verdicts.blame(self, marks: [Mark], verdict: Verdict) -> Mark? {
-  if verdict is :unrepeatable {
-    marks.first_where(mark => not flow.is_reliable(mark, @refuted, :lenient))
-  } else {
-    marks.first_where(mark => not flow.is_reliable(mark, @doubted, :strict))
+// The first of these marks that's bad enough to explain a draw's verdict.
+fn Verdicts.blame(self, marks: [Mark], draw: Site) -> Mark? {
+  match @order_aside(draw) {
+    :unrepeatable => marks.first_where(mark => not flow.is_reliable(mark, @refuted, :lenient))
+    :unknown => marks.first_where(mark => not flow.is_reliable(mark, @faulty, :orderless))
+    :repeatable => marks.first_where(
+      mark => mark is :draw(site) and @doubted.has(site) and not @faulty.has(site)
+    )
   }
 }
 
@@ -136,34 +166,27 @@ fn unseeded_cause(trace: Trace, stream: Stream, first_step: Size) -> Cause {
   }
 }
 
-fn Verdicts.bad_seed(self, trace: Trace, actions: [Action], verdict: Verdict) -> Cause? {
+fn Verdicts.bad_seed(self, trace: Trace, actions: [Action], draw: Site) -> Cause? {
+  claim result is not some(:order(_))
+
   for action in actions {
     :seed(_, origin) = trace.steps[action.step].event else continue
-    if @blame(origin.marks, verdict) is some(mark) { return :bad_seed(action.site, mark) }
+    if @blame(origin.marks, draw) is some(mark) { return :bad_seed(action.site, mark) }
   }
 
   none
 }
 
-fn Verdicts.cause(self, trace: Trace, visits: [Action], history: History) -> Cause? {
-  claim visits.size > 0 and (result is none) == (@on(visits[0].site) is :repeatable)
+// The seed, the test or the amount that's to blame for a draw, out of what leads up to it.
+fn Verdicts.bad_input(self, trace: Trace, visits: [Action], earlier: [Action]) -> Cause? {
+  claim result is not some(:order(_))
 
-  verdict = @on(visits[0].site)
-  if verdict is :repeatable { return none }
-  if not trace.is_complete_at(visits[0].site) { return :cut_short }
-  if history.unseeded is some(stream) { return unseeded_cause(trace, stream, visits[0].step) }
-  if verdict is :unknown and trace.uncalled_function(visits[0].site) is some(function) {
-    return :uncalled(function)
-  }
-
-  if verdict is :unknown and visits.any(visit => visit.stream is :untraced) { return :untraced }
-
-  earlier = history.actions.keys().sorted().map(index => trace.actions[index])
+  draw = visits[0].site
   seedings = earlier.filter(action => action.deed is :seeding(_) | :interference)
-  if @bad_seed(trace, seedings, verdict) is some(cause) { return cause }
+  if @bad_seed(trace, seedings, draw) is some(cause) { return cause }
   for action in earlier + visits {
     for guard in action.guards {
-      if @blame(guard.origin.chance().marks, verdict) is some(mark) {
+      if @blame(guard.origin.chance().marks, draw) is some(mark) {
         return if guard.kind is :amount {
           :amount(guard.site, mark)
         } else {
@@ -174,8 +197,44 @@ fn Verdicts.cause(self, trace: Trace, visits: [Action], history: History) -> Cau
   }
 
   // All that's left is a state that was carried over, and was spoiled on some other visit.
-  @bad_seed(trace, earlier, verdict)
-    else panic("a draw is only doubted for something in its history")
+  @bad_seed(trace, earlier, draw)
+}
+
+// Why a draw isn't repeatable, when it would be if every order were stable.
+fn Verdicts.order_cause(self, trace: Trace, visits: [Action], earlier: [Action]) -> Cause? {
+  if trace.spoiled.get(visits[0].site) is some(source) { return :order(source) }
+  steps = (visits + earlier).map(action => trace.steps[action.step])
+  if steps.filter_map(step => step.control.order_source()).first() is some(source) {
+    return :order(source)
+  }
+
+  // A spoiled draw's result is blamed as any unrepeatable draw's is.
+  @bad_input(trace, visits, earlier)
+    else Cause.order(try steps.filter_map(step => step.order_source()).first())
+}
+
+const no_cause = "a draw is only doubted for something in its history"
+
+fn Verdicts.cause(self, trace: Trace, visits: [Action], history: History) -> Cause? {
+  claim visits.size > 0 and (result is none) == (@on(visits[0].site) is :repeatable)
+  claim if result is some(:order(_)) { not @faulty.has(visits[0].site) }
+
+  site = visits[0].site
+  verdict = @on(site)
+  if verdict is :repeatable { return none }
+  earlier = history.actions.keys().sorted().map(index => trace.actions[index])
+  if not @faulty.has(site) {
+    return some(@order_cause(trace, visits, earlier) else panic(no_cause))
+  }
+
+  if not trace.is_complete_at(site) { return :cut_short }
+  if history.unseeded is some(stream) { return unseeded_cause(trace, stream, visits[0].step) }
+  if verdict is :unknown and trace.uncalled_function(site) is some(function) {
+    return :uncalled(function)
+  }
+
+  if verdict is :unknown and visits.any(visit => visit.stream is :untraced) { return :untraced }
+  some(@bad_input(trace, visits, earlier) else panic(no_cause))
 }
 
 // Every draw, in the order in which they're first reached.
@@ -189,6 +248,11 @@ pub fn Verdicts.draws(self, trace: Trace) -> List<Draw> {
 
   claim every draw in result {
     draw.verdict == @on(draw.site) and (draw.cause is none) == (draw.verdict is :repeatable)
+  }
+
+  // A draw with any other fault isn't blamed on an order.
+  claim every draw in result {
+    draw.cause is not some(:order(_)) or not @faulty.has(draw.site)
   }
 
   claim every draw in result {
@@ -212,6 +276,7 @@ pub fn Verdicts.draws(self, trace: Trace) -> List<Draw> {
 fn Verdicts.judge(self, trace: Trace, past: Past, site: Site, visits: [Action]) -> Draw {
   claim result.site == site and result.verdict == @on(site)
   claim visits.size > 0 and (result.cause is none) == (@on(visits[0].site) is :repeatable)
+  claim if result.cause is some(:order(_)) { not @faulty.has(visits[0].site) }
 
   var history = History {}
   for stream in Set.of(visits.map(action => action.stream)) {
