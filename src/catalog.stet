@@ -356,6 +356,72 @@ pub fn passed_to_items(method: Str) -> List<Text> {
   }
 }
 
+// What a function or a method does with the order of the data that it's given.
+pub type Ordering =
+  | disorders  // its result has an unstable order of its own
+  | keeps
+  | cuts  // it takes some of the items by position
+  | sorts
+  | measures  // its result is the same in any order
+  | locates   // its result is a position
+  | tests     // whether each item of its first argument is in its second
+  | looks_up  // by key
+  | ignores   // it goes by the size alone, or hands back what it was given
+
+// Whether a function or a method of this name matters before any unstable order has been seen.
+pub fn makes_order(name: Str) -> Bool {
+  name == "os.walk"
+    or last_name(name) is "listdir" | "scandir" | "glob" | "iglob" | "rglob" | "iterdir"
+}
+
+const cutters = words(`
+  islice takewhile dropwhile batched pairwise accumulate groupby head tail array_split chunk choice
+  choices sample resample train_test_split random_split DataLoader argsort argwhere nonzero
+  flatnonzero cumsum nlargest nsmallest
+  `)
+
+const measures = words(`
+  min max amin amax nanmin nanmax sum fsum prod mean fmean nanmean median std var stdev variance
+  percentile quantile any all count nunique count_nonzero int float bool item startswith endswith
+  issubset issuperset isdisjoint
+  `)
+
+const order_ignorers = words(`
+  len size shape dim numel range trange print isinstance hasattr getattr vars type deepcopy partial
+  delayed
+  `)
+
+// A function has its dotted name, and a method its bare one.
+pub fn ordering(name: Str) -> Ordering {
+  if makes_order(name) { return :disorders }
+  match name {
+    "builtins.sorted" | "numpy.sort" | "numpy.unique" => return :sorts
+    "numpy.split" | "torch.split" => return :cuts
+    "get" | "setdefault" => return :looks_up
+    "copy.copy" => return :ignores
+    else => {}
+  }
+
+  match last_name(name) {
+    "index" | "argmin" | "argmax" => :locates
+    "isin" | "in1d" => :tests
+    bare if cutters.has(bare) => :cuts
+    bare if measures.has(bare) => :measures
+    bare if order_ignorers.has(bare) or bare.ends_with("_like") => :ignores
+    else => :keeps
+  }
+}
+
+// Whether an array's or a table's attribute of this name is the same in any order.
+pub fn is_size_attribute(name: Str) -> Bool { name is "shape" | "size" | "ndim" | "dtype" }
+
+// Whether a draw is only ever given numbers and shapes.
+pub fn takes_no_data(method: Str) -> Bool {
+  method is "random" | "rand" | "randn" | "randrange" | "randperm" | "gauss"
+    or method.ends_with("_like")
+    or method.ends_with("variate")
+}
+
 // Numba's decorators. The code that they compile has shared generators of its own.
 pub fn is_compiler(name: Str) -> Bool {
   name is "numba.jit" | "numba.njit" | "numba.vectorize" | "numba.guvectorize"

@@ -3,6 +3,7 @@
 // shared.
 import ./catalog { Pool }
 import ./flow { Id }
+import ./order { Order }
 import ./origin { Origin, Site }
 import ./syntax { Shape }
 import ./value { Thing, Value }
@@ -66,7 +67,15 @@ pub type Key =
 
 // Nothing that a slot held before it was `assigned` is still in it.
 data Slot { value: Frozen<Value>, written: Time, assigned: Time }
-data Object { kind: Kind, born: Time, changed: Time, slots: Map<Key, Slot> }
+
+data Object {
+  kind: Kind,
+  born: Time,
+  changed: Time,
+  slots: Map<Key, Slot>,
+  order: Order = Order {},
+}
+
 data Bucket { changed: Time, objects: Map<Id, Frozen<Object>> }
 
 const bucket_count = 64
@@ -106,6 +115,11 @@ pub fn Heap.has(self, id: Id) -> Bool { @find(id) is not none }
 pub fn Heap.kind(self, id: Id) -> Kind { @object(id).kind }
 pub fn Heap.born(self, id: Id) -> Time { @object(id).born }
 pub fn Heap.keys(self, id: Id) -> List<Key> { @object(id).slots.keys() }
+pub fn Heap.order(self, id: Id) -> Order { @object(id).order }
+
+pub fn Heap.set_order(edit self, id: Id, order: Order, now: Time) {
+  @change(id, now, object => object.order = order)
+}
 
 pub fn Heap.ids(self) -> List<Id> { @changed_since(0).sorted_by(id => Int(id.site)) }
 
@@ -162,6 +176,7 @@ pub fn Heap.narrow(edit self, id: Id, key: Key, things: [Thing], now: Time) {
 
 fn Object.join(edit self, other: Object, decider: Origin, now: Time) {
   @born = min(@born, other.born)
+  @order.add(other.order)
   for key, edit slot in @slots {
     theirs = other.slots.get(key)
     if theirs is some(same) and same.written == slot.written {
@@ -213,6 +228,7 @@ pub fn Heap.covers(self, other: Heap) -> Bool {
     for id, theirs in bucket.objects {
       own = @find(id) else return false
       if own.changed == theirs.changed { continue }
+      if not own.order.covers(theirs.order) { return false }
       if not theirs.slots.all((key, slot) => @read(id, key).covers(slot.value)) { return false }
     }
   }
@@ -255,9 +271,8 @@ pub fn Heap.influence(edit self, since: Time, origin: Origin, now: Time) {
 // What loops leave behind depends on how many turns they took, and no longer on which turn it is.
 pub fn Heap.settle(edit self, since: Time, open_loops: [Site], count: Origin, now: Time) {
   @change_written(since, now, value => Value {
-    things: value.things,
+    ..value,
     origin: value.origin.plus(count).within(open_loops),
-    stamp: value.stamp,
   })
 }
 

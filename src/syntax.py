@@ -514,8 +514,8 @@ class Reducer:
             case ast.IfExp(test, yes, no):
                 return Expression.choice(self.test(test), self.expression(yes), self.expression(no))
             case ast.List(items) | ast.Tuple(items) | ast.Set(items):
-                shape = Shape.set if isinstance(node, ast.Set) else Shape.sequence
-                return Expression.collection(self.spot(node), shape, [self.item(each) for each in items])
+                shape, spot = (Shape.set, self.quoted(node)) if isinstance(node, ast.Set) else (Shape.sequence, self.spot(node))
+                return Expression.collection(spot, shape, [self.item(each) for each in items])
             case ast.Dict(keys, values):
                 entries = [self.entry(key and self.expression(key), value) for key, value in zip(keys, values)]
                 return Expression.collection(self.spot(node), Shape.mapping, entries)
@@ -602,7 +602,7 @@ class Reducer:
             return Statement.collect(self.entry(self.expression(node.key), node.value) if is_dict else self.item(node.elt))
 
         shape = {ast.DictComp: Shape.mapping, ast.SetComp: Shape.set}.get(type(node), Shape.sequence)
-        spot = self.spot(node)
+        spot = self.quoted(node) if isinstance(node, ast.SetComp) else self.spot(node)
         return Expression.comprehension(spot, shape, self.loops(node, None, self.expression(node.generators[0].iter), collect))
 
     def lazy_comprehension(self, node):

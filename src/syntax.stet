@@ -1,6 +1,6 @@
 // A Python module, reduced to what the tracer needs. syntax.py builds it with ast and symtable.
 
-// A node's number is unique in its module. Calls, tests and loops have their code as text.
+// A node's number is unique in its module. Calls, tests, loops and sets have their code as text.
 pub data Spot { node: Size, line: Size, text: Text }
 
 // A number that doesn't fit an Int, a float or bytes is `other`, and is told apart by its text.

@@ -30,10 +30,12 @@ part tracer/waiting
 part tracer/timing
 part tracer/imports
 part tracer/uncalled
+part tracer/order
 
 import ./catalog { Caller, Pool }
 import ./flow { Event, Id, Library, Step, Stream }
 import ./heap { CodeId, Heap, Key, Kind, Time, Wrapper }
+import ./order { Order }
 import ./origin { Mark, Origin, Site }
 import ./syntax {
   Argument, Code, Constant, Expression, Handler, Import, Operand, Operator, Shape, Spot, Statement,
@@ -124,6 +126,8 @@ type Tracer {
   outcomes: Set<(Site, Bool)> = Set(),  // the ways that the tests inside paused functions have gone
 
   coroutines: Map<Site, Bool> = Map(),  // whether any from each site has been run
+
+  has_disorder: Bool = false,  // until there's a set, a listing or the like, orders aren't followed
 
   // What joblib has been told to use by default.
   joblib_jobs: Value = Value {},
@@ -297,6 +301,7 @@ fn Tracer.is_below(self, site: Site, ancestor: Site) -> Bool {
 
 fn Tracer.create(edit self, at: Site, kind: Kind, is_many: Bool = false) -> Id {
   site = @below(at, :made(kind))
+  if kind is :collection(:set) { @has_disorder = true }
   @state.heap.create(site, kind, @tick(), is_many)
 }
 
@@ -318,8 +323,8 @@ fn Tracer.is_data(self, value: Value) -> Bool {
 }
 
 fn Tracer.write(edit self, id: Id, key: Key, take value: Value, is_certain: Bool = true) {
-  Value { things, origin, stamp } = value
-  var current = Value { things, origin: origin.within(@open_loops()), stamp }
+  Value { things, origin, stamp, order } = value
+  var current = Value { things, origin: origin.within(@open_loops()), stamp, order }
   is_once = key is :name(_) and is_certain and not id.is_older and @loops.is_empty()
   if is_once and stamp is none and @is_data(current) { current.stamp = @tick() }
   if @hindsight.has_workers {

@@ -1,5 +1,6 @@
 // What an expression may be when the script runs.
 import ./flow { Id }
+import ./order { Order }
 import ./origin { Mark, Origin }
 import ./syntax { Constant }
 
@@ -22,6 +23,7 @@ pub data Value {
   origin: Origin = Origin {},
   // Set if this is surely the data that one assignment stored, outside any loop. Each has its own.
   stamp: Size? = none,
+  order: Order = Order {},  // besides what its objects have in the heap
 }
 
 // Past this many, constants are kept as plain data, so that a long table stays cheap.
@@ -48,6 +50,14 @@ pub fn Thing.target(self) -> Thing {
   }
 }
 
+// A library's function by its dotted name, or a built-in method by its bare one.
+pub fn Thing.name(self) -> Str? {
+  match self {
+    :library(name) | :member(_, name) | :member_of_data(name) | :member_of_unknown(name) => name
+    else => none
+  }
+}
+
 fn Value.allows(self, thing: Thing) -> Bool {
   @things.has(thing) or (thing.is_data() and @things.has(:plain))
 }
@@ -56,6 +66,7 @@ pub fn Value.covers(self, other: Value) -> Bool {
   other.things.all(thing => @allows(thing))
     and @origin.covers(other.origin)
     and (@stamp is none or @stamp == other.stamp)
+    and @order.covers(other.order)
 }
 
 fn Value.is_unset(self) -> Bool { @things is [] | [:absent] }
@@ -67,6 +78,7 @@ pub fn Value.add(edit self, other: Value) {
   }
 
   @origin.add(other.origin)
+  @order.add(other.order)
   for thing in other.things {
     if not @allows(thing) { @things.push(thing) }
   }
@@ -177,7 +189,7 @@ pub fn Value.aged(self, ids: Set<Id>) -> Value {
     })
   }
 
-  Value { things, origin: @origin, stamp: @stamp }
+  Value { ..self, things }
 }
 
 fn age(id: Id, ids: Set<Id>) -> Id {

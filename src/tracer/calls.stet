@@ -130,7 +130,11 @@ fn Tracer.call(edit self, at: Site, function: Value, arguments: Arguments) -> Va
   if @depths[at] > max_site_depth { return @cut_short(at) }
   targets = function.things.group_by(thing => thing.target()).values()
   @either(at, function.origin, targets, (tracer, things) => {
-    tracer.call_target(at, Value { things, origin: function.origin }, arguments)
+    tracer.call_in_order(
+      at,
+      Value { things, origin: function.origin, order: function.order },
+      arguments,
+    )
   })
 }
 

@@ -88,6 +88,7 @@ fn Tracer.special(self, id: Id, name: Str) -> Value { methods_of(id, @inherited(
 fn Tracer.bind_member(self, receiver: Id, member: Value, edit lookup: Lookup) {
   is_instance = @kind(receiver) is :instance
   lookup.found.origin.add(member.origin)
+  lookup.found.order.add(member.order)
   for thing in member.without(:absent).things {
     :object(id) = thing else {
       lookup.found.add(Value.of(thing))
@@ -123,7 +124,7 @@ fn Tracer.attribute(edit self, at: Site, owner: Value, name: Str, is_called: Boo
     }
   }
 
-  @or_unknown(@settle(at, lookup, Arguments {}), ".{name}")
+  @ordered_attribute(owner, name, @or_unknown(@settle(at, lookup, Arguments {}), ".{name}"))
 }
 
 fn Tracer.unknown_member(self, name: Str, is_called: Bool) -> Value {

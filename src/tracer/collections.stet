@@ -193,7 +193,8 @@ fn Tracer.collect(edit self, at: Site, id: Id, entry: Argument) {
 // What a loop over this value may get.
 fn Tracer.items(edit self, at: Site, value: Value) -> Value {
   @catch_up(at, value)
-  @items_so_far(at, value)
+  items = @items_so_far(at, value)
+  if @has_disorder { items.influenced_by(@order_of(value).contents()) } else { items }
 }
 
 fn Tracer.items_so_far(edit self, at: Site, value: Value) -> Value {
@@ -246,6 +247,7 @@ fn Tracer.size_of(self, value: Value) -> Value {
     )
   }
 
+  if @has_disorder { size.origin.marks.retain(mark => mark is not :order(_)) }
   size.present()
 }
 

@@ -22,7 +22,7 @@ fn Tracer.copy_value(edit self, value: Value, edit copier: Copier) -> Value {
     else => thing
   })
 
-  Value { things, origin: value.origin, stamp: value.stamp }
+  Value { ..value, things }
 }
 
 // Functions, classes and the like are their own copies.
@@ -48,6 +48,7 @@ fn Tracer.copy_object(edit self, id: Id, edit copier: Copier) -> Id {
     @copy_state(site, id, made, copier)
   }
 
+  @add_order(made, @state.heap.order(id))
   for key in @state.heap.keys(id) {
     if key is :users(_) { continue }
     value = @read(id, key)

@@ -256,7 +256,10 @@ fn Tracer.ended_turns(self, generator: Site, cause: Origin) -> Origin {
 
 // Each turn may make the same generators afresh, and then pick its own by its number.
 fn Tracer.note_pick(edit self, collection: Id, key: Value) {
-  if not key.origin.marks.all(mark => mark is :turn(_) | :option(_) | :file(_)) { return }
+  if not key.origin.marks.all(mark => mark is :turn(_) | :option(_) | :file(_) | :order(_)) {
+    return
+  }
+
   born = @state.heap.born(collection)
   for open in @loops.filter(open => open.began < born and key.origin.changes_with(open.site)) {
     generators = @held_by(collection).keys().filter(id => @kind(id) is :generator(_))

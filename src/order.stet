@@ -1,0 +1,58 @@
+// What's known about the order of a value's items. Each source is the code that made a set, a
+// listing or the workers' order. A value that was picked by its position has an `order` mark in its
+// origin instead.
+import ./origin { Mark, Origin, Site }
+
+pub type Tag =
+  | unstable(source: Site)  // its items are the same in every run, but their order may not be
+  | cut(source: Site)       // which items it has depends on such an order, so no sort mends it
+
+pub data Order { tags: List<Tag> = [] }
+
+pub fn Order.of(tag: Tag) -> Order { Order { tags: [tag] } }
+
+// The order of a value that has this origin.
+pub fn Order.cut_by(origin: Origin) -> Order {
+  Order {
+    tags: origin.marks.filter_map(mark => if mark is :order(source) {
+      Tag.cut(source)
+    } else {
+      none
+    }),
+  }
+}
+
+fn Tag.source(self) -> Site? {
+  match self {
+    :unstable(source) | :cut(source) => source
+  }
+}
+
+pub fn Order.is_stable(self) -> Bool { @source() is none }
+pub fn Order.source(self) -> Site? { @tags.filter_map(tag => tag.source()).first() }
+
+pub fn Order.covers(self, other: Order) -> Bool { other.tags.all(tag => @tags.has(tag)) }
+
+pub fn Order.add(edit self, other: Order) {
+  for tag in other.tags { @tags.push_unique(tag) }
+}
+
+pub fn Order.plus(take self, other: Order) -> Order {
+  var sum = self
+  sum.add(other)
+  sum
+}
+
+// What's left once the items have been sorted, whole and with no key.
+pub fn Order.sorted(self) -> Order { Order { tags: @tags.filter(tag => tag is :cut(_)) } }
+
+// The order of some of the items, which were taken by position.
+pub fn Order.cut(self) -> Order { Order.cut_by(@by_position()) }
+
+// What an item depends on if it's taken by position.
+pub fn Order.by_position(self) -> Origin {
+  Origin { marks: Set.of(@tags.filter_map(tag => tag.source())).map(source => Mark.order(source)) }
+}
+
+// What even the least of the items depends on.
+pub fn Order.contents(self) -> Origin { @sorted().by_position() }

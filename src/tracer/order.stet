@@ -1,0 +1,191 @@
+// Unstable orders: where they come from, what's made from them, and the draws that are given them.
+// An object keeps its own order in the heap, so that a sort is seen through all of its names. Other
+// data has it in its value.
+part of tracer
+
+fn Tracer.order_of(self, value: Value) -> Order {
+  var order = Order {}
+  if not @has_disorder { return order }
+  for id in value.objects() { order.add(@order_of_object(id)) }
+  order.plus(value.order).plus(Order.cut_by(value.origin))
+}
+
+fn Tracer.order_of_object(self, id: Id) -> Order {
+  own = @state.heap.order(id)
+  match @kind(id) {
+    :blob => own.plus(Order.cut_by(@read(id, :wrapped).origin))
+    :collection(_) | :iterator => {
+      items = if @kind(id) is :collection(:mapping) { @keys_of(id) } else { @entries(id) }
+      is_hashed = @kind(id) is :collection(:set) and not items.things.is_empty()
+      maker = @parents[@originals.get(id.site) else id.site]
+      hashed = if is_hashed { Order.of(:unstable(maker)) } else { Order {} }
+      hashed.plus(own).plus(Order.cut_by(@read(id, :size).origin.plus(items.origin)))
+    }
+    else => own
+  }
+}
+
+// The orders of a value and of the collections inside it, any of which a library may lay out.
+fn Tracer.order_within(self, value: Value) -> Order {
+  var order = Order {}, pending = [value].map(own => copy own), seen = Set<Id>()
+  while pending.pop() is some(next) {
+    order.add(@order_of(next))
+    for id in @collections_in(next) {
+      if seen.add(id) { pending.push(@entries(id)) }
+    }
+  }
+
+  order
+}
+
+fn Tracer.new_disorder(edit self, source: Site) -> Order {
+  @has_disorder = true
+  Order.of(:unstable(source))
+}
+
+fn Tracer.add_order(edit self, id: Id, order: Order) {
+  own = @state.heap.order(id)
+  if not own.covers(order) { @state.heap.set_order(id, own.plus(order), @tick()) }
+}
+
+// Gives an order to what the code at a site has made.
+fn Tracer.ordered(edit self, at: Site, take made: Value, order: Order) -> Value {
+  var result = made
+  if order.tags.is_empty() { return result }
+  for thing in copy result.things {
+    match thing {
+      // To touch a lazy iterator would have its function followed once more.
+      :object(id)
+        if @kind(id) is :collection(_) | :iterator | :blob
+          and @is_below(id.site, at) => if @deferred_in([Value.object(id)]).is_empty() {
+            @add_order(id, order)
+          } else {
+            result.order.add(order)
+          }
+      :plain | :unknown | :part(_) | :member_of_data(_) | :member_of_unknown(_) =>
+        result.order.add(order)
+      else => {}
+    }
+  }
+
+  result
+}
+
+// An attribute of an array or a table, such as a column, is in the same order.
+fn Tracer.ordered_attribute(self, owner: Value, name: Str, take found: Value) -> Value {
+  if not @has_disorder or @collections_in(owner).size == owner.things.size { return found }
+  var order = copy owner.order
+  for id in owner.objects() {
+    if @kind(id) is :blob { order.add(@state.heap.order(id)) }
+  }
+
+  if order.is_stable() or catalog.is_size_attribute(name) { return found }
+  var ordered = found
+  ordered.order.add(order)
+  ordered
+}
+
+// One call of a library's function, or of a method that isn't the user's.
+data ForeignCall {
+  at: Site,
+  name: Text,    // dotted for a function, and bare for a method
+  owner: Value,  // it has no things unless this is a method
+  arguments: Arguments,
+}
+
+// Returns none if the callee's code is the user's.
+fn Tracer.foreign_call(self, at: Site, callee: Value, arguments: Arguments) -> ForeignCall? {
+  things: List<Thing> = match callee.things[0] {
+    :library(_) => []
+    :member(_, _) => callee.references().map(id => Thing.object(id))
+    :member_of_data(_) | :member_of_unknown(_) | :unknown | :part(_) => [:unknown]
+    else => return none
+  }
+
+  ForeignCall {
+    at,
+    name: callee.things[0].name() else "",
+    owner: Value { ..callee, things },
+    arguments,
+  }
+}
+
+// The data that a call works on, and the argument after that.
+fn ForeignCall.subject(self) -> Value {
+  if @owner.things.is_empty() { @arguments.get(0, ["iterable", "a", "ar"]) } else { @owner }
+}
+
+fn ForeignCall.after_subject(self, names: [Str]) -> Value {
+  @arguments.get(if @owner.things.is_empty() { 1 } else { 0 }, names).without(:absent)
+}
+
+fn ForeignCall.data(self) -> Value { either_of([@owner] + @arguments.all()) }
+
+fn ForeignCall.has_key(self) -> Bool {
+  @arguments.get(none, ["key", "order"]).or_none().constant() is not some(:nothing)
+}
+
+// Whether it works on each row of a table, and so leaves the rows in their order.
+fn ForeignCall.is_by_row(self) -> Bool {
+  not @name.starts_with("builtins.")
+    and @after_subject(["axis", "dim"]).things.any(thing => thing is :constant(:integer(1..)))
+}
+
+// Calls a target, and follows what that does with unstable orders.
+fn Tracer.call_in_order(edit self, at: Site, callee: Value, arguments: Arguments) -> Value {
+  first = @trace.actions.size
+  result = @call_target(at, callee, arguments)
+  is_source = callee.things[0].name() is some(name) and catalog.makes_order(name)
+  if not @has_disorder and not is_source { return result }
+  call = @foreign_call(at, callee, arguments) else return result
+  if @trace.actions[first..].any(action => action.site == at and action.deed is :draw) {
+    @spoil(at, @order_drawn_on(call))
+  }
+
+  @order_result(call, result)
+}
+
+fn Tracer.order_result(edit self, call: ForeignCall, take result: Value) -> Value {
+  at = call.at
+  given = call.data()
+
+  // Python's own functions make a collection of the items that they're given, whatever those hold.
+  is_flat =
+    result.things.all(thing => thing is :object(id) and @kind(id) is :collection(_) | :iterator)
+  order = if is_flat { @order_of(given) } else { @order_within(given) }
+  match catalog.ordering(call.name) {
+    :disorders => @ordered(at, result, @new_disorder(at).plus(order.sorted()))
+    :keeps => @ordered(at, result, order)
+    :cuts => @ordered(at, result, order.cut())
+    :sorts if call.has_key() or call.is_by_row() => @ordered(at, result, order)
+    :sorts => @ordered(at, result, order.sorted())
+    :measures if call.is_by_row() or @is_concatenation(call) => @ordered(at, result, order)
+    :measures if not call.has_key() => result.influenced_by(order.contents())
+    :measures | :locates => result.influenced_by(@order_of(call.subject()).by_position())
+    :tests => @ordered(at, result, @order_within(call.subject()).plus(order.sorted()))
+    :looks_up if call.owner.objects().any(id => @has_entries(id)) => result
+    :looks_up => @ordered(at, result, @order_of(call.owner))
+    :ignores => result
+  }
+}
+
+// As in `sum(lists, [])`.
+fn Tracer.is_concatenation(self, call: ForeignCall) -> Bool {
+  call.name == "builtins.sum" and not @collections_in(call.after_subject(["start"])).is_empty()
+}
+
+// The order of what a draw picks from, takes its weights from, or gives a number to each item of.
+fn Tracer.order_drawn_on(self, call: ForeignCall) -> Order {
+  method = catalog.last_name(call.name)
+  if catalog.takes_no_data(method) { return Order {} }
+  named = call.arguments.named.filter((name, _) => name is not "size" | "k" | "n")
+  given = ForeignCall { ..call, arguments: Arguments { ..call.arguments, named } }.data()
+
+  // It doesn't matter to a shuffle what order each of the items is in.
+  order = if catalog.has_population(method) { @order_of(given) } else { @order_within(given) }
+  order.plus(Order.cut_by(@origin_of(given)))
+}
+
+fn Tracer.spoil(edit self, draw: Site, order: Order) {
+  if order.source() is some(source) { _ = @trace.spoiled.get_or_insert(draw, source) }
+}

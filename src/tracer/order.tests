@@ -1,0 +1,159 @@
+import ../helpers { annotated, check, findings_in }
+
+const prelude = `
+  import collections, copy, functools, glob, itertools, pathlib, tqdm, pandas as pd
+  from sklearn.model_selection import KFold, cross_val_score, train_test_split
+  random.seed(1); np.random.seed(1); torch.manual_seed(1); rng = np.random.default_rng(1)
+  words = input().split(); a = dict.fromkeys(words); b = {w: 1 for w in words}
+  `
+
+// The verdicts on the last line. Statements are separated by " ;; ".
+fn verdict(code: Str) -> Text {
+  lines = annotated("{prelude}\n{code.replace(" ;; ", "\n")}").lines().map(line => Text(line))
+  lines[lines.size - 1].cut_text("  # ").1 else "no draw"
+}
+
+// Tries each line of `codes` after each kind of unstable data has been put in xs.
+fn expect_each(wanted: Str, codes: Str) {
+  source = each("list(set(words))", "os.listdir()", "mystery(os.listdir())")
+  for code in codes.lines() {
+    expect (code, verdict("xs = {source} ;; {code}")) == (code, wanted)
+  }
+}
+
+// The same, for a draw that picks from what each line leaves in ys.
+fn expect_picks(wanted: Str, codes: Str) {
+  expect_each(wanted, codes.lines().map(code => "{code} ;; random.choice(ys)").join("\n"))
+}
+
+test "sets and listings are unstable" {
+  expect_picks(
+    "unrepeatable",
+    `
+      ys = list({"a", "b"})
+      ys = list({w for w in words})
+      ys = tuple(frozenset(words))
+      s = set() ;; s.add(words[0]) ;; ys = list(s)
+      ys = list(set().union(words))
+      ys = list(collections.defaultdict(set, a={"a"})["a"])
+      os.environ["PYTHONHASHSEED"] = "0" ;; ys = list(set(words))
+      ys = list(os.scandir())
+      ys = list(os.walk("."))
+      ys = glob.glob("*")
+      ys = list(glob.iglob("*"))
+      ys = list(pathlib.Path(".").iterdir())
+      ys = list((pathlib.Path(".") / "a").glob("*"))
+      ys = list(mystery().folder.rglob("*"))
+      `,
+  )
+}
+
+test "what's built from it in order is unstable" {
+  expect_picks(
+    "unrepeatable",
+    `
+      ys = tuple(reversed(xs))
+      ys = list(enumerate(xs))
+      ys = list(zip(xs, words))
+      ys = list(dict(zip(xs, words)).values())
+      ys = list(dict.fromkeys(xs))
+      ys = list(map(str, filter(None, xs)))
+      ys = list(itertools.chain(words, xs))
+      ys = sum([words, xs], [])
+      ys = " ".join(xs).split()
+      ys = copy.deepcopy(xs).copy()
+      ys = np.concatenate([words, np.array(xs)]).T.tolist()
+      ys = pd.DataFrame({"x": xs}).x.values
+      ys = np.array(xs).max(axis=1)
+      def same(zs): return zs ;; ys = same(xs)
+      class C: zs = xs ;; ys = C().zs
+      ys = {"k": xs}.get("k")
+      `,
+  )
+}
+
+test "its size, its members and its extremes are stable" {
+  expect_picks(
+    "repeatable",
+    `
+      ys = range(len(xs))
+      ys = [w for w in words if w in xs]
+      ys = [min(xs), max(xs), np.max(xs), np.array(xs).min(), sum(xs)]
+      ys = np.arange(np.array(xs).shape[0])
+      ys = np.zeros_like(xs)
+      ys = np.isin(words, xs)
+      ys = pd.Series(words).isin(xs)
+      ys = [xs, xs]
+      ys = dict(zip(xs, xs)).get("k")
+      `,
+  )
+}
+
+test "a plain sort mends it" {
+  expect_picks(
+    "repeatable",
+    `
+      ys = sorted(xs)
+      ys = sorted(xs, key=None, reverse=True)
+      ys = np.sort(xs)
+      ys = np.unique(np.array(xs))
+      ys = sorted(map(str, xs))
+      ys = open(sorted(xs)[0]).readlines()
+      `,
+  )
+}
+
+test "ties and cuts aren't mended" {
+  expect_picks(
+    "unrepeatable",
+    `
+      ys = sorted(xs, key=len)
+      ys = sorted(xs, key=lambda x: x.lower())
+      ys = max(xs, key=len)
+      ys = sorted(itertools.islice(xs, 3))
+      ys = np.sort(pd.Series(xs).head())
+      ys = np.sort(np.array(xs), axis=1)
+      ys = [min(itertools.islice(xs, 3))]
+      ys = [xs.index("a")]
+      ys = sorted(xs) if input() else xs
+      `,
+  )
+}
+
+test "a draw that picks from it, splits it or is weighted by it is spoiled" {
+  expect_each(
+    "unrepeatable",
+    `
+      random.sample(xs, 2)
+      random.shuffle(xs)
+      random.choices(population=xs, k=2)
+      random.choices(words, xs)
+      rng.choice(9, p=xs)
+      rng.permutation(xs)
+      rng.normal(xs, 1)
+      torch.multinomial(torch.tensor(xs), 1)
+      torch.utils.data.DataLoader(xs, shuffle=True)
+      train_test_split(words, xs, random_state=0)
+      pd.DataFrame(xs).sample(2, random_state=0)
+      mystery(rng, xs)
+      `,
+  )
+}
+
+test "other draws are judged as before" {
+  expect_each(
+    "repeatable",
+    `
+      random.shuffle(xs) ;; random.random()
+      random.randrange(len(xs))
+      rng.normal(np.mean(xs), 1, size=len(xs))
+      torch.randn_like(torch.tensor(xs))
+      `,
+  )
+}
+
+test "a draw with another fault keeps its verdict and its one finding" {
+  expect findings_in("random.shuffle(os.listdir())") == ["never_seeded 2"]
+  check("Random(mystery()).shuffle(os.listdir())  # unknown")
+  check("Random(Random(1).choice(os.listdir())).random()  # unrepeatable, unknown")
+}
