@@ -359,6 +359,8 @@ pub fn passed_to_items(method: Str) -> List<Text> {
 // What a function or a method does with the order of the data that it's given.
 pub type Ordering =
   | disorders  // its result has an unstable order of its own
+  | makes_set  // of its arguments' members
+  | subtracts  // from a set
   | keeps
   | cuts  // it takes some of the items by position
   | sorts
@@ -368,11 +370,14 @@ pub type Ordering =
   | looks_up  // by key
   | ignores   // it goes by the size alone, or hands back what it was given
 
+const order_makers = words(`
+  listdir scandir glob iglob rglob iterdir union intersection symmetric_difference difference
+  `)
+
 // Whether a function or a method of this name matters before any unstable order has been seen.
-pub fn makes_order(name: Str) -> Bool {
-  name == "os.walk"
-    or last_name(name) is "listdir" | "scandir" | "glob" | "iglob" | "rglob" | "iterdir"
-}
+pub fn makes_order(name: Str) -> Bool { name == "os.walk" or order_makers.has(last_name(name)) }
+
+pub fn makes_view(name: Str) -> Bool { name is "keys" | "items" | "builtins.dict.keys" }
 
 const cutters = words(`
   islice takewhile dropwhile batched pairwise accumulate groupby head tail array_split chunk choice
@@ -393,7 +398,6 @@ const order_ignorers = words(`
 
 // A function has its dotted name, and a method its bare one.
 pub fn ordering(name: Str) -> Ordering {
-  if makes_order(name) { return :disorders }
   match name {
     "builtins.sorted" | "numpy.sort" | "numpy.unique" => return :sorts
     "numpy.split" | "torch.split" => return :cuts
@@ -403,6 +407,9 @@ pub fn ordering(name: Str) -> Ordering {
   }
 
   match last_name(name) {
+    "union" | "intersection" | "symmetric_difference" => :makes_set
+    "difference" => :subtracts
+    _ if makes_order(name) => :disorders
     "index" | "argmin" | "argmax" => :locates
     "isin" | "in1d" => :tests
     bare if cutters.has(bare) => :cuts

@@ -169,9 +169,14 @@ pub fn Heap.write(edit self, id: Id, key: Key, take value: Value, is_certain: Bo
 
 // Keeps only the things that passed a test. That isn't a write, so a loop doesn't see a change.
 pub fn Heap.narrow(edit self, id: Id, key: Key, things: [Thing], now: Time) {
-  if id.is_older or not @object(id).slots.has(key) { return }
-  narrowed = Value { ..@read(id, key), things }
-  @change(id, now, object => object.slots[key].value = Frozen.of(narrowed))
+  if not id.is_older { @revise(id, key, now, value => Value { ..value, things }) }
+}
+
+// Changes what's known of the value in a slot, which isn't a write either.
+pub fn Heap.revise(edit self, id: Id, key: Key, now: Time, change: nonblocking fn(Value) -> Value) {
+  if not @object(id).slots.has(key) { return }
+  revised = change(@read(id, key))
+  @change(id, now, object => object.slots[key].value = Frozen.of(revised))
 }
 
 fn Object.join(edit self, other: Object, decider: Origin, now: Time) {
@@ -180,7 +185,9 @@ fn Object.join(edit self, other: Object, decider: Origin, now: Time) {
   for key, edit slot in @slots {
     theirs = other.slots.get(key)
     if theirs is some(same) and same.written == slot.written {
-      if same.value.things != slot.value.things {
+      if same.value.things != slot.value.things
+          or same.value.order != slot.value.order
+          or same.value.is_number != slot.value.is_number {
         slot.value.edit_value(own => own.add(same.value))
       }
 

@@ -28,7 +28,7 @@ test "what two paths wrote differently depends on what chose between them" {
   left.join(start, clock, 4)
   expect left.read(id, x) == number(1)
   expect left.read(id, :name("y"))
-    == Value { things: [:constant(:integer(2)), :absent], origin: clock }
+    == Value { things: [:constant(:integer(2)), :absent], origin: clock, is_number: true }
   expect left.read(id, :name("y")).present() == number(2)
 }
 

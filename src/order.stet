@@ -6,6 +6,7 @@ import ./origin { Mark, Origin, Site }
 pub type Tag =
   | unstable(source: Site)  // its items are the same in every run, but their order may not be
   | cut(source: Site)       // which items it has depends on such an order, so no sort mends it
+  | view                    // it may be a dict's keys or items
 
 pub data Order { tags: List<Tag> = [] }
 
@@ -25,7 +26,15 @@ pub fn Order.cut_by(origin: Origin) -> Order {
 fn Tag.source(self) -> Site? {
   match self {
     :unstable(source) | :cut(source) => source
+    :view => none
   }
+}
+
+pub fn Order.has(self, tag: Tag) -> Bool { @tags.has(tag) }
+
+// What's passed on to anything that's built from the items in order.
+pub fn Order.faults(self) -> Order {
+  Order { tags: @tags.filter(tag => tag.source() is not none) }
 }
 
 pub fn Order.is_stable(self) -> Bool { @source() is none }

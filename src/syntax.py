@@ -89,6 +89,12 @@ def has(nodes, kind):
     return any(isinstance(part, kind) for node in nodes for part in ast.walk(node))
 
 
+def may_make_set(node, operands):
+    """Whether the report may have to quote an operation. A very long chain is too deep to unparse."""
+    is_set_operator = isinstance(getattr(node, "op", None), ast.BitAnd | ast.BitOr | ast.BitXor | ast.Sub)
+    return is_set_operator and len(operands) < 100 and not isinstance(operands[-1][0], ast.Constant)
+
+
 def is_false(node):
     return isinstance(node, ast.Constant) and not node.value
 
@@ -465,7 +471,8 @@ class Reducer:
 
     def operation(self, node, operator, operands):
         """Each operand is a tuple of its node, if there is one, and any methods."""
-        return Expression.operation(self.spot(node), operator, [self.operand(*each) for each in operands if each[0]])
+        spot = self.quoted(node) if may_make_set(node, operands) else self.spot(node)
+        return Expression.operation(spot, operator, [self.operand(*each) for each in operands if each[0]])
 
     def operand(self, node, left_method=None, own_method=None):
         return Operand(self.expression(node), left_method, own_method)

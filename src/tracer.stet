@@ -31,6 +31,7 @@ part tracer/timing
 part tracer/imports
 part tracer/uncalled
 part tracer/order
+part tracer/sets
 
 import ./catalog { Caller, Pool }
 import ./flow { Event, Id, Library, Step, Stream }
@@ -323,8 +324,8 @@ fn Tracer.is_data(self, value: Value) -> Bool {
 }
 
 fn Tracer.write(edit self, id: Id, key: Key, take value: Value, is_certain: Bool = true) {
-  Value { things, origin, stamp, order } = value
-  var current = Value { things, origin: origin.within(@open_loops()), stamp, order }
+  Value { things, origin, stamp, order, is_number } = value
+  var current = Value { things, origin: origin.within(@open_loops()), stamp, order, is_number }
   is_once = key is :name(_) and is_certain and not id.is_older and @loops.is_empty()
   if is_once and stamp is none and @is_data(current) { current.stamp = @tick() }
   if @hindsight.has_workers {

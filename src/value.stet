@@ -24,13 +24,21 @@ pub data Value {
   // Set if this is surely the data that one assignment stored, outside any loop. Each has its own.
   stamp: Size? = none,
   order: Order = Order {},  // besides what its objects have in the heap
+  is_number: Bool = false,  // it's seen to be a number that's written out or comes from `range`
 }
 
 // Past this many, constants are kept as plain data, so that a long table stays cheap.
 const max_constants = 8
 
 pub fn Value.of(take thing: Thing, take origin: Origin = Origin {}) -> Value {
-  Value { things: [thing], origin }
+  is_number = match thing {
+    :constant(:integer(_) | :truth(_)) => true
+    :constant(:other(text)) =>
+      text.to_float() is not none or text.trim_prefix("-").starts_with("0x")
+    else => false
+  }
+
+  Value { things: [thing], origin, is_number }
 }
 
 pub fn Value.object(id: Id) -> Value { Value.of(:object(id)) }
@@ -67,9 +75,13 @@ pub fn Value.covers(self, other: Value) -> Bool {
     and @origin.covers(other.origin)
     and (@stamp is none or @stamp == other.stamp)
     and @order.covers(other.order)
+    and (not @is_number or other.is_numbers())
 }
 
 fn Value.is_unset(self) -> Bool { @things is [] | [:absent] }
+
+// Whether it's a number on every path that sets it.
+pub fn Value.is_numbers(self) -> Bool { @is_number or @is_unset() }
 
 // Makes this a value that may be either of the two.
 pub fn Value.add(edit self, other: Value) {
@@ -77,6 +89,7 @@ pub fn Value.add(edit self, other: Value) {
     @stamp = if @is_unset() { other.stamp } else { none }
   }
 
+  if not other.is_unset() { @is_number = other.is_number and @is_numbers() }
   @origin.add(other.origin)
   @order.add(other.order)
   for thing in other.things {
@@ -141,7 +154,10 @@ pub fn Value.present(take self) -> Value {
 
   var rest = @without(:absent)
   if rest.origin.has_race() { return rest.raced() }
-  if rest.things is [] | [:constant(_)] { return Value { things: take rest.things } }
+  if rest.things is [] | [:constant(_)] {
+    return Value { things: take rest.things, is_number: rest.is_number }
+  }
+
   if rest.stamp is not none { rest.origin = rest.origin.within([]) }
   rest
 }

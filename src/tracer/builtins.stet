@@ -100,7 +100,7 @@ fn either_of(values: [Value]) -> Value {
 
 // Where a range stops decides how many items it has, but not what they are.
 fn Tracer.range(edit self, at: Site, bounds: [Value]) -> Value {
-  var item = Value.of(:plain), size = Value.of(:plain)
+  var item = Value { things: [:plain], is_number: true }, size = Value.of(:plain)
   for position, bound in bounds {
     size.origin.add(@origin_of(bound))
     if bounds.size > 1 and position != 1 { item.origin.add(@origin_of(bound)) }

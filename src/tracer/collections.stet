@@ -176,6 +176,7 @@ fn Tracer.update(edit self, at: Site, id: Id, source: Value) {
   }
 
   @resize(id, @size_of(source).origin)
+  if @kind(id) is :collection(_) { @add_order(id, @order_of(source)) }
 }
 
 fn Tracer.collect(edit self, at: Site, id: Id, entry: Argument) {
@@ -185,6 +186,7 @@ fn Tracer.collect(edit self, at: Site, id: Id, entry: Argument) {
     :spread(expression) => {
       value = @evaluate(expression)
       @add_items(id, @items(at, value), @size_of(value).origin)
+      @add_order(id, @order_of(value))
     }
     :spread_keyed(expression) => @update(at, id, @evaluate(expression))
   }
@@ -368,7 +370,10 @@ fn Tracer.operate(edit self, at: Site, operator: Operator, operands: [Value]) ->
       or not operands.any(operand => @collections_in(operand).size == operand.things.size) {
     origin = @origin_of(either_of(operands))
     has_blob = operator is not :scalar and not @blobs_in(either_of(operands)).is_empty()
-    result.add(if has_blob { @blob(at, origin) } else { Value.of(:plain, origin) })
+    is_number = operator is not :scalar and operands.all(operand => operand.is_number)
+    result.add(
+      if has_blob { @blob(at, origin) } else { Value { things: [:plain], origin, is_number } }
+    )
   }
 
   if operator is :in_place | :merging {

@@ -91,6 +91,10 @@ fn Tracer.rest(edit self, at: Site, arguments: Arguments, used: Size) -> Value {
   id = @new_collection(at, :sequence)
   for value in arguments.positional[min(used, arguments.positional.size)..] { @push(id, value) }
   if not arguments.more.things.is_empty() { @add_items(id, arguments.more) }
+  for given in arguments.sources {
+    if given.is_spread { @add_order(id, @order_of(given.value)) }
+  }
+
   Value.object(id)
 }
 

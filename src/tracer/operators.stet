@@ -71,7 +71,7 @@ fn Tracer.evaluate_operation(
     values.push(value)
   }
 
-  @operate(at, operator, values).plus(implied)
+  @operate_in_order(at, operator, operands, values).plus(implied)
 }
 
 fn Tracer.evaluate_key(edit self, at: Site, key: Expression) -> Value {

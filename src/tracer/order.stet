@@ -7,7 +7,7 @@ fn Tracer.order_of(self, value: Value) -> Order {
   var order = Order {}
   if not @has_disorder { return order }
   for id in value.objects() { order.add(@order_of_object(id)) }
-  order.plus(value.order).plus(Order.cut_by(value.origin))
+  order.plus(value.order.faults()).plus(Order.cut_by(value.origin))
 }
 
 fn Tracer.order_of_object(self, id: Id) -> Order {
@@ -15,8 +15,8 @@ fn Tracer.order_of_object(self, id: Id) -> Order {
   match @kind(id) {
     :blob => own.plus(Order.cut_by(@read(id, :wrapped).origin))
     :collection(_) | :iterator => {
-      items = if @kind(id) is :collection(:mapping) { @keys_of(id) } else { @entries(id) }
-      is_hashed = @kind(id) is :collection(:set) and not items.things.is_empty()
+      items = @members(id)
+      is_hashed = @kind(id) is :collection(:set) and not items.is_numbers()
       maker = @parents[@originals.get(id.site) else id.site]
       hashed = if is_hashed { Order.of(:unstable(maker)) } else { Order {} }
       hashed.plus(own).plus(Order.cut_by(@read(id, :size).origin.plus(items.origin)))
@@ -74,7 +74,7 @@ fn Tracer.ordered(edit self, at: Site, take made: Value, order: Order) -> Value 
 // An attribute of an array or a table, such as a column, is in the same order.
 fn Tracer.ordered_attribute(self, owner: Value, name: Str, take found: Value) -> Value {
   if not @has_disorder or @collections_in(owner).size == owner.things.size { return found }
-  var order = copy owner.order
+  var order = owner.order.faults()
   for id in owner.objects() {
     if @kind(id) is :blob { order.add(@state.heap.order(id)) }
   }
@@ -119,7 +119,10 @@ fn ForeignCall.after_subject(self, names: [Str]) -> Value {
   @arguments.get(if @owner.things.is_empty() { 1 } else { 0 }, names).without(:absent)
 }
 
-fn ForeignCall.data(self) -> Value { either_of([@owner] + @arguments.all()) }
+// All that it's given, and the collections that were spread over it.
+fn ForeignCall.data(self) -> Value {
+  either_of([@owner] + @arguments.all() + @arguments.sources.map(given => given.value))
+}
 
 fn ForeignCall.has_key(self) -> Bool {
   @arguments.get(none, ["key", "order"]).or_none().constant() is not some(:nothing)
@@ -134,9 +137,10 @@ fn ForeignCall.is_by_row(self) -> Bool {
 // Calls a target, and follows what that does with unstable orders.
 fn Tracer.call_in_order(edit self, at: Site, callee: Value, arguments: Arguments) -> Value {
   first = @trace.actions.size
-  result = @call_target(at, callee, arguments)
-  is_source = callee.things[0].name() is some(name) and catalog.makes_order(name)
-  if not @has_disorder and not is_source { return result }
+  var result = @call_target(at, callee, arguments)
+  name = callee.things[0].name() else ""
+  if catalog.makes_view(name) { result.order.add(Order.of(:view)) }
+  if not @has_disorder and not catalog.makes_order(name) { return result }
   call = @foreign_call(at, callee, arguments) else return result
   if @trace.actions[first..].any(action => action.site == at and action.deed is :draw) {
     @spoil(at, @order_drawn_on(call))
@@ -155,6 +159,14 @@ fn Tracer.order_result(edit self, call: ForeignCall, take result: Value) -> Valu
   order = if is_flat { @order_of(given) } else { @order_within(given) }
   match catalog.ordering(call.name) {
     :disorders => @ordered(at, result, @new_disorder(at).plus(order.sorted()))
+    :makes_set => {
+      parts = either_of([call.owner] + call.arguments.all())
+      @ordered(at, @ordered_set(at, result, @holds_numbers(parts)), order)
+    }
+    :subtracts => {
+      left = @ordered_set(at, result, @holds_numbers(call.subject()))
+      @ordered(at, left, @order_of(call.subject()).plus(order.sorted()))
+    }
     :keeps => @ordered(at, result, order)
     :cuts => @ordered(at, result, order.cut())
     :sorts if call.has_key() or call.is_by_row() => @ordered(at, result, order)

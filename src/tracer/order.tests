@@ -48,6 +48,62 @@ test "sets and listings are unstable" {
   )
 }
 
+test "a set is unstable however it's made" {
+  expect_picks(
+    "unrepeatable",
+    `
+      ys = list(b.keys() & b.keys())
+      ys = list(b.items() - [1])
+      ks = mystery().keys() ;; ys = list(ks ^ mystery())
+      ks = b.keys() ;; ks |= words ;; ys = list(ks)
+      ys = list(set().union(*[w.split() for w in words]))
+      ys = list(set.intersection(*mystery()))
+      ys = list({1}.symmetric_difference(words))
+      ys = list(set(range(9)) | {"a"})
+      s = {1} ;; s.add("a") ;; ys = list(s)
+      ys = list({1, None})
+      ys = list({b"1"})
+      ys = list({f"{n}" for n in range(9)})
+      ys = list(set(range(9)) & set(words))
+      ys = list(set(words) - {1})
+      `,
+  )
+}
+
+test "a set of numbers is stable, and so is what a difference leaves of it" {
+  expect_picks(
+    "repeatable",
+    `
+      ys = list({1, -2, 0.5, -0.5, True, 10**30, 99999999999999999999})
+      ys = list({1, 2, 3, 4, 5, 6, 7, 8, 9, 10, 11})
+      ys = list(frozenset(range(len(xs))))
+      ys = list({2 * n for n in range(9) if n} | {1})
+      ys = list(set(range(9)) - set(xs) - set(mystery()))
+      ys = list(set(range(9)).difference(xs).union([1]))
+      s = set(range(9)) ;; s -= set(xs) ;; s.discard(1) ;; ys = list(set(list(s)))
+      s = set() ;; for n in range(9): s.add(n) ;; ys = list(s)
+      ys = list({1: "a"}.keys() - words)
+      ys = list({1, 2}.symmetric_difference({3}))
+      `,
+  )
+}
+
+test "operators and spreading keep an order" {
+  expect_picks(
+    "unrepeatable",
+    `
+      ys = ["a"] + xs
+      ys = xs * 2
+      ys = ["a"] ;; zs = ys ;; zs += xs
+      ys = [*xs, "a"]
+      ys = list({**dict(zip(xs, xs))})
+      ys = list({"a": 1} | dict(zip(xs, xs)))
+      def rest(*zs): return zs ;; ys = rest(*xs)
+      ys = np.array(xs) > 0
+      `,
+  )
+}
+
 test "what's built from it in order is unstable" {
   expect_picks(
     "unrepeatable",

@@ -1,0 +1,76 @@
+// Operators on data with an unstable order, and which sets have one.
+part of tracer
+
+// Numbers hash alike in every run, so a set of them is stable.
+fn Tracer.holds_numbers(self, value: Value) -> Bool {
+  value.without(:absent).things.all(thing => {
+    thing is :object(id) and @kind(id) is :collection(_) and @members(id).is_numbers()
+  })
+}
+
+fn Tracer.members(self, id: Id) -> Value {
+  if @kind(id) is :collection(:mapping) { @keys_of(id) } else { @entries(id) }
+}
+
+// Gives an order to a set that's made from others. The tracer may have mixed in members that were
+// only subtracted, and may have taken it for a list, or for unknown data.
+fn Tracer.ordered_set(edit self, at: Site, take made: Value, is_numbers: Bool) -> Value {
+  if not is_numbers { return @ordered(at, made, @new_disorder(at)) }
+  for id in @collections_in(made) {
+    if id.is_older { continue }
+    @state.heap.revise(id, :any_item, @tick(), items => Value { ..items, is_number: true })
+  }
+
+  made
+}
+
+fn is_set_operator(method: Text?) -> Bool {
+  method is some("__rand__" | "__ror__" | "__rsub__" | "__rxor__")
+}
+
+// A dict's keys and items combine as sets do.
+fn Tracer.is_set_like(self, value: Value) -> Bool {
+  value.order.has(:view) or value.objects().any(id => @kind(id) is :collection(:set))
+}
+
+// Applies an operator, and gives the result the orders of what went into it.
+fn Tracer.operate_in_order(
+  edit self,
+  at: Site,
+  operator: Operator,
+  operands: [Operand],
+  values: [Value],
+) -> Value {
+  makes_set = operands[1..].any(operand => is_set_operator(operand.own_method))
+    and values.any(value => @is_set_like(value))
+  if not @has_disorder and not makes_set { return @operate(at, operator, values) }
+
+  var parts = Value {}, order = Order {}
+  for position, value in values {
+    method = operands[position].own_method
+    is_tested = method == "__contains__"
+      or (makes_set and method == "__rsub__")
+      or (operator is :scalar and not @collections_in(value).is_empty())
+    if not is_tested { parts.add(value) }
+    order.add(if is_tested { @order_of(value).sorted() } else { @order_of(value) })
+  }
+
+  // An operator that works in place changes its left operand, so this is asked first.
+  is_numbers = @holds_numbers(parts)
+  var result = @operate(at, operator, values)
+  if makes_set { result = @ordered_set(at, result, is_numbers) }
+  if operator is :in_place | :merging {
+    if makes_set and not is_numbers and order.is_stable() { order = @new_disorder(at) }
+
+    @fill(values[0], order)
+  }
+
+  @ordered(at, result, order)
+}
+
+// Notes that items in this order have gone into whatever a value may be.
+fn Tracer.fill(edit self, target: Value, order: Order) {
+  for id in target.objects() {
+    if @kind(id) is :collection(_) | :blob { @add_order(id, order) }
+  }
+}
