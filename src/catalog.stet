@@ -361,6 +361,7 @@ pub type Ordering =
   | disorders  // its result has an unstable order of its own
   | makes_set  // of its arguments' members
   | subtracts  // from a set
+  | fills      // it adds to a collection
   | keeps
   | cuts  // it takes some of the items by position
   | sorts
@@ -378,6 +379,11 @@ const order_makers = words(`
 pub fn makes_order(name: Str) -> Bool { name == "os.walk" or order_makers.has(last_name(name)) }
 
 pub fn makes_view(name: Str) -> Bool { name is "keys" | "items" | "builtins.dict.keys" }
+
+// Whether a method adds all the items of its arguments to a collection.
+pub fn adds_many(name: Str) -> Bool {
+  name is "extend" | "extendleft" | "update" | "symmetric_difference_update" | "__init__"
+}
 
 const cutters = words(`
   islice takewhile dropwhile batched pairwise accumulate groupby head tail array_split chunk choice
@@ -410,6 +416,7 @@ pub fn ordering(name: Str) -> Ordering {
     "union" | "intersection" | "symmetric_difference" => :makes_set
     "difference" => :subtracts
     _ if makes_order(name) => :disorders
+    bare if adds_many(bare) or bare is "append" | "appendleft" | "add" | "insert" => :fills
     "index" | "argmin" | "argmax" => :locates
     "isin" | "in1d" => :tests
     bare if cutters.has(bare) => :cuts

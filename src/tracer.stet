@@ -32,6 +32,7 @@ part tracer/imports
 part tracer/uncalled
 part tracer/order
 part tracer/sets
+part tracer/sorting
 
 import ./catalog { Caller, Pool }
 import ./flow { Event, Id, Library, Step, Stream }

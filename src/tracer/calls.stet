@@ -100,18 +100,25 @@ fn Tracer.dict_update(edit self, at: Site, owner: Value) -> Value {
 }
 
 fn Tracer.evaluate_call(edit self, at: Site, callee: Expression, given: [Argument]) -> Value {
-  function = if callee is :attribute(spot, owner, name) {
-    receiver = @evaluate(owner)
-    if name == "update" and is_dict_of_object(owner) {
-      @dict_update(@site(spot), receiver)
-    } else {
-      @attribute(@site(spot), receiver, name, is_called: true)
-    }
-  } else {
-    @evaluate(callee)
+  :attribute(spot, holder, name) = callee else {
+    function = @evaluate(callee)
+    return @call(at, function, @arguments(at, given))
   }
 
-  @call(at, function, @arguments(at, given))
+  owner = @evaluate(holder)
+  method = if name == "update" and is_dict_of_object(holder) {
+    @dict_update(@site(spot), owner)
+  } else {
+    @attribute(@site(spot), owner, name, is_called: true)
+  }
+
+  arguments = @arguments(at, given)
+  result = @call(at, method, arguments)
+  if @has_disorder {
+    @change_order(holder, ForeignCall { at, name, owner, arguments })
+  }
+
+  result
 }
 
 fn Tracer.call_method(edit self, at: Site, owner: Value, name: Str, arguments: Arguments) -> Value {

@@ -17,13 +17,15 @@ fn Tracer.order_of_object(self, id: Id) -> Order {
     :collection(_) | :iterator => {
       items = @members(id)
       is_hashed = @kind(id) is :collection(:set) and not items.is_numbers()
-      maker = @parents[@originals.get(id.site) else id.site]
-      hashed = if is_hashed { Order.of(:unstable(maker)) } else { Order {} }
+      hashed = if is_hashed { Order.of(:unstable(@maker(id))) } else { Order {} }
       hashed.plus(own).plus(Order.cut_by(@read(id, :size).origin.plus(items.origin)))
     }
     else => own
   }
 }
+
+// The code that made an object, or the one that it's a copy of.
+fn Tracer.maker(self, id: Id) -> Site { @parents[@originals.get(id.site) else id.site] }
 
 // The orders of a value and of the collections inside it, any of which a library may lay out.
 fn Tracer.order_within(self, value: Value) -> Order {
@@ -166,6 +168,10 @@ fn Tracer.order_result(edit self, call: ForeignCall, take result: Value) -> Valu
     :subtracts => {
       left = @ordered_set(at, result, @holds_numbers(call.subject()))
       @ordered(at, left, @order_of(call.subject()).plus(order.sorted()))
+    }
+    :fills => {
+      if not call.owner.objects().is_empty() { @fill(call.owner, @order_added(call)) }
+      @ordered(at, result, order)  // as by `np.append`
     }
     :keeps => @ordered(at, result, order)
     :cuts => @ordered(at, result, order.cut())

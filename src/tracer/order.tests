@@ -159,6 +159,42 @@ test "a plain sort mends it" {
   )
 }
 
+test "a sort in place mends it under each of its names" {
+  expect_picks(
+    "repeatable",
+    `
+      xs.sort() ;; ys = xs
+      ys = list(xs) ;; zs = ys ;; zs.sort(reverse=True)
+      def tidy(zs): zs.sort() ;; tidy(xs) ;; ys = xs
+      class C: ;;  def tidy(self): self.zs.sort() ;; c = C() ;; c.zs = xs ;; c.tidy() ;; ys = c.zs
+      ys = np.array(xs) ;; ys.sort()
+      ys = xs if input() else glob.glob("*") ;; ys.sort()
+      def tidy(zs): zs.sort() ;; ys = list(xs) if input() else glob.glob("*") ;; tidy(ys)
+      ys = list(xs) ;; ys.clear() ;; ys.extend(words)
+      ys = ["a"] ;; ys.append(xs)
+      `,
+  )
+}
+
+test "a sort in place mends nothing else" {
+  expect_picks(
+    "unrepeatable",
+    `
+      ys = list(xs) ;; xs.sort()
+      xs.sort(key=len) ;; ys = xs
+      if input(): xs.sort() ;; ys = xs
+      ys = list(xs) ;; if input(): ys.sort()
+      ys = list(xs) ;; zs = ys if input() else list(xs) ;; zs.sort()
+      groups = [list(xs) for n in range(3)] ;; groups[0].sort() ;; ys = groups[1]
+      ys = list(itertools.islice(xs, 3)) ;; ys.sort()
+      ys = sorted(xs) ;; ys.extend(xs)
+      ys = input().split() ;; ys.extend(xs)
+      ys = mystery() ;; ys.extend(xs)
+      s = {1} ;; s.update([2], words) ;; ys = list(s)
+      `,
+  )
+}
+
 test "ties and cuts aren't mended" {
   expect_picks(
     "unrepeatable",

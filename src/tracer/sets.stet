@@ -62,15 +62,8 @@ fn Tracer.operate_in_order(
   if operator is :in_place | :merging {
     if makes_set and not is_numbers and order.is_stable() { order = @new_disorder(at) }
 
-    @fill(values[0], order)
+    @fill(Value.objects_of(@collections_in(values[0]) + @blobs_in(values[0])), order)
   }
 
   @ordered(at, result, order)
-}
-
-// Notes that items in this order have gone into whatever a value may be.
-fn Tracer.fill(edit self, target: Value, order: Order) {
-  for id in target.objects() {
-    if @kind(id) is :collection(_) | :blob { @add_order(id, order) }
-  }
 }
