@@ -33,6 +33,7 @@ part tracer/uncalled
 part tracer/order
 part tracer/sets
 part tracer/sorting
+part tracer/passes
 
 import ./catalog { Caller, Pool }
 import ./flow { Event, Id, Library, Step, Stream }
@@ -129,7 +130,13 @@ type Tracer {
 
   coroutines: Map<Site, Bool> = Map(),  // whether any from each site has been run
 
-  has_disorder: Bool = false,  // until there's a set, a listing or the like, orders aren't followed
+  // What's known about unstable orders. They aren't followed until there may be one.
+  has_disorder: Bool = false,
+  passes: Map<Site, Pass> = Map(),        // the loops over one
+  heads: Map<Site, List<Size>> = Map(),   // the steps at which each loop's turns start
+  draw_turns: Map<Site, Origin> = Map(),  // the turns that each draw's arguments change with
+  // a draw's step, and a loop whose turn made its generator
+  made_in_turn: Set<(Size, Site)> = Set(),
 
   // What joblib has been told to use by default.
   joblib_jobs: Value = Value {},
@@ -260,6 +267,7 @@ fn Tracer.run_script(edit self) {
   @unlist_implied_draws()
   @vary_copies_of_given()
   @offset_by_own_seeds()
+  @spoil_turns()
 }
 
 fn Tracer.code(self, id: CodeId) -> Frozen<Code> { @sources[id.module].codes[id.code] }

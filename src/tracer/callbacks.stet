@@ -59,6 +59,14 @@ fn Tracer.call_back_all(
     and not @callables_in(arguments.named.get("target") else Value {}).things.is_empty()
   runner: Caller = if is_target { :threads } else { caller }
   given = Arguments.any(@unseen_arguments().more.plus(@channels_under(arguments)))
+  if @has_disorder {
+    // It's taken to call them for each item, as `apply` does.
+    @go_through(
+      @below(at, :role("calls")),
+      @order_within(either_of(arguments.all())).plus(arguments.owner),
+    )
+  }
+
   results = @call_any_times(at, runner, Value { things: functions.things }, given)
   if runner is :threads { @share_with_threads(at, arguments) }
   results
@@ -98,6 +106,7 @@ fn Tracer.map_items(
     var arguments = Arguments {}
     for column in columns {
       item = tracer.turn_item(at, tracer.items(at, column))
+      tracer.go_through(tracer.below(at, :role("calls")), tracer.order_of(column), item)
       if is_spread { tracer.spread(at, item, edit arguments) } else { arguments.push(item) }
     }
 

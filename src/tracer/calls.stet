@@ -6,6 +6,7 @@ data Arguments {
   more: Value = Value {},        // any number of further positional ones
   more_named: Value = Value {},  // any number under names that aren't known
   sources: List<Given> = [],     // what went into `more`, where that's known
+  owner: Order = Order {},       // that of the data whose method is called
 }
 
 // An argument, or a collection of them.

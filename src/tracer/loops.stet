@@ -28,6 +28,8 @@ fn Tracer.repeat(
   loop {
     @state.guards = guards + [Frozen.of(Guard { site: at, arm: 0, kind: :turns, origin: count })]
     @advance(Step { event: :pass })
+    @heads.get_or_insert(at, []).push(@state.tip)
+    order = @order_of_loop(at)
     head = copy @state
     since = @tick()
     @loops[level].turn_began = since
@@ -42,7 +44,7 @@ fn Tracer.repeat(
     var grown = copy head.heap
     now = @tick()
     grown.join(@state.heap, Origin.of(:turn(at)), now)
-    is_settled = count.covers(new_count) and head.heap.covers(grown)
+    is_settled = count.covers(new_count) and head.heap.covers(grown) and order == @order_of_loop(at)
     count = new_count
     is_spent = @work > @effort
     if is_spent and not is_settled { _ = @cut_short(at) }
@@ -57,7 +59,7 @@ fn Tracer.repeat(
   open = @loops.remove(level)
   count = count.within(@open_loops())
   inner = replace(edit @exits, outer)
-  if @after_loop(inner.returned, began, count) is some(returned) {
+  if @after_loop(inner.returned, open, count) is some(returned) {
     @exits.returned = @merge(@exits.returned.take(), returned)
   }
 
@@ -68,8 +70,8 @@ fn Tracer.repeat(
   }
 
   var exits = Exits {
-    broke: @after_loop(inner.broke, began, count),
-    finished: @after_loop(inner.finished, began, count),
+    broke: @after_loop(inner.broke, open, count),
+    finished: @after_loop(inner.finished, open, count),
   }
 
   exits.finished = @follow(exits.finished.take(), tracer => {
@@ -96,10 +98,10 @@ fn Tracer.note_jump(edit self, kept_loops: Size) {
 
 fn Tracer.open_loops(self) -> List<Site> { @loops.map(open => open.site) }
 
-fn Tracer.after_loop(edit self, take exit: State?, began: Time, count: Origin) -> State? {
-  var state = try exit
+fn Tracer.after_loop(edit self, take exit: State?, open: OpenLoop, count: Origin) -> State? {
+  var state = try @end_pass(open.site, exit)
   now = @tick()
-  state.heap.settle(began, @open_loops(), count, now)
+  state.heap.settle(open.began, @open_loops(), count, now)
   state
 }
 
@@ -145,6 +147,7 @@ fn Tracer.for_each(
       item = tracer.or_unknown(item, "an item that's gone")
     }
 
+    tracer.go_through(at, tracer.order_of(source), item)
     if may_be_empty { tracer.finish(tracer.state) }
     if item.things.is_empty() { fail Ended {} }
 

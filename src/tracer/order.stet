@@ -45,6 +45,12 @@ fn Tracer.new_disorder(edit self, source: Site) -> Order {
   Order.of(:unstable(source))
 }
 
+// An older Id stands for many objects, so it keeps the orders that it had.
+fn Tracer.set_order(edit self, id: Id, order: Order) {
+  if id.is_older { return @add_order(id, order) }
+  if order != @state.heap.order(id) { @state.heap.set_order(id, order, @tick()) }
+}
+
 fn Tracer.add_order(edit self, id: Id, order: Order) {
   own = @state.heap.order(id)
   if not own.covers(order) { @state.heap.set_order(id, own.plus(order), @tick()) }
@@ -136,18 +142,28 @@ fn ForeignCall.is_by_row(self) -> Bool {
     and @after_subject(["axis", "dim"]).things.any(thing => thing is :constant(:integer(1..)))
 }
 
+fn Tracer.blobs_of_members(self, callee: Value) -> List<Id> {
+  if not @has_disorder or callee.things[0] is not :member(_, _) { return [] }
+  callee.references().filter(id => @kind(id) is :blob)
+}
+
 // Calls a target, and follows what that does with unstable orders.
 fn Tracer.call_in_order(edit self, at: Site, callee: Value, arguments: Arguments) -> Value {
   first = @trace.actions.size
-  var result = @call_target(at, callee, arguments)
+  owner = @order_of(Value.objects_of(@blobs_of_members(callee))).plus(callee.order.faults())
+  var result = if owner.is_stable() {
+    @call_target(at, callee, arguments)
+  } else {
+    @call_target(at, callee, Arguments { ..arguments, owner })
+  }
+
   name = callee.things[0].name() else ""
   if catalog.makes_view(name) { result.order.add(Order.of(:view)) }
   if not @has_disorder and not catalog.makes_order(name) { return result }
   call = @foreign_call(at, callee, arguments) else return result
-  if @trace.actions[first..].any(action => action.site == at and action.deed is :draw) {
-    @spoil(at, @order_drawn_on(call))
-  }
-
+  draws = @trace.actions[first..].filter(action => action.site == at and action.deed is :draw)
+  if not draws.is_empty() { @spoil(at, @order_drawn_on(call)) }
+  for draw in draws { @note_turn_draw(draw, call.data()) }
   @order_result(call, result)
 }
 

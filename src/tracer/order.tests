@@ -16,9 +16,8 @@ fn verdict(code: Str) -> Text {
 // Tries each line of `codes` after each kind of unstable data has been put in xs.
 fn expect_each(wanted: Str, codes: Str) {
   source = each("list(set(words))", "os.listdir()", "mystery(os.listdir())")
-  for code in codes.lines() {
-    expect (code, verdict("xs = {source} ;; {code}")) == (code, wanted)
-  }
+  found = codes.lines().map(code => (code, verdict("xs = {source} ;; {code}")))
+  expect found.filter(((_, given)) => given != wanted) == []
 }
 
 // The same, for a draw that picks from what each line leaves in ys.
@@ -248,4 +247,63 @@ test "a draw with another fault keeps its verdict and its one finding" {
   expect findings_in("random.shuffle(os.listdir())") == ["never_seeded 2"]
   check("Random(mystery()).shuffle(os.listdir())  # unknown")
   check("Random(Random(1).choice(os.listdir())).random()  # unrepeatable, unknown")
+}
+
+test "a draw in a loop over it is spoiled, and so are the later ones" {
+  expect_each(
+    "unrepeatable",
+    `
+      for x in xs: random.random()
+      [random.random() for x in xs]
+      list(random.random() for x in tqdm.tqdm(xs))
+      def f(x): return random.random() ;; for x in xs: f(x) ;; random.random()
+      list(map(lambda x: random.random(), xs))
+      sorted(xs, key=lambda x: random.random())
+      pd.Series(xs).apply(lambda x: random.random())
+      np.array(xs).apply(lambda x: random.random())
+      def each(): yield from xs ;; for x in each(): random.random()
+      zs = (x for x in xs) ;; random.choice(list(zs))
+      class C: ;;  def __iter__(self): return iter(xs) ;; for x in C(): random.random()
+      for x in xs: random.random(); break
+      for x in xs: random.random(); random.seed(1)
+      for x in xs: ;;  if x: random.seed(1) ;;  random.random()
+      for x in xs: np.random.seed(1); random.random()
+      for x in xs: random.random() ;; random.random()
+      for n, x in enumerate(xs): random.seed(n); random.random()
+      n = 0 ;; for x in xs: n += 1; Random(n).random()
+      for x in xs: n = rng.integers(9); Random(n).random()
+      for x in xs: ;;  with torch.random.fork_rng(): pass ;;  torch.rand(1)
+      for x in xs: random.seed(1); random.sample(words, len(x)) ;; random.random()
+      for x in set(words): n = random.random() ;; Random(n).random()
+      `,
+  )
+}
+
+test "a turn that seeds its own generator isn't spoiled" {
+  expect_each(
+    "repeatable",
+    `
+      for x in xs: random.seed(1); random.random()
+      for x in xs: random.seed(1); random.random() ;; random.random()
+      for x in xs: Random(1).choice(open(x).readlines())
+      for t in range(3): ;;  for x in xs: Random(t).random()
+      seeds = np.arange(3) ;; for x in xs: ;;  for n in seeds: Random(n).random()
+      for x in xs: [Random(n) for n in range(3)][0].random()
+      for x in xs: copy.deepcopy(rng).random()
+      for x in xs: train_test_split(words, random_state=0)
+      for x in b.keys() & b.keys(): Random(x).random()
+      for x in xs: print(x) ;; random.random()
+      for x in xs: rng.random() ;; random.random()
+      for x in xs: random.random() ;; random.seed(2) ;; random.random()
+      for x in xs: random.random(); random.seed(2) ;; random.random()
+      for x in sorted(xs): random.random()
+      for n in range(len(xs)): random.random()
+      `,
+  )
+}
+
+test "a seed is still the same in a loop over it, and an item is still an unknown one" {
+  expect findings_in("for x in os.listdir(): random.seed(1); random.random()")
+    == ["repeated_seed 2"]
+  check("for x in os.listdir(): Random(x).random()  # unknown")
 }

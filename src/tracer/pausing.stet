@@ -87,6 +87,7 @@ fn Tracer.yield(edit self, spot: Spot, take item: Value) -> Value {
   @write(@running.frame, :result, item.influenced_by(@state.deciders(0).chance()))
   Resumption { paused, began, .. } = @resumptions[index]
   @keep_variables(paused, began)
+  @order_yield(paused, began)
   @resumptions[index].yielded = @merge(@resumptions[index].yielded.take(), @state)
   if copy @resumptions[index].from is some(from) { @go_on_from(from, paused) }
   @unknown("what's sent to a generator function")
@@ -144,7 +145,9 @@ fn Tracer.produce(edit self, at: Site, id: Id) -> Value {
         and @special(inner, "__next__").may_be_absent())
     })
 
-    return @items(@below(at, :role("iterator")), iterator)
+    items = @items(@below(at, :role("iterator")), iterator)
+    @set_order(id, @order_of(iterator))
+    return items
   }
 
   if @special(id, "__getitem__").things != [:absent] {
