@@ -255,6 +255,13 @@ fn Heap.changed_since(self, since: Time) -> List<Id> {
   ids
 }
 
+pub fn Heap.written_since(self, since: Time) -> List<(Id, Key)> {
+  @changed_since(since).flat_map(id => {
+    @object(id).slots
+      .filter_map((key, slot) => if slot.written > since { (id, copy key) } else { none })
+  })
+}
+
 fn Heap.change_written(edit self, since: Time, now: Time, change: nonblocking fn(Value) -> Value) {
   for id in @changed_since(since) {
     @change(

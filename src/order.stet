@@ -7,6 +7,7 @@ pub type Tag =
   | unstable(source: Site)  // its items are the same in every run, but their order may not be
   | cut(source: Site)       // which items it has depends on such an order, so no sort mends it
   | view                    // it may be a dict's keys or items
+  | item(loop_site: Site)   // it's surely this loop's item, or is filed under that
 
 pub data Order { tags: List<Tag> = [] }
 
@@ -26,7 +27,7 @@ pub fn Order.cut_by(origin: Origin) -> Order {
 fn Tag.source(self) -> Site? {
   match self {
     :unstable(source) | :cut(source) => source
-    :view => none
+    :view | :item(_) => none
   }
 }
 
@@ -40,10 +41,24 @@ pub fn Order.faults(self) -> Order {
 pub fn Order.is_stable(self) -> Bool { @source() is none }
 pub fn Order.source(self) -> Site? { @tags.filter_map(tag => tag.source()).first() }
 
-pub fn Order.covers(self, other: Order) -> Bool { other.tags.all(tag => @tags.has(tag)) }
+pub fn Order.covers(self, other: Order) -> Bool {
+  other.tags.all(tag => tag is :item(_) or @has(tag))
+}
 
 pub fn Order.add(edit self, other: Order) {
   for tag in other.tags { @tags.push_unique(tag) }
+}
+
+pub fn Order.items(self) -> Order { Order { tags: @tags.filter(tag => tag is :item(_)) } }
+
+pub fn Order.without_items(self) -> Order {
+  Order { tags: @tags.filter(tag => tag is not :item(_)) }
+}
+
+// Makes this the order of a value that may be either of two.
+pub fn Order.join(edit self, other: Order) {
+  @tags.retain(tag => tag is not :item(_) or other.has(tag))
+  @add(other.without_items())
 }
 
 pub fn Order.plus(take self, other: Order) -> Order {

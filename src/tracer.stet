@@ -34,6 +34,7 @@ part tracer/order
 part tracer/sets
 part tracer/sorting
 part tracer/passes
+part tracer/filling
 
 import ./catalog { Caller, Pool }
 import ./flow { Event, Id, Library, Step, Stream }
@@ -132,6 +133,7 @@ type Tracer {
 
   // What's known about unstable orders. They aren't followed until there may be one.
   has_disorder: Bool = false,
+  defaulting: Set<Site> = Set(),          // the dicts that add a key when it's looked up
   passes: Map<Site, Pass> = Map(),        // the loops over one
   heads: Map<Site, List<Size>> = Map(),   // the steps at which each loop's turns start
   draw_turns: Map<Site, Origin> = Map(),  // the turns that each draw's arguments change with

@@ -91,7 +91,10 @@ pub fn Value.add(edit self, other: Value) {
 
   if not other.is_unset() { @is_number = other.is_number and @is_numbers() }
   @origin.add(other.origin)
-  @order.add(other.order)
+  if not (@order.tags.is_empty() and other.order.tags.is_empty()) {
+    if @is_unset() or other.is_unset() { @order.add(other.order) } else { @order.join(other.order) }
+  }
+
   for thing in other.things {
     if not @allows(thing) { @things.push(thing) }
   }

@@ -88,8 +88,11 @@ fn Tracer.call_any_times(
 
 // The item that one of a map's calls gets.
 fn Tracer.turn_item(edit self, at: Site, items: Value) -> Value {
-  turn = Origin.of(:turn(@below(at, :role("calls"))))
-  @or_unknown(items, "an item that isn't there").influenced_by(turn)
+  calls = @below(at, :role("calls"))
+  @as_item(
+    calls,
+    @or_unknown(items, "an item that isn't there").influenced_by(Origin.of(:turn(calls))),
+  )
 }
 
 // Calls a function on the items of some collections, as map does.
@@ -150,6 +153,7 @@ fn Tracer.call_higher_order(edit self, at: Site, name: Str, arguments: Arguments
     "collections.defaultdict" => {
       id = @new_collection(at, :mapping)
       if not first.without(:constant(:nothing)).things.is_empty() {
+        @defaulting.add(id.site)
         @add_items(id, @call_any_times(at, :library, first, Arguments {}))
       }
 

@@ -24,7 +24,7 @@ fn Tracer.value_of(edit self, expression: Expression) -> Value {
     }
     :call(spot, callee, arguments) => @evaluate_call(@site(spot), callee, arguments)
     :index(spot, owner, key) =>
-      @index(@site(spot), @evaluate(owner), @evaluate_key(@site(spot), key))
+      @index_in_order(@site(spot), @evaluate(owner), @evaluate_key(@site(spot), key))
     :slice(spot, owner, bounds) => {
       whole = @evaluate(owner)
       at = @site(spot)

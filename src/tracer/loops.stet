@@ -21,6 +21,7 @@ fn Tracer.repeat(
   outer = replace(edit @exits, Exits {})
   guards = copy @state.guards
   gambles = @gamble_count()
+  before = copy @state.heap
   began = @tick()
   level = @loops.size
   @loops.push(OpenLoop { site: at, began, depth: guards.size + 1, source })
@@ -36,6 +37,7 @@ fn Tracer.repeat(
     @loops[level].fetched.clear()
     @state = @follow(head, turn) else break
     @trace.repeating.add(at)
+    @mark_counters(at, since, before)
     @age(at, since)
 
     // The tests that this turn passed on its way round decide whether there's another.
@@ -59,7 +61,7 @@ fn Tracer.repeat(
   open = @loops.remove(level)
   count = count.within(@open_loops())
   inner = replace(edit @exits, outer)
-  if @after_loop(inner.returned, open, count) is some(returned) {
+  if @after_loop(inner.returned, open, count, before, is_cut: true) is some(returned) {
     @exits.returned = @merge(@exits.returned.take(), returned)
   }
 
@@ -70,8 +72,8 @@ fn Tracer.repeat(
   }
 
   var exits = Exits {
-    broke: @after_loop(inner.broke, open, count),
-    finished: @after_loop(inner.finished, open, count),
+    broke: @after_loop(inner.broke, open, count, before, is_cut: true),
+    finished: @after_loop(inner.finished, open, count, before, is_cut: false),
   }
 
   exits.finished = @follow(exits.finished.take(), tracer => {
@@ -98,10 +100,18 @@ fn Tracer.note_jump(edit self, kept_loops: Size) {
 
 fn Tracer.open_loops(self) -> List<Site> { @loops.map(open => open.site) }
 
-fn Tracer.after_loop(edit self, take exit: State?, open: OpenLoop, count: Origin) -> State? {
+fn Tracer.after_loop(
+  edit self,
+  take exit: State?,
+  open: OpenLoop,
+  count: Origin,
+  before: Heap,
+  is_cut: Bool,
+) -> State? {
   var state = try @end_pass(open.site, exit)
   now = @tick()
   state.heap.settle(open.began, @open_loops(), count, now)
+  @settle_order(edit state.heap, open, before, is_cut)
   state
 }
 
@@ -151,7 +161,7 @@ fn Tracer.for_each(
     if may_be_empty { tracer.finish(tracer.state) }
     if item.things.is_empty() { fail Ended {} }
 
-    tracer.assign(target, item.influenced_by(Origin.of(:turn(at))).present())
+    tracer.assign(target, tracer.as_item(at, item.influenced_by(Origin.of(:turn(at))).present()))
     tracer.run_turn(body)
     if not may_be_empty { tracer.finish(tracer.state) }
     if known_size == 1 and tracer.size_of(source) == size { fail Ended {} }

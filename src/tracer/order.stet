@@ -81,7 +81,11 @@ fn Tracer.ordered(edit self, at: Site, take made: Value, order: Order) -> Value 
 
 // An attribute of an array or a table, such as a column, is in the same order.
 fn Tracer.ordered_attribute(self, owner: Value, name: Str, take found: Value) -> Value {
-  if not @has_disorder or @collections_in(owner).size == owner.things.size { return found }
+  if not @has_disorder { return found }
+  if found.things.all(thing => thing is :member(_, _)) {
+    return Value { ..found, order: owner.order }
+  }
+
   var order = owner.order.faults()
   for id in owner.objects() {
     if @kind(id) is :blob { order.add(@state.heap.order(id)) }
@@ -197,8 +201,12 @@ fn Tracer.order_result(edit self, call: ForeignCall, take result: Value) -> Valu
     :measures if not call.has_key() => result.influenced_by(order.contents())
     :measures | :locates => result.influenced_by(@order_of(call.subject()).by_position())
     :tests => @ordered(at, result, @order_within(call.subject()).plus(order.sorted()))
-    :looks_up if call.owner.objects().any(id => @has_entries(id)) => result
+    :looks_up if call.owner.objects().any(id => @has_entries(id)) => {
+      if call.name == "setdefault" { @fill(call.owner) }
+      filed_under(call.arguments.get(0), result)
+    }
     :looks_up => @ordered(at, result, @order_of(call.owner))
+    :ignores if call.name == "builtins.len" => result.influenced_by(@position_in(call.subject()))
     :ignores => result
   }
 }

@@ -307,3 +307,60 @@ test "a seed is still the same in a loop over it, and an item is still an unknow
     == ["repeated_seed 2"]
   check("for x in os.listdir(): Random(x).random()  # unknown")
 }
+
+test "what a loop over it builds is unstable" {
+  expect_picks(
+    "unrepeatable",
+    `
+      ys = [x.lower() for x in xs if x]
+      ys = [w for w in words for x in xs]
+      ys = list({x: 1 for x in xs})
+      ys = [] ;; for x in xs: ys.append(1)
+      ys = [] ;; add = ys.append ;; list(map(lambda x: add(x), xs))
+      ys = [] ;; for x in xs: ys += [x]
+      ys = [] ;; for x in xs: ys = ys + [x]
+      ys = "" ;; for x in xs: ys += x
+      ys = np.array([]) ;; for x in xs: ys = np.append(ys, x)
+      ys = mystery() ;; for x in xs: ys.append(x)
+      for x in xs: ys = x
+      d = {} ;; for x in xs: d[x] = 1 ;; ys = list(d)
+      d = collections.defaultdict(list) ;; for x in xs: d[x.lower()].append(x) ;; ys = list(d)
+      d = collections.defaultdict(list) ;; for x in xs: d[x.lower()].append(x) ;; ys = d["a"]
+      d = {} ;; for x in xs: d.setdefault(x.lower(), []).append(x) ;; ys = d["a"]
+      d = {} ;; for x in xs: d[len(x)] = d.get(len(x), []) + [x] ;; ys = d[1]
+      `,
+  )
+}
+
+test "a sort mends what a whole loop built, and a total needs none" {
+  expect_picks(
+    "repeatable",
+    `
+      ys = sorted(x.lower() for x in xs if x)
+      ys = [] ;; for x in xs: ys.append(x) ;; ys.sort()
+      ys = [] ;; for x in xs: ys.append(x); ys.sort()
+      ys = [] ;; for x in xs: ys = ys + [x] ;; ys.sort()
+      ys = [] ;; for x in xs: ;;  if x not in ys: ys.append(x) ;; ys = sorted(ys)
+      d = {} ;; for x in xs: d[x] = d.get(x, 0) + 1 ;; ys = sorted(d.items())
+      d = {} ;; for x in xs: ys = sorted(open(x)); d[x] = ys ;; ys = d["a"]
+      d = collections.defaultdict(list) ;; for x in xs: d[x].extend(words) ;; ys = d["a"]
+      d = {} ;; for x in xs: d[x] = []; d[x].append(1) ;; ys = d["a"]
+      n = 0 ;; for x in xs: n += len(x) ;; ys = [n]
+      ys = ["a"] ;; for x in xs: zs = []; zs.append(x)
+      `,
+  )
+}
+
+test "no sort mends what a loop took by position" {
+  expect_picks(
+    "unrepeatable",
+    `
+      ys = [] ;; for x in xs: ;;  ys.append(x) ;;  if x: break ;; ys.sort()
+      ys = [] ;; for x in xs: ;;  if len(ys) < 3: ys.append(x) ;; ys.sort()
+      ys = []; n = 0 ;; for x in xs: ;;  n += 1 ;;  if n > 3: ys.append(x) ;; ys.sort()
+      ids = {} ;; for x in xs: ids[x] = len(ids) ;; ys = sorted(ids.items())
+      def first(): ;;  for x in xs: return x ;; ys = sorted(first())
+      def some(): ;;  for x in xs: ;;   yield x ;;   if x: break ;; ys = sorted(some())
+      `,
+  )
+}

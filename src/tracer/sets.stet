@@ -41,7 +41,7 @@ fn Tracer.operate_in_order(
   operands: [Operand],
   values: [Value],
 ) -> Value {
-  makes_set = operands[1..].any(operand => is_set_operator(operand.own_method))
+  makes_set = operands.any(operand => is_set_operator(operand.own_method))
     and values.any(value => @is_set_like(value))
   if not @has_disorder and not makes_set { return @operate(at, operator, values) }
 
@@ -52,6 +52,10 @@ fn Tracer.operate_in_order(
       or (makes_set and method == "__rsub__")
       or (operator is :scalar and not @collections_in(value).is_empty())
     if not is_tested { parts.add(value) }
+    if operator is :arithmetic and not @collections_in(value).is_empty() {
+      order.add(@order_carried_by(value))
+    }
+
     order.add(if is_tested { @order_of(value).sorted() } else { @order_of(value) })
   }
 
@@ -62,7 +66,12 @@ fn Tracer.operate_in_order(
   if operator is :in_place | :merging {
     if makes_set and not is_numbers and order.is_stable() { order = @new_disorder(at) }
 
-    @fill(Value.objects_of(@collections_in(values[0]) + @blobs_in(values[0])), order)
+    // To add to an array or a number in place changes each of its items, whichever turn is first.
+    @fill(
+      Value { ..values[0], things: @collections_in(values[0]).map(id => Thing.object(id)) },
+      order,
+    )
+    for id in @blobs_in(values[0]) { @add_order(id, order) }
   }
 
   @ordered(at, result, order)

@@ -1,13 +1,6 @@
 // Changes to a list that give it an unstable order, or mend one.
 part of tracer
 
-// Notes that items in this order have gone into whatever a value may be.
-fn Tracer.fill(edit self, target: Value, order: Order) {
-  for id in target.objects() {
-    if @kind(id) is :collection(_) | :blob or @has_foreign_base(id) { @add_order(id, order) }
-  }
-}
-
 // The order that a call of `append`, `extend` or the like gives its collection.
 fn Tracer.order_added(edit self, call: ForeignCall) -> Order {
   if not catalog.adds_many(call.name) { return Order {} }
@@ -46,7 +39,7 @@ fn Tracer.change_order(edit self, holder: Expression, call: ForeignCall) {
   } else if call.name == "clear" {
     @reorder(holder, call.owner, _ => Order {})
   } else if catalog.ordering(call.name) is :fills and is_untracked(call.owner) {
-    added = @order_added(call)
+    added = @order_added(call).plus(@order_of_turns_at(holder, call.owner))
     @revise_order(holder, order => order.plus(added))
   }
 }

@@ -36,6 +36,7 @@ fn Tracer.run_one(edit self, statement: Statement) {
     :collect(entry) => {
       id = @collecting else panic("only a comprehension collects")
       @collect(id.site, id, entry)
+      @fill(Value.object(id))
     }
     :give_back(expression) => @give_back(@evaluate(expression))
     :attempt(spot, body, handlers, otherwise, last) => {
@@ -55,8 +56,13 @@ fn Tracer.run_one(edit self, statement: Statement) {
 fn Tracer.assign(edit self, target: Target, value: Value) {
   match target {
     :variable(variable) => @set_variable(variable, value)
-    :index(spot, owner, key) =>
-      @set_index(@site(spot), @evaluate(owner), @evaluate_key(@site(spot), key), value)
+    :index(spot, holder, index) => {
+      at = @site(spot)
+      owner = @evaluate(holder)
+      key = @evaluate_key(at, index)
+      @set_index(at, owner, key, value)
+      if @has_disorder { @order_store(holder, owner, key, value) }
+    }
     :unpack(spot, targets, starred) => @unpack(@site(spot), targets, starred, value)
     :attribute(spot, owner, name) => @set_attribute(@site(spot), @evaluate(owner), name, value)
   }

@@ -1,0 +1,144 @@
+// What a loop over an unstable order builds, and what it leaves in its variables.
+part of tracer
+
+// The order that the open loops give to what's added to a collection that was made at this time. It
+// gets none from a loop if it's the turn's own, as one that's filed under the turn's item is.
+fn Tracer.order_of_turns(self, target: Value, made: Time) -> Order {
+  var order = Order {}
+  for open in @loops {
+    if made < open.turn_began and not target.order.has(:item(open.site)) {
+      order.add(@order_of_loop(open.site))
+    }
+  }
+
+  order
+}
+
+// Notes that something has been added to whatever a value may be, besides its own order.
+fn Tracer.fill(edit self, target: Value, order: Order = Order {}) {
+  if not @has_disorder { return }
+  for id in target.objects() {
+    if @kind(id) is not :collection(_) | :blob and not @has_foreign_base(id) { continue }
+    @add_order(id, @order_of_turns(target, @state.heap.born(id)).plus(order))
+  }
+}
+
+// The same, for data that isn't an object.
+fn Tracer.order_of_turns_at(self, holder: Expression, target: Value) -> Order {
+  cell = @cell(holder) else return Order {}
+  @order_of_turns(target, @state.heap.assigned(cell.owner, cell.key))
+}
+
+// The order of the open loops whose earlier turns may have made this value, as in `xs = xs + [x]`.
+fn Tracer.order_carried_by(self, value: Value) -> Order {
+  var order = Order {}
+  for id in value.objects().filter(id => id.is_older) {
+    for open in @loops.filter(open => open.began < @state.heap.born(id) < open.turn_began) {
+      if not value.order.has(:item(open.site)) { order.add(@order_of_loop(open.site)) }
+    }
+  }
+
+  order
+}
+
+// The item of a loop's turn, which no other turn gets.
+fn Tracer.as_item(self, loop_site: Site, take item: Value) -> Value {
+  var own = item
+  if not own.order.tags.is_empty() { own.order = own.order.without_items() }
+  if @passes.has(loop_site) { own.order.add(Order.of(:item(loop_site))) }
+  own
+}
+
+// A dict's entry belongs to the turn whose item is its key.
+fn filed_under(key: Value, take entry: Value) -> Value {
+  var filed = entry
+  if not filed.objects().is_empty() { filed.order.add(key.order.items()) }
+  filed
+}
+
+// Whether a variable held a number or a flag before a loop, which its turns may count or add up in.
+fn is_counter(before: Heap, cell: Cell) -> Bool {
+  before.has(cell.owner)
+    and before.read(cell.owner, cell.key).things
+      .all(thing => thing is :plain or Value.of(thing).is_number)
+}
+
+fn variables_written(heap: Heap, since: Time) -> List<Cell> {
+  heap.written_since(since)
+    .filter(((_, key)) => key is :name(_) | :result)
+    .map(((owner, key)) => Cell { owner, key })
+}
+
+// Called as a turn ends. What the next one finds in a counter depends on its position.
+fn Tracer.mark_counters(edit self, loop_site: Site, since: Time, before: Heap) {
+  if not @passes.has(loop_site) { return }
+  position = @order_of_loop(loop_site).by_position()
+  for cell in variables_written(@state.heap, since) {
+    if not is_counter(before, cell) { continue }
+    @state.heap.revise(cell.owner, cell.key, @tick(), value => (copy value).influenced_by(position))
+  }
+}
+
+// A total is the same in any order. What else the turns wrote was built up in their order, or is
+// the last one's.
+fn Tracer.settle_order(edit self, edit heap: Heap, open: OpenLoop, before: Heap, is_cut: Bool) {
+  if not @passes.has(open.site) { return }
+  whole = @order_of_loop(open.site)
+  order = if is_cut { whole.cut() } else { copy whole }
+  position = whole.by_position().marks.filter(mark => not whole.contents().marks.has(mark))
+  for cell in variables_written(heap, open.began) {
+    value = heap.read(cell.owner, cell.key)
+    is_new = is_untracked(value) or value.objects().any(id => {
+      not before.has(id) and heap.kind(id) is :collection(_) | :iterator | :blob
+    })
+
+    var settled = Value { ..value, order: value.order.without_items() }
+    if not is_counter(before, cell) {
+      if is_new { settled.order.add(order) }
+    } else if not is_cut {
+      settled.origin.marks.retain(mark => not position.has(mark))
+    }
+
+    if settled != value { heap.revise(cell.owner, cell.key, @tick(), _ => settled) }
+  }
+
+  // A loop that's left early has got to only some of its items.
+  if not is_cut { return }
+  var filled =
+    heap.written_since(open.began).filter(((_, key)) => key is :size).map(((id, _)) => id)
+  if @resumptions.last() is some(running) { filled.push(running.paused) }
+  for id in filled.filter(id => before.has(id) and heap.has(id)) {
+    if heap.kind(id) is :collection(_) or heap.order(id) != before.order(id) {
+      heap.set_order(id, heap.order(id).plus(order), @tick())
+    }
+  }
+}
+
+// How many entries a collection has so far tells a turn that's filling it its position.
+fn Tracer.position_in(self, collection: Value) -> Origin {
+  var position = Origin {}
+  for id in @collections_in(collection) {
+    for open in @loops.filter(open => @read(id, :size).origin.changes_with(open.site)) {
+      if @state.heap.born(id) < open.began { position.add(@order_of_loop(open.site).by_position()) }
+    }
+  }
+
+  position
+}
+
+fn Tracer.mappings_in(self, value: Value) -> Value {
+  ids = value.objects().filter(id => @kind(id) is :collection(:mapping))
+  Value { ..value, things: ids.map(id => Thing.object(id)) }
+}
+
+fn Tracer.index_in_order(edit self, at: Site, owner: Value, key: Value) -> Value {
+  found = @index(at, owner, key)
+  if not @has_disorder { return found }
+  if owner.objects().any(id => @defaulting.has(id.site)) { @fill(owner) }
+  if @mappings_in(owner).things.is_empty() { found } else { filed_under(key, found) }
+}
+
+// Follows what `holder[key] = value` does to the order of its owner.
+fn Tracer.order_store(edit self, _holder: Expression, owner: Value, key: Value, _value: Value) {
+  if key.constant() is none { @fill(@mappings_in(owner)) }
+}
