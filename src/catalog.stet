@@ -363,7 +363,9 @@ pub type Ordering =
   | subtracts  // from a set
   | fills      // it adds to a collection
   | keeps
-  | cuts  // it takes some of the items by position
+  | cuts   // it takes some of the items by position
+  | takes  // the next item, or one by its position
+  | makes_dict
   | sorts
   | measures  // its result is the same in any order
   | locates   // its result is a position
@@ -408,6 +410,7 @@ pub fn ordering(name: Str) -> Ordering {
     "builtins.sorted" | "numpy.sort" | "numpy.unique" => return :sorts
     "numpy.split" | "torch.split" => return :cuts
     "get" | "setdefault" => return :looks_up
+    "builtins.next" | "__next__" | "pop" | "popleft" | "popitem" => return :takes
     "copy.copy" => return :ignores
     else => {}
   }
@@ -417,6 +420,7 @@ pub fn ordering(name: Str) -> Ordering {
     "difference" => :subtracts
     _ if makes_order(name) => :disorders
     bare if adds_many(bare) or bare is "append" | "appendleft" | "add" | "insert" => :fills
+    "Counter" | "fromkeys" | "to_dict" | "value_counts" => :makes_dict
     "index" | "argmin" | "argmax" => :locates
     "isin" | "in1d" => :tests
     bare if cutters.has(bare) => :cuts

@@ -6,6 +6,8 @@ import ./origin { Mark, Origin, Site }
 pub type Tag =
   | unstable(source: Site)  // its items are the same in every run, but their order may not be
   | cut(source: Site)       // which items it has depends on such an order, so no sort mends it
+  | keyed(source: Site)     // it's unstable, but a subscript goes by key, as a Counter's does
+  | whole                   // it's the subscript `:`
   | view                    // it may be a dict's keys or items
   | item(loop_site: Site)   // it's surely this loop's item, or is filed under that
 
@@ -26,8 +28,8 @@ pub fn Order.cut_by(origin: Origin) -> Order {
 
 fn Tag.source(self) -> Site? {
   match self {
-    :unstable(source) | :cut(source) => source
-    :view | :item(_) => none
+    :unstable(source) | :cut(source) | :keyed(source) => source
+    :whole | :view | :item(_) => none
   }
 }
 
@@ -35,7 +37,23 @@ pub fn Order.has(self, tag: Tag) -> Bool { @tags.has(tag) }
 
 // What's passed on to anything that's built from the items in order.
 pub fn Order.faults(self) -> Order {
-  Order { tags: @tags.filter(tag => tag.source() is not none) }
+  var faults = Order {}
+  for tag in @tags {
+    source = tag.source() else continue
+    faults.tags.push_unique(if tag is :cut(_) { tag } else { :unstable(source) })
+  }
+
+  faults
+}
+
+// The faults that matter to a subscript.
+pub fn Order.listed(self) -> Order {
+  Order { tags: @tags.filter(tag => tag is not :keyed(_)) }.faults()
+}
+
+// The order of a dict that's filled in this one.
+pub fn Order.keyed(self) -> Order {
+  Order { tags: @tags.map(tag => if tag is :unstable(source) { :keyed(source) } else { tag }) }
 }
 
 pub fn Order.is_stable(self) -> Bool { @source() is none }

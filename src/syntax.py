@@ -489,7 +489,8 @@ class Reducer:
                 return Expression.attribute(self.spot(node, f".{name}"), self.expression(owner), name)
             case ast.Subscript(owner, ast.Slice(lower, upper, step)):
                 bounds = [self.expression(each) for each in (lower, upper, step) if each]
-                return Expression.slice(self.spot(node), self.expression(owner), bounds)
+                is_whole = not upper and (is_false(lower) and not step or not lower and (not step or ast.unparse(step) == "-1"))
+                return Expression.slice(self.spot(node), self.expression(owner), bounds, is_whole)
             case ast.Subscript(owner, key):
                 return Expression.index(self.spot(node), self.expression(owner), self.expression(key))
             case ast.Call():

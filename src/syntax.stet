@@ -15,7 +15,7 @@ pub type Expression =
   | variable(Variable)
   | attribute(Spot, Expression, Text)
   | index(Spot, Expression, Expression)
-  | slice(Spot, Expression, bounds: List<Expression>)
+  | slice(Spot, Expression, bounds: List<Expression>, is_whole: Bool)  // as `[:]` and `[::-1]` are
   | call(Spot, Expression, List<Argument>)
   | operation(Spot, Operator, List<Operand>)
   | choice(Test, Expression, Expression)

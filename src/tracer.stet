@@ -35,6 +35,7 @@ part tracer/sets
 part tracer/sorting
 part tracer/passes
 part tracer/filling
+part tracer/positions
 
 import ./catalog { Caller, Pool }
 import ./flow { Event, Id, Library, Step, Stream }

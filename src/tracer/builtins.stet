@@ -40,15 +40,16 @@ fn Tracer.call_builtin(edit self, at: Site, name: Str, arguments: Arguments) -> 
     }
     "enumerate" => {
       count = Value.of(:plain, @origin_of(arguments.get(1, ["start"])))
-      @reading([first], @rows(at, [count, @items(at, first)], @size_of(first)))
+      items = @items(at, first)
+      position = @order_of(first).by_position()
+      @reading([first], @rows(at, [count.influenced_by(position), items], @size_of(first)))
     }
     "zip" | "itertools.product" => {
       var size = Value.of(:plain, @origin_of(arguments.get(none, ["repeat"])))
       for each_one in arguments.positional { size.add(@size_of(each_one)) }
-      @reading(
-        arguments.positional,
-        @rows(at, arguments.positional.map(column => @items(at, column)), size),
-      )
+      var columns = arguments.positional.map(column => @items(at, column))
+      if name.ends_with("zip") { columns = @paired(arguments.positional, columns) }
+      @reading(arguments.positional, @rows(at, columns, size))
     }
     "itertools.chain" | "itertools.islice" => {
       sources = if name.ends_with("chain") { arguments.positional } else { [first] }

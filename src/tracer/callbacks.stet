@@ -107,9 +107,13 @@ fn Tracer.map_items(
 ) -> Value {
   results = @call_back(at, caller, function, tracer => {
     var arguments = Arguments {}
-    for column in columns {
-      item = tracer.turn_item(at, tracer.items(at, column))
-      tracer.go_through(tracer.below(at, :role("calls")), tracer.order_of(column), item)
+    for items in tracer.paired(columns, columns.map(column => tracer.items(at, column))) {
+      tracer.go_through(
+        tracer.below(at, :role("calls")),
+        tracer.order_of(either_of(columns)),
+        items,
+      )
+      item = tracer.turn_item(at, items)
       if is_spread { tracer.spread(at, item, edit arguments) } else { arguments.push(item) }
     }
 

@@ -124,7 +124,12 @@ fn Tracer.attribute(edit self, at: Site, owner: Value, name: Str, is_called: Boo
     }
   }
 
-  @ordered_attribute(owner, name, @or_unknown(@settle(at, lookup, Arguments {}), ".{name}"))
+  @ordered_attribute(
+    owner,
+    name,
+    is_called,
+    @or_unknown(@settle(at, lookup, Arguments {}), ".{name}"),
+  )
 }
 
 fn Tracer.unknown_member(self, name: Str, is_called: Bool) -> Value {

@@ -169,8 +169,9 @@ fn Tracer.update(edit self, at: Site, id: Id, source: Value) {
       }
     } else if thing is not :absent {
       // A list of pairs, or data whose shape isn't known.
-      parts = @items(at, @items(at, Value.of(thing, copy source.origin)))
-      @write(id, :any_key, parts, is_certain: false)
+      pairs = @items(at, Value.of(thing, copy source.origin))
+      parts = @items(at, pairs)
+      @write(id, :any_key, @as_keys(parts, pairs), is_certain: false)
       @add_items(id, parts)
     }
   }
@@ -311,7 +312,9 @@ fn Tracer.unpack(edit self, at: Site, targets: [Target], starred: Size?, value: 
     }
   })
 
-  for position, target in targets { @assign(target, parts[position]) }
+  for position, target in targets {
+    @assign(target, @ordered_part(at, parts[position], value, is_starred: starred == position))
+  }
 }
 
 // A slice, a sum or a product of collections, which has some of their items.

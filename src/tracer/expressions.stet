@@ -23,12 +23,12 @@ fn Tracer.value_of(edit self, expression: Expression) -> Value {
       @attribute(@site(spot), value, name, is_called: false)
     }
     :call(spot, callee, arguments) => @evaluate_call(@site(spot), callee, arguments)
-    :index(spot, owner, key) =>
-      @index_in_order(@site(spot), @evaluate(owner), @evaluate_key(@site(spot), key))
-    :slice(spot, owner, bounds) => {
+    :index(spot, owner, key) => @evaluate_index(@site(spot), owner, key)
+    :slice(spot, owner, bounds, is_whole) => {
       whole = @evaluate(owner)
       at = @site(spot)
-      part = @operate(at, :repetition, [whole] + bounds.map(bound => @evaluate_key(at, bound)))
+      keys = bounds.map(bound => @evaluate_key(at, bound))
+      part = @ordered_slice(at, @operate(at, :repetition, [whole] + keys), whole, keys, is_whole)
       part.plus(@imply(at, whole, "__getitem__"))
     }
     :operation(spot, operator, operands) => @evaluate_operation(@site(spot), operator, operands)

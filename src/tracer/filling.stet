@@ -119,7 +119,10 @@ fn Tracer.position_in(self, collection: Value) -> Origin {
   var position = Origin {}
   for id in @collections_in(collection) {
     for open in @loops.filter(open => @read(id, :size).origin.changes_with(open.site)) {
-      if @state.heap.born(id) < open.began { position.add(@order_of_loop(open.site).by_position()) }
+      pass = @passes.get(open.site) else continue
+      if @state.heap.born(id) < open.began and not pass.drained.has(id.site) {
+        position.add(pass.order.by_position())
+      }
     }
   }
 
@@ -129,13 +132,6 @@ fn Tracer.position_in(self, collection: Value) -> Origin {
 fn Tracer.mappings_in(self, value: Value) -> Value {
   ids = value.objects().filter(id => @kind(id) is :collection(:mapping))
   Value { ..value, things: ids.map(id => Thing.object(id)) }
-}
-
-fn Tracer.index_in_order(edit self, at: Site, owner: Value, key: Value) -> Value {
-  found = @index(at, owner, key)
-  if not @has_disorder { return found }
-  if owner.objects().any(id => @defaulting.has(id.site)) { @fill(owner) }
-  if @mappings_in(owner).things.is_empty() { found } else { filed_under(key, found) }
 }
 
 // Follows what `holder[key] = value` does to the order of its owner.

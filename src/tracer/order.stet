@@ -4,24 +4,40 @@
 part of tracer
 
 fn Tracer.order_of(self, value: Value) -> Order {
-  var order = Order {}
+  var order = Order {}, picked = Origin {}
   if not @has_disorder { return order }
-  for id in value.objects() { order.add(@order_of_object(id)) }
-  order.plus(value.order.faults()).plus(Order.cut_by(value.origin))
+  for id in value.objects() {
+    order.add(@layout_of(id).faults())
+    match @kind(id) {
+      :blob => picked.add(@read(id, :wrapped).origin)
+      :collection(_) | :iterator => picked.add(@members(id).origin)
+      else => {}
+    }
+  }
+
+  order.plus(value.order.faults()).plus(Order.cut_by(picked.plus(value.origin)))
 }
 
-fn Tracer.order_of_object(self, id: Id) -> Order {
-  own = @state.heap.order(id)
-  match @kind(id) {
-    :blob => own.plus(Order.cut_by(@read(id, :wrapped).origin))
-    :collection(_) | :iterator => {
-      items = @members(id)
-      is_hashed = @kind(id) is :collection(:set) and not items.is_numbers()
-      hashed = if is_hashed { Order.of(:unstable(@maker(id))) } else { Order {} }
-      hashed.plus(own).plus(Order.cut_by(@read(id, :size).origin.plus(items.origin)))
-    }
-    else => own
+// An object's order, whatever the values of its items depend on.
+fn Tracer.layout_of(self, id: Id) -> Order {
+  var order = Order {}
+  if @kind(id) is :collection(:set) and not @entries(id).is_numbers() {
+    order = Order.of(:unstable(@maker(id)))
   }
+
+  order.add(@state.heap.order(id))
+  if @kind(id) is :collection(_) | :iterator { order.add(Order.cut_by(@read(id, :size).origin)) }
+  order
+}
+
+// The order of a table's column, or of another part that has a name.
+fn Tracer.order_under(self, owner: Value, _name: Str) -> Order {
+  var order = owner.order.listed()
+  for id in owner.objects() {
+    if @kind(id) is :blob { order.add(@state.heap.order(id).listed()) }
+  }
+
+  order
 }
 
 // The code that made an object, or the one that it's a copy of.
@@ -80,17 +96,19 @@ fn Tracer.ordered(edit self, at: Site, take made: Value, order: Order) -> Value 
 }
 
 // An attribute of an array or a table, such as a column, is in the same order.
-fn Tracer.ordered_attribute(self, owner: Value, name: Str, take found: Value) -> Value {
+fn Tracer.ordered_attribute(
+  self,
+  owner: Value,
+  name: Str,
+  is_called: Bool,
+  take found: Value,
+) -> Value {
   if not @has_disorder { return found }
   if found.things.all(thing => thing is :member(_, _)) {
     return Value { ..found, order: owner.order }
   }
 
-  var order = owner.order.faults()
-  for id in owner.objects() {
-    if @kind(id) is :blob { order.add(@state.heap.order(id)) }
-  }
-
+  order = if is_called { copy owner.order } else { @order_under(owner, name) }
   if order.is_stable() or catalog.is_size_attribute(name) { return found }
   var ordered = found
   ordered.order.add(order)
@@ -193,10 +211,18 @@ fn Tracer.order_result(edit self, call: ForeignCall, take result: Value) -> Valu
       if not call.owner.objects().is_empty() { @fill(call.owner, @order_added(call)) }
       @ordered(at, result, order)  // as by `np.append`
     }
+    // As in `xs, ys = zip(*pairs)`, each of whose rows is in the order of the pairs.
+    :keeps if call.name == "builtins.zip" and call.arguments.positional.is_empty() => {
+      for id in result.objects() { @fill(@entries(id), order) }
+      @ordered(at, result, @order_of(call.arguments.more))
+    }
     :keeps => @ordered(at, result, order)
     :cuts => @ordered(at, result, order.cut())
     :sorts if call.has_key() or call.is_by_row() => @ordered(at, result, order)
-    :sorts => @ordered(at, result, order.sorted())
+    :sorts => {
+      rows = either_of(@collections_in(result).map(id => @entries(id)))
+      @ordered(at, result, order.sorted().plus(@order_of_firsts(rows)))
+    }
     :measures if call.is_by_row() or @is_concatenation(call) => @ordered(at, result, order)
     :measures if not call.has_key() => result.influenced_by(order.contents())
     :measures | :locates => result.influenced_by(@order_of(call.subject()).by_position())
@@ -205,10 +231,18 @@ fn Tracer.order_result(edit self, call: ForeignCall, take result: Value) -> Valu
       if call.name == "setdefault" { @fill(call.owner) }
       filed_under(call.arguments.get(0), result)
     }
-    :looks_up => @ordered(at, result, @order_of(call.owner))
+    :looks_up =>
+      @ordered(at, result, @order_under(call.owner, call.arguments.get(0).text() else ""))
+    :makes_dict => @ordered(at, result, order.keyed())
+    :takes if call.name == "pop" and @is_by_key(call) => result
+    :takes => @take_next(call, result)
     :ignores if call.name == "builtins.len" => result.influenced_by(@position_in(call.subject()))
     :ignores => result
   }
+}
+
+fn Tracer.is_by_key(self, call: ForeignCall) -> Bool {
+  not @mappings_in(call.owner).things.is_empty() or @is_column(call.arguments.get(0))
 }
 
 // As in `sum(lists, [])`.

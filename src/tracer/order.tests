@@ -364,3 +364,113 @@ test "no sort mends what a loop took by position" {
       `,
   )
 }
+
+test "what's taken by position depends on the order, sorted or not" {
+  expect_picks(
+    "unrepeatable",
+    `
+      ys = xs[:]
+      ys = sorted(xs[:3])
+      ys = sorted(xs[::2])
+      ys = sorted(open(xs[0]))
+      ys = mystery(next(iter(xs)))
+      ys = {w: w.split() for w in words}[xs[0]]
+      y, *ys = xs ;; ys.sort()
+      ys = list(xs) ;; ys.pop() ;; ys.sort()
+      ys = list(xs) ;; del ys[3:] ;; ys.sort()
+      ys = sorted(enumerate(xs))
+      ys = sorted(zip(xs, words))
+      ys = sorted(x for n, x in enumerate(xs) if n < 3)
+      ids = {x: n for n, x in enumerate(xs)} ;; ys = [ids[w] for w in words]
+      ys, zs = zip(*[(x, 1) for x in xs])
+      ys, zs = mystery(xs)
+      ys = pd.DataFrame(xs)["a"]
+      ys = np.array(xs)[:, 0]
+      ys = np.array(words)[xs]
+      ys = list(collections.Counter(xs))
+      `,
+  )
+}
+
+test "what's taken whole or by key doesn't" {
+  expect_picks(
+    "repeatable",
+    `
+      ys = sorted(xs[::-1][:][0:])
+      ys = range(len(xs[:3]))
+      ys = sorted(x for n, x in enumerate(xs))
+      ys = sorted(zip(xs, [len(x) for x in xs]))
+      ys = sorted(dict(zip(xs, range(9))))
+      ys = sorted(xs[n] for n in range(len(xs)))
+      ys, zs = zip(*[(x, 1) for x in xs]) ;; ys = sorted(ys)
+      df = pd.DataFrame(xs) ;; ys = sorted(df[df["a"] > 0]["b"])
+      ys = np.sort(np.array(xs)[:, 0])
+      counts = collections.Counter(xs) ;; ys = [counts[w] + counts.get(w) for w in words]
+      todo = list(xs); ys = [] ;; while len(todo) > 0: x = todo.pop(); ys.append(x); todo.extend(os.listdir(x)) ;; ys.sort()
+      `,
+  )
+}
+
+// The verdicts on the first line, which may be followed by others.
+fn expect_first(wanted: Str, codes: Str) {
+  source = each("list(set(words))", "os.listdir()", "mystery(os.listdir())")
+  found = codes.lines().map(code => {
+    lines = annotated("{prelude}\nxs = {source}; n = len(xs)\n{code.replace(" ;; ", "\n")}").lines()
+    (code, Text(lines[prelude.lines().size + 1].cut_text("  # ").1 else "no draw"))
+  })
+
+  expect found.filter(((_, given)) => given != wanted) == []
+}
+
+test "a draw whose result indexes it is spoiled" {
+  expect_first(
+    "unrepeatable",
+    `
+      xs[random.randrange(n)]
+      i = int(random.random() * n) ;; def get(zs, at): return zs[at] ;; get(xs, i)
+      order = rng.permutation(n) ;; [xs[i] for i in order[:3]]
+      order = list(range(n)); random.shuffle(order) ;; [xs[i] for i in order]
+      order = torch.randperm(n).tolist() ;; np.array(xs)[order]
+      mask = rng.random(n) < 0.8 ;; pd.DataFrame(xs).loc[mask, "a"]
+      i = random.randrange(n) ;; xs[i:i + 3]
+      xs.pop(random.randrange(n))
+      noise = rng.normal(size=n) ;; dict(zip(xs, noise))
+      noise = [random.random() for i in range(n)] ;; for i, x in enumerate(xs): noise[i]
+      noise = rng.normal(size=n) ;; for i in range(n): print(noise[i], xs[i])
+      arms = iter(random.sample(words, n)) ;; {x: next(arms) for x in xs}
+      noise = rng.normal(size=n) ;; list(map(max, xs, noise))
+      `,
+  )
+  expect_first(
+    "repeatable",
+    `
+      sorted(xs)[random.randrange(n)]
+      dict(zip(xs, xs))[random.choice(words)]
+      i = random.randrange(n) ;; words[i] in xs
+      noise = rng.normal(size=n) ;; dict(zip(sorted(xs), noise))
+      `,
+  )
+}
+
+test "a loop may go through it by position" {
+  expect_each(
+    "unrepeatable",
+    `
+      for n in range(len(xs)): print(random.random(), xs[n])
+      for n in range(len(xs)): random.seed(n); print(random.random(), xs[n])
+      for n in range(0, 9, 3): print(xs[n:n + 3], random.random())
+      order = rng.permutation(9) ;; for n in order: print(xs[n], random.random())
+      while xs: print(xs.pop(), random.random())
+      it = iter(xs) ;; for n in range(3): print(next(it), random.random())
+      xs = list(xs) ;; while xs: print(xs[:3], random.random()); xs = xs[3:]
+      `,
+  )
+  expect_each(
+    "repeatable",
+    `
+      for t in range(3): ;;  xs[random.randrange(9)] ;;  random.random()
+      for t in range(3): print(xs[0], next(iter(xs)), random.random())
+      df = pd.DataFrame(xs) ;; for c in ["a", "b"]: print(df[c], random.random())
+      `,
+  )
+}

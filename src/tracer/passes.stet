@@ -4,6 +4,8 @@ part of tracer
 data Pass {
   order: Order,
   has_known_items: Bool = false,  // a repeatable seed may be made from the item
+  is_by_position: Bool = false,   // it counts, and takes each item by its number
+  drained: Set<Site> = Set(),     // the collections that it takes its items out of
   ends: List<Size> = [],          // the steps by which the loop is left
 }
 
@@ -103,7 +105,9 @@ fn Tracer.is_seeded_by_position(self, action: Action, loop_site: Site) -> Bool {
   inner = action.guards[(depth_of(action, loop_site) else 0) + 1..]
   may_be_item = @passes[loop_site].has_known_items
     or inner.any(guard => guard.kind is :turns and seed.changes_with(guard.site))
-  not may_be_item or seed.marks.any(mark => mark is :order(_) | :draw(_))
+  @passes[loop_site].is_by_position
+    or not may_be_item
+    or seed.marks.any(mark => mark is :order(_) | :draw(_))
 }
 
 // Whether what an action does to its stream may differ from one item to another.

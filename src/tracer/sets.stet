@@ -41,6 +41,10 @@ fn Tracer.operate_in_order(
   operands: [Operand],
   values: [Value],
 ) -> Value {
+  if operands.is_empty() {
+    return Value { ..@operate(at, operator, values), order: Order.of(:whole) }
+  }
+
   makes_set = operands.any(operand => is_set_operator(operand.own_method))
     and values.any(value => @is_set_like(value))
   if not @has_disorder and not makes_set { return @operate(at, operator, values) }
