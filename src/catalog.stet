@@ -390,7 +390,7 @@ pub fn adds_many(name: Str) -> Bool {
 const cutters = words(`
   islice takewhile dropwhile batched pairwise accumulate groupby head tail array_split chunk choice
   choices sample resample train_test_split random_split DataLoader argsort argwhere nonzero
-  flatnonzero cumsum nlargest nsmallest
+  flatnonzero cumsum nlargest nsmallest take compress delete Subset
   `)
 
 const measures = words(`
@@ -427,6 +427,55 @@ pub fn ordering(name: Str) -> Ordering {
     bare if measures.has(bare) => :measures
     bare if order_ignorers.has(bare) or bare.ends_with("_like") => :ignores
     else => :keeps
+  }
+}
+
+// How a library applies earlier draws to data.
+pub type Application =
+  | indexes  // it picks by position, as a subscript does
+  | pairs    // it matches several arrays' items
+  | fits     // a model or a splitter draws where it's made, and meets its data here
+
+pub fn application(name: Str) -> Application? {
+  if name.starts_with("sklearn.model_selection.") and is_lower_case(last_name(name)) {
+    return if sklearn_draws.has(last_name(name)) { none } else { :fits }
+  }
+
+  if name is "split" | "fit" | "partial_fit" | "fit_transform" | "fit_predict" | "fit_resample" {
+    return :fits
+  }
+
+  match last_name(name) {
+    "take" | "take_along_axis" | "compress" | "delete" | "drop" | "reindex" | "select" | "gather"
+      | "index_select" | "Subset" | "SubsetRandomSampler" | "__getitem__" | "roll" | "rotate" =>
+        :indexes
+    "where" | "DataFrame" | "Series" | "assign" | "column_stack" | "TensorDataset"
+      | "zip_longest" => :pairs
+    "add" | "subtract" | "multiply" => if name.has('.') { :pairs } else { none }
+    else => none
+  }
+}
+
+// Whether a function's result may be used in place of the drawn positions or the model that it's
+// given.
+pub fn keeps_draws(name: Str) -> Bool {
+  if name.starts_with("sklearn.") {
+    return not is_lower_case(last_name(name))
+      or name.ends_with("pipeline")
+      or name.ends_with(".clone")
+  }
+
+  last_name(name) is "tensor" | "Tensor" | "LongTensor" | "as_tensor" | "from_numpy" | "tqdm"
+    | "Series" | "argsort"
+}
+
+// Whether a draw with this many positional arguments gives many results, or reorders many items.
+pub fn gives_many(method: Str, positional: Size) -> Bool {
+  match method {
+    "choice" | "poisson" | "exponential" => positional > 1
+    "random" | "rand" | "randn" | "random_sample" | "standard_normal" => positional > 0
+    "randrange" | "triangular" => positional > 3
+    else => has_population(method) or positional > 2
   }
 }
 

@@ -7,6 +7,7 @@ pub type Tag =
   | unstable(source: Site)  // its items are the same in every run, but their order may not be
   | cut(source: Site)       // which items it has depends on such an order, so no sort mends it
   | keyed(source: Site)     // it's unstable, but a subscript goes by key, as a Counter's does
+  | drawn(draw: Site)       // a library made it from this draw's result
   | whole                   // it's the subscript `:`
   | view                    // it may be a dict's keys or items
   | item(loop_site: Site)   // it's surely this loop's item, or is filed under that
@@ -26,10 +27,10 @@ pub fn Order.cut_by(origin: Origin) -> Order {
   }
 }
 
-fn Tag.source(self) -> Site? {
+pub fn Tag.source(self) -> Site? {
   match self {
     :unstable(source) | :cut(source) | :keyed(source) => source
-    :whole | :view | :item(_) => none
+    :drawn(_) | :whole | :view | :item(_) => none
   }
 }
 

@@ -36,6 +36,7 @@ part tracer/sorting
 part tracer/passes
 part tracer/filling
 part tracer/positions
+part tracer/arrays
 
 import ./catalog { Caller, Pool }
 import ./flow { Event, Id, Library, Step, Stream }
@@ -134,6 +135,10 @@ type Tracer {
 
   // What's known about unstable orders. They aren't followed until there may be one.
   has_disorder: Bool = false,
+  is_probing: Bool = false,  // this is a copy, whose trace is thrown away
+  // the draws with many results, and whether those are new numbers
+  arrays: Map<Site, Bool> = Map(),
+  twins: Map<Site, Site> = Map(),
   defaulting: Set<Site> = Set(),          // the dicts that add a key when it's looked up
   passes: Map<Site, Pass> = Map(),        // the loops over one
   heads: Map<Site, List<Size>> = Map(),   // the steps at which each loop's turns start

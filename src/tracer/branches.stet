@@ -185,7 +185,9 @@ fn Tracer.split_on(
 // What a test of this value depends on.
 fn Tracer.decider(self, value: Value, question: Question) -> Origin {
   match question {
-    :is_true => @size_of(value).origin.plus(value.origin)
+    :is_true if not value.things.has(:plain) and not @positions_of(value).is_stable() =>
+      @size_of(value).origin.plus(@counted(value.origin))
+    :is_true => @size_of(value, is_tested: true).origin.plus(value.origin)
     :equals(:nothing) | :is_instance(_) => value.origin
     :equals(_) => @origin_of(value)
   }

@@ -274,7 +274,11 @@ fn Tracer.initialize_base(edit self, at: Site, id: Id, arguments: Arguments) -> 
 
 fn Tracer.fill_fields(edit self, at: Site, id: Id, arguments: Arguments) {
   fields = @field_arguments(id, arguments)
-  if fields.is_empty() { _ = @call_unknown(at, arguments) }
+  if fields.is_empty() {
+    _ = @call_unknown(at, arguments)
+    @fill(Value.object(id), @order_of(either_of(arguments.all())))
+  }
+
   for name, given in fields {
     var lookup = Lookup { found: given }
     if lookup.found.may_be_absent() {

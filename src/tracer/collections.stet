@@ -238,19 +238,20 @@ fn Tracer.items_of(edit self, at: Site, thing: Thing) -> Value {
 // It changes from run to run if the set holds strings.
 const set_order = "the order of a set"
 
-fn Tracer.size_of(self, value: Value) -> Value {
-  var size = Value { origin: copy value.origin }
+// What's tested for truth may be a number and not an array, so all that it depends on counts.
+fn Tracer.size_of(self, value: Value, is_tested: Bool = false) -> Value {
+  is_counted = @has_disorder and not is_tested
+  var size = Value { origin: if is_counted { @counted(value.origin) } else { copy value.origin } }
   for thing in value.things {
-    size.add(
-      if thing is :object(id) and @kind(id) is :collection(_) | :iterator {
-        @read(id, :size).without(:absent)
-      } else {
-        Value.of(:plain, @origin_of(Value.of(thing)))
-      }
-    )
+    if thing is :object(id) and @kind(id) is :collection(_) | :iterator {
+      size.add(@read(id, :size).without(:absent))
+    } else {
+      origin = @origin_of(Value.of(thing))
+      size.add(Value.of(:plain, if is_counted { @counted(origin) } else { origin }))
+    }
   }
 
-  if @has_disorder { size.origin.marks.retain(mark => mark is not :order(_)) }
+  if is_counted { size.origin.marks.retain(mark => mark is not :order(_)) }
   size.present()
 }
 

@@ -103,13 +103,13 @@ fn Tracer.ordered_attribute(
   is_called: Bool,
   take found: Value,
 ) -> Value {
-  if not @has_disorder { return found }
+  if not @has_disorder and owner.order.tags.is_empty() { return found }
   if found.things.all(thing => thing is :member(_, _)) {
     return Value { ..found, order: owner.order }
   }
 
+  if catalog.is_size_attribute(name) and not is_called { return @size_attribute(owner, found) }
   order = if is_called { copy owner.order } else { @order_under(owner, name) }
-  if order.is_stable() or catalog.is_size_attribute(name) { return found }
   var ordered = found
   ordered.order.add(order)
   ordered
@@ -181,11 +181,13 @@ fn Tracer.call_in_order(edit self, at: Site, callee: Value, arguments: Arguments
 
   name = callee.things[0].name() else ""
   if catalog.makes_view(name) { result.order.add(Order.of(:view)) }
+  @keep_draws(name, arguments, edit result)
   if not @has_disorder and not catalog.makes_order(name) { return result }
   call = @foreign_call(at, callee, arguments) else return result
   draws = @trace.actions[first..].filter(action => action.site == at and action.deed is :draw)
   if not draws.is_empty() { @spoil(at, @order_drawn_on(call)) }
   for draw in draws { @note_turn_draw(draw, call.data()) }
+  @apply_draws(call)
   @order_result(call, result)
 }
 
@@ -196,7 +198,12 @@ fn Tracer.order_result(edit self, call: ForeignCall, take result: Value) -> Valu
   // Python's own functions make a collection of the items that they're given, whatever those hold.
   is_flat =
     result.things.all(thing => thing is :object(id) and @kind(id) is :collection(_) | :iterator)
-  order = if is_flat { @order_of(given) } else { @order_within(given) }
+  var order = if is_flat { @order_of(given) } else { @order_within(given) }
+  if result.things.has(:unknown) and catalog.ordering(call.name) is not :ignores {
+    // What's unknown says nothing of its arguments' origins, so this has to.
+    order.add(@order_of_datasets(at, given).plus(Order.cut_by(@origin_of(given))))
+  }
+
   match catalog.ordering(call.name) {
     :disorders => @ordered(at, result, @new_disorder(at).plus(order.sorted()))
     :makes_set => {
@@ -259,7 +266,7 @@ fn Tracer.order_drawn_on(self, call: ForeignCall) -> Order {
 
   // It doesn't matter to a shuffle what order each of the items is in.
   order = if catalog.has_population(method) { @order_of(given) } else { @order_within(given) }
-  order.plus(Order.cut_by(@origin_of(given)))
+  order.plus(@order_of_datasets(call.at, given)).plus(Order.cut_by(@origin_of(given)))
 }
 
 fn Tracer.spoil(edit self, draw: Site, order: Order) {

@@ -1,7 +1,7 @@
 import ../helpers { annotated, check, findings_in }
 
 const prelude = `
-  import collections, copy, functools, glob, itertools, pathlib, tqdm, pandas as pd
+  import collections, copy, functools, glob, sklearn, itertools, pathlib, tqdm, pandas as pd
   from sklearn.model_selection import KFold, cross_val_score, train_test_split
   random.seed(1); np.random.seed(1); torch.manual_seed(1); rng = np.random.default_rng(1)
   words = input().split(); a = dict.fromkeys(words); b = {w: 1 for w in words}
@@ -473,4 +473,63 @@ test "a loop may go through it by position" {
       df = pd.DataFrame(xs) ;; for c in ["a", "b"]: print(df[c], random.random())
       `,
   )
+}
+
+test "a library may apply a draw to it later" {
+  expect_first(
+    "unrepeatable",
+    `
+      order = rng.permutation(n) ;; np.take(xs, order)
+      order = torch.randperm(n) ;; torch.utils.data.Subset(xs, order[:3])
+      order = torch.from_numpy(rng.permutation(n)) ;; torch.tensor(xs)[order]
+      noise = rng.normal(size=n) ;; np.array(xs) + noise
+      noise = torch.randn(n) ;; torch.tensor(xs) + 0.1 * noise
+      noise = np.random.rand(n) ;; pd.DataFrame({"x": xs, "noise": noise})
+      folds = KFold(shuffle=True, random_state=0) ;; folds.split(xs)
+      folds = KFold(shuffle=True, random_state=0) ;; cross_val_score(mystery(), xs, cv=folds)
+      model = sklearn.pipeline.Pipeline([("a", Forest(random_state=0))]) ;; model.fit(xs)
+      `,
+  )
+  expect_first(
+    "repeatable",
+    `
+      scale = rng.normal(0, 1) ;; np.array(xs) * scale
+      weights = rng.normal(size=3) ;; np.array(xs) @ weights
+      extra = rng.choice(words, 3) ;; xs + extra
+      noise = rng.normal(size=n) ;; mystery(xs, noise)
+      model = Forest(random_state=0) ;; model.fit(sorted(xs)).predict(xs)
+      `,
+  )
+}
+
+test "a spoiled draw's result is as large as ever" {
+  expect_each(
+    "repeatable",
+    `
+      xs = np.array(xs) ;; rng.shuffle(xs) ;; rng.random(xs.shape)
+      random.shuffle(xs) ;; random.sample(xs, 2) ;; random.random()
+      random.shuffle(xs) ;; xs.sort() ;; random.choice(xs)
+      random.shuffle(xs) ;; if xs: rng.random(len(xs[:3]))
+      train, test = train_test_split(xs) ;; for n in range(len(train)): np.random.rand()
+      train = [xs[i] for i in rng.permutation(9)] ;; rng.random(len(train))
+      `,
+  )
+  expect_each(
+    "unrepeatable",
+    `
+      xs = list(xs) ;; random.shuffle(xs) ;; if xs[0] == "a": random.random()
+      if random.choice(xs).endswith("a"): rng.random()
+      x = random.choice(xs) ;; rng.random(len(x))
+      `,
+  )
+}
+
+test "a dataset is in the order of what its items come from" {
+  dataset = "class D(torch.utils.data.Dataset): ;;  def __getitem__(self, i): return mystery(self.ys[i]), 1 ;; d = D() ;; d.zs = xs"
+  draw = each(
+    "torch.utils.data.DataLoader(d, shuffle=True)",
+    "for x in torch.utils.data.DataLoader(d): torch.rand(1)",
+  )
+  expect_each("unrepeatable", "{dataset} ;; d.ys = xs ;; {draw}")
+  expect_each("repeatable", "{dataset} ;; d.ys = sorted(xs) ;; {draw}")
 }

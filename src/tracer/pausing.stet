@@ -134,7 +134,8 @@ fn Tracer.produce(edit self, at: Site, id: Id) -> Value {
   if @kind(id) is :paused(_) { return @unpause(id, :anywhere) }
   whole = Value.object(id)
   if @special(id, "__next__").things != [:absent] {
-    return @call_method(at, whole, "__next__", Arguments {}).influenced_by(@turns())
+    return @ordered_items(id, @call_method(at, whole, "__next__", Arguments {}))
+      .influenced_by(@turns())
   }
 
   if @special(id, "__iter__").things != [:absent] {
@@ -151,7 +152,7 @@ fn Tracer.produce(edit self, at: Site, id: Id) -> Value {
   }
 
   if @special(id, "__getitem__").things != [:absent] {
-    return @index(at, whole, Value.of(:plain, @turns()))
+    return @ordered_items(id, @index(at, whole, Value.of(:plain, @turns())))
   }
 
   for name in ["__aiter__", "__anext__"] { _ = @imply(at, whole, name) }

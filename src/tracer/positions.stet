@@ -3,7 +3,10 @@ part of tracer
 
 // The draws that a value is made from.
 fn Tracer.draws_in(self, value: Value) -> List<Site> {
-  @origin_of(value).marks.filter_map(mark => if mark is :draw(site) { site } else { none })
+  parts = either_of([value] + @state.heap.reach(@collections_in(value)).map(id => @entries(id)))
+  seen = @origin_of(value).marks.filter_map(mark => if mark is :draw(site) { site } else { none })
+  kept = parts.order.tags.filter_map(tag => if tag is :drawn(site) { site } else { none })
+  (seen + kept).filter(site => @twins.get(@parents[site]) != site)
 }
 
 fn Tracer.is_drawn_in(self, draw: Site, loop_site: Site) -> Bool {
@@ -13,6 +16,7 @@ fn Tracer.is_drawn_in(self, draw: Site, loop_site: Site) -> Bool {
 
 // What a subscript of this value goes through by position. It's stable if it's a dict.
 fn Tracer.positions_of(self, owner: Value) -> Order {
+  if not @has_disorder { return Order {} }
   var order = owner.order.listed()
   for id in owner.objects() {
     if @kind(id) is :collection(:sequence | :set) | :iterator | :blob | :paused(_)
@@ -217,4 +221,11 @@ fn Tracer.as_keys(self, parts: Value, pairs: Value) -> Value {
   if not @has_disorder or @collections_in(pairs).size < pairs.things.size { return keys }
   keys.origin.marks.retain(mark => mark is not :order(_))
   keys.influenced_by(@order_of_firsts(pairs).by_position())
+}
+
+// An object that hands out each of its items by position is in the order that it takes them from.
+fn Tracer.ordered_items(edit self, id: Id, take items: Value) -> Value {
+  if not @has_disorder { return items }
+  @set_order(id, @order_within(items).sorted())
+  items
 }

@@ -63,6 +63,13 @@ fn Tracer.operate_in_order(
     order.add(if is_tested { @order_of(value).sorted() } else { @order_of(value) })
   }
 
+  // An operator on arrays matches their items by position.
+  is_by_item = values.all(value => @collections_in(value).is_empty())
+    and operands.all(operand => operand.own_method is not some("__rmatmul__" | "__contains__"))
+  if is_by_item {
+    @match_rows(values, (tracer, draw) => tracer.arrays.get(draw) != false and tracer.is_many(draw))
+  }
+
   // An operator that works in place changes its left operand, so this is asked first.
   is_numbers = @holds_numbers(parts)
   var result = @operate(at, operator, values)

@@ -8,6 +8,7 @@ fn Arguments.seed(self) -> Value {
 fn Tracer.record(edit self, at: Site, deed: Deed, stream: Stream, take event: Event) {
   if deed is :draw { @before_reading(stream, is_changing: true) }
   if deed is :draw and @is_implied { @implied_draws.add(at) }
+  if deed is :draw { @add_twin(at, stream) }
   before = @state.tip
   control = if deed is :peek | :handover(_) { Origin {} } else { @control() }
   @advance(Step { event, control })
@@ -121,6 +122,14 @@ fn Tracer.with_amount(edit self, at: Site, amount: Origin, record: fn(edit Trace
 }
 
 fn Tracer.draw(edit self, at: Site, stream: Stream, method: Str, arguments: Arguments) -> Value {
+  is_shaped = method != "choice" and not @collections_in(arguments.get(0)).is_empty()
+  if is_shaped
+      or arguments.named.has("size")
+      or arguments.named.has("shape")
+      or catalog.gives_many(method, arguments.positional.size) {
+    @arrays[at] = not catalog.has_population(method)
+  }
+
   @with_amount(
     at,
     @amount(method, arguments),

@@ -35,6 +35,7 @@ fn Tracer.draw_for_library(edit self, at: Site, arguments: Arguments, default: S
     streams.push(:own(made))
   }
 
+  if not streams.is_empty() { @arrays[at] = default == Stream.shared(:torch) }
   for stream in streams { @record(at, :draw, stream, :draw(stream, at)) }
   if streams.is_empty() { Origin {} } else { Origin.of(:draw(at)) }
 }
