@@ -479,6 +479,14 @@ pub fn gives_many(method: Str, positional: Size) -> Bool {
   }
 }
 
+pub fn preallocates(name: Str) -> Bool {
+  name.cut('.').0 is "numpy" | "torch"
+    and last_name(name).trim_suffix("_like") is "zeros" | "ones" | "empty" | "full"
+}
+
+// Whether a table's attribute of this name has all its columns.
+pub fn is_row_attribute(name: Str) -> Bool { name is "values" | "loc" | "iloc" | "T" }
+
 // Whether an array's or a table's attribute of this name is the same in any order.
 pub fn is_size_attribute(name: Str) -> Bool { name is "shape" | "size" | "ndim" | "dtype" }
 

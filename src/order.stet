@@ -5,16 +5,19 @@ import ./origin { Mark, Origin, Site }
 
 pub type Tag =
   | unstable(source: Site)  // its items are the same in every run, but their order may not be
-  | cut(source: Site)       // which items it has depends on such an order, so no sort mends it
-  | keyed(source: Site)     // it's unstable, but a subscript goes by key, as a Counter's does
-  | drawn(draw: Site)       // a library made it from this draw's result
-  | whole                   // it's the subscript `:`
-  | view                    // it may be a dict's keys or items
-  | item(loop_site: Site)   // it's surely this loop's item, or is filed under that
+  | cut(source: Site)  // which items it has depends on such an order, so no sort mends it
+  | keyed(source: Site)  // it's unstable, but a subscript goes by key, as a Counter's does
+  | part(name: Text, source: Site)  // a column or a field of it is unstable
+  | preallocated  // it's an array whose entries are there before they're set
+  | slice  // it may be only some of a list
+  | drawn(draw: Site)  // a library made it from this draw's result
+  | whole  // it's the subscript `:`
+  | view  // it may be a dict's keys or items
+  | item(loop_site: Site)  // it's surely this loop's item, or is filed under that
 
 pub data Order { tags: List<Tag> = [] }
 
-pub fn Order.of(tag: Tag) -> Order { Order { tags: [tag] } }
+pub fn Order.of(take tag: Tag) -> Order { Order { tags: [tag] } }
 
 // The order of a value that has this origin.
 pub fn Order.cut_by(origin: Origin) -> Order {
@@ -29,8 +32,8 @@ pub fn Order.cut_by(origin: Origin) -> Order {
 
 pub fn Tag.source(self) -> Site? {
   match self {
-    :unstable(source) | :cut(source) | :keyed(source) => source
-    :drawn(_) | :whole | :view | :item(_) => none
+    :unstable(source) | :cut(source) | :keyed(source) | :part(_, source) => source
+    :preallocated | :slice | :drawn(_) | :whole | :view | :item(_) => none
   }
 }
 
@@ -50,6 +53,20 @@ pub fn Order.faults(self) -> Order {
 // The faults that matter to a subscript.
 pub fn Order.listed(self) -> Order {
   Order { tags: @tags.filter(tag => tag is not :keyed(_)) }.faults()
+}
+
+// What unknown data notes of a value in this order that's stored in it.
+pub fn Order.held_as(self, name: Str) -> Order {
+  Order { tags: @tags.map(tag => if tag is :unstable(source) { :part(name, source) } else { tag }) }
+}
+
+pub fn Order.without_part(self, name: Str) -> Order {
+  Order { tags: @tags.filter(tag => not (tag is :part(own, _) and own == name)) }
+}
+
+// The order of a column or a field.
+pub fn Order.under(self, name: Str) -> Order {
+  Order { tags: @tags.filter(tag => not (tag is :part(own, _) and own != name)) }.listed()
 }
 
 // The order of a dict that's filled in this one.

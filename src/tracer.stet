@@ -93,6 +93,7 @@ data OpenLoop {
   turn_began: Time = 0,
   fetched: Set<Id> = Set(),    // what this turn has read from variables that were set before it
   awaited: Set<Site> = Set(),  // the tasks that it waits for, one on each turn
+  sorts: List<Sort> = [],      // of the lists that its turns get to
 }
 
 type Tracer {
@@ -138,6 +139,7 @@ type Tracer {
   is_probing: Bool = false,  // this is a copy, whose trace is thrown away
   // the draws with many results, and whether those are new numbers
   arrays: Map<Site, Bool> = Map(),
+  walks: Set<Site> = Set(),  // the calls of os.walk that go from the top down
   twins: Map<Site, Site> = Map(),
   defaulting: Set<Site> = Set(),          // the dicts that add a key when it's looked up
   passes: Map<Site, Pass> = Map(),        // the loops over one
@@ -198,8 +200,8 @@ pub fn follow(take sources: List<Source>, effort: Size) -> Trace {
   }
 }
 
-// What later code shows about a task or a coroutine that has been followed already. A script is
-// followed again until nothing is added.
+// What later code shows about a task, a coroutine or a walk that has been followed already. A
+// script is followed again until nothing is added.
 data Hindsight {
   has_workers: Bool = false,
   dropped: Set<Site> = Set(),  // the coroutines that nothing was seen to run
@@ -207,6 +209,7 @@ data Hindsight {
   callers: Map<Site, Caller> = Map(),  // who runs each call that joblib.delayed makes
   doubted: Map<Site, Set<Site>> = Map(),  // the generators that each task shares or inherits
   recomputed: Set<Site> = Set(),  // dask's tasks that may run again after they've finished
+  sorted_walks: Set<Site> = Set(),  // the calls of os.walk whose folders come in a stable order
   sent_late: Set<(Site, Site)> = Set(),  // a task, and a generator that changes before it's sent
   unsteady: Set<(Site, Site, Key)> = Set(),  // a thread, and a slot that's written as it runs
 }

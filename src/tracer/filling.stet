@@ -134,7 +134,53 @@ fn Tracer.mappings_in(self, value: Value) -> Value {
   Value { ..value, things: ids.map(id => Thing.object(id)) }
 }
 
-// Follows what `holder[key] = value` does to the order of its owner.
-fn Tracer.order_store(edit self, _holder: Expression, owner: Value, key: Value, _value: Value) {
-  if key.constant() is none { @fill(@mappings_in(owner)) }
+// Follows `holder[index] = value`, and what it does to the order of its owner.
+fn Tracer.store(edit self, at: Site, holder: Expression, index: Expression, value: Value) {
+  owner = @evaluate(holder)
+  key = @evaluate_key(at, index)
+  if not @has_disorder { return @set_index(at, owner, key, value) }
+  mappings = @mappings_in(owner)
+  is_new = mappings.objects().any(id => @entry(id, key).may_be_absent())
+  @set_index(at, owner, key, value)
+  if is_new { @fill(mappings) }
+  if mappings.things.size == owner.things.size { return }
+
+  stored = @order_of(value)
+  if key.order.has(:whole) { return @reorder(holder, owner, _ => stored) }
+  @match_rows([owner, value], (tracer, draw) => tracer.is_many(draw))
+  if key.text() is some(name) { return @store_part(holder, owner, name, value) }
+
+  // What's stored by position goes where the order says, and what's stored by key goes at the end.
+  @take_by(key, @positions_of(owner).cut())
+  var order = @order_counted_by(key).cut()
+  if index is :operation(_, :scalar, _) or @is_whole(key) { order.add(stored) }
+  for id in @collections_in(owner) + @blobs_in(owner) { @add_order(id, order) }
+  if @collections_in(owner).size == owner.things.size or owner.order.has(:preallocated) {
+    return @revise_order(holder, own => own.plus(order))
+  }
+
+  for id in @blobs_in(owner) {
+    @add_order(id, @order_of_turns(owner, @state.heap.born(id)).keyed())
+  }
+
+  if is_untracked(owner) {
+    order.add(@order_of_turns_at(holder, owner).keyed())
+    @revise_order(holder, own => own.plus(order))
+  }
+}
+
+// Unknown data keeps no entries, so it notes the order of what's stored under each name.
+fn Tracer.store_part(edit self, holder: Expression, owner: Value, name: Str, value: Value) {
+  if not @has_disorder or not owner.things.has(:unknown) { return }
+  stored = @order_of(value).held_as(name)
+  @revise_order(holder, own => own.without_part(name).plus(stored))
+}
+
+// To look a key up in a defaultdict may add it. If that's in an unstable order, a loop over the
+// keys mustn't be skipped.
+fn Tracer.fill_default(edit self, owner: Value, key: Value) {
+  for id in owner.objects().filter(id => @defaulting.has(id.site)) {
+    @fill(Value { ..owner, things: [:object(id)] })
+    if not @state.heap.order(id).is_stable() { @write(id, :any_key, key, is_certain: false) }
+  }
 }

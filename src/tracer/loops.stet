@@ -59,6 +59,7 @@ fn Tracer.repeat(
   }
 
   open = @loops.remove(level)
+  @note_walk(open)
   count = count.within(@open_loops())
   inner = replace(edit @exits, outer)
   if @after_loop(inner.returned, open, count, before, is_cut: true) is some(returned) {
@@ -111,6 +112,7 @@ fn Tracer.after_loop(
   var state = try @end_pass(open.site, exit)
   now = @tick()
   state.heap.settle(open.began, @open_loops(), count, now)
+  @settle_sorts(edit state.heap, open, is_cut)
   @settle_order(edit state.heap, open, before, is_cut)
   state
 }

@@ -27,12 +27,20 @@ fn Tracer.layout_of(self, id: Id) -> Order {
 
   order.add(@state.heap.order(id))
   if @kind(id) is :collection(_) | :iterator { order.add(Order.cut_by(@read(id, :size).origin)) }
+  if @kind(id) is :blob {
+    // A table's rows are in the order of any column that it has been given.
+    columns = @entries(id)
+    order.add(columns.order.faults())
+    for inner in columns.objects() { order.add(@state.heap.order(inner).faults()) }
+  }
+
   order
 }
 
 // The order of a table's column, or of another part that has a name.
-fn Tracer.order_under(self, owner: Value, _name: Str) -> Order {
-  var order = owner.order.listed()
+fn Tracer.order_under(self, owner: Value, name: Str) -> Order {
+  if catalog.is_row_attribute(name) { return @positions_of(owner) }
+  var order = owner.order.under(name)
   for id in owner.objects() {
     if @kind(id) is :blob { order.add(@state.heap.order(id).listed()) }
   }
@@ -181,6 +189,7 @@ fn Tracer.call_in_order(edit self, at: Site, callee: Value, arguments: Arguments
 
   name = callee.things[0].name() else ""
   if catalog.makes_view(name) { result.order.add(Order.of(:view)) }
+  if catalog.preallocates(name) { result.order.add(Order.of(:preallocated)) }
   @keep_draws(name, arguments, edit result)
   if not @has_disorder and not catalog.makes_order(name) { return result }
   call = @foreign_call(at, callee, arguments) else return result
@@ -205,8 +214,16 @@ fn Tracer.order_result(edit self, call: ForeignCall, take result: Value) -> Valu
   }
 
   match catalog.ordering(call.name) {
+    :disorders if call.name == "os.walk" => {
+      direction = call.arguments.get(1, ["topdown"]).without(:absent)
+      @walk(at, result, direction.things.all(thing => @answer(:is_true, thing) == true))
+    }
     :disorders => @ordered(at, result, @new_disorder(at).plus(order.sorted()))
     :makes_set => {
+      if not call.arguments.more.things.is_empty() {
+        for id in @collections_in(result) { @add_items(id, @items(at, call.arguments.more)) }
+      }
+
       parts = either_of([call.owner] + call.arguments.all())
       @ordered(at, @ordered_set(at, result, @holds_numbers(parts)), order)
     }
@@ -220,11 +237,18 @@ fn Tracer.order_result(edit self, call: ForeignCall, take result: Value) -> Valu
     }
     // As in `xs, ys = zip(*pairs)`, each of whose rows is in the order of the pairs.
     :keeps if call.name == "builtins.zip" and call.arguments.positional.is_empty() => {
-      for id in result.objects() { @fill(@entries(id), order) }
+      for row in result.objects().flat_map(id => @entries(id).objects()) {
+        if not order.is_stable() { @add_items(row, @unknown("an entry that isn't set")) }
+        @add_order(row, order)
+      }
+
       @ordered(at, result, @order_of(call.arguments.more))
     }
     :keeps => @ordered(at, result, order)
     :cuts => @ordered(at, result, order.cut())
+    :sorts
+      if call.arguments.named.has("return_index") or call.arguments.named.has("return_inverse") =>
+        @unique_with_positions(call, result, order)
     :sorts if call.has_key() or call.is_by_row() => @ordered(at, result, order)
     :sorts => {
       rows = either_of(@collections_in(result).map(id => @entries(id)))
@@ -242,6 +266,10 @@ fn Tracer.order_result(edit self, call: ForeignCall, take result: Value) -> Valu
       @ordered(at, result, @order_under(call.owner, call.arguments.get(0).text() else ""))
     :makes_dict => @ordered(at, result, order.keyed())
     :takes if call.name == "pop" and @is_by_key(call) => result
+    // It starts at the top.
+    :takes
+      if call.subject().objects().all(id => @is_walk(id))
+        and not call.subject().objects().is_empty() => result
     :takes => @take_next(call, result)
     :ignores if call.name == "builtins.len" => result.influenced_by(@position_in(call.subject()))
     :ignores => result

@@ -264,6 +264,9 @@ test "a draw in a loop over it is spoiled, and so are the later ones" {
       def each(): yield from xs ;; for x in each(): random.random()
       zs = (x for x in xs) ;; random.choice(list(zs))
       class C: ;;  def __iter__(self): return iter(xs) ;; for x in C(): random.random()
+      d = collections.defaultdict(list) ;; for x in xs: d[len(x)].append(x) ;; for k, g in d.items(): random.random()
+      ys, zs = zip(*[(x, 1) for x in xs]) ;; for y in ys: random.random()
+      for x in set().union(*[[x] for x in xs]): random.random()
       for x in xs: random.random(); break
       for x in xs: random.random(); random.seed(1)
       for x in xs: ;;  if x: random.seed(1) ;;  random.random()
@@ -532,4 +535,90 @@ test "a dataset is in the order of what its items come from" {
   )
   expect_each("unrepeatable", "{dataset} ;; d.ys = xs ;; {draw}")
   expect_each("repeatable", "{dataset} ;; d.ys = sorted(xs) ;; {draw}")
+}
+
+test "a store may give data an order" {
+  expect_picks(
+    "unrepeatable",
+    `
+      ys = ["a"] ;; ys[:] = xs
+      ys = ["a"] ;; ys[:1] = xs
+      ys = [0] * 9 ;; for n, x in enumerate(xs): ys[n] = x
+      ys = np.zeros(9) ;; for n, x in enumerate(xs): ys[n] = x
+      d = {} ;; for x in xs: ;;  if x: d["a"] = 1 ;;  else: d["b"] = 1 ;; ys = list(d)
+      d = collections.Counter() ;; for x in xs: d[x] += 1 ;; ys = list(d)
+      df = pd.DataFrame() ;; df["x"] = xs ;; ys = df.values
+      df = pd.read_csv("a") ;; df["x"] = xs ;; ys = df.iloc[:]
+      args = mystery() ;; args.files = xs ;; ys = args.files
+      zs, ys = np.unique(xs, return_inverse=True)
+      `,
+  )
+  expect_first(
+    "unrepeatable",
+    "noise = rng.normal(size=n) ;; df = pd.DataFrame(xs) ;; df['noise'] = noise",
+  )
+  expect_picks(
+    "repeatable",
+    `
+      ys = list(xs) ;; ys[:] = sorted(ys)
+      at = {w: n for n, w in enumerate(words)} ;; ys = np.zeros(9) ;; for x in xs: ys[at[x]] = len(x)
+      d = {"n": 0} ;; for x in xs: d["n"] += 1 ;; ys = list(d.items())
+      d = collections.Counter() ;; for x in xs: d.update(x) ;; ys = [d[w] for w in sorted(d)]
+      args = mystery() ;; args.files = xs ;; ys = args.other
+      args = mystery() ;; args.files = xs ;; args.files.sort() ;; ys = args.files
+      cfg = np.load("a") ;; cfg["files"] = list(xs) ;; cfg["files"].sort() ;; ys = cfg["files"]
+      ys, zs = np.unique(xs, return_inverse=True)
+      `,
+  )
+}
+
+test "a loop that sorts a list on every turn sorts them all" {
+  groups = "d = collections.defaultdict(list) ;; for x in xs: d[len(x)].append(x) ;; "
+  expect_picks(
+    "repeatable",
+    `
+      for g in d.values(): g.sort() ;; ys = d[1]
+      for k in d: d[k].sort() ;; ys = d[1]
+      ys = d[1] ;; ys.sort()
+      us, ys = list(xs), list(xs) ;; for g in (us, ys): g.sort()
+      `.lines()
+      .map(code => "{groups}{code}")
+      .join("\n"),
+  )
+  expect_picks(
+    "unrepeatable",
+    `
+      for g in d.values(): ;;  if input(): g.sort() ;; ys = d[1]
+      for g in d.values(): ;;  g.sort() ;;  if input(): break ;; ys = d[1]
+      for g in list(d.values())[1:]: g.sort() ;; ys = d[1]
+      d[2].sort() ;; ys = d[1]
+      `.lines()
+      .map(code => "{groups}{code}")
+      .join("\n"),
+  )
+}
+
+test "a walk is stable if its subfolders and its files are both sorted" {
+  expect_picks(
+    "repeatable",
+    `
+      ys = [] ;; for top, ds, fs in os.walk("."): ds.sort(); ys += sorted(fs)
+      ys = [] ;; for top, ds, fs in os.walk("."): fs.sort(); ys += fs; ds[:] = sorted(ds)
+      ys = [f for top, ds, fs in sorted(os.walk(".")) for f in sorted(fs)]
+      ys = sorted(os.path.join(top, f) for top, ds, fs in os.walk(".") for f in fs)
+      ys = sorted(next(os.walk("."))[2])
+      for top, ds, fs in os.walk("."): ys = sorted(fs); break
+      `,
+  )
+  expect_picks(
+    "unrepeatable",
+    `
+      ys = [] ;; for top, ds, fs in os.walk("."): ys += sorted(fs)
+      ys = [] ;; for top, ds, fs in os.walk("."): ds.sort(); ys += fs
+      ys = [] ;; for top, ds, fs in os.walk(".", topdown=False): ds.sort(); ys += sorted(fs)
+      ys = [] ;; for top, ds, fs in os.walk("."): ;;  if fs: ds.sort() ;;  ys += sorted(fs)
+      ys = [f for top, ds, fs in sorted(os.walk(".")) for f in fs]
+      ys = next(os.walk("."))[2]
+      `,
+  )
 }

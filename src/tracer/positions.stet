@@ -84,7 +84,7 @@ fn Tracer.evaluate_index(edit self, at: Site, holder: Expression, index: Express
   key = @evaluate_key(at, index)
   var found = @index(at, owner, key)
   if not @has_disorder { return found }
-  if owner.objects().any(id => @defaulting.has(id.site)) { @fill(owner) }
+  @fill_default(owner, key)
   key_order = @order_of(key)
   if @mappings_in(owner).things.size == owner.things.size {
     return filed_under(key, found).influenced_by(key_order.by_position())
@@ -138,7 +138,9 @@ fn Tracer.ordered_slice(
     }
   }
 
-  @ordered(at, part, @pick(whole, either_of(bounds)))
+  var some_items = @ordered(at, part, @pick(whole, either_of(bounds)))
+  some_items.order.add(Order.of(:slice))
+  some_items
 }
 
 // One of the values that `a, b = whole` assigns.

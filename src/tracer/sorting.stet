@@ -36,10 +36,14 @@ fn is_untracked(value: Value) -> Bool {
 fn Tracer.change_order(edit self, holder: Expression, call: ForeignCall) {
   if call.name == "sort" and not call.has_key() and not call.is_by_row() {
     @reorder(holder, call.owner, order => order.sorted())
+    if holder is :attribute(_, outer, name) | :index(_, outer, :constant(:text(name))) {
+      @revise_order(outer, order => order.without_part(name))
+    }
   } else if call.name == "clear" {
     @reorder(holder, call.owner, _ => Order {})
   } else if catalog.ordering(call.name) is :fills and is_untracked(call.owner) {
-    added = @order_added(call).plus(@order_of_turns_at(holder, call.owner))
+    var added = @order_added(call).plus(@order_of_turns_at(holder, call.owner))
+    if call.name == "update" { added = added.keyed() }
     @revise_order(holder, order => order.plus(added))
   }
 }
@@ -69,8 +73,92 @@ fn Tracer.reorder(
     before = @state.heap.order(id)
     if change(before) == before { continue }
     @state.heap.set_order(id, change(before), @tick())
-    if not is_certain { @leave_doubt(holder, list, id, before) }
+    if not is_certain and not @note_sort(list, id, before) {
+      @leave_doubt(holder, list, id, before)
+    }
   }
+}
+
+// Whether a sort is of a list that a loop has got to, as in `for group in groups: group.sort()`.
+// One that every turn of such a loop makes is taken to sort them all.
+fn Tracer.note_sort(edit self, list: Value, id: Id, before: Order) -> Bool {
+  level = @loops.find_last_where(open => {
+    list.origin.changes_with(open.site) and @state.heap.born(id) < open.began
+  }) else return false
+
+  OpenLoop { source, depth, .. } = @loops[level]
+  is_short = @size_of(source).constant() is some(:integer(size)) and size < list.objects().size
+  if source.things.is_empty() or source.order.has(:slice) or is_short { return false }
+  sort = Sort {
+    id,
+    before,
+    after: @state.heap.order(id),
+    is_every_turn: @state.guards.size == depth,
+  }
+
+  @loops[level].sorts.push_unique(sort)
+  true
+}
+
+data Sort { id: Id, before: Order, after: Order, is_every_turn: Bool }
+
+// Gives the lists that a loop sorts their order after it, given whether it got to its end.
+fn Tracer.settle_sorts(edit self, edit heap: Heap, open: OpenLoop, is_cut: Bool) {
+  for sort in open.sorts.filter(sort => heap.has(sort.id)) {
+    is_done = not is_cut and open.sorts.any(other => other.id == sort.id and other.is_every_turn)
+    is_grown = not sort.before.covers(heap.order(sort.id))
+    if is_done and not is_grown {
+      heap.set_order(sort.id, sort.after, @tick())
+    } else {
+      heap.set_order(sort.id, heap.order(sort.id).plus(sort.before), @tick())
+    }
+  }
+}
+
+// Of the arrays that `np.unique` may return, only the first is sorted.
+fn Tracer.unique_with_positions(
+  edit self,
+  call: ForeignCall,
+  result: Value,
+  order: Order,
+) -> Value {
+  if order.is_stable() { return result }
+  at = @below(call.at, :role("positions"))
+  others = @ordered(at, @blob(at, @origin_of(result)), order)
+  @tuple(call.at, [@ordered(call.at, result, order.sorted()), others, others, others])
+}
+
+// What `os.walk` gives. Its folders come in a stable order if each one's subfolders are sorted.
+fn Tracer.walk(edit self, at: Site, listing: Value, is_top_down: Bool) -> Value {
+  origin = @origin_of(listing)
+  order = @new_disorder(at)
+  var row = [@blob(@below(at, :role("folder")), origin)].map(folder => copy folder)
+  for name in ["subfolders", "files"] {
+    id = @create(@below(at, :role(name)), :blob, is_many: true)
+    @write(id, :wrapped, Value.of(:plain, origin))
+    @add_order(id, order)
+    row.push(Value.object(id))
+  }
+
+  walk = @collection_of(at, :iterator, @tuple(at, row), Value.of(:plain, origin))
+  if is_top_down { @walks.add(at) }
+  if @hindsight.sorted_walks.has(at) { walk } else { @ordered(at, walk, order) }
+}
+
+// Whether this is a walk that starts at the top.
+fn Tracer.is_walk(self, id: Id) -> Bool { @kind(id) is :iterator and @walks.has(@maker(id)) }
+
+// Called as a loop ends. One that stops at the first folder sees only the top.
+fn Tracer.note_walk(edit self, open: OpenLoop) {
+  [:object(id)] = open.source.things else return
+  if not @state.heap.has(id) or not @is_walk(id) { return }
+  at = @maker(id)
+  subfolders = @below(at, :role("subfolders"))
+  is_sorted = open.sorts.any(sort => {
+    @parents[sort.id.site] == subfolders and sort.is_every_turn and sort.after.is_stable()
+  })
+
+  if is_sorted or not @trace.repeating.has(open.site) { @hindsight.sorted_walks.add(at) }
 }
 
 fn Tracer.cells_where(self, test: nonblocking fn(Id, Value) -> Bool) -> List<Cell> {

@@ -56,14 +56,13 @@ fn Tracer.run_one(edit self, statement: Statement) {
 fn Tracer.assign(edit self, target: Target, value: Value) {
   match target {
     :variable(variable) => @set_variable(variable, value)
-    :index(spot, holder, index) => {
+    :index(spot, holder, index) => @store(@site(spot), holder, index, value)
+    :unpack(spot, targets, starred) => @unpack(@site(spot), targets, starred, value)
+    :attribute(spot, holder, name) => {
       at = @site(spot)
       owner = @evaluate(holder)
-      key = @evaluate_key(at, index)
-      @set_index(at, owner, key, value)
-      if @has_disorder { @order_store(holder, owner, key, value) }
+      @set_attribute(at, owner, name, value)
+      @store_part(holder, owner, name, value)
     }
-    :unpack(spot, targets, starred) => @unpack(@site(spot), targets, starred, value)
-    :attribute(spot, owner, name) => @set_attribute(@site(spot), @evaluate(owner), name, value)
   }
 }
