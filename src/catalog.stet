@@ -375,10 +375,14 @@ pub type Ordering =
 
 const order_makers = words(`
   listdir scandir glob iglob rglob iterdir union intersection symmetric_difference difference
+  imap_unordered as_completed
   `)
 
 // Whether a function or a method of this name matters before any unstable order has been seen.
-pub fn makes_order(name: Str) -> Bool { name == "os.walk" or order_makers.has(last_name(name)) }
+pub fn makes_order(name: Str) -> Bool {
+  name is "os.walk" | "concurrent.futures.wait" | "asyncio.wait"
+    or order_makers.has(last_name(name))
+}
 
 pub fn makes_view(name: Str) -> Bool { name is "keys" | "items" | "builtins.dict.keys" }
 

@@ -41,7 +41,7 @@ part tracer/arrays
 import ./catalog { Caller, Pool }
 import ./flow { Event, Id, Library, Step, Stream }
 import ./heap { CodeId, Heap, Key, Kind, Time, Wrapper }
-import ./order { Order }
+import ./order { Order, Tag }
 import ./origin { Mark, Origin, Site }
 import ./syntax {
   Argument, Code, Constant, Expression, Handler, Import, Operand, Operator, Shape, Spot, Statement,

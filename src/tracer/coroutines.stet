@@ -181,7 +181,7 @@ fn Tracer.call_async(
       before = @unfinished()
       result = @await(at, first)
       if is_asyncio { @close_loop(before) }
-      @call_unknown(at, Arguments { positional: [result] })
+      @ordered(at, @call_unknown(at, Arguments { positional: [result] }), @order_of(result))
     }
     else => none
   }

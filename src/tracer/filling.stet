@@ -20,6 +20,49 @@ fn Tracer.fill(edit self, target: Value, order: Order = Order {}) {
   for id in target.objects() {
     if @kind(id) is not :collection(_) | :blob and not @has_foreign_base(id) { continue }
     @add_order(id, @order_of_turns(target, @state.heap.born(id)).plus(order))
+    if @kind(id) is not :collection(:set) { @add_order(id, @order_of_threads(id)) }
+  }
+}
+
+// The order of the threads that are adding to a collection at the same time, if this is one of
+// them.
+fn Tracer.order_of_threads(self, id: Id) -> Order {
+  race = @race_in_thread(id, :size)
+  Order {
+    tags: race.marks.filter_map(mark => if mark is :race(call) {
+      Tag.unstable(call)
+    } else {
+      none
+    }),
+  }
+}
+
+// A list's `append` may be handed to the workers, as a task or to be called as each one finishes.
+fn Tracer.fill_by_workers(edit self, call: ForeignCall) {
+  if not catalog.returns_job(call.name) and call.name != "add_done_callback" { return }
+  callback = call.arguments.get(none, ["callback"])
+  for thing in either_of([callback, call.arguments.get(0)]).things {
+    :member(id, "append" | "extend") = thing else continue
+    if @kind(id) is not :collection(_) { continue }
+    @give_away(call.at, Value.object(id))
+    @add_order(id, @new_disorder(call.at))
+  }
+
+  // The user's own `callback` isn't followed from here, so a copy of the tracer sees what it fills.
+  if @is_probing or callback.objects().is_empty() and @callables_in(callback).things.is_empty() {
+    return
+  }
+
+  var probe = Tracer { ..self, is_probing: true }
+  since = probe.tick()
+  end = probe.follow(probe.state, tracer => {
+    _ = tracer.call(call.at, callback.without(:absent), tracer.unseen_arguments())
+  }) else return
+
+  for (id, key) in end.heap.written_since(since) {
+    if key is not :size or not @state.heap.has(id) or @kind(id) is not :collection(_) { continue }
+    @give_away(call.at, Value.object(id))
+    @add_order(id, @new_disorder(call.at))
   }
 }
 

@@ -10,6 +10,7 @@ fn Tracer.order_of(self, value: Value) -> Order {
     order.add(@layout_of(id).faults())
     match @kind(id) {
       :blob => picked.add(@read(id, :wrapped).origin)
+      :task => for task in @with_needs([id]) { order.add(@launches[task.site].order) }
       :collection(_) | :iterator => picked.add(@members(id).origin)
       else => {}
     }
@@ -197,6 +198,7 @@ fn Tracer.call_in_order(edit self, at: Site, callee: Value, arguments: Arguments
   if not draws.is_empty() { @spoil(at, @order_drawn_on(call)) }
   for draw in draws { @note_turn_draw(draw, call.data()) }
   @apply_draws(call)
+  @fill_by_workers(call)
   @order_result(call, result)
 }
 
@@ -217,6 +219,15 @@ fn Tracer.order_result(edit self, call: ForeignCall, take result: Value) -> Valu
     :disorders if call.name == "os.walk" => {
       direction = call.arguments.get(1, ["topdown"]).without(:absent)
       @walk(at, result, direction.things.all(thing => @answer(:is_true, thing) == true))
+    }
+    :disorders if call.name.ends_with("as_completed") => {
+      // Each job's result has the order that its task returned.
+      jobs = @order_of(either_of(@collections_in(given).map(id => @entries(id))))
+      for id in @collections_in(result) {
+        @state.heap.revise(id, :any_item, @tick(), job => Value { ..job, order: jobs })
+      }
+
+      @ordered(at, result, @new_disorder(at))
     }
     :disorders => @ordered(at, result, @new_disorder(at).plus(order.sorted()))
     :makes_set => {

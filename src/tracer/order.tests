@@ -622,3 +622,63 @@ test "a walk is stable if its subfolders and its files are both sorted" {
       `,
   )
 }
+
+const workers = "import asyncio, multiprocessing, threading; import concurrent.futures ;; pool = concurrent.futures.ThreadPoolExecutor(); ys = [] ;; def add(n): ys.append(n)"
+
+fn expect_with_workers(wanted: Str, codes: Str) {
+  expect_picks(wanted, codes.lines().map(code => "{workers} ;; {code}").join("\n"))
+}
+
+test "results in the order that workers finish are unstable" {
+  set_time_limit(120s)
+  expect_with_workers(
+    "unrepeatable",
+    `
+      ys = list(multiprocessing.Pool().imap_unordered(abs, range(9)))
+      ys = list(multiprocessing.Pool().imap_unordered(lambda n: n, range(9)))
+      ys = [job.result() for job in concurrent.futures.as_completed([pool.submit(add, 1)])]
+      done, late = concurrent.futures.wait([pool.submit(abs, 1)]) ;; ys = [job.result() for job in done]
+      async def one(): pass ;; async def main(): return [await job for job in asyncio.as_completed([one(), one()])] ;; ys = asyncio.run(main())
+      list(pool.map(add, range(9)))
+      ts = [threading.Thread(target=add, args=[n]) for n in range(9)] ;; for t in ts: t.start() ;; for t in ts: t.join()
+      with pool: pool.submit(add, 1); ys.append(2)
+      with pool: [pool.submit(ys.append, n) for n in range(9)]
+      for n in range(9): multiprocessing.Pool().apply_async(abs, [n], callback=ys.append)
+      for n in range(9): multiprocessing.Pool().apply_async(lambda n: n, [n], callback=add)
+      ys = multiprocessing.Pool().map(lambda x: x, xs)
+      ys = pool.submit(lambda: xs).result()
+      async def one(): return xs ;; async def main(): return await asyncio.create_task(one()) ;; ys = asyncio.run(main())
+      `,
+  )
+  expect_with_workers(
+    "repeatable",
+    `
+      ys = list(multiprocessing.Pool().imap(lambda n: n, range(9)))
+      ys = [job.result() for job in [pool.submit(lambda n: n, n) for n in range(9)]]
+      ys = sorted(multiprocessing.Pool().imap_unordered(lambda n: n, range(9)))
+      ys = sorted(job.result() for job in concurrent.futures.as_completed([pool.submit(add, 1)]))
+      list(pool.map(add, range(9))) ;; ys.sort()
+      pool.submit(add, 1).result() ;; ys.append(2)
+      ys = [0] * 9 ;; def put(n): ys[n] = n ;; list(pool.map(put, range(9)))
+      ys = multiprocessing.Pool().map(lambda row: row[1], [(xs, n) for n in range(9)])
+      `,
+  )
+}
+
+test "a pool over it is a loop over it" {
+  expect_each(
+    "unrepeatable",
+    `
+      import multiprocessing ;; multiprocessing.Pool().map(lambda row: Random(row[0]).random(), enumerate(xs))
+      import multiprocessing ;; multiprocessing.Pool().starmap(lambda x, n: Random(n).random(), zip(xs, range(9)))
+      import multiprocessing ;; for x in multiprocessing.Pool().imap_unordered(abs, range(9)): rng.random()
+      `,
+  )
+  expect_each(
+    "repeatable",
+    `
+      import multiprocessing ;; multiprocessing.Pool().map(lambda x: Random(1).random(), xs)
+      import multiprocessing ;; multiprocessing.Pool().map(functools.partial(lambda g, x: g.random(), rng), xs)
+      `,
+  )
+}

@@ -59,7 +59,9 @@ fn Tracer.sure_tasks(self, value: Value) -> List<Id> {
 fn Tracer.result_of(self, at: Site, value: Value) -> Value {
   others = value.things.filter(thing => not (thing is :object(id) and @kind(id) is :task))
   if others.size == value.things.size { return value }
-  Value { things: others, origin: copy value.origin }.plus(@unknown(@trace.places[at].text))
+  Value { things: others, origin: copy value.origin, order: @order_of(value) }.plus(
+    @unknown(@trace.places[at].text)
+  )
 }
 
 // A task that's cancelled has got as far as the timing let it.

@@ -12,6 +12,7 @@ data Launch {
   // the tasks that have finished once one of these has. An older Id is all of its site's
   needs: List<Id> = [],
   is_async: Bool = false,   // an event loop runs them
+  order: Order = Order {},  // of what they return
   may_pause: Bool = false,  // they await something other than the user's coroutines
 }
 
@@ -26,6 +27,7 @@ data OpenTask {
 
 fn Tracer.new_task(edit self, at: Site, caller: Caller, pool: Site?) -> Id {
   @hindsight.has_workers = true
+  @has_disorder = true
   task = @create(@below(at, :role("{caller.name} {pool else root}")), :task)
   _ = @launches.get_or_insert(task.site, Launch {
     call: at,
@@ -84,6 +86,7 @@ fn Tracer.enter_task(
   start = copy @state
   end = @follow(start, tracer => result = tracer.call(at, function, arguments))
   open = @tasks.pop() else panic("each task takes itself off")
+  if end is not none { @launches[task.site].order.add(@order_of(result)) }
   if open.caller is :threads {
     @state = end else start  // The script carries on beside a thread that never returns.
     common = @common_since(0)

@@ -326,7 +326,8 @@ test "a thread reads the script's variables whenever it happens to run" {
             pool.submit(run, trial)
     random.seed(1)
     for result in results:
-        random.random()  # repeatable
+        random.random()  # unrepeatable
+    Random(2).sample(range(9), len(results))  # repeatable
     Random(results[0][1]).random()  # unknown
     for n in Pool().imap_unordered(lambda n: n, range(4)):
         Random(n).random()  # unknown
@@ -720,15 +721,17 @@ test "a constant that's replaced while a thread runs isn't a fixed seed" {
     `)
 }
 
-test "the order in which tasks finish decides which draws happen, but not how many tasks there are" {
+test "the order in which tasks finish decides which draws happen, and which task gets their numbers" {
   check(`
     from concurrent.futures import ThreadPoolExecutor, as_completed
     a, b = Random(1), Random(2)
     for job in as_completed([ThreadPoolExecutor().submit(print, n) for n in range(4)]):
-        a.random()  # repeatable
+        a.random()  # unrepeatable
         if job.result():
             b.random()  # unknown
         b.random()  # unknown
+    c = Random(3)
+    c.sample(range(9), len(list(as_completed([ThreadPoolExecutor().submit(print, 1)]))))  # repeatable
     `)
 }
 
