@@ -766,3 +766,207 @@ test "asyncio's tasks that share a generator can't be vouched for" with scenario
     """
   expect_report("tasks.py", script, 1, report)
 }
+
+test "a shuffled set of words is spoiled, whatever hash seed the script sets" with scenarios {
+  script = `
+    import os, random
+    os.environ["PYTHONHASHSEED"] = "0"
+    random.seed(0)
+    words = "the quick brown fox jumps over the lazy dog".split()
+    vocab = list(set(words))
+    random.shuffle(vocab)
+    print(vocab[:3], random.random())
+    `
+  report = """
+    Python's shared generator (random)
+      vocab.py:3  seed  random.seed(0)         fixed at 0
+      vocab.py:6  draw  random.shuffle(vocab)  NOT REPEATABLE
+      vocab.py:7  draw  random.random()        repeatable, seeded at vocab.py:3
+
+    vocab.py:6: unstable order
+      `random.shuffle(vocab)` depends on the order of `set(words)` at vocab.py:5, which can differ between runs unless it's sorted.
+
+    2 draws: 1 repeatable, 0 unknown, 1 not repeatable. 1 finding.
+    """
+  expect_report("vocab.py", script, 1, report)
+}
+
+test "a seeded split of a module's listing is spoiled" with scenarios {
+  script = `
+    from sklearn.model_selection import train_test_split
+    from data import images
+    files = images("data")
+    train, test = train_test_split(files, random_state=0)
+    `
+  module = `
+    import os
+    def images(folder):
+        names = os.listdir(folder)
+        return [os.path.join(folder, n) for n in names if n.endswith(".png")]
+    `
+  report = """
+    The generator made at split.py:4
+      split.py:4  seed  train_test_split(files, random_state=0)  fixed at 0
+      split.py:4  draw  train_test_split(files, random_state=0)  NOT REPEATABLE
+
+    split.py:4: unstable order
+      `train_test_split(files, random_state=0)` depends on the order of `os.listdir(folder)` at data.py:3, which can differ between runs unless it's sorted.
+
+    1 draw: 0 repeatable, 0 unknown, 1 not repeatable. 1 finding.
+    """
+  with_files([("split.py", script), ("data.py", module)], () => {
+    expect run_command("split.py") == CommandResult { exit_code: 1, stdout: "{report}\n" }
+  })
+}
+
+test "a loop over a set spoils its draws and the later ones" with scenarios {
+  script = `
+    import random
+    subjects = {"ann", "bob", "cy", "di"}
+    random.seed(1)
+    arm = {}
+    for s in subjects:
+        arm[s] = random.randrange(len(s))
+    print(sorted(arm.items()), random.random())
+    random.seed(2)
+    print(random.gauss(0, 1))
+    `
+  report = """
+    Python's shared generator (random)
+      arms.py:3  seed  random.seed(1)            fixed at 1
+      arms.py:6  draw  random.randrange(len(s))  NOT REPEATABLE
+      arms.py:7  draw  random.random()           NOT REPEATABLE
+      arms.py:8  seed  random.seed(2)            fixed at 2
+      arms.py:9  draw  random.gauss(0, 1)        repeatable, seeded at arms.py:8
+
+    arms.py:6: unstable order
+      `random.randrange(len(s))` depends on the order of `\{'ann', 'bob', 'cy', 'di'}` at arms.py:2, which can differ between runs unless it's sorted. This affects draws on 1 more line.
+
+    3 draws: 1 repeatable, 0 unknown, 2 not repeatable. 1 finding.
+    """
+  expect_report("arms.py", script, 1, report)
+}
+
+test "a permutation of a listing's positions is spoiled" with scenarios {
+  script = `
+    import glob
+    import numpy as np
+    rng = np.random.default_rng(0)
+    files = glob.glob("data/*.png")
+    order = rng.permutation(len(files))
+    train = [files[i] for i in order[:80]]
+    noise = rng.normal(size=len(files))
+    `
+  report = """
+    The generator made at index.py:3
+      index.py:3  seed  np.random.default_rng(0)     fixed at 0
+      index.py:5  draw  rng.permutation(len(files))  NOT REPEATABLE
+      index.py:7  draw  rng.normal(size=len(files))  repeatable, seeded at index.py:3
+
+    index.py:5: unstable order
+      `rng.permutation(len(files))` depends on the order of `glob.glob('data/*.png')` at index.py:4, which can differ between runs unless it's sorted.
+
+    2 draws: 1 repeatable, 0 unknown, 1 not repeatable. 1 finding.
+    """
+  expect_report("index.py", script, 1, report)
+}
+
+test "a draw from results in the order that workers finish is spoiled" with scenarios {
+  script = `
+    import random
+    from multiprocessing import Pool
+    def score(i):
+        return sum(range(i * 10000))
+    if __name__ == "__main__":
+        with Pool(4) as pool:
+            scores = list(pool.imap_unordered(score, range(20)))
+        rng = random.Random(1)
+        print(rng.choices(scores, k=5))
+    `
+  report = """
+    The generator made at boot.py:8
+      boot.py:8  seed  random.Random(1)          fixed at 1
+      boot.py:9  draw  rng.choices(scores, k=5)  NOT REPEATABLE
+
+    boot.py:9: unstable order
+      `rng.choices(scores, k=5)` depends on the order of `pool.imap_unordered(score, range(20))` at boot.py:7, which can differ between runs unless it's sorted.
+
+    1 draw: 0 repeatable, 0 unknown, 1 not repeatable. 1 finding.
+    """
+  expect_report("boot.py", script, 1, report)
+}
+
+test "ties and slices aren't mended by a sort" with scenarios {
+  script = `
+    import os, random
+    random.seed(0)
+    by_length = sorted({"ox", "cat", "dog"}, key=len)
+    print(random.choice(by_length))
+    some = sorted(os.listdir(".")[:100])
+    print(random.choice(some))
+    `
+  report = """
+    Python's shared generator (random)
+      ties.py:2  seed  random.seed(0)            fixed at 0
+      ties.py:4  draw  random.choice(by_length)  NOT REPEATABLE
+      ties.py:6  draw  random.choice(some)       NOT REPEATABLE
+
+    ties.py:4: unstable order
+      `random.choice(by_length)` depends on the order of `\{'ox', 'cat', 'dog'}` at ties.py:3, which can differ between runs unless it's sorted.
+
+    ties.py:6: unstable order
+      `random.choice(some)` depends on the order of `os.listdir('.')` at ties.py:5, which can differ between runs unless it's sorted.
+
+    2 draws: 0 repeatable, 0 unknown, 2 not repeatable. 2 findings.
+    """
+  expect_report("ties.py", script, 1, report)
+}
+
+test "sorted data, sizes and sets of numbers are sound" with scenarios {
+  script = `
+    import os, random
+    random.seed(0)
+    files = os.listdir(".")
+    files.sort()
+    random.shuffle(files)
+    names = {"ann", "bob", "cy"}
+    print(random.choice(sorted(names)))
+    print(random.randrange(len(names)))
+    rest = list(set(range(10)) - {2, 3})
+    print(random.sample(rest, 3))
+    for name in names:
+        print(name in files)
+    print(random.random())
+    `
+  report = """
+    Python's shared generator (random)
+      sound.py:2   seed  random.seed(0)                fixed at 0
+      sound.py:5   draw  random.shuffle(files)         repeatable, seeded at sound.py:2
+      sound.py:7   draw  random.choice(sorted(names))  repeatable, seeded at sound.py:2
+      sound.py:8   draw  random.randrange(len(names))  repeatable, seeded at sound.py:2
+      sound.py:10  draw  random.sample(rest, 3)        repeatable, seeded at sound.py:2
+      sound.py:13  draw  random.random()               repeatable, seeded at sound.py:2
+
+    5 draws: 5 repeatable, 0 unknown, 0 not repeatable. 0 findings.
+    """
+  expect_report("sound.py", script, 0, report)
+}
+
+test "an unseeded shuffle of a listing has just its own finding" with scenarios {
+  script = `
+    import os, random
+    files = os.listdir(".")
+    random.shuffle(files)
+    print(files[:3])
+    `
+  report = """
+    Python's shared generator (random)
+      unseeded.py:3  draw  random.shuffle(files)  NOT REPEATABLE
+
+    unseeded.py:3: never seeded
+      `random.shuffle(files)` draws from Python's shared generator (random), which is never seeded.
+
+    1 draw: 0 repeatable, 0 unknown, 1 not repeatable. 1 finding.
+    """
+  expect_report("unseeded.py", script, 1, report)
+}

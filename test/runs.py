@@ -11,9 +11,11 @@ import re
 import subprocess
 import sys
 
-# A script's `pause` and `show` aren't defined, so to the tracer they're a library's.
+# A script's `pause` and `show` aren't defined, so to the tracer they're a library's. Each run hashes strings
+# in its own way, and lists a made-up folder in its own order.
 RUNNER = """\
 import os, random, sys, time
+os.listdir = lambda folder: random.SystemRandom().sample([f"{'f' * (n % 3)}{n}" for n in range(12)], 12)
 def pause():
     time.sleep(random.SystemRandom().random() / 300)
 def show(*numbers):
@@ -24,7 +26,7 @@ exec(compile(open(sys.argv[1]).read(), "script", "exec"))
 
 def run(file):
     """Returns what each line showed."""
-    ran = subprocess.run([sys.executable, "-c", RUNNER, file], capture_output=True, text=True, timeout=60)
+    ran = subprocess.run([sys.executable, "-c", RUNNER, file], capture_output=True, text=True, timeout=60, env=os.environ | {"PYTHONHASHSEED": "random"})
     assert ran.returncode == 0, f"{file}: {ran.stderr}"
     shown = collections.defaultdict(list)
     for line, _, numbers in sorted(row.partition(" ") for row in ran.stdout.splitlines()):

@@ -219,11 +219,10 @@ fn Tracer.store_part(edit self, holder: Expression, owner: Value, name: Str, val
   @revise_order(holder, own => own.without_part(name).plus(stored))
 }
 
-// To look a key up in a defaultdict may add it. If that's in an unstable order, a loop over the
-// keys mustn't be skipped.
+// To look a key up in a defaultdict may add it.
 fn Tracer.fill_default(edit self, owner: Value, key: Value) {
   for id in owner.objects().filter(id => @defaulting.has(id.site)) {
     @fill(Value { ..owner, things: [:object(id)] })
-    if not @state.heap.order(id).is_stable() { @write(id, :any_key, key, is_certain: false) }
+    @write(id, :any_key, key, is_certain: false)
   }
 }

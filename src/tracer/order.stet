@@ -9,14 +9,23 @@ fn Tracer.order_of(self, value: Value) -> Order {
   for id in value.objects() {
     order.add(@layout_of(id).faults())
     match @kind(id) {
-      :blob => picked.add(@read(id, :wrapped).origin)
       :task => for task in @with_needs([id]) { order.add(@launches[task.site].order) }
-      :collection(_) | :iterator => picked.add(@members(id).origin)
+      :collection(_) | :iterator => picked.add(@picked_in(@members(id)))
       else => {}
     }
   }
 
-  order.plus(value.order.faults()).plus(Order.cut_by(picked.plus(value.origin)))
+  order.plus(value.order.faults()).plus(Order.cut_by(picked.plus(@picked_in(value))))
+}
+
+// What a value depends on, leaving out what any collection in it holds.
+fn Tracer.picked_in(self, value: Value) -> Origin {
+  var origin = copy value.origin
+  for id in value.objects().filter(id => @kind(id) is :blob) {
+    origin.add(@read(id, :wrapped).origin)
+  }
+
+  origin
 }
 
 // An object's order, whatever the values of its items depend on.
@@ -255,6 +264,7 @@ fn Tracer.order_result(edit self, call: ForeignCall, take result: Value) -> Valu
 
       @ordered(at, result, @order_of(call.arguments.more))
     }
+    :keeps if @is_limited(call) => @ordered(at, result, order.cut())
     :keeps => @ordered(at, result, order)
     :cuts => @ordered(at, result, order.cut())
     :sorts
@@ -289,6 +299,21 @@ fn Tracer.order_result(edit self, call: ForeignCall, take result: Value) -> Valu
 
 fn Tracer.is_by_key(self, call: ForeignCall) -> Bool {
   not @mappings_in(call.owner).things.is_empty() or @is_column(call.arguments.get(0))
+}
+
+// Whether a call may stop short of the end of its data, as `zip(range(n), xs)` does.
+fn Tracer.is_limited(self, call: ForeignCall) -> Bool {
+  given = call.arguments
+  match call.name[..] {
+    "collections.deque" => given.get(1, ["maxlen"]).or_none().constant() is not some(:nothing)
+    "builtins.zip" => given.positional.any(column => {
+      is_counter = column == given.positional[0] and @holds_numbers(column)
+      @order_of(column).is_stable() and (is_counter or @size_of(column).constant() is not none)
+    })
+    "most_common" => not given.positional.is_empty()
+    "drop_duplicates" => given.positional.size + given.named.size > 0
+    else => false
+  }
 }
 
 // As in `sum(lists, [])`.

@@ -267,6 +267,7 @@ test "a draw in a loop over it is spoiled, and so are the later ones" {
       d = collections.defaultdict(list) ;; for x in xs: d[len(x)].append(x) ;; for k, g in d.items(): random.random()
       ys, zs = zip(*[(x, 1) for x in xs]) ;; for y in ys: random.random()
       for x in set().union(*[[x] for x in xs]): random.random()
+      d = collections.defaultdict(list) ;; for w in words: d[w].extend(xs) ;; for k in d: random.shuffle(d[k])
       for x in xs: random.random(); break
       for x in xs: random.random(); random.seed(1)
       for x in xs: ;;  if x: random.seed(1) ;;  random.random()
@@ -343,6 +344,7 @@ test "a sort mends what a whole loop built, and a total needs none" {
       ys = [] ;; for x in xs: ys.append(x) ;; ys.sort()
       ys = [] ;; for x in xs: ys.append(x); ys.sort()
       ys = [] ;; for x in xs: ys = ys + [x] ;; ys.sort()
+      def tidy(zs): zs.sort() ;; us = [] ;; for x in xs: us = us + [x] ;; ys = us ;; tidy(ys)
       ys = [] ;; for x in xs: ;;  if x not in ys: ys.append(x) ;; ys = sorted(ys)
       d = {} ;; for x in xs: d[x] = d.get(x, 0) + 1 ;; ys = sorted(d.items())
       d = {} ;; for x in xs: ys = sorted(open(x)); d[x] = ys ;; ys = d["a"]
@@ -382,6 +384,9 @@ test "what's taken by position depends on the order, sorted or not" {
       ys = list(xs) ;; ys.pop() ;; ys.sort()
       ys = list(xs) ;; del ys[3:] ;; ys.sort()
       ys = sorted(enumerate(xs))
+      ys = sorted(x for n, x in zip(range(len(words)), xs))
+      ys = sorted(collections.deque(xs, maxlen=3))
+      zs = xs[:3] ;; ys = [w for w in words if w in zs]
       ys = sorted(zip(xs, words))
       ys = sorted(x for n, x in enumerate(xs) if n < 3)
       ids = {x: n for n, x in enumerate(xs)} ;; ys = [ids[w] for w in words]
@@ -403,7 +408,7 @@ test "what's taken whole or by key doesn't" {
       ys = range(len(xs[:3]))
       ys = sorted(x for n, x in enumerate(xs))
       ys = sorted(zip(xs, [len(x) for x in xs]))
-      ys = sorted(dict(zip(xs, range(9))))
+      ys = sorted(dict(zip(xs, range(len(xs)))))
       ys = sorted(xs[n] for n in range(len(xs)))
       ys, zs = zip(*[(x, 1) for x in xs]) ;; ys = sorted(ys)
       df = pd.DataFrame(xs) ;; ys = sorted(df[df["a"] > 0]["b"])
@@ -464,6 +469,9 @@ test "a loop may go through it by position" {
       for n in range(0, 9, 3): print(xs[n:n + 3], random.random())
       order = rng.permutation(9) ;; for n in order: print(xs[n], random.random())
       while xs: print(xs.pop(), random.random())
+      ys = [xs[0], "z"] ;; while ys: print(ys.pop(), random.random())
+      ys = [xs[0], "z"] ;; for n in range(2): print(ys[n], random.random())
+      for y in sorted(x + w for x, w in zip(xs, words)): random.random()
       it = iter(xs) ;; for n in range(3): print(next(it), random.random())
       xs = list(xs) ;; while xs: print(xs[:3], random.random()); xs = xs[3:]
       `,

@@ -83,8 +83,8 @@ fn Tracer.evaluate_index(edit self, at: Site, holder: Expression, index: Express
   owner = @evaluate(holder)
   key = @evaluate_key(at, index)
   var found = @index(at, owner, key)
-  if not @has_disorder { return found }
   @fill_default(owner, key)
+  if not @has_disorder { return found }
   key_order = @order_of(key)
   if @mappings_in(owner).things.size == owner.things.size {
     return filed_under(key, found).influenced_by(key_order.by_position())
@@ -111,12 +111,10 @@ fn Tracer.evaluate_index(edit self, at: Site, holder: Expression, index: Express
 // Follows a subscript that goes by position. Returns the order of what it takes.
 fn Tracer.pick(edit self, owner: Value, key: Value) -> Order {
   order = @positions_of(owner).cut()
-  @take_by(key, order)
-  if not order.is_stable() { return order }
 
-  // Its items may each have been picked by position.
-  for draw in @draws_in(key) { @spoil(draw, @order_of(owner).sorted()) }
-  Order.cut_by(@deal_out(owner, @order_counted_by(key)))
+  // Its items may each have been picked by position, even if it has no such order of its own.
+  @take_by(key, @order_of(owner).sorted().plus(order))
+  if order.is_stable() { Order.cut_by(@deal_out(owner, @order_counted_by(key))) } else { order }
 }
 
 fn Tracer.ordered_slice(
@@ -164,7 +162,7 @@ fn Tracer.ordered_part(
 fn Tracer.take_next(edit self, call: ForeignCall, take item: Value) -> Value {
   source = call.subject()
   key = if call.name == "pop" { call.after_subject([]) } else { Value {} }
-  order = @positions_of(source).plus(@order_of(@mappings_in(source)))
+  order = @order_of(source)
   made = source.objects().map(id => @state.heap.born(id)).min() else 0
   if order.is_stable() {
     return item.influenced_by(@deal_out(item, @order_of_turns(source, made)))
@@ -210,8 +208,10 @@ fn Tracer.paired(edit self, columns: [Value], take items: List<Value>) -> List<V
 
 // What the first items of some rows depend on by position, which is what a sort or a dict goes by.
 fn Tracer.order_of_firsts(self, rows: Value) -> Order {
-  var order = Order.cut_by(rows.origin)
-  for id in @collections_in(rows) { order.add(Order.cut_by(@entry(id, integer_value(0)).origin)) }
+  var order = Order.cut_by(@picked_in(rows))
+  for id in @collections_in(rows) {
+    order.add(Order.cut_by(@picked_in(@entry(id, integer_value(0)))))
+  }
 
   order
 }

@@ -49,13 +49,13 @@ fn Tracer.operate_in_order(
     and values.any(value => @is_set_like(value))
   if not @has_disorder and not makes_set { return @operate(at, operator, values) }
 
-  var parts = Value {}, order = Order {}
+  var parts = Value {}, order = Order {}, tested = Origin {}
   for position, value in values {
     method = operands[position].own_method
     is_tested = method == "__contains__"
       or (makes_set and method == "__rsub__")
       or (operator is :scalar and not @collections_in(value).is_empty())
-    if not is_tested { parts.add(value) }
+    if is_tested { tested.add(@order_of(value).contents()) } else { parts.add(value) }
     if operator is :arithmetic and not @collections_in(value).is_empty() {
       order.add(@order_carried_by(value))
     }
@@ -85,5 +85,5 @@ fn Tracer.operate_in_order(
     for id in @blobs_in(values[0]) { @add_order(id, order) }
   }
 
-  @ordered(at, result, order)
+  @ordered(at, result, order).influenced_by(tested)
 }

@@ -64,7 +64,12 @@ fn Tracer.reorder(
         and value.order == list.order
     })
 
-    if callers is [only] and not only.owner.is_older { @set_cell_order(only, change(list.order)) }
+    // Unknown data that looks the same may not be.
+    if callers.size == 1 or not is_untracked(list) {
+      for cell in callers.filter(cell => not cell.owner.is_older) {
+        @set_cell_order(cell, change(list.order))
+      }
+    }
   }
 
   @revise_order(holder, change)
