@@ -451,8 +451,8 @@ pub fn application(name: Str) -> Application? {
 
   match last_name(name) {
     "take" | "take_along_axis" | "compress" | "delete" | "drop" | "reindex" | "select" | "gather"
-      | "index_select" | "Subset" | "SubsetRandomSampler" | "__getitem__" | "roll" | "rotate" =>
-        :indexes
+      | "index_select" | "Subset" | "SubsetRandomSampler" | "__getitem__" | "getitem" | "roll"
+      | "rotate" => :indexes
     "where" | "DataFrame" | "Series" | "assign" | "column_stack" | "TensorDataset"
       | "zip_longest" => :pairs
     "add" | "subtract" | "multiply" => if name.has('.') { :pairs } else { none }
@@ -496,7 +496,8 @@ pub fn is_size_attribute(name: Str) -> Bool { name is "shape" | "size" | "ndim" 
 
 // Whether a draw is only ever given numbers and shapes.
 pub fn takes_no_data(method: Str) -> Bool {
-  method is "random" | "rand" | "randn" | "randrange" | "randperm" | "gauss"
+  method is "random" | "rand" | "randn" | "randperm" | "gauss"
+    or torch_layers.has(method)
     or method.ends_with("_like")
     or method.ends_with("variate")
 }

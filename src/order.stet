@@ -8,11 +8,13 @@ pub type Tag =
   | cut(source: Site)  // which items it has depends on such an order, so no sort mends it
   | keyed(source: Site)  // it's unstable, but a subscript goes by key, as a Counter's does
   | part(name: Text, source: Site)  // a column or a field of it is unstable
+  | of_part  // it's a method of something inside a blob, and not of the whole
   | preallocated  // it's an array whose entries are there before they're set
   | slice  // it may be only some of a list
   | drawn(draw: Site)  // a library made it from this draw's result
   | whole  // it's the subscript `:`
   | view  // it may be a dict's keys or items
+  | sorted_under(key: Text)  // of a dict's lists, the one with this key has surely been sorted
   | item(loop_site: Site)  // it's surely this loop's item, or is filed under that
 
 pub data Order { tags: List<Tag> = [] }
@@ -33,9 +35,13 @@ pub fn Order.cut_by(origin: Origin) -> Order {
 pub fn Tag.source(self) -> Site? {
   match self {
     :unstable(source) | :cut(source) | :keyed(source) | :part(_, source) => source
-    :preallocated | :slice | :drawn(_) | :whole | :view | :item(_) => none
+    :of_part | :preallocated | :slice | :drawn(_) | :whole | :view | :sorted_under(_) | :item(_) =>
+      none
   }
 }
+
+// Whether a tag holds only if it does on every path.
+fn Tag.is_sure(self) -> Bool { self is :item(_) | :sorted_under(_) }
 
 pub fn Order.has(self, tag: Tag) -> Bool { @tags.has(tag) }
 
@@ -78,7 +84,7 @@ pub fn Order.is_stable(self) -> Bool { @source() is none }
 pub fn Order.source(self) -> Site? { @tags.filter_map(tag => tag.source()).first() }
 
 pub fn Order.covers(self, other: Order) -> Bool {
-  other.tags.all(tag => tag is :item(_) or @has(tag))
+  other.tags.all(tag => tag.is_sure() or @has(tag))
 }
 
 pub fn Order.add(edit self, other: Order) {
@@ -87,14 +93,16 @@ pub fn Order.add(edit self, other: Order) {
 
 pub fn Order.items(self) -> Order { Order { tags: @tags.filter(tag => tag is :item(_)) } }
 
-pub fn Order.without_items(self) -> Order {
-  Order { tags: @tags.filter(tag => tag is not :item(_)) }
-}
+pub fn Order.unsure(self) -> Order { Order { tags: @tags.filter(tag => not tag.is_sure()) } }
 
 // Makes this the order of a value that may be either of two.
 pub fn Order.join(edit self, other: Order) {
-  @tags.retain(tag => tag is not :item(_) or other.has(tag))
-  @add(other.without_items())
+  @tags.retain(tag => not tag.is_sure() or other.has(tag))
+  @add(other.unsure())
+}
+
+pub fn Order.minus(self, other: Order) -> Order {
+  Order { tags: @tags.filter(tag => not other.has(tag)) }
 }
 
 pub fn Order.plus(take self, other: Order) -> Order {

@@ -115,6 +115,13 @@ pub fn Value.influenced_by(take self, origin: Origin) -> Value {
   influenced
 }
 
+// The same value, if it doesn't depend on these orders after all.
+pub fn Value.without_order(self, order: Order) -> Value {
+  positions = order.by_position().marks
+  origin = Origin { marks: @origin.marks.filter(mark => not positions.has(mark)) }
+  Value { ..copy self, origin, order: @order.minus(order) }
+}
+
 pub fn Value.constant(self) -> Constant? {
   [:constant(constant)] = @things else return none
   constant

@@ -115,7 +115,12 @@ fn Tracer.evaluate_call(edit self, at: Site, callee: Expression, given: [Argumen
 
   arguments = @arguments(at, given)
   result = @call(at, method, arguments)
-  if @has_disorder {
+  if not @has_disorder { return result }
+  if owner.things == [:library("builtins.list")] and given is [:plain(list), ..] {
+    // As in `list.sort(xs)`.
+    rest = Arguments { ..arguments, positional: arguments.positional[1..] }
+    @change_order(list, ForeignCall { at, name, owner: arguments.get(0), arguments: rest })
+  } else {
     @change_order(holder, ForeignCall { at, name, owner, arguments })
   }
 

@@ -17,7 +17,7 @@ fn Tracer.order_of_turns(self, target: Value, made: Time) -> Order {
 // Notes that something has been added to whatever a value may be, besides its own order.
 fn Tracer.fill(edit self, target: Value, order: Order = Order {}) {
   if not @has_disorder { return }
-  for id in target.objects() {
+  for id in Set.of(target.objects() + @blobs_in(target)) {
     if @kind(id) is not :collection(_) | :blob and not @has_foreign_base(id) { continue }
     @add_order(id, @order_of_turns(target, @state.heap.born(id)).plus(order))
     if @kind(id) is not :collection(:set) { @add_order(id, @order_of_threads(id)) }
@@ -87,7 +87,7 @@ fn Tracer.order_carried_by(self, value: Value) -> Order {
 // The item of a loop's turn, which no other turn gets.
 fn Tracer.as_item(self, loop_site: Site, take item: Value) -> Value {
   var own = item
-  if not own.order.tags.is_empty() { own.order = own.order.without_items() }
+  if not own.order.tags.is_empty() { own.order = own.order.unsure() }
   if @passes.has(loop_site) { own.order.add(Order.of(:item(loop_site))) }
   own
 }
@@ -106,9 +106,13 @@ fn is_counter(before: Heap, cell: Cell) -> Bool {
       .all(thing => thing is :plain or Value.of(thing).is_number)
 }
 
-fn variables_written(heap: Heap, since: Time) -> List<Cell> {
+// The arguments of a recursion's deeper calls are kept together, but each call has its own.
+fn Tracer.variables_written(self, heap: Heap, since: Time) -> List<Cell> {
   heap.written_since(since)
-    .filter(((_, key)) => key is :name(_) | :result)
+    .filter(
+      ((owner, key)) => key is :name(_) | :result
+        and not @recursions.any(open => open.pending == owner)
+    )
     .map(((owner, key)) => Cell { owner, key })
 }
 
@@ -116,10 +120,26 @@ fn variables_written(heap: Heap, since: Time) -> List<Cell> {
 fn Tracer.mark_counters(edit self, loop_site: Site, since: Time, before: Heap) {
   if not @passes.has(loop_site) { return }
   position = @order_of_loop(loop_site).by_position()
-  for cell in variables_written(@state.heap, since) {
+  for cell in @variables_written(@state.heap, since) {
     if not is_counter(before, cell) { continue }
     @state.heap.revise(cell.owner, cell.key, @tick(), value => (copy value).influenced_by(position))
   }
+}
+
+// The same value, once it's known not to depend on these positions.
+fn Tracer.as_total(
+  edit self,
+  edit heap: Heap,
+  value: Value,
+  positions: Order,
+  since: Time,
+) -> Value {
+  for id in value.objects().filter(id => heap.kind(id) is :blob and heap.born(id) > since) {
+    heap.revise(id, :wrapped, @tick(), inner => inner.without_order(positions))
+    heap.set_order(id, heap.order(id).minus(positions), @tick())
+  }
+
+  value.without_order(positions)
 }
 
 // A total is the same in any order. What else the turns wrote was built up in their order, or is
@@ -128,18 +148,18 @@ fn Tracer.settle_order(edit self, edit heap: Heap, open: OpenLoop, before: Heap,
   if not @passes.has(open.site) { return }
   whole = @order_of_loop(open.site)
   order = if is_cut { whole.cut() } else { copy whole }
-  position = whole.by_position().marks.filter(mark => not whole.contents().marks.has(mark))
-  for cell in variables_written(heap, open.began) {
+  positions = whole.cut().minus(order)
+  for cell in @variables_written(heap, open.began) {
     value = heap.read(cell.owner, cell.key)
     is_new = is_untracked(value) or value.objects().any(id => {
       not before.has(id) and heap.kind(id) is :collection(_) | :iterator | :blob
     })
 
-    var settled = Value { ..value, order: value.order.without_items() }
-    if not is_counter(before, cell) {
-      if is_new { settled.order.add(order) }
-    } else if not is_cut {
-      settled.origin.marks.retain(mark => not position.has(mark))
+    var settled = Value { ..value, order: value.order.unsure() }
+    if is_counter(before, cell) {
+      settled = @as_total(edit heap, settled, positions, open.began)
+    } else if is_new {
+      settled.order.add(order)
     }
 
     if settled != value { heap.revise(cell.owner, cell.key, @tick(), _ => settled) }

@@ -96,14 +96,11 @@ fn Tracer.ordered(edit self, at: Site, take made: Value, order: Order) -> Value 
   if order.tags.is_empty() { return result }
   for thing in copy result.things {
     match thing {
-      // To touch a lazy iterator would have its function followed once more.
-      :object(id)
-        if @kind(id) is :collection(_) | :iterator | :blob
-          and @is_below(id.site, at) => if @deferred_in([Value.object(id)]).is_empty() {
-            @add_order(id, order)
-          } else {
-            result.order.add(order)
-          }
+      :object(id) if @kind(id) is :collection(_) | :iterator | :blob and @is_below(id.site, at) => {
+        // To touch a lazy iterator would have its function followed once more.
+        is_lazy = not @deferred_in([Value.object(id)]).is_empty()
+        if is_lazy { result.order.add(order) } else { @add_order(id, order) }
+      }
       :plain | :unknown | :part(_) | :member_of_data(_) | :member_of_unknown(_) =>
         result.order.add(order)
       else => {}
@@ -122,14 +119,14 @@ fn Tracer.ordered_attribute(
   take found: Value,
 ) -> Value {
   if not @has_disorder and owner.order.tags.is_empty() { return found }
-  if found.things.all(thing => thing is :member(_, _)) {
-    return Value { ..found, order: owner.order }
+  is_method = is_called or found.things.all(thing => thing is :member(_, _))
+  if not is_method and catalog.is_size_attribute(name) { return @size_attribute(owner, found) }
+  var ordered = found
+  ordered.order.add(if is_method { copy owner.order } else { @order_under(owner, name) })
+  if is_method and owner.objects().is_empty() and not @blobs_in(owner).is_empty() {
+    ordered.order.add(Order.of(:of_part))
   }
 
-  if catalog.is_size_attribute(name) and not is_called { return @size_attribute(owner, found) }
-  order = if is_called { copy owner.order } else { @order_under(owner, name) }
-  var ordered = found
-  ordered.order.add(order)
   ordered
 }
 
@@ -141,21 +138,19 @@ data ForeignCall {
   arguments: Arguments,
 }
 
-// Returns none if the callee's code is the user's.
-fn Tracer.foreign_call(self, at: Site, callee: Value, arguments: Arguments) -> ForeignCall? {
+// What a callee is a method of. Returns none if its code is the user's.
+fn Tracer.owner_of(self, callee: Value) -> Value? {
   things: List<Thing> = match callee.things[0] {
     :library(_) => []
-    :member(_, _) => callee.references().map(id => Thing.object(id))
+    :member(_, _) => callee.references().map(id => {
+      if callee.order.has(:of_part) { Thing.part(id) } else { Thing.object(id) }
+    })
     :member_of_data(_) | :member_of_unknown(_) | :unknown | :part(_) => [:unknown]
+    :object(id) if @kind(id) is :blob | :pool(_) => callee.things
     else => return none
   }
 
-  ForeignCall {
-    at,
-    name: callee.things[0].name() else "",
-    owner: Value { ..callee, things },
-    arguments,
-  }
+  Value { ..callee, things }
 }
 
 // The data that a call works on, and the argument after that.
@@ -182,27 +177,27 @@ fn ForeignCall.is_by_row(self) -> Bool {
     and @after_subject(["axis", "dim"]).things.any(thing => thing is :constant(:integer(1..)))
 }
 
-fn Tracer.blobs_of_members(self, callee: Value) -> List<Id> {
-  if not @has_disorder or callee.things[0] is not :member(_, _) { return [] }
-  callee.references().filter(id => @kind(id) is :blob)
-}
-
 // Calls a target, and follows what that does with unstable orders.
 fn Tracer.call_in_order(edit self, at: Site, callee: Value, arguments: Arguments) -> Value {
+  owner = @owner_of(callee) else return @call_target(at, callee, arguments)
   first = @trace.actions.size
-  owner = @order_of(Value.objects_of(@blobs_of_members(callee))).plus(callee.order.faults())
-  var result = if owner.is_stable() {
+  order = @order_of(owner)
+  var result = if order.is_stable() {
     @call_target(at, callee, arguments)
   } else {
-    @call_target(at, callee, Arguments { ..arguments, owner })
+    @call_target(at, callee, Arguments { ..arguments, owner: order })
   }
 
-  name = callee.things[0].name() else ""
+  // Data is only called if it's something like an `itemgetter`.
+  name = callee.things[0].name()
+    else if callee.things[0] is :object(id) and @kind(id) is :blob { "getitem" } else { "" }
   if catalog.makes_view(name) { result.order.add(Order.of(:view)) }
   if catalog.preallocates(name) { result.order.add(Order.of(:preallocated)) }
+  if is_unordered_by(name, arguments) { result.order.add(@new_disorder(at)) }
   @keep_draws(name, arguments, edit result)
   if not @has_disorder and not catalog.makes_order(name) { return result }
-  call = @foreign_call(at, callee, arguments) else return result
+
+  call = ForeignCall { at, name, owner, arguments }
   draws = @trace.actions[first..].filter(action => action.site == at and action.deed is :draw)
   if not draws.is_empty() { @spoil(at, @order_drawn_on(call)) }
   for draw in draws { @note_turn_draw(draw, call.data()) }
@@ -211,13 +206,25 @@ fn Tracer.call_in_order(edit self, at: Site, callee: Value, arguments: Arguments
   @order_result(call, result)
 }
 
+// Whether a worker is told to return a listing, or joblib to return results as they finish.
+fn is_unordered_by(name: Str, arguments: Arguments) -> Bool {
+  if name == "joblib.Parallel" {
+    return arguments.get(none, ["return_as"]).text() == "generator_unordered"
+  }
+
+  arguments.positional.first() is some(task)
+    and task.things is [:library(function)]
+    and catalog.ordering(function) is :disorders
+    and name != "builtins.map"
+}
+
 fn Tracer.order_result(edit self, call: ForeignCall, take result: Value) -> Value {
   at = call.at
   given = call.data()
 
   // Python's own functions make a collection of the items that they're given, whatever those hold.
-  is_flat =
-    result.things.all(thing => thing is :object(id) and @kind(id) is :collection(_) | :iterator)
+  is_flat = not catalog.is_lazy(call.name)
+    and result.things.all(thing => thing is :object(id) and @kind(id) is :collection(_) | :iterator)
   var order = if is_flat { @order_of(given) } else { @order_within(given) }
   if result.things.has(:unknown) and catalog.ordering(call.name) is not :ignores {
     // What's unknown says nothing of its arguments' origins, so this has to.
@@ -252,7 +259,7 @@ fn Tracer.order_result(edit self, call: ForeignCall, take result: Value) -> Valu
       @ordered(at, left, @order_of(call.subject()).plus(order.sorted()))
     }
     :fills => {
-      if not call.owner.objects().is_empty() { @fill(call.owner, @order_added(call)) }
+      if not call.owner.references().is_empty() { @fill(call.owner, @order_added(call)) }
       @ordered(at, result, order)  // as by `np.append`
     }
     // As in `xs, ys = zip(*pairs)`, each of whose rows is in the order of the pairs.
@@ -279,6 +286,8 @@ fn Tracer.order_result(edit self, call: ForeignCall, take result: Value) -> Valu
     :measures if not call.has_key() => result.influenced_by(order.contents())
     :measures | :locates => result.influenced_by(@order_of(call.subject()).by_position())
     :tests => @ordered(at, result, @order_within(call.subject()).plus(order.sorted()))
+    // The results of `map_async` are a list to the tracer.
+    :looks_up if call.arguments.positional.is_empty() => @ordered(at, result, @order_of(call.owner))
     :looks_up if call.owner.objects().any(id => @has_entries(id)) => {
       if call.name == "setdefault" { @fill(call.owner) }
       filed_under(call.arguments.get(0), result)
@@ -287,12 +296,9 @@ fn Tracer.order_result(edit self, call: ForeignCall, take result: Value) -> Valu
       @ordered(at, result, @order_under(call.owner, call.arguments.get(0).text() else ""))
     :makes_dict => @ordered(at, result, order.keyed())
     :takes if call.name == "pop" and @is_by_key(call) => result
-    // It starts at the top.
-    :takes
-      if call.subject().objects().all(id => @is_walk(id))
-        and not call.subject().objects().is_empty() => result
+    :takes if call.subject().objects() is [only] and @is_walk(only) => result  // It's the top.
     :takes => @take_next(call, result)
-    :ignores if call.name == "builtins.len" => result.influenced_by(@position_in(call.subject()))
+    :ignores if call.name == "builtins.len" => @ordered_length(call, result)
     :ignores => result
   }
 }
@@ -314,6 +320,14 @@ fn Tracer.is_limited(self, call: ForeignCall) -> Bool {
     "drop_duplicates" => given.positional.size + given.named.size > 0
     else => false
   }
+}
+
+// A length is the same in any order, unless it's that of one item that was taken by position.
+fn Tracer.ordered_length(edit self, call: ForeignCall, take length: Value) -> Value {
+  measured = call.subject()
+  is_drawn = measured.origin.marks.any(mark => mark is :draw(_))  // It may be an array of them.
+  order = if is_drawn { Order {} } else { Order.cut_by(measured.origin) }
+  @ordered(call.at, length.influenced_by(@position_in(measured)), order)
 }
 
 // As in `sum(lists, [])`.

@@ -93,6 +93,7 @@ test "operators and spreading keep an order" {
     `
       ys = ["a"] + xs
       ys = xs * 2
+      ys = f"{xs}"
       ys = ["a"] ;; zs = ys ;; zs += xs
       ys = [*xs, "a"]
       ys = list({**dict(zip(xs, xs))})
@@ -115,6 +116,7 @@ test "what's built from it in order is unstable" {
       ys = list(map(str, filter(None, xs)))
       ys = list(itertools.chain(words, xs))
       ys = sum([words, xs], [])
+      ys = list(itertools.chain.from_iterable(map(lambda w: xs, words)))
       ys = " ".join(xs).split()
       ys = copy.deepcopy(xs).copy()
       ys = np.concatenate([words, np.array(xs)]).T.tolist()
@@ -153,6 +155,7 @@ test "a plain sort mends it" {
       ys = np.sort(xs)
       ys = np.unique(np.array(xs))
       ys = sorted(map(str, xs))
+      ys = sorted({x.split("_")[0] + x[x.index("_"):] for x in xs})
       ys = open(sorted(xs)[0]).readlines()
       `,
   )
@@ -163,6 +166,7 @@ test "a sort in place mends it under each of its names" {
     "repeatable",
     `
       xs.sort() ;; ys = xs
+      list.sort(xs) ;; ys = xs
       ys = list(xs) ;; zs = ys ;; zs.sort(reverse=True)
       def tidy(zs): zs.sort() ;; tidy(xs) ;; ys = xs
       class C: ;;  def tidy(self): self.zs.sort() ;; c = C() ;; c.zs = xs ;; c.tidy() ;; ys = c.zs
@@ -189,6 +193,7 @@ test "a sort in place mends nothing else" {
       ys = sorted(xs) ;; ys.extend(xs)
       ys = input().split() ;; ys.extend(xs)
       ys = mystery() ;; ys.extend(xs)
+      cfg = np.load("a") ;; cfg["a"].extend(xs) ;; ys = cfg["a"]
       s = {1} ;; s.update([2], words) ;; ys = list(s)
       `,
   )
@@ -227,6 +232,7 @@ test "a draw that picks from it, splits it or is weighted by it is spoiled" {
       train_test_split(words, xs, random_state=0)
       pd.DataFrame(xs).sample(2, random_state=0)
       mystery(rng, xs)
+      random.randrange(len(xs[0]))
       `,
   )
 }
@@ -237,6 +243,8 @@ test "other draws are judged as before" {
     `
       random.shuffle(xs) ;; random.random()
       random.randrange(len(xs))
+      torch.nn.Linear(len(xs[0]), 1)
+      for n in range(len(xs[0])): random.random()
       rng.normal(np.mean(xs), 1, size=len(xs))
       torch.randn_like(torch.tensor(xs))
       `,
@@ -351,6 +359,8 @@ test "a sort mends what a whole loop built, and a total needs none" {
       d = collections.defaultdict(list) ;; for x in xs: d[x].extend(words) ;; ys = d["a"]
       d = {} ;; for x in xs: d[x] = []; d[x].append(1) ;; ys = d["a"]
       n = 0 ;; for x in xs: n += len(x) ;; ys = [n]
+      n = 0 ;; for x in xs: n += np.load(x).sum() ;; ys = n
+      def walk(top, zs): ;;  for x in os.listdir(top): walk(x, zs) if x else zs.append(top + x) ;; ys = [] ;; walk(".", ys) ;; ys.sort()
       ys = ["a"] ;; for x in xs: zs = []; zs.append(x)
       `,
   )
@@ -491,6 +501,7 @@ test "a library may apply a draw to it later" {
     "unrepeatable",
     `
       order = rng.permutation(n) ;; np.take(xs, order)
+      order = rng.permutation(n) ;; import operator ;; operator.itemgetter(*order)(xs)
       order = torch.randperm(n) ;; torch.utils.data.Subset(xs, order[:3])
       order = torch.from_numpy(rng.permutation(n)) ;; torch.tensor(xs)[order]
       noise = rng.normal(size=n) ;; np.array(xs) + noise
@@ -588,6 +599,8 @@ test "a loop that sorts a list on every turn sorts them all" {
       for g in d.values(): g.sort() ;; ys = d[1]
       for k in d: d[k].sort() ;; ys = d[1]
       ys = d[1] ;; ys.sort()
+      d[1].sort(); d[2].sort() ;; ys = d[1]
+      k = input() ;; d[k].sort() ;; ys = d[k]
       us, ys = list(xs), list(xs) ;; for g in (us, ys): g.sort()
       `.lines()
       .map(code => "{groups}{code}")
@@ -600,6 +613,9 @@ test "a loop that sorts a list on every turn sorts them all" {
       for g in d.values(): ;;  g.sort() ;;  if input(): break ;; ys = d[1]
       for g in list(d.values())[1:]: g.sort() ;; ys = d[1]
       d[2].sort() ;; ys = d[1]
+      k = input() ;; d[k].sort() ;; k = input() ;; ys = d[k]
+      if input(): d[1].sort() ;; ys = d[1]
+      d[1].sort(); d[1].extend(xs); d[2].sort() ;; ys = d[1]
       `.lines()
       .map(code => "{groups}{code}")
       .join("\n"),
@@ -655,6 +671,10 @@ test "results in the order that workers finish are unstable" {
       for n in range(9): multiprocessing.Pool().apply_async(lambda n: n, [n], callback=add)
       ys = multiprocessing.Pool().map(lambda x: x, xs)
       ys = pool.submit(lambda: xs).result()
+      ys = pool.submit(os.listdir, ".").result()
+      ys = multiprocessing.Pool().map_async(lambda x: x, xs).get()
+      import joblib ;; ys = joblib.Parallel(2)(joblib.delayed(abs)(x) for x in xs)
+      import joblib ;; ys = list(joblib.Parallel(2, return_as="generator_unordered")(joblib.delayed(abs)(n) for n in range(9)))
       async def one(): return xs ;; async def main(): return await asyncio.create_task(one()) ;; ys = asyncio.run(main())
       `,
   )

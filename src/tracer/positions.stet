@@ -85,6 +85,10 @@ fn Tracer.evaluate_index(edit self, at: Site, holder: Expression, index: Express
   var found = @index(at, owner, key)
   @fill_default(owner, key)
   if not @has_disorder { return found }
+  if key_name(key) is some(name) and found.order.has(:sorted_under(name)) {
+    found.order = found.order.sorted()
+  }
+
   key_order = @order_of(key)
   if @mappings_in(owner).things.size == owner.things.size {
     return filed_under(key, found).influenced_by(key_order.by_position())
@@ -197,7 +201,7 @@ fn Tracer.paired(edit self, columns: [Value], take items: List<Value>) -> List<V
   orders = columns.map(column => @order_of(column))
   all = @order_of(either_of(columns))
   for position, order in orders {
-    others = Order { tags: all.cut().tags.filter(tag => not order.cut().has(tag)) }
+    others = all.cut().minus(order.cut())
     dealt[position].origin.add(
       if order.is_stable() { @deal_out(dealt[position], others) } else { others.by_position() }
     )

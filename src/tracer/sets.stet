@@ -52,9 +52,10 @@ fn Tracer.operate_in_order(
   var parts = Value {}, order = Order {}, tested = Origin {}
   for position, value in values {
     method = operands[position].own_method
+    is_formatted = method is some("__format__" | "__str__" | "__repr__")
     is_tested = method == "__contains__"
       or (makes_set and method == "__rsub__")
-      or (operator is :scalar and not @collections_in(value).is_empty())
+      or (operator is :scalar and not is_formatted and not @collections_in(value).is_empty())
     if is_tested { tested.add(@order_of(value).contents()) } else { parts.add(value) }
     if operator is :arithmetic and not @collections_in(value).is_empty() {
       order.add(@order_carried_by(value))

@@ -39,6 +39,8 @@ fn Tracer.change_order(edit self, holder: Expression, call: ForeignCall) {
     if holder is :attribute(_, outer, name) | :index(_, outer, :constant(:text(name))) {
       @revise_order(outer, order => order.without_part(name))
     }
+
+    if holder is :index(_, outer, key) { @note_sorted_key(outer, key) }
   } else if call.name == "clear" {
     @reorder(holder, call.owner, _ => Order {})
   } else if catalog.ordering(call.name) is :fills and is_untracked(call.owner) {
@@ -46,6 +48,26 @@ fn Tracer.change_order(edit self, holder: Expression, call: ForeignCall) {
     if call.name == "update" { added = added.keyed() }
     @revise_order(holder, order => order.plus(added))
   }
+}
+
+// What tells a key from others, if it's a constant or was set outside any loop.
+fn key_name(key: Value) -> Text? {
+  if key.constant() is some(constant) { "{constant}" } else { "set at {try key.stamp}" }
+}
+
+// A dict's lists may all be one object to the tracer, so this notes which of them was sorted.
+fn Tracer.note_sorted_key(edit self, holder: Expression, index: Expression) {
+  key = match index {
+    :constant(constant) => Value.of(:constant(constant))
+    :variable(variable) => @variable(variable)
+    else => return
+  }
+
+  sorted = Order.of(:sorted_under(key_name(key) else return))
+  cell = @cell(holder) else return
+  [:object(id)] = @read(cell.owner, cell.key).things else return
+  if id.is_older { return }
+  @set_cell_order(Cell { owner: id, key: :any_item }, @read(id, :any_item).order.plus(sorted))
 }
 
 // Gives a list another order, as a sort does.
@@ -186,6 +208,6 @@ fn Tracer.leave_doubt(edit self, holder: Expression, list: Value, id: Id, order:
     is_passed = cell.owner != @running.frame
       and @kind(cell.owner) is :frame | :module(_) | :instance
       and value.things == list.things
-    if own != cell and not is_passed { @set_cell_order(cell, value.order.plus(order)) }
+    if own != cell and not is_passed { @set_cell_order(cell, value.order.unsure().plus(order)) }
   }
 }
