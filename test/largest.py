@@ -111,6 +111,26 @@ expect(
     1, "200 draws: 150 repeatable, 50 unknown, 0 not repeatable. 50 findings.",
 )
 
+# 7,000 lines: 500 studies, each with a listing that's grouped, sorted by group, split and gone through.
+study = """
+def study{0}(rng):
+    files = [name.lower() for name in os.listdir("{0}") if name not in {{"a", "b"}}]
+    groups = collections.defaultdict(list)
+    for name in files:
+        groups[name[0]].append(name)
+    for label in sorted(groups):
+        groups[label].sort()
+        rng.shuffle(groups[label])
+    print(files[rng.randrange(len(files))])
+    for name in set(files):
+        random.random()
+study{0}(random.Random({0}))
+"""
+expect(
+    "import collections, os, random\nrandom.seed(1)" + "".join(map(study.format, range(500))),
+    1, "1,500 draws: 500 repeatable, 0 unknown, 1,000 not repeatable. 1,000 findings.",
+)
+
 # Calls that go deeper than Python allows, each inside several blocks.
 level = "def f{1}():\n if g():\n  with a:\n   try:\n    if h(): return [1 + f{0}()]\n   except E: pass\n"
 expect(

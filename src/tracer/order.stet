@@ -65,10 +65,10 @@ fn Tracer.maker(self, id: Id) -> Site { @parents[@originals.get(id.site) else id
 fn Tracer.order_within(self, value: Value) -> Order {
   var order = Order {}, pending = [value].map(own => copy own), seen = Set<Id>()
   while pending.pop() is some(next) {
-    order.add(@order_of(next))
-    for id in @collections_in(next) {
-      if seen.add(id) { pending.push(@entries(id)) }
-    }
+    var unseen = next
+    unseen.things.retain(thing => thing is :object(id) and seen.add(id))
+    order.add(@order_of(unseen))
+    for id in @collections_in(unseen) { pending.push(@entries(id)) }
   }
 
   order
@@ -218,27 +218,35 @@ fn is_unordered_by(name: Str, arguments: Arguments) -> Bool {
     and name != "builtins.map"
 }
 
-fn Tracer.order_result(edit self, call: ForeignCall, take result: Value) -> Value {
-  at = call.at
+// The order of all that a call's result may be made from.
+fn Tracer.order_given(self, call: ForeignCall, result: Value) -> Order {
   given = call.data()
 
   // Python's own functions make a collection of the items that they're given, whatever those hold.
   is_flat = not catalog.is_lazy(call.name)
     and result.things.all(thing => thing is :object(id) and @kind(id) is :collection(_) | :iterator)
-  var order = if is_flat { @order_of(given) } else { @order_within(given) }
-  if result.things.has(:unknown) and catalog.ordering(call.name) is not :ignores {
-    // What's unknown says nothing of its arguments' origins, so this has to.
-    order.add(@order_of_datasets(at, given).plus(Order.cut_by(@origin_of(given))))
-  }
+  if is_flat { return @order_of(given) }
+  if not result.things.has(:unknown) { return @order_within(given) }
 
-  match catalog.ordering(call.name) {
+  // What's unknown says nothing of its arguments' origins, so this has to.
+  @order_within(given)
+    .plus(@order_of_datasets(call.at, given))
+    .plus(Order.cut_by(@origin_of(given)))
+}
+
+fn Tracer.order_result(edit self, call: ForeignCall, take result: Value) -> Value {
+  at = call.at
+  ordering = catalog.ordering(call.name)
+  is_unrelated = ordering is :ignores | :looks_up | :takes or result.constant() is not none
+  order = if is_unrelated { Order {} } else { @order_given(call, result) }
+  match ordering {
     :disorders if call.name == "os.walk" => {
       direction = call.arguments.get(1, ["topdown"]).without(:absent)
       @walk(at, result, direction.things.all(thing => @answer(:is_true, thing) == true))
     }
     :disorders if call.name.ends_with("as_completed") => {
       // Each job's result has the order that its task returned.
-      jobs = @order_of(either_of(@collections_in(given).map(id => @entries(id))))
+      jobs = @order_of(either_of(@collections_in(call.data()).map(id => @entries(id))))
       for id in @collections_in(result) {
         @state.heap.revise(id, :any_item, @tick(), job => Value { ..job, order: jobs })
       }
