@@ -88,6 +88,9 @@ pub fn Order.covers(self, other: Order) -> Bool {
 }
 
 pub fn Order.add(edit self, other: Order) {
+  claim every tag in (old @tags) { @tags.has(tag) }
+  claim every tag in other.tags { @tags.has(tag) }
+
   for tag in other.tags { @tags.push_unique(tag) }
 }
 
@@ -112,7 +115,13 @@ pub fn Order.plus(take self, other: Order) -> Order {
 }
 
 // What's left once the items have been sorted, whole and with no key.
-pub fn Order.sorted(self) -> Order { Order { tags: @tags.filter(tag => tag is :cut(_)) } }
+pub fn Order.sorted(self) -> Order {
+  // A sort never mends a cut, and leaves nothing else to blame.
+  claim every tag in @tags { result.tags.has(tag) == (tag is :cut(_)) }
+  claim every tag in result.tags { @tags.has(tag) }
+
+  Order { tags: @tags.filter(tag => tag is :cut(_)) }
+}
 
 // The order of some of the items, which were taken by position.
 pub fn Order.cut(self) -> Order { Order.cut_by(@by_position()) }

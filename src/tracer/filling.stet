@@ -158,7 +158,7 @@ fn Tracer.settle_order(edit self, edit heap: Heap, open: OpenLoop, before: Heap,
     var settled = Value { ..value, order: value.order.unsure() }
     if is_counter(before, cell) {
       settled = @as_total(edit heap, settled, positions, open.began)
-    } else if is_new {
+    } else if is_new and value.stamp is none {
       settled.order.add(order)
     }
 

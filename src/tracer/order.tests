@@ -710,3 +710,10 @@ test "a pool over it is a loop over it" {
       `,
   )
 }
+
+test "a seed that's made from an unstable order is spoiled" {
+  expect verdict("Random(str(b.keys() & b.keys())).random()") == "unrepeatable"
+  expect verdict("Random(str(sorted(b.keys() & b.keys()))).random()") == "repeatable"
+  expect verdict("n = input() ;; for x in b.keys() & b.keys(): m = n ;; Random(m).random()")
+    == "repeatable"
+}

@@ -55,7 +55,7 @@ fn Tracer.seed_origin(self, seed: Value) -> Origin {
     return Origin.of(:entropy("the operating system, as there's no seed")).plus(@turns())
   }
 
-  origin = @origin_of(given)
+  origin = @origin_of(given).plus(@order_of(given).by_position())
   if given.things.size == seed.things.size { return origin }
   origin.plus(Origin.of(:entropy("the operating system when the seed is None")))
 }
