@@ -4,6 +4,8 @@
 - **Should a test that an unstable order decides spoil the draws under it?** In `if files[0] == "a": draw()`,
   the order decides whether the draw happens, and so what later ones get. Rule 9 would doubt them, but rule 4
   takes such a test to go the same way in every run. The ticket lists no such draw, so rule 4 is kept.
+- **Should a loop over a row of `zip(*pairs)` always be followed?** It is if the pairs have an unstable order.
+  Otherwise it's skipped as it was before, draws and all, since the ticket keeps other answers as they are.
 
 ## Rules that must always hold
 1. A draw is called repeatable only if its generator is seeded from fixed or user-supplied values
@@ -52,8 +54,20 @@
   one whose result indexes it. The generator's later draws are judged as before.
 - It also spoils a draw in a loop over it, and the generator's later ones until that's seeded again, unless
   the turn first seeds the generator with a seed that the order can't change.
-- A spoiled draw's result counts as any unrepeatable draw's does. A draw that's unknown or not repeatable
-  for another reason keeps that verdict and that finding alone.
+- If turns that seed themselves may leave the generator in different states, the draws after the loop are spoiled.
+- A loop is over an unstable order if it indexes or slices that by its own count, or takes from it by `pop` or `next`.
+  A `while` that does the last is taken to get to every item. A function that's given to a library with unstable data
+  is taken to be called for each item.
+- A draw is spoiled too if its results are matched to unstable items by position, by `zip`, an index, an operator on
+  arrays or a table's column, or if it's a scikit-learn model's or splitter's that's then given them.
+- A slice, a `pop`, a `break`, a count from `enumerate` or a counter, and a `zip` with a list in another order all go
+  by position, and no later sort mends that. A total that a loop adds up doesn't depend on the order.
+- A loop that sorts one of a dict's or a list's lists on every turn is taken to sort them all. `os.walk` is stable if
+  each turn sorts its subfolders in place, or only its first folder is read, though its lists of names aren't.
+- The source of a list that threads append to is the call that starts the threads. `wait` returns sets.
+- To look a key up in a `defaultdict` may add it, so a loop over its keys is followed.
+- A spoiled draw's result counts as any unrepeatable draw's does, but the size of a spoiled shuffle, sample or split
+  is steady. A draw that's unknown or not repeatable for another reason keeps that verdict and that finding alone.
 - A step is optional if an option, a switch, a question about the machine, or a file or unknown value
   that's the same on each turn decides it. One that a draw or a race decides is part of the algorithm.
   To change only how much is drawn, as `rand(1000 if big else 10)` does, isn't an optional step.
