@@ -1,7 +1,7 @@
 #!/usr/bin/env python3
 """Passes a set or a listing through some steps to a draw, and checks the report against real runs.
 
-Usage: orders_against_python.py [COUNT [FIRST_SEED]], with the built program in $PROGRAM.
+Usage: orders_against_python.py [FIRST_SEED [COUNT]], with the built program in $PROGRAM.
 """
 import random
 import sys
@@ -76,5 +76,5 @@ def script(seed):
     return PRELUDE + " ;; ".join(lines).replace(" STEADY", "  # steady" * is_stable)
 
 
-count, first = [int(word) for word in sys.argv[1:]] + [300, 0][len(sys.argv) - 1:]
+first, count = [int(word) for word in sys.argv[1:]] + [0, 300][len(sys.argv) - 1:]
 runs.compare(map(script, range(first, first + count)))
