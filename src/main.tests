@@ -970,3 +970,180 @@ test "an unseeded shuffle of a listing has just its own finding" with scenarios 
     """
   expect_report("unseeded.py", script, 1, report)
 }
+
+test "noise that's added to an unzipped column is in the report" with scenarios {
+  script = `
+    import random
+    X, Y = [0.1, 0.2, 0.3, 0.4], [0, 1, 0, 1]
+    random.seed(0)
+    both = list(zip(X, Y))
+    random.shuffle(both)
+    X, Y = zip(*both)
+    noise = random.Random()
+    print([x + noise.gauss(0, 1) for x in X])
+    `
+  report = """
+    Python's shared generator (random)
+      noise.py:3  seed  random.seed(0)        fixed at 0
+      noise.py:5  draw  random.shuffle(both)  repeatable, seeded at noise.py:3
+
+    The generator made at noise.py:7
+      noise.py:7  make  random.Random()    with no seed
+      noise.py:8  draw  noise.gauss(0, 1)  NOT REPEATABLE
+
+    noise.py:8: never seeded
+      `noise.gauss(0, 1)` draws from the generator made at noise.py:7, which is never seeded. The seed at noise.py:3 is for another generator.
+
+    2 draws: 1 repeatable, 0 unknown, 1 not repeatable. 1 finding.
+    """
+  expect_report("noise.py", script, 1, report)
+}
+
+test "one seed on every turn over a column is the same seed in a loop" with scenarios {
+  script = `
+    import random
+    runs = [(f"run{i}", i) for i in range(3)]
+    names, numbers = map(list, zip(*runs))
+    for trial in numbers:
+        random.seed(42)
+        print(trial, random.random())
+    `
+  report = """
+    Python's shared generator (random)
+      trials.py:5  seed  random.seed(42)  fixed at 42; the same whenever it's reached
+      trials.py:6  draw  random.random()  repeatable, seeded at trials.py:5
+
+    trials.py:5: same seed in a loop
+      `random.seed(42)` uses the same seed on every turn of `for trial in numbers` at trials.py:4, so the turns draw the same numbers. Seed once before the loop, or put the trial number in the seed.
+
+    1 draw: 1 repeatable, 0 unknown, 0 not repeatable. 1 finding.
+    """
+  expect_report("trials.py", script, 1, report)
+}
+
+test "a column of times is seen to come from the clock" with scenarios {
+  script = `
+    import random, time
+    runs = [(f"run{i}", time.time_ns()) for i in range(3)]
+    names, seeds = zip(*runs)
+    random.seed(0)
+    for seed in seeds:
+        random.seed(seed)
+    print(random.random())
+    `
+  report = """
+    Python's shared generator (random)
+      clock.py:4  seed  random.seed(0)     fixed at 0
+      clock.py:6  seed  random.seed(seed)  from the clock; changes with the loop at clock.py:5
+      clock.py:7  draw  random.random()    NOT REPEATABLE
+
+    clock.py:7: unrepeatable seed
+      `random.random()` is seeded at clock.py:6 from the clock.
+
+    1 draw: 0 repeatable, 0 unknown, 1 not repeatable. 1 finding.
+    """
+  expect_report("clock.py", script, 1, report)
+}
+
+test "a draw for each word of flattened documents is in the report" with scenarios {
+  script = `
+    import itertools, random
+    docs = [line.split() for line in open("text.txt")]
+    words = list(itertools.chain(*docs))
+    print([w for w in words if random.random() < 0.5])
+    `
+  report = """
+    Python's shared generator (random)
+      drop.py:4  draw  random.random()  NOT REPEATABLE
+
+    drop.py:4: never seeded
+      `random.random()` draws from Python's shared generator (random), which is never seeded.
+
+    1 draw: 0 repeatable, 0 unknown, 1 not repeatable. 1 finding.
+    """
+  expect_report("drop.py", script, 1, report)
+}
+
+test "a set of flattened or unzipped data has an unstable order" with scenarios {
+  script = `
+    import itertools, random
+    docs = [line.split() for line in open("text.txt")]
+    words = itertools.chain(*docs)
+    vocab = list(set(words))
+    random.Random(0).shuffle(vocab)
+    rows = [(doc[0], doc[1]) for doc in docs]
+    texts, labels = zip(*rows)
+    classes = list(set(labels))
+    print(vocab, random.Random(1).choice(classes))
+    `
+  report = """
+    The generator made at vocab.py:5
+      vocab.py:5  seed  random.Random(0)                 fixed at 0
+      vocab.py:5  draw  random.Random(0).shuffle(vocab)  NOT REPEATABLE
+
+    The generator made at vocab.py:9
+      vocab.py:9  seed  random.Random(1)                  fixed at 1
+      vocab.py:9  draw  random.Random(1).choice(classes)  NOT REPEATABLE
+
+    vocab.py:5: unstable order
+      `random.Random(0).shuffle(vocab)` depends on the order of `set(words)` at vocab.py:4, which can differ between runs unless it's sorted.
+
+    vocab.py:9: unstable order
+      `random.Random(1).choice(classes)` depends on the order of `set(labels)` at vocab.py:8, which can differ between runs unless it's sorted.
+
+    2 draws: 0 repeatable, 0 unknown, 2 not repeatable. 2 findings.
+    """
+  expect_report("vocab.py", script, 1, report)
+}
+
+test "loops over a point, a batch and an updated set are followed" with scenarios {
+  script = `
+    import itertools, random
+    grid = [[i, i + 1] for i in range(2)]
+    for point in itertools.product(*grid):
+        print([x + random.gauss(0, 1) for x in point])
+    for batch in zip(*[iter(range(6))] * 2):
+        print([x + random.random() for x in batch])
+    ids = set()
+    ids.update([], [1, 2])
+    print([random.uniform(0, i) for i in ids])
+    `
+  report = """
+    Python's shared generator (random)
+      rows.py:4  draw  random.gauss(0, 1)    NOT REPEATABLE
+      rows.py:6  draw  random.random()       NOT REPEATABLE
+      rows.py:9  draw  random.uniform(0, i)  NOT REPEATABLE
+
+    rows.py:4: never seeded
+      `random.gauss(0, 1)` draws from Python's shared generator (random), which is never seeded. This affects draws on 2 more lines.
+
+    3 draws: 0 repeatable, 0 unknown, 3 not repeatable. 1 finding.
+    """
+  expect_report("rows.py", script, 1, report)
+}
+
+test "fixed seeds beside times, and a column of sorted rows, are sound" with scenarios {
+  script = `
+    import os, random, time
+    runs = [(time.time(), i) for i in range(3)]
+    stamps, seeds = zip(*runs)
+    for seed in seeds:
+        print(random.Random(seed).random())
+    names, sizes = zip(*sorted((f, len(f)) for f in os.listdir(".")))
+    rng = random.Random(7)
+    for name in names:
+        print(name, rng.random())
+    `
+  report = """
+    The generator made at sound.py:5
+      sound.py:5  seed  random.Random(seed)           from fixed values; changes with the loop at sound.py:4
+      sound.py:5  draw  random.Random(seed).random()  repeatable, seeded at sound.py:5
+
+    The generator made at sound.py:7
+      sound.py:7  seed  random.Random(7)  fixed at 7
+      sound.py:9  draw  rng.random()      repeatable, seeded at sound.py:7
+
+    2 draws: 2 repeatable, 0 unknown, 0 not repeatable. 0 findings.
+    """
+  expect_report("sound.py", script, 0, report)
+}
