@@ -1,0 +1,114 @@
+import ../helpers { annotated, findings_in }
+
+const prelude = `
+  import collections, functools, operator, types
+  from itertools import chain, islice, product, zip_longest
+  random.seed(1); words = input().split()
+  def gather(*parts): return parts
+  `
+
+// Statements are separated by " ;; ".
+fn script(code: Str) -> Text { "{prelude}\n{code.replace(" ;; ", "\n")}" }
+
+// The verdicts on each line that draws, and then the kinds of the findings.
+fn judged(code: Str) -> List<Text> {
+  lines = annotated(script(code)).lines().map(line => Text(line))
+  lines.filter_map(line => line.cut_text("  # ").1.map(verdicts => Text(verdicts)))
+    + findings_in(script(code)).map(found => Text(found.cut(' ').0))
+}
+
+// Each of these is a list of rows.
+const tables = `
+  [(n, n + 1) for n in range(3)]
+  [(1, 2), (3, 4)]
+  [[1], [2, 3], [4, 5, 6]]
+  [w.split() for w in words]
+  [(n, time.time()) for n in range(3)]
+  [(time.time(), n) for n in range(3)]
+  [[n] * 2 for n in range(int(time.time()))]
+  [(w, w) for w in set(words)]
+  [(w, w) for w in sorted(os.listdir())]
+  [[w] * 2 for w in os.listdir()]
+  [mystery() for n in range(3)]
+  `
+
+// Each of these does something with xs that the report has to judge.
+const readers = `
+  for x in xs: Random().random()
+  for x in xs: random.random()
+  for x in xs: Random(42).random()
+  for x in xs: random.seed(x) ;; random.random()
+  random.choice(list(xs))
+  random.choice(list(set(xs)))
+  random.choice(sorted(xs))
+  `
+
+// Each line of `ways` has to be judged as the comprehension is, whatever the rows and their use.
+fn expect_as(comprehension: Str, ways: Str) {
+  start = "rows = {each(tables.lines())}"
+  reader = each(readers.lines())
+  wanted = judged("{start} ;; {comprehension} ;; {reader}")
+  found = ways.lines().map(way => (way, judged("{start} ;; {way} ;; {reader}")))
+  expect (start, reader, wanted, found.filter(((_, given)) => given != wanted))
+    == (start, reader, wanted, [])
+}
+
+test "flattened rows are judged as a comprehension of their items is" {
+  set_time_limit(120s)
+  expect_as(
+    "xs = [x for row in rows for x in row]",
+    `
+      xs = chain(*rows)
+      xs = chain([], *rows)
+      xs = list(chain(*rows, []))
+      xs = chain(*(row for row in rows))
+      xs = chain.from_iterable(rows)
+      xs = functools.partial(chain, *rows)()
+      xs = functools.partial(chain, [])(*rows)
+      xs = [x for row in gather(*rows) for x in row]
+      `,
+  )
+}
+
+test "a set that's given rows is judged as a comprehension of their items is" {
+  set_time_limit(120s)
+  expect_as(
+    "xs = \{x for row in rows for x in row}",
+    `
+      xs = set(); xs.update(*rows)
+      xs = set(); xs.update([], *rows)
+      xs = set(); xs.update([], [x for row in rows for x in row])
+      xs = set().union(*rows)
+      xs = set.union(*map(set, rows))
+      `,
+  )
+}
+
+test "a column is judged as a comprehension of the rows' items is" {
+  set_time_limit(120s)
+  expect_as(
+    "xs = [row[0] for row in rows]",
+    `
+      xs, ys = zip(*rows)
+      xs, *others = zip(*(row for row in rows))
+      xs, ys = map(list, zip(*rows))
+      xs, ys = [list(column) for column in zip(*rows)]
+      xs = list(zip(*rows))[0]
+      xs = [*zip(*rows)][0]
+      xs = next(zip(*rows))
+      xs = gather(*zip(*rows))[0]
+      def unzip(pairs): return zip(*pairs) ;; xs, ys = unzip(rows)
+      `,
+  )
+}
+
+test "a point, or what's mapped from each row, may hold any row's item" {
+  set_time_limit(120s)
+  expect_as(
+    "xs = [next(iter(row)) for row in rows]",
+    `
+      xs = next(iter(product(*rows)))
+      xs = next(iter(map(gather, *rows)))
+      `,
+  )
+}
