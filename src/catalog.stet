@@ -190,7 +190,7 @@ pub fn is_view(name: Str) -> Bool {
 }
 
 const lazy_tools = words(
-  "starmap takewhile dropwhile filterfalse accumulate groupby compress pairwise batched zip_longest chain.from_iterable"
+  "starmap takewhile dropwhile filterfalse accumulate groupby compress pairwise batched zip_longest"
 )
 
 // Whether a function is one of itertools' that put off their work, and whose items aren't followed.

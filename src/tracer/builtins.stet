@@ -51,15 +51,22 @@ fn Tracer.call_builtin(edit self, at: Site, name: Str, arguments: Arguments) -> 
       if name.ends_with("zip") { columns = @paired(arguments.positional, columns) }
       @reading(arguments.positional, @rows(at, columns, size))
     }
-    "itertools.chain" | "itertools.islice" => {
-      sources = if name.ends_with("chain") { arguments.positional } else { [first] }
-      var items = either_of(sources.map(source => @items(at, source)))
-      if name.ends_with("islice") and arguments.positional is [_, start, _, ..] {
+    "itertools.chain" => @deferring(@deferred_in(arguments.unnamed()), @chain(at, arguments))
+    "itertools.chain.from_iterable" => {
+      var parts = Arguments {}
+      @spread_any(at, first, edit parts)
+      chained = @ordered(at, @chain(at, parts), @order_of(parts.more))
+      @deferring(@deferred_in([first, parts.more]), chained)
+    }
+    "set.union" | "frozenset.union" => @union(at, arguments)
+    "itertools.islice" => {
+      var items = @items(at, first)
+      if arguments.positional is [_, start, _, ..] {
         items.origin.add(@origin_of(start).plus(@origin_of(arguments.get(3))))
       }
 
       size = Value.of(:plain, @origin_of_all(arguments))
-      @deferring(@deferred_in(sources), @collection_of(at, :iterator, items, size))
+      @deferring(@deferred_in([first]), @collection_of(at, :iterator, items, size))
     }
     "itertools.repeat" => {
       @collection_of(at, :iterator, first, Value.of(:plain, @origin_of(arguments.get(1, [
@@ -133,6 +140,29 @@ fn Tracer.copy_items(edit self, at: Site, kind: Kind, source: Value) -> Value {
   )
 }
 
+// What the number of items in all of a call's positional arguments depends on.
+fn Tracer.total_size(self, parts: Arguments) -> Origin {
+  var size = copy parts.more_count
+  for part in parts.unnamed() { size.add(@size_of(part).origin) }
+  size
+}
+
+fn Tracer.items_of_all(edit self, at: Site, parts: Arguments) -> Value {
+  either_of(parts.unnamed().map(part => @items(at, part)))
+}
+
+// The parts' sizes decide which item comes where.
+fn Tracer.chain(edit self, at: Site, parts: Arguments) -> Value {
+  items = @items_of_all(at, parts)
+  size = @total_size(parts)
+  @collection_of(at, :iterator, items.influenced_by(size.chance()), Value.of(:plain, size))
+}
+
+fn Tracer.union(edit self, at: Site, parts: Arguments) -> Value {
+  members = either_of(parts.unnamed().map(part => @unordered(at, part)))
+  @collection_of(at, :collection(:set), members, Value.of(:plain, @total_size(parts)))
+}
+
 // The items, for a function that doesn't go by their order.
 fn Tracer.unordered(edit self, at: Site, source: Value) -> Value {
   var items = Value { origin: source.origin }
@@ -180,7 +210,8 @@ fn Tracer.call_collection(edit self, at: Site, id: Id, name: Str, arguments: Arg
       @loosen(id, if name == "insert" { @origin_of(first) } else { Origin {} })
     }
     "update" if is_mapping => @update_from(at, id, arguments)
-    "extend" | "update" => @add_items(id, @items(at, first), @size_of(first).origin)
+    "extend" | "update" | "symmetric_difference_update" =>
+      @add_items(id, @items_of_all(at, arguments), @total_size(arguments))
     "get" => return @entry_or(id, first, fallback.or_none())
     "setdefault" => {
       found = @entry_or(id, first, fallback.or_none())
@@ -221,8 +252,10 @@ fn Tracer.call_collection(edit self, at: Site, id: Id, name: Str, arguments: Arg
     )
     "items" =>
       return @view_of(at, [whole], @rows(at, [@keys_of(id), @entries(id)], @size_of(whole)))
-    "copy" | "union" | "difference" | "intersection" =>
-      return @combine(at, :arithmetic, [whole] + arguments.positional)
+    "union" =>
+      return @union(at, Arguments { ..arguments, positional: [whole] + arguments.positional })
+    "copy" | "difference" | "intersection" =>
+      return @combine(at, :arithmetic, [whole] + arguments.unnamed())
     "index" | "count" => return Value.of(:plain, @origin_of(whole).plus(@origin_of_all(arguments)))
     else => return @call_unknown(at, Arguments { positional: [whole] + arguments.all() })
   }

@@ -202,6 +202,8 @@ fn Tracer.call_partial(edit self, at: Site, partial: Value, arguments: Arguments
   for value in arguments.positional { all.push(copy value) }
   for name, value in arguments.named { all.named[name] = value }
   all.more.add(arguments.more)
+  all.more_count.add(arguments.more_count)
+  all.more_order.add(arguments.more_order)
   all.sources.clear()
   all.more_named.add(arguments.more_named)
 

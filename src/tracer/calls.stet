@@ -3,7 +3,9 @@ part of tracer
 data Arguments {
   positional: List<Value> = [],
   named: Map<Text, Value> = Map(),
-  more: Value = Value {},        // any number of further positional ones
+  more: Value = Value {},          // any number of further positional ones
+  more_count: Origin = Origin {},  // what their number depends on
+  more_order: Order = Order {},
   more_named: Value = Value {},  // any number under names that aren't known
   sources: List<Given> = [],     // what went into `more`, where that's known
   owner: Order = Order {},       // that of the data whose method is called
@@ -31,6 +33,11 @@ fn Arguments.any(value: Value) -> Arguments { Arguments { more: value, more_name
 fn Tracer.unseen_arguments(self) -> Arguments { Arguments.any(@unknown("a caller's argument")) }
 
 fn Arguments.all(self) -> List<Value> { @positional + @named.values() + [@more, @more_named] }
+
+// The positional ones, with `more` as the last if there may be any.
+fn Arguments.unnamed(self) -> List<Value> {
+  if @more.things.is_empty() { @positional } else { @positional + [@more] }
+}
 
 fn Arguments.push(edit self, take value: Value) {
   if @more.things.is_empty() { return @positional.push(value) }
@@ -75,9 +82,17 @@ fn Tracer.spread(edit self, at: Site, value: Value, edit arguments: Arguments) {
   if @row_size(value) is some(size) {
     for position in 0..size { arguments.push(@index(at, value, integer_value(position))) }
   } else {
-    arguments.more.add(@items(at, value))
-    arguments.sources.push(Given { value, is_spread: true })
+    @spread_any(at, value, edit arguments)
+    @read_to_end(value)
   }
+}
+
+// Adds a value's items without telling them apart.
+fn Tracer.spread_any(edit self, at: Site, value: Value, edit arguments: Arguments) {
+  arguments.more.add(@items(at, value))
+  arguments.more_count.add(@size_of(value).origin)
+  arguments.more_order.add(@order_of(value))
+  arguments.sources.push(Given { value, is_spread: true })
 }
 
 fn Tracer.spread_keyed(edit self, at: Site, value: Value, edit arguments: Arguments) {

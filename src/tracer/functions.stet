@@ -90,11 +90,8 @@ fn Tracer.bind(edit self, at: Site, code: Code, function: Value, arguments: Argu
 fn Tracer.rest(edit self, at: Site, arguments: Arguments, used: Size) -> Value {
   id = @new_collection(at, :sequence)
   for value in arguments.positional[min(used, arguments.positional.size)..] { @push(id, value) }
-  if not arguments.more.things.is_empty() { @add_items(id, arguments.more) }
-  for given in arguments.sources {
-    if given.is_spread { @add_order(id, @order_of(given.value)) }
-  }
-
+  if not arguments.more.things.is_empty() { @add_items(id, arguments.more, arguments.more_count) }
+  @add_order(id, arguments.more_order)
   Value.object(id)
 }
 

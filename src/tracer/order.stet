@@ -162,9 +162,9 @@ fn ForeignCall.after_subject(self, names: [Str]) -> Value {
   @arguments.get(if @owner.things.is_empty() { 1 } else { 0 }, names).without(:absent)
 }
 
-// All that it's given, and the collections that were spread over it.
+// All that it's given, in the order of any collections that were spread over it.
 fn ForeignCall.data(self) -> Value {
-  either_of([@owner] + @arguments.all() + @arguments.sources.map(given => given.value))
+  either_of([@owner] + @arguments.all() + [Value { order: @arguments.more_order }])
 }
 
 fn ForeignCall.has_key(self) -> Bool {
@@ -255,10 +255,6 @@ fn Tracer.order_result(edit self, call: ForeignCall, take result: Value) -> Valu
     }
     :disorders => @ordered(at, result, @new_disorder(at).plus(order.sorted()))
     :makes_set => {
-      if not call.arguments.more.things.is_empty() {
-        for id in @collections_in(result) { @add_items(id, @items(at, call.arguments.more)) }
-      }
-
       parts = either_of([call.owner] + call.arguments.all())
       @ordered(at, @ordered_set(at, result, @holds_numbers(parts)), order)
     }

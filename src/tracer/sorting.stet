@@ -2,16 +2,9 @@
 part of tracer
 
 // The order that a call of `append`, `extend` or the like gives its collection.
-fn Tracer.order_added(edit self, call: ForeignCall) -> Order {
+fn Tracer.order_added(self, call: ForeignCall) -> Order {
   if not catalog.adds_many(call.name) { return Order {} }
-  var order = @order_of(ForeignCall { ..call, owner: Value {} }.data())
-
-  // The tracer only adds the members of `update`'s first argument.
-  for id in @collections_in(call.owner).filter(id => @kind(id) is :collection(:set)) {
-    if not @holds_numbers(either_of(call.arguments.all())) { order.add(@new_disorder(@maker(id))) }
-  }
-
-  order
+  @order_of(ForeignCall { ..call, owner: Value {} }.data())
 }
 
 // Data that isn't an object has its order in the variable or the field that it's read from.

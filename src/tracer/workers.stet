@@ -52,6 +52,8 @@ fn Tracer.run_task(edit self, at: Site, task: Id, function: Value, arguments: Ar
   var sent = Arguments {
     positional: arguments.positional.map(value => @copy_value(value, edit copier)),
     more: @copy_value(arguments.more, edit copier),
+    more_count: arguments.more_count,
+    more_order: arguments.more_order,
     more_named: @copy_value(arguments.more_named, edit copier),
   }
 
