@@ -189,9 +189,8 @@ pub fn is_view(name: Str) -> Bool {
   name.trim_prefix("builtins.") is "list" | "tuple" | "reversed" | "enumerate" | "zip"
 }
 
-const lazy_tools = words(
-  "starmap takewhile dropwhile filterfalse accumulate groupby compress pairwise batched zip_longest"
-)
+const lazy_tools =
+  words("starmap takewhile dropwhile filterfalse accumulate groupby compress pairwise batched")
 
 // Whether a function is one of itertools' that put off their work, and whose items aren't followed.
 pub fn is_lazy(name: Str) -> Bool {
@@ -453,8 +452,7 @@ pub fn application(name: Str) -> Application? {
     "take" | "take_along_axis" | "compress" | "delete" | "drop" | "reindex" | "select" | "gather"
       | "index_select" | "Subset" | "SubsetRandomSampler" | "__getitem__" | "getitem" | "roll"
       | "rotate" => :indexes
-    "where" | "DataFrame" | "Series" | "assign" | "column_stack" | "TensorDataset"
-      | "zip_longest" => :pairs
+    "where" | "DataFrame" | "Series" | "assign" | "column_stack" | "TensorDataset" => :pairs
     "add" | "subtract" | "multiply" => if name.has('.') { :pairs } else { none }
     else => none
   }

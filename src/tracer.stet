@@ -8,6 +8,7 @@ part tracer/library
 part tracer/streams
 part tracer/collections
 part tracer/builtins
+part tracer/zipping
 part tracer/loops
 part tracer/functions
 part tracer/classes
@@ -130,6 +131,7 @@ type Tracer {
 
   // the nodes of the yields that each paused function got to
   paused_at: Map<Site, Set<Size>> = Map(),
+  yield_chances: Map<Site, Origin> = Map(),  // the chance that there is in how often each yields
   outcomes: Set<(Site, Bool)> = Set(),  // the ways that the tests inside paused functions have gone
 
   coroutines: Map<Site, Bool> = Map(),  // whether any from each site has been run

@@ -44,13 +44,8 @@ fn Tracer.call_builtin(edit self, at: Site, name: Str, arguments: Arguments) -> 
       position = @order_of(first).by_position()
       @reading([first], @rows(at, [count.influenced_by(position), items], @size_of(first)))
     }
-    "zip" | "itertools.product" => {
-      var size = Value.of(:plain, @origin_of(arguments.get(none, ["repeat"])))
-      for each_one in arguments.positional { size.add(@size_of(each_one)) }
-      var columns = arguments.positional.map(column => @items(at, column))
-      if name.ends_with("zip") { columns = @paired(arguments.positional, columns) }
-      @reading(arguments.positional, @rows(at, columns, size))
-    }
+    "zip" | "itertools.zip_longest" => @zip(at, name, arguments)
+    "itertools.product" => @product(at, arguments)
     "itertools.chain" => @deferring(@deferred_in(arguments.unnamed()), @chain(at, arguments))
     "itertools.chain.from_iterable" => {
       var parts = Arguments {}

@@ -39,6 +39,16 @@ fn Arguments.unnamed(self) -> List<Value> {
   if @more.things.is_empty() { @positional } else { @positional + [@more] }
 }
 
+// The positional ones, each of which is changed in the same way.
+fn Arguments.map_unnamed<E>(self, change: fn(Value) -> Value fails E) -> Arguments {
+  Arguments {
+    positional: @positional.map(value => change(value)),
+    more: if @more.things.is_empty() { Value {} } else { change(@more) },
+    more_count: @more_count,
+    more_order: @more_order,
+  }
+}
+
 fn Arguments.push(edit self, take value: Value) {
   if @more.things.is_empty() { return @positional.push(value) }
   @more.add(value)
@@ -91,6 +101,10 @@ fn Tracer.spread(edit self, at: Site, value: Value, edit arguments: Arguments) {
 fn Tracer.spread_any(edit self, at: Site, value: Value, edit arguments: Arguments) {
   arguments.more.add(@items(at, value))
   arguments.more_count.add(@size_of(value).origin)
+  for id in value.objects() {
+    if @yield_chances.get(id.site) is some(chance) { arguments.more_count.add(chance) }
+  }
+
   arguments.more_order.add(@order_of(value))
   arguments.sources.push(Given { value, is_spread: true })
 }

@@ -37,7 +37,8 @@ fn Tracer.call_library(edit self, at: Site, name: Str, arguments: Arguments) -> 
   if @call_dask(at, name, arguments) is some(result) { return result }
   if @call_waiter(at, name, arguments) is some(result) { return result }
   if @call_builtin(at, name, arguments) is some(result) {
-    return if catalog.is_view(name) { @view_of(at, arguments.positional, result) } else { result }
+    is_view = catalog.is_view(name) and arguments.more.things.is_empty()
+    return if is_view { @view_of(at, arguments.positional, result) } else { result }
   }
 
   if @call_reflection(at, name, arguments) is some(result) { return result }

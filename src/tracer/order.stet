@@ -220,6 +220,10 @@ fn is_unordered_by(name: Str, arguments: Arguments) -> Bool {
 
 // The order of all that a call's result may be made from.
 fn Tracer.order_given(self, call: ForeignCall, result: Value) -> Order {
+  if call.name is "builtins.zip" | "itertools.zip_longest" {
+    return @order_of_tuples(call.arguments)
+  }
+
   given = call.data()
 
   // Python's own functions make a collection of the items that they're given, whatever those hold.
@@ -265,15 +269,6 @@ fn Tracer.order_result(edit self, call: ForeignCall, take result: Value) -> Valu
     :fills => {
       if not call.owner.references().is_empty() { @fill(call.owner, @order_added(call)) }
       @ordered(at, result, order)  // as by `np.append`
-    }
-    // As in `xs, ys = zip(*pairs)`, each of whose rows is in the order of the pairs.
-    :keeps if call.name == "builtins.zip" and call.arguments.positional.is_empty() => {
-      for row in result.objects().flat_map(id => @entries(id).objects()) {
-        if not order.is_stable() { @add_items(row, @unknown("an entry that isn't set")) }
-        @add_order(row, order)
-      }
-
-      @ordered(at, result, @order_of(call.arguments.more))
     }
     :keeps if @is_limited(call) => @ordered(at, result, order.cut())
     :keeps => @ordered(at, result, order)

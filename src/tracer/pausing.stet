@@ -84,8 +84,10 @@ fn Tracer.went_otherwise(edit self, test: Site, outcome: Bool) -> Bool {
 fn Tracer.yield(edit self, spot: Spot, take item: Value) -> Value {
   index = @resumptions.size - 1
   @resumptions[index].reached.add(spot.node)
-  @write(@running.frame, :result, item.influenced_by(@state.deciders(0).chance()))
+  chance = @state.deciders(0).chance()
+  @write(@running.frame, :result, item.influenced_by(chance))
   Resumption { paused, began, .. } = @resumptions[index]
+  @yield_chances.get_or_insert(paused.site, Origin {}).add(chance)
   @keep_variables(paused, began)
   @order_yield(paused, began)
   @resumptions[index].yielded = @merge(@resumptions[index].yielded.take(), @state)

@@ -145,6 +145,10 @@ fn Tracer.ordered_slice(
   some_items
 }
 
+fn Tracer.is_shapeless(self, value: Value) -> Bool {
+  is_untracked(value) or not @blobs_in(value).is_empty()
+}
+
 // One of the values that `a, b = whole` assigns.
 fn Tracer.ordered_part(
   edit self,
@@ -158,7 +162,7 @@ fn Tracer.ordered_part(
   if is_starred { return @ordered(at, part, order.cut()) }
 
   // A library may return several arrays, each in the order that it was given.
-  if is_untracked(whole) or not @blobs_in(whole).is_empty() { return @ordered(at, part, order) }
+  if @is_shapeless(whole) { return @ordered(at, part, order) }
   filed_under(whole, part).influenced_by(order.by_position())
 }
 
@@ -201,7 +205,13 @@ fn Tracer.paired(edit self, columns: [Value], take items: List<Value>) -> List<V
   orders = columns.map(column => @order_of(column))
   all = @order_of(either_of(columns))
   for position, order in orders {
-    others = all.cut().minus(order.cut())
+    // An iterator that's given twice deals its items out by position.
+    is_shared = columns[position].objects().any(id => {
+      @kind(id) is :iterator | :paused(_)
+        and columns.count(other => other.things.has(:object(id))) > 1
+    })
+
+    others = if is_shared { all.cut() } else { all.cut().minus(order.cut()) }
     dealt[position].origin.add(
       if order.is_stable() { @deal_out(dealt[position], others) } else { others.by_position() }
     )
