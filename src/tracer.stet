@@ -9,6 +9,7 @@ part tracer/streams
 part tracer/collections
 part tracer/builtins
 part tracer/zipping
+part tracer/unzipping
 part tracer/loops
 part tracer/functions
 part tracer/classes

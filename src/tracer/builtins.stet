@@ -7,7 +7,10 @@ fn Tracer.call_builtin(edit self, at: Site, name: Str, arguments: Arguments) -> 
   match name.trim_prefix("builtins.") {
     "range" | "tqdm.trange" => @range(at, arguments.positional)
     "len" => @size_of(first)
-    "list" | "tuple" => @copy_items(at, :collection(:sequence), first)
+    "list" | "tuple" => match @take_columns(first) {
+      some(columns) => @tuple(at, columns)
+      none => @copy_items(at, :collection(:sequence), first)
+    }
     "reversed" =>
       @copy_items(at, :collection(:sequence), first.influenced_by(@size_of(first).origin))
     "collections.deque" => {
@@ -31,8 +34,10 @@ fn Tracer.call_builtin(edit self, at: Site, name: Str, arguments: Arguments) -> 
 
       candidates.plus(arguments.get(none, ["default"])).present()
     }
-    "next" =>
-      @or_unknown(@items(at, first).plus(arguments.get(1)), "next()").influenced_by(@turns())
+    "next" => {
+      item = if @take_columns(first) is some([column, ..]) { column } else { @items(at, first) }
+      @or_unknown(item.plus(arguments.get(1)), "next()").influenced_by(@turns())
+    }
     "dict" | "collections.OrderedDict" => {
       id = @new_collection(at, :mapping)
       @update_from(at, id, arguments)

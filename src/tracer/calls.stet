@@ -7,6 +7,7 @@ data Arguments {
   more_count: Origin = Origin {},  // what their number depends on
   more_order: Order = Order {},
   more_named: Value = Value {},  // any number under names that aren't known
+  has_spread: Bool = false,      // some of the positional ones may have come by `*`
   sources: List<Given> = [],     // what went into `more`, where that's known
   owner: Order = Order {},       // that of the data whose method is called
 }
@@ -89,7 +90,10 @@ fn Tracer.row_size(self, value: Value) -> Int? {
 }
 
 fn Tracer.spread(edit self, at: Site, value: Value, edit arguments: Arguments) {
-  if @row_size(value) is some(size) {
+  arguments.has_spread = true
+  if @take_columns(value) is some(columns) {
+    for column in take columns { arguments.push(column) }
+  } else if @row_size(value) is some(size) {
     for position in 0..size { arguments.push(@index(at, value, integer_value(position))) }
   } else {
     @spread_any(at, value, edit arguments)

@@ -186,6 +186,11 @@ fn Tracer.collect(edit self, at: Site, id: Id, entry: Argument) {
     :keyed(key, expression) => @set_entry(id, @evaluate(key), @evaluate(expression))
     :spread(expression) => {
       value = @evaluate(expression)
+      if @take_columns(value) is some(columns) {
+        for column in columns { @push(id, column) }
+        return
+      }
+
       @add_items(id, @items(at, value), @size_of(value).origin)
       @add_order(id, @order_of(value))
     }
@@ -300,6 +305,10 @@ fn Tracer.set_index(edit self, at: Site, owner: Value, key: Value, value: Value)
 }
 
 fn Tracer.unpack(edit self, at: Site, targets: [Target], starred: Size?, value: Value) {
+  if @take_columns(value) is some(columns) {
+    return @unpack(at, targets, starred, @tuple(@below(at, :role("columns")), columns))
+  }
+
   is_ordered =
     value.things.all(thing => thing is :object(id) and @kind(id) is :collection(:sequence))
   any_item = @or_unknown(@items(at, value), "an item that isn't there")

@@ -83,7 +83,8 @@ fn Tracer.view_of(edit self, at: Site, sources: [Value], take view: Value) -> Va
     if held.is_empty() { continue }
     dealt = @dealt(either_of(sources))
     for inner in held {
-      is_row = @parents[inner.site] == at and @kind(inner) is :collection(_)
+      maker = @parents[inner.site]
+      is_row = (maker == at or @parents[maker] == at) and @kind(inner) is :collection(_)
       @note_single(id, inner, is_single: dealt.has(inner) or is_row)
     }
   }

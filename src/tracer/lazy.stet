@@ -21,6 +21,10 @@ fn Tracer.deferring(edit self, code: [Id], take iterator: Value) -> Value {
 }
 
 fn Tracer.lazy_map(edit self, at: Site, function: Value, columns: [Value]) -> Value {
+  if columns is [only] and @convert_columns(at, function, only) is some(converted) {
+    return @column_iterator(at, converted, @size_of(only).origin)
+  }
+
   results = @map_items(at, :builtin, function, columns)
   var code = @deferred_in(columns)
   if not function.things.all(thing => thing is :library(name) and catalog.role(name) is :computes) {
@@ -48,7 +52,10 @@ fn Tracer.call_lazy_library(edit self, at: Site, arguments: Arguments) -> Value 
 fn Tracer.catch_up(edit self, at: Site, value: Value) {
   for id in value.objects() {
     // enumerate and zip read their sources a piece at a time too.
-    if @kind(id) is :iterator { _ = @items(at, @read(id, :wrapped)) }
+    if @kind(id) is :iterator {
+      _ = @items(at, @read(id, :wrapped))
+      @mix_columns(id)
+    }
 
     // If nothing has happened since it was made, there's nothing new to see.
     code = @state.heap.read(id, :deferred).objects()

@@ -21,8 +21,11 @@ fn Tracer.run_one(edit self, statement: Statement) {
       @set_variable(variable, Value { things, origin: Origin.of(:option(variable.name)) })
     }
     :branch(test, body, otherwise) => @branch(test, body, otherwise)
-    :for_each(spot, target, source, body, otherwise) =>
-      @for_each(@site(spot), target, @evaluate(source), body, otherwise)
+    :for_each(spot, target, source, body, otherwise) => {
+      at = @site(spot)
+      items = @evaluate(source)
+      if not @collect_columns(target, items, body) { @for_each(at, target, items, body, otherwise) }
+    }
     :repeat_while(spot, test, body, otherwise) => @repeat_while(@site(spot), test, body, otherwise)
     :leave_loop => {
       @note_jump(@loops.size - 1)

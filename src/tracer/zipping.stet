@@ -41,6 +41,7 @@ fn Tracer.rows_of(edit self, at: Site, sources: Arguments, items: Arguments) -> 
 }
 
 fn Tracer.zip(edit self, at: Site, name: Str, sources: Arguments) -> Value {
+  if @unzip(at, sources) is some(columns) { return columns }
   var row = @in_step(at, sources)
   if name == "itertools.zip_longest" and @size_of(either_of(sources.unnamed())).constant() is none {
     filler = sources.get(none, ["fillvalue"]).or_none().influenced_by(@total_size(sources))
