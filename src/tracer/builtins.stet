@@ -236,7 +236,12 @@ fn Tracer.call_collection(edit self, at: Site, id: Id, name: Str, arguments: Arg
     }
     "sort" => {
       key = @callables_in(arguments.get(none, ["key"]))
-      order = if key.things.is_empty() { Value {} } else { @map_items(at, :builtin, key, [whole]) }
+      order = if key.things.is_empty() {
+        Value {}
+      } else {
+        @map_items(at, :builtin, key, Arguments { positional: [whole] })
+      }
+
       @loosen(id, @origin_of(order).plus(@origin_of_all(arguments)))
     }
     "reverse" | "rotate" | "remove" | "discard" | "clear" => @loosen(id, @origin_of_all(arguments))

@@ -66,6 +66,10 @@ test "flattened rows are judged as a comprehension of their items is" {
       xs = functools.partial(chain, *rows)()
       xs = functools.partial(chain, [])(*rows)
       xs = [x for row in gather(*rows) for x in row]
+      xs = [x for point in product(*rows) for x in point]
+      xs = [x for column in zip(*rows) for x in column]
+      xs = [x for column in zip_longest(*rows, fillvalue=0) for x in column]
+      xs = [x for column in map(gather, *rows) for x in column]
       `,
   )
 }
@@ -102,13 +106,32 @@ test "a column is judged as a comprehension of the rows' items is" {
   )
 }
 
-test "a point, or what's mapped from each row, may hold any row's item" {
+test "a column that isn't told apart may hold any row's item" {
   set_time_limit(120s)
   expect_as(
     "xs = [next(iter(row)) for row in rows]",
     `
-      xs = next(iter(product(*rows)))
-      xs = next(iter(map(gather, *rows)))
+      xs = next(zip(*map(iter, rows)))
+      xs = next(map(gather, *rows))
       `,
   )
+}
+
+test "a pool's map over columns is judged as a loop that submits each row is" {
+  rows = each(
+    "[(Random(n), n) for n in range(3)]",
+    "[(Random(1), 1), (Random(2), 2)]",
+    "[(Random(1), n) for n in range(3)]",
+    "[(Random(), n) for n in range(3)]",
+    "[(shared, n) for n in range(3)]",
+  )
+  pool = each("ThreadPoolExecutor", "ProcessPoolExecutor")
+  start = "from concurrent.futures import {pool} ;; shared = Random(1); pool = {pool}() ;; rows = {rows} ;; def task(rng, n): rng.random()"
+  wanted = judged("{start} ;; for row in rows: pool.submit(task, *row)")
+  way = each(
+    "pool.map(task, *zip(*rows))",
+    "rngs, ns = zip(*rows); pool.map(task, rngs, ns)",
+    "rngs, ns = map(list, zip(*rows)); pool.map(task, rngs, ns)",
+  )
+  expect judged("{start} ;; {way}") == wanted
 }

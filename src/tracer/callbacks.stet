@@ -101,26 +101,25 @@ fn Tracer.map_items(
   at: Site,
   caller: Caller,
   function: Value,
-  columns: [Value],
+  columns: Arguments,
   is_spread: Bool = false,
   pool: Site? = none,
 ) -> Value {
+  source = either_of(columns.unnamed())
   results = @call_back(at, caller, function, tracer => {
-    var arguments = Arguments {}
-    for items in tracer.paired(columns, columns.map(column => tracer.items(at, column))) {
-      tracer.go_through(
-        tracer.below(at, :role("calls")),
-        tracer.order_of(either_of(columns)),
-        items,
-      )
-      item = tracer.turn_item(at, items)
-      if is_spread { tracer.spread(at, item, edit arguments) } else { arguments.push(item) }
+    given = tracer.in_step(at, columns)
+    for items in given.unnamed() {
+      tracer.go_through(tracer.below(at, :role("calls")), tracer.order_of(source), items)
     }
 
+    row = given.map_unnamed(items => tracer.turn_item(at, items))
+    if not is_spread { return row }
+    var arguments = Arguments {}
+    tracer.spread(at, row.get(0).without(:absent), edit arguments)
     arguments
-  }, either_of(columns), pool)
+  }, source, pool)
 
-  size = Value.of(:plain, @size_of(either_of(columns)).origin)
+  size = Value.of(:plain, @total_size(columns))
   @view_of(
     at,
     [Value.object(results)],
@@ -131,7 +130,7 @@ fn Tracer.map_items(
 // Returns none if the name isn't one of the functions that are known to call another.
 fn Tracer.call_higher_order(edit self, at: Site, name: Str, arguments: Arguments) -> Value? {
   first = arguments.get(0).without(:absent)
-  rest = arguments.positional.last_items(max(arguments.positional.size - 1, 0))
+  rest = arguments.after_first()
   match name.trim_prefix("builtins.") {
     "map" => @lazy_map(at, first, rest)
     "filter" => {
@@ -141,16 +140,17 @@ fn Tracer.call_higher_order(edit self, at: Site, name: Str, arguments: Arguments
         @lazy_map(at, first, rest)
       }
 
-      items = @items(at, either_of(rest)).influenced_by(@origin_of(chosen))
+      items = @items_of_all(at, rest).influenced_by(@origin_of(chosen))
       iterator = @collection_of(at, :iterator, items, Value.of(:plain, items.origin))
-      @deferring(@deferred_in([chosen] + rest), iterator)
+      @deferring(@deferred_in([chosen] + rest.unnamed()), iterator)
     }
     _ if catalog.is_lazy(name) => @call_lazy_library(at, arguments)
     "sorted" | "min" | "max" => {
       key = @callables_in(try arguments.named.get("key"))
       if key.things.is_empty() { return none }
-      candidates = if rest.is_empty() { first } else { @tuple(at, arguments.positional) }
-      order = @origin_of(@map_items(at, :builtin, key, [candidates]))
+      is_one = rest.unnamed().is_empty() or name == "builtins.sorted"
+      candidates = if is_one { first } else { @rest(at, arguments, 0) }
+      order = @origin_of(@map_items(at, :builtin, key, Arguments { positional: [candidates] }))
       @call_builtin(@below(at, :role("ordered")), name, arguments)
         .map(result => result.influenced_by(order))
     }
@@ -161,7 +161,7 @@ fn Tracer.call_higher_order(edit self, at: Site, name: Str, arguments: Arguments
         @add_items(id, @call_any_times(at, :library, first, Arguments {}))
       }
 
-      @update_from(at, id, Arguments { ..arguments, positional: rest })
+      @update_from(at, id, rest)
       Value.object(id)
     }
     "fire.Fire" | "typer.run" => {

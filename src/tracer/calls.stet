@@ -40,6 +40,17 @@ fn Arguments.unnamed(self) -> List<Value> {
   if @more.things.is_empty() { @positional } else { @positional + [@more] }
 }
 
+// The order of one that's taken from `more` by its position. A library may return several arrays,
+// each in the order that it was given.
+fn Arguments.order_of_one(self) -> Order {
+  if is_untracked(@more) { @more_order } else { @more_order.cut() }
+}
+
+// The arguments after the function that comes first.
+fn Arguments.after_first(self) -> Arguments {
+  Arguments { ..self, positional: @positional.last_items(max(@positional.size - 1, 0)) }
+}
+
 // The positional ones, each of which is changed in the same way.
 fn Arguments.map_unnamed<E>(self, change: fn(Value) -> Value fails E) -> Arguments {
   Arguments {

@@ -115,7 +115,16 @@ fn Tracer.start_coroutines(edit self, at: Site, arguments: Arguments, group: Sit
         )
       }
 
-      @give_away(at, @map_items(site, :threads, Value.of(:library(task_body)), [list], pool: group))
+      @give_away(
+        at,
+        @map_items(
+          site,
+          :threads,
+          Value.of(:library(task_body)),
+          Arguments { positional: [list] },
+          pool: group,
+        ),
+      )
       tasks.append(all_from(Set.of(@started_by(site).map(task => task.site))))
     }
   }

@@ -71,7 +71,12 @@ fn Tracer.bind(edit self, at: Site, code: Code, function: Value, arguments: Argu
       :rest_keyed => @rest_keyed(at, arguments, code)
     }
 
-    if parameter.kind is :positional { position += 1 }
+    if parameter.kind is :positional {
+      is_spread = position >= arguments.positional.size and not arguments.named.has(name)
+      if is_spread { value.order.add(arguments.order_of_one()) }
+      position += 1
+    }
+
     if value.may_be_absent() {
       option = @field(function, :option(name))
       value = if option.may_be_absent() {

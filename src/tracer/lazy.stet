@@ -20,17 +20,20 @@ fn Tracer.deferring(edit self, code: [Id], take iterator: Value) -> Value {
   iterator
 }
 
-fn Tracer.lazy_map(edit self, at: Site, function: Value, columns: [Value]) -> Value {
-  if columns is [only] and @convert_columns(at, function, only) is some(converted) {
+fn Tracer.lazy_map(edit self, at: Site, function: Value, columns: Arguments) -> Value {
+  if columns.more.things.is_empty()
+      and columns.positional is [only]
+      and @convert_columns(at, function, only) is some(converted) {
     return @column_iterator(at, converted, @size_of(only).origin)
   }
 
   results = @map_items(at, :builtin, function, columns)
-  var code = @deferred_in(columns)
+  var code = @deferred_in(columns.unnamed())
   if not function.things.all(thing => thing is :library(name) and catalog.role(name) is :computes) {
     lazy = @wrap(at, :lazy, function)
     @set_field(lazy, :result, results)
-    for position, column in columns { @set_field(lazy, :position(position), column) }
+    for position, column in columns.positional { @set_field(lazy, :position(position), column) }
+    @set_field(lazy, :any_item, columns.more)
     code.append(lazy.objects())
   }
 
@@ -109,16 +112,20 @@ fn Tracer.call_lazy(edit self, lazy: Id) -> Value {
     return @call_any_times(at, :library, function, @unseen_arguments())
   }
 
-  columns = @entry_keys(lazy).map(key => @read(lazy, key))
+  columns = Arguments {
+    positional: @entry_keys(lazy).filter(key => key is :position(_)).map(key => @read(lazy, key)),
+    more: @read(lazy, :any_item).without(:absent),
+  }
+
   results = @entries(
     @call_back(
       at,
       :builtin,
       function,
-      tracer => Arguments {
-        positional: columns.map(column => tracer.turn_item(at, tracer.items_so_far(at, column))),
-      },
-      either_of(columns),
+      tracer => columns.map_unnamed(
+        column => tracer.turn_item(at, tracer.items_so_far(at, column))
+      ),
+      either_of(columns.unnamed()),
     )
   )
 

@@ -220,7 +220,7 @@ fn is_unordered_by(name: Str, arguments: Arguments) -> Bool {
 
 // The order of all that a call's result may be made from.
 fn Tracer.order_given(self, call: ForeignCall, result: Value) -> Order {
-  if call.name is "builtins.zip" | "itertools.zip_longest" {
+  if call.name is "builtins.zip" | "itertools.zip_longest" | "builtins.map" {
     return if @has_columns(result) { Order {} } else { @order_of_tuples(call.arguments) }
   }
 

@@ -120,14 +120,14 @@ fn Tracer.call_pool(
   is_single = name is "submit" | "apply_async" or (name == "apply" and made is not none)
   if not (is_map or is_single) or not @is_task(pool, function, arguments) { return none }
 
-  rest = arguments.positional[1..]
+  rest = arguments.after_first()
   match name {
-    _ if is_map and not rest.is_empty() => {
+    _ if is_map and not rest.unnamed().is_empty() => {
       is_spread = name.starts_with("star")
-      columns = if is_spread { rest[..1] } else { rest }
+      columns = if is_spread { Arguments { positional: rest.unnamed()[..1] } } else { rest }
       results = @map_items(at, pool.caller, function, columns, is_spread, made)
-      if @may_be_one_chunk(pool, columns, arguments) {
-        @send_once(at, either_of(columns).plus(function))
+      if @may_be_one_chunk(pool, columns.unnamed(), arguments) {
+        @send_once(at, either_of(columns.unnamed()).plus(function))
       }
 
       @start_map(at, results, is_lazy: pool.is_executor or name is not "map" | "starmap")
@@ -137,8 +137,7 @@ fn Tracer.call_pool(
 
       results
     }
-    "submit" =>
-      @call_in_worker(at, pool.caller, made, function, Arguments { ..arguments, positional: rest })
+    "submit" => @call_in_worker(at, pool.caller, made, function, rest)
     "apply_async" =>
       @call_in_worker(at, pool.caller, made, function, @packed_arguments(at, arguments, 1))
     "apply" => {

@@ -51,12 +51,10 @@ fn Tracer.take_columns(edit self, value: Value) -> List<Value>? {
 fn Tracer.convert_columns(edit self, at: Site, function: Value, source: Value) -> List<Value>? {
   [:library(name)] = function.things else return none
   if not catalog.reads_to_end(name) and catalog.role(name) is not :computes { return none }
-  var columns = try @take_columns(source)
-  for position, edit column in columns {
-    column = @call(@column_site(at, position), function, Arguments { positional: [column] })
-  }
-
-  columns
+  columns = try @take_columns(source)
+  List.filled_by(columns.size, position => {
+    @call(@column_site(at, position), function, Arguments { positional: [columns[position]] })
+  })
 }
 
 // The same, for the loop of `[list(column) for column in zip(*rows)]`. Returns whether it's one.

@@ -42,13 +42,13 @@ fn Tracer.rows_of(edit self, at: Site, sources: Arguments, items: Arguments) -> 
 
 fn Tracer.zip(edit self, at: Site, name: Str, sources: Arguments) -> Value {
   if @unzip(at, sources) is some(columns) { return columns }
-  var row = @in_step(at, sources)
-  if name == "itertools.zip_longest" and @size_of(either_of(sources.unnamed())).constant() is none {
-    filler = sources.get(none, ["fillvalue"]).or_none().influenced_by(@total_size(sources))
-    row = row.map_unnamed(item => filler.plus(item))
+  row = @in_step(at, sources)
+  if name == "builtins.zip" or @size_of(either_of(sources.unnamed())).constant() is not none {
+    return @rows_of(at, sources, row)
   }
 
-  @rows_of(at, sources, row)
+  filler = sources.get(none, ["fillvalue"]).or_none().influenced_by(@total_size(sources))
+  @rows_of(at, sources, row.map_unnamed(item => filler.plus(item)))
 }
 
 fn Tracer.product(edit self, at: Site, sources: Arguments) -> Value {
