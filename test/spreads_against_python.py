@@ -15,7 +15,7 @@ words = "the quick brown fox jumps over a lazy dog and two cats".split()
 def gather(*parts): return parts
 """
 
-# Each of these is at least two rows of at least two strings. The first few are the same in every run.
+# Each of these is at least two rows of at least two strings.
 STEADY = [
     "[(w, w + 'y') for w in words]", "[('a', 'b'), ('c', 'd')]", "[['a', 'b'], ['c', 'd', 'e']]", "[w.split() * 2 for w in words]",
     "list(zip(words, words))", "[(f, 'z') for f in sorted(os.listdir('data'))]", "[sorted(set(words)) for n in range(2)]",
@@ -49,19 +49,25 @@ TAKES = [
 ]
 
 # A draw that has no seed differs in every run, so it fails the check if its loop is skipped.
-DRAWS = [
-    "for x in xs: show(random.Random().random())", "for x in xs: show(x, random.random()) STEADY",
-    "for x in xs: random.seed(x) ;; show(random.random()) STEADY", "for x in xs: show(random.Random(x).random()) STEADY",
-    "show(random.choices(list(xs), k=9)) STEADY", "show(random.Random(str(sorted(xs))).random()) STEADY", "show(random.choices(list(set(xs)), k=9))",
+SEEDED = [
+    "for x in xs: show(random.Random().random())", "for x in xs: random.seed(x) ;; show(random.random()) STEADY",
+    "for x in xs: show(random.Random(x).random()) STEADY", "show(random.Random(str(sorted(xs))).random()) STEADY",
 ]
+
+# These show the items too, so they'd differ for rows of times even if the draws didn't.
+DEALT = ["for x in xs: show(x, random.random()) STEADY", "show(random.choices(list(xs), k=9)) STEADY", "show(random.choices(list(set(xs)), k=9))"]
 
 
 def script(seed):
     pick = random.Random(seed)
     rows = pick.choice(STEADY + UNSTEADY)
     regroups = [f"rows = {pick.choice(REGROUPS)}" for _ in range(pick.randrange(3))]
-    lines = [f"rows = {rows}", *regroups, pick.choice(TAKES), pick.choice(DRAWS)]
-    return PRELUDE + " ;; ".join(lines).replace(" STEADY", "  # steady" * (rows in STEADY))
+    draw = pick.choice(SEEDED if "str(time" in rows else SEEDED + DEALT)
+    lines = [f"rows = {rows}", *regroups, pick.choice(TAKES), draw]
+
+    # A seed that's made from a file's name is unknown, since it's a question about the machine.
+    is_steady = rows in STEADY and not ("listdir" in rows and draw in SEEDED)
+    return PRELUDE + " ;; ".join(lines).replace(" STEADY", "  # steady" * is_steady)
 
 
 first, count = [int(word) for word in sys.argv[1:]] + [0, 300][len(sys.argv) - 1:]

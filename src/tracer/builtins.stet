@@ -5,7 +5,7 @@ part of tracer
 fn Tracer.call_builtin(edit self, at: Site, name: Str, arguments: Arguments) -> Value? {
   first = arguments.get(0, ["iterable"]).without(:absent)
   match name.trim_prefix("builtins.") {
-    "range" | "tqdm.trange" => @range(at, arguments.positional)
+    "range" | "tqdm.trange" => @range(at, arguments)
     "len" => @size_of(first)
     "list" | "tuple" => match @take_columns(first) {
       some(columns) => @tuple(at, columns)
@@ -26,10 +26,9 @@ fn Tracer.call_builtin(edit self, at: Site, name: Str, arguments: Arguments) -> 
       @collection_of(at, :collection(:sequence), items, @size_of(first))
     }
     "min" | "max" => {
-      candidates = if arguments.positional.size == 1 {
-        @unordered(at, first)
-      } else {
-        either_of(arguments.positional)
+      var candidates = if arguments.positional.size == 1 { @unordered(at, first) } else { Value {} }
+      if arguments.positional.size != 1 or not arguments.more.things.is_empty() {
+        candidates.add(either_of(arguments.unnamed()).influenced_by(arguments.more_count))
       }
 
       candidates.plus(arguments.get(none, ["default"])).present()
@@ -61,8 +60,8 @@ fn Tracer.call_builtin(edit self, at: Site, name: Str, arguments: Arguments) -> 
     "set.union" | "frozenset.union" => @union(at, arguments)
     "itertools.islice" => {
       var items = @items(at, first)
-      if arguments.positional is [_, start, _, ..] {
-        items.origin.add(@origin_of(start).plus(@origin_of(arguments.get(3))))
+      if arguments.get(2).things != [:absent] {
+        items.origin.add(@origin_of(arguments.get(1)).plus(@origin_of(arguments.get(3))))
       }
 
       size = Value.of(:plain, @origin_of_all(arguments))
@@ -107,7 +106,14 @@ fn either_of(values: [Value]) -> Value {
 }
 
 // Where a range stops decides how many items it has, but not what they are.
-fn Tracer.range(edit self, at: Site, bounds: [Value]) -> Value {
+fn Tracer.range(edit self, at: Site, given: Arguments) -> Value {
+  // What's spread may be any of the bounds.
+  bounds = if given.more.things.is_empty() {
+    given.positional
+  } else {
+    given.positional + [given.more, given.more, given.more]
+  }
+
   var item = Value { things: [:plain], is_number: true }, size = Value.of(:plain)
   for position, bound in bounds {
     size.origin.add(@origin_of(bound))
@@ -206,7 +212,7 @@ fn Tracer.call_collection(edit self, at: Site, id: Id, name: Str, arguments: Arg
   match name {
     "append" | "add" => @add_item(id, first)
     "insert" | "appendleft" => {
-      @add_items(id, arguments.positional.last() else first)
+      @add_items(id, arguments.unnamed().last() else first)
       @loosen(id, if name == "insert" { @origin_of(first) } else { Origin {} })
     }
     "update" if is_mapping => @update_from(at, id, arguments)

@@ -135,3 +135,56 @@ test "a pool's map over columns is judged as a loop that submits each row is" {
   )
   expect judged("{start} ;; {way}") == wanted
 }
+
+// Each of these is given `a, b`, and then the same two by `*` from a list whose length isn't known.
+const takers = `
+  xs = [max(ARGUMENTS)]
+  xs = [min(9, ARGUMENTS)]
+  xs = [max(ARGUMENTS, key=lambda n: -n)]
+  xs = range(ARGUMENTS)
+  xs = range(0, ARGUMENTS)
+  xs = islice([5, 6], ARGUMENTS)
+  xs = []; xs.insert(ARGUMENTS)
+  xs = gather(ARGUMENTS)
+  torch.manual_seed(1); torch.randn(ARGUMENTS); xs = [torch.randn(1)]
+  `
+
+test "arguments are judged alike whether they're written out or spread" {
+  set_time_limit(120s)
+  taker = each(takers.lines())
+  start = "a = {each("int(input())", "int(time.time())", "mystery()")}; b = a"
+  reader = each(readers.lines())
+  written = judged("{start} ;; {taker.replace("ARGUMENTS", "a, b")} ;; {reader}")
+  spread = taker.replace("ARGUMENTS", "*[n for n in (a, b)]")
+  expect (taker, judged("{start} ;; {spread} ;; {reader}")) == (taker, written)
+}
+
+test "what's taken by position from spread data keeps its unstable order" {
+  way = each(
+    "x = max(*set(words), key=len)",
+    "def first(a, b): return a ;; x = first(*set(words))",
+    "def first(a, b): return a ;; x = sorted(first(*[[w] for w in set(words)]))",
+    "x = sorted(zip(*[iter(os.listdir())] * 2))",
+    "it = iter(os.listdir()); x = sorted(zip(it, it))",
+    "x = sorted(zip(*[list(set(w)) for w in words]))",
+    "x = list(zip(*np.array([os.listdir(), words])))",
+  )
+  expect judged("{way} ;; random.choice(x)") == ["unrepeatable", "unstable_order"]
+}
+
+test "spread data that's sorted isn't blamed" {
+  way = each(
+    "ns, x = zip(*enumerate(os.listdir()))",
+    "x, ys = zip(*mystery(os.listdir()))",
+    "x, ys = map(list, zip(*[mystery(f) for f in os.listdir()]))",
+    "x = zip(*zip(*[(f, 1) for f in os.listdir()]))",
+    "fs = os.listdir(); table = dict(a=[f for f in fs], b=[f for f in fs]); x = zip(*table.values())",
+    "x = chain(*map(os.listdir, words))",
+  )
+  expect judged("{way} ;; random.choice(sorted(x))") == ["repeatable"]
+}
+
+test "a library runs the paused functions that are spread over it" {
+  code = "def noise(): yield random.random() ;; mystery(*[noise() for w in words])"
+  expect judged(code) == ["repeatable"]
+}

@@ -57,7 +57,7 @@ fn Tracer.call_library(edit self, at: Site, name: Str, arguments: Arguments) -> 
     :draws(:torch) => {
       // The others are given tensors, whose sizes can't be told from their contents.
       is_sized = name is "torch.rand" | "torch.randn" | "torch.randint" | "torch.randperm"
-      sizes = if is_sized { arguments.positional + [arguments.get(none, ["size"])] } else { [] }
+      sizes = if is_sized { arguments.unnamed() + [arguments.get(none, ["size"])] } else { [] }
       var drawn = Origin {}
       @with_amount(at, @origin_of(either_of(sizes)), tracer => {
         drawn = tracer.draw_for_library(at, arguments, :shared(:torch))
@@ -131,7 +131,7 @@ fn Tracer.call_numba(edit self, at: Site, name: Str, arguments: Arguments) -> Va
       @interfere(at, :shared(library), worker_state)
     }
 
-    return @range(at, arguments.positional)
+    return @range(at, arguments)
   }
 
   if not catalog.is_compiler(name) { return none }

@@ -283,7 +283,8 @@ fn Tracer.order_result(edit self, call: ForeignCall, take result: Value) -> Valu
     }
     :measures if call.is_by_row() or @is_concatenation(call) => @ordered(at, result, order)
     :measures if not call.has_key() => result.influenced_by(order.contents())
-    :measures | :locates => result.influenced_by(@order_of(call.subject()).by_position())
+    :measures | :locates =>
+      result.influenced_by(@order_of(call.subject()).plus(call.arguments.more_order).by_position())
     :tests => @ordered(at, result, @order_within(call.subject()).plus(order.sorted()))
     // The results of `map_async` are a list to the tracer.
     :looks_up if call.arguments.positional.is_empty() => @ordered(at, result, @order_of(call.owner))

@@ -163,18 +163,17 @@ fn Tracer.produce(edit self, at: Site, id: Id) -> Value {
 
 // Runs the code that some arguments have put off, as a library that's given them would.
 fn Tracer.drain(edit self, at: Site, arguments: Arguments) -> Arguments {
-  var drained = copy arguments
-  for edit value in drained.positional {
+  drained = arguments.map_unnamed(value => {
     if value.objects().any(id => @kind(id) is :paused(_)) {
-      value = @copy_items(at, :iterator, value)
-    } else if not @coroutines_in(value).is_empty() and not @is_in_coroutine() {
-      value = @await(at, value)
-    } else {
-      @catch_up(at, value)
+      return @copy_items(at, :iterator, value)
     }
-  }
 
-  drained
+    if not @coroutines_in(value).is_empty() and not @is_in_coroutine() { return @await(at, value) }
+    @catch_up(at, value)
+    copy value
+  })
+
+  Arguments { ..arguments, positional: drained.positional, more: drained.more }
 }
 
 fn Tracer.may_swallow(self, manager: Value) -> Bool {
