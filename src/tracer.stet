@@ -132,7 +132,7 @@ type Tracer {
 
   // the nodes of the yields that each paused function got to
   paused_at: Map<Site, Set<Size>> = Map(),
-  yield_chances: Map<Site, Origin> = Map(),  // the chance that there is in how often each yields
+  yield_counts: Map<Site, Origin> = Map(),  // what decides how often each one yields
   outcomes: Set<(Site, Bool)> = Set(),  // the ways that the tests inside paused functions have gone
 
   coroutines: Map<Site, Bool> = Map(),  // whether any from each site has been run

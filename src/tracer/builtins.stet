@@ -149,7 +149,7 @@ fn Tracer.copy_items(edit self, at: Site, kind: Kind, source: Value) -> Value {
 // What the number of items in all of a call's positional arguments depends on.
 fn Tracer.total_size(self, parts: Arguments) -> Origin {
   var size = copy parts.more_count
-  for part in parts.unnamed() { size.add(@size_of(part).origin) }
+  for part in parts.unnamed() { size.add(@count_of(part)) }
   size
 }
 

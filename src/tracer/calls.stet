@@ -115,11 +115,7 @@ fn Tracer.spread(edit self, at: Site, value: Value, edit arguments: Arguments) {
 // Adds a value's items without telling them apart.
 fn Tracer.spread_any(edit self, at: Site, value: Value, edit arguments: Arguments) {
   arguments.more.add(@items(at, value))
-  arguments.more_count.add(@size_of(value).origin)
-  for id in value.objects() {
-    if @yield_chances.get(id.site) is some(chance) { arguments.more_count.add(chance) }
-  }
-
+  arguments.more_count.add(@count_of(value))
   arguments.more_order.add(@order_of(value))
   arguments.sources.push(Given { value, is_spread: true })
 }

@@ -8,6 +8,7 @@ type Stop = at_yield | at_end | anywhere
 data Resumption {
   paused: Id,
   began: Time,
+  depth: Size,  // how many guards it starts with
   stop: Stop,
   from: State?,  // if it has started already, the state from which it may go on after any `yield`
   yielded: State? = none,
@@ -29,7 +30,7 @@ fn Tracer.unpause(edit self, id: Id, stop: Stop) -> Value {
 
   since = @tick()
   from = if has_started { some(@state) } else { none }
-  items = @run_paused(Resumption { paused: id, began: since, stop, from })
+  items = @run_paused(Resumption { paused: id, began: since, depth: guards.size, stop, from })
   @state.guards = guards
   _ = @state.heap.sweep(since, items, @tick())
   items.influenced_by(turns.plus(@take_from(id)))
@@ -84,15 +85,26 @@ fn Tracer.went_otherwise(edit self, test: Site, outcome: Bool) -> Bool {
 fn Tracer.yield(edit self, spot: Spot, take item: Value) -> Value {
   index = @resumptions.size - 1
   @resumptions[index].reached.add(spot.node)
-  chance = @state.deciders(0).chance()
-  @write(@running.frame, :result, item.influenced_by(chance))
-  Resumption { paused, began, .. } = @resumptions[index]
-  @yield_chances.get_or_insert(paused.site, Origin {}).add(chance)
+  @write(@running.frame, :result, item.influenced_by(@state.deciders(0).chance()))
+  Resumption { paused, began, depth, .. } = @resumptions[index]
+  @yield_counts.get_or_insert(paused.site, Origin {}).add(@state.deciders(depth))
   @keep_variables(paused, began)
   @order_yield(paused, began)
   @resumptions[index].yielded = @merge(@resumptions[index].yielded.take(), @state)
   if copy @resumptions[index].from is some(from) { @go_on_from(from, paused) }
   @unknown("what's sent to a generator function")
+}
+
+// What the number of a value's items depends on, once any paused function in it has been run.
+fn Tracer.count_of(self, value: Value) -> Origin {
+  var others = copy value, count = Origin {}
+  for id in value.objects() {
+    decider = @yield_counts.get(id.site) else continue
+    count.add(@counted(decider))
+    others = others.without(:object(id))
+  }
+
+  count.plus(@size_of(others).origin)
 }
 
 // Saves the running function's variables for when it goes on. Of what it made itself, only
