@@ -188,3 +188,34 @@ test "a library runs the paused functions that are spread over it" {
   code = "def noise(): yield random.random() ;; mystery(*[noise() for w in words])"
   expect judged(code) == ["repeatable"]
 }
+
+test "a loop over what can't be seen to be empty is followed" {
+  way = each(
+    "def given(**options): return options ;; xs = given(**mystery()).items()",
+    "box = types.SimpleNamespace(); setattr(box, input(), 1); xs = vars(box).items()",
+    "table = \{}; mystery(table); xs = table",
+    "ys = []; operator.iadd(ys, words); xs = ys",
+    "ys = []; mystery(callback=ys.append); xs = ys",
+    "table = \{}; xs = table.keys(); table[1] = 2",
+    "ys = []; xs = enumerate(ys); ys.append(1)",
+  )
+  expect judged("{way} ;; for x in xs: Random().random()") == ["unrepeatable", "never_seeded"]
+}
+
+test "an object's fields can be copied as a dict" {
+  code = "xs = vars(types.SimpleNamespace(a=1)).copy() ;; Random(xs['a']).random()"
+  expect judged(code) == ["repeatable"]
+}
+
+test "a loop over what's surely empty is skipped" {
+  way = each(
+    "xs = chain(*[], [])",
+    "xs = set(); xs.update([], *[])",
+    "xs = zip([], *[w for w in words])",
+    "xs = product([], repeat=2)",
+    "xs = dict(**\{})",
+    "table = \{}; xs = table.items(); table.update()",
+    "ys = []; xs = list(ys); ys.append(1)",
+  )
+  expect judged("{way} ;; for x in xs: Random().random()") == []
+}
