@@ -201,7 +201,16 @@ fn Tracer.update_from(edit self, at: Site, id: Id, arguments: Arguments) {
     @set_entry(id, text_value(name), value.without(:absent), not value.may_be_absent())
   }
 
-  if not arguments.more_named.things.is_empty() { @add_items(id, arguments.more_named) }
+  @add_unknown_names(id, arguments)
+}
+
+// Stores the arguments whose names aren't known.
+fn Tracer.add_unknown_names(edit self, id: Id, arguments: Arguments) {
+  if arguments.more_named.things.is_empty() { return }
+  names = arguments.more_names
+  @add_items(id, arguments.more_named, names.origin)
+  @write(id, :any_key, Value { ..names, order: Order {} }, is_certain: false)
+  if @kind(id) is :collection(_) { @add_order(id, names.order) }
 }
 
 fn Tracer.call_collection(edit self, at: Site, id: Id, name: Str, arguments: Arguments) -> Value {
@@ -265,7 +274,12 @@ fn Tracer.call_collection(edit self, at: Site, id: Id, name: Str, arguments: Arg
       return @view_of(at, [whole], @rows(at, [@keys_of(id), @entries(id)], @size_of(whole)))
     "union" =>
       return @union(at, Arguments { ..arguments, positional: [whole] + arguments.positional })
-    "copy" | "difference" | "intersection" =>
+    "copy" if @kind(id) is :instance => {
+      fields = @new_collection(at, :mapping)
+      @update(at, fields, whole)
+      return Value.object(fields)
+    }
+    "copy" | "difference" | "intersection" if @kind(id) is :collection(_) =>
       return @combine(at, :arithmetic, [whole] + arguments.unnamed())
     "index" | "count" => return Value.of(:plain, @origin_of(whole).plus(@origin_of_all(arguments)))
     else => return @call_unknown(at, Arguments { positional: [whole] + arguments.all() })

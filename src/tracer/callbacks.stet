@@ -173,11 +173,7 @@ fn Tracer.call_higher_order(edit self, at: Site, name: Str, arguments: Arguments
       bound = @wrap(at, if name == "joblib.delayed" { :delayed } else { :partial }, first)
       @set_field(bound, :position(0), @rest(at, arguments, 1))
       named = @new_collection(at, :mapping)
-      @update_from(at, named, Arguments {
-        named: arguments.named,
-        more_named: arguments.more_named,
-      })
-
+      @update_from(at, named, arguments.only_named())
       @set_field(bound, :position(1), Value.object(named))
       bound
     }
@@ -206,6 +202,7 @@ fn Tracer.call_partial(edit self, at: Site, partial: Value, arguments: Arguments
   all.more_order.add(arguments.more_order)
   all.sources.clear()
   all.more_named.add(arguments.more_named)
+  all.more_names.add(arguments.more_names)
 
   // A loop may wrap a partial in one from the same site, whose function is then among these too.
   function = @field(partial, :wrapped)

@@ -7,6 +7,7 @@ data Arguments {
   more_count: Origin = Origin {},  // what their number depends on
   more_order: Order = Order {},
   more_named: Value = Value {},  // any number under names that aren't known
+  more_names: Value = Value {},  // those names, with their order and what their number depends on
   has_spread: Bool = false,      // some of the positional ones may have come by `*`
   sources: List<Given> = [],     // what went into `more`, where that's known
   owner: Order = Order {},       // that of the data whose method is called
@@ -29,7 +30,9 @@ fn Arguments.get(self, position: Size?, names: [Str] = []) -> Value {
 }
 
 // Any arguments, or none, each of which is this value.
-fn Arguments.any(value: Value) -> Arguments { Arguments { more: value, more_named: value } }
+fn Arguments.any(value: Value) -> Arguments {
+  Arguments { more: value, more_named: value, more_names: value }
+}
 
 fn Tracer.unseen_arguments(self) -> Arguments { Arguments.any(@unknown("a caller's argument")) }
 
@@ -49,6 +52,10 @@ fn Arguments.order_of_one(self) -> Order {
 // The arguments after the function that comes first.
 fn Arguments.after_first(self) -> Arguments {
   Arguments { ..self, positional: @positional.last_items(max(@positional.size - 1, 0)) }
+}
+
+fn Arguments.only_named(self) -> Arguments {
+  Arguments { named: @named, more_named: @more_named, more_names: @more_names }
 }
 
 // The positional ones, each of which is changed in the same way.
@@ -124,6 +131,8 @@ fn Tracer.spread_keyed(edit self, at: Site, value: Value, edit arguments: Argume
   merged = @new_collection(at, :mapping)
   @update(at, merged, value)
   arguments.more_named.add(@read(merged, :any_item).without(:absent))
+  names = @read(merged, :any_key).without(:absent).influenced_by(@read(merged, :size).origin)
+  arguments.more_names.add(Value { ..names, order: @order_of(Value.object(merged)) })
   for key in @entry_keys(merged) {
     if key is :name(name) { arguments.named[name] = @entry(merged, text_value(name)) }
   }

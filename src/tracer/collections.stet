@@ -135,7 +135,7 @@ fn Tracer.set_entry(edit self, id: Id, key: Value, value: Value, is_certain: Boo
   } else {
     @note_entry(id, key)
     @add_item(id, value.influenced_by(@origin_of(key)))
-    if @kind(id) is :collection(:mapping) {
+    if @kind(id) is :collection(:mapping) or @has_attributes(id) {
       @write(id, :any_key, key, is_certain: false)
       @resize(id, @origin_of(key))
     }

@@ -125,7 +125,7 @@ fn Tracer.call_copier(edit self, at: Site, name: Str, arguments: Arguments) -> V
   if name == "dataclasses.replace" {
     for field, value in arguments.named { @set_field(made, :name(field), value) }
     for id in made.objects() {
-      if not arguments.more_named.things.is_empty() { @add_items(id, arguments.more_named) }
+      @add_unknown_names(id, arguments)
       _ = @settle(at, Lookup { calls: @special(id, "__post_init__") }, Arguments {})
     }
   }

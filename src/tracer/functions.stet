@@ -107,7 +107,7 @@ fn Tracer.rest_keyed(edit self, at: Site, arguments: Arguments, code: Code) -> V
       own => own.name == name and own.kind is :positional | :keyword
     )
   )
-  @update_from(at, id, Arguments { named, more_named: arguments.more_named })
+  @update_from(at, id, Arguments { ..arguments.only_named(), named })
   Value.object(id)
 }
 

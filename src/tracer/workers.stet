@@ -55,6 +55,7 @@ fn Tracer.run_task(edit self, at: Site, task: Id, function: Value, arguments: Ar
     more_count: arguments.more_count,
     more_order: arguments.more_order,
     more_named: @copy_value(arguments.more_named, edit copier),
+    more_names: arguments.more_names,
   }
 
   for name, value in arguments.named { sent.named[name] = @copy_value(value, edit copier) }
