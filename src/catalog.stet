@@ -197,6 +197,19 @@ pub fn is_lazy(name: Str) -> Bool {
   name.strip_prefix("itertools.") is some(tool) and lazy_tools.has(tool)
 }
 
+// Whether a function computes its result, but may add to its first argument too. A lookup adds to a
+// defaultdict.
+pub fn fills_first(name: Str) -> Bool {
+  name.strip_prefix("operator.") is some(function)
+    and function.trim_chars("_") is "iadd" | "iconcat" | "ior" | "ixor" | "setitem" | "getitem"
+}
+
+const late_readers =
+  words("keys values items iter enumerate zip filter chain from_iterable islice cycle zip_longest")
+
+// Whether a function's or a method's result also gets what's added to its data later.
+pub fn reads_late(name: Str) -> Bool { late_readers.has(last_name(name)) }
+
 pub fn is_reading_method(name: Str) -> Bool { reading_methods.has(name) }
 
 // Everything in these is taken to be a function of its arguments, unless it's listed above.

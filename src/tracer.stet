@@ -10,6 +10,7 @@ part tracer/collections
 part tracer/builtins
 part tracer/zipping
 part tracer/unzipping
+part tracer/emptiness
 part tracer/loops
 part tracer/functions
 part tracer/classes
@@ -129,6 +130,9 @@ type Tracer {
   // For a collection and what it holds, whether no two of its entries lead to the same such object.
   singles: Map<(Site, Site), Bool> = Map(),
   mixed: Set<Site> = Set(),  // the collections and objects for which that's no longer known
+
+  // the views and iterators that were made of each collection while it was empty
+  empty_views: Map<Site, Set<Site>> = Map(),
 
   // the nodes of the yields that each paused function got to
   paused_at: Map<Site, Set<Size>> = Map(),
@@ -357,6 +361,7 @@ fn Tracer.write(edit self, id: Id, key: Key, take value: Value, is_certain: Bool
   }
 
   @state.heap.write(id, key, current, is_certain, @tick())
+  if not @empty_views.is_empty() { @fill_views(id) }
 }
 
 fn Tracer.link(edit self, from: Size, to: Size) { @trace.steps[from].next.push_unique(to) }

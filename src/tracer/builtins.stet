@@ -68,9 +68,8 @@ fn Tracer.call_builtin(edit self, at: Site, name: Str, arguments: Arguments) -> 
       @deferring(@deferred_in([first]), @collection_of(at, :iterator, items, size))
     }
     "itertools.repeat" => {
-      @collection_of(at, :iterator, first, Value.of(:plain, @origin_of(arguments.get(1, [
-        "times",
-      ]))))
+      size = Value.of(:plain, @origin_of(arguments.get(1, ["times"])))
+      @collection_of(at, :iterator, arguments.get(0, ["object"]).without(:absent), size)
     }
     "itertools.count" => {
       @collection_of(at, :iterator, Value.of(:plain, @origin_of_all(arguments)), Value.of(:plain))

@@ -198,6 +198,8 @@ test "a loop over what can't be seen to be empty is followed" {
     "ys = []; mystery(callback=ys.append); xs = ys",
     "table = \{}; xs = table.keys(); table[1] = 2",
     "ys = []; xs = enumerate(ys); ys.append(1)",
+    "ys = []; rows = zip(*[ys] * 2); ys.append(1); xs = next(rows)",
+    "import itertools; xs = itertools.repeat(object=1, times=2)",
   )
   expect judged("{way} ;; for x in xs: Random().random()") == ["unrepeatable", "never_seeded"]
 }

@@ -51,7 +51,13 @@ fn Tracer.call_back_all(
   arguments: Arguments,
   caller: Caller = :library,
 ) -> Value {
-  functions = @callables_in(either_of(arguments.all()))
+  all = either_of(arguments.all())
+  for thing in all.things {
+    :member(id, name) = thing else continue
+    if @kind(id) is :collection(_) and catalog.ordering(name) is :fills { @may_fill(at, id) }
+  }
+
+  functions = @callables_in(all)
   if functions.things.is_empty() { return Value {} }
 
   // A subclass of Thread passes its `target` on by name.
@@ -61,10 +67,7 @@ fn Tracer.call_back_all(
   given = Arguments.any(@unseen_arguments().more.plus(@channels_under(arguments)))
   if @has_disorder {
     // It's taken to call them for each item, as `apply` does.
-    @go_through(
-      @below(at, :role("calls")),
-      @order_within(either_of(arguments.all())).plus(arguments.owner),
-    )
+    @go_through(@below(at, :role("calls")), @order_within(all).plus(arguments.owner))
   }
 
   results = @call_any_times(at, runner, Value { things: functions.things }, given)

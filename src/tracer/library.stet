@@ -92,6 +92,10 @@ fn Tracer.call_library(edit self, at: Site, name: Str, arguments: Arguments) -> 
     :makes_generator => @make_generator(at, name, @first_seed(name, arguments))
     :reads(mark) => @read_outside(at, mark, arguments)
     :computes => {
+      if catalog.fills_first(name) {
+        for id in @collections_in(arguments.get(0)) { @may_fill(at, id) }
+      }
+
       drained = @drain(at, arguments)
       called = @call_back_all(at, arguments)
       origin = @origin_of_all(drained).plus(@origin_of(called))

@@ -191,6 +191,7 @@ fn Tracer.call_in_order(edit self, at: Site, callee: Value, arguments: Arguments
   // Data is only called if it's something like an `itemgetter`.
   name = callee.things[0].name()
     else if callee.things[0] is :object(id) and @kind(id) is :blob { "getitem" } else { "" }
+  if catalog.reads_late(name) { @note_empty_views(at, result, owner, arguments) }
   if catalog.makes_view(name) { result.order.add(Order.of(:view)) }
   if catalog.preallocates(name) { result.order.add(Order.of(:preallocated)) }
   if is_unordered_by(name, arguments) { result.order.add(@new_disorder(at)) }

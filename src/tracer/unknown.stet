@@ -72,11 +72,7 @@ fn Tracer.call_unknown(
 
 // Notes what a library now has hold of, and so may hand back as an unknown value.
 fn Tracer.give_away(edit self, at: Site, value: Value) {
-  // It may fill a collection, so a loop over that mustn't be skipped.
-  for id in @collections_in(value) {
-    if @entries(id).things.is_empty() { @add_items(id, @unknown(@trace.places[at].text)) }
-  }
-
+  for id in @collections_in(value) { @may_fill(at, id) }
   var pending = value.objects(), seen = Set<Id>()
   while pending.pop() is some(id) {
     if not seen.add(id) { continue }
