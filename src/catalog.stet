@@ -553,6 +553,7 @@ const builtins = words(`
 // Whether `from module import *` brings in a name that the tracer knows.
 pub fn exports(module: Str, name: Str) -> Bool {
   if builtins.has(name) or pure_builtins.has(name) { return false }
+  if module == "itertools" and name is "chain" | "product" | "zip_longest" { return true }
   found = role("{module}.{name}")
   if found is :draws(_) { draw_methods.has(name) } else { found is not :unknown }
 }

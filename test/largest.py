@@ -131,6 +131,26 @@ expect(
     1, "1,500 draws: 500 repeatable, 0 unknown, 1,000 not repeatable. 1,000 findings.",
 )
 
+# 6,500 lines: 500 studies, each of which unzips rows as wide as can be told apart, and flattens and batches them.
+study = """
+def study{0}(rng):
+    rows = [(time.time(), {1}) for n in range(9)]
+    stamps, seeds, *others = map(list, zip(*rows))
+    for seed in seeds:
+        random.Random(seed).random()
+    for stamp in stamps:
+        random.Random(stamp).random()
+    docs = [line.split() for line in open("{0}")]
+    rng.shuffle(list(set(itertools.chain(*docs))))
+    for batch in zip(*[iter(docs)] * 2):
+        [random.random() for point in itertools.product(*batch) for word in point]
+study{0}(random.Random({0}))
+"""
+expect(
+    "import itertools, random, time\nrandom.seed(1)" + "".join(study.format(n, "n, " * 31) for n in range(500)),
+    1, "2,000 draws: 1,000 repeatable, 0 unknown, 1,000 not repeatable. 1,000 findings.",
+)
+
 # Calls that go deeper than Python allows, each inside several blocks.
 level = "def f{1}():\n if g():\n  with a:\n   try:\n    if h(): return [1 + f{0}()]\n   except E: pass\n"
 expect(

@@ -224,7 +224,7 @@ fn Tracer.call_collection(edit self, at: Site, id: Id, name: Str, arguments: Arg
       @loosen(id, if name == "insert" { @origin_of(first) } else { Origin {} })
     }
     "update" if is_mapping => @update_from(at, id, arguments)
-    "extend" | "update" | "symmetric_difference_update" =>
+    "extend" | "extendleft" | "update" | "symmetric_difference_update" =>
       @add_items(id, @items_of_all(at, arguments), @total_size(arguments))
     "get" => return @entry_or(id, first, fallback.or_none())
     "setdefault" => {

@@ -2,7 +2,7 @@ import ../helpers { annotated, findings_in }
 
 const prelude = `
   import collections, functools, operator, types
-  from itertools import chain, islice, product, zip_longest
+  from itertools import *; from itertools import islice
   random.seed(1); words = input().split()
   def gather(*parts): return parts
   `
@@ -66,6 +66,7 @@ test "flattened rows are judged as a comprehension of their items is" {
       xs = functools.partial(chain, *rows)()
       xs = functools.partial(chain, [])(*rows)
       xs = [x for row in gather(*rows) for x in row]
+      xs = collections.deque(); xs.extendleft(chain(*rows))
       xs = [x for point in product(*rows) for x in point]
       xs = [x for column in zip(*rows) for x in column]
       xs = [x for column in zip_longest(*rows, fillvalue=0) for x in column]
