@@ -1,11 +1,12 @@
 # Notes
 
 ## Open questions
-- **Should a test that an unstable order decides spoil the draws under it?** In `if files[0] == "a": draw()`,
-  the order decides whether the draw happens, and so what later ones get. Rule 9 would doubt them, but rule 4
-  takes such a test to go the same way in every run. The ticket lists no such draw, so rule 4 is kept.
-- **Should a loop over a row of `zip(*pairs)` always be followed?** It is if the pairs have an unstable order.
-  Otherwise it's skipped as it was before, draws and all, since the ticket keeps other answers as they are.
+- **Should a library be taken to fill the lists inside what it's given?** In `for b in mystery(buckets): b.append(x)`,
+  `b` isn't seen to be one of my lists, so a later loop over one that was empty is skipped, against rule 11. So is a
+  loop over a list that only `exec`, or a method with a computed name, fills. To follow them all would make the seeds
+  in many sound scripts unknown, and the ticket keeps other answers as they are.
+- **Should a loop over a function that yields be left to chance, if chance decides how often that yields?** It is if
+  the function is spread by `*` or chained. A plain `for x in g(): draw()` is still called repeatable, as it was before.
 
 ## Rules that must always hold
 1. A draw is called repeatable only if its generator is seeded from fixed or user-supplied values
@@ -22,8 +23,12 @@
    from them. But "can't tell" is enough for copies that a process inherits, and copies that a `chunksize`
    may send in one chunk go unreported, since those trials may differ.
 9. If an unstable order can change what a draw picks, or which item gets its numbers, that draw is never
-   called repeatable.
+   called repeatable. The exception is a test that the order decides, as in `if files[0] == "a"`, which is
+   taken to go the same way in every run.
 10. Data that I've plainly sorted, whole, is never blamed for its order.
+11. A loop that can run is never skipped as empty, however its data was put together. Its draws and
+    seedings are in the report.
+12. Unzipping or flattening my data never hides where a seed came from, or an unstable order.
 
 ## Other rules that a user would notice
 - If loops around a seed have the word "trial" in their header, those count the trials. Otherwise any
@@ -66,6 +71,11 @@
   each turn sorts its subfolders in place, or only its first folder is read, though its lists of names aren't.
 - The source of a list that threads append to is the call that starts the threads. `wait` returns sets.
 - To look a key up in a `defaultdict` may add it, so a loop over its keys is followed.
+- Data that reaches a call by `*`, or as one of several arguments, is judged as if a comprehension had built the
+  result. So is that of `chain.from_iterable`. The gaps that `zip_longest` fills are None unless it's given a `fillvalue`.
+- A loop over a row of `zip(*pairs)` is followed unless there are surely no pairs.
+- A collection that's empty when a library is given it or its `append`, or when a view or an iterator is made of it and
+  it's filled later, is read as having unknown items.
 - A spoiled draw's result counts as any unrepeatable draw's does, but the size of a spoiled shuffle, sample or split
   is steady. A draw that's unknown or not repeatable for another reason keeps that verdict and that finding alone.
 - A step is optional if an option, a switch, a question about the machine, or a file or unknown value
