@@ -73,7 +73,7 @@
 - To look a key up in a `defaultdict` may add it, so a loop over its keys is followed.
 - Data that reaches a call by `*`, or as one of several arguments, is judged as if a comprehension had built the
   result. So is that of `chain.from_iterable`. The gaps that `zip_longest` fills are None unless it's given a `fillvalue`.
-- A loop over a row of `zip(*pairs)` is followed unless there are surely no pairs.
+- A loop over a row of `zip(*pairs)` is always followed.
 - A collection that's empty when a library is given it or its `append`, or when a view or an iterator is made of it and
   it's filled later, is read as having unknown items.
 - A spoiled draw's result counts as any unrepeatable draw's does, but the size of a spoiled shuffle, sample or split
