@@ -54,7 +54,10 @@ SEEDED = [
     "for x in xs: show(random.Random(x).random()) STEADY", "show(random.Random(str(sorted(xs))).random()) STEADY",
 ]
 
-# These show the items too, so they'd differ for rows of times even if the draws didn't.
+# These show only numbers, and how many items there are decides them.
+COUNTED = ["for x in xs: show(random.random()) STEADY", "show(random.choices(range(len(list(xs))), k=9)) STEADY"]
+
+# These show the items too, so they'd differ for rows that the clock has a part in, even if the draws didn't.
 DEALT = ["for x in xs: show(x, random.random()) STEADY", "show(random.choices(list(xs), k=9)) STEADY", "show(random.choices(list(set(xs)), k=9))"]
 
 
@@ -62,7 +65,7 @@ def script(seed):
     pick = random.Random(seed)
     rows = pick.choice(STEADY + UNSTEADY)
     regroups = [f"rows = {pick.choice(REGROUPS)}" for _ in range(pick.randrange(3))]
-    draw = pick.choice(SEEDED if "str(time" in rows else SEEDED + DEALT)
+    draw = pick.choice(SEEDED + COUNTED + DEALT * ("time" not in rows))
     lines = [f"rows = {rows}", *regroups, pick.choice(TAKES), draw]
 
     # A seed that's made from a file's name is unknown, since it's a question about the machine.
