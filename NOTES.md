@@ -1,12 +1,10 @@
 # Notes
 
 ## Open questions
-- **Should a library be taken to fill the lists inside what it's given?** In `for b in mystery(buckets): b.append(x)`,
-  `b` isn't seen to be one of my lists, so a later loop over one that was empty is skipped, against rule 11. So is a
-  loop over a list that only `exec`, or a method with a computed name, fills. To follow them all would make the seeds
-  in many sound scripts unknown, and the ticket keeps other answers as they are.
-- **Should a loop over a function that yields be left to chance, if chance decides how often that yields?** It is if
-  the function is spread by `*` or chained. A plain `for x in g(): draw()` is still called repeatable, as it was before.
+- **Should `hash()` of a function, of a class, or of text that a file or a method gives, stay repeatable?**
+  `Random(hash(f))` comes from an address, and `Random(hash(open(name).read()))` from the hash seed. Both are called
+  repeatable, against rule 1, and stay so because answers without `--fixed-hash-seed` mustn't change. The option
+  makes the second one true, but not the first.
 
 ## Rules that must always hold
 1. A draw is called repeatable only if its generator is seeded from fixed or user-supplied values
@@ -27,8 +25,14 @@
    taken to go the same way in every run.
 10. Data that I've plainly sorted, whole, is never blamed for its order.
 11. A loop that can run is never skipped as empty, however its data was put together. Its draws and
-    seedings are in the report.
+    seedings are in the report. The exceptions are a collection that's filled only under a name that a library
+    handed back, by `exec`, by a method with a computed name, by an `append` that's given as a sort's `key`, or by
+    `format_map`'s lookups in a `defaultdict`.
 12. Unzipping or flattening my data never hides where a seed came from, or an unstable order.
+13. A loop is left to chance if chance decides how often its function yields, also through `list(g())` or `[*g()]`.
+    The program doesn't keep this rule yet, and README.md lists that as a known bug.
+14. With `--fixed-hash-seed`, nothing is blamed on the hash seed, and a draw that's repeatable without the option
+    still is. Nothing else turns it on, such as `PYTHONHASHSEED` in the script or where the command runs.
 
 ## Other rules that a user would notice
 - If loops around a seed have the word "trial" in their header, those count the trials. Otherwise any
@@ -55,6 +59,11 @@
 - A set, a folder's listing and results in the order that workers finish have an unstable order, and so has
   whatever is built from one in order. A set that's seen to hold only numbers, written out or from `range`, is
   stable, and so is what a difference leaves of it. Setting `PYTHONHASHSEED` in the script changes nothing.
+- With `--fixed-hash-seed`, a set of strings, numbers, or tuples or frozensets of them is stable too. It's still
+  unstable if it's filled in an unstable order or by threads, since that decides where members that collide go, and
+  the finding then names that order. So it is if a member may be hashed by its address, or comes from the clock or the like.
+- With that option, `hash()` has its argument's sources and turns, and so do the items of a stable set. A `hash()` that
+  may come from an address is unknown. None is hashed by its address, as it is before Python 3.12.
 - An unstable order spoils a draw that picks from it, shuffles it, splits it or takes its weights from it, and
   one whose result indexes it. The generator's later draws are judged as before.
 - It also spoils a draw in a loop over it, and the generator's later ones until that's seeded again, unless
@@ -87,7 +96,7 @@
 - A seeding that only some turns reach, as under `if trial == 0`, isn't reported as repeating. Nor are
   two calls with one seed outside a loop. The tasks of `map` and of a pool are turns of a loop.
 - Library code is taken to draw from a generator or a seed that it's given, to call the functions that
-  it's given there and then, and to leave the data that it's given and the shared generators alone.
+  it's given there and then, and to leave the data that it's given, the lists inside that and the shared generators alone.
   Its own draws are listed only if src/catalog.stet knows of them. Its results are unknown, and so is
   any parameter of a function that it calls, default or no. `fire.Fire` and `typer.run` pass options.
 - A library's decorator is taken to leave its function as it is, unless it's Numba's or dask's. Compiled code has
