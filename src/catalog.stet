@@ -550,6 +550,12 @@ const builtins = words(`
   delattr hasattr isinstance object globals locals <del>
   `)
 
+// Whether a name is one of Python's own functions or types, or a NaN.
+pub fn is_hashed_by_address(name: Str) -> Bool {
+  bare = name.strip_prefix("builtins.") else return last_name(name).lower_ascii() == "nan"
+  builtins.has(bare) or pure_builtins.has(bare)
+}
+
 // Whether `from module import *` brings in a name that the tracer knows.
 pub fn exports(module: Str, name: Str) -> Bool {
   if builtins.has(name) or pure_builtins.has(name) { return false }

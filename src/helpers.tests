@@ -7,14 +7,15 @@ import ./tracer
 // Every script starts with this line.
 const imports = "import os, sys, time, random, torch, numpy as np; from random import Random"
 
-pub fn traced(script: Str) -> Trace {
+pub fn traced(script: Str, is_hash_seed_fixed: Bool = false) -> Trace {
   codes = Parser.parse("{imports}\n{script}").codes.map(code => Frozen.of(code))
-  tracer.follow([tracer.Source { file: "a.py", name: "__main__", package: "", codes }], 1_000_000)
+  source = tracer.Source { file: "a.py", name: "__main__", package: "", codes }
+  tracer.follow([source], 1_000_000, is_hash_seed_fixed)
 }
 
 // The script, with its comments replaced by what the tracer found.
-pub fn annotated(script: Str) -> Text {
-  trace = traced(script)
+pub fn annotated(script: Str, is_hash_seed_fixed: Bool = false) -> Text {
+  trace = traced(script, is_hash_seed_fixed)
   found = Report.of(trace)
   var tags = Map<Size, List<Text>>()
   for draw in found.draws {

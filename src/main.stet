@@ -12,10 +12,14 @@ data Options {
   script: cli.File,
   paths: List<cli.File>,      // look for imported modules here too
   effort: Size = 20_000_000,  // do this much work before cutting the trace short
+  is_hash_seed_fixed: Bool,   // assume that every run has the same PYTHONHASHSEED
 }
 
 Options is cli.Cli {
-  script as "SCRIPT", paths as "--path DIR", effort as "--effort N"
+  script as "SCRIPT",
+  paths as "--path DIR",
+  effort as "--effort N",
+  is_hash_seed_fixed as "--fixed-hash-seed"
 }
 
 fn folder_prefix(file: Str) -> Text { file[..(file.find_last('/') else -1) + 1] }
@@ -74,8 +78,9 @@ fn main() -> u8 {
     return 2
   }
 
-  trace = tracer.follow(sources, options.effort)
+  trace = tracer.follow(sources, options.effort, options.is_hash_seed_fixed)
   found = Report.of(trace)
+  if options.is_hash_seed_fixed { Console.print("Assuming that PYTHONHASHSEED is fixed.\n") }
   for line in found.text(trace).lines() { Console.print(printf.replace_control_chars(line)) }
   if found.findings.is_empty() { 0 } else { 1 }
 }

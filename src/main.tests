@@ -1147,3 +1147,88 @@ test "fixed seeds beside times, and a column of sorted rows, are sound" with sce
     """
   expect_report("sound.py", script, 0, report)
 }
+
+// The option may come before the script or after it.
+fn expect_fixed_report(name: Str, script: Str, exit_code: u8, report: Str) {
+  stdout = "Assuming that PYTHONHASHSEED is fixed.\n\n{report}\n"
+  with_files([(name, script)], () => {
+    for command in ["{name} --fixed-hash-seed", "--fixed-hash-seed {name}"] {
+      expect run_command(command) == CommandResult { exit_code, stdout }
+    }
+  })
+}
+
+test "a fixed hash seed is announced even if there are no draws" with scenarios {
+  expect_fixed_report("plain.py", `print(sorted({"b", "a"}))`, 0, "No random draws were found.")
+}
+
+test "a refusal doesn't announce a fixed hash seed, and the help describes it" with scenarios {
+  with_files(
+    [("a.py", "y = ("), ("b.py", "import sys\nsys.path.append('lib')"), ("c.py", "")],
+    () => {
+      for rest in ["a.py", "b.py", "missing.py", "a.ipynb", "c.py --path nowhere", "c.py 0"] {
+        refusal = run_command("--fixed-hash-seed {rest}")
+        expect refusal.exit_code == 2 and refusal.stdout == ""
+      }
+
+      expect run_command("c.py --fixed-hash-seed=0").exit_code == 2
+      expect run_command("--help").stdout.contains("--fixed-hash-seed  assume that every run has")
+    },
+  )
+}
+
+test "with a fixed hash seed, a name's hash changes with its loop" with scenarios {
+  script = `
+    import random
+    for name in ["control", "low", "high"]:
+        rng = random.Random(hash(name) % 1000)
+        print(name, rng.random())
+    `
+  report = """
+    The generator made at arms.py:3
+      arms.py:3  seed  random.Random(hash(name) % 1000)  from fixed values; changes with the loop at arms.py:2
+      arms.py:4  draw  rng.random()                      repeatable, seeded at arms.py:3
+
+    1 draw: 1 repeatable, 0 unknown, 0 not repeatable. 0 findings.
+    """
+  expect_fixed_report("arms.py", script, 0, report)
+}
+
+test "with a fixed hash seed, an option's hash is from that option" with scenarios {
+  script = `
+    import argparse, random
+    parser = argparse.ArgumentParser()
+    parser.add_argument("--name", default="baseline")
+    args = parser.parse_args()
+    random.seed(hash(args.name))
+    print(random.random())
+    `
+  report = """
+    Python's shared generator (random)
+      named.py:5  seed  random.seed(hash(args.name))  from --name
+      named.py:6  draw  random.random()               repeatable, seeded at named.py:5
+
+    1 draw: 1 repeatable, 0 unknown, 0 not repeatable. 0 findings.
+    """
+  expect_fixed_report("named.py", script, 0, report)
+}
+
+test "with a fixed hash seed, one string's hash repeats in a loop" with scenarios {
+  script = `
+    import random
+    for trial in range(5):
+        rng = random.Random(hash("baseline"))
+        print(rng.random())
+    `
+  report = """
+    The generator made at trials.py:3
+      trials.py:3  seed  random.Random(hash('baseline'))  from fixed values; the same whenever it's reached
+      trials.py:4  draw  rng.random()                     repeatable, seeded at trials.py:3
+
+    trials.py:3: same seed in a loop
+      `random.Random(hash('baseline'))` uses the same seed on every turn of `for trial in range(5)` at trials.py:2, so the turns draw the same numbers. Seed once before the loop, or put the trial number in the seed.
+
+    1 draw: 1 repeatable, 0 unknown, 0 not repeatable. 1 finding.
+    """
+  expect_fixed_report("trials.py", script, 1, report)
+}

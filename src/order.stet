@@ -14,6 +14,7 @@ pub type Tag =
   | drawn(draw: Site)  // a library made it from this draw's result
   | whole  // it's the subscript `:`
   | view  // it may be a dict's keys or items
+  | addressed  // it may be, or hold, an object whose hash comes from its address
   | sorted_under(key: Text)  // of a dict's lists, the one with this key has surely been sorted
   | item(loop_site: Site)  // it's surely this loop's item, or is filed under that
 
@@ -35,8 +36,15 @@ pub fn Order.cut_by(origin: Origin) -> Order {
 pub fn Tag.source(self) -> Site? {
   match self {
     :unstable(source) | :cut(source) | :keyed(source) | :part(_, source) => source
-    :of_part | :preallocated | :slice | :drawn(_) | :whole | :view | :sorted_under(_) | :item(_) =>
-      none
+    :of_part
+      | :preallocated
+      | :slice
+      | :drawn(_)
+      | :whole
+      | :view
+      | :addressed
+      | :sorted_under(_)
+      | :item(_) => none
   }
 }
 

@@ -35,6 +35,7 @@ part tracer/imports
 part tracer/uncalled
 part tracer/order
 part tracer/sets
+part tracer/hashing
 part tracer/sorting
 part tracer/passes
 part tracer/filling
@@ -106,6 +107,7 @@ type Tracer {
   time: Time = 0,
   effort: Size,
   work: Size = 0,
+  is_hash_seed_fixed: Bool,  // the user says that every run has the same PYTHONHASHSEED
 
   // What the code that's running is inside of, the innermost last.
   running: Activation,
@@ -189,8 +191,8 @@ type Tracer {
 // The chains of calls can be exponentially many. After `effort` units of work, a function that has
 // been followed already isn't followed again, nor is a loop's body, and the trace says that it was
 // cut short.
-pub fn follow(take sources: List<Source>, effort: Size) -> Trace {
-  var tracer = Tracer.new(sources, effort)
+pub fn follow(take sources: List<Source>, effort: Size, is_hash_seed_fixed: Bool) -> Trace {
+  var tracer = Tracer.new(sources, effort, is_hash_seed_fixed)
   loop {
     known = copy tracer.hindsight
     tracer.run_script()
@@ -223,7 +225,7 @@ data Hindsight {
 
 // A tracer for the next pass, in which each site means what it did in this one.
 fn Tracer.afresh(take self) -> Tracer {
-  var next = Tracer.new(take @sources, @effort)
+  var next = Tracer.new(take @sources, @effort, @is_hash_seed_fixed)
   next.hindsight = take @hindsight
   next.sites = take @sites
   next.parents = take @parents
@@ -236,7 +238,7 @@ fn Tracer.afresh(take self) -> Tracer {
 // The site that all the others are below.
 const root: Site = 0
 
-fn Tracer.new(take sources: List<Source>, effort: Size) -> Tracer {
+fn Tracer.new(take sources: List<Source>, effort: Size, is_hash_seed_fixed: Bool) -> Tracer {
   trace = Trace {
     files: sources.map(source => source.file),
     places: [Place { file: 0, line: 1, text: "", caller: none }],
@@ -256,6 +258,7 @@ fn Tracer.new(take sources: List<Source>, effort: Size) -> Tracer {
   var tracer = Tracer {
     sources,
     effort,
+    is_hash_seed_fixed,
     trace,
     state: State { heap: Heap.new(), tip: 0 },
     running: Activation { module: 0, frame: Id { site: root }, context: root },

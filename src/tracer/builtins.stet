@@ -78,21 +78,7 @@ fn Tracer.call_builtin(edit self, at: Site, name: Str, arguments: Arguments) -> 
       @call_method(at, first, "append", Arguments { positional: [arguments.get(1)] })
     "heapq.heappop" => @call_method(at, first, "pop", Arguments {})
     "tqdm.tqdm" | "tqdm.auto.tqdm" if not @collections_in(first).is_empty() => first
-    "hash" => {
-      // The hash of a number is the same in every run, but that of a string isn't.
-      parts = @collections_in(first).flat_map(id => @entries(id).things)
-        + first.things.filter(thing => thing is not :object(_))
-      origin = @origin_of(first)
-      if parts.all(part => part is :constant(:integer(_))) { return Value.of(:plain, origin) }
-      is_text = parts.any(part => part is :constant(:text(_)))
-      mark: Mark = if is_text {
-        :entropy("the hash() of a string")
-      } else {
-        :unknown("a hash() of what may be a string")
-      }
-
-      Value.marked(mark).influenced_by(origin)
-    }
+    "hash" => @hash_of(first)
     "print" => Value.nothing()
     else => none
   }

@@ -201,7 +201,8 @@ fn Tracer.collect(edit self, at: Site, id: Id, entry: Argument) {
 // What a loop over this value may get.
 fn Tracer.items(edit self, at: Site, value: Value) -> Value {
   @catch_up(at, value)
-  items = @items_so_far(at, value)
+  var items = @items_so_far(at, value)
+  if value.order.has(:addressed) { items.order.add(Order.of(:addressed)) }
   if @has_disorder { items.influenced_by(@order_of(value).contents()) } else { items }
 }
 

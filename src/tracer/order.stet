@@ -194,6 +194,7 @@ fn Tracer.call_in_order(edit self, at: Site, callee: Value, arguments: Arguments
   if catalog.reads_late(name) { @note_empty_views(at, result, owner, arguments) }
   if catalog.makes_view(name) { result.order.add(Order.of(:view)) }
   if catalog.preallocates(name) { result.order.add(Order.of(:preallocated)) }
+  if @hides_address(name, arguments) { result.order.add(Order.of(:addressed)) }
   if is_unordered_by(name, arguments) { result.order.add(@new_disorder(at)) }
   @keep_draws(name, arguments, edit result)
   if not @has_disorder and not catalog.makes_order(name) { return result }

@@ -1,0 +1,68 @@
+import ../helpers { annotated }
+
+const prelude = `
+  import collections, copy, itertools, math
+  random.seed(1); words = input().split(); b = {w: 1 for w in words}
+  class Agent: name = "a"
+  agents = [Agent() for w in words]
+  `
+
+// The verdicts on the last line, with the hash seed fixed. Statements are separated by " ;; ".
+fn verdict(code: Str) -> Text {
+  script = annotated("{prelude}\n{code.replace(" ;; ", "\n")}", is_hash_seed_fixed: true)
+  lines = script.lines().map(line => Text(line))
+  lines[lines.size - 1].cut_text("  # ").1 else "no draw"
+}
+
+// Tries each line of `codes`, followed by `last`.
+fn expect_each(wanted: Str, last: Str, codes: Str) {
+  found = codes.lines().map(code => (code, verdict("{code} ;; {last}")))
+  expect found.filter(((_, given)) => given != wanted) == []
+}
+
+// Each line leaves a value in x.
+const steady_values = `
+  x = "a"
+  x = b"a"
+  x = 1.5
+  x = "a" * 300
+  x = sys.argv[1]
+  x = words[0].lower()
+  x = open("a").read().strip()
+  x = os.environ.get("A", "a")
+  x = f"{words[0]}-{random.random()}"
+  x = ("a", 1, (words[0], 2.5))
+  x = tuple(words)
+  x = math.pi
+  x = agents[0].name
+  x = sum([words, words], [])[0]
+  `
+
+const addressed_values = `
+  x = None
+  x = ...
+  x = Agent()
+  x = object()
+  x = str
+  x = float("NaN")
+  x = np.nan
+  x = os.environ.get("A")
+  x = "a" if input() else None
+  x = ("a", (1, None))
+  x = ("a", Agent)
+  x = ("a", lambda: 1)
+  x = ("a", Random(1))
+  x = ("a", agents.append)
+  x = next(iter(sum([agents], [])))
+  x = tuple(dict.fromkeys(agents))
+  `
+
+test "the hash of strings and numbers is as steady as they are" {
+  expect_each("repeatable", "Random(hash(x)).random()", steady_values)
+  expect_each("unknown", "Random(hash(x)).random()", "x = mystery()\nx = os.listdir()[0]")
+  expect_each("unrepeatable", "Random(hash(x)).random()", `x = ("a", str(time.time()))`)
+}
+
+test "a hash that may come from an address is unknown" {
+  expect_each("unknown", "Random(hash(x)).random()", addressed_values)
+}
