@@ -1232,3 +1232,96 @@ test "with a fixed hash seed, one string's hash repeats in a loop" with scenario
     """
   expect_fixed_report("trials.py", script, 1, report)
 }
+
+test "with a fixed hash seed, a shuffled set of words is repeatable" with scenarios {
+  script = `
+    import random
+    words = "the cat sat on the mat with a dog".split()
+    rng = random.Random(7)
+    vocab = list(set(words))
+    rng.shuffle(vocab)
+    print(vocab)
+    `
+  report = """
+    The generator made at vocab.py:3
+      vocab.py:3  seed  random.Random(7)    fixed at 7
+      vocab.py:5  draw  rng.shuffle(vocab)  repeatable, seeded at vocab.py:3
+
+    1 draw: 1 repeatable, 0 unknown, 0 not repeatable. 0 findings.
+    """
+  expect_fixed_report("vocab.py", script, 0, report)
+}
+
+test "with a fixed hash seed, so is a loop over a file's pairs of words" with scenarios {
+  script = `
+    import random
+    random.seed(0)
+    words = open("corpus.txt").read().split()
+    pairs = frozenset(zip(words, words[1:]))
+    weights = {}
+    for pair in pairs:
+        weights[pair] = random.gauss(0, 1)
+    print(weights, random.random())
+    `
+  report = """
+    Python's shared generator (random)
+      embed.py:2  seed  random.seed(0)      fixed at 0
+      embed.py:7  draw  random.gauss(0, 1)  repeatable, seeded at embed.py:2
+      embed.py:8  draw  random.random()     repeatable, seeded at embed.py:2
+
+    2 draws: 2 repeatable, 0 unknown, 0 not repeatable. 0 findings.
+    """
+  expect_fixed_report("embed.py", script, 0, report)
+}
+
+test "a fixed hash seed excuses neither a listing nor a missing seed" with scenarios {
+  script = `
+    import os, random
+    rng = random.Random(1)
+    print(rng.choice(list({"red", "green", "blue"})))
+    print(rng.choice(os.listdir("data")))
+    print(random.random())
+    `
+  report = """
+    The generator made at files.py:2
+      files.py:2  seed  random.Random(1)                            fixed at 1
+      files.py:3  draw  rng.choice(list(\{'red', 'green', 'blue'}))  repeatable, seeded at files.py:2
+      files.py:4  draw  rng.choice(os.listdir('data'))              NOT REPEATABLE
+
+    Python's shared generator (random)
+      files.py:5  draw  random.random()  NOT REPEATABLE
+
+    files.py:4: unstable order
+      `rng.choice(os.listdir('data'))` depends on the order of `os.listdir('data')` at files.py:4, which can differ between runs unless it's sorted.
+
+    files.py:5: never seeded
+      `random.random()` draws from Python's shared generator (random), which is never seeded. The seed at files.py:2 is for another generator.
+
+    3 draws: 1 repeatable, 0 unknown, 2 not repeatable. 2 findings.
+    """
+  expect_fixed_report("files.py", script, 1, report)
+}
+
+test "setting the hash seed before importing random changes nothing" with scenarios {
+  script = `
+    import os
+    os.environ["PYTHONHASHSEED"] = "0"
+    import random
+    words = "the cat sat on the mat with a dog".split()
+    rng = random.Random(7)
+    vocab = list(set(words))
+    rng.shuffle(vocab)
+    print(vocab)
+    `
+  report = """
+    The generator made at inside.py:5
+      inside.py:5  seed  random.Random(7)    fixed at 7
+      inside.py:7  draw  rng.shuffle(vocab)  NOT REPEATABLE
+
+    inside.py:7: unstable order
+      `rng.shuffle(vocab)` depends on the order of `set(words)` at inside.py:6, which can differ between runs unless it's sorted.
+
+    1 draw: 0 repeatable, 0 unknown, 1 not repeatable. 1 finding.
+    """
+  expect_report("inside.py", script, 1, report)
+}

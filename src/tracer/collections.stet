@@ -228,7 +228,7 @@ fn Tracer.items_of(edit self, at: Site, thing: Thing) -> Value {
     :object(id) | :part(id) => match @kind(id) {
       :blob => @blob_entry(id, Value.of(:plain)).influenced_by(@turns_since(@state.heap.born(id)))
       :collection(:mapping) => @keys_of(id)
-      :collection(:set) => @entries(id).influenced_by(Origin.of(:unknown(set_order)))
+      :collection(:set) => @entries(id).influenced_by(@order_doubt(id))
       :collection(:sequence) => @entries(id)
       :iterator =>
         @entries(id).influenced_by(@turns_since(@state.heap.born(id)).plus(@take_from(id)))
@@ -240,9 +240,6 @@ fn Tracer.items_of(edit self, at: Site, thing: Thing) -> Value {
     else => @unknown("an object's items")
   }
 }
-
-// It changes from run to run if the set holds strings.
-const set_order = "the order of a set"
 
 // What's tested for truth may be a number and not an array, so all that it depends on counts.
 fn Tracer.size_of(self, value: Value, is_tested: Bool = false) -> Value {

@@ -49,13 +49,14 @@ fn Tracer.is_hashed_by_address(self, thing: Thing) -> Bool {
   }
 }
 
-// Whether one of Python's own functions gives such an object, in a result that can't be seen into.
-fn Tracer.hides_address(self, name: Str, arguments: Arguments) -> Bool {
+// Whether one of Python's own functions hides an address in a result that can't be seen into.
+fn Tracer.hides_address(self, name: Str, owner: Value, arguments: Arguments) -> Bool {
   if not @is_hash_seed_fixed { return false }
   match name {
     "builtins.object" => true
     "builtins.float" => arguments.get(0).text() is some(text) and text.lower_ascii().contains("nan")
-    "builtins.sum" | "builtins.dict.fromkeys" => not @hashes_alike(arguments.get(0))
-    else => false
+    "builtins.sum" | "builtins.dict.fromkeys" | "builtins.hash" =>
+      not @hashes_alike(arguments.get(0))
+    else => owner.order.has(:addressed)
   }
 }

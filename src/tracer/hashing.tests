@@ -33,6 +33,7 @@ const steady_values = `
   x = f"{words[0]}-{random.random()}"
   x = ("a", 1, (words[0], 2.5))
   x = tuple(words)
+  x = frozenset(words)
   x = math.pi
   x = agents[0].name
   x = sum([words, words], [])[0]
@@ -53,6 +54,8 @@ const addressed_values = `
   x = ("a", lambda: 1)
   x = ("a", Random(1))
   x = ("a", agents.append)
+  x = frozenset(["a", None])
+  x = hash(Agent())
   x = next(iter(sum([agents], [])))
   x = tuple(dict.fromkeys(agents))
   `
@@ -65,4 +68,56 @@ test "the hash of strings and numbers is as steady as they are" {
 
 test "a hash that may come from an address is unknown" {
   expect_each("unknown", "Random(hash(x)).random()", addressed_values)
+}
+
+const pick = "random.choice(list(s))"
+
+// Each line makes a set s that has x in it.
+const set_makers = `
+  s = {"a", x}
+  s = frozenset((w, x) for w in words)
+  s = set(words) ;; s.add(x)
+  s = set(words) ;; s |= {x}
+  s = b.keys() ^ [x]
+  s = {"a": x}.items() | set(words)
+  s = dict.fromkeys([x]).keys() | words
+  s = {x, "a"} - {1}
+  s = mystery().union([x])
+  s = set.intersection(*[{x, w} for w in words])
+  def g(): yield x ;; s = set(words).union(g())
+  d = collections.defaultdict(set) ;; d["a"].add(x) ;; s = copy.deepcopy(d["a"])
+  `
+
+test "a set is stable just if no member is hashed by its address" {
+  last = "{each(set_makers.lines())} ;; {pick}"
+  expect_each("repeatable", last, "{steady_values}\nx = mystery()")
+  expect_each("unrepeatable", last, addressed_values)
+}
+
+test "only a set's own members count" {
+  expect_each("repeatable", pick, `
+    s = set(words) - {None}
+    s = set(words) ;; s -= set(agents)
+    s = set(words).difference(agents)
+    s = {w: Agent() for w in words}.keys() | words
+    s = set(words).intersection({w: Agent() for w in words})
+    s = {w for w in ["a", "b", None] if w is not None}
+    s = {agent.name for agent in agents if agent not in agents[:2]}
+    `)
+}
+
+test "a member that's new in each run moves the others" {
+  expect verdict(`s = {"a", "b", str(time.time())} ;; list(s)[int(random.random() * 3)]`)
+    == "unrepeatable"
+}
+
+test "a seed may be made from a stable set's items" {
+  draw = each(
+    "for x in s: Random(str(x)).random()",
+    "for n, x in enumerate(s): Random(n).random()",
+    "Random(str(s)).random()",
+    "Random(str(s.pop())).random()",
+  )
+  expect_each("repeatable", draw, "s = set(words)\ns = \{1, 2}")
+  expect verdict("s = set(agents) ;; {draw}") != "repeatable"
 }

@@ -20,8 +20,8 @@ fn Tracer.origin_of_all(self, arguments: Arguments) -> Origin {
   var origin = Origin {}
   for value in arguments.all() {
     origin.add(@origin_of(value))
-    if value.objects().any(id => @kind(id) is :collection(:set)) {
-      origin.add(Origin.of(:unknown(set_order)))
+    for id in value.objects() {
+      if @kind(id) is :collection(:set) { origin.add(@order_doubt(id)) }
     }
   }
 

@@ -31,7 +31,7 @@ fn Tracer.picked_in(self, value: Value) -> Origin {
 // An object's order, whatever the values of its items depend on.
 fn Tracer.layout_of(self, id: Id) -> Order {
   var order = Order {}
-  if @kind(id) is :collection(:set) and not @entries(id).is_numbers() {
+  if @kind(id) is :collection(:set) and not @is_placed_alike(@entries(id)) {
     order = Order.of(:unstable(@maker(id)))
   }
 
@@ -194,7 +194,7 @@ fn Tracer.call_in_order(edit self, at: Site, callee: Value, arguments: Arguments
   if catalog.reads_late(name) { @note_empty_views(at, result, owner, arguments) }
   if catalog.makes_view(name) { result.order.add(Order.of(:view)) }
   if catalog.preallocates(name) { result.order.add(Order.of(:preallocated)) }
-  if @hides_address(name, arguments) { result.order.add(Order.of(:addressed)) }
+  if @hides_address(name, owner, arguments) { result.order.add(Order.of(:addressed)) }
   if is_unordered_by(name, arguments) { result.order.add(@new_disorder(at)) }
   @keep_draws(name, arguments, edit result)
   if not @has_disorder and not catalog.makes_order(name) { return result }
@@ -262,10 +262,17 @@ fn Tracer.order_result(edit self, call: ForeignCall, take result: Value) -> Valu
     :disorders => @ordered(at, result, @new_disorder(at).plus(order.sorted()))
     :makes_set => {
       parts = either_of([call.owner] + call.arguments.all())
-      @ordered(at, @ordered_set(at, result, @holds_numbers(parts)), order)
+      membership = @membership(parts)
+
+      // A union that's followed has its own members, even those that a paused function yielded.
+      is_followed = @is_hash_seed_fixed
+        and catalog.last_name(call.name) == "union"
+        and @collections_in(result).size == result.things.size
+      if is_followed and membership is :unsteady { return @ordered(at, result, order) }
+      @ordered(at, @ordered_set(at, result, membership), order)
     }
     :subtracts => {
-      left = @ordered_set(at, result, @holds_numbers(call.subject()))
+      left = @ordered_set(at, result, @membership(call.subject()))
       @ordered(at, left, @order_of(call.subject()).plus(order.sorted()))
     }
     :fills => {

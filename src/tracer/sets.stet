@@ -12,16 +12,47 @@ fn Tracer.members(self, id: Id) -> Value {
   if @kind(id) is :collection(:mapping) { @keys_of(id) } else { @entries(id) }
 }
 
+// Whether a set that's filled in a stable order puts these members in the same places in every run.
+fn Tracer.is_placed_alike(self, members: Value) -> Bool {
+  members.is_numbers()
+    or (@hashes_alike(members) and not @origin_of(members).marks.any(mark => mark is :entropy(_)))
+}
+
+// What's known of the members of a set that's about to be made.
+type Membership =
+  | numbers
+  | steady  // they're placed alike, as the hash seed is fixed
+  | unsteady
+
+fn Tracer.membership(self, parts: Value) -> Membership {
+  if @holds_numbers(parts) { return :numbers }
+  if @is_placed_alike(parts) { :steady } else { :unsteady }
+}
+
 // Gives an order to a set that's made from others. The tracer may have mixed in members that were
 // only subtracted, and may have taken it for a list, or for unknown data.
-fn Tracer.ordered_set(edit self, at: Site, take made: Value, is_numbers: Bool) -> Value {
-  if not is_numbers { return @ordered(at, made, @new_disorder(at)) }
+fn Tracer.ordered_set(edit self, at: Site, take made: Value, membership: Membership) -> Value {
+  if membership is :unsteady { return @ordered(at, made, @new_disorder(at)) }
   for id in @collections_in(made) {
     if id.is_older { continue }
-    @state.heap.revise(id, :any_item, @tick(), items => Value { ..items, is_number: true })
+    var items = @state.heap.read(id, :any_item)
+    if membership is :numbers {
+      items.is_number = true
+    } else {
+      items.things.retain(thing => @hashes_alike(Value.of(thing)))
+    }
+
+    @state.heap.revise(id, :any_item, @tick(), _ => items)
   }
 
   made
+}
+
+// What a set's items depend on besides their own sources. They may change from run to run with the
+// members' hashes.
+fn Tracer.order_doubt(self, set: Id) -> Origin {
+  is_sure = @is_hash_seed_fixed and @is_placed_alike(@entries(set))
+  if is_sure { Origin {} } else { Origin.of(:unknown("the order of a set")) }
 }
 
 fn is_set_operator(method: Text?) -> Bool {
@@ -72,11 +103,11 @@ fn Tracer.operate_in_order(
   }
 
   // An operator that works in place changes its left operand, so this is asked first.
-  is_numbers = @holds_numbers(parts)
+  membership = if makes_set { @membership(parts) } else { Membership.unsteady }
   var result = @operate(at, operator, values)
-  if makes_set { result = @ordered_set(at, result, is_numbers) }
+  if makes_set { result = @ordered_set(at, result, membership) }
   if operator is :in_place | :merging {
-    if makes_set and not is_numbers and order.is_stable() { order = @new_disorder(at) }
+    if makes_set and membership is :unsteady and order.is_stable() { order = @new_disorder(at) }
 
     // To add to an array or a number in place changes each of its items, whichever turn is first.
     @fill(
