@@ -1325,3 +1325,22 @@ test "setting the hash seed before importing random changes nothing" with scenar
     """
   expect_report("inside.py", script, 1, report)
 }
+
+test "with a fixed hash seed, a set of a listing is blamed on the listing" with scenarios {
+  script = `
+    import os, random
+    names = set(os.listdir("data"))
+    random.Random(1).choice(list(names))
+    `
+  report = """
+    The generator made at names.py:3
+      names.py:3  seed  random.Random(1)                      fixed at 1
+      names.py:3  draw  random.Random(1).choice(list(names))  NOT REPEATABLE
+
+    names.py:3: unstable order
+      `random.Random(1).choice(list(names))` depends on the order of `os.listdir('data')` at names.py:2, which can differ between runs unless it's sorted.
+
+    1 draw: 0 repeatable, 0 unknown, 1 not repeatable. 1 finding.
+    """
+  expect_fixed_report("names.py", script, 1, report)
+}

@@ -20,7 +20,9 @@ fn Tracer.fill(edit self, target: Value, order: Order = Order {}) {
   for id in Set.of(target.objects() + @blobs_in(target)) {
     if @kind(id) is not :collection(_) | :blob and not @has_foreign_base(id) { continue }
     @add_order(id, @order_of_turns(target, @state.heap.born(id)).plus(order))
-    if @kind(id) is not :collection(:set) { @add_order(id, @order_of_threads(id)) }
+    if @kind(id) is not :collection(:set) or @goes_by_filling(id) {
+      @add_order(id, @order_of_threads(id))
+    }
   }
 }
 

@@ -121,3 +121,63 @@ test "a seed may be made from a stable set's items" {
   expect_each("repeatable", draw, "s = set(words)\ns = \{1, 2}")
   expect verdict("s = set(agents) ;; {draw}") != "repeatable"
 }
+
+test "a set that's filled in an unstable order is unstable, unless that's sorted first" {
+  fillings = `
+    s = set(xs)
+    s = {x.lower() for x in xs}
+    s = frozenset([*xs, "a"])
+    s = set() ;; for x in xs: s.add(x)
+    s = set() ;; for x in xs: s = s | {x}
+    s = set(words) ;; for x in xs: s ^= {x}
+    s = set(words) ;; for x in xs: set.add(s, x)
+    s = set(words) ;; set.update(s, xs)
+    s = set(words) ;; list(map(s.add, xs))
+    s = set(words) & set(xs)
+    s = set(words) ;; s.intersection_update(xs)
+    s = set(words) ;; s.difference_update(xs[:3])
+    s = set(xs) - set(words)
+    s = b.keys() | xs
+    s = set().union(*[open(x) for x in xs])
+    `
+  source = each("os.listdir()", "[agent.name for agent in set(agents)]")
+  expect_each(
+    "unrepeatable",
+    pick,
+    fillings.lines().map(code => "xs = {source} ;; {code}").join("\n"),
+  )
+  expect_each(
+    "repeatable",
+    pick,
+    fillings.lines().map(code => "xs = sorted({source}) ;; {code}").join("\n"),
+  )
+}
+
+test "the order of what's taken out of a set doesn't matter" {
+  expect_each("repeatable", pick, `
+    s = set(words) - set(os.listdir())
+    s = set(words) ;; s.difference_update(os.listdir())
+    s = set(words) ;; for x in os.listdir(): s.discard(x)
+    `)
+}
+
+test "a set that threads fill is unstable" {
+  start = "import concurrent.futures, threading ;; pool = concurrent.futures.ThreadPoolExecutor() ;; s = set()"
+  filling = each(
+    "list(pool.map(lambda w: s.add(w), words))",
+    "list(pool.map(s.add, words))",
+    "with pool: [pool.submit(s.update, [w]) for w in words]",
+    "with pool: [pool.submit(str, w).add_done_callback(s.add) for w in words]",
+    "ts = [threading.Thread(target=s.add, args=[w]) for w in words] ;; for t in ts: t.start() ;; for t in ts: t.join()",
+  )
+  expect verdict("{start} ;; {filling} ;; {pick}") == "unrepeatable"
+  expect verdict("{start} ;; {filling} ;; s = sorted(s) ;; {pick}") == "repeatable"
+  expect verdict("{start} ;; s.update(pool.map(lambda w: w, words)) ;; {pick}") == "repeatable"
+}
+
+test "a set of numbers that's stable with any hash seed is stable with a fixed one" {
+  expect_each("repeatable", pick, `
+    s = set(range(9)) ;; s.intersection_update(map(len, os.listdir()))
+    s = {1} ;; import concurrent.futures as f ;; list(f.ThreadPoolExecutor().map(lambda n: s.add(n), range(9)))
+    `)
+}

@@ -205,6 +205,7 @@ fn Tracer.call_in_order(edit self, at: Site, callee: Value, arguments: Arguments
   for draw in draws { @note_turn_draw(draw, call.data()) }
   @apply_draws(call)
   @fill_by_workers(call)
+  if @is_hash_seed_fixed { @fill_sets_unseen(call) }
   @order_result(call, result)
 }
 

@@ -119,3 +119,33 @@ fn Tracer.operate_in_order(
 
   @ordered(at, result, order).influenced_by(tested)
 }
+
+// Whether this is a set that's stable only if it's filled in a stable order. Of two members that
+// collide, the first to come gets the place. A set of numbers is judged as it is with any hash
+// seed.
+fn Tracer.goes_by_filling(self, id: Id) -> Bool {
+  @is_hash_seed_fixed and @kind(id) is :collection(:set) and not @entries(id).is_numbers()
+}
+
+// Gives such a set the order in which a call that isn't followed changes it.
+fn Tracer.fill_sets_unseen(edit self, call: ForeignCall) {
+  method = catalog.last_name(call.name)
+  is_unbound = call.name.starts_with("builtins.set.") and catalog.ordering(method) is :fills
+  if is_unbound or method is "intersection_update" | "difference_update" {
+    target = call.subject()
+    sets = Value.objects_of(target.objects().filter(id => @goes_by_filling(id)))
+    given = if method == "add" { Order {} } else { @order_of(call.data()) }
+    @fill(
+      Value { ..target, things: sets.things },
+      if method == "difference_update" { given.sorted() } else { given },
+    )
+  }
+
+  // Whatever is handed a set's `add`, other than Python's own functions, may call it from threads.
+  if call.name.starts_with("builtins.") { return }
+  for thing in either_of(call.arguments.all()).things {
+    if thing is :member(id, "add" | "update") and @goes_by_filling(id) {
+      @add_order(id, @new_disorder(call.at))
+    }
+  }
+}
