@@ -85,6 +85,11 @@ def makes_initializer(decorator):
     return name.endswith("dataclass") and "init=False" not in keywords(decorator)
 
 
+def hashes_fields(decorator):
+    given = keywords(decorator)
+    return makes_initializer(decorator) and ("unsafe_hash=True" in given or "frozen=True" in given and "eq=False" not in given)
+
+
 def has(nodes, kind):
     return any(isinstance(part, kind) for node in nodes for part in ast.walk(node))
 
@@ -227,8 +232,8 @@ class Reducer:
         self.add_code("<module>", 1, [], self.block(tree.body), CodeKind.module)
         return self.codes, self.imports
 
-    def add_code(self, *fields, may_swallow=False):
-        self.codes.append(Code(*fields, may_swallow))
+    def add_code(self, *fields, may_swallow=False, hashes_fields=False):
+        self.codes.append(Code(*fields, may_swallow, hashes_fields))
         return len(self.codes) - 1
 
     def spot(self, node, text=""):
@@ -433,7 +438,8 @@ class Reducer:
         if any(makes_initializer(each) for each in node.decorator_list):
             body.insert(0, self.assign(Variable("__init__", Scope.enclosing(0)), NONE))  # It hides the bases'.
         self.blocks.pop()
-        code = self.add_code(node.name, node.lineno, fields, body, CodeKind.class_)
+        is_record = any(hashes_fields(each) for each in node.decorator_list)
+        code = self.add_code(node.name, node.lineno, fields, body, CodeKind.class_, hashes_fields=is_record)
         return Expression.class_(self.spot(node), code, bases)
 
     # Expressions

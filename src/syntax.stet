@@ -111,7 +111,8 @@ pub data Code {
   parameters: List<Parameter>,  // for a class, its annotated fields
   body: List<Statement>,
   kind: CodeKind,
-  may_swallow: Bool,  // it may stop an exception, as a `with`'s manager or as that one's __exit__
+  may_swallow: Bool,    // it may stop an exception, as a `with`'s manager or as that one's __exit__
+  hashes_fields: Bool,  // it's a dataclass whose hash is that of its fields
 }
 
 pub type CodeKind = module | class | function | generator | coroutine

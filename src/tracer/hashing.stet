@@ -25,25 +25,41 @@ fn Tracer.hash_of(self, value: Value) -> Value {
 // members. Data that can't be seen into is taken to be strings, numbers or tuples of them.
 fn Tracer.hashes_alike(self, value: Value) -> Bool {
   if not @is_hash_seed_fixed { return false }
-  var pending = [value].map(own => copy own), seen = Set<Id>()
-  while pending.pop() is some(next) {
-    if next.order.has(:addressed) or next.things.any(thing => @is_hashed_by_address(thing)) {
-      return false
-    }
+  parts = @hashed_parts(value)
+  not parts.order.has(:addressed) and not parts.things.any(thing => @is_hashed_by_address(thing))
+}
 
-    for id in next.objects() {
-      if @kind(id) is not :blob and seen.add(id) { pending.push(@members(id)) }
-    }
+// A value, with its members and theirs.
+fn Tracer.hashed_parts(self, value: Value) -> Value {
+  var parts = copy value, pending = value.objects(), seen = Set<Id>()
+  while pending.pop() is some(id) {
+    if not @has_hashed_members(id) or not seen.add(id) { continue }
+    members = @members(id)
+    parts.add(members)
+    pending.append(members.objects())
   }
 
-  true
+  parts
+}
+
+// A NamedTuple and a frozen dataclass are hashed as tuples are.
+fn Tracer.has_hashed_members(self, id: Id) -> Bool {
+  if @kind(id) is not :instance { return @kind(id) is :collection(_) | :iterator }
+  classes = @classes_of(id)
+  not classes.is_empty()
+    and @special(id, "__hash__").things == [:absent]
+    and is_filled_by_library(@special(id, "__init__"))
+    and classes.all(class => @ancestors(class).any(ancestor => match ancestor {
+      :object(owner) => @kind(owner) is :class(code) and @code(code).hashes_fields
+      else => ancestor is :library("typing.NamedTuple")
+    }))
 }
 
 fn Tracer.is_hashed_by_address(self, thing: Thing) -> Bool {
   match thing {
     :constant(constant) => constant is :nothing | :other("Ellipsis")
     :library(name) => catalog.is_hashed_by_address(name)
-    :object(id) => @kind(id) is not :collection(_) | :iterator | :blob
+    :object(id) => @kind(id) is not :blob and not @has_hashed_members(id)
     :method(_, _) | :member(_, _) => true
     :plain | :unknown | :absent | :part(_) | :member_of_data(_) | :member_of_unknown(_) => false
   }

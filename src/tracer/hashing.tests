@@ -94,6 +94,33 @@ test "a set is stable just if no member is hashed by its address" {
   expect_each("unrepeatable", last, addressed_values)
 }
 
+test "a NamedTuple and a frozen dataclass are as stable as their fields" {
+  class = each(
+    "from typing import NamedTuple ;; class P(NamedTuple):",
+    "from dataclasses import dataclass ;; @dataclass(frozen=True) ;; class P:",
+    "import dataclasses ;; @dataclasses.dataclass(unsafe_hash=True) ;; class P:",
+  )
+  record = "{class} ;;  a: str ;;  b: str = None"
+  expect verdict("{record} ;; s = \{P(w, (w, 1)) for w in words} ;; {pick}") == "repeatable"
+  expect_each(
+    "unrepeatable",
+    "list(s)[int(random.random() * 2)]",
+    `
+      s = {P(w) for w in words}
+      s = {P(w, Agent()) for w in words}
+      s = {P(w, time.time()) for w in words}
+       def __hash__(self): return id(self) ;; s = {P(w, w) for w in words}
+      `.lines()
+      .map(code => "{record} ;; {code}")
+      .join("\n"),
+  )
+}
+
+test "a dataclass that isn't compared by its fields is hashed by its address" {
+  class = "import dataclasses ;; @dataclasses.dataclass(frozen=True, eq=False) ;; class P: a: str"
+  expect verdict("{class} ;; s = \{P(w) for w in words} ;; {pick}") == "unrepeatable"
+}
+
 test "only a set's own members count" {
   expect_each("repeatable", pick, `
     s = set(words) - {None}

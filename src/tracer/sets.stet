@@ -14,8 +14,9 @@ fn Tracer.members(self, id: Id) -> Value {
 
 // Whether a set that's filled in a stable order puts these members in the same places in every run.
 fn Tracer.is_placed_alike(self, members: Value) -> Bool {
-  members.is_numbers()
-    or (@hashes_alike(members) and not @origin_of(members).marks.any(mark => mark is :entropy(_)))
+  if members.is_numbers() { return true }
+  @hashes_alike(members)
+    and not @origin_of(@hashed_parts(members)).marks.any(mark => mark is :entropy(_))
 }
 
 // What's known of the members of a set that's about to be made.
