@@ -4,14 +4,14 @@ import os
 import subprocess
 
 
-def trace(script):
+def trace(script, *options):
     with open("script.py", "w") as out:
         out.write(script)
-    return subprocess.run([os.environ["PROGRAM"], "script.py"], capture_output=True, text=True)
+    return subprocess.run([os.environ["PROGRAM"], "script.py", *options], capture_output=True, text=True)
 
 
-def expect(script, code, ending):
-    result = trace(script)
+def expect(script, code, ending, *options):
+    result = trace(script, *options)
     output = result.stdout or result.stderr
     assert result.returncode == code and output.endswith(ending + "\n"), (result.returncode, output[-400:])
 
@@ -149,6 +149,25 @@ study{0}(random.Random({0}))
 expect(
     "import itertools, random, time\nrandom.seed(1)" + "".join(study.format(n, "n, " * 31) for n in range(500)),
     1, "2,000 draws: 1,000 repeatable, 0 unknown, 1,000 not repeatable. 1,000 findings.",
+)
+
+# 6,000 lines: 500 studies with a fixed hash seed, each with sets of words, of nested tuples, of objects and of a listing.
+study = """
+def study{0}(rng):
+    words = set(open("{0}").read().split()) - {{None}}
+    pairs = set()
+    for word in words:
+        pairs |= {{(word, {1}word{2})}}
+    rng.shuffle(list(pairs))
+    for pair in pairs:
+        random.Random(hash(pair)).random()
+    rng.choice(list({{Agent() for word in words}}))
+    rng.choice(list(words.union(os.listdir("{0}"))))
+study{0}(random.Random({0}))
+"""
+expect(
+    "import os, random\nclass Agent: pass" + "".join(study.format(n, "(1, " * 9, ")" * 9) for n in range(500)),
+    1, "2,000 draws: 1,000 repeatable, 0 unknown, 1,000 not repeatable. 1,000 findings.", "--fixed-hash-seed",
 )
 
 # Calls that go deeper than Python allows, each inside several blocks.
