@@ -208,3 +208,9 @@ test "a set of numbers that's stable with any hash seed is stable with a fixed o
     s = {1} ;; import concurrent.futures as f ;; list(f.ThreadPoolExecutor().map(lambda n: s.add(n), range(9)))
     `)
 }
+
+test "a set doesn't hide the listing that its numbers are dealt out to" {
+  dealing = "list(zip(os.listdir(), set([random.random() for w in words])))"
+  expect verdict(dealing) == "unrepeatable"
+  expect verdict(dealing.replace("os.listdir()", "sorted(os.listdir())")) == "repeatable"
+}
