@@ -5,6 +5,9 @@
   `Random(hash(f))` comes from an address, and `Random(hash(open(name).read()))` from the hash seed. Both are called
   repeatable, against rule 1, and stay so because answers without `--fixed-hash-seed` mustn't change. The option
   makes the second one true, but not the first.
+- **May `--fixed-hash-seed` find a listing that a set was hiding?** In `zip(os.listdir(), set(draws))`, the listing
+  decides which file gets which number. Without the option that's missed, and the draws are called repeatable. With it
+  the set is judged as a list would be, so they aren't. Rules 9 and 14 clash there, and 9 is kept.
 
 ## Rules that must always hold
 1. A draw is called repeatable only if its generator is seeded from fixed or user-supplied values
@@ -32,7 +35,8 @@
 13. A loop is left to chance if chance decides how often its function yields, also through `list(g())` or `[*g()]`.
     The program doesn't keep this rule yet, and README.md lists that as a known bug.
 14. With `--fixed-hash-seed`, nothing is blamed on the hash seed, and a draw that's repeatable without the option
-    still is. Nothing else turns it on, such as `PYTHONHASHSEED` in the script or where the command runs.
+    still is, unless a set's items are matched to another unstable order, or index it, so that rule 9 applies.
+    Nothing else turns the option on, such as `PYTHONHASHSEED` in the script or where the command runs.
 
 ## Other rules that a user would notice
 - If loops around a seed have the word "trial" in their header, those count the trials. Otherwise any
@@ -62,8 +66,9 @@
 - With `--fixed-hash-seed`, a set of strings, numbers, or tuples or frozensets of them is stable too. It's still
   unstable if it's filled in an unstable order or by threads, since that decides where members that collide go, and
   the finding then names that order. So it is if a member may be hashed by its address, or comes from the clock or the like.
-- With that option, `hash()` has its argument's sources and turns, and so do the items of a stable set. A `hash()` that
-  may come from an address is unknown. None is hashed by its address, as it is before Python 3.12.
+- With that option, `hash()` has its argument's sources and turns, and a stable set's items have their own. A `hash()` that
+  may come from an address is unknown. A set of numbers that's stable without the option is stable with it, even if
+  threads fill it. A set whose `add` or `update` is handed to a library is taken to be filled by threads.
 - An unstable order spoils a draw that picks from it, shuffles it, splits it or takes its weights from it, and
   one whose result indexes it. The generator's later draws are judged as before.
 - It also spoils a draw in a loop over it, and the generator's later ones until that's seeded again, unless
