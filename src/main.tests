@@ -1344,3 +1344,47 @@ test "with a fixed hash seed, a set of a listing is blamed on the listing" with 
     """
   expect_fixed_report("names.py", script, 1, report)
 }
+
+test "an option that's left out isn't a seed for a library" with scenarios {
+  script = `
+    import argparse
+    import networkx as nx
+    p = argparse.ArgumentParser()
+    p.add_argument("--seed", type=int)
+    args = p.parse_args()
+    graph = nx.gnp_random_graph(9, 0.5, seed=args.seed)
+    print(graph.edges)
+    `
+  report = """
+    The generator made at s.py:6
+      s.py:6  seed  nx.gnp_random_graph(9, 0.5, seed=args.seed)  from --seed and the operating system when the seed is None
+      s.py:6  draw  nx.gnp_random_graph(9, 0.5, seed=args.seed)  NOT REPEATABLE
+
+    s.py:6: unrepeatable seed
+      `nx.gnp_random_graph(9, 0.5, seed=args.seed)` is seeded at s.py:6 from the operating system when the seed is None.
+
+    1 draw: 0 repeatable, 0 unknown, 1 not repeatable. 1 finding.
+    """
+  expect_report("s.py", script, 1, report)
+}
+
+test "a None that the script writes itself leaves a library's seed as it was" with scenarios {
+  script = `
+    import argparse
+    import gymnasium as gym
+    p = argparse.ArgumentParser()
+    p.add_argument("--seed", type=int, default=0)
+    args = p.parse_args()
+    env = gym.make("CartPole-v1")
+    for episode in range(3):
+        env.reset(seed=args.seed if episode == 0 else None)
+    `
+  report = """
+    The generator made at s.py:8
+      s.py:8  seed  env.reset(seed=args.seed if episode == 0 else...  from --seed; changes with the loop at s.py:7
+      s.py:8  draw  env.reset(seed=args.seed if episode == 0 else...  repeatable, seeded at s.py:8
+
+    1 draw: 1 repeatable, 0 unknown, 0 not repeatable. 0 findings.
+    """
+  expect_report("s.py", script, 0, report)
+}
