@@ -9,6 +9,9 @@
   decides which file gets which number. Without the option that's missed, and the draws are called repeatable. With it
   the set is judged as a list would be, so they aren't. Rules 9 and 14 clash there, and 9 is kept.
 
+- **Is `seed=None if args.seed is None else args.seed + trial` a seed that I left out?** Given to a library, it makes
+  runs differ when there's no `--seed`. But I write that None myself, so it's judged as it was, and called repeatable.
+
 ## Rules that must always hold
 1. A draw is called repeatable only if its generator is seeded from fixed or user-supplied values
    on every path.
@@ -37,6 +40,7 @@
 14. With `--fixed-hash-seed`, nothing is blamed on the hash seed, and a draw that's repeatable without the option
     still is, unless a set's items are matched to another unstable order, or index it, so that rule 9 applies.
     Nothing else turns the option on, such as `PYTHONHASHSEED` in the script or where the command runs.
+15. A draw is never called repeatable if its seed may be a setting that I left out.
 
 ## Other rules that a user would notice
 - If loops around a seed have the word "trial" in their header, those count the trials. Otherwise any
@@ -44,6 +48,9 @@
 - An option that may be left out is a user-supplied seed only if its default is a seed too. `--seed`
   with no default is None on one path, and None seeds from the operating system. In a loop, such a seed
   is reported as repeating too, for the runs in which it isn't None.
+- That holds of a seed that's passed to a library too. A setting may be left out if it's an option, a `.get`, a `pop`
+  or a `getattr` that falls back on None, even a written one, or an argument that `fire` or `**settings` may not pass.
+  Any other None that I write seeds nothing there. With `random_state`, an unseeded NumPy is still "never seeded".
 - What my script passes to `parse_args`, or puts in `sys.argv`, may set any option. But in a written-out
   list that's passed, a word that follows an option's long flag sets that one alone.
 - The command line, the environment, `input()` and the contents of files are user-supplied. A `.get`

@@ -354,10 +354,10 @@ fn Tracer.is_data(self, value: Value) -> Bool {
 }
 
 fn Tracer.write(edit self, id: Id, key: Key, take value: Value, is_certain: Bool = true) {
-  Value { things, origin, stamp, order, is_number } = value
-  var current = Value { things, origin: origin.within(@open_loops()), stamp, order, is_number }
+  var current = value
+  current.origin = current.origin.within(@open_loops())
   is_once = key is :name(_) and is_certain and not id.is_older and @loops.is_empty()
-  if is_once and stamp is none and @is_data(current) { current.stamp = @tick() }
+  if is_once and current.stamp is none and @is_data(current) { current.stamp = @tick() }
   if @hindsight.has_workers {
     @note_write(id, key)
     if key is not :size { current.origin.add(@race_in_thread(id, key)) }

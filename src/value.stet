@@ -23,8 +23,9 @@ pub data Value {
   origin: Origin = Origin {},
   // Set if this is surely the data that one assignment stored, outside any loop. Each has its own.
   stamp: Size? = none,
-  order: Order = Order {},  // besides what its objects have in the heap
-  is_number: Bool = false,  // it's seen to be a number that's written out or comes from `range`
+  order: Order = Order {},    // besides what its objects have in the heap
+  is_number: Bool = false,    // it's seen to be a number that's written out or comes from `range`
+  is_left_out: Bool = false,  // its None, if it has one, may be that of a setting that wasn't given
 }
 
 // Past this many, constants are kept as plain data, so that a long table stays cheap.
@@ -76,6 +77,7 @@ pub fn Value.covers(self, other: Value) -> Bool {
     and (@stamp is none or @stamp == other.stamp)
     and @order.covers(other.order)
     and (not @is_number or other.is_numbers())
+    and (@may_be_left_out() or not other.may_be_left_out())
 }
 
 fn Value.is_unset(self) -> Bool { @things is [] | [:absent] }
@@ -90,6 +92,7 @@ pub fn Value.add(edit self, other: Value) {
   }
 
   if not other.is_unset() { @is_number = other.is_number and @is_numbers() }
+  @is_left_out = @may_be_left_out() or other.may_be_left_out()
   @origin.add(other.origin)
   if not (@order.tags.is_empty() and other.order.tags.is_empty()) {
     if @is_unset() or other.is_unset() { @order.add(other.order) } else { @order.join(other.order) }
@@ -134,6 +137,22 @@ pub fn Value.text(self) -> Text? {
 
 pub fn Value.may_be_none(self) -> Bool { @things.has(:constant(:nothing)) }
 pub fn Value.may_be_absent(self) -> Bool { @things.has(:absent) }
+pub fn Value.may_be_left_out(self) -> Bool { @is_left_out and @may_be_none() }
+
+// What a setting falls back on if it isn't given.
+pub fn Value.as_fallback(take self) -> Value { Value { ..self, is_left_out: true } }
+
+pub fn Value.as_default_for(take self, argument: Value) -> Value {
+  if argument.may_be_withheld() { @as_fallback() } else { self }
+}
+
+// Whether the user decides if this argument is passed, as by `**settings`. A script that passes one
+// on only some turns decides that itself.
+pub fn Value.may_be_withheld(self) -> Bool {
+  @may_be_absent()
+    and @origin.marks.any(mark => mark is :option(_) | :file(_))
+    and (@origin.turns().marks.is_empty() or @things.any(thing => thing is :part(_)))
+}
 
 pub fn Value.without(take self, unwanted: Thing) -> Value {
   var rest = self
@@ -165,7 +184,11 @@ pub fn Value.present(take self) -> Value {
   var rest = @without(:absent)
   if rest.origin.has_race() { return rest.raced() }
   if rest.things is [] | [:constant(_)] {
-    return Value { things: take rest.things, is_number: rest.is_number }
+    return Value {
+      things: take rest.things,
+      is_number: rest.is_number,
+      is_left_out: rest.is_left_out,
+    }
   }
 
   if rest.stamp is not none { rest.origin = rest.origin.within([]) }

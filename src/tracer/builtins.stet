@@ -275,5 +275,5 @@ fn Tracer.call_collection(edit self, at: Site, id: Id, name: Str, arguments: Arg
 
 fn Tracer.entry_or(self, id: Id, key: Value, fallback: Value) -> Value {
   found = @entry(id, key)
-  if found.may_be_absent() { found.plus(fallback).present() } else { found.present() }
+  if found.may_be_absent() { found.plus(fallback.as_fallback()).present() } else { found.present() }
 }

@@ -91,7 +91,7 @@ fn Tracer.bind_member(self, receiver: Id, member: Value, edit lookup: Lookup) {
   lookup.found.order.add(member.order)
   for thing in member.without(:absent).things {
     :object(id) = thing else {
-      lookup.found.add(Value.of(thing))
+      lookup.found.add(Value { ..Value.of(thing), is_left_out: member.is_left_out })
       continue
     }
 
@@ -285,7 +285,11 @@ fn Tracer.fill_fields(edit self, at: Site, id: Id, arguments: Arguments) {
       default = @inherited(id, name)
       is_factory = default.objects().any(each_one => @kind(each_one) is :wrapper(:factory))
       lookup.found = lookup.found.without(:absent)
-      if is_factory { lookup.calls = @field(default, :wrapped) } else { lookup.found.add(default) }
+      if is_factory {
+        lookup.calls = @field(default, :wrapped)
+      } else {
+        lookup.found.add(default.as_default_for(given))
+      }
     }
 
     @write(id, :name(name), @settle(@below(at, :role(name)), lookup, Arguments {}))
@@ -420,7 +424,7 @@ fn Tracer.get_by_name(edit self, at: Site, owner: Value, name: Value, default: V
     })
 
     found = if is_unset { Value {} } else { tracer.attribute(at, owner, text, false) }
-    tracer.or_unknown(if is_set { found } else { found.plus(default) }, ".{text}")
+    tracer.or_unknown(if is_set { found } else { found.plus(default.as_fallback()) }, ".{text}")
   })
 }
 

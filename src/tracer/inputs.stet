@@ -37,8 +37,8 @@ fn Tracer.set_in_blobs(edit self, owner: Value, key: Value, value: Value) {
 fn missed(method: Str, arguments: Arguments) -> Value {
   fallback = arguments.named.get("fallback") else arguments.get(1, ["default"])
   match method {
-    "get" | "setdefault" | "getint" | "getfloat" | "getboolean" => fallback.or_none()
-    "pop" => fallback.without(:absent)
+    "get" | "setdefault" | "getint" | "getfloat" | "getboolean" => fallback.or_none().as_fallback()
+    "pop" => fallback.without(:absent).as_fallback()
     "match" | "fullmatch" | "search" => Value.nothing()
     else => Value {}
   }
@@ -130,12 +130,14 @@ fn Tracer.add_option(edit self, parser: Id, arguments: Arguments, at: Site) {
   }
 
   if action == "store_const" or (count.text() == "?" and bare is none) {
-    given.add(arguments.get(none, ["const"]).or_none())
+    given.add(arguments.get(none, ["const"]).or_none().as_fallback())
   }
 
+  is_first = @read(parser, :name(name)).things == [:absent]
   @write(parser, :name(name), given, is_certain: false)
-  is_required = arguments.get(none, ["required"]).constant() is some(:truth(true))
-    or (not long.starts_with("-") and count.text() != "?")
+  required = arguments.get(none, ["required"]).constant()
+  is_required = required is some(:truth(true))
+    or (not long.starts_with("-") and count.text() != "?" and required is not some(:truth(false)))
   default = arguments.get(none, ["default"])
   if is_required
       or (default.things == [:absent]
@@ -143,7 +145,8 @@ fn Tracer.add_option(edit self, parser: Id, arguments: Arguments, at: Site) {
     return
   }
 
-  @write(parser, :default(name), default.or_none())
+  // Of several options with one name, argparse takes the first one's default.
+  @write(parser, :default(name), default.or_none(), is_certain: is_first)
 }
 
 // A word of the command line, after the function of the user's that's given as its `type`.
@@ -162,7 +165,7 @@ fn Tracer.options(self, parser: Id) -> Map<Text, Value> {
       if key is :name(name) | :default(name) {
         edit value =
           options.get_or_insert(name, if done == 0 { Value {} } else { Value.of(:absent) })
-        value.add(@read(id, key).plus(@read(id, :any_key)).without(:absent))
+        value.add(@read(id, key).plus(@read(id, :any_key)).without(:absent).as_fallback())
       }
     }
 

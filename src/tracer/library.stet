@@ -85,7 +85,15 @@ fn Tracer.call_library(edit self, at: Site, name: Str, arguments: Arguments) -> 
       for id in @generators_in(either_of(arguments.all())) { @interfere(at, :own(id), code) }
       @unknown(@trace.places[at].text)
     }
-    :draws(library) => @draw(at, @shared(library), catalog.last_name(name), arguments)
+    :draws(library) => {
+      // TensorFlow's draws take a seed of their own.
+      if not left_out_seeds(arguments).things.is_empty() {
+        unseeded = Map.of_pairs([(Text("seed"), Value.nothing().as_fallback())])
+        _ = @draw_for_library(at, Arguments { named: unseeded }, none)
+      }
+
+      @draw(at, @shared(library), catalog.last_name(name), arguments)
+    }
     :draws_from_system => @draw(at, :system, "", arguments)
     :saves_state(library) => @peek(at, @shared(library))
     :makes_seed => @blob(at, @seed_origin(arguments.seed()).plus(@origin_of_all(arguments)))

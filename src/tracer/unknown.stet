@@ -13,16 +13,21 @@ fn Tracer.draw_for_library(edit self, at: Site, arguments: Arguments, default: S
 
   keyword = seed_keywords.first_where(name => arguments.named.has(name))
   if keyword is some(name) { sources.add(arguments.named[name]) }
+  left_out = left_out_seeds(arguments)
+  sources.add(left_out)
   if sources.things.is_empty() { sources = Value.nothing() }
 
   // By scikit-learn's convention, random_state=None means NumPy's shared generator.
   fallback = if keyword == "random_state" { default else Stream.shared(:numpy) } else { default }
-  number = Value {
+  var number = Value {
     ..sources,
     things: sources.things.filter(
       thing => @as_stream(thing) is none and thing is not :absent | :constant(:nothing)
     ),
   }
+
+  // The script's own None may mean "go on as you were", but a setting's means that there's no seed.
+  if not left_out.things.is_empty() { number.add(Value.nothing()) }
 
   var streams = sources.things.filter_map(thing => @as_stream(thing))
   if (sources.may_be_none() or sources.may_be_absent()) and fallback is some(stream) {
@@ -38,6 +43,15 @@ fn Tracer.draw_for_library(edit self, at: Site, arguments: Arguments, default: S
   if not streams.is_empty() { @arrays[at] = default == Stream.shared(:torch) }
   for stream in streams { @record(at, :draw, stream, :draw(stream, at)) }
   if streams.is_empty() { Origin {} } else { Origin.of(:draw(at)) }
+}
+
+// The seeds among a library's arguments that the user may not have given.
+fn left_out_seeds(arguments: Arguments) -> Value {
+  seeds = seed_keywords.filter_map(name => copy arguments.named.get(name))
+  is_all_named = arguments.more_named.things.is_empty()
+  either_of(
+    seeds.filter(seed => seed.may_be_left_out() or (is_all_named and seed.may_be_withheld()))
+  )
 }
 
 // A library's random module can be passed in place of a generator.
