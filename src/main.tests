@@ -1388,3 +1388,46 @@ test "a None that the script writes itself leaves a library's seed as it was" wi
     """
   expect_report("s.py", script, 0, report)
 }
+
+test "trials that merge one file's settings with their number repeat" with scenarios {
+  script = `
+    import json, random
+    base = json.load(open("c.json"))
+    for trial in range(3):
+        config = {**base, "trial": trial}
+        rng = random.Random(config["seed"])
+        print(rng.random())
+    `
+  report = """
+    The generator made at s.py:5
+      s.py:5  seed  random.Random(config['seed'])  from a file; the same whenever it's reached
+      s.py:6  draw  rng.random()                   repeatable, seeded at s.py:5
+
+    s.py:5: same seed in a loop
+      `random.Random(config['seed'])` uses the same seed on every turn of `for trial in range(3)` at s.py:3, so the turns draw the same numbers. Seed once before the loop, or put the trial number in the seed.
+
+    1 draw: 1 repeatable, 0 unknown, 0 not repeatable. 1 finding.
+    """
+  expect_report("s.py", script, 1, report)
+}
+
+test "trials that each read their seed from one file may or may not repeat" with scenarios {
+  script = `
+    import json, random
+    for trial in range(3):
+        config = json.load(open("c.json"))
+        rng = random.Random(config["seed"])
+        print(rng.random())
+    `
+  report = """
+    The generator made at s.py:4
+      s.py:4  seed  random.Random(config['seed'])  from a file; may change with the loop at s.py:2
+      s.py:5  draw  rng.random()                   repeatable, seeded at s.py:4
+
+    s.py:4: can't tell
+      `random.Random(config['seed'])` takes its seed from a file that's read again during `for trial in range(3)` at s.py:2, so the turns draw the same numbers unless the file is rewritten. Seed once before the loop, or put the trial number in the seed.
+
+    1 draw: 1 repeatable, 0 unknown, 0 not repeatable. 1 finding.
+    """
+  expect_report("s.py", script, 1, report)
+}
