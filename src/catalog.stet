@@ -544,6 +544,9 @@ pub fn is_made_by(class: Str, maker: Str) -> Bool? {
 // Whether a function that computes gives something that can't be changed, such as a number.
 pub fn gives_scalar(name: Str) -> Bool { name.cut('.').0 is "builtins" | "math" | "zlib" | "os" }
 
+// Whether it gives an iterator, whose items may be the pairs of a dict.
+pub fn gives_reader(name: Str) -> Bool { name is "csv.reader" | "numpy.ndenumerate" }
+
 const builtins = words(`
   range len list tuple set frozenset dict sorted reversed enumerate zip iter next map filter min max
   hash id print input open exec eval exit quit super property staticmethod classmethod vars getattr setattr

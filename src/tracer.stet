@@ -141,6 +141,7 @@ type Tracer {
   yield_counts: Map<Site, Origin> = Map(),  // what decides how often each one yields
   outcomes: Set<(Site, Bool)> = Set(),  // the ways that the tests inside paused functions have gone
 
+  readers: Set<Site> = Set(),           // the blobs that are used up as they're read
   coroutines: Map<Site, Bool> = Map(),  // whether any from each site has been run
 
   // What's known about unstable orders. They aren't followed until there may be one.

@@ -52,6 +52,10 @@ SAME, UNSURE = ["same seed in a loop"], ["can't tell"]
 def cases():
     """Yields what's done once, what each trial does, and the findings if the trials turn out alike."""
     for load, merge, key in itertools.product(LOADS, MERGES, ["trial", "seed"]):
+        # A store into one section of a file's settings is taken to change all that's in the file.
+        is_section = load.endswith('["run"]') or "csv" in load
+        if is_section and key == "trial" and ("deepcopy" in merge or merge.startswith("base[")):
+            continue
         yield load, merge.replace("KEY", key), SAME
         yield "", f"{load} ;; {merge.replace('KEY', key)}", UNSURE
     for other in OTHERS:

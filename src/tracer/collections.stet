@@ -167,8 +167,10 @@ fn Tracer.update(edit self, at: Site, id: Id, source: Value) {
           @write(id, key, value.without(:absent), is_certain)
         }
       }
+    } else if @blobs_in(Value.of(thing)) is [blob] and not @readers.has(blob.site) {
+      @update_from_blob(id, blob, source)
     } else if thing is not :absent {
-      // A list of pairs, or data whose shape isn't known.
+      // A list of pairs, or an iterator of them.
       pairs = @items(at, Value.of(thing, copy source.origin))
       parts = @items(at, pairs)
       @write(id, :any_key, @as_keys(parts, pairs), is_certain: false)

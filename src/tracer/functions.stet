@@ -80,7 +80,8 @@ fn Tracer.bind(edit self, at: Site, code: Code, function: Value, arguments: Argu
     if value.may_be_absent() {
       option = @field(function, :option(name))
       value = if option.may_be_absent() {
-        value.plus(option).plus(@field(function, :default(name)).as_default_for(value))
+        default = @field(function, :default(name)).as_default_for(value)
+        value.plus(option).plus(default)
       } else {
         option
       }

@@ -70,6 +70,25 @@ fn Tracer.update_blob(edit self, at: Site, id: Id, arguments: Arguments) {
   }
 }
 
+// Copies settings into a dict, which doesn't use them up. What the script has stored in them under
+// a name keeps that name, and anything else may be one of their pairs.
+fn Tracer.update_from_blob(edit self, id: Id, blob: Id, source: Value) {
+  choice = @order_of(source).contents().plus(source.origin)
+  var rest = Value.of(:part(blob), @read(blob, :wrapped).origin.plus(choice))
+  for key in @entry_keys(blob) {
+    value = @read(blob, key).without(:absent).influenced_by(choice)
+    if key is :name(_) {
+      @write(id, key, value, is_certain: false)
+    } else {
+      rest.add(value.plus(Value { origin: @origin_of(value) }))
+      for pair in @collections_in(value) { rest.add(@entries(pair)) }
+    }
+  }
+
+  @write(id, :any_key, copy rest, is_certain: false)
+  @add_items(id, rest)
+}
+
 // A method of some data with this origin.
 fn Tracer.call_data(edit self, at: Site, origin: Origin, name: Str, arguments: Arguments) -> Value {
   if catalog.tells_time(name) { return @read_outside(at, catalog.clock, arguments) }

@@ -108,7 +108,9 @@ fn Tracer.call_library(edit self, at: Site, name: Str, arguments: Arguments) -> 
       called = @call_back_all(at, arguments)
       origin = @origin_of_all(drained).plus(@origin_of(called))
       if catalog.gives_scalar(name) { return Value.of(:plain, origin) }
-      @blob(at, origin).plus(missed(name.strip_prefix("re.") else "", arguments))
+      result = @blob(at, origin)
+      if catalog.gives_reader(name) { @readers.add(result.objects()[0].site) }
+      result.plus(missed(name.strip_prefix("re.") else "", arguments))
     }
     :exits => {
       @throw()
