@@ -105,6 +105,10 @@
 - A scikit-learn model draws where it's made, and not at `fit`.
 - A list's entries are known to be one seed if they're all one constant, or all one value that was set
   outside any loop, such as `args.seed`. Otherwise a seed that's taken from it "changes with the loop".
+- Settings from a file are the same on each turn after `{**base}`, `dict(base)`, `base | other` or `update`.
+- A file that each turn opens again, by a name that doesn't change, may have been rewritten. A seed that nothing else
+  changes then gets "can't tell" where a fixed one would get "same seed in a loop", even under a test that the file
+  decides. The map says that it "may change", and its draws are still repeatable. A fixed seed under such a test isn't reported.
 - A seeding that only some turns reach, as under `if trial == 0`, isn't reported as repeating. Nor are
   two calls with one seed outside a loop. The tasks of `map` and of a pool are turns of a loop.
 - Library code is taken to draw from a generator or a seed that it's given, to call the functions that

@@ -144,6 +144,7 @@ const clocks = words(`
   `)
 
 pub const clock = Mark.entropy("the clock")
+pub const file = Mark.file("a file")
 
 // Whether a function or a method of this name reads the clock, whichever library it's from.
 pub fn tells_time(name: Str) -> Bool { last_name(name) is "now" | "utcnow" | "today" }
@@ -211,6 +212,9 @@ const late_readers =
 pub fn reads_late(name: Str) -> Bool { late_readers.has(last_name(name)) }
 
 pub fn is_reading_method(name: Str) -> Bool { reading_methods.has(name) }
+
+// Whether a path's method reads its file from the start.
+pub fn opens_file(method: Str) -> Bool { method is "open" | "read_text" | "read_bytes" }
 
 // Everything in these is taken to be a function of its arguments, unless it's listed above.
 const pure_modules = words(
@@ -294,7 +298,7 @@ pub fn role(name: Str) -> Role {
   if other_entropy.has(name) { return :reads(:entropy(shown(name))) }
   if name is "numpy.empty" | "numpy.empty_like" | "numpy.datetime64" { return :unknown }
   if machine_questions.has(name) { return :reads(:machine(shown(name))) }
-  if file_readers.has(name) or name.starts_with("pandas.read_") { return :reads(:file("a file")) }
+  if file_readers.has(name) or name.starts_with("pandas.read_") { return :reads(file) }
   if name == "builtins.input" { return :reads(:option("input()")) }
   if pure_path_functions.has(name) or name.starts_with("builtins.int.") { return :computes }
   if name.starts_with("secrets.") {

@@ -133,7 +133,7 @@ fn Copies.change(self, trace: Trace, past: Past, site: Site) -> Change {
       }
     }
 
-    if not origin.changes_with(around.site) and @may_move(trace, past, copying, around.site) {
+    if not origin.marks.has(:turn(around.site)) and @may_move(trace, past, copying, around.site) {
       origin.add(Origin.of(:turn(around.site)))
     }
   }

@@ -33,7 +33,7 @@ pub fn source(trace: Trace, mark: Mark) -> Text? {
     :unknown(code) => "{shortened(code)}, which can't be followed"
     :race(_) => "the order in which the workers run, which can't be followed"
     :draw(site) => "the generator used at {trace.location(site)}"
-    :turn(_) | :order(_) => none
+    :turn(_) | :reread(_) | :order(_) => none
   }
 }
 
@@ -160,6 +160,16 @@ pub fn of_repeat(trace: Trace, repeat: Repeat) -> Finding {
   message = "{fact}, so the turns draw the same numbers. Seed once before the loop, or put the "
     + "trial number in the seed."
   Finding { site: repeat.seeding, kind: :repeated_seed, message, loop_site: repeat.loop_site }
+}
+
+pub fn of_reread(trace: Trace, repeat: Repeat) -> Finding {
+  claim result.kind is :unknown_seed
+
+  message = "{quoted(trace, repeat.seeding)} takes its seed from a file that's read again during "
+    + "{quoted(trace, repeat.loop_site)} at {trace.location(repeat.loop_site)}, so the turns draw the "
+    + "same numbers unless the file is rewritten. Seed once before the loop, or put the trial number "
+    + "in the seed."
+  Finding { site: repeat.seeding, kind: :unknown_seed, message }
 }
 
 pub fn of_repeated_copy(trace: Trace, repeat: Repeat) -> Finding {

@@ -45,7 +45,8 @@ pub spec fn is_path(steps: [Step], path: [Size]) -> Bool {
 // Whether a value is made only of fixed values, what the user supplied, and repeatable draws.
 pub spec fn is_steady(source: Origin, doubted: Set<Site>) -> Bool {
   every mark in source.marks {
-    mark is :option(_) | :file(_) | :turn(_) or (mark is :draw(site) and not doubted.has(site))
+    mark is :option(_) | :file(_) | :turn(_) | :reread(_)
+      or (mark is :draw(site) and not doubted.has(site))
   }
 }
 
@@ -87,7 +88,7 @@ pub spec fn ends_in_other_draw(
 
 pub fn is_reliable(mark: Mark, doubted: Set<Site>, standard: Standard) -> Bool {
   match mark {
-    :option(_) | :file(_) | :turn(_) => true
+    :option(_) | :file(_) | :turn(_) | :reread(_) => true
     :machine(_) | :unknown(_) | :race(_) => standard is :lenient
     :order(_) => standard is not :strict
     :entropy(_) => false

@@ -14,6 +14,7 @@ pub type Mark =
   | draw(Site)     // a random draw
   | order(Site)    // the unstable order of the set, the listing or the results that this code makes
   | turn(Site)     // the value may change from one turn of this loop to the next
+  | reread(Site)   // it's from a file that each turn opens again, so it changes only if that does
 
 pub data Origin { marks: List<Mark> = [] }
 
@@ -49,18 +50,40 @@ pub fn Origin.plus(take self, other: Origin) -> Origin {
   sum
 }
 
-pub fn Origin.changes_with(self, loop_site: Site) -> Bool { @marks.has(:turn(loop_site)) }
+pub fn Origin.changes_with(self, loop_site: Site) -> Bool {
+  @marks.has(:turn(loop_site)) or @marks.has(:reread(loop_site))
+}
 
-pub fn Origin.turns(self) -> Origin { Origin { marks: @marks.filter(mark => mark is :turn(_)) } }
+pub fn Origin.turns(self) -> Origin {
+  Origin {
+    marks: @marks.filter_map(mark => if mark is :turn(site) | :reread(site) {
+      Mark.turn(site)
+    } else {
+      none
+    }),
+  }
+}
+
+// The same origin, if no file is rewritten while the script runs.
+pub fn Origin.with_files_unchanged(self) -> Origin {
+  claim every mark in @marks { mark is :reread(_) or result.marks.has(mark) }
+
+  Origin { marks: @marks.filter(mark => mark is not :reread(_)) }
+}
 
 // Forgets the turns of the loops that have ended, or they would pile up.
 pub fn Origin.within(take self, open_loops: [Site]) -> Origin {
   claim every mark in (old self).marks {
-    result.marks.has(mark) or (mark is :turn(site) and not open_loops.has(site))
+    result.marks.has(mark) or (mark is :turn(site) | :reread(site) and not open_loops.has(site))
   }
 
   var rest = self
-  rest.marks.retain(mark => if mark is :turn(site) { open_loops.has(site) } else { true })
+  rest.marks.retain(mark => if mark is :turn(site) | :reread(site) {
+    open_loops.has(site)
+  } else {
+    true
+  })
+
   rest
 }
 

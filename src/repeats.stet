@@ -24,13 +24,15 @@ pub fn repeating_loop(seed: Origin, loops: [Loop]) -> Site? {
   }
 
   // A seed that varies with no loop is always reported, if its trial loop goes round.
-  claim if (every around in loops { not seed.marks.has(:turn(around.site)) })
-      and any around in loops { around.goes_round and may_count_trials(around, loops) } {
+  claim if (every around in loops {
+    not seed.marks.has(:turn(around.site)) and not seed.marks.has(:reread(around.site))
+  }) and any around in loops { around.goes_round and may_count_trials(around, loops) } {
     result is not none
   }
 
   claim if result is some(site) {
     not seed.marks.has(:turn(site))
+      and not seed.marks.has(:reread(site))
       and any around in loops { around.site == site and around.goes_round }
   }
 
@@ -109,6 +111,7 @@ pub spec fn is_set_apart(trace: Trace, action: Action, loop_site: Site) -> Bool 
 // no other loop that says it counts the trials.
 pub spec fn is_alike(trace: Trace, visit: Action, loop_site: Site) -> Bool {
   not trace.is_seeded_by(visit, :turn(loop_site))
+    and not trace.is_seeded_by(visit, :reread(loop_site))
     and not is_set_apart(trace, visit, loop_site)
     and every guard in visit.guards {
       if guard.kind is :turns and names_trials(trace, guard.site) {
@@ -175,8 +178,21 @@ fn reseeding_loop(trace: Trace, visits: [Action]) -> Site? {
   repeating_loop(origin, loops_around(trace, visits))
 }
 
-pub fn find(trace: Trace, draws: [Draw]) -> List<Repeat> {
-  claim every repeat in result { is_seeded_alike(trace, repeat) }
+// The loop whose turns would, but for a file that they read their seed from again.
+fn rereading_loop(trace: Trace, visits: [Action]) -> Site? {
+  seed = trace.seed_origin(visits)
+  loops = loops_around(trace, visits)
+  if not loops.any(around => seed.marks.has(:reread(around.site))) { return none }
+  repeating_loop(seed.plus(differences(trace, visits)).with_files_unchanged(), loops)
+}
+
+pub data Repeats {
+  sure: List<Repeat> = [],
+  reread: List<Repeat> = [],  // these repeat unless a file is rewritten
+}
+
+pub fn find(trace: Trace, draws: [Draw]) -> Repeats {
+  claim every repeat in result.sure { is_seeded_alike(trace, repeat) }
 
   var seedings = Map<Site, List<Action>>()
   for at, action in trace.actions {
@@ -190,10 +206,11 @@ pub fn find(trace: Trace, draws: [Draw]) -> List<Repeat> {
   }
 
   used = Set.of(draws.flat_map(draw => draw.seedings))
-  var repeats = List<Repeat>()
+  var repeats = Repeats {}
   for site, visits in seedings {
     if not trace.is_complete_at(site) { continue }
-    loop_site = reseeding_loop(trace, visits) else continue
+    sure = reseeding_loop(trace, visits)
+    loop_site = (sure else rereading_loop(trace, visits)) else continue
 
     // A library may draw from a shared generator unseen, unless the turn seeds it again first.
     is_last_word = visits.any(
@@ -205,7 +222,9 @@ pub fn find(trace: Trace, draws: [Draw]) -> List<Repeat> {
       })
     )
 
-    if used.has(site) or is_last_word { repeats.push(Repeat { seeding: site, loop_site }) }
+    if not used.has(site) and not is_last_word { continue }
+    repeat = Repeat { seeding: site, loop_site }
+    if sure is none { repeats.reread.push(repeat) } else { repeats.sure.push(repeat) }
   }
 
   repeats

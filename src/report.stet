@@ -55,7 +55,9 @@ pub fn Report.of(trace: Trace) -> Report {
   verdicts = Verdicts.of(trace)
   draws = verdicts.draws(trace)
   var found = findings.of_draws(trace, draws)
-  for repeat in repeats.find(trace, draws) { found.push(findings.of_repeat(trace, repeat)) }
+  reseedings = repeats.find(trace, draws)
+  for repeat in reseedings.sure { found.push(findings.of_repeat(trace, repeat)) }
+  for repeat in reseedings.reread { found.push(findings.of_reread(trace, repeat)) }
   copies = Copies.of(trace)
   for repeat in copies.repeats(trace, draws) {
     found.push(findings.of_repeated_copy(trace, repeat))
@@ -100,7 +102,8 @@ fn Report.seed_note(self, trace: Trace, visits: [Action]) -> Text {
     .filter(around => origin.changes_with(around.site))
     .map(around => trace.location(around.site))
   trend = if not changing.is_empty() {
-    verb = if origin.marks.any(mark => mark is :unknown(_) | :race(_)) {
+    is_reread = not loops.any(around => origin.marks.has(:turn(around.site)))
+    verb = if is_reread or origin.marks.any(mark => mark is :unknown(_) | :race(_)) {
       "may change"
     } else {
       "changes"

@@ -9,7 +9,7 @@ pub data Shift { test: Site, optional: Site, later: Site }
 // A test that depends on a draw, or on each turn's data, is part of the algorithm and not a choice.
 fn is_optional(test: Origin) -> Bool {
   if not test.chance().marks.is_empty() { return false }
-  is_data = test.marks.any(mark => mark is :turn(_))
+  is_data = test.marks.any(mark => mark is :turn(_) | :reread(_))
   test.marks.any(
     mark => mark is :option(_) | :machine(_) or (not is_data and mark is :file(_) | :unknown(_))
   )

@@ -90,7 +90,8 @@ pub spec fn Trace.is_seeded_by(self, action: Action, mark: Mark) -> Bool {
 pub fn Trace.seed_origin(self, visits: [Action]) -> Origin {
   claim every action in visits {
     every site: Site {
-      if @is_seeded_by(action, :turn(site)) { result.marks.has(:turn(site)) }
+      (if @is_seeded_by(action, :turn(site)) { result.marks.has(:turn(site)) })
+        and if @is_seeded_by(action, :reread(site)) { result.marks.has(:reread(site)) }
     }
   }
 

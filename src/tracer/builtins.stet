@@ -35,7 +35,11 @@ fn Tracer.call_builtin(edit self, at: Site, name: Str, arguments: Arguments) -> 
     }
     "next" => {
       item = if @take_columns(first) is some([column, ..]) { column } else { @items(at, first) }
-      @or_unknown(item.plus(arguments.get(1)), "next()").influenced_by(@turns())
+      files = @blobs_in(first)
+      is_file = files.size == first.things.size
+      turns = if is_file { @turns_reading(@origin_of(first)) } else { @turns() }
+      for id in files { @add_items(id, Value.of(:plain)) }  // It has moved on, as by `readline`.
+      @or_unknown(item.plus(arguments.get(1)), "next()").influenced_by(turns)
     }
     "dict" | "collections.OrderedDict" => {
       id = @new_collection(at, :mapping)

@@ -55,7 +55,7 @@ fn Tracer.call_blob(edit self, at: Site, id: Id, name: Str, arguments: Arguments
 
   result = @call_data(at, @origin_of(Value.object(id)), name, arguments)
   if name == "update" { @update_blob(at, id, arguments) }
-  if not catalog.is_reading_method(name) {
+  if not catalog.is_reading_method(name) and not catalog.opens_file(name) {
     @add_items(id, Value.of(:plain, @origin_of_all(arguments)))
   }
 
@@ -107,22 +107,36 @@ fn Tracer.call_data(edit self, at: Site, origin: Origin, name: Str, arguments: A
   drained = @drain(at, arguments)
   called = @call_back_all(at, arguments)
   var result = origin.plus(@origin_of_all(drained)).plus(@origin_of(called))
-  if not catalog.is_reading_method(name) { result.add(@turns()) }
-  match name {
-    "exists" | "is_file" | "is_dir" | "glob" | "rglob" | "iterdir" | "stat" => {
-      result.add(Origin.of(:machine(".{name}()")))
-    }
-    "open" | "read_text" | "read_bytes" => result.add(Origin.of(:file("a file")))
-    else => {}
+  if catalog.opens_file(name) {
+    result.add(@file_read())
+  } else if not catalog.is_reading_method(name) {
+    result.add(@turns_reading(origin))
+  }
+
+  if name is "exists" | "is_file" | "is_dir" | "glob" | "rglob" | "iterdir" | "stat" {
+    result.add(Origin.of(:machine(".{name}()")))
   }
 
   @blob(at, result).plus(missed(name, arguments))
 }
 
+// The origin of what's in a file that's opened here.
+fn Tracer.file_read(self) -> Origin {
+  Origin { marks: [catalog.file] + @loops.map(open => Mark.reread(open.site)) }
+}
+
+// The turns that change the next thing that's taken from some data. A file starts again on those
+// that open it.
+fn Tracer.turns_reading(self, source: Origin) -> Origin {
+  going_on = @open_loops().filter(site => not source.marks.has(:reread(site)))
+  Origin { marks: going_on.map(site => Mark.turn(site)) }
+}
+
 fn Tracer.read_outside(edit self, at: Site, mark: Mark, arguments: Arguments) -> Value {
   is_device = arguments.get(0).text() is some("/dev/urandom" | "/dev/random")
   source = if is_device { Mark.entropy("the operating system") } else { mark }
-  origin = Origin.of(source).plus(@origin_of_all(arguments)).plus(@turns())
+  again = if source is :file(_) { @file_read() } else { Origin.of(source).plus(@turns()) }
+  origin = again.plus(@origin_of_all(arguments))
   if mark is :entropy(_) { Value.of(:plain, origin) } else { @blob(at, origin) }
 }
 

@@ -265,7 +265,9 @@ fn Tracer.ended_turns(self, generator: Site, cause: Origin) -> Origin {
 
 // Each turn may make the same generators afresh, and then pick its own by its number.
 fn Tracer.note_pick(edit self, collection: Id, key: Value) {
-  if not key.origin.marks.all(mark => mark is :turn(_) | :option(_) | :file(_) | :order(_)) {
+  if not key.origin.marks.all(
+    mark => mark is :turn(_) | :reread(_) | :option(_) | :file(_) | :order(_)
+  ) {
     return
   }
 
