@@ -40,6 +40,7 @@ OTHERS = [
     'c = dict(base["runs"].pop())', 'c = {**base} ;; base["seed"] += 1', 'c = {**base} ;; c["run"]["seed"] += 1 ;; c = c["run"]',
     'base.update(seed=trial) ;; c = dict(base)', 'base["SEED".lower()] = trial ;; c = base | {}', "c = dict(next(rows))",
     'pairs = base["pairs"] ;; pairs[0] = ("seed", trial) ;; c = dict(pairs)', 'pairs = base["pairs"] ;; pairs[0][1] = trial ;; c = dict(pairs)',
+    'c = dict(base) ;; c["pairs"] += [1] ;; c = {"seed": len(c["pairs"])}',
     'c = dict(lines, rate=1) ;; c = {"seed": c.get("0", 9)}', 'c = load("c0.json")["runs"][trial]', 'c = {"seed": load("c0.json")["seed"] + trial}',
     'f = open("c.txt") ;; f.seek(2 * trial) ;; c = {"seed": f.readline()}',
     'f = open("c.txt") ;; for _ in range(trial): f.readline() ;; c = {"seed": f.readline()}',

@@ -390,8 +390,12 @@ fn Tracer.operate(edit self, at: Site, operator: Operator, operands: [Value]) ->
   }
 
   if operator is :in_place | :merging {
-    for id in operands[0].objects() {
-      if @kind(id) is :blob { @add_items(id, Value.of(:plain, @origin_of(operands[1]))) }
+    // A part of a blob is taken for a number, unless it's given a collection.
+    is_extended = not @collections_in(operands[1]).is_empty()
+    for id in @blobs_in(operands[0]) {
+      if is_extended or operands[0].things.has(:object(id)) {
+        @add_items(id, Value.of(:plain, @origin_of(operands[1])))
+      }
     }
 
     for id in @collections_in(operands[0]) {
