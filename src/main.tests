@@ -1431,3 +1431,40 @@ test "trials that each read their seed from one file may or may not repeat" with
     """
   expect_report("s.py", script, 1, report)
 }
+
+test "a module that's imported by its name is followed" with scenarios {
+  script = `
+    import importlib
+    model = importlib.import_module("noise")
+    print(model.run())
+    `
+  report = """
+    Python's shared generator (random)
+      noise.py:3  draw  random.random()  NOT REPEATABLE
+
+    noise.py:3: never seeded (by way of s.py:3)
+      `random.random()` draws from Python's shared generator (random), which is never seeded.
+
+    1 draw: 0 repeatable, 0 unknown, 1 not repeatable. 1 finding.
+    """
+  with_files(
+    [("s.py", script), ("noise.py", "import random\ndef run():\n    return random.random()\n")],
+    () => {
+      expect run_command("s.py") == CommandResult { exit_code: 1, stdout: "{report}\n" }
+    },
+  )
+}
+
+test "a module whose name can't be read is a finding, though no draw was found" with scenarios {
+  script = `
+    import importlib, sys
+    importlib.import_module(sys.argv[1]).run()
+    `
+  report = """
+    s.py:2: can't tell
+      `importlib.import_module(sys.argv[1])` may import a module whose name can't be read, so its draws and seedings are missing here.
+
+    0 draws: 0 repeatable, 0 unknown, 0 not repeatable. 1 finding.
+    """
+  expect_report("s.py", script, 1, report)
+}
