@@ -1455,6 +1455,22 @@ test "a module that's imported by its name is followed" with scenarios {
   )
 }
 
+test "a module seeds itself once in each process, however many trials import it" with scenarios {
+  run = "import multiprocessing\ndef run(trial): import noise\n"
+  files: [(Str, [u8])] = [
+    ("noise.py", "import random\nrandom.seed(0)\nrandom.random()"),
+    ("a.py", "{run}for trial in range(3): run(trial)"),
+    (
+      "b.py",
+      "{run}for trial in range(3): multiprocessing.Process(target=run, args=[trial]).start()",
+    ),
+  ]
+  with_files(files, () => {
+    expect run_command("a.py").exit_code == 0
+    expect run_command("b.py").stdout.contains("noise.py:2: same seed in a loop")
+  })
+}
+
 test "a module whose name can't be read is a finding, though no draw was found" with scenarios {
   script = `
     import importlib, sys

@@ -10,7 +10,14 @@ fn Tracer.run_module(edit self, at: Site, module: Size) {
   if @read(id, :name("__name__")).things != [:absent] { return }
   @write(id, :name("__name__"), text_value(@sources[module].name))
   code = CodeId { module, code: @sources[module].codes.size - 1 }
-  @resume(@run_body(if module == 0 { root } else { @below(at, :body(code)) }, code, id))
+  context = if module == 0 { root } else { @below(at, :body(code)) }
+
+  // It runs once in each process, whatever loops the import is in.
+  process_began = @tasks.last_where(task => task.caller.is_process)?.began else 0
+  _ = @without_repeating(process_began, tracer => {
+    tracer.resume(tracer.run_body(context, code, id))
+    Value {}
+  })
 }
 
 // Imports a module and the packages that it's in. One that isn't the user's is a library.

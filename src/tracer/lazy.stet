@@ -80,26 +80,13 @@ fn Tracer.catch_up(edit self, at: Site, value: Value) {
   }
 }
 
+// The loops that read an iterator go through its calls, and don't repeat them.
 fn Tracer.run_deferred(edit self, at: Site, code: Id, made: Time) -> Value {
-  // The loops that read an iterator go through its calls, and don't repeat them.
-  guards = copy @state.guards
-  gambles = @gamble_count()
-  for open in @loops.filter(open => open.began > made) {
-    for edit guard in @state.guards {
-      if guard.site == open.site and guard.kind is :turns {
-        guard.edit_value(own => own.kind = :check)
-      }
-    }
-  }
-
-  results = if @kind(code) is :paused(_) {
-    @items(at, Value.object(code))
+  @without_repeating(made, tracer => if tracer.kind(code) is :paused(_) {
+    tracer.items(at, Value.object(code))
   } else {
-    @call_lazy(code)
-  }
-
-  @state.guards = @past_gambles(guards, gambles)
-  results
+    tracer.call_lazy(code)
+  })
 }
 
 // Calls the function under the same sites as at first, so that its draws are the same draws.

@@ -99,6 +99,27 @@ fn Tracer.note_jump(edit self, kept_loops: Size) {
   for edit open in @loops[kept_loops..] { open.stops.add(@state.deciders(open.depth)) }
 }
 
+// Follows code that doesn't start again on each turn of the loops that began after a time.
+fn Tracer.without_repeating(
+  edit self,
+  since: Time,
+  code: fn(edit Tracer) -> Value fails Ended,
+) -> Value {
+  guards = copy @state.guards
+  gambles = @gamble_count()
+  for open in @loops.filter(open => open.began > since) {
+    for edit guard in @state.guards {
+      if guard.site == open.site and guard.kind is :turns {
+        guard.edit_value(own => own.kind = :check)
+      }
+    }
+  }
+
+  result = code(edit self)
+  @state.guards = @past_gambles(guards, gambles)
+  result
+}
+
 fn Tracer.open_loops(self) -> List<Site> { @loops.map(open => open.site) }
 
 fn Tracer.after_loop(
