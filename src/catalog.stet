@@ -60,6 +60,10 @@ pub fn returns_job(name: Str) -> Bool {
       | "apply_async" | "map_async" | "starmap_async"
 }
 
+pub fn imports(name: Str) -> Bool {
+  name is "importlib.import_module" | "importlib.__import__" | "builtins.__import__"
+}
+
 pub fn is_dask_delayed(name: Str) -> Bool { name is "dask.delayed" | "dask.delayed.delayed" }
 
 // Whether a class is one of the standard library's queues or events.
@@ -554,7 +558,7 @@ pub fn gives_reader(name: Str) -> Bool { name is "csv.reader" | "numpy.ndenumera
 const builtins = words(`
   range len list tuple set frozenset dict sorted reversed enumerate zip iter next map filter min max
   hash id print input open exec eval exit quit super property staticmethod classmethod vars getattr setattr
-  delattr hasattr isinstance object globals locals <del>
+  delattr hasattr isinstance object globals locals <del> __import__
   `)
 
 // Whether a name is one of Python's own functions or types, or a NaN.
@@ -567,6 +571,7 @@ pub fn is_hashed_by_address(name: Str) -> Bool {
 pub fn exports(module: Str, name: Str) -> Bool {
   if builtins.has(name) or pure_builtins.has(name) { return false }
   if module == "itertools" and name is "chain" | "product" | "zip_longest" { return true }
+  if imports("{module}.{name}") { return true }
   found = role("{module}.{name}")
   if found is :draws(_) { draw_methods.has(name) } else { found is not :unknown }
 }

@@ -179,6 +179,14 @@ pub fn of_repeated_copy(trace: Trace, repeat: Repeat) -> Finding {
   Finding { site: repeat.seeding, kind: :repeated_seed, message, loop_site: repeat.loop_site }
 }
 
+pub fn of_unread_import(trace: Trace, site: Site) -> Finding {
+  claim result.kind is :unknown_seed
+
+  message = "{quoted(trace, site)} may import a module whose name can't be read, so its draws and "
+    + "seedings are missing here."
+  Finding { site, kind: :unknown_seed, message }
+}
+
 pub fn of_cutting_short() -> Finding {
   message = "There were too many calls and turns of loops to follow them all, so draws may be missing and none "
     + "is called repeatable. A larger --effort may help."

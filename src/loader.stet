@@ -10,19 +10,30 @@ pub data NotPython { file: Text, line: Size, message: Text }
 
 pub data ChangesPath { file: Text, line: Size }
 
-type Loader {
+pub type Loader {
   folders: List<Folder>,
   has_paths: Bool,
-  sources: List<Source> = [],
+  pub readonly sources: List<Source> = [],
   tried: Set<Text> = Set(),
 }
 
 // `has_paths` says that the user has named some folders, which are taken to be all that the code
 // adds to sys.path.
-pub fn load(script: Path, file: Str, take folders: List<Folder>, has_paths: Bool) -> List<Source> {
+pub fn load(script: Path, file: Str, take folders: List<Folder>, has_paths: Bool) -> Loader {
   var loader = Loader { folders, has_paths }
   loader.add(file, "__main__", package_of(file), io.read(script))
-  take loader.sources
+  loader
+}
+
+// Looks for modules that no import statement names. Returns whether any is the user's.
+pub fn Loader.load_more(edit self, names: [Text]) -> Bool {
+  known = @sources.size
+  for name in names {
+    // The name may be any string, and Python finds no module for one that's a path.
+    if name.split('.').all(part => not part.is_empty() and not part.has('/')) { @find(name) }
+  }
+
+  @sources.size > known
 }
 
 // The package that `python -m` would take a script to be in, for its relative imports.

@@ -4,6 +4,7 @@ import printf
 import system
 import ./loader { ChangesPath, Folder, NotPython }
 import ./report { Report }
+import ./trace { Trace }
 import ./tracer
 
 // Traces each random draw in a Python script back to its generator and seed, without running it.
@@ -54,6 +55,17 @@ fn folders(options: Options) -> List<Folder> {
   [script_folder(options.script)] + given + [Folder { path: ".", prefix: "" }]
 }
 
+// It takes a trace to read a name that's passed to `import_module`, and another to follow that
+// module.
+fn traced(options: Options) -> Trace {
+  has_paths = not options.paths.is_empty()
+  var files = loader.load(options.script.path(), options.script.text(), folders(options), has_paths)
+  loop {
+    trace = tracer.follow(files.sources, options.effort, options.is_hash_seed_fixed)
+    if not files.load_more(trace.wanted.keys()) { return trace }
+  }
+}
+
 fn main() -> u8 {
   options = cli.read<Options>("seedtrace") catch e { return cli.report(e) }
   name = options.script.text()
@@ -64,8 +76,7 @@ fn main() -> u8 {
     return 2
   }
 
-  has_paths = not options.paths.is_empty()
-  sources = loader.load(options.script.path(), name, folders(options), has_paths) catch e {
+  trace = traced(options) catch e {
     match e {
       io.Error(error) => io.print_error("seedtrace: {error}")
       NotPython(error) => io.print_error("seedtrace: {error.file}:{error.line}: {error.message}")
@@ -78,7 +89,6 @@ fn main() -> u8 {
     return 2
   }
 
-  trace = tracer.follow(sources, options.effort, options.is_hash_seed_fixed)
   found = Report.of(trace)
   if options.is_hash_seed_fixed { Console.print("Assuming that PYTHONHASHSEED is fixed.\n") }
   for line in found.text(trace).lines() { Console.print(printf.replace_control_chars(line)) }

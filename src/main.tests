@@ -1471,6 +1471,36 @@ test "a module seeds itself once in each process, however many trials import it"
   })
 }
 
+test "an import by name is refused, or taken for a library, just as a statement is" with scenarios {
+  files: [(Str, [u8])] = [
+    ("bad.py", "x = ("),
+    ("a.py", "__import__('bad')"),
+    ("b.py", "__import__('random').random()"),
+    ("c.py", `for name in ["", "../bad", "./bad", "a\0", "/bad", "a..b"]: __import__(name)`),
+  ]
+  with_files(files, () => {
+    expect run_command("a.py")
+      == CommandResult { exit_code: 2, stderr: "seedtrace: bad.py:1: '(' was never closed\n" }
+    expect run_command("b.py").stdout.contains("b.py:1: never seeded")
+    expect run_command("c.py") == CommandResult { stdout: "No random draws were found.\n" }
+  })
+}
+
+test "a module may undo a seeding, whether or not its name can be read" with scenarios {
+  start = "import random, sys\nrandom.seed(1)\n"
+  files: [(Str, [u8])] = [
+    ("undo.py", "import random\nrandom.seed()"),
+    ("draw.py", "import random\nrandom.random()"),
+    ("a.py", "{start}for name in ['undo', 'draw']: __import__(name)"),
+    ("b.py", "{start}__import__(sys.argv[1])\nrandom.random()\nrandom.Random(1).random()"),
+  ]
+  with_files(files, () => {
+    expect run_command("a.py").stdout.contains("draw.py:2: unrepeatable seed")
+    expect run_command("b.py").stdout
+      .ends_with("1 repeatable, 1 unknown, 0 not repeatable. 2 findings.\n")
+  })
+}
+
 test "a module whose name can't be read is a finding, though no draw was found" with scenarios {
   script = `
     import importlib, sys

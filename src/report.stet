@@ -43,6 +43,9 @@ pub fn Report.of(trace: Trace) -> Report {
   // Any other draw than a repeatable one makes for a finding, and so for an exit code of 1.
   claim if any draw in result.draws { draw.verdict is not :repeatable } { result.findings.size > 0 }
 
+  // So does an import that couldn't be followed, even if no draw was found.
+  claim if not trace.unread_imports.is_empty() { result.findings.size > 0 }
+
   // Turns are said to draw the same numbers only if they're seeded alike, with no thread to contest
   // that, or are given copies of a generator that stands still.
   claim every finding in result.findings {
@@ -63,6 +66,7 @@ pub fn Report.of(trace: Trace) -> Report {
     found.push(findings.of_repeated_copy(trace, repeat))
   }
 
+  for site in trace.unread_imports { found.push(findings.of_unread_import(trace, site)) }
   if not trace.is_complete_at(0) { found.push(findings.of_cutting_short()) }
   for shift in shifts.find(trace, verdicts) { found.push(findings.of_shift(trace, shift)) }
 

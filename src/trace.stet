@@ -64,8 +64,10 @@ pub data Trace {
   picks: Map<Site, Origin>,  // for a method of one of several generators, what chooses which
   // for a site's generators or its seeding, what decides which of their numbers a turn gets
   offsets: Map<Site, Origin>,
-  contested: Set<Site>,      // the seedings of generators that threads share
+  contested: Set<Site>,  // the seedings of generators that threads share
   spoiled: Map<Site, Site>,  // for each draw that meets an unstable order, the code that made that
+  wanted: Set<Text> = Set(),  // the modules that were imported by name, and aren't among the files
+  unread_imports: Set<Site> = Set(),  // the imports whose module's name can't be read
 }
 
 pub fn Trace.location(self, site: Site) -> Text {

@@ -42,6 +42,7 @@ fn Tracer.call_library(edit self, at: Site, name: Str, arguments: Arguments) -> 
   }
 
   if @call_reflection(at, name, arguments) is some(result) { return result }
+  if @call_importer(at, name, arguments) is some(result) { return result }
   if @call_input(at, name, arguments) is some(result) { return result }
   if @call_copier(at, name, arguments) is some(result) { return result }
   if @call_numba(at, name, arguments) is some(result) { return result }
