@@ -177,6 +177,9 @@
   don't vouch for it. In an imported module, that's done only for the methods of objects in use.
 - Modules are looked for beside the script, in each `--path`, and in the working folder. Symbolic links are
   followed as Python follows them. A module that isn't found is taken for a library.
+- `import_module` and `__import__` are followed if the name is one of up to eight strings that are written out, however
+  they get there. A name that's built, even from fixed parts, can't be read, and nor can a package's `__all__` that's computed.
+- A module runs once in each process, so its own seeding isn't repeated by a loop that imports it.
 - With no `--path`, a line that changes `sys.path` is refused even if it never runs. The script's own first
   such line is named, or else that of the first module that's loaded. `site.addsitedir` counts, and so does
   a variable that's ever set to `sys.path`. A function that's passed the list and changes it isn't noticed.

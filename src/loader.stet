@@ -50,12 +50,12 @@ test package_of {
 }
 
 fn Loader.add(edit self, file: Str, name: Str, package: Str, contents: [u8]) {
-  Module { codes, imports, path_change } = Parser.parse(contents) catch e {
+  Module { codes, imports, path_change, exports } = Parser.parse(contents) catch e {
     fail NotPython { file, line: e.line, message: e.message }
   }
 
   if not @has_paths and path_change is some(line) { fail ChangesPath { file, line } }
-  @sources.push(Source { file, name, package, codes: codes.map(code => Frozen.of(code)) })
+  @sources.push(Source { file, name, package, codes: codes.map(code => Frozen.of(code)), exports })
   for wanted in imports {
     module = wanted.absolute_name(package) else continue
     @find(module)

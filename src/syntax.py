@@ -40,7 +40,8 @@ def parse(source):
         compile(source, "script", "exec", ast.PyCF_ALLOW_TOP_LEVEL_AWAIT, dont_inherit=True)
         codes, imports = Reducer(symtable.symtable(source, "script", "exec")).module(tree)
         may_change_path = b"sys" in source or b"site" in source
-        return Module(codes, imports, min(path_changes(tree, {}), default=None) if may_change_path else None)
+        path_change = min(path_changes(tree, {}), default=None) if may_change_path else None
+        return Module(codes, imports, path_change, exports(tree) if b"__all__" in source else [])
     except SyntaxError as error:
         raise Invalid(max(error.lineno or 1, 1), valid_text(error.msg)) from None
     except ValueError as error:
@@ -202,6 +203,45 @@ def path_changes(scope, outer):
             yield node.lineno
 
 
+def written_names(node):
+    """Yields the names in a part of `__all__`, and None for those that aren't written out."""
+    pending = [node]
+    while pending:
+        match pending.pop():
+            case ast.Constant(str(name)):
+                yield valid_text(name)
+            case ast.Call(ast.Attribute(ast.Constant(str(names)), "split"), []):
+                yield from valid_text(names).split()
+            case ast.List(parts) | ast.Tuple(parts) | ast.Call(ast.Name("list" | "tuple" | "sorted"), parts):
+                pending.extend(reversed(parts))
+            case ast.BinOp(left, ast.Add(), right) if not isinstance(right, ast.Constant):
+                pending.extend([right, left])
+            case ast.Starred(inner):
+                pending.append(inner)
+
+            # These are names that the module has already.
+            case ast.Name("__all__") | ast.Attribute(_, "__all__" | "__name__"):
+                pass
+            case ast.ListComp(_, [clause]) if ast.unparse(clause.iter).startswith(("dir(", "globals(", "locals(")):
+                pass
+            case _:
+                yield None
+
+
+def exports(tree):
+    """The tracer keeps only a few constants of a list, and `__all__` is often long."""
+    names = []
+    for node in own_nodes(tree):
+        match node:
+            case (
+                ast.Assign([ast.Name("__all__"), *_], value) | ast.AnnAssign(ast.Name("__all__"), _, ast.expr() as value)
+                | ast.AugAssign(ast.Name("__all__"), _, value)
+                | ast.Call(ast.Attribute(ast.Name("__all__"), "append" | "extend" | "insert"), [*_, value])
+            ):
+                names.extend(written_names(value))
+    return None if None in names else names
+
+
 @dataclass
 class Block:
     """A scope that's being reduced. A comprehension that runs at once has no frame of its own."""
@@ -357,7 +397,9 @@ class Reducer:
             wanted = Import(node.module or "", node.level, takes)
         self.imports.append(wanted)
         name = alias.asname or alias.name.partition(".")[0]
-        return Statement.load(self.spot(node), wanted, None if name == "*" else self.variable(name))
+        if name == "*":
+            return Statement.load(self.quoted(node), wanted, None)
+        return Statement.load(self.spot(node), wanted, self.variable(name))
 
     def for_each(self, node, items, body, otherwise):
         spot = self.spot(node.target, f"for {ast.unparse(node.target)} in {ast.unparse(node.iter)}")

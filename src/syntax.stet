@@ -121,7 +121,8 @@ pub type CodeKind = module | class | function | generator | coroutine
 pub data Module {
   codes: List<Code>,
   imports: List<Import>,
-  path_change: Size?,  // the first line that changes sys.path
+  path_change: Size?,    // the first line that changes sys.path
+  exports: List<Text>?,  // what `__all__` may add to the module's names, if that's all written out
 }
 
 pub data Invalid { line: Size, message: Text }

@@ -61,6 +61,8 @@ pub data Source {
   name: Text,  // as it's imported
   package: Text,
   codes: List<Frozen<Code>>,
+  // what its `__all__` may add to its names, if that's all written out
+  exports: List<Text>? = none,
 }
 
 // What sets a site apart from the others below the same one.

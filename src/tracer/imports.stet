@@ -55,6 +55,16 @@ fn Tracer.import_members(edit self, at: Site, package: Str, module: Value, membe
   }
 }
 
+// Imports the submodules that a package's `__all__` names.
+fn Tracer.import_listed(edit self, at: Site, package: Str, module: Value) {
+  index = @module_named(package) else return
+  if not @is_package(module) { return }
+  match @texts_in(@field(module, :name("__all__"))) else copy @sources[index].exports {
+    some(members) => @import_members(at, package, module, members)
+    none => _ = @import_unread(at)
+  }
+}
+
 // The module may draw, and may seed any of the shared generators.
 fn Tracer.import_unread(edit self, at: Site) -> Value {
   code = copy @trace.places[at].text
@@ -150,6 +160,7 @@ fn Tracer.import_from_list(edit self, at: Site, name: Str, module: Value, list: 
     return module.plus(top)
   }
 
+  if members.has("*") { @import_listed(at, name, module) }
   @import_members(at, name, module, members.filter(member => member != "*"))
   if members.is_empty() { top } else { module }
 }
@@ -174,7 +185,10 @@ fn Tracer.load(edit self, at: Site, wanted: Import, variable: Variable?) {
         @attribute(at, module, member, is_called: false)
       }
     }
-    :everything => return @load_everything(name, module)
+    :everything => {
+      @import_listed(at, name, module)
+      return @load_everything(name, module)
+    }
   }
 
   @set_variable(variable else panic("only `import *` names no variable"), value)
