@@ -1514,3 +1514,48 @@ test "a module whose name can't be read is a finding, though no draw was found" 
     """
   expect_report("s.py", script, 1, report)
 }
+
+test "the hash of built text can't be vouched for" with scenarios {
+  script = `
+    import random
+    for trial in range(2):
+        rng = random.Random(hash("run{}".format(trial)))
+        print(rng.random())
+    `
+  report = """
+    The generator made at s.py:3
+      s.py:3  seed  random.Random(hash('run\{}'.format(trial)))  from a hash() of what may be a string, which can't be followed; may change with the loop at s.py:2
+      s.py:4  draw  rng.random()                                unknown
+
+    s.py:4: can't tell
+      `rng.random()` is seeded at s.py:3 from a hash() of what may be a string, which can't be followed.
+
+    1 draw: 0 repeatable, 1 unknown, 0 not repeatable. 1 finding.
+    """
+  expect_report("s.py", script, 1, report)
+}
+
+test "nor can the hash of a function, even with a fixed hash seed" with scenarios {
+  script = `
+    import random
+    def model(): pass
+    rng = random.Random(hash(model))
+    print(rng.random())
+    `
+  report = """
+    Assuming that PYTHONHASHSEED is fixed.
+
+    The generator made at s.py:3
+      s.py:3  seed  random.Random(hash(model))  from a hash() of what may be an object's address, which can't be followed
+      s.py:4  draw  rng.random()                unknown
+
+    s.py:4: can't tell
+      `rng.random()` is seeded at s.py:3 from a hash() of what may be an object's address, which can't be followed.
+
+    1 draw: 0 repeatable, 1 unknown, 0 not repeatable. 1 finding.
+    """
+  with_files([("s.py", script)], () => {
+    expect run_command("s.py --fixed-hash-seed")
+      == CommandResult { exit_code: 1, stdout: "{report}\n" }
+  })
+}
