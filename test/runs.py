@@ -76,4 +76,5 @@ def compare(scripts, hash_seed=None):
     print(*faults, f"{len(results)} scripts, {varying} that vary, {len(faults)} wrong", sep="\n")
 
     # Scripts that always drew the same numbers would catch nothing.
-    sys.exit(bool(faults) or varying < len(results) / 4)
+    if faults or varying < len(results) / 4:
+        sys.exit(1)
