@@ -1,14 +1,6 @@
 # Notes
 
 ## Open questions
-- **Should `hash()` of a function, of a class, or of text that a file or a method gives, stay repeatable?**
-  `Random(hash(f))` comes from an address, and `Random(hash(open(name).read()))` from the hash seed. Both are called
-  repeatable, against rule 1, and stay so because answers without `--fixed-hash-seed` mustn't change. The option
-  makes the second one true, but not the first.
-- **May `--fixed-hash-seed` find a listing that a set was hiding?** In `zip(os.listdir(), set(draws))`, the listing
-  decides which file gets which number. Without the option that's missed, and the draws are called repeatable. With it
-  the set is judged as a list would be, so they aren't. Rules 9 and 14 clash there, and 9 is kept.
-
 - **Is `seed=None if args.seed is None else args.seed + trial` a seed that I left out?** Given to a library, it makes
   runs differ when there's no `--seed`. But I write that None myself, so it's judged as it was, and called repeatable.
 
@@ -40,7 +32,8 @@
 14. With `--fixed-hash-seed`, nothing is blamed on the hash seed, and a draw that's repeatable without the option
     still is, unless a set's items are matched to another unstable order, or index it, so that rule 9 applies.
     Nothing else turns the option on, such as `PYTHONHASHSEED` in the script or where the command runs.
-15. A draw is never called repeatable if its seed may be a setting that I left out.
+15. A draw is never called repeatable if its seed may be a setting that I left out, or a hash that changes
+    between runs.
 
 ## Other rules that a user would notice
 - If loops around a seed have the word "trial" in their header, those count the trials. Otherwise any
@@ -70,6 +63,8 @@
 - A set, a folder's listing and results in the order that workers finish have an unstable order, and so has
   whatever is built from one in order. A set that's seen to hold only numbers, written out or from `range`, is
   stable, and so is what a difference leaves of it. Setting `PYTHONHASHSEED` in the script changes nothing.
+- Without `--fixed-hash-seed`, a `hash()` is repeatable only if it's of integers that are written out, or a tuple of them.
+  That of a written-out string is an "unrepeatable seed", and any other is unknown. An `Enum`'s member isn't a number.
 - With `--fixed-hash-seed`, a set of strings, numbers, or tuples or frozensets of them is stable too. It's still
   unstable if it's filled in an unstable order or by threads, since that decides where members that collide go, and
   the finding then names that order. So it is if a member may be hashed by its address, or comes from the clock or the like.

@@ -567,6 +567,17 @@ pub fn is_hashed_by_address(name: Str) -> Bool {
   builtins.has(bare) or pure_builtins.has(bare)
 }
 
+const pure_constants = words(`
+  pi e tau inf infj euler_gamma ascii_letters ascii_lowercase ascii_uppercase digits hexdigits octdigits
+  punctuation printable whitespace __version__
+  `)
+
+// Whether a name in a module that only computes is a function or a class, and not a constant.
+pub fn is_pure_code(name: Str) -> Bool {
+  last = last_name(name)
+  role(name) is :computes and not pure_constants.has(last) and last != last.upper_ascii()
+}
+
 // Whether `from module import *` brings in a name that the tracer knows.
 pub fn exports(module: Str, name: Str) -> Bool {
   if builtins.has(name) or pure_builtins.has(name) { return false }

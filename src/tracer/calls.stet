@@ -156,6 +156,10 @@ fn Tracer.evaluate_call(edit self, at: Site, callee: Expression, given: [Argumen
   }
 
   owner = @evaluate(holder)
+  if name == "__hash__" and given.is_empty() {
+    return @call(at, Value.of(:library("builtins.hash")), Arguments { positional: [owner] })
+  }
+
   method = if name == "update" and is_dict_of_object(holder) {
     @dict_update(@site(spot), owner)
   } else {

@@ -59,6 +59,12 @@ fn Tracer.has_foreign_base(self, id: Id) -> Bool {
   }))
 }
 
+// Whether this is an Enum whose members aren't numbers, whatever their values are.
+fn Tracer.is_enum(self, id: Id) -> Bool {
+  @kind(id) is :class(_)
+    and @ancestors(:object(id)).any(ancestor => ancestor is :library("enum.Enum" | "enum.Flag"))
+}
+
 // What a lookup gives at once, and the methods that have to be called for the rest.
 data Lookup { found: Value = Value {}, calls: Value = Value {} }
 
@@ -157,6 +163,7 @@ fn Tracer.look_up(self, id: Id, name: Str, is_called: Bool, edit lookup: Lookup)
       if not own.may_be_absent() { return }
       member = @inherited(id, name)
       @bind_member(id, member, edit lookup)
+      if @is_enum(id) { lookup.found.is_number = false }
       if @is_setting(name, member) { lookup.found.add(@read(id, :any_item).without(:absent)) }
       if own.things != [:absent] or member.things != [:absent] { return }
 

@@ -3,14 +3,26 @@
 part of tracer
 
 fn Tracer.hash_of(self, value: Value) -> Value {
-  parts = @collections_in(value).flat_map(id => @entries(id).things)
-    + value.things.filter(thing => thing is not :object(_))
-  origin = @origin_of(value)
-  if parts.all(part => part is :constant(:integer(_))) or @hashes_alike(value) {
+  // The origin of any other object is unknown as it is.
+  own = value.things.filter(thing => {
+    not (thing is :object(id) and @kind(id) is not :blob | :iterator | :function(_) | :class(_))
+  })
+
+  members = either_of(@collections_in(value).map(id => @entries(id)))
+  parts = members.things + own
+  origin = @origin_of(value).plus(@turns_defining(value))
+
+  // An Enum's member is an integer to the tracer, though not a number. It's hashed by its name.
+  is_integers = parts.all(part => part is :constant(:integer(_)))
+    and members.is_numbers()
+    and (value.is_number or not value.objects().is_empty())
+  has_library_code =
+    @hashed_parts(value).things.any(thing => thing is :library(name) and catalog.is_pure_code(name))
+  if is_integers or (@hashes_alike(value) and not has_library_code) {
     return Value.of(:plain, origin)
   }
 
-  mark: Mark = if @is_hash_seed_fixed {
+  mark: Mark = if @is_hash_seed_fixed or @code_in(value).size == value.things.size {
     :unknown("a hash() of what may be an object's address")
   } else if parts.any(part => part is :constant(:text(_))) {
     :entropy("the hash() of a string")
@@ -19,6 +31,17 @@ fn Tracer.hash_of(self, value: Value) -> Value {
   }
 
   Value.marked(mark).influenced_by(origin)
+}
+
+// The user's functions and classes that a value may be.
+fn Tracer.code_in(self, value: Value) -> List<Id> {
+  value.objects().filter(id => @kind(id) is :function(_) | :class(_))
+}
+
+// One that each turn defines anew may have another address each time.
+fn Tracer.turns_defining(self, value: Value) -> Origin {
+  born = @code_in(value).map(id => @state.heap.born(id)).max() else 0
+  Origin { marks: @loops.filter(open => open.began < born).map(open => Mark.turn(open.site)) }
 }
 
 // Whether the hash seed is fixed, and no address goes into the hash of this value or of its
