@@ -1559,3 +1559,55 @@ test "nor can the hash of a function, even with a fixed hash seed" with scenario
       == CommandResult { exit_code: 1, stdout: "{report}\n" }
   })
 }
+
+test "a loop over a function that yields until a deadline is left to chance" with scenarios {
+  script = `
+    import itertools, random, time
+    def budget(seconds):
+        end = time.time() + seconds
+        while time.time() < end:
+            yield 1
+    rng = random.Random(1)
+    for step in budget(0.01):
+        rng.random()
+    print(rng.random())
+    `
+  report = """
+    The generator made at s.py:6
+      s.py:6  seed  random.Random(1)  fixed at 1
+      s.py:8  draw  rng.random()      NOT REPEATABLE
+      s.py:9  draw  rng.random()      NOT REPEATABLE
+
+    s.py:8: left to chance
+      `rng.random()` depends on `for step in budget(0.01)` at s.py:7, which takes a value from the clock. This affects draws on 1 more line.
+
+    2 draws: 0 repeatable, 0 unknown, 2 not repeatable. 1 finding.
+    """
+  expect_report("s.py", script, 1, report)
+}
+
+test "so is one that takewhile ends at a deadline" with scenarios {
+  script = `
+    import random, time
+    from itertools import count, takewhile
+    end = time.time() + 0.01
+    def in_time(step):
+        return time.time() < end
+    rng = random.Random(1)
+    for step in takewhile(in_time, count()):
+        rng.random()
+    print(rng.random())
+    `
+  report = """
+    The generator made at s.py:6
+      s.py:6  seed  random.Random(1)  fixed at 1
+      s.py:8  draw  rng.random()      NOT REPEATABLE
+      s.py:9  draw  rng.random()      NOT REPEATABLE
+
+    s.py:8: left to chance
+      `rng.random()` depends on `for step in takewhile(in_time, count())` at s.py:7, which takes a value from the clock. This affects draws on 1 more line.
+
+    2 draws: 0 repeatable, 0 unknown, 2 not repeatable. 1 finding.
+    """
+  expect_report("s.py", script, 1, report)
+}
