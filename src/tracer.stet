@@ -18,6 +18,7 @@ part tracer/operators
 part tracer/exceptions
 part tracer/pausing
 part tracer/lazy
+part tracer/endings
 part tracer/coroutines
 part tracer/inputs
 part tracer/copies
@@ -93,9 +94,10 @@ data Activation {
 data OpenLoop {
   site: Site,
   began: Time,
-  depth: Size,                // how many guards a turn starts with
-  source: Value,              // what it takes its items from
-  stops: Origin = Origin {},  // what the jumps out of it depend on
+  depth: Size,                 // how many guards a turn starts with
+  source: Value,               // what it takes its items from
+  stops: Origin = Origin {},   // what the jumps out of it depend on
+  ending: Origin = Origin {},  // the chance that ends its iterator
   turn_began: Time = 0,
   fetched: Set<Id> = Set(),    // what this turn has read from variables that were set before it
   awaited: Set<Site> = Set(),  // the tasks that it waits for, one on each turn
@@ -140,8 +142,10 @@ type Tracer {
 
   // the nodes of the yields that each paused function got to
   paused_at: Map<Site, Set<Size>> = Map(),
-  yield_counts: Map<Site, Origin> = Map(),  // what decides how often each one yields
   outcomes: Set<(Site, Bool)> = Set(),  // the ways that the tests inside paused functions have gone
+
+  // what decides how many items the user's code gives, for each paused function
+  endings: Map<Site, Origin> = Map(),
 
   readers: Set<Site> = Set(),           // the blobs that are used up as they're read
   coroutines: Map<Site, Bool> = Map(),  // whether any from each site has been run

@@ -33,14 +33,7 @@ fn Tracer.call_builtin(edit self, at: Site, name: Str, arguments: Arguments) -> 
 
       candidates.plus(arguments.get(none, ["default"])).present()
     }
-    "next" => {
-      item = if @take_columns(first) is some([column, ..]) { column } else { @items(at, first) }
-      files = @blobs_in(first)
-      is_file = files.size == first.things.size
-      turns = if is_file { @turns_reading(@origin_of(first)) } else { @turns() }
-      for id in files { @add_items(id, Value.of(:plain)) }  // It has moved on, as by `readline`.
-      @or_unknown(item.plus(arguments.get(1)), "next()").influenced_by(turns)
-    }
+    "next" => @next_item(at, first, arguments.get(1))
     "dict" | "collections.OrderedDict" => {
       id = @new_collection(at, :mapping)
       @update_from(at, id, arguments)
@@ -82,6 +75,8 @@ fn Tracer.call_builtin(edit self, at: Site, name: Str, arguments: Arguments) -> 
       @call_method(at, first, "append", Arguments { positional: [arguments.get(1)] })
     "heapq.heappop" => @call_method(at, first, "pop", Arguments {})
     "tqdm.tqdm" | "tqdm.auto.tqdm" if not @collections_in(first).is_empty() => first
+    "tqdm.tqdm" | "tqdm.auto.tqdm" =>
+      @call_unknown(at, arguments).influenced_by(@chance_of_size(first))
     "hash" => @hash_of(first)
     "print" => Value.nothing()
     else => none
@@ -127,12 +122,9 @@ fn Tracer.copy_items(edit self, at: Site, kind: Kind, source: Value) -> Value {
     @size_of(source).plus(Value.of(:plain))
   }
 
-  @collection_of(
-    at,
-    kind,
-    @items(at, source),
-    if source.things.is_empty() { integer_value(0) } else { size },
-  )
+  items = @items(at, source)
+  length = if source.things.is_empty() { integer_value(0) } else { size }
+  @collection_of(at, kind, items, length.influenced_by(@ending_of(source)))
 }
 
 // What the number of items in all of a call's positional arguments depends on.

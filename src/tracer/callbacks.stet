@@ -29,6 +29,7 @@ fn Tracer.call_back(
 
   exits = @repeat(site, Origin {}, (copy source).plus(function), tracer => {
     given = arguments(edit tracer)
+    tracer.end_loop_by(tracer.chance_of_size(source))
     tracer.finish(tracer.state)
     if not caller.is_worker {
       return tracer.add_item(results, tracer.call(site, function, given))
@@ -144,7 +145,8 @@ fn Tracer.call_higher_order(edit self, at: Site, name: Str, arguments: Arguments
       }
 
       items = @items_of_all(at, rest).influenced_by(@origin_of(chosen))
-      iterator = @collection_of(at, :iterator, items, Value.of(:plain, items.origin))
+      size = items.origin.plus(@chance_of_size(either_of(rest.unnamed())))
+      iterator = @collection_of(at, :iterator, items, Value.of(:plain, size))
       @deferring(@deferred_in([chosen] + rest.unnamed()), iterator)
     }
     _ if catalog.is_lazy(name) => @call_lazy_library(at, arguments)

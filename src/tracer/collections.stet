@@ -256,6 +256,7 @@ fn Tracer.size_of(self, value: Value, is_tested: Bool = false) -> Value {
     }
   }
 
+  size.origin.add(@ending_of(value))
   if is_counted { size.origin.marks.retain(mark => mark is not :order(_)) }
   size.present()
 }

@@ -47,8 +47,12 @@ fn Tracer.call_lazy_library(edit self, at: Site, arguments: Arguments) -> Value 
   var code = @deferred_in([given] + @collections_in(given).map(id => @entries(id)))
   functions = @callables_in(given)
   if not functions.things.is_empty() { code.append(@wrap(at, :lazy, functions).objects()) }
-  if code.is_empty() { return result }
-  @deferring(code, @collection_of(at, :iterator, result, Value.of(:plain, result.origin)))
+  chance = @chance_of_size(given)
+  if code.is_empty() and chance.marks.is_empty() { return result }
+  @deferring(
+    code,
+    @collection_of(at, :iterator, result, Value.of(:plain, result.origin.plus(chance))),
+  )
 }
 
 // Runs the code that reading a value sets off.

@@ -60,7 +60,7 @@ fn Tracer.repeat(
 
   open = @loops.remove(level)
   @note_walk(open)
-  count = count.within(@open_loops())
+  count = count.plus(open.ending).within(@open_loops())
   inner = replace(edit @exits, outer)
   if @after_loop(inner.returned, open, count, before, is_cut: true) is some(returned) {
     @exits.returned = @merge(@exits.returned.take(), returned)
@@ -176,6 +176,7 @@ fn Tracer.for_each(
   may_be_empty = (known_size else 0) == 0
   exits = @repeat(at, size.origin, source, tracer => {
     var item = if known_size == 0 { Value {} } else { tracer.items(at, source) }
+    tracer.end_loop_by(tracer.ending_of(source))
     if tracer.went_otherwise(at, not item.things.is_empty()) {
       item = tracer.or_unknown(item, "an item that's gone")
     }

@@ -87,7 +87,7 @@ fn Tracer.yield(edit self, spot: Spot, take item: Value) -> Value {
   @resumptions[index].reached.add(spot.node)
   @write(@running.frame, :result, item.influenced_by(@state.deciders(0).chance()))
   Resumption { paused, began, depth, .. } = @resumptions[index]
-  @yield_counts.get_or_insert(paused.site, Origin {}).add(@state.deciders(depth))
+  @endings.get_or_insert(paused.site, Origin {}).add(@state.deciders(depth))
   @keep_variables(paused, began)
   @order_yield(paused, began)
   @resumptions[index].yielded = @merge(@resumptions[index].yielded.take(), @state)
@@ -99,7 +99,7 @@ fn Tracer.yield(edit self, spot: Spot, take item: Value) -> Value {
 fn Tracer.count_of(self, value: Value) -> Origin {
   var others = copy value, count = Origin {}
   for id in value.objects() {
-    decider = @yield_counts.get(id.site) else continue
+    decider = @endings.get(id.site) else continue
     count.add(@counted(decider))
     others = others.without(:object(id))
   }
