@@ -202,6 +202,11 @@ pub fn is_lazy(name: Str) -> Bool {
   name.strip_prefix("itertools.") is some(tool) and lazy_tools.has(tool)
 }
 
+// Whether the values that one of those reads decide how many items it gives.
+pub fn counts_by_value(name: Str) -> Bool {
+  last_name(name) is "filterfalse" | "groupby" | "compress"
+}
+
 // Whether a function computes its result, but may add to its first argument too. A lookup adds to a
 // defaultdict.
 pub fn fills_first(name: Str) -> Bool {
@@ -581,7 +586,10 @@ pub fn is_pure_code(name: Str) -> Bool {
 // Whether `from module import *` brings in a name that the tracer knows.
 pub fn exports(module: Str, name: Str) -> Bool {
   if builtins.has(name) or pure_builtins.has(name) { return false }
-  if module == "itertools" and name is "chain" | "product" | "zip_longest" { return true }
+  if module == "itertools" and name is "chain" | "product" | "zip_longest" | "takewhile" {
+    return true
+  }
+
   if imports("{module}.{name}") { return true }
   found = role("{module}.{name}")
   if found is :draws(_) { draw_methods.has(name) } else { found is not :unknown }

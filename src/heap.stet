@@ -53,6 +53,7 @@ pub type Key =
   | base(Size)
   | wrapped
   | deferred  // the code that runs as an iterator is read
+  | sentinel  // the result with which a lazy function ends its iterator
   | starred   // the libraries that a module has imported everything from
   | setter
   | computed  // dask has run this task, or those in this collection

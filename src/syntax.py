@@ -621,13 +621,14 @@ class Reducer:
         if isinstance(call.func, ast.Name) and call.func.id == "super" and not call.args and first:
             return [Argument.plain(Expression.variable(self.variable(name))) for name in ("__class__", first)]
 
-        # A generator expression that's passed straight to a call is taken to be used up by it.
+        # A generator expression that's passed straight to a call is taken to be used up by it, unless that's takewhile.
         # One that's spread over a call which takes tasks is a list, so that its items can be told apart.
-        takes_tasks = getattr(call.func, "attr", getattr(call.func, "id", "")) in ("gather", "compute")
+        name = getattr(call.func, "attr", getattr(call.func, "id", ""))
+        takes_tasks = name in ("gather", "compute")
         plain = []
         for each in call.args:
             match each:
-                case ast.GeneratorExp():
+                case ast.GeneratorExp() if name != "takewhile":
                     plain.append(Argument.plain(self.comprehension(each)))
                 case ast.Starred(ast.GeneratorExp() as items) if takes_tasks:
                     plain.append(Argument.spread(self.comprehension(items)))

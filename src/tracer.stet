@@ -144,10 +144,11 @@ type Tracer {
   paused_at: Map<Site, Set<Size>> = Map(),
   outcomes: Set<(Site, Bool)> = Set(),  // the ways that the tests inside paused functions have gone
 
-  // what decides how many items the user's code gives, for each paused function
+  // what decides how many items the user's code gives, for each paused or lazy function
   endings: Map<Site, Origin> = Map(),
 
-  readers: Set<Site> = Set(),           // the blobs that are used up as they're read
+  measured: Set<Site> = Set(),  // the iterators whose items' values don't decide their length
+  readers: Set<Site> = Set(),  // the blobs that are used up as they're read
   coroutines: Map<Site, Bool> = Map(),  // whether any from each site has been run
 
   // What's known about unstable orders. They aren't followed until there may be one.

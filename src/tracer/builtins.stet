@@ -61,7 +61,8 @@ fn Tracer.call_builtin(edit self, at: Site, name: Str, arguments: Arguments) -> 
         items.origin.add(@origin_of(arguments.get(1)).plus(@origin_of(arguments.get(3))))
       }
 
-      size = Value.of(:plain, @origin_of_all(arguments))
+      bounds = @origin_of_all(arguments.after_first())
+      size = Value.of(:plain, @size_of(first).origin.plus(@origin_of(first).turns()).plus(bounds))
       @deferring(@deferred_in([first]), @collection_of(at, :iterator, items, size))
     }
     "itertools.repeat" => {

@@ -13,7 +13,8 @@ fn Tracer.callables_in(self, value: Value) -> Value {
   Value { things, origin: value.origin }
 }
 
-// Calls a function any number of times, and returns a list of what it returns.
+// Calls a function any number of times, or until it returns any sentinel, and returns a list of
+// what it returns.
 fn Tracer.call_back(
   edit self,
   at: Site,
@@ -22,6 +23,7 @@ fn Tracer.call_back(
   arguments: fn(edit Tracer) -> Arguments fails Ended,
   source: Value = Value {},
   pool: Site? = none,
+  sentinel: Value = Value {},
 ) -> Id {
   site = @below(at, :role("calls"))
   results = @new_collection(site, :sequence)
@@ -32,7 +34,9 @@ fn Tracer.call_back(
     tracer.end_loop_by(tracer.chance_of_size(source))
     tracer.finish(tracer.state)
     if not caller.is_worker {
-      return tracer.add_item(results, tracer.call(site, function, given))
+      result = tracer.call(site, function, given)
+      tracer.end_loop_by(tracer.stopper(result, sentinel).chance())
+      return tracer.add_item(results, result)
     }
 
     task = tracer.new_task(site, caller, pool)
@@ -108,6 +112,7 @@ fn Tracer.map_items(
   columns: Arguments,
   is_spread: Bool = false,
   pool: Site? = none,
+  sentinel: Value = Value {},
 ) -> Value {
   source = either_of(columns.unnamed())
   results = @call_back(at, caller, function, tracer => {
@@ -121,7 +126,7 @@ fn Tracer.map_items(
     var arguments = Arguments {}
     tracer.spread(at, row.get(0).without(:absent), edit arguments)
     arguments
-  }, source, pool)
+  }, source, pool, sentinel)
 
   size = Value.of(:plain, @total_size(columns))
   @view_of(
@@ -149,7 +154,11 @@ fn Tracer.call_higher_order(edit self, at: Site, name: Str, arguments: Arguments
       iterator = @collection_of(at, :iterator, items, Value.of(:plain, size))
       @deferring(@deferred_in([chosen] + rest.unnamed()), iterator)
     }
-    _ if catalog.is_lazy(name) => @call_lazy_library(at, arguments)
+    "itertools.takewhile" | "itertools.dropwhile" => @select_by(at, first, rest, any_sentinel())
+    "itertools.filterfalse" if not first.may_be_none() => @select_by(at, first, rest, Value {})
+    "iter" if arguments.positional.size == 2 and not @is_data(first) =>
+      @call_until(at, first, arguments.get(1))
+    _ if catalog.is_lazy(name) => @call_lazy_library(at, name, arguments)
     "sorted" | "min" | "max" => {
       key = @callables_in(try arguments.named.get("key"))
       if key.things.is_empty() { return none }

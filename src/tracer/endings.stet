@@ -2,6 +2,10 @@
 // been followed, so it's asked for after their items.
 part of tracer
 
+fn Tracer.note_ending(edit self, code: Id, decider: Origin) {
+  @endings.get_or_insert(code.site, Origin {}).add(decider)
+}
+
 // The chance that has been seen to end the code that a value runs as it's read.
 fn Tracer.ending_of(self, value: Value) -> Origin {
   var chance = Origin {}
@@ -40,4 +44,56 @@ fn Tracer.next_item(edit self, at: Site, iterator: Value, default: Value) -> Val
   if default.things != [:absent] { origin.add(chance) }
   if default.may_be_absent() and not chance.marks.is_empty() { @gamble(at, chance) }
   @or_unknown(item.plus(default), "next()").influenced_by(origin)
+}
+
+// It stands for a result that's false, or for one that's true.
+fn any_sentinel() -> Value { Value.of(:plain) }
+
+// What decides whether a function's result is the sentinel, if there is one.
+fn Tracer.stopper(self, result: Value, sentinel: Value) -> Origin {
+  if sentinel.things.is_empty() { return Origin {} }
+  constant = sentinel.constant() else return @origin_of(result).plus(@origin_of(sentinel))
+  may_stop = result.things.any(thing => @answer(:equals(constant), thing) != false)
+  if may_stop { @decider(result, :equals(constant)) } else { Origin {} }
+}
+
+fn without_sentinel(take results: Value, sentinel: Value) -> Value {
+  if sentinel.constant() is some(constant) { results.without(:constant(constant)) } else { results }
+}
+
+// Follows `iter(function, sentinel)`.
+fn Tracer.call_until(edit self, at: Site, function: Value, sentinel: Value) -> Value {
+  calls = @lazy_map(at, function, Arguments {}, sentinel)
+  results = @field(calls, :any_item).without(:absent)
+  size = Value.of(:plain, @stopper(results, sentinel))
+  iterator = @collection_of(at, :iterator, without_sentinel(results, sentinel), size)
+  code = @deferred_in([calls])
+  @set_field(Value.objects_of(code), :result, iterator)
+  @deferring(code, iterator)
+}
+
+// Follows `takewhile` and the like. The test decides how many items there are, which are unknown.
+fn Tracer.select_by(edit self, at: Site, test: Value, data: Arguments, sentinel: Value) -> Value {
+  items = @call_unknown(at, data)
+  answers = @lazy_map(at, test, data, sentinel)
+  size = Value.of(:plain, items.origin.plus(@origin_of(answers)))
+  iterator = @collection_of(at, :iterator, items, size)
+  if not sentinel.things.is_empty() { @measured.add(iterator.objects()[0].site) }
+  @deferring(@deferred_in([answers]), iterator)
+}
+
+// Where one of zip's sources ends decides how much of the others' code runs.
+fn Tracer.end_together(edit self, at: Site, sources: [Value]) {
+  for position, source in sources {
+    chance = @chance_of_size(either_of(sources[..position] + sources[position + 1..]))
+    if chance.marks.is_empty() or not @runs_code(source) { continue }
+    guards = copy @state.guards
+    @state.guards.push(Frozen.of(Guard { site: at, arm: 0, kind: :check, origin: chance }))
+    _ = @items(at, source)
+    @state.guards = guards
+  }
+}
+
+fn Tracer.runs_code(self, source: Value) -> Bool {
+  not @deferred_in([source]).is_empty() or source.objects().any(id => @kind(id) is :instance)
 }

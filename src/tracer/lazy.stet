@@ -20,20 +20,27 @@ fn Tracer.deferring(edit self, code: [Id], take iterator: Value) -> Value {
   iterator
 }
 
-fn Tracer.lazy_map(edit self, at: Site, function: Value, columns: Arguments) -> Value {
+fn Tracer.lazy_map(
+  edit self,
+  at: Site,
+  function: Value,
+  columns: Arguments,
+  sentinel: Value = Value {},
+) -> Value {
   if columns.more.things.is_empty()
       and columns.positional is [only]
       and @convert_columns(at, function, only) is some(converted) {
     return @column_iterator(at, converted, @size_of(only).origin)
   }
 
-  results = @map_items(at, :builtin, function, columns)
+  results = @map_items(at, :builtin, function, columns, sentinel: sentinel)
   var code = @deferred_in(columns.unnamed())
   if not function.things.all(thing => thing is :library(name) and catalog.role(name) is :computes) {
     lazy = @wrap(at, :lazy, function)
     @set_field(lazy, :result, results)
     for position, column in columns.positional { @set_field(lazy, :position(position), column) }
     @set_field(lazy, :any_item, columns.more)
+    @set_field(lazy, :sentinel, sentinel)
     code.append(lazy.objects())
   }
 
@@ -41,7 +48,7 @@ fn Tracer.lazy_map(edit self, at: Site, function: Value, columns: Arguments) -> 
 }
 
 // What itertools passes to a function isn't followed, and nor is what it makes of the results.
-fn Tracer.call_lazy_library(edit self, at: Site, arguments: Arguments) -> Value {
+fn Tracer.call_lazy_library(edit self, at: Site, name: Str, arguments: Arguments) -> Value {
   result = @call_unknown(at, arguments)
   given = either_of(arguments.all())
   var code = @deferred_in([given] + @collections_in(given).map(id => @entries(id)))
@@ -49,10 +56,9 @@ fn Tracer.call_lazy_library(edit self, at: Site, arguments: Arguments) -> Value 
   if not functions.things.is_empty() { code.append(@wrap(at, :lazy, functions).objects()) }
   chance = @chance_of_size(given)
   if code.is_empty() and chance.marks.is_empty() { return result }
-  @deferring(
-    code,
-    @collection_of(at, :iterator, result, Value.of(:plain, result.origin.plus(chance))),
-  )
+  iterator = @collection_of(at, :iterator, result, Value.of(:plain, result.origin.plus(chance)))
+  if not catalog.counts_by_value(name) { @measured.add(iterator.objects()[0].site) }
+  @deferring(code, iterator)
 }
 
 // Runs the code that reading a value sets off.
@@ -80,7 +86,8 @@ fn Tracer.catch_up(edit self, at: Site, value: Value) {
     }
 
     if late.marks.is_empty() { continue }
-    for key in [Key.any_item, :size] { @write(id, key, @read(id, key).influenced_by(late)) }
+    @write(id, :any_item, @read(id, :any_item).influenced_by(late))
+    if not @measured.has(id.site) { @write(id, :size, @read(id, :size).influenced_by(late)) }
   }
 }
 
@@ -108,6 +115,7 @@ fn Tracer.call_lazy(edit self, lazy: Id) -> Value {
     more: @read(lazy, :any_item).without(:absent),
   }
 
+  sentinel = @read(lazy, :sentinel)
   results = @entries(
     @call_back(
       at,
@@ -117,9 +125,14 @@ fn Tracer.call_lazy(edit self, lazy: Id) -> Value {
         column => tracer.turn_item(at, tracer.items_so_far(at, column))
       ),
       either_of(columns.unnamed()),
+      sentinel: sentinel,
     )
   )
 
-  for list in lists { @write(list, :any_item, results, is_certain: false) }
+  @note_ending(lazy, @stopper(results, sentinel))
+  for list in lists {
+    @write(list, :any_item, without_sentinel(results, sentinel), is_certain: false)
+  }
+
   results
 }

@@ -87,7 +87,7 @@ fn Tracer.yield(edit self, spot: Spot, take item: Value) -> Value {
   @resumptions[index].reached.add(spot.node)
   @write(@running.frame, :result, item.influenced_by(@state.deciders(0).chance()))
   Resumption { paused, began, depth, .. } = @resumptions[index]
-  @endings.get_or_insert(paused.site, Origin {}).add(@state.deciders(depth))
+  @note_ending(paused, @state.deciders(depth))
   @keep_variables(paused, began)
   @order_yield(paused, began)
   @resumptions[index].yielded = @merge(@resumptions[index].yielded.take(), @state)

@@ -43,6 +43,7 @@ fn Tracer.rows_of(edit self, at: Site, sources: Arguments, items: Arguments) -> 
 fn Tracer.zip(edit self, at: Site, name: Str, sources: Arguments) -> Value {
   if @unzip(at, sources) is some(columns) { return columns }
   row = @in_step(at, sources)
+  if name == "builtins.zip" { @end_together(at, sources.unnamed()) }
   if name == "builtins.zip" or @size_of(either_of(sources.unnamed())).constant() is not none {
     return @rows_of(at, sources, row)
   }
