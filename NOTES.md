@@ -28,7 +28,8 @@
     `format_map`'s lookups in a `defaultdict`.
 12. Unzipping or flattening my data never hides where a seed came from, or an unstable order.
 13. A loop is left to chance if chance decides how often its function yields, also through `list(g())` or `[*g()]`.
-    The program doesn't keep this rule yet, and README.md lists that as a known bug.
+    So is one that chance ends through `takewhile`, `iter(f, sentinel)` or my own `__next__`. One that a count or a
+    repeatable draw ends isn't.
 14. With `--fixed-hash-seed`, nothing is blamed on the hash seed, and a draw that's repeatable without the option
     still is, unless a set's items are matched to another unstable order, or index it, so that rule 9 applies.
     Nothing else turns the option on, such as `PYTHONHASHSEED` in the script or where the command runs.
@@ -165,7 +166,10 @@
 - A coroutine runs where it's awaited, or where code outside any coroutine gives it to a library. One that
   nothing is seen to run may run where it's made, and as a task if the script may have made it one.
 - The function that's given to `map`, `filter` or one of `itertools`' may run both there and wherever the
-  result is read. A generator expression that's passed straight to a call is taken to be used up by it.
+  result is read. A generator expression that's passed straight to a call is taken to be used up by it, unless that's `takewhile`.
+- Chance is taken to decide how often a function yields if it decides a test round any `yield`, even if both arms have one.
+  A `raise` in `__next__` or `__getitem__` may end the loop, unless it's named as an error other than `IndexError`.
+  `map`'s calls are left to chance as a loop's turns are, but not by an array's length.
 - A function that yields is followed from its start each time that it goes on. If its tests now lead away from
   a `yield` that it may have paused at, they're also taken to go as they did before.
 - A function that no call is found for is traced with unknown arguments, and the script's seedings

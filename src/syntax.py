@@ -105,6 +105,13 @@ def is_false(node):
     return isinstance(node, ast.Constant) and not node.value
 
 
+def may_stop(error):
+    """Whether what's raised may end a loop over an object, as StopIteration and IndexError do."""
+    kind = error.func if isinstance(error, ast.Call) else error
+    name = getattr(kind, "attr", getattr(kind, "id", ""))
+    return name == "IndexError" or not name.endswith(("Error", "Exception", "Exit", "Interrupt"))
+
+
 def may_swallow(function, kind):
     """Whether a `yield` has a handler that may not raise again, or else whether the result may be true."""
     if kind == CodeKind.generator:
@@ -335,7 +342,7 @@ class Reducer:
             case ast.If(test, body, otherwise):
                 return [Statement.branch(self.test(test), self.block(body), self.block(otherwise))]
             case ast.Assert(test):
-                return [Statement.branch(self.test(test), [], [Statement.throw])]
+                return [Statement.branch(self.test(test), [], [Statement.throw(False)])]
             case ast.Match(subject, cases):
                 held = self.temporary()
                 return [self.assign(held, self.expression(subject)), *self.cases(subject, held, cases)]
@@ -365,7 +372,7 @@ class Reducer:
             case ast.Return(value):
                 return [Statement.give_back(self.expression(value) if value else NONE)]
             case ast.Raise(error):
-                return [Statement.evaluate(self.expression(error) if error else NONE), Statement.throw]
+                return [Statement.evaluate(self.expression(error) if error else NONE), Statement.throw(may_stop(error))]
             case ast.Break():
                 return [Statement.leave_loop]
             case ast.Continue():

@@ -78,7 +78,7 @@ pub type Statement =
   | manage(Spot, Expression, Target?, List<Statement>)
   | collect(Argument)
   | give_back(Expression)
-  | throw
+  | throw(may_stop: Bool)  // it may be the exception that ends an iterator
   | leave_loop
   | next_turn
 

@@ -118,6 +118,7 @@ type Tracer {
   callees: List<Callee> = [],
   recursions: List<Recursion> = [],
   resumptions: List<Resumption> = [],
+  producers: List<Producer> = [],
   loops: List<OpenLoop> = [],
   exits: Exits = Exits {},
   catcher: Catch? = none,
@@ -144,10 +145,12 @@ type Tracer {
   paused_at: Map<Site, Set<Size>> = Map(),
   outcomes: Set<(Site, Bool)> = Set(),  // the ways that the tests inside paused functions have gone
 
-  // what decides how many items the user's code gives, for each paused or lazy function
+  // what decides how many items the user's code gives, for each paused or lazy function and each
+  // object
   endings: Map<Site, Origin> = Map(),
 
   measured: Set<Site> = Set(),  // the iterators whose items' values don't decide their length
+  nexts: Set<Site> = Set(),  // the calls of `next`
   readers: Set<Site> = Set(),  // the blobs that are used up as they're read
   coroutines: Map<Site, Bool> = Map(),  // whether any from each site has been run
 

@@ -275,9 +275,9 @@ fn Tracer.rejoin(edit self, take first: State?, take second: State?, depth: Size
 fn Tracer.pass_over(self, ended: [Statement], depth: Size, edit survivor: State?) {
   edit state = survivor else return
   match ended.last() {
-    some(:throw | :evaluate(_)) if @catcher is none => state.guards.truncate(depth)
+    some(:throw(_) | :evaluate(_)) if @catcher is none => state.guards.truncate(depth)
     some(:next_turn) => state.relabel(depth, :skip)
-    some(:leave_loop | :throw | :evaluate(_)) => state.relabel(depth, :check)
+    some(:leave_loop | :throw(_) | :evaluate(_)) => state.relabel(depth, :check)
     else => {}
   }
 }

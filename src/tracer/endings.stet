@@ -10,7 +10,7 @@ fn Tracer.note_ending(edit self, code: Id, decider: Origin) {
 fn Tracer.ending_of(self, value: Value) -> Origin {
   var chance = Origin {}
   if @endings.is_empty() { return chance }
-  for id in @deferred_in([value]) {
+  for id in value.objects() + @deferred_in([value]) {
     if @endings.get(id.site) is some(ending) { chance.add(ending.chance()) }
   }
 
@@ -34,6 +34,7 @@ fn Tracer.end_loop_by(edit self, chance: Origin) {
 
 // Follows `next`, which gives its default or raises once there are no more items.
 fn Tracer.next_item(edit self, at: Site, iterator: Value, default: Value) -> Value {
+  @nexts.add(at)
   item = if @take_columns(iterator) is some([column, ..]) { column } else { @items(at, iterator) }
   files = @blobs_in(iterator)
   is_file = files.size == iterator.things.size
@@ -42,8 +43,52 @@ fn Tracer.next_item(edit self, at: Site, iterator: Value, default: Value) -> Val
 
   chance = @chance_of_size(iterator)
   if default.things != [:absent] { origin.add(chance) }
-  if default.may_be_absent() and not chance.marks.is_empty() { @gamble(at, chance) }
+  if default.may_be_absent() and not chance.marks.is_empty() {
+    @note_stop(chance)
+    @gamble(at, chance)
+  }
+
   @or_unknown(item.plus(default), "next()").influenced_by(origin)
+}
+
+// An object that's being asked for an item, and how many guards that began under.
+data Producer { id: Id, depth: Size }
+
+// Notes that the code may raise StopIteration here, which ends the items of such an object.
+fn Tracer.note_stop(edit self, chance: Origin = Origin {}) {
+  Producer { id, depth } = @producers.last() else return
+  @note_ending(id, @state.deciders(min(depth, @state.guards.size)).plus(chance))
+}
+
+// All but `next` call an iterator's `__iter__` before its first item, which may set its limit.
+fn Tracer.may_restart(edit self, at: Site, id: Id) {
+  if @nexts.has(at) { return }
+  reading = @loops.filter(open => open.source.things.has(:object(id)))
+  first_turn = Origin { marks: reading.map(open => Mark.turn(open.site)) }
+  _ = @imply(at, Value.of(:object(id), first_turn), "__iter__")
+}
+
+// `for` and `next` ask an object for one item at a time. Anything else may ask until it stops.
+fn Tracer.keep_asking(
+  edit self,
+  at: Site,
+  id: Id,
+  ask: fn(edit Tracer) -> Value fails Ended,
+) -> Value {
+  first = ask(edit self)
+  if @nexts.has(at) or @open_loops().has(at) { return first }
+  whole = Value.object(id)
+  site = @below(at, :role("items"))
+  later = @new_collection(site, :sequence)
+  exits = @repeat(site, @ending_of(whole), whole, tracer => {
+    tracer.finish(tracer.state)
+    tracer.add_item(later, ask(edit tracer))
+    tracer.end_loop_by(tracer.ending_of(whole))
+  })
+
+  @resume(exits.finished)
+  _ = @trace.repeating.swap_remove(site)  // They aren't trials.
+  first.plus(@entries(later))
 }
 
 // It stands for a result that's false, or for one that's true.

@@ -51,6 +51,7 @@ fn Tracer.lazy_map(
 fn Tracer.call_lazy_library(edit self, at: Site, name: Str, arguments: Arguments) -> Value {
   result = @call_unknown(at, arguments)
   given = either_of(arguments.all())
+  _ = @items(at, Value.objects_of(arguments.get(0).objects().filter(id => @kind(id) is :instance)))
   var code = @deferred_in([given] + @collections_in(given).map(id => @entries(id)))
   functions = @callables_in(given)
   if not functions.things.is_empty() { code.append(@wrap(at, :lazy, functions).objects()) }

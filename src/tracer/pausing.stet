@@ -99,6 +99,7 @@ fn Tracer.yield(edit self, spot: Spot, take item: Value) -> Value {
 fn Tracer.count_of(self, value: Value) -> Origin {
   var others = copy value, count = Origin {}
   for id in value.objects() {
+    if @kind(id) is not :paused(_) { continue }
     decider = @endings.get(id.site) else continue
     count.add(@counted(decider))
     others = others.without(:object(id))
@@ -146,10 +147,20 @@ fn Tracer.stopped(edit self, take end: State?) -> State? {
 // What a loop gets from an object whose items come from the user's code.
 fn Tracer.produce(edit self, at: Site, id: Id) -> Value {
   if @kind(id) is :paused(_) { return @unpause(id, :anywhere) }
+  @producers.push(Producer { id, depth: @state.guards.size })
+  var items = Value {}
+  end = @follow(@state, tracer => items = tracer.ask_for_items(at, id))
+  _ = @producers.pop()
+  @resume(end)
+  items
+}
+
+fn Tracer.ask_for_items(edit self, at: Site, id: Id) -> Value {
   whole = Value.object(id)
   if @special(id, "__next__").things != [:absent] {
-    return @ordered_items(id, @call_method(at, whole, "__next__", Arguments {}))
-      .influenced_by(@turns())
+    @may_restart(at, id)
+    items = @keep_asking(at, id, tracer => tracer.call_method(at, whole, "__next__", Arguments {}))
+    return @ordered_items(id, items).influenced_by(@turns())
   }
 
   if @special(id, "__iter__").things != [:absent] {
@@ -162,11 +173,14 @@ fn Tracer.produce(edit self, at: Site, id: Id) -> Value {
 
     items = @items(@below(at, :role("iterator")), iterator)
     @set_order(id, @order_of(iterator))
+    @note_ending(id, @chance_of_size(iterator))
     return items
   }
 
   if @special(id, "__getitem__").things != [:absent] {
-    return @ordered_items(id, @index(at, whole, Value.of(:plain, @turns())))
+    items =
+      @keep_asking(at, id, tracer => tracer.index(at, whole, Value.of(:plain, tracer.turns())))
+    return @ordered_items(id, items)
   }
 
   for name in ["__aiter__", "__anext__"] { _ = @imply(at, whole, name) }

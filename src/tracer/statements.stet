@@ -51,7 +51,10 @@ fn Tracer.run_one(edit self, statement: Statement) {
         tracer => tracer.run(last),
       )
     }
-    :throw => @throw()
+    :throw(may_stop) => {
+      if may_stop { @note_stop() }
+      @throw()
+    }
     :manage(spot, manager, target, body) => @manage(@site(spot), @evaluate(manager), target, body)
   }
 }
