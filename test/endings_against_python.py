@@ -36,6 +36,8 @@ ITERATORS = [
     "from itertools import * ;; xs = takewhile(lambda n: n, (more() for n in range(9999)))",
     "xs = iter(more, False)",
     "xs = iter(lambda: 1 if more() else None, None)",
+    "def f(): ;;  if not more(): raise StopIteration ;;  return 1 ;; xs = iter(f, None)",
+    f"{GENERATOR} ;; xs = iter(g().__next__, None)",
     f"{CLASS} ;;   if not more(): raise StopIteration ;;   return 1 ;; xs = It()",
     f"{CLASS} ;;   if more(): return 1 ;;   raise StopIteration() ;; xs = It()",
     f"{CLASS} ;;   if self.done: raise StopIteration ;;   self.done = not more() ;;   return 1 ;; xs = It()",

@@ -34,9 +34,7 @@ fn Tracer.call_back(
     tracer.end_loop_by(tracer.chance_of_size(source))
     tracer.finish(tracer.state)
     if not caller.is_worker {
-      result = tracer.call(site, function, given)
-      tracer.end_loop_by(tracer.stopper(result, sentinel).chance())
-      return tracer.add_item(results, result)
+      return tracer.add_item(results, tracer.call_or_stop(site, function, given, sentinel, results))
     }
 
     task = tracer.new_task(site, caller, pool)
@@ -128,7 +126,7 @@ fn Tracer.map_items(
     arguments
   }, source, pool, sentinel)
 
-  size = Value.of(:plain, @total_size(columns))
+  size = Value.of(:plain, @total_size(columns).plus(@ending_of(Value.object(results))))
   @view_of(
     at,
     [Value.object(results)],

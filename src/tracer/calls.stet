@@ -285,6 +285,8 @@ fn Tracer.call_member(
     :task => @call_task(at, id, name, arguments)
     :instance if @is_thread_method(id, name) => @call_thread(at, id, pick, name, arguments)
     :instance if name == "__init__" => @initialize_base(at, id, arguments)
+    :paused(_) | :iterator | :collection(_) if name == "__next__" =>
+      @next_item(at, Value.object(id), Value.of(:absent))
     :blob => @call_blob(at, id, name, arguments)
     :parser => @call_parser(at, id, name, arguments)
     :collection(_) | :iterator | :instance | :module(_) => @call_collection(at, id, name, arguments)

@@ -54,6 +54,31 @@ fn Tracer.next_item(edit self, at: Site, iterator: Value, default: Value) -> Val
 // An object that's being asked for an item, and how many guards that began under.
 data Producer { id: Id, depth: Size }
 
+fn Tracer.producing(edit self, id: Id, ask: fn(edit Tracer) -> Value fails Ended) -> Value {
+  @producers.push(Producer { id, depth: @state.guards.size })
+  var items = Value {}
+  end = @follow(@state, tracer => items = ask(edit tracer))
+  _ = @producers.pop()
+  @resume(end)
+  items
+}
+
+// One turn of a loop that calls a function until it returns a sentinel, or raises StopIteration.
+fn Tracer.call_or_stop(
+  edit self,
+  at: Site,
+  function: Value,
+  arguments: Arguments,
+  sentinel: Value,
+  results: Id,
+) -> Value {
+  if sentinel.things.is_empty() { return @call(at, function, arguments) }
+  result = @producing(results, tracer => tracer.call(at, function, arguments))
+  @note_ending(results, @stopper(result, sentinel))
+  @end_loop_by(@ending_of(Value.object(results)))
+  result
+}
+
 // Notes that the code may raise StopIteration here, which ends the items of such an object.
 fn Tracer.note_stop(edit self, chance: Origin = Origin {}) {
   Producer { id, depth } = @producers.last() else return
@@ -94,9 +119,8 @@ fn Tracer.keep_asking(
 // It stands for a result that's false, or for one that's true.
 fn any_sentinel() -> Value { Value.of(:plain) }
 
-// What decides whether a function's result is the sentinel, if there is one.
+// What decides whether a function's result is the sentinel.
 fn Tracer.stopper(self, result: Value, sentinel: Value) -> Origin {
-  if sentinel.things.is_empty() { return Origin {} }
   constant = sentinel.constant() else return @origin_of(result).plus(@origin_of(sentinel))
   may_stop = result.things.any(thing => @answer(:equals(constant), thing) != false)
   if may_stop { @decider(result, :equals(constant)) } else { Origin {} }
@@ -110,7 +134,7 @@ fn without_sentinel(take results: Value, sentinel: Value) -> Value {
 fn Tracer.call_until(edit self, at: Site, function: Value, sentinel: Value) -> Value {
   calls = @lazy_map(at, function, Arguments {}, sentinel)
   results = @field(calls, :any_item).without(:absent)
-  size = Value.of(:plain, @stopper(results, sentinel))
+  size = @size_of(calls).influenced_by(@stopper(results, sentinel))
   iterator = @collection_of(at, :iterator, without_sentinel(results, sentinel), size)
   code = @deferred_in([calls])
   @set_field(Value.objects_of(code), :result, iterator)

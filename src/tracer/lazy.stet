@@ -116,21 +116,18 @@ fn Tracer.call_lazy(edit self, lazy: Id) -> Value {
     more: @read(lazy, :any_item).without(:absent),
   }
 
-  sentinel = @read(lazy, :sentinel)
-  results = @entries(
-    @call_back(
-      at,
-      :builtin,
-      function,
-      tracer => columns.map_unnamed(
-        column => tracer.turn_item(at, tracer.items_so_far(at, column))
-      ),
-      either_of(columns.unnamed()),
-      sentinel: sentinel,
-    )
+  sentinel = @read(lazy, :sentinel).without(:absent)
+  calls = @call_back(
+    at,
+    :builtin,
+    function,
+    tracer => columns.map_unnamed(column => tracer.turn_item(at, tracer.items_so_far(at, column))),
+    either_of(columns.unnamed()),
+    sentinel: sentinel,
   )
 
-  @note_ending(lazy, @stopper(results, sentinel))
+  @note_ending(lazy, @ending_of(Value.object(calls)))
+  results = @entries(calls)
   for list in lists {
     @write(list, :any_item, without_sentinel(results, sentinel), is_certain: false)
   }

@@ -147,12 +147,7 @@ fn Tracer.stopped(edit self, take end: State?) -> State? {
 // What a loop gets from an object whose items come from the user's code.
 fn Tracer.produce(edit self, at: Site, id: Id) -> Value {
   if @kind(id) is :paused(_) { return @unpause(id, :anywhere) }
-  @producers.push(Producer { id, depth: @state.guards.size })
-  var items = Value {}
-  end = @follow(@state, tracer => items = tracer.ask_for_items(at, id))
-  _ = @producers.pop()
-  @resume(end)
-  items
+  @producing(id, tracer => tracer.ask_for_items(at, id))
 }
 
 fn Tracer.ask_for_items(edit self, at: Site, id: Id) -> Value {
