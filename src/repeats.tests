@@ -271,3 +271,10 @@ test "a TensorFlow draw's own seed sets apart only the seeding that it follows" 
     "{start} if t: tf.random.normal([3], seed=1)\n else: tf.random.normal([3], seed=2)"
   ).is_empty()
 }
+
+test "the calls that end an iterator aren't trials" {
+  start = "import itertools\nseed = 1\ndef f(*given): return Random(seed).random()"
+  made =
+    each("itertools.takewhile(f, range(9))", "itertools.filterfalse(f, range(9))", "iter(f, 0)")
+  expect findings_in("{start}\nxs = {made}\nnext(xs)\nseed = 2\nnext(xs)").is_empty()
+}

@@ -42,6 +42,8 @@ fn Tracer.call_back(
     tracer.leave_running(task)
   })
 
+  // Nothing says that calls which look for a sentinel are trials.
+  if not sentinel.things.is_empty() { _ = @trace.repeating.swap_remove(site) }
   @resume(exits.finished)
   @restore_shared(site, caller, saved)
   results
@@ -152,8 +154,8 @@ fn Tracer.call_higher_order(edit self, at: Site, name: Str, arguments: Arguments
       iterator = @collection_of(at, :iterator, items, Value.of(:plain, size))
       @deferring(@deferred_in([chosen] + rest.unnamed()), iterator)
     }
-    "itertools.takewhile" | "itertools.dropwhile" => @select_by(at, first, rest, any_sentinel())
-    "itertools.filterfalse" if not first.may_be_none() => @select_by(at, first, rest, Value {})
+    "itertools.takewhile" | "itertools.dropwhile" | "itertools.filterfalse"
+      if not first.may_be_none() => @select_by(at, first, rest)
     "iter" if arguments.positional.size == 2 and not @is_data(first) =>
       @call_until(at, first, arguments.get(1))
     _ if catalog.is_lazy(name) => @call_lazy_library(at, name, arguments)

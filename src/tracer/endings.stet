@@ -116,9 +116,6 @@ fn Tracer.keep_asking(
   first.plus(@entries(later))
 }
 
-// It stands for a result that's false, or for one that's true.
-fn any_sentinel() -> Value { Value.of(:plain) }
-
 // What decides whether a function's result is the sentinel.
 fn Tracer.stopper(self, result: Value, sentinel: Value) -> Origin {
   constant = sentinel.constant() else return @origin_of(result).plus(@origin_of(sentinel))
@@ -142,12 +139,12 @@ fn Tracer.call_until(edit self, at: Site, function: Value, sentinel: Value) -> V
 }
 
 // Follows `takewhile` and the like. The test decides how many items there are, which are unknown.
-fn Tracer.select_by(edit self, at: Site, test: Value, data: Arguments, sentinel: Value) -> Value {
+fn Tracer.select_by(edit self, at: Site, test: Value, data: Arguments) -> Value {
   items = @call_unknown(at, data)
-  answers = @lazy_map(at, test, data, sentinel)
+  answers = @lazy_map(at, test, data, sentinel: Value.of(:plain))  // Any answer may matter.
   size = Value.of(:plain, items.origin.plus(@origin_of(answers)))
   iterator = @collection_of(at, :iterator, items, size)
-  if not sentinel.things.is_empty() { @measured.add(iterator.objects()[0].site) }
+  @measured.add(iterator.objects()[0].site)
   @deferring(@deferred_in([answers]), iterator)
 }
 
