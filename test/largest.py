@@ -170,6 +170,27 @@ expect(
     1, "2,000 draws: 1,000 repeatable, 0 unknown, 1,000 not repeatable. 1,000 findings.", "--fixed-hash-seed",
 )
 
+# 7,000 lines: 500 studies, each with a file that's read again, a setting that's left out, a hash and time limits.
+study = """
+def budget{0}(end):
+    while time.time() < end: yield 1
+def study{0}(rng):
+    base = json.load(open("{0}"))
+    for trial in range(9):
+        random.Random({{**base, "trial": trial}}["seed"]).random()
+        random.Random(json.load(open("{0}"))["seed"]).random()
+    importlib.import_module("lib{0}").graph(seed=base.get("seed"))
+    random.Random(hash("{0}".lower())).random()
+    for step in itertools.takewhile(bool, iter(Timer(budget{0}(9)).__next__, None)):
+        rng.random()
+study{0}(random.Random({0}))
+"""
+timer = "class Timer:\n def __init__(self, steps): self.steps = steps\n def __next__(self): return next(self.steps)"
+expect(
+    f"import importlib, itertools, json, random, time\n{timer}" + "".join(map(study.format, range(500))),
+    1, "2,500 draws: 1,000 repeatable, 500 unknown, 1,000 not repeatable. 2,500 findings.",
+)
+
 # Calls that go deeper than Python allows, each inside several blocks.
 level = "def f{1}():\n if g():\n  with a:\n   try:\n    if h(): return [1 + f{0}()]\n   except E: pass\n"
 expect(
