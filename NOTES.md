@@ -34,7 +34,7 @@
     still is, unless a set's items are matched to another unstable order, or index it, so that rule 9 applies.
     Nothing else turns the option on, such as `PYTHONHASHSEED` in the script or where the command runs.
 15. A draw is never called repeatable if its seed may be a setting that I left out, or a hash that changes
-    between runs.
+    between runs. A None that I write myself isn't such a setting.
 
 ## Other rules that a user would notice
 - If loops around a seed have the word "trial" in their header, those count the trials. Otherwise any

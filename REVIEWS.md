@@ -1,5 +1,9 @@
 # Reviews
 
+Since these were written, the owner has settled each of their questions as the program stands. Bugs 3 and 11 are fixed.
+So are bug 1 but for `key=hash` and `f"{f}"`, bug 4's `import_module`, `__import__`, `__all__` and `iter`, bug 12's
+settings files, bug 16's `required=False` and `dest`, and bug 20's loop. The rest are still open.
+
 ## 2027-01-09, of commit 35ca3fa
 
 I traced about 350 small scripts, and ran those that need no outside library four times each under Python 3.11.
