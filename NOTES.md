@@ -167,7 +167,8 @@
   nothing is seen to run may run where it's made, and as a task if the script may have made it one.
 - The function that's given to `map`, `filter` or one of `itertools`' may run both there and wherever the
   result is read. A generator expression that's passed straight to a call is taken to be used up by it, unless that's `takewhile`.
-- Chance is taken to decide how often a function yields if it decides a test round any `yield`, even if both arms have one.
+- Chance is taken to decide how often a function yields if it decides a test round any `yield`, unless both arms have
+  as many, with no loop, jump, `try` or `with` in them.
   A `raise` in `__next__` or `__getitem__` may end the loop, unless it's named as an error other than `IndexError`.
   `map`'s calls are left to chance as a loop's turns are, but not by an array's length.
 - A function that yields is followed from its start each time that it goes on. If its tests now lead away from

@@ -143,6 +143,7 @@ type Tracer {
 
   // the nodes of the yields that each paused function got to
   paused_at: Map<Site, Set<Size>> = Map(),
+  even_tests: Set<Site> = Set(),        // those whose arms yield equally often
   outcomes: Set<(Site, Bool)> = Set(),  // the ways that the tests inside paused functions have gone
 
   // what decides how many items the user's code gives, for each paused or lazy function and each

@@ -28,6 +28,7 @@ ITERATORS = [
     f"{GENERATOR} ;; xs = g()",
     "def g(): ;;  while True: ;;   yield 1 ;;   if not more(): return ;; xs = g()",
     "def g(): ;;  for n in itertools.count(): ;;   if not more(): break ;;   yield n ;; xs = g()",
+    "def g(): ;;  while True: ;;   if more(): yield 1 ;;   else: yield 2; break ;; xs = g()",
     f"{GENERATOR} ;; def h(): yield from g() ;; xs = h()",
     f"{GENERATOR} ;; xs = (x for x in g())",
     f"{GENERATOR} ;; class It: ;;  def __iter__(self): return g() ;; xs = It()",
@@ -69,6 +70,7 @@ DRAWING = [
 # The clock has a part in each of these, but a count ends them.
 COUNTED = [
     "def g(): ;;  for n in range(3): yield time.time() ;; xs = g()",
+    "def g(): ;;  for n in range(3): ;;   if end % 2 and end % 3: yield 1 ;;   elif end % 5: print(end=''); yield 2 ;;   else: yield 3 ;; xs = g()",
     "xs = itertools.islice(iter(time.time, None), 3)",
     "xs = itertools.takewhile(lambda row: row[0] < 3, enumerate(iter(time.time, None)))",
     "xs = itertools.starmap(lambda n: time.time(), [(1,), (2,)])",

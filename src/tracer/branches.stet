@@ -249,6 +249,14 @@ fn is_equal(first: Constant, second: Constant) -> Bool? {
 fn Tracer.branch(edit self, test: Test, body: [Statement], otherwise: [Statement]) {
   depth = @state.guards.size
   Outcomes { yes, no } = @split(test)
+  if not @resumptions.is_empty() and even_yields(body, otherwise) is some(1..) {
+    for arm in [yes, no] {
+      if arm is some(state) {
+        @even_tests.extend(state.guards[depth..].map(guard => guard.site))
+      }
+    }
+  }
+
   tests = guard_count(yes) + guard_count(no)
   var after_yes = @follow(yes, tracer => tracer.run(body))
   var after_no = @follow(no, tracer => tracer.run(otherwise))

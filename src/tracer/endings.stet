@@ -6,6 +6,28 @@ fn Tracer.note_ending(edit self, code: Id, decider: Origin) {
   @endings.get_or_insert(code.site, Origin {}).add(decider)
 }
 
+// How often each arm of a test yields, if that's plain to see and the same for both.
+fn even_yields(body: [Statement], otherwise: [Statement]) -> Int? {
+  count = try yields_in(body)
+  if yields_in(otherwise) == count { count } else { none }
+}
+
+fn yields_in(statements: [Statement]) -> Int? {
+  var count = 0
+  for statement in statements {
+    count += match statement {
+      :evaluate(:yield(_, _)) | :assign(_, :yield(_, _)) => 1
+      // yield from
+      :evaluate(:comprehension(_, _, _)) | :assign(_, :comprehension(_, _, _)) => return none
+      :evaluate(_) | :assign(_, _) => 0
+      :branch(_, body, otherwise) => try even_yields(body, otherwise)
+      else => return none
+    }
+  }
+
+  count
+}
+
 // The chance that has been seen to end the code that a value runs as it's read.
 fn Tracer.ending_of(self, value: Value) -> Origin {
   var chance = Origin {}

@@ -87,7 +87,12 @@ fn Tracer.yield(edit self, spot: Spot, take item: Value) -> Value {
   @resumptions[index].reached.add(spot.node)
   @write(@running.frame, :result, item.influenced_by(@state.deciders(0).chance()))
   Resumption { paused, began, depth, .. } = @resumptions[index]
-  @note_ending(paused, @state.deciders(depth))
+  var decider = Origin {}
+  for guard in @state.guards[depth..] {
+    if not @even_tests.has(guard.site) { decider.add(guard.origin) }
+  }
+
+  @note_ending(paused, decider)
   @keep_variables(paused, began)
   @order_yield(paused, began)
   @resumptions[index].yielded = @merge(@resumptions[index].yielded.take(), @state)
